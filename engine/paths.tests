@@ -1,0 +1,41 @@
+import ./floor { Place }
+
+// The route to the drawing's top left tile.
+fn route_from(drawing: Str, x: Int, y: Int) -> Route {
+  floor = Floor.parse(drawing)
+  Paths.new(floor).to(0)[floor.id(Place { x, y })]
+}
+
+fn bearings_of(ways: [Direction]) -> Bearings { u8(ways.sum(way => 1 << Int(way))) }
+
+test "sound covers two tiles in a tick, and loses 6 dB each time that the distance doubles" {
+  routes = [0, 1, 2, 4, 8, 9].map(x => route_from("..........", x, 0))
+  expect routes.map(route => route.delay) == [0, 1, 1, 2, 4, 5]
+  expect routes.map(route => route.loss) == [0, 0, 6, 12, 18, 19]
+}
+
+test "sound that rounds a wall is later and quieter, and comes from the gap" {
+  expect route_from("...\n...\n...", 2, 0)
+    == Route { delay: 1, loss: 6, bearings: bearings_of([:east]) }
+
+  // The path is 6 tiles long (15 dB), which is a detour of 4 tiles (13 dB).
+  expect route_from(".#.\n.#.\n...", 2, 0)
+    == Route { delay: 3, loss: 15 + 13, bearings: bearings_of([:south]) }
+}
+
+test "paths of the same length all count" {
+  expect route_from("...\n...", 2, 1).bearings == bearings_of([:east, :south_east])
+}
+
+test "each rug takes 1 dB, on the shortest path that has the fewest" {
+  expect route_from("~~~.~", 4, 0).loss == 12 + 4
+  expect route_from(".~.\n...", 2, 1).loss == route_from("...\n...", 2, 1).loss
+  expect route_from("~".repeat(300), 299, 0).loss == 255
+}
+
+test "no sound leaves a sealed room, even between two walls' corners" {
+  expect not route_from(".#.", 2, 0).exists()
+  expect not route_from(".#\n#.", 1, 1).exists()
+  expect Paths.new(Floor.parse(".#.....")).longest_delay == 2
+  expect Paths.new(Floor.parse("#")).longest_delay == 0
+}
