@@ -1,0 +1,60 @@
+// A robot's two microphones. They point 45 degrees to each side of its heading, and its body
+// shadows them from sound that comes from elsewhere.
+import arrays
+import ./decibels { Decibels }
+import ./floor { Direction }
+import ./paths { Bearings }
+
+pub data Stereo { left: Decibels, right: Decibels }
+
+// The loss at an ear, by the eighths of a circle between where it points and the sound's bearing.
+const shadow_by_angle: [Decibels; 8] = [0, 2, 5, 8, 10, 8, 5, 2]
+
+// The loss at each ear, by the robot's heading and then by a route's bearings.
+pub const shadows: [[Stereo; 256]; 8] =
+  arrays.map(Direction.all, heading => shadows_facing(heading))
+
+fn shadows_facing(heading: Direction) -> [Stereo; 256] {
+  var by_bearings = [Stereo { left: 0, right: 0 }; 256]
+  for bearings in 0..256 {
+    by_bearings[bearings] = Stereo {
+      left: shadow(heading.turned(-1), u8(bearings)),
+      right: shadow(heading.turned(1), u8(bearings)),
+    }
+  }
+
+  by_bearings
+}
+
+// Sound that comes from several bearings takes the best way in. One with no bearing was made on the
+// listener's own tile, and isn't shadowed.
+fn shadow(ear: Direction, bearings: Bearings) -> Decibels {
+  angles = [0, 1, 2, 3, 4, 5, 6, 7].filter(angle => (bearings >> Int(ear.turned(angle))) & 1 == 1)
+  angles.map(angle => shadow_by_angle[angle]).min() else 0
+}
+
+// Even an empty room masks anything quieter than this.
+pub const quiet_room: Decibels = 20
+
+// The microphones are shielded from the robot's own motors and chirper by this much.
+const shielding: Decibels = 25
+
+// One ear in one tick. `arrived` is the loudest sound from another robot, even if it's masked.
+pub data Hearing { arrived: Decibels, threshold: Decibels }
+
+pub fn Hearing.new(arrived: Decibels, hum: Decibels, own_noise: Decibels) -> Hearing {
+  claim result.arrived == arrived
+  claim result.threshold == max(20, max(Int(hum), Int(own_noise) - 25))
+
+  Hearing { arrived, threshold: max(quiet_room, max(hum, decibels.faded(own_noise, shielding))) }
+}
+
+// What the program is told of the sound.
+pub fn Hearing.heard(self) -> Decibels {
+  claim if @arrived < @threshold { result == 0 } else { result == @arrived }
+
+  if @is_masked() { 0 } else { @arrived }
+}
+
+// Whether a sound reached the ear, and was too quiet to be heard.
+pub fn Hearing.is_masked(self) -> Bool { 0 < @arrived < @threshold }

@@ -1,0 +1,22 @@
+fn shadow_from(heading: Direction, ways: [Direction]) -> (Int, Int) {
+  found = shadows[Int(heading)][ways.sum(way => 1 << Int(way))]
+  (found.left, found.right)
+}
+
+test "the ear that's nearer a sound hears more of it" {
+  heading = each(Direction.all)
+  expect shadow_from(heading, [heading]) == (2, 2)
+  expect shadow_from(heading, [heading.turned(2)]) == (8, 2)
+  expect shadow_from(heading, [heading.turned(-1)]) == (0, 5)
+  expect shadow_from(heading, [heading.turned(4)]) == (8, 8)
+  expect shadow_from(heading, [heading, heading.turned(1)]) == (2, 0)
+  expect shadow_from(heading, []) == (0, 0)
+}
+
+test "a sound is heard at the threshold, and not below it" {
+  expect Hearing.new(20, hum: 0, own_noise: 0).heard() == 20
+  expect Hearing.new(19, hum: 0, own_noise: 0).heard() == 0
+  expect Hearing.new(49, hum: 50, own_noise: 0).is_masked()
+  expect Hearing.new(49, hum: 0, own_noise: 75).is_masked()
+  expect not Hearing.new(0, hum: 50, own_noise: 0).is_masked()
+}
