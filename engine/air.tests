@@ -1,0 +1,63 @@
+import ./floor { Floor }
+
+// Two robots in a corridor. The source chirps once, and this returns the ticks at which it's heard.
+fn ticks_heard(
+  source_at: fn(Int) -> Int,
+  listener_at: fn(Int) -> Int,
+  chirp_tick: Int,
+) -> List<Int> {
+  paths = Paths.new(Floor.parse(".".repeat(100)))
+  var air = Air.new(paths, [u16(source_at(0)), u16(listener_at(0))]), heard = List<Int>()
+  for tick in 0..150 {
+    loudness: u8 = if tick == chirp_tick { 90 } else { 0 }
+    air.emit(0, tick, Noise { tile: u16(source_at(tick)), loudness })
+    air.emit(1, tick, Noise { tile: u16(listener_at(tick)), loudness: 90 })
+    if air.listen(paths, 1, tick, u16(listener_at(tick)), :east).left > 0 { heard.push(tick) }
+  }
+
+  heard
+}
+
+test "a chirp arrives exactly when its delay has passed, even after the ring has wrapped" {
+  distance = each(1, 2, 3, 20, 99)
+  chirp_tick = each(0, 63, 64, 90)
+  expect ticks_heard(_ => 0, _ => distance, chirp_tick) == [chirp_tick + (distance + 1) / 2]
+}
+
+test "a listener that runs away hears a chirp later" {
+  // After 20 ticks, the sound and the listener have both got to tile 40.
+  expect ticks_heard(_ => 0, tick => min(20 + tick, 99), 0).first() == 20
+}
+
+test "a chirp comes from where it was made, and not from where its maker has gone" {
+  expect ticks_heard(tick => min(tick, 39), _ => 40, 0) == [20]
+}
+
+test "no chirp is skipped as two robots close in" {
+  chirp_tick = each(0..50)
+  heard = ticks_heard(tick => min(tick, 49), tick => max(99 - tick, 50), chirp_tick)
+  expect heard.size == 1 and heard[0] > chirp_tick
+}
+
+test "a steady noise has no gaps as two robots part" {
+  paths = Paths.new(Floor.parse(".".repeat(100)))
+  var air = Air.new(paths, [49, 50])
+  for tick in 0..49 {
+    air.emit(0, tick, Noise { tile: u16(49 - tick), loudness: 90 })
+    air.emit(1, tick, Noise { tile: u16(50 + tick), loudness: 0 })
+    expect (air.listen(paths, 1, tick, u16(50 + tick), :east).left > 0) == (tick > 0)
+  }
+}
+
+test "the loudest noise masks the others, and none comes from a sealed room" {
+  paths = Paths.new(Floor.parse("...#."))
+  var air = Air.new(paths, [0, 1, 2, 4])
+  for tick in 0..10 {
+    for source, (tile, loudness) in [(0, 100), (1, 40), (2, 60), (4, 100)] {
+      air.emit(source, tick, Noise { tile: u16(tile), loudness: u8(loudness) })
+    }
+
+    level: u8 = if tick == 0 { 0 } else { 60 - 6 }
+    expect air.listen(paths, 0, tick, 0, :north_east).right == level
+  }
+}
