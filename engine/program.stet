@@ -64,7 +64,7 @@ pub type Literal = Int where -100 <= it <= 127
 
 pub fn Register.byte(self) -> u8 { u8(0x80 + Int(self)) }
 
-fn is_writable(operand: u8) -> Bool { Register.a.byte() <= operand <= Register.chirp.byte() }
+pub fn is_writable(operand: u8) -> Bool { Register.a.byte() <= operand <= Register.chirp.byte() }
 
 pub data Instruction { opcode: Opcode, operands: [u8; 3] }
 
