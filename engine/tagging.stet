@@ -1,0 +1,56 @@
+// Who gets tagged.
+import ./floor { Floor, Place }
+import ./motion { Body }
+
+// Returns the robot that the tagger is touching. If there are several, it's the one most nearly
+// ahead, so the order of the list doesn't matter.
+pub inline fn tagged_robot(floor: Floor, bodies: [Body], tagger: Size) -> Size? {
+  require tagger < bodies.size
+  claim (result is none)
+    == every body in bodies { not can_tag(floor, bodies[tagger].place, body.place) }
+  claim if result is some(robot) {
+    robot < bodies.size and can_tag(floor, bodies[tagger].place, bodies[robot].place)
+  }
+
+  own = bodies[tagger]
+  var chosen: Size? = none
+  for robot, body in bodies {
+    if not is_touching(floor, own.place, body.place) { continue }
+    if chosen is some(rival) and rank(own, bodies[rival].place) < rank(own, body.place) { continue }
+    chosen = robot
+  }
+
+  chosen
+}
+
+inline fn is_touching(floor: Floor, a: Place, b: Place) -> Bool {
+  claim result == can_tag(floor, a, b)
+
+  max((a.x - b.x).abs(), (a.y - b.y).abs()) == 1 and floor.is_clear(a, b)
+}
+
+// Eighths of a circle from the heading, in the order that they're tried. A tie goes to the right.
+const preferred_turns = [0, 1, -1, 2, -2, 3, -3, 4]
+
+fn rank(tagger: Body, neighbor: Place) -> Int {
+  preferred_turns.find_where(turn => tagger.place.step(tagger.heading.turned(turn)) == neighbor)
+    else panic("a robot that's touching is one step away")
+}
+
+// The tiles share a side or a corner, and there's no wall in the smallest rectangle that has both.
+spec fn can_tag(floor: Floor, a: Place, b: Place) -> Bool {
+  a != b
+    and -1 <= a.x - b.x <= 1
+    and -1 <= a.y - b.y <= 1
+    and is_floor(floor, a.x, a.y)
+    and is_floor(floor, a.x, b.y)
+    and is_floor(floor, b.x, a.y)
+    and is_floor(floor, b.x, b.y)
+}
+
+spec fn is_floor(floor: Floor, x: Int, y: Int) -> Bool {
+  0 <= x < floor.width
+    and 0 <= y < floor.height
+    and floor.tiles.get(y * floor.width + x) is some(tile)
+    and tile is not :wall
+}
