@@ -69,7 +69,7 @@ pub fn is_writable(operand: u8) -> Bool { Register.a.byte() <= operand <= Regist
 pub data Instruction { opcode: Opcode, operands: [u8; 3] }
 
 // Only `load` makes one, so a Program never writes to a sensor or a number, or jumps past its end.
-pub type Program { pub readonly instructions: List<Instruction> }
+pub type Program { internal readonly instructions: List<Instruction> }
   where instructions.size <= max_instructions
 
 Program is Equal

@@ -1,0 +1,38 @@
+// A floor with its acoustics worked out. Any number of games can share one.
+import ./decibels { Decibels }
+import ./floor { DrawingError, Floor, Place, Tile, TileCount, default_max_tiles }
+import ./hum { Hum }
+import ./paths { Paths }
+
+pub type Arena {
+  internal readonly floor: Floor,
+  internal readonly paths: Paths,
+  internal readonly hum: Hum,
+}
+
+// Reads a drawing in which . is bare floor, ~ is a rug, # is a wall, and 1 to 9 is a fan of 10 to
+// 90 dB. This takes time, and 4 bytes, for each pair of tiles, so keep the result.
+pub fn Arena.parse(drawing: Str, max_tiles: TileCount = default_max_tiles) -> Arena
+    fails DrawingError {
+  floor = Floor.parse(drawing, max_tiles)
+  paths = Paths.new(floor)
+  hum = Hum.new(floor, paths)
+  Arena { floor, paths, hum }
+}
+
+pub fn Arena.width(self) -> Int { @floor.width }
+
+pub fn Arena.height(self) -> Int { @floor.height }
+
+// Everything beyond the drawing's edge is wall.
+pub fn Arena.tile(self, place: Place) -> Tile { @floor.tile(place) }
+
+// The ticks that a sound takes, and the decibels that it loses, before the listener's own shadow.
+pub data SoundPath { delay: Int, loss: Decibels }
+
+// Returns none if either place is a wall or off the floor, or if walls seal one from the other.
+pub fn Arena.sound_path(self, from: Place, to: Place) -> SoundPath? {
+  if not @floor.has(from) or not @floor.has(to) { return none }
+  route = @paths.to(@floor.id(to))[@floor.id(from)]
+  if route.exists() { SoundPath { delay: route.delay, loss: route.loss } } else { none }
+}
