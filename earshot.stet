@@ -15,9 +15,11 @@ pub module
 
 import ./engine/arena as arenas
 import ./engine/assembler
+import ./engine/ears
 import ./engine/floor
 import ./engine/game as games
 import ./engine/program
+import ./engine/replay
 
 pub type Arena = arenas.Arena
 pub type SoundPath = arenas.SoundPath
@@ -36,11 +38,18 @@ pub type Mistake = assembler.Mistake
 pub type Robot = games.Robot
 pub type Game = games.Game
 pub type GameError = games.GameError
-pub type Tag = games.Tag
-pub type Outcome = games.Outcome
+
+pub type Tag = replay.Tag
+pub type Outcome = replay.Outcome
+pub type Replay = replay.Replay
+pub type Frame = replay.Frame
+pub type Hearing = ears.Hearing
 
 // Turns a program's text into bytes that `Program.load` accepts.
 pub fn assemble(source: Str) -> List<u8> fails AssemblyError { assembler.assemble(source) }
 
 // Plays a game, and returns its tags and scores. The same game always has the same outcome.
 pub fn play(arena: Arena, game: Game) -> Outcome fails GameError { games.play(arena, game) }
+
+// Plays a game, and also returns where each robot was and what it heard, in 12 bytes for each tick.
+pub fn record(arena: Arena, game: Game) -> Replay fails GameError { games.record(arena, game) }

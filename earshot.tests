@@ -51,3 +51,55 @@ test "an arena tells what a sound's path does to it" {
   expect arena.sound_path(from, Place { x: 4, y: 0 }) == SoundPath { delay: 2, loss: 12 }
   expect arena.sound_path(from, Place { x: each(5, 6, 7, -1), y: 0 }) is none
 }
+
+fn replay_of(drawing: Str, robots: [Robot], ticks: Size) -> Replay {
+  record(Arena.parse(drawing), Game { robots, ticks, freeze_ticks: 10 })
+}
+
+test "a replay has the game's outcome, and each robot's frame for each tick" {
+  arena = Arena.parse(".....")
+  game = Game { robots: [robot(forward, 0, 0), robot(still, 4, 0)], ticks: 60 }
+  played = record(arena, game)
+  expect played.outcome == play(arena, game) and played.frames.size == 120
+  [tag] = played.outcome.tags else panic("there's one tag")
+  expect played.at(tag.tick).map(frame => (frame.x, frame.is_it)) == [(3, false), (4, true)]
+  expect played.of(0)[39..41].map(frame => frame.noise) == [44, 72]
+  expect record(arena, Game { ..game, ticks: 0 }).of(1).is_empty()
+}
+
+// It asks in tick 0, so the chirp sounds in tick 1.
+const chirp_once = "set chirp 90\nrest: wait 127\njump rest"
+
+test "a chirp takes time to round a corner" {
+  robots = [robot(chirp_once, 0, 0), robot(still, 2, 0, :south)]
+  open = replay_of("...\n".repeat(6), robots, 20).of(1)
+  expect open.find_where(frame => frame.right.heard() > 44) == 1 + 1
+
+  // The way round is 12 tiles, and loses 21 dB by distance, 17 by the detour and 2 by the shadow.
+  walled = replay_of(".#.\n".repeat(5) + "...", robots, 20).of(1)
+  expect walled.map(frame => frame.right.heard()) == List.filled_by(20, tick => {
+    u8(if tick == 1 + 6 { 50 } else { 0 })
+  })
+}
+
+test "a robot's own motors mask what it would hear at rest" {
+  other = robot(still, 4, 0)
+  resting = replay_of(".....", [other, robot(still, 0, 0)], 5).at(4)[1].left
+  expect resting == Hearing { arrived: 30, threshold: 20 } and resting.heard() == 30
+  driving = replay_of(".....", [other, robot(forward, 0, 0)], 5).at(4)[1].left
+  expect driving.is_masked() and driving.threshold == 47 and driving.heard() == 0
+}
+
+// Chirps out all that its ears tell it, so any leak would show in its noise.
+const echo = "add chirp left_ear right_ear\nadd chirp chirp 45"
+
+test "a masked chirp changes nothing that the listener does" {
+  drawing = "7" + ".".repeat(20)
+  listener = robot(echo, 0, 0)
+  noises = [still, chirp_once, "set chirp 100"].map(source => {
+    replay_of(drawing, [listener, robot(source, 20, 0)], 30).of(0).map(frame => frame.noise)
+  })
+
+  // These arrive at 16, 62 and 72 dB, against the fan's 70.
+  expect noises[1] == noises[0] and noises[2] != noises[0]
+}

@@ -42,7 +42,7 @@ const shielding: Decibels = 25
 // One ear in one tick. `arrived` is the loudest sound from another robot, even if it's masked.
 pub data Hearing { arrived: Decibels, threshold: Decibels }
 
-pub fn Hearing.new(arrived: Decibels, hum: Decibels, own_noise: Decibels) -> Hearing {
+internal fn Hearing.new(arrived: Decibels, hum: Decibels, own_noise: Decibels) -> Hearing {
   claim result.arrived == arrived
   claim result.threshold == max(20, max(Int(hum), Int(own_noise) - 25))
 

@@ -11,6 +11,7 @@ import ./floor { Direction, Place }
 import ./machine { Machine }
 import ./motion { Body, Move, Wheels }
 import ./program { Program }
+import ./replay { Frame, Outcome, Replay, Tag }
 import ./tagging
 
 const loudest_chirp = 100
@@ -27,12 +28,6 @@ pub data Game {
   freeze_ticks: u8 = 40,
 }
 
-// The place is where the tagged robot stood.
-pub data Tag { tick: Size, tagger: Size, tagged: Size, place: Place }
-
-// `ticks_as_it` has a score for each robot, and the lowest wins.
-pub data Outcome { tags: List<Tag>, ticks_as_it: List<Size> }
-
 pub type GameError = first_it_is_missing | not_on_floor(Size) | tile_is_taken(Size)
 
 GameError is Shown {
@@ -46,13 +41,24 @@ GameError is Shown {
 }
 
 pub fn play(arena: Arena, game: Game) -> Outcome fails GameError {
+  run(arena, game, _ => {})
+}
+
+pub fn record(arena: Arena, game: Game) -> Replay fails GameError {
+  var frames = List<Frame>()
+  outcome = run(arena, game, frame => frames.push(frame))
+  Replay { outcome, frames }
+}
+
+// This is inlined, so that `play` doesn't pay for the frames that it ignores.
+inline fn run(arena: Arena, game: Game, watch: fn(Frame)) -> Outcome fails GameError {
   check_starts(arena, game)
   var state = State.new(arena, game)
   for tick in 0..game.ticks {
     state.move_robots(arena, tick)
     state.tag(arena, tick, game.freeze_ticks)
     state.make_noise(arena, tick)
-    state.listen_and_think(arena, tick)
+    state.listen_and_think(arena, tick, watch)
   }
 
   take state.outcome
@@ -136,13 +142,22 @@ inline fn State.make_noise(edit self, arena: Arena, tick: Size) {
   }
 }
 
-inline fn State.listen_and_think(edit self, arena: Arena, tick: Size) {
+inline fn State.listen_and_think(edit self, arena: Arena, tick: Size, watch: fn(Frame)) {
   for robot, body in @bodies {
     tile = arena.floor.id(body.place)
     arrived = @air.listen(arena.paths, robot, tick, tile, body.heading)
     hum = arena.hum.at(arena.paths, tile, body.heading, tick)
     left = Hearing.new(arrived.left, hum.left, @noises[robot])
     right = Hearing.new(arrived.right, hum.right, @noises[robot])
+    watch(Frame {
+      x: u16(body.place.x),
+      y: u16(body.place.y),
+      heading: body.heading,
+      is_it: robot == @it,
+      noise: @noises[robot],
+      left,
+      right,
+    })
 
     edit machine = @machines[robot]
     if not machine.is_awake(tick) { continue }

@@ -1,0 +1,38 @@
+// What a game returns.
+import ./decibels { Decibels }
+import ./ears { Hearing }
+import ./floor { Direction, Place }
+
+// The place is where the tagged robot stood.
+pub data Tag { tick: Size, tagger: Size, tagged: Size, place: Place }
+
+// `ticks_as_it` has a score for each robot, and the lowest wins.
+pub data Outcome { tags: List<Tag>, ticks_as_it: List<Size> }
+
+// One robot at the end of one tick, with the noise that it made and what reached each of its ears.
+pub data Frame {
+  x: u16,
+  y: u16,
+  heading: Direction,
+  is_it: Bool,
+  noise: Decibels,
+  left: Hearing,
+  right: Hearing,
+}
+
+pub fn Frame.place(self) -> Place { Place { x: @x, y: @y } }
+
+// The frames are in order of tick, and then of robot.
+pub data Replay { outcome: Outcome, frames: List<Frame> }
+
+// Every robot's frame for one of the game's ticks.
+pub fn Replay.at(self, tick: Size) -> [Frame] { @frames.chunk(tick, @robot_count()) }
+
+// One robot's frame for every tick.
+pub fn Replay.of(self, robot: Size) -> List<Frame> {
+  require robot < @robot_count()
+
+  List.filled_by(@frames.size / @robot_count(), tick => @at(tick)[robot])
+}
+
+fn Replay.robot_count(self) -> Size { @outcome.ticks_as_it.size }
