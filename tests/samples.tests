@@ -1,5 +1,7 @@
-// Makes up arenas from a seed.
+// Makes up arenas, programs and games from a seed.
+import earshot { Direction, Game, Place, Program, Robot }
 import random { Rng }
+import ./plain_sound { Spot }
 
 // Some are long and thin, so that delays are long, and some are small, so that robots meet.
 pub fn any_drawing(edit rng: Rng) -> Text {
@@ -27,4 +29,100 @@ pub fn any_drawing(edit rng: Rng) -> Text {
   }
 
   drawing
+}
+
+pub data Entrant { bytes: List<u8>, spot: Spot, heading: Int }
+
+pub data Sample {
+  drawing: Text,
+  entrants: List<Entrant>,
+  ticks: Size,
+  first_it: Size,
+  seed: Int,
+  freeze_ticks: u8,
+}
+
+pub fn Sample.game(self) -> Game {
+  robots = @entrants.map(entrant => Robot {
+    program: Program.load(entrant.bytes),
+    place: Place { x: entrant.spot.0, y: entrant.spot.1 },
+    heading: Direction.all[entrant.heading],
+  })
+
+  Game { robots, ticks: @ticks, first_it: @first_it, seed: @seed, freeze_ticks: @freeze_ticks }
+}
+
+pub fn any_sample(seed: Int) -> Sample {
+  var rng = random.new(seed)
+  drawing = any_drawing(edit rng)
+  var spots = List<Spot>()
+  for y, row in drawing.lines() {
+    for x, symbol in row.bytes {
+      if symbol != '#' { spots.push((x, y)) }
+    }
+  }
+
+  count = rng.between(2, 6)
+  var entrants = List<Entrant>()
+  for spot in rng.sample(spots, count) {
+    entrants.push(Entrant { bytes: any_program(edit rng), spot, heading: rng.below(8) })
+  }
+
+  first_it = rng.below(entrants.size)
+  Sample { drawing, entrants, ticks: 120, first_it, seed, freeze_ticks: u8(rng.below(12)) }
+}
+
+// Drives about at full speed, and chirps a number that depends on all of its sensors, so that a
+// wrong reading shows in the replay.
+const wanderer = """
+  mul e left_ear 3
+  sub e e right_ear
+  add e e left_threshold
+  sub e e right_threshold
+  add e e frozen
+  add e e clock
+  add e e on_rug
+  sub e e is_it
+  div f e 30
+  mul f f 30
+  sub e e f
+  add chirp e 68
+  set left_wheel 7
+  set right_wheel 7
+  if_equal bumped 0 onward
+  set right_wheel -7
+  onward:
+  """
+
+// Most begin with the wanderer, since robots with wholly random programs seldom get anywhere.
+fn any_program(edit rng: Rng) -> List<u8> {
+  var bytes = if rng.below(4) > 0 { earshot.assemble(wanderer) } else { List<u8>() }
+  extra = rng.below(12)
+  count = bytes.size / 4 + extra
+  for _ in 0..extra {
+    opcode = rng.below(14)
+    var operands = [any_value(edit rng), any_value(edit rng), any_value(edit rng)]
+    match opcode {
+      0 => operands[0] = u8.wrap(rng.between(-1, 40))
+      1..=8 => operands[0] = any_writable(edit rng)
+      9 => operands[0] = u8(rng.between(0, count))
+      else => operands[2] = u8(rng.between(0, count))
+    }
+
+    bytes.push(u8(opcode))
+    bytes.extend(operands)
+  }
+
+  bytes
+}
+
+fn any_writable(edit rng: Rng) -> u8 { [u8(0x80), 0x81, 0x8f, 0x90, 0x91, 0x92][rng.below(6)] }
+
+fn any_value(edit rng: Rng) -> u8 {
+  match rng.below(4) {
+    0 => any_writable(edit rng)
+    1 => u8(rng.between(0x93, 0x9b))
+    2 => u8.wrap(rng.between(-7, 7))
+    else => u8(rng.below(256))
+  }
 }

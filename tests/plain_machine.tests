@@ -1,0 +1,56 @@
+// A slow, plain version of a robot's computer, which reads the program's bytes as it goes.
+import random { Rng }
+
+// The registers are kept by their operand bytes.
+pub data Computer {
+  bytes: List<u8>,
+  rng: Rng,
+  registers: Map<Int, Int> = Map(),
+  address: Int = 0,
+  rest: Int = 0,
+}
+
+pub fn Computer.value(self, operand: Int) -> Int {
+  if operand < 0x80 { return operand }
+  if operand > 0x9b { return operand - 256 }
+  @registers.get(operand) else 0
+}
+
+pub fn Computer.store(edit self, operand: Int, value: Int) {
+  @registers[operand] = (value + 32_768).floor_mod(65_536) - 32_768
+}
+
+pub fn Computer.think(edit self) {
+  @rest -= 1
+  if @rest > 0 { return }
+  for _ in 0..32 {
+    at = 4 * @address
+    if at == @bytes.size {
+      @address = 0
+      return
+    }
+
+    [opcode, first, second, third] = @bytes[at..at + 4].map(byte => Int(byte)) else panic("4 bytes")
+    (x, y, z) = (@value(first), @value(second), @value(third))
+    @address += 1
+    match opcode {
+      0 => {
+        @rest = x
+        return
+      }
+      1 => @store(first, y)
+      2 => @store(first, y + z)
+      3 => @store(first, y - z)
+      4 => @store(first, y * z)
+      5 => @store(first, if z == 0 { 0 } else { y / z })
+      6 => @store(first, min(y, z))
+      7 => @store(first, max(y, z))
+      8 => {
+        number = if y > 0 { @rng.below(y) } else { 0 }
+        @store(first, number)
+      }
+      9 => @address = first
+      else => if [x == y, x != y, x < y, x >= y][opcode - 10] { @address = third }
+    }
+  }
+}
