@@ -13,6 +13,7 @@
 
 pub module
 
+import parallel
 import ./engine/arena as arenas
 import ./engine/assembler
 import ./engine/ears
@@ -53,3 +54,24 @@ pub fn play(arena: Arena, game: Game) -> Outcome fails GameError { games.play(ar
 
 // Plays a game, and also returns where each robot was and what it heard, in 12 bytes for each tick.
 pub fn record(arena: Arena, game: Game) -> Replay fails GameError { games.record(arena, game) }
+
+// The first game in a batch that couldn't be played, by its position.
+pub data BatchError { game: Size, error: GameError }
+
+BatchError is Shown {
+  fn text(self) -> Text { "game {@game}: {@error}" }
+}
+
+// Plays many games on all cores, and returns their outcomes in the same order.
+pub fn play_all(arena: Arena, batch: [Game]) -> List<Outcome> fails BatchError {
+  parallel.filled_by(batch.size, game => {
+    play(arena, batch[game]) catch error { fail BatchError { game, error } }
+  })
+}
+
+// Records many games on all cores, and returns their replays in the same order.
+pub fn record_all(arena: Arena, batch: [Game]) -> List<Replay> fails BatchError {
+  parallel.filled_by(batch.size, game => {
+    record(arena, batch[game]) catch error { fail BatchError { game, error } }
+  })
+}

@@ -103,3 +103,26 @@ test "a masked chirp changes nothing that the listener does" {
   // These arrive at 16, 62 and 72 dB, against the fan's 70.
   expect noises[1] == noises[0] and noises[2] != noises[0]
 }
+
+test "a batch gives each game's own result, in order" {
+  arena = Arena.parse("......\n......")
+  restless = "random left_wheel 8\nrandom right_wheel 8\nwait 5"
+  robots = [robot(restless, 0, 0), robot(restless, 3, 1)]
+  batch = List.filled_by(6, seed => Game { robots, ticks: 200, seed })
+  replays = record_all(arena, batch)
+  expect replays == batch.map(game => record(arena, game)) and replays[0] != replays[1]
+  expect play_all(arena, batch) == replays.map(played => played.outcome)
+  expect play_all(arena, []).is_empty()
+}
+
+test "a batch names its first bad game" {
+  arena = Arena.parse(".#")
+  batch = [0, 1, 1].map(x => Game { robots: [robot(still, x, 0)], ticks: 1 })
+  expect play_all(arena, batch) fails BatchError { game: 1, error: :not_on_floor(0) }
+  _ = record_all(arena, batch) catch error {
+    expect "{error}" == "game 1: robot 0 starts in a wall, or outside the arena"
+    return
+  }
+
+  expect false
+}
