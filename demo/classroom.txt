@@ -1,0 +1,10 @@
+##############################
+#..........#.................#
+#..~~~~....#.................#
+#..~~~~....#.....#####.......#
+#..~~~~..........#...........#
+#................#...........#
+#..........#.....#......~~~..#
+#..........#............~~~..#
+#5.........#................5#
+##############################
