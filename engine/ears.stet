@@ -1,6 +1,5 @@
 // A robot's two microphones. They point 45 degrees to each side of its heading, and its body
 // shadows them from sound that comes from elsewhere.
-import arrays
 import ./decibels { Decibels }
 import ./floor { Direction }
 import ./paths { Bearings }
@@ -11,19 +10,20 @@ pub data Stereo { left: Decibels, right: Decibels }
 const shadow_by_angle: [Decibels; 8] = [0, 2, 5, 8, 10, 8, 5, 2]
 
 // The loss at each ear, by the robot's heading and then by a route's bearings.
-pub const shadows: [[Stereo; 256]; 8] =
-  arrays.map(Direction.all, heading => shadows_facing(heading))
+pub const shadows = tabulate_shadows()
 
-fn shadows_facing(heading: Direction) -> [Stereo; 256] {
-  var by_bearings = [Stereo { left: 0, right: 0 }; 256]
-  for bearings in 0..256 {
-    by_bearings[bearings] = Stereo {
-      left: shadow(heading.turned(-1), u8(bearings)),
-      right: shadow(heading.turned(1), u8(bearings)),
+fn tabulate_shadows() -> [[Stereo; 256]; 8] {
+  var losses = [[Stereo { left: 0, right: 0 }; 256]; 8]
+  for heading in Direction.all {
+    for bearings in 0..256 {
+      losses[Int(heading)][bearings] = Stereo {
+        left: shadow(heading.turned(-1), u8(bearings)),
+        right: shadow(heading.turned(1), u8(bearings)),
+      }
     }
   }
 
-  by_bearings
+  losses
 }
 
 // Sound that comes from several bearings takes the best way in. One with no bearing was made on the

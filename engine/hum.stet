@@ -1,5 +1,4 @@
 // The fans' hum at each tile. They all switch on at tick 0, and their powers add up as they arrive.
-import arrays
 import parallel
 import ./decibels { Decibels }
 import ./ears { Stereo, shadows }
@@ -37,7 +36,8 @@ fn steady_hum(fans: [Fan], routes: [Route]) -> SteadyHum {
     if routes[fan.tile].exists() { from_tick = max(from_tick, routes[fan.tile].delay) }
   }
 
-  levels = arrays.map(Direction.all, heading => hum_so_far(fans, routes, heading, from_tick))
+  var levels = [Stereo { left: 0, right: 0 }; 8]
+  for at, heading in Direction.all { levels[at] = hum_so_far(fans, routes, heading, from_tick) }
   SteadyHum { from_tick, levels }
 }
 

@@ -1,6 +1,5 @@
 // The shortest path between every two tiles, worked out once for a floor, so that a game only has
 // to look up what a sound's journey does to it.
-import arrays
 import parallel
 import ./decibels { Decibels, unit_power }
 import ./floor { Direction, Floor, TileId }
@@ -51,7 +50,7 @@ data Junction { x: u16, y: u16, exits: Bearings, is_rug: Bool }
 // What all the searches of one floor share. The two lists of losses are indexed by a length.
 type Survey {
   junctions: List<Junction>,
-  id_offsets: [Int; 8],
+  id_offsets: List<Int>,
   spreading_losses: List<Decibels>,
   detour_losses: List<Decibels>,
 }
@@ -60,7 +59,7 @@ fn Survey.new(floor: Floor) -> Survey {
   length_count = diagonal_step * floor.tiles.size
   Survey {
     junctions: List.filled_by(floor.tiles.size, id => junction_at(floor, u16(id))),
-    id_offsets: arrays.map(Direction.all, way => way.dy * floor.width + way.dx),
+    id_offsets: Direction.all.map(way => way.dy * floor.width + way.dx),
     spreading_losses: List.filled_by(length_count, length => spreading_loss(length)),
     detour_losses: List.filled_by(length_count, detour => detour_loss(detour)),
   }
