@@ -1,0 +1,62 @@
+// Runs what the ordinary tests can't: real threads, and the largest arenas that are taken by
+// default.
+import earshot { Arena, Game, Place, Program, Robot }
+import ../demo/classroom
+
+data Wrong { problem: Text }
+
+fn check(holds: Bool, problem: Str) {
+  if not holds { fail Wrong { problem } }
+}
+
+fn main() {
+  threads_change_nothing()
+  chirp_crosses_the_longest_corridor()
+  every_tile_has_a_fan_and_a_robot()
+  long_game_stays_quiet()
+}
+
+fn robot(source: Str, x: Int, y: Int) -> Robot {
+  Robot { program: Program.load(earshot.assemble(source)), place: Place { x, y } }
+}
+
+fn threads_change_nothing() {
+  arena = Arena.parse(classroom.drawing)
+  games = classroom.tournament(200, 500)
+  one_by_one = games.map(game => earshot.record(arena, game))
+  check(earshot.record_all(arena, games) == one_by_one, "a batch's replays differ")
+  outcomes = one_by_one.map(replay => replay.outcome)
+  check(earshot.play_all(arena, games) == outcomes, "a batch's outcomes differ")
+}
+
+// 4,095 tiles take 2,048 ticks, and lose 72 dB. The right ear's shadow takes 2 more.
+fn chirp_crosses_the_longest_corridor() {
+  arena = Arena.parse(".".repeat(4096))
+  robots = [robot("", 0, 0), robot("set chirp 100\nrest: wait 127\njump rest", 4095, 0)]
+  heard =
+    earshot.record(arena, Game { robots, ticks: 10_000 }).of(0).map(frame => frame.right.heard())
+  check(heard[1 + 2048] == 26 and heard.count(level => level > 0) == 1, "the far chirp is wrong")
+}
+
+fn every_tile_has_a_fan_and_a_robot() {
+  arena = Arena.parse("{"9".repeat(64)}\n".repeat(64))
+  robots =
+    List.filled_by(4096, id => robot("set left_wheel 7\nset right_wheel 7", id % 64, id / 64))
+  replay = earshot.record(arena, Game { robots, ticks: 6, freeze_ticks: 0 })
+  for id, frame in replay.at(5) {
+    check(frame.place() == robots[id].place, "a robot moved in a full arena")
+    check(frame.left.is_masked() and frame.left.threshold > 90, "the fans didn't mask a neighbor")
+  }
+
+  check(replay.outcome.tags.size == 6, "a full arena should have a tag in each tick")
+}
+
+// Delays and the robots' clocks are 16 bits, and this outlasts both.
+fn long_game_stays_quiet() {
+  robots = [robot("", 0, 0), robot("set chirp 100", 2, 0)]
+  frames = earshot.record(Arena.parse(".#9"), Game { robots, ticks: 200_000 }).of(0)
+  check(
+    frames.all(frame => frame.left.arrived == 0 and frame.left.threshold == 20),
+    "a wall leaked",
+  )
+}
