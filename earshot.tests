@@ -126,3 +126,23 @@ test "a batch names its first bad game" {
 
   expect false
 }
+
+// What a player is told about a bad arena, program or game.
+fn complaint(drawing: Str, bytes: [u8], first_it: Size) -> Text {
+  arena = Arena.parse(drawing, max_tiles: 4) catch error { return "{error}" }
+  program = Program.load(bytes) catch error { return "{error}" }
+  robots = [0, 0].map(x => Robot { program, place: Place { x, y: 0 } })
+  _ = play(arena, Game { robots, ticks: 1, first_it }) catch error { return "{error}" }
+  "none"
+}
+
+test complaint {
+  "", [], 0                         => "the drawing has no tiles"
+  "..\n.", [], 0                    => "row 1 isn't as long as row 0"
+  ".x", [], 0                       => "the symbol at x 1, y 0 isn't . ~ # or 1 to 9"
+  ".....", [], 0                    => "the drawing has more tiles than max_tiles, which is 4"
+  ".", [0], 0                       => "the instruction at byte 0 has fewer than 4 bytes"
+  ".", [0, 0, 0, 0, 99, 0, 0, 0], 0 => "the instruction at byte 4 has an unknown opcode"
+  ".", [], 2                        => "first_it isn't one of the robots"
+  ".", [], 0                        => "robot 1 starts on another robot's tile"
+}

@@ -48,7 +48,7 @@ DrawingError is Shown {
       :empty => "the drawing has no tiles"
       :uneven_row(y) => "row {y} isn't as long as row 0"
       :unknown_symbol(place) => "the symbol at x {place.x}, y {place.y} isn't . ~ # or 1 to 9"
-      :too_many_tiles(limit) => "the drawing has more than max_tiles, which is {limit}"
+      :too_many_tiles(limit) => "the drawing has more tiles than max_tiles, which is {limit}"
     }
   }
 }
