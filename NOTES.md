@@ -22,3 +22,23 @@ SPEC.md is a brief, so these were decided here. The owner may want another answe
 6. No robot drives through a wall or another robot.
 7. No player's program or drawing can crash or hang a game, and the same game always plays out the
    same way, on any number of cores.
+
+## Other rules that a user would notice
+- A sound's delay is measured from the tile where it was made to the tile where the listener is now,
+  and is rounded up to a whole tick. Both ears get it in the same tick.
+- When robots close in, several noises can arrive in one tick, and the loudest counts. When they
+  part, the newest noise is drawn out until the next one arrives, so a chirp may last longer.
+- A diagonal step counts as 1.4 tiles, and each loss is rounded down to a whole decibel.
+- If several paths are shortest, the sound gets the fewest rugs and the least shadow of any of them.
+  A rug at either end of a path counts.
+- Robots' noises don't add up, and nor do they raise another robot's threshold. Only fans add up.
+- A robot can drive over a fan, and everything beyond a drawing's edge is wall.
+- A drawing's blank lines, and the spaces around a row, are ignored.
+- A robot turns before it steps. A blocked step makes no extra noise, and its travel is lost.
+- A robot can't step onto a tile in the same tick that another leaves it.
+- If "it" touches several robots, it tags the one most nearly ahead, and the right one in a tie.
+- A frozen robot still listens, thinks and chirps. Its motors sound as they do at rest.
+- A sleeping program misses what's heard meanwhile, though the replay shows it.
+- The tick of a tag counts toward the tagged robot's time as "it".
+- A robot's random numbers depend on the game's seed and its starting tile.
+- If a game in a batch has a bad start, the whole batch fails, and names the first such game.
