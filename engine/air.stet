@@ -6,10 +6,10 @@
 // are slower than sound, so those are always the oldest ones.
 import ./decibels { Decibels }
 import ./ears { Stereo, shadows }
-import ./floor { Direction, TileId }
-import ./paths { Paths }
+import ./floor { Direction }
+import ./paths { Paths, Spot }
 
-pub data Noise { tile: TileId, loudness: Decibels }
+pub data Noise { tile: Spot, loudness: Decibels }
 
 // A listener's cursor in one ring. `next_tick` is when the oldest noise still on its way was made.
 data Cursor { ring_start: Size, next_tick: Size }
@@ -18,17 +18,16 @@ data Cursor { ring_start: Size, next_tick: Size }
 pub type Air { ring_size: Size, rings: List<Noise>, cursors: List<List<Cursor>> }
 
 // Takes the tile that each robot starts on.
-pub fn Air.new(paths: Paths, starts: [TileId]) -> Air {
+pub fn Air.new(paths: Paths, starts: [Spot]) -> Air {
   ring_size = 1 << paths.longest_delay.bit_width()
   Air {
     ring_size,
     rings: List.filled(starts.size * ring_size, Noise { tile: 0, loudness: 0 }),
     cursors: List.filled_by(starts.size, listener => {
       // A robot can't leave its room, so a pair that has no path now never will.
-      routes = paths.to(starts[listener])
       var cursors = List<Cursor>()
       for source, tile in starts {
-        if source != listener and routes[tile].exists() {
+        if source != listener and paths.connects(starts[listener], tile) {
           cursors.push(Cursor { ring_start: source * ring_size, next_tick: 0 })
         }
       }
@@ -50,17 +49,16 @@ pub inline fn Air.listen(
   paths: Paths,
   listener: Size,
   tick: Size,
-  tile: TileId,
+  tile: Spot,
   heading: Direction,
 ) -> Stereo {
-  routes = paths.to(tile)
-  shadow_by_bearings = shadows[Int(heading)]
   ring_mask = @ring_size - 1
   var left = 0, right = 0
   for edit cursor in @cursors[listener] {
     // This stops at this tick's noise if not before, since that's at least a tile away.
     var end = cursor.next_tick
-    while end + routes[@rings[cursor.ring_start + (end & ring_mask)].tile].delay <= tick {
+    while end + paths.route(tile, @rings[cursor.ring_start + (end & ring_mask)].tile).delay
+        <= tick {
       end += 1
     }
 
@@ -70,11 +68,10 @@ pub inline fn Air.listen(
     // none does, and then the last one is drawn out to fill the gap.
     for made_at in min(cursor.next_tick, end - 1)..end {
       noise = @rings[cursor.ring_start + (made_at & ring_mask)]
-      route = routes[noise.tile]
-      shadow = shadow_by_bearings[route.bearings]
+      route = paths.route(tile, noise.tile)
       level = Int(noise.loudness) - route.loss
-      left = max(left, level - shadow.left)
-      right = max(right, level - shadow.right)
+      left = max(left, level - shadows[Int(heading.turned(-1))][route.bearings])
+      right = max(right, level - shadows[Int(heading.turned(1))][route.bearings])
     }
 
     cursor.next_tick = end

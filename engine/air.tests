@@ -51,9 +51,9 @@ test "a steady noise has no gaps as two robots part" {
 
 test "the loudest noise masks the others, and none comes from a sealed room" {
   paths = Paths.new(Floor.parse("...#."))
-  var air = Air.new(paths, [0, 1, 2, 4])
+  var air = Air.new(paths, [0, 1, 2, 3])
   for tick in 0..10 {
-    for source, (tile, loudness) in [(0, 100), (1, 40), (2, 60), (4, 100)] {
+    for source, (tile, loudness) in [(0, 100), (1, 40), (2, 60), (3, 100)] {
       air.emit(source, tick, Noise { tile: u16(tile), loudness: u8(loudness) })
     }
 

@@ -2,7 +2,7 @@
 import ./decibels { Decibels }
 import ./floor { DrawingError, Floor, Place, Tile, TileCount, default_max_tiles }
 import ./hum { Hum }
-import ./paths { Paths }
+import ./paths { Paths, Spot }
 
 pub type Arena {
   internal readonly floor: Floor,
@@ -11,7 +11,7 @@ pub type Arena {
 }
 
 // Reads a drawing in which . is bare floor, ~ is a rug, # is a wall, and 1 to 9 is a fan of 10 to
-// 90 dB. This takes time, and 4 bytes, for each pair of tiles, so keep the result.
+// 90 dB. This takes time, and 4 bytes, for each pair of open tiles, so keep the result.
 pub fn Arena.parse(drawing: Str, max_tiles: TileCount = default_max_tiles) -> Arena
     fails DrawingError {
   floor = Floor.parse(drawing, max_tiles)
@@ -32,7 +32,11 @@ pub data SoundPath { delay: Int, loss: Decibels }
 
 // Returns none if either place is a wall or off the floor, or if walls seal one from the other.
 pub fn Arena.sound_path(self, from: Place, to: Place) -> SoundPath? {
-  if not @floor.has(from) or not @floor.has(to) { return none }
-  route = @paths.to(@floor.id(to))[@floor.id(from)]
-  if route.exists() { SoundPath { delay: route.delay, loss: route.loss } } else { none }
+  if not @floor.is_open(from) or not @floor.is_open(to) { return none }
+  if not @paths.connects(@spot(to), @spot(from)) { return none }
+  route = @paths.route(@spot(to), @spot(from))
+  SoundPath { delay: route.delay, loss: route.loss }
 }
+
+// The place has to be open.
+internal fn Arena.spot(self, place: Place) -> Spot { @paths.spot(@floor.id(place)) }

@@ -19,8 +19,23 @@ pub fn power(level: Decibels) -> Int {
   powers[level]
 }
 
+// The loudness of the least amount that has each number of bits.
+const levels_by_width: List<Int> =
+  List.filled_by(64, width => { powers[1..].count(each => each.bit_width() < width) })
+
 // The loudness of some power, rounded down. Less than `unit_power` is silent.
-pub fn of_power(amount: Int) -> Decibels { u8(powers[1..].partition_point(each => each <= amount)) }
+pub fn of_power(amount: Int) -> Decibels {
+  require amount >= 0
+
+  // One more bit is just over 3 dB.
+  least = levels_by_width[amount.bit_width()]
+  var level = least
+  for louder in 1..=4 {
+    level += Int(least + louder < 160 and powers[least + louder] <= amount)
+  }
+
+  u8(level)
+}
 
 // What's left of a sound after a loss. It can fade to silence, and no further.
 pub fn faded(level: Decibels, loss: Decibels) -> Decibels { level.saturating_sub(loss) }

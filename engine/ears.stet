@@ -2,25 +2,20 @@
 // shadows them from sound that comes from elsewhere.
 import ./decibels { Decibels }
 import ./floor { Direction }
-import ./paths { Bearings }
+import ./survey { Bearings }
 
 pub data Stereo { left: Decibels, right: Decibels }
 
 // The loss at an ear, by the eighths of a circle between where it points and the sound's bearing.
 const shadow_by_angle: [Decibels; 8] = [0, 2, 5, 8, 10, 8, 5, 2]
 
-// The loss at each ear, by the robot's heading and then by a route's bearings.
+// The loss at an ear, by the direction that it points in and then by a route's bearings.
 pub const shadows = tabulate_shadows()
 
-fn tabulate_shadows() -> [[Stereo; 256]; 8] {
-  var losses = [[Stereo { left: 0, right: 0 }; 256]; 8]
-  for heading in Direction.all {
-    for bearings in 0..256 {
-      losses[Int(heading)][bearings] = Stereo {
-        left: shadow(heading.turned(-1), u8(bearings)),
-        right: shadow(heading.turned(1), u8(bearings)),
-      }
-    }
+fn tabulate_shadows() -> [[Decibels; 256]; 8] {
+  var losses = [[Decibels(0); 256]; 8]
+  for ear in Direction.all {
+    for bearings in 0..256 { losses[Int(ear)][bearings] = shadow(ear, u8(bearings)) }
   }
 
   losses

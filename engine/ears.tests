@@ -1,6 +1,6 @@
 fn shadow_from(heading: Direction, ways: [Direction]) -> (Int, Int) {
-  found = shadows[Int(heading)][ways.sum(way => 1 << Int(way))]
-  (found.left, found.right)
+  bearings = ways.sum(way => 1 << Int(way))
+  (shadows[Int(heading.turned(-1))][bearings], shadows[Int(heading.turned(1))][bearings])
 }
 
 test "the ear that's nearer a sound hears more of it" {

@@ -88,7 +88,7 @@ type State {
 }
 
 fn State.new(arena: Arena, game: Game) -> State {
-  starts = game.robots.map(robot => arena.floor.id(robot.place))
+  starts = game.robots.map(robot => arena.spot(robot.place))
   State {
     bodies: game.robots.map(robot => Body { place: robot.place, heading: robot.heading }),
     // A robot's luck goes by its starting tile, so that it doesn't depend on the list's order.
@@ -138,15 +138,15 @@ inline fn State.make_noise(edit self, arena: Arena, tick: Size) {
     machine.set(:chirp, 0)
     loudness = max(chirp, @wheels[robot].noise(arena.floor.tiles[tile] is :rug))
     @noises[robot] = loudness
-    @air.emit(robot, tick, Noise { tile, loudness })
+    @air.emit(robot, tick, Noise { tile: arena.paths.spot(tile), loudness })
   }
 }
 
 inline fn State.listen_and_think(edit self, arena: Arena, tick: Size, watch: fn(Frame)) {
   for robot, body in @bodies {
     tile = arena.floor.id(body.place)
-    arrived = @air.listen(arena.paths, robot, tick, tile, body.heading)
-    hum = arena.hum.at(arena.paths, tile, body.heading, tick)
+    arrived = @air.listen(arena.paths, robot, tick, arena.paths.spot(tile), body.heading)
+    hum = arena.hum.at(arena.paths.spot(tile), body.heading, tick)
     left = Hearing.new(arrived.left, hum.left, @noises[robot])
     right = Hearing.new(arrived.right, hum.right, @noises[robot])
     watch(Frame {

@@ -1,60 +1,66 @@
-// The fans' hum at each tile. They all switch on at tick 0, and their powers add up as they arrive.
+// The fans' hum at each spot. They all switch on at tick 0, and their powers add up as they arrive.
 import parallel
 import ./decibels { Decibels }
 import ./ears { Stereo, shadows }
-import ./floor { Direction, Floor, TileId }
-import ./paths { Paths, Route }
+import ./floor { Direction, Floor }
+import ./paths { Paths, Route, Spot }
 
-data Fan { tile: TileId, loudness: Decibels }
+data Fan { spot: Spot, loudness: Decibels }
 
-// A tile's hum by heading, from the tick at which the last fan's sound gets there.
-data SteadyHum { from_tick: u16, levels: [Stereo; 8] }
+// The hum from some tick on, by the direction that an ear points in.
+data Stage { from_tick: u16, levels: [Decibels; 8] }
 
-pub type Hum { fans: List<Fan>, steady: List<SteadyHum> }
+// A spot's hum changes in stages, and is steady once the last fan's sound has got there. `rising`
+// has the stages before that.
+pub type Hum { steady: List<Stage>, rising: List<List<Stage>> }
 
 pub fn Hum.new(floor: Floor, paths: Paths) -> Hum {
   var fans = List<Fan>()
-  for id, tile in floor.tiles {
-    if tile is :fan(loudness) { fans.push(Fan { tile: u16(id), loudness }) }
+  for spot, tile in paths.tiles {
+    if floor.tiles[tile] is :fan(loudness) { fans.push(Fan { spot: u16(spot), loudness }) }
   }
 
-  Hum {
-    steady: parallel.filled_by(floor.tiles.size, id => steady_hum(fans, paths.to(u16(id)))),
-    fans,
+  var rising = parallel.filled_by(paths.tiles.size, spot => stages_at(u16(spot), fans, paths))
+  var steady = List<Stage>()
+  for edit stages in rising {
+    steady.push(stages.pop() else panic("a hum starts with a stage"))
   }
+
+  Hum { steady, rising }
 }
 
-pub inline fn Hum.at(self, paths: Paths, tile: TileId, heading: Direction, tick: Size) -> Stereo {
-  steady = @steady[tile]
-  if tick >= steady.from_tick { return steady.levels[Int(heading)] }
-  hum_so_far(@fans, paths.to(tile), heading, tick)
+pub inline fn Hum.at(self, spot: Spot, heading: Direction, tick: Size) -> Stereo {
+  steady = @steady[spot]
+  if tick >= steady.from_tick { return steady.facing(heading) }
+  rising = @rising[spot]
+  rising[rising.count(stage => stage.from_tick <= tick) - 1].facing(heading)
 }
 
-fn steady_hum(fans: [Fan], routes: [Route]) -> SteadyHum {
-  var from_tick: u16 = 0
+inline fn Stage.facing(self, heading: Direction) -> Stereo {
+  Stereo { left: @levels[Int(heading.turned(-1))], right: @levels[Int(heading.turned(1))] }
+}
+
+fn stages_at(spot: Spot, fans: [Fan], paths: Paths) -> List<Stage> {
+  var arrivals = List<(Route, Decibels)>()
   for fan in fans {
-    if routes[fan.tile].exists() { from_tick = max(from_tick, routes[fan.tile].delay) }
+    if paths.connects(spot, fan.spot) { arrivals.push((paths.route(spot, fan.spot), fan.loudness)) }
   }
 
-  var levels = [Stereo { left: 0, right: 0 }; 8]
-  for at, heading in Direction.all { levels[at] = hum_so_far(fans, routes, heading, from_tick) }
-  SteadyHum { from_tick, levels }
-}
+  arrivals.sort_by_int(((route, _)) => route.delay)
+  var stages: List<Stage> = [Stage { from_tick: 0, levels: [0; 8] }], powers = [0; 8]
+  for at, (route, loudness) in arrivals {
+    for ear in 0..8 {
+      level = decibels.faded(decibels.faded(loudness, route.loss), shadows[ear][route.bearings])
+      powers[ear] += if level == 0 { 0 } else { decibels.power(level) }
+    }
 
-fn hum_so_far(fans: [Fan], routes: [Route], heading: Direction, tick: Size) -> Stereo {
-  var left = 0, right = 0
-  for fan in fans {
-    route = routes[fan.tile]
-    if not route.exists() or route.delay > tick { continue }
-    level = decibels.faded(fan.loudness, route.loss)
-    shadow = shadows[Int(heading)][route.bearings]
-    left += power_unless_silent(decibels.faded(level, shadow.left))
-    right += power_unless_silent(decibels.faded(level, shadow.right))
+    if at + 1 < arrivals.size and arrivals[at + 1].0.delay == route.delay { continue }
+    var levels = [Decibels(0); 8]
+    for ear in 0..8 { levels[ear] = decibels.of_power(powers[ear]) }
+    if levels != stages[stages.size - 1].levels {
+      stages.push(Stage { from_tick: route.delay, levels })
+    }
   }
 
-  Stereo { left: decibels.of_power(left), right: decibels.of_power(right) }
-}
-
-fn power_unless_silent(level: Decibels) -> Int {
-  if level == 0 { 0 } else { decibels.power(level) }
+  stages
 }

@@ -1,7 +1,7 @@
 // How wheels move robots, and what stops them.
 import ./decibels { Decibels }
 import ./floor { Direction, Floor, Place }
-import ./paths { diagonal_step, straight_step }
+import ./survey { diagonal_step, straight_step }
 
 const top_speed = 7
 

@@ -1,167 +1,81 @@
-// The shortest path between every two tiles, worked out once for a floor, so that a game only has
-// to look up what a sound's journey does to it.
+// The shortest path between every two open tiles, worked out once for a floor, so that a game only
+// has to look up what a sound's journey does to it.
 import parallel
-import ./decibels { Decibels, unit_power }
-import ./floor { Direction, Floor, TileId }
+import ./decibels { Decibels }
+import ./floor { Floor, TileId }
+import ./survey { Bearings, Link, Survey, group_size }
 
-// Lengths are in fifths of a tile, and 7 is close to 5 times the root of 2.
-pub const straight_step = 5
-pub const diagonal_step = 7
-
-// Sound covers two tiles in a tick. The rings in air.stet rely on that being more than any step.
-const sound_speed = 2 * straight_step
-
-// Even a path of diagonal steps through every tile has a shorter delay than this.
-const no_path: u16 = 0xffff
-
-// A set of directions, with a bit for each in the order of `Direction.all`.
-pub type Bearings = u8
+// An open tile's number in the table. Spots that are close in number are close on the floor.
+pub type Spot = u16
 
 // The bearings are the directions in which the listener could set off along a shortest path.
 pub data Route { delay: u16, loss: Decibels, bearings: Bearings }
 
-const no_route = Route { delay: no_path, loss: 255, bearings: 0 }
-
-pub fn Route.exists(self) -> Bool { @delay != no_path }
-
-pub type Paths { tile_count: Size, routes: List<Route>, pub readonly longest_delay: u16 }
+// A path is the same both ways, so `links` has it only once, under the group of its higher spot. A
+// group's part has a row for each spot up to the group's last, and a row fills one cache line.
+//
+// Few floors have a delay that needs a second byte. Those bytes are kept by group in `overflows`,
+// where a group that has none has an empty list.
+pub type Paths {
+  spots: List<Spot>,
+  pub readonly tiles: List<TileId>,
+  links: List<Link>,
+  overflows: List<List<u8>>,
+  pub readonly longest_delay: u16,
+}
 
 pub fn Paths.new(floor: Floor) -> Paths {
-  tile_count = floor.tiles.size
+  tiles = open_tiles_in_strips(floor)
+  var spots = List.filled(floor.tiles.size, Spot(0))
+  for spot, tile in tiles { spots[tile] = u16(spot) }
+
   survey = Survey.new(floor)
-  var routes = List.filled(tile_count * tile_count, no_route)
-  var longest = List.filled(tile_count, u16(0))
-  parallel.each_index(tile_count, listener => {
-    edit row = routes.chunk(listener, tile_count)
-    if floor.tiles[listener] is not :wall {
-      longest[listener] = survey.find_routes(u16(listener), edit row)
-    }
+  group_count = tiles.size.ceil_div(group_size)
+  bounds = List.filled_by(group_count + 1, group => start_of(group))
+  var links = List.filled(start_of(group_count), Link { delay: 0, loss: 0, bearings: [0, 0] })
+  findings = parallel.map_parts(edit links, bounds, (group, edit part) => {
+    first = group * group_size
+    end = min(first + group_size, tiles.size)
+    survey.link(tiles[first..end], tiles[..end], edit part)
   })
 
-  Paths { tile_count, routes, longest_delay: longest.max() else panic("a floor has tiles") }
+  longest_delay = findings.map(found => found.longest_delay).max() else 0
+  Paths { spots, tiles, links, overflows: findings.map(found => found.overflows), longest_delay }
 }
 
-// The routes to one listener, by the tile that the sound starts from.
-pub fn Paths.to(self, listener: TileId) -> [Route] { @routes.chunk(listener, @tile_count) }
-
-// What the search needs to know of a tile. It's open toward each direction in `exits`.
-data Junction { x: u16, y: u16, exits: Bearings, is_rug: Bool }
-
-// What all the searches of one floor share. The two lists of losses are indexed by a length.
-type Survey {
-  junctions: List<Junction>,
-  id_offsets: List<Int>,
-  spreading_losses: List<Decibels>,
-  detour_losses: List<Decibels>,
-}
-
-fn Survey.new(floor: Floor) -> Survey {
-  length_count = diagonal_step * floor.tiles.size
-  Survey {
-    junctions: List.filled_by(floor.tiles.size, id => junction_at(floor, u16(id))),
-    id_offsets: Direction.all.map(way => way.dy * floor.width + way.dx),
-    spreading_losses: List.filled_by(length_count, length => spreading_loss(length)),
-    detour_losses: List.filled_by(length_count, detour => detour_loss(detour)),
-  }
-}
-
-fn junction_at(floor: Floor, id: TileId) -> Junction {
-  place = floor.place(id)
-  var exits: Bearings = 0
-  for way in Direction.all {
-    if floor.is_clear(place, place.step(way)) { exits |= 1 << Int(way) }
-  }
-
-  Junction { x: u16(place.x), y: u16(place.y), exits, is_rug: floor.tiles[id] is :rug }
-}
-
-// The inverse square law: 6 dB for each doubling of the distance, starting from one tile.
-fn spreading_loss(length: Int) -> Decibels {
-  decibels.of_power(unit_power * length * length / (straight_step * straight_step))
-}
-
-// As with a real noise barrier, this depends on how much longer the walls have made the path.
-fn detour_loss(detour: Int) -> Decibels { decibels.of_power(unit_power * (1 + detour)) }
-
-// The shortest paths to a tile that the search has seen so far, and the fewest rugs on any of them.
-data Trail { length: u32, rugs: u8, bearings: Bearings }
-
-const untried = Trail { length: u32.max_value(), rugs: 0, bearings: 0 }
-
-// Fills in the routes to one listener, and returns their longest delay. This is Dijkstra's search
-// with a bucket for each length. No step is longer than 7, so eight buckets can take turns.
-fn Survey.find_routes(self, listener: TileId, edit routes: [Route]) -> u16 {
-  home = @junctions[listener]
-  var trails = List.filled(@junctions.size, untried)
-  var buckets = List.filled(8, List<TileId>()), due = List<TileId>()
-  var waiting = 1, length: u32 = 0, longest_delay: u16 = 0
-  trails[listener] = Trail { length: 0, rugs: 0, bearings: 0 }
-  buckets[0].push(listener)
-  while waiting > 0 {
-    swap(edit due, edit buckets[length & 7])
-    waiting -= due.size
-    for id in due {
-      var trail = copy trails[id]
-      if trail.length < length { continue }  // A shorter path has reached it since it was queued.
-
-      // 255 rugs are enough to silence anything.
-      here = @junctions[id]
-      trail.rugs = trail.rugs.saturating_add(u8(here.is_rug))
-      routes[id] = @route(trail, open_length(home, here))
-      longest_delay = routes[id].delay
-
-      for way in 0..8 {
-        if (here.exits >> way) & 1 == 0 { continue }
-        next = id + @id_offsets[way]
-        further = Trail {
-          length: length + if way % 2 == 0 { straight_step } else { diagonal_step },
-          rugs: trail.rugs,
-          bearings: if length == 0 { 1 << way } else { trail.bearings },
-        }
-
-        if trails[next].offer(further) {
-          buckets[further.length & 7].push(u16(next))
-          waiting += 1
-        }
+// Goes along strips of four rows, a column at a time, so that a group is about four tiles square.
+fn open_tiles_in_strips(floor: Floor) -> List<TileId> {
+  var tiles = List<TileId>()
+  for top in 0..floor.height by 4 {
+    for x in 0..floor.width {
+      for y in top..min(top + 4, floor.height) {
+        id = y * floor.width + x
+        if floor.tiles[id] is not :wall { tiles.push(u16(id)) }
       }
     }
-
-    due.clear()
-    length += 1
   }
 
-  longest_delay
+  tiles
 }
 
-// Keeps the shorter trail, and returns whether that's the new one. Trails of the same length are
-// merged, so that the order of the search favors no direction.
-inline fn Trail.offer(edit self, other: Trail) -> Bool {
-  if other.length < @length {
-    self = other
-    return true
-  }
+inline fn start_of(group: Int) -> Int { group * (group + 1) * (group_size * group_size / 2) }
 
-  if other.length == @length {
-    @rugs = min(@rugs, other.rugs)
-    @bearings |= other.bearings
-  }
+// The tile has to be open.
+pub fn Paths.spot(self, tile: TileId) -> Spot { @spots[tile] }
 
-  false
+pub fn Paths.connects(self, listener: Spot, source: Spot) -> Bool {
+  listener == source or @route(listener, source).bearings != 0
 }
 
-// How long the path between two tiles would be if there were no walls.
-fn open_length(a: Junction, b: Junction) -> Int {
-  across = (Int(a.x) - b.x).abs()
-  down = (Int(a.y) - b.y).abs()
-  straight_step * max(across, down) + (diagonal_step - straight_step) * min(across, down)
-}
-
-fn Survey.route(self, trail: Trail, without_walls: Int) -> Route {
-  spreading = @spreading_losses[trail.length]
-  corners = @detour_losses[trail.length - without_walls]
-  Route {
-    delay: u16(Int(trail.length).ceil_div(sound_speed)),
-    loss: (spreading + corners).saturating_add(trail.rugs),
-    bearings: trail.bearings,
+// The two spots have to be connected.
+pub inline fn Paths.route(self, listener: Spot, source: Spot) -> Route {
+  high = Int(max(listener, source))
+  within_group = Int(min(listener, source)) * group_size + high % group_size
+  link = @links[start_of(high / group_size) + within_group]
+  var delay = u16(link.delay)
+  if @longest_delay > 255 and not @overflows[high / group_size].is_empty() {
+    delay |= u16(@overflows[high / group_size][within_group]) << 8
   }
+
+  Route { delay, loss: link.loss, bearings: link.bearings[Int(listener > source)] }
 }

@@ -1,9 +1,10 @@
-import ./floor { Place }
+import ./floor { Direction, Place }
 
 // The route to the drawing's top left tile.
 fn route_from(drawing: Str, x: Int, y: Int) -> Route {
   floor = Floor.parse(drawing)
-  Paths.new(floor).to(0)[floor.id(Place { x, y })]
+  paths = Paths.new(floor)
+  paths.route(0, paths.spot(floor.id(Place { x, y })))
 }
 
 fn bearings_of(ways: [Direction]) -> Bearings { u8(ways.sum(way => 1 << Int(way))) }
@@ -34,8 +35,17 @@ test "each rug takes 1 dB, on the shortest path that has the fewest" {
 }
 
 test "no sound leaves a sealed room, even between two walls' corners" {
-  expect not route_from(".#.", 2, 0).exists()
-  expect not route_from(".#\n#.", 1, 1).exists()
+  expect not Paths.new(Floor.parse(".#.")).connects(0, 1)
+  expect not Paths.new(Floor.parse(".#\n#.")).connects(0, 1)
   expect Paths.new(Floor.parse(".#.....")).longest_delay == 2
   expect Paths.new(Floor.parse("#")).longest_delay == 0
+}
+
+test "a delay may need two bytes, and a route has the bearings at the listener's end" {
+  paths = Paths.new(Floor.parse(".".repeat(600)))
+  for (west, east) in [(0, 510), (0, 511), (0, 599), (90, 599), (300, 302)] {
+    (there, back) = (paths.route(u16(east), u16(west)), paths.route(u16(west), u16(east)))
+    expect there.delay == (east - west + 1) / 2 and there.bearings == bearings_of([:west])
+    expect back == Route { ..there, bearings: bearings_of([:east]) }
+  }
 }
