@@ -13,7 +13,6 @@
 
 pub module
 
-import parallel
 import ./engine/arena as arenas
 import ./engine/assembler
 import ./engine/ears
@@ -39,6 +38,7 @@ pub type Mistake = assembler.Mistake
 pub type Robot = games.Robot
 pub type Game = games.Game
 pub type GameError = games.GameError
+pub type BatchError = games.BatchError
 
 pub type Tag = replay.Tag
 pub type Outcome = replay.Outcome
@@ -55,23 +55,12 @@ pub fn play(arena: Arena, game: Game) -> Outcome fails GameError { games.play(ar
 // Plays a game, and also returns where each robot was and what it heard, in 12 bytes for each tick.
 pub fn record(arena: Arena, game: Game) -> Replay fails GameError { games.record(arena, game) }
 
-// The first game in a batch that couldn't be played, by its position.
-pub data BatchError { game: Size, error: GameError }
-
-BatchError is Shown {
-  fn text(self) -> Text { "game {@game}: {@error}" }
-}
-
 // Plays many games on all cores, and returns their outcomes in the same order.
 pub fn play_all(arena: Arena, batch: [Game]) -> List<Outcome> fails BatchError {
-  parallel.filled_by(batch.size, game => {
-    play(arena, batch[game]) catch error { fail BatchError { game, error } }
-  })
+  games.play_all(arena, batch)
 }
 
 // Records many games on all cores, and returns their replays in the same order.
 pub fn record_all(arena: Arena, batch: [Game]) -> List<Replay> fails BatchError {
-  parallel.filled_by(batch.size, game => {
-    record(arena, batch[game]) catch error { fail BatchError { game, error } }
-  })
+  games.record_all(arena, batch)
 }

@@ -1,20 +1,11 @@
-// Plays a game of tag on the shared clock.
-//
-// A tick has four phases: moving, tagging, making noise, and listening and thinking. Every robot
-// finishes one phase before any begins the next, which is what makes them act at the same instant.
-import random
-import ./air { Air, Noise }
+// What a game is, and the ways to play one or many.
+import parallel
 import ./arena { Arena }
-import ./decibels { Decibels }
-import ./ears { Hearing }
 import ./floor { Direction, Place }
-import ./machine { Machine }
-import ./motion { Body, Move, Wheels }
+import ./heat
+import ./heats { Workload }
 import ./program { Program }
-import ./replay { Frame, Outcome, Replay, Tag }
-import ./tagging
-
-const loudest_chirp = 100
+import ./replay { Outcome, Replay }
 
 pub data Robot { program: Program, place: Place, heading: Direction = :north }
 
@@ -40,28 +31,54 @@ GameError is Shown {
   }
 }
 
+// The first game in a batch that couldn't be played, by its position.
+pub data BatchError { game: Size, error: GameError }
+
+BatchError is Shown {
+  fn text(self) -> Text { "game {@game}: {@error}" }
+}
+
 pub fn play(arena: Arena, game: Game) -> Outcome fails GameError {
-  run(arena, game, _ => {})
+  run_one(arena, game, is_recorded: false).outcome
 }
 
 pub fn record(arena: Arena, game: Game) -> Replay fails GameError {
-  var frames = List<Frame>()
-  outcome = run(arena, game, frame => frames.push(frame))
-  Replay { outcome, frames }
+  run_one(arena, game, is_recorded: true)
 }
 
-// This is inlined, so that `play` doesn't pay for the frames that it ignores.
-inline fn run(arena: Arena, game: Game, watch: fn(Frame)) -> Outcome fails GameError {
+pub fn play_all(arena: Arena, batch: [Game]) -> List<Outcome> fails BatchError {
+  var outcomes = List<Outcome>()
+  for played in take run_all(arena, batch, is_recorded: false) { outcomes.push(played.outcome) }
+  outcomes
+}
+
+pub fn record_all(arena: Arena, batch: [Game]) -> List<Replay> fails BatchError {
+  run_all(arena, batch, is_recorded: true)
+}
+
+fn run_one(arena: Arena, game: Game, is_recorded: Bool) -> Replay fails GameError {
   check_starts(arena, game)
-  var state = State.new(arena, game)
-  for tick in 0..game.ticks {
-    state.move_robots(arena, tick)
-    state.tag(arena, tick, game.freeze_ticks)
-    state.make_noise(arena, tick)
-    state.listen_and_think(arena, tick, watch)
+  var replays = heat.run(arena, [game], is_recorded)
+  replays.remove(0)
+}
+
+fn run_all(arena: Arena, batch: [Game], is_recorded: Bool) -> List<Replay> fails BatchError {
+  for index, game in batch {
+    check_starts(arena, game) catch error { fail BatchError { game: index, error } }
   }
 
-  take state.outcome
+  plan = heats.plan(batch.map(game => Workload { robots: game.robots.size, ticks: game.ticks }))
+  var results = parallel.map(plan, members => {
+    heat.run(arena, members.map(index => batch[index]), is_recorded)
+  })
+
+  unplayed = Replay { outcome: Outcome { tags: [], ticks_as_it: [] }, frames: [] }
+  var replays = List.filled(batch.size, unplayed)
+  for number, members in plan {
+    for at, index in members { swap(edit replays[index], edit results[number][at]) }
+  }
+
+  replays
 }
 
 fn check_starts(arena: Arena, game: Game) {
@@ -72,112 +89,4 @@ fn check_starts(arena: Arena, game: Game) {
       fail GameError.tile_is_taken(index)
     }
   }
-}
-
-// The lists have an item for each robot. The robot that's "it" can move and tag from `thaws_at` on.
-type State {
-  bodies: List<Body>,
-  machines: List<Machine>,
-  wheels: List<Wheels>,
-  moves: List<Move>,
-  noises: List<Decibels>,
-  air: Air,
-  it: Size,
-  thaws_at: Size,
-  outcome: Outcome,
-}
-
-fn State.new(arena: Arena, game: Game) -> State {
-  starts = game.robots.map(robot => arena.spot(robot.place))
-  State {
-    bodies: game.robots.map(robot => Body { place: robot.place, heading: robot.heading }),
-    // A robot's luck goes by its starting tile, so that it doesn't depend on the list's order.
-    machines: game.robots.map(robot => {
-      Machine.new(robot.program, random.stream(game.seed, arena.floor.id(robot.place)))
-    }),
-    wheels: List.filled(starts.size, Wheels { left: 0, right: 0 }),
-    moves: game.robots.map(robot => Move { from: robot.place, to: robot.place }),
-    noises: List.filled(starts.size, 0),
-    air: Air.new(arena.paths, starts),
-    it: game.first_it,
-    thaws_at: game.freeze_ticks,
-    outcome: Outcome { tags: [], ticks_as_it: List.filled(starts.size, 0) },
-  }
-}
-
-inline fn State.move_robots(edit self, arena: Arena, tick: Size) {
-  for robot, machine in @machines {
-    wheels = if robot == @it and tick < @thaws_at {
-      Wheels { left: 0, right: 0 }
-    } else {
-      Wheels.asked_for(machine.get(:left_wheel), machine.get(:right_wheel))
-    }
-
-    @wheels[robot] = wheels
-    @moves[robot] = @bodies[robot].drive(wheels)
-  }
-
-  for robot in 0..@bodies.size { @bodies[robot].settle(arena.floor, @moves, robot) }
-}
-
-inline fn State.tag(edit self, arena: Arena, tick: Size, freeze_ticks: u8) {
-  if tick >= @thaws_at and tagging.tagged_robot(arena.floor, @bodies, @it) is some(tagged) {
-    @outcome.tags.push(Tag { tick, tagger: @it, tagged, place: @bodies[tagged].place })
-    @it = tagged
-    @thaws_at = tick + 1 + freeze_ticks
-  }
-
-  @outcome.ticks_as_it[@it] += 1
-}
-
-inline fn State.make_noise(edit self, arena: Arena, tick: Size) {
-  for robot, body in @bodies {
-    tile = arena.floor.id(body.place)
-    edit machine = @machines[robot]
-    chirp = u8(machine.get(:chirp).clamp(0, loudest_chirp))
-    machine.set(:chirp, 0)
-    loudness = max(chirp, @wheels[robot].noise(arena.floor.tiles[tile] is :rug))
-    @noises[robot] = loudness
-    @air.emit(robot, tick, Noise { tile: arena.paths.spot(tile), loudness })
-  }
-}
-
-inline fn State.listen_and_think(edit self, arena: Arena, tick: Size, watch: fn(Frame)) {
-  for robot, body in @bodies {
-    tile = arena.floor.id(body.place)
-    arrived = @air.listen(arena.paths, robot, tick, arena.paths.spot(tile), body.heading)
-    hum = arena.hum.at(arena.paths.spot(tile), body.heading, tick)
-    left = Hearing.new(arrived.left, hum.left, @noises[robot])
-    right = Hearing.new(arrived.right, hum.right, @noises[robot])
-    watch(Frame {
-      x: u16(body.place.x),
-      y: u16(body.place.y),
-      heading: body.heading,
-      is_it: robot == @it,
-      noise: @noises[robot],
-      left,
-      right,
-    })
-
-    edit machine = @machines[robot]
-    if not machine.is_awake(tick) { continue }
-    sense_sound(edit machine, left, right)
-    machine.set(:bumped, i16(body.is_bumped))
-    machine.set(:on_rug, i16(arena.floor.tiles[tile] is :rug))
-    machine.set(:is_it, i16(robot == @it))
-    machine.set(:frozen, if robot == @it { i16(max(@thaws_at - tick - 1, 0)) } else { 0 })
-    machine.set(:clock, i16.wrap(tick))
-    machine.run(tick)
-  }
-}
-
-// This is the only way that sound gets into a program.
-inline fn sense_sound(edit machine: Machine, left: Hearing, right: Hearing) {
-  claim machine.get(:left_ear) == if left.arrived < left.threshold { 0 } else { left.arrived }
-  claim machine.get(:right_ear) == if right.arrived < right.threshold { 0 } else { right.arrived }
-
-  machine.set(:left_ear, left.heard())
-  machine.set(:right_ear, right.heard())
-  machine.set(:left_threshold, left.threshold)
-  machine.set(:right_threshold, right.threshold)
 }

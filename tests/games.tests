@@ -88,3 +88,20 @@ test "any bytes that load can be played" (words: List<(u8, u8, u8, u8)>) {
   outcome = earshot.play(Arena.parse(".~.5\n.#.."), Game { robots, ticks: 100 })
   expect outcome.ticks_as_it.sum() == 100
 }
+
+test "games of different sizes and lengths don't affect each other in a batch" (seed: Int) {
+  sample = samples.any_sample(seed)
+  arena = Arena.parse(sample.drawing)
+  whole = sample.game()
+  var rng = random.new(seed), batch = List<Game>()
+  for _ in 0..12 {
+    count = max(whole.robots.size - rng.below(2), 1)
+    robots = rng.sample(whole.robots, count)
+    ticks = rng.between(40, 60)
+    batch.push(Game { ..whole, robots, ticks, first_it: rng.below(count), seed: rng.below(99) })
+  }
+
+  replays = batch.map(game => earshot.record(arena, game))
+  expect earshot.record_all(arena, batch) == replays
+  expect earshot.play_all(arena, batch) == replays.map(replay => replay.outcome)
+}
