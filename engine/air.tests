@@ -1,4 +1,24 @@
-import ./floor { Floor }
+import ./floor { Direction, Floor }
+
+// Has robots make their noises, each a spot and a loudness, and returns what reaches their ears.
+fn Air.sound(
+  edit self,
+  paths: Paths,
+  tick: Size,
+  noises: [(Int, Int)],
+  heading: Direction,
+) -> StereoRows {
+  var spots = [u16(0); page_size], loudnesses = [u16(0); page_size], loudest = StereoRows {}
+  for lane, (spot, loudness) in noises {
+    (spots[lane], loudnesses[lane]) = (u16(spot), u16(loudness))
+  }
+
+  @emit(0, tick, spots[..noises.size], loudnesses)
+  headings = [u16(Int(heading)); page_size]
+  stepped = List.filled_by(noises.size, lane => u8(lane))
+  @listen(paths, 0, tick, Listeners { count: noises.size, spots, headings, stepped }, edit loudest)
+  loudest
+}
 
 // Two robots in a corridor. The source chirps once, and this returns the ticks at which it's heard.
 fn ticks_heard(
@@ -7,12 +27,10 @@ fn ticks_heard(
   chirp_tick: Int,
 ) -> List<Int> {
   paths = Paths.new(Floor.parse(".".repeat(100)))
-  var air = Air.new(paths, [u16(source_at(0)), u16(listener_at(0))]), heard = List<Int>()
+  var air = Air.new(paths, [[u16(source_at(0)), u16(listener_at(0))]], 150), heard = List<Int>()
   for tick in 0..150 {
-    loudness: u8 = if tick == chirp_tick { 90 } else { 0 }
-    air.emit(0, tick, Noise { tile: u16(source_at(tick)), loudness })
-    air.emit(1, tick, Noise { tile: u16(listener_at(tick)), loudness: 90 })
-    if air.listen(paths, 1, tick, u16(listener_at(tick)), :east).left > 0 { heard.push(tick) }
+    noises = [(source_at(tick), if tick == chirp_tick { 90 } else { 0 }), (listener_at(tick), 90)]
+    if air.sound(paths, tick, noises, :east).left[1] > 0 { heard.push(tick) }
   }
 
   heard
@@ -41,23 +59,18 @@ test "no chirp is skipped as two robots close in" {
 
 test "a steady noise has no gaps as two robots part" {
   paths = Paths.new(Floor.parse(".".repeat(100)))
-  var air = Air.new(paths, [49, 50])
+  var air = Air.new(paths, [[49, 50]], 49)
   for tick in 0..49 {
-    air.emit(0, tick, Noise { tile: u16(49 - tick), loudness: 90 })
-    air.emit(1, tick, Noise { tile: u16(50 + tick), loudness: 0 })
-    expect (air.listen(paths, 1, tick, u16(50 + tick), :east).left > 0) == (tick > 0)
+    loudest = air.sound(paths, tick, [(49 - tick, 90), (50 + tick, 0)], :east)
+    expect (loudest.left[1] > 0) == (tick > 0)
   }
 }
 
 test "the loudest noise masks the others, and none comes from a sealed room" {
   paths = Paths.new(Floor.parse("...#."))
-  var air = Air.new(paths, [0, 1, 2, 3])
+  var air = Air.new(paths, [[0, 1, 2, 3]], 10)
   for tick in 0..10 {
-    for source, (tile, loudness) in [(0, 100), (1, 40), (2, 60), (3, 100)] {
-      air.emit(source, tick, Noise { tile: u16(tile), loudness: u8(loudness) })
-    }
-
-    level: u8 = if tick == 0 { 0 } else { 60 - 6 }
-    expect air.listen(paths, 0, tick, 0, :north_east).right == level
+    loudest = air.sound(paths, tick, [(0, 100), (1, 40), (2, 60), (3, 100)], :north_east)
+    expect loudest.right[0] == if tick == 0 { 0 } else { 60 - 6 }
   }
 }

@@ -2,9 +2,12 @@
 // shadows them from sound that comes from elsewhere.
 import ./decibels { Decibels }
 import ./floor { Direction }
+import ./lanes { Row, page_size }
 import ./survey { Bearings }
 
 pub data Stereo { left: Decibels, right: Decibels }
+
+pub data StereoRows { left: Row<u16> = [0; page_size], right: Row<u16> = [0; page_size] }
 
 // The loss at an ear, by the eighths of a circle between where it points and the sound's bearing.
 const shadow_by_angle: [Decibels; 8] = [0, 2, 5, 8, 10, 8, 5, 2]
@@ -18,6 +21,30 @@ fn tabulate_shadows() -> [[Decibels; 256]; 8] {
     for bearings in 0..256 { losses[Int(ear)][bearings] = shadow(ear, u8(bearings)) }
   }
 
+  losses
+}
+
+// The losses at a robot's left and right ears. It's the same as looking in `shadows`, in a form
+// that suits vectors: it turns the bearings to the robot's heading, and looks up each half.
+pub inline fn shadows_at(heading: u16, bearings: u16) -> (u16, u16) {
+  ways = if bearings == 0 { 255 } else { bearings }
+  turned = (ways *% rotators[heading & 7]) >> 8
+  (low, high) = (turned & 15, turned >> 4)
+  (min(left_by_low[low], left_by_high[high]), min(right_by_low[low], right_by_high[high]))
+}
+
+// Multiplying a byte by one of these rotates it to the right, into the product's upper byte.
+const rotators: [u16; 8] = [0x100, 0x8080, 0x4040, 0x2020, 0x1010, 0x808, 0x404, 0x202]
+
+const left_by_low = shadows_of_half(:north_west, 0)
+const left_by_high = shadows_of_half(:north_west, 4)
+const right_by_low = shadows_of_half(:north_east, 0)
+const right_by_high = shadows_of_half(:north_east, 4)
+
+// An empty half has the worst loss, so that the other half decides.
+fn shadows_of_half(ear: Direction, first_bit: Int) -> [u16; 16] {
+  var losses = [u16(255); 16]
+  for half in 1..16 { losses[half] = shadow(ear, u8(half << first_bit)) }
   losses
 }
 

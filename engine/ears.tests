@@ -20,3 +20,13 @@ test "a sound is heard at the threshold, and not below it" {
   expect Hearing.new(49, hum: 0, own_noise: 75).is_masked()
   expect not Hearing.new(0, hum: 50, own_noise: 0).is_masked()
 }
+
+test "the shadows that vectors work out are those in the table" {
+  for heading in 0..8 {
+    for bearings in 0..256 {
+      (left, right) = shadows_at(u16(heading), u16(bearings))
+      expect left == shadows[(heading + 7) % 8][bearings]
+      expect right == shadows[(heading + 1) % 8][bearings]
+    }
+  }
+}

@@ -3,11 +3,12 @@
 // A tick has four phases: moving, tagging, making noise, and listening and thinking. Every robot
 // finishes one phase before any begins the next, which is what makes them act at the same instant.
 import random
-import ./air { Air, Noise }
+import ./air { Air, Listeners }
 import ./arena { Arena }
 import ./decibels { Decibels }
-import ./ears { Hearing }
+import ./ears { Hearing, StereoRows }
 import ./game { Game }
+import ./lanes { Row, page_size }
 import ./machine { Machine }
 import ./motion { Body, Move, Wheels }
 import ./replay { Frame, Outcome, Replay, Tag }
@@ -17,16 +18,45 @@ const loudest_chirp = 100
 
 // The games' starts have to be sound. A replay has no frames unless `is_recorded` is set.
 pub fn run(arena: Arena, games: [Game], is_recorded: Bool) -> List<Replay> {
-  var states = games.map(game => State.new(arena, game))
-  var frames = games.map(_ => List<Frame>())
-  for tick in 0..(games.map(game => game.ticks).max() else 0) {
-    for at, game in games {
-      if tick >= game.ticks { continue }
-      edit state = states[at]
+  ticks = games.map(game => game.ticks).max() else 0
+  starts = games.map(game => game.robots.map(robot => arena.spot(robot.place)))
+  robots = starts.sum(game => game.size)
+  var states = List<State>(), first = 0
+  for game in games {
+    states.push(State.new(arena, game, first))
+    first += game.robots.size
+  }
+
+  var air = Air.new(arena.paths, starts, ticks), frames = games.map(_ => List<Frame>())
+  var pages = List.filled(robots.ceil_div(page_size), Page {})
+  for tick in 0..ticks {
+    for edit page in pages { page.stepped.clear() }
+    for at, edit state in states {
       state.move_robots(arena, tick)
-      state.tag(arena, tick, game.freeze_ticks)
-      state.make_noise(arena, tick)
-      state.listen_and_think(arena, tick, frame => if is_recorded { frames[at].push(frame) })
+      if tick < games[at].ticks { state.tag(arena, tick, games[at].freeze_ticks) }
+      state.make_noise(arena, edit pages)
+    }
+
+    for at, page in pages {
+      air.emit(at, tick, page.spots[..lanes.count_on_page(robots, at)], page.noises)
+    }
+
+    for at, edit page in pages {
+      count = lanes.count_on_page(robots, at)
+      listeners = Listeners {
+        count,
+        spots: page.spots,
+        headings: page.headings,
+        stepped: page.stepped,
+      }
+
+      air.listen(arena.paths, at, tick, listeners, edit page.arrived)
+    }
+
+    for at, edit state in states {
+      state.think(arena, tick, pages, frame => {
+        if is_recorded and tick < games[at].ticks { frames[at].push(frame) }
+      })
     }
   }
 
@@ -36,34 +66,43 @@ pub fn run(arena: Arena, games: [Game], is_recorded: Bool) -> List<Replay> {
   })
 }
 
+// What the air is told of some of the robots, and what it tells them.
+data Page {
+  spots: Row<u16> = [0; page_size],
+  headings: Row<u16> = [0; page_size],
+  noises: Row<u16> = [0; page_size],
+  stepped: List<u8> = [],
+  arrived: StereoRows = StereoRows {},
+}
+
 // The lists have an item for each robot. The robot that's "it" can move and tag from `thaws_at` on.
 type State {
+  first: Size,
   bodies: List<Body>,
   machines: List<Machine>,
   wheels: List<Wheels>,
   moves: List<Move>,
   noises: List<Decibels>,
-  air: Air,
   it: Size,
   thaws_at: Size,
   outcome: Outcome,
 }
 
-fn State.new(arena: Arena, game: Game) -> State {
-  starts = game.robots.map(robot => arena.spot(robot.place))
+fn State.new(arena: Arena, game: Game, first: Size) -> State {
+  count = game.robots.size
   State {
+    first,
     bodies: game.robots.map(robot => Body { place: robot.place, heading: robot.heading }),
     // A robot's luck goes by its starting tile, so that it doesn't depend on the list's order.
     machines: game.robots.map(robot => {
       Machine.new(robot.program, random.stream(game.seed, arena.floor.id(robot.place)))
     }),
-    wheels: List.filled(starts.size, Wheels { left: 0, right: 0 }),
+    wheels: List.filled(count, Wheels { left: 0, right: 0 }),
     moves: game.robots.map(robot => Move { from: robot.place, to: robot.place }),
-    noises: List.filled(starts.size, 0),
-    air: Air.new(arena.paths, starts),
+    noises: List.filled(count, 0),
     it: game.first_it,
     thaws_at: game.freeze_ticks,
-    outcome: Outcome { tags: [], ticks_as_it: List.filled(starts.size, 0) },
+    outcome: Outcome { tags: [], ticks_as_it: List.filled(count, 0) },
   }
 }
 
@@ -92,7 +131,7 @@ inline fn State.tag(edit self, arena: Arena, tick: Size, freeze_ticks: u8) {
   @outcome.ticks_as_it[@it] += 1
 }
 
-inline fn State.make_noise(edit self, arena: Arena, tick: Size) {
+inline fn State.make_noise(edit self, arena: Arena, edit pages: [Page]) {
   for robot, body in @bodies {
     tile = arena.floor.id(body.place)
     edit machine = @machines[robot]
@@ -100,17 +139,23 @@ inline fn State.make_noise(edit self, arena: Arena, tick: Size) {
     machine.set(:chirp, 0)
     loudness = max(chirp, @wheels[robot].noise(arena.floor.tiles[tile] is :rug))
     @noises[robot] = loudness
-    @air.emit(robot, tick, Noise { tile: arena.paths.spot(tile), loudness })
+    edit page = pages[(@first + robot) / page_size]
+    lane = (@first + robot) % page_size
+    page.spots[lane] = arena.paths.spot(tile)
+    page.headings[lane] = u16(Int(body.heading))
+    page.noises[lane] = loudness
+    if body.place != @moves[robot].from { page.stepped.push(u8(lane)) }
   }
 }
 
-inline fn State.listen_and_think(edit self, arena: Arena, tick: Size, watch: fn(Frame)) {
+inline fn State.think(edit self, arena: Arena, tick: Size, pages: [Page], watch: fn(Frame)) {
   for robot, body in @bodies {
     tile = arena.floor.id(body.place)
-    arrived = @air.listen(arena.paths, robot, tick, arena.paths.spot(tile), body.heading)
+    arrived = pages[(@first + robot) / page_size].arrived
+    lane = (@first + robot) % page_size
     hum = arena.hum.at(arena.paths.spot(tile), body.heading, tick)
-    left = Hearing.new(arrived.left, hum.left, @noises[robot])
-    right = Hearing.new(arrived.right, hum.right, @noises[robot])
+    left = Hearing.new(u8(arrived.left[lane]), hum.left, @noises[robot])
+    right = Hearing.new(u8(arrived.right[lane]), hum.right, @noises[robot])
     watch(Frame {
       x: u16(body.place.x),
       y: u16(body.place.y),

@@ -67,14 +67,24 @@ pub fn Paths.connects(self, listener: Spot, source: Spot) -> Bool {
   listener == source or @route(listener, source).bearings != 0
 }
 
-// The two spots have to be connected.
+inline fn place_in_group(a: Spot, b: Spot) -> Int {
+  Int(min(a, b)) * group_size + max(a, b) % group_size
+}
+
+inline fn group_of(a: Spot, b: Spot) -> Int { max(a, b) / group_size }
+
+// Starts to bring a route into the cache.
+pub inline fn Paths.prefetch(self, listener: Spot, source: Spot) {
+  @links.prefetch(start_of(group_of(listener, source)) + place_in_group(listener, source))
+}
+
+// The answer means nothing unless the two spots are connected.
 pub inline fn Paths.route(self, listener: Spot, source: Spot) -> Route {
-  high = Int(max(listener, source))
-  within_group = Int(min(listener, source)) * group_size + high % group_size
-  link = @links[start_of(high / group_size) + within_group]
+  (group, place) = (group_of(listener, source), place_in_group(listener, source))
+  link = @links[start_of(group) + place]
   var delay = u16(link.delay)
-  if @longest_delay > 255 and not @overflows[high / group_size].is_empty() {
-    delay |= u16(@overflows[high / group_size][within_group]) << 8
+  if @longest_delay > 255 and not @overflows[group].is_empty() {
+    delay |= u16(@overflows[group][place]) << 8
   }
 
   Route { delay, loss: link.loss, bearings: link.bearings[Int(listener > source)] }

@@ -1,0 +1,59 @@
+// The layout that lets vectors work on many robots at once.
+//
+// A heat's robots are kept in pages. A page has a row for each thing that's known of a robot, with
+// a lane for each robot, and vector code goes along the rows a block at a time. What only some
+// robots need is done for a list of picked lanes, since a branch would often be mispredicted.
+
+pub const page_size = 256
+pub const block_size = 32
+
+pub type Row<T> = [T; page_size]
+pub type Lane = u8
+pub type LaneCount = Int where 0 <= it <= page_size
+pub type Block = Int where 0 <= it < page_size / block_size
+
+// How many of a heat's robots are on one of its pages.
+pub fn count_on_page(robots: Size, page: Size) -> LaneCount {
+  min(robots - page * page_size, page_size)
+}
+
+pub inline fn block_count(lanes: LaneCount) -> Int { (lanes + block_size - 1) / block_size }
+
+pub data Picks { lanes: [Lane; page_size + 8] = [0; page_size + 8], count: LaneCount = 0 }
+
+// The positions of each byte's set bits, one to a byte.
+const positions = tabulate_positions()
+
+fn tabulate_positions() -> [u64; 256] {
+  var packed = [u64(0); 256]
+  for byte in 0..256 {
+    for bit in reverse 0..8 {
+      if (byte >> bit) & 1 == 1 { packed[byte] = (packed[byte] << 8) | u64(bit) }
+    }
+  }
+
+  packed
+}
+
+// Picks those of the first `lanes` lanes that pass a test, eight at a time and with no branch.
+pub inline fn Picks.pick(edit self, lanes: LaneCount, is_picked: fn(Lane) -> Bool) {
+  var count = 0
+  for block in 0..block_count(lanes) {
+    start = block * block_size
+    var mask: u32 = 0
+    for k in 0..block_size {
+      mask |= if is_picked(u8(start + k)) { u32(1) << k } else { 0 }
+    }
+
+    in_use = (u64(1) << min(lanes - start, block_size)) - 1
+    for part in 0..4 {
+      byte = ((u64(mask) & in_use) >> (8 * part)) & 255
+      @lanes.store_le64(count, positions[byte] | (u64(start + 8 * part) * 0x0101_0101_0101_0101))
+      count += byte.count_ones()
+    }
+  }
+
+  @count = count
+}
+
+pub inline fn Picks.all(self) -> [Lane] { @lanes[..@count] }
