@@ -8,7 +8,8 @@
 // A cursor remembers the routes of the noises on each side of it. They only have to be looked up
 // again when the listener has stepped, or when a noise comes from a new spot.
 import ./ears { StereoRows, shadows_at }
-import ./lanes { LaneCount, Picks, Row, block_count, block_size, page_size }
+import ./lanes { Picks, Row, block_count, block_size, page_size }
+import ./motion { Bodies }
 import ./paths { Paths, Route, Spot }
 
 // A noise's spot, with its loudness in the upper half.
@@ -98,21 +99,13 @@ pub simd fn Air.emit(edit self, page: Size, tick: Size, spots: [Spot], loudnesse
   }
 }
 
-// Where a page's robots are in this tick, and which of them have just stepped there.
-pub data Listeners {
-  count: LaneCount,
-  spots: read Row<Spot>,
-  headings: read Row<u16>,
-  stepped: [u8],
-}
-
 // Finds the loudest of the other robots' noises that reach each ear in this tick.
 pub simd fn Air.listen(
   edit self,
   paths: Paths,
   page: Size,
   tick: Size,
-  listeners: Listeners,
+  listeners: Bodies,
   edit loudest: StereoRows,
 ) {
   for block in 0..block_count(listeners.count) {
@@ -121,7 +114,7 @@ pub simd fn Air.listen(
   }
 
   for cursors in @pages[page] {
-    for lane in listeners.stepped {
+    for lane in listeners.stepped.all() {
       paths.prefetch(listeners.spots[lane], cursors.next.spots[lane])
     }
   }
@@ -142,8 +135,8 @@ inline fn Cursors.has_arrived(self, lane: Int, now: u16) -> Bool {
   (@is_live[lane] == 1) & (@next.delays[lane] <= now -% @made_at[lane])
 }
 
-inline fn Cursors.follow_listeners(edit self, paths: Paths, listeners: Listeners) {
-  for lane in listeners.stepped {
+inline fn Cursors.follow_listeners(edit self, paths: Paths, listeners: Bodies) {
+  for lane in listeners.stepped.all() {
     @next.set_route(lane, paths.route(listeners.spots[lane], @next.spots[lane]))
     @last.set_route(lane, paths.route(listeners.spots[lane], @last.spots[lane]))
   }
@@ -151,12 +144,7 @@ inline fn Cursors.follow_listeners(edit self, paths: Paths, listeners: Listeners
 
 // As robots part, there are ticks in which no noise arrives, and then the last one is drawn out to
 // fill the gap.
-inline fn Cursors.hear_one_each(
-  edit self,
-  now: u16,
-  listeners: Listeners,
-  edit loudest: StereoRows,
-) {
+inline fn Cursors.hear_one_each(edit self, now: u16, listeners: Bodies, edit loudest: StereoRows) {
   for block in 0..block_count(listeners.count) {
     for k in 0..block_size {
       lane = block * block_size + k
@@ -174,7 +162,7 @@ inline fn Cursors.pass_if(edit self, lane: Int, has_arrived: Bool) {
   @last.bearings[lane] = if has_arrived { @next.bearings[lane] } else { @last.bearings[lane] }
 }
 
-inline fn Cursors.hear_last(self, lane: Int, listeners: Listeners, edit loudest: StereoRows) {
+inline fn Cursors.hear_last(self, lane: Int, listeners: Bodies, edit loudest: StereoRows) {
   level = @last.loudnesses[lane].saturating_sub(@last.losses[lane])
   (left, right) = shadows_at(listeners.headings[lane], @last.bearings[lane])
   loudest.left[lane] = max(loudest.left[lane], level.saturating_sub(left))
@@ -185,7 +173,7 @@ inline fn Cursors.fetch_next(
   edit self,
   paths: Paths,
   rings: Rings,
-  listeners: Listeners,
+  listeners: Bodies,
   edit scratch: Scratch,
 ) {
   for block in 0..block_count(listeners.count) {
@@ -223,7 +211,7 @@ inline fn Cursors.hear_the_rest(
   rings: Rings,
   lane: u8,
   now: u16,
-  listeners: Listeners,
+  listeners: Bodies,
   edit loudest: StereoRows,
 ) {
   loop {

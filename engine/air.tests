@@ -8,15 +8,16 @@ fn Air.sound(
   noises: [(Int, Int)],
   heading: Direction,
 ) -> StereoRows {
-  var spots = [u16(0); page_size], loudnesses = [u16(0); page_size], loudest = StereoRows {}
+  var bodies = Bodies { count: noises.size }, loudnesses = [u16(0); page_size]
   for lane, (spot, loudness) in noises {
-    (spots[lane], loudnesses[lane]) = (u16(spot), u16(loudness))
+    (bodies.spots[lane], bodies.headings[lane]) = (u16(spot), u16(Int(heading)))
+    loudnesses[lane] = u16(loudness)
   }
 
-  @emit(0, tick, spots[..noises.size], loudnesses)
-  headings = [u16(Int(heading)); page_size]
-  stepped = List.filled_by(noises.size, lane => u8(lane))
-  @listen(paths, 0, tick, Listeners { count: noises.size, spots, headings, stepped }, edit loudest)
+  var loudest = StereoRows {}
+  bodies.stepped.pick(bodies.count, _ => true)
+  @emit(0, tick, bodies.spots[..bodies.count], loudnesses)
+  @listen(paths, 0, tick, bodies, edit loudest)
   loudest
 }
 

@@ -2,12 +2,14 @@
 import ./decibels { Decibels }
 import ./floor { DrawingError, Floor, Place, Tile, TileCount, default_max_tiles }
 import ./hum { Hum }
+import ./motion { Square }
 import ./paths { Paths, Spot }
 
 pub type Arena {
   internal readonly floor: Floor,
   internal readonly paths: Paths,
   internal readonly hum: Hum,
+  internal readonly squares: List<Square>,
 }
 
 // Reads a drawing in which . is bare floor, ~ is a rug, # is a wall, and 1 to 9 is a fan of 10 to
@@ -17,7 +19,8 @@ pub fn Arena.parse(drawing: Str, max_tiles: TileCount = default_max_tiles) -> Ar
   floor = Floor.parse(drawing, max_tiles)
   paths = Paths.new(floor)
   hum = Hum.new(floor, paths)
-  Arena { floor, paths, hum }
+  squares = motion.squares_of(floor, paths)
+  Arena { floor, paths, hum, squares }
 }
 
 pub fn Arena.width(self) -> Int { @floor.width }

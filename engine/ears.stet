@@ -61,15 +61,15 @@ pub const quiet_room: Decibels = 20
 // The microphones are shielded from the robot's own motors and chirper by this much.
 const shielding: Decibels = 25
 
+// The quietest sound that an ear can hear.
+pub inline fn threshold(hum: u16, own_noise: u16) -> u16 {
+  claim result == max(20, max(Int(hum), Int(own_noise) - 25))
+
+  max(u16(quiet_room), max(hum, own_noise.saturating_sub(shielding)))
+}
+
 // One ear in one tick. `arrived` is the loudest sound from another robot, even if it's masked.
 pub data Hearing { arrived: Decibels, threshold: Decibels }
-
-internal fn Hearing.new(arrived: Decibels, hum: Decibels, own_noise: Decibels) -> Hearing {
-  claim result.arrived == arrived
-  claim result.threshold == max(20, max(Int(hum), Int(own_noise) - 25))
-
-  Hearing { arrived, threshold: max(quiet_room, max(hum, decibels.faded(own_noise, shielding))) }
-}
 
 // What the program is told of the sound.
 pub fn Hearing.heard(self) -> Decibels {

@@ -13,12 +13,16 @@ test "the ear that's nearer a sound hears more of it" {
   expect shadow_from(heading, []) == (0, 0)
 }
 
+fn hearing(arrived: Decibels, hum: u16, own_noise: u16) -> Hearing {
+  Hearing { arrived, threshold: u8(threshold(hum, own_noise)) }
+}
+
 test "a sound is heard at the threshold, and not below it" {
-  expect Hearing.new(20, hum: 0, own_noise: 0).heard() == 20
-  expect Hearing.new(19, hum: 0, own_noise: 0).heard() == 0
-  expect Hearing.new(49, hum: 50, own_noise: 0).is_masked()
-  expect Hearing.new(49, hum: 0, own_noise: 75).is_masked()
-  expect not Hearing.new(0, hum: 50, own_noise: 0).is_masked()
+  expect hearing(20, hum: 0, own_noise: 0).heard() == 20
+  expect hearing(19, hum: 0, own_noise: 0).heard() == 0
+  expect hearing(49, hum: 50, own_noise: 0).is_masked()
+  expect hearing(49, hum: 0, own_noise: 75).is_masked()
+  expect not hearing(0, hum: 50, own_noise: 0).is_masked()
 }
 
 test "the shadows that vectors work out are those in the table" {

@@ -34,8 +34,6 @@ pub fn Direction.turned(self, eighths: Int) -> Direction {
   Direction.all[(Int(self) +% eighths) & 7]
 }
 
-pub fn Direction.is_diagonal(self) -> Bool { (Int(self) & 1) == 1 }
-
 pub fn Place.step(self, direction: Direction) -> Place {
   Place { x: @x + direction.dx, y: @y + direction.dy }
 }
@@ -113,4 +111,15 @@ pub fn Floor.is_clear(self, a: Place, b: Place) -> Bool {
     and @is_open(b)
     and @is_open(Place { x: a.x, y: b.y })
     and @is_open(Place { x: b.x, y: a.y })
+}
+
+// The tile that a step leads to in each direction, or the same tile if a wall blocks the step.
+pub fn Floor.neighbors(self, id: TileId) -> [TileId; 8] {
+  place = @place(id)
+  var neighbors = [id; 8]
+  for at, way in Direction.all {
+    if @is_clear(place, place.step(way)) { neighbors[at] = @id(place.step(way)) }
+  }
+
+  neighbors
 }

@@ -3,178 +3,285 @@
 // A tick has four phases: moving, tagging, making noise, and listening and thinking. Every robot
 // finishes one phase before any begins the next, which is what makes them act at the same instant.
 import random
-import ./air { Air, Listeners }
+import ./air { Air }
 import ./arena { Arena }
-import ./decibels { Decibels }
 import ./ears { Hearing, StereoRows }
+import ./floor { Direction }
 import ./game { Game }
-import ./lanes { Row, page_size }
+import ./lanes { Picks, Row, block_count, block_size, page_size }
 import ./machine { Machine }
-import ./motion { Body, Move, Wheels }
+import ./motion { Bodies, Flag, Speed, Traffic }
 import ./replay { Frame, Outcome, Replay, Tag }
-import ./tagging
+import ./tagging { Pose }
 
 const loudest_chirp = 100
+
+// One of the games, whose robots are numbered from `first` in the heat. The one that's "it" can tag
+// from `thaws_at` on.
+data Match {
+  first: Size,
+  robots: Size,
+  ticks: Size,
+  freeze_ticks: u8,
+  it: Size,
+  thaws_at: Size,
+  tags: List<Tag> = [],
+  frames: List<Frame> = [],
+}
+
+// What a page of robots has besides their bodies. `frozen` counts the ticks that the wheels are
+// still locked for.
+data Players {
+  machines: List<Machine> = [],
+  asked_left: Row<i16> = [0; page_size],
+  asked_right: Row<i16> = [0; page_size],
+  asked_chirp: Row<i16> = [0; page_size],
+  left_speeds: Row<Speed> = [0; page_size],
+  right_speeds: Row<Speed> = [0; page_size],
+  is_it: Row<Flag> = [0; page_size],
+  frozen: Row<u16> = [0; page_size],
+  noises: Row<u16> = [0; page_size],
+  hums: StereoRows = StereoRows {},
+  arrived: StereoRows = StereoRows {},
+  thresholds: StereoRows = StereoRows {},
+}
+
+type Heat {
+  matches: List<Match>,
+  bodies: List<Bodies>,
+  players: List<Players>,
+  traffic: Traffic,
+  air: Air,
+  picks: Picks = Picks {},
+}
 
 // The games' starts have to be sound. A replay has no frames unless `is_recorded` is set.
 pub fn run(arena: Arena, games: [Game], is_recorded: Bool) -> List<Replay> {
   ticks = games.map(game => game.ticks).max() else 0
-  starts = games.map(game => game.robots.map(robot => arena.spot(robot.place)))
-  robots = starts.sum(game => game.size)
-  var states = List<State>(), first = 0
+  var heat = Heat.new(arena, games, ticks)
+  if is_recorded {
+    for edit game in heat.matches { game.frames.reserve_exact(game.robots * game.ticks) }
+  }
+
+  for tick in 0..ticks {
+    heat.move_robots(arena)
+    heat.tag(arena, tick)
+    heat.make_noise(tick)
+    heat.listen(arena, tick)
+    if is_recorded { heat.record(arena, tick) }
+    heat.think(tick)
+  }
+
+  var replays = List<Replay>()
+  for game in take heat.matches {
+    ticks_as_it = game.scores()
+    replays.push(Replay { outcome: Outcome { tags: game.tags, ticks_as_it }, frames: game.frames })
+  }
+
+  replays
+}
+
+fn Heat.new(arena: Arena, games: [Game], ticks: Size) -> Heat {
+  robots = games.sum(game => game.robots.size)
+  var bodies = List.filled_by(robots.ceil_div(page_size), page => {
+    Bodies { count: lanes.count_on_page(robots, page) }
+  })
+
+  var players = bodies.map(_ => Players {}), matches = List<Match>(), first = 0
   for game in games {
-    states.push(State.new(arena, game, first))
+    for index, robot in game.robots {
+      (page, lane) = lanes.locate(first + index)
+      bodies[page].put(lane, arena.squares, arena.spot(robot.place), robot.heading)
+
+      // A robot's luck goes by its starting tile, so that it doesn't depend on the list's order.
+      rng = random.stream(game.seed, arena.floor.id(robot.place))
+      players[page].machines.push(Machine.new(robot.program, rng))
+    }
+
+    (page, lane) = lanes.locate(first + game.first_it)
+    players[page].become_it(lane, game.freeze_ticks)
+    matches.push(Match {
+      first,
+      robots: game.robots.size,
+      ticks: game.ticks,
+      freeze_ticks: game.freeze_ticks,
+      it: game.first_it,
+      thaws_at: game.freeze_ticks,
+    })
+
     first += game.robots.size
   }
 
-  var air = Air.new(arena.paths, starts, ticks), frames = games.map(_ => List<Frame>())
-  var pages = List.filled(robots.ceil_div(page_size), Page {})
-  for tick in 0..ticks {
-    for edit page in pages { page.stepped.clear() }
-    for at, edit state in states {
-      state.move_robots(arena, tick)
-      if tick < games[at].ticks { state.tag(arena, tick, games[at].freeze_ticks) }
-      state.make_noise(arena, edit pages)
+  places = games.map(game => game.robots.map(robot => robot.place))
+  spots = places.map(game => game.map(place => arena.spot(place)))
+  traffic = Traffic.new(arena.floor, places)
+  Heat { matches, bodies, players, traffic, air: Air.new(arena.paths, spots, ticks) }
+}
+
+fn Players.become_it(edit self, lane: u8, freeze_ticks: u8) {
+  @is_it[lane] = 1
+  @frozen[lane] = freeze_ticks
+}
+
+simd fn Heat.move_robots(edit self, arena: Arena) {
+  for page, edit bodies in @bodies {
+    edit players = @players[page]
+    for block in 0..block_count(bodies.count) {
+      for k in 0..block_size {
+        lane = block * block_size + k
+        frozen = players.frozen[lane]
+        left = motion.speed_for(if frozen > 0 { 0 } else { players.asked_left[lane] })
+        right = motion.speed_for(if frozen > 0 { 0 } else { players.asked_right[lane] })
+        players.frozen[lane] = frozen.saturating_sub(1)
+        players.left_speeds[lane] = left
+        players.right_speeds[lane] = right
+        bodies.drive(lane, left, right)
+      }
+    }
+  }
+
+  @traffic.settle(arena.squares, edit @bodies)
+}
+
+simd fn Heat.tag(edit self, arena: Arena, tick: Size) {
+  for edit game in @matches {
+    is_playing = (game.thaws_at <= tick) & (tick < game.ticks)
+    if is_playing & @traffic.has_neighbor(game.first + game.it) {
+      game.tag_if_touching(arena, tick, @bodies, edit @players)
+    }
+  }
+}
+
+fn Match.tag_if_touching(
+  edit self,
+  arena: Arena,
+  tick: Size,
+  bodies: [Bodies],
+  edit players: [Players],
+) {
+  poses = List.filled_by(@robots, robot => {
+    (page, lane) = lanes.locate(@first + robot)
+    place = arena.squares[bodies[page].spots[lane]].place()
+    Pose { place, heading: Direction.all[bodies[page].headings[lane]] }
+  })
+
+  tagged = tagging.tagged_robot(arena.floor, poses, @it) else return
+  @tags.push(Tag { tick, tagger: @it, tagged, place: poses[tagged].place })
+  (old_page, old_lane) = lanes.locate(@first + @it)
+  players[old_page].is_it[old_lane] = 0
+  (page, lane) = lanes.locate(@first + tagged)
+  players[page].become_it(lane, @freeze_ticks)
+  @it = tagged
+  @thaws_at = tick + 1 + @freeze_ticks
+}
+
+// How long each robot was "it".
+fn Match.scores(self) -> List<Size> {
+  var ticks_as_it = List.filled(@robots, Size(0)), since = 0
+  for tag in @tags {
+    ticks_as_it[tag.tagger] += tag.tick - since
+    since = tag.tick
+  }
+
+  ticks_as_it[@it] += @ticks - since
+  ticks_as_it
+}
+
+simd fn Heat.make_noise(edit self, tick: Size) {
+  for page, bodies in @bodies {
+    edit players = @players[page]
+    for block in 0..block_count(bodies.count) {
+      for k in 0..block_size {
+        lane = block * block_size + k
+        (left, right) = (players.left_speeds[lane], players.right_speeds[lane])
+        motors = motion.motor_noise(left, right, bodies.is_on_rug[lane] == 1)
+        players.noises[lane] = max(motors, u16(players.asked_chirp[lane].clamp(0, loudest_chirp)))
+        players.asked_chirp[lane] = 0
+      }
     }
 
-    for at, page in pages {
-      air.emit(at, tick, page.spots[..lanes.count_on_page(robots, at)], page.noises)
+    @air.emit(page, tick, bodies.spots[..bodies.count], players.noises)
+  }
+}
+
+simd fn Heat.listen(edit self, arena: Arena, tick: Size) {
+  is_hum_rising = tick <= arena.hum.steady_from
+  for page, bodies in @bodies {
+    edit players = @players[page]
+    @air.listen(arena.paths, page, tick, bodies, edit players.arrived)
+    @picks.pick(bodies.count, lane => is_hum_rising | (bodies.has_moved[lane] == 1))
+    for lane in @picks.all() {
+      hum = arena.hum.at(bodies.spots[lane], bodies.headings[lane], tick)
+      (players.hums.left[lane], players.hums.right[lane]) = (hum.left, hum.right)
     }
 
-    for at, edit page in pages {
-      count = lanes.count_on_page(robots, at)
-      listeners = Listeners {
-        count,
-        spots: page.spots,
-        headings: page.headings,
-        stepped: page.stepped,
+    for block in 0..block_count(bodies.count) {
+      for k in 0..block_size {
+        lane = block * block_size + k
+        noise = players.noises[lane]
+        players.thresholds.left[lane] = ears.threshold(players.hums.left[lane], noise)
+        players.thresholds.right[lane] = ears.threshold(players.hums.right[lane], noise)
+      }
+    }
+  }
+}
+
+fn Heat.record(edit self, arena: Arena, tick: Size) {
+  for edit game in @matches {
+    if tick >= game.ticks { continue }
+    for robot in game.first..game.first + game.robots {
+      (page, lane) = lanes.locate(robot)
+      game.frames.push(frame_of(arena, @bodies[page], @players[page], lane))
+    }
+  }
+}
+
+inline fn frame_of(arena: Arena, bodies: Bodies, players: Players, lane: u8) -> Frame {
+  square = arena.squares[bodies.spots[lane]]
+  Frame {
+    x: square.x,
+    y: square.y,
+    heading: Direction.all[bodies.headings[lane]],
+    is_it: players.is_it[lane] == 1,
+    noise: u8(players.noises[lane]),
+    left: Hearing {
+      arrived: u8(players.arrived.left[lane]),
+      threshold: u8(players.thresholds.left[lane]),
+    },
+    right: Hearing {
+      arrived: u8(players.arrived.right[lane]),
+      threshold: u8(players.thresholds.right[lane]),
+    },
+  }
+}
+
+fn Heat.think(edit self, tick: Size) {
+  for page, bodies in @bodies {
+    edit players = @players[page]
+    for lane, edit machine in players.machines {
+      if not machine.is_awake(tick) { continue }
+      left = Hearing {
+        arrived: u8(players.arrived.left[lane]),
+        threshold: u8(players.thresholds.left[lane]),
       }
 
-      air.listen(arena.paths, at, tick, listeners, edit page.arrived)
+      right = Hearing {
+        arrived: u8(players.arrived.right[lane]),
+        threshold: u8(players.thresholds.right[lane]),
+      }
+
+      sense_sound(edit machine, left, right)
+      machine.set(:bumped, i16(bodies.is_bumped[lane]))
+      machine.set(:on_rug, i16(bodies.is_on_rug[lane]))
+      machine.set(:is_it, i16(players.is_it[lane]))
+      machine.set(:frozen, i16(players.frozen[lane]))
+      machine.set(:clock, i16.wrap(tick))
+      machine.set(:chirp, 0)
+      machine.run(tick)
+      players.asked_left[lane] = machine.get(:left_wheel)
+      players.asked_right[lane] = machine.get(:right_wheel)
+      players.asked_chirp[lane] = machine.get(:chirp)
     }
-
-    for at, edit state in states {
-      state.think(arena, tick, pages, frame => {
-        if is_recorded and tick < games[at].ticks { frames[at].push(frame) }
-      })
-    }
-  }
-
-  List.filled_by(games.size, at => Replay {
-    outcome: states[at].outcome,
-    frames: frames[at].take(),
-  })
-}
-
-// What the air is told of some of the robots, and what it tells them.
-data Page {
-  spots: Row<u16> = [0; page_size],
-  headings: Row<u16> = [0; page_size],
-  noises: Row<u16> = [0; page_size],
-  stepped: List<u8> = [],
-  arrived: StereoRows = StereoRows {},
-}
-
-// The lists have an item for each robot. The robot that's "it" can move and tag from `thaws_at` on.
-type State {
-  first: Size,
-  bodies: List<Body>,
-  machines: List<Machine>,
-  wheels: List<Wheels>,
-  moves: List<Move>,
-  noises: List<Decibels>,
-  it: Size,
-  thaws_at: Size,
-  outcome: Outcome,
-}
-
-fn State.new(arena: Arena, game: Game, first: Size) -> State {
-  count = game.robots.size
-  State {
-    first,
-    bodies: game.robots.map(robot => Body { place: robot.place, heading: robot.heading }),
-    // A robot's luck goes by its starting tile, so that it doesn't depend on the list's order.
-    machines: game.robots.map(robot => {
-      Machine.new(robot.program, random.stream(game.seed, arena.floor.id(robot.place)))
-    }),
-    wheels: List.filled(count, Wheels { left: 0, right: 0 }),
-    moves: game.robots.map(robot => Move { from: robot.place, to: robot.place }),
-    noises: List.filled(count, 0),
-    it: game.first_it,
-    thaws_at: game.freeze_ticks,
-    outcome: Outcome { tags: [], ticks_as_it: List.filled(count, 0) },
-  }
-}
-
-inline fn State.move_robots(edit self, arena: Arena, tick: Size) {
-  for robot, machine in @machines {
-    wheels = if robot == @it and tick < @thaws_at {
-      Wheels { left: 0, right: 0 }
-    } else {
-      Wheels.asked_for(machine.get(:left_wheel), machine.get(:right_wheel))
-    }
-
-    @wheels[robot] = wheels
-    @moves[robot] = @bodies[robot].drive(wheels)
-  }
-
-  for robot in 0..@bodies.size { @bodies[robot].settle(arena.floor, @moves, robot) }
-}
-
-inline fn State.tag(edit self, arena: Arena, tick: Size, freeze_ticks: u8) {
-  if tick >= @thaws_at and tagging.tagged_robot(arena.floor, @bodies, @it) is some(tagged) {
-    @outcome.tags.push(Tag { tick, tagger: @it, tagged, place: @bodies[tagged].place })
-    @it = tagged
-    @thaws_at = tick + 1 + freeze_ticks
-  }
-
-  @outcome.ticks_as_it[@it] += 1
-}
-
-inline fn State.make_noise(edit self, arena: Arena, edit pages: [Page]) {
-  for robot, body in @bodies {
-    tile = arena.floor.id(body.place)
-    edit machine = @machines[robot]
-    chirp = u8(machine.get(:chirp).clamp(0, loudest_chirp))
-    machine.set(:chirp, 0)
-    loudness = max(chirp, @wheels[robot].noise(arena.floor.tiles[tile] is :rug))
-    @noises[robot] = loudness
-    edit page = pages[(@first + robot) / page_size]
-    lane = (@first + robot) % page_size
-    page.spots[lane] = arena.paths.spot(tile)
-    page.headings[lane] = u16(Int(body.heading))
-    page.noises[lane] = loudness
-    if body.place != @moves[robot].from { page.stepped.push(u8(lane)) }
-  }
-}
-
-inline fn State.think(edit self, arena: Arena, tick: Size, pages: [Page], watch: fn(Frame)) {
-  for robot, body in @bodies {
-    tile = arena.floor.id(body.place)
-    arrived = pages[(@first + robot) / page_size].arrived
-    lane = (@first + robot) % page_size
-    hum = arena.hum.at(arena.paths.spot(tile), body.heading, tick)
-    left = Hearing.new(u8(arrived.left[lane]), hum.left, @noises[robot])
-    right = Hearing.new(u8(arrived.right[lane]), hum.right, @noises[robot])
-    watch(Frame {
-      x: u16(body.place.x),
-      y: u16(body.place.y),
-      heading: body.heading,
-      is_it: robot == @it,
-      noise: @noises[robot],
-      left,
-      right,
-    })
-
-    edit machine = @machines[robot]
-    if not machine.is_awake(tick) { continue }
-    sense_sound(edit machine, left, right)
-    machine.set(:bumped, i16(body.is_bumped))
-    machine.set(:on_rug, i16(arena.floor.tiles[tile] is :rug))
-    machine.set(:is_it, i16(robot == @it))
-    machine.set(:frozen, if robot == @it { i16(max(@thaws_at - tick - 1, 0)) } else { 0 })
-    machine.set(:clock, i16.wrap(tick))
-    machine.run(tick)
   }
 }
 

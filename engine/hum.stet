@@ -2,7 +2,8 @@
 import parallel
 import ./decibels { Decibels }
 import ./ears { Stereo, shadows }
-import ./floor { Direction, Floor }
+import ./floor { Floor }
+import ./motion { Heading }
 import ./paths { Paths, Route, Spot }
 
 data Fan { spot: Spot, loudness: Decibels }
@@ -12,7 +13,7 @@ data Stage { from_tick: u16, levels: [Decibels; 8] }
 
 // A spot's hum changes in stages, and is steady once the last fan's sound has got there. `rising`
 // has the stages before that.
-pub type Hum { steady: List<Stage>, rising: List<List<Stage>> }
+pub type Hum { steady: List<Stage>, rising: List<List<Stage>>, pub readonly steady_from: u16 }
 
 pub fn Hum.new(floor: Floor, paths: Paths) -> Hum {
   var fans = List<Fan>()
@@ -26,18 +27,18 @@ pub fn Hum.new(floor: Floor, paths: Paths) -> Hum {
     steady.push(stages.pop() else panic("a hum starts with a stage"))
   }
 
-  Hum { steady, rising }
+  Hum { steady_from: steady.map(stage => stage.from_tick).max() else 0, steady, rising }
 }
 
-pub inline fn Hum.at(self, spot: Spot, heading: Direction, tick: Size) -> Stereo {
+pub inline fn Hum.at(self, spot: Spot, heading: Heading, tick: Size) -> Stereo {
   steady = @steady[spot]
   if tick >= steady.from_tick { return steady.facing(heading) }
   rising = @rising[spot]
   rising[rising.count(stage => stage.from_tick <= tick) - 1].facing(heading)
 }
 
-inline fn Stage.facing(self, heading: Direction) -> Stereo {
-  Stereo { left: @levels[Int(heading.turned(-1))], right: @levels[Int(heading.turned(1))] }
+inline fn Stage.facing(self, heading: Heading) -> Stereo {
+  Stereo { left: @levels[(heading + 7) % 8], right: @levels[(heading + 1) % 8] }
 }
 
 fn stages_at(spot: Spot, fans: [Fan], paths: Paths) -> List<Stage> {

@@ -1,9 +1,13 @@
+import ./floor { Direction }
+
 // The hum at the top left tile, in each of the first six ticks.
 fn hum_by_tick(drawing: Str, heading: Direction) -> List<(Int, Int)> {
   floor = Floor.parse(drawing)
   paths = Paths.new(floor)
   hum = Hum.new(floor, paths)
-  List.filled_by(6, tick => hum.at(0, heading, tick)).map(at => (Int(at.left), Int(at.right)))
+  List
+    .filled_by(6, tick => hum.at(0, u16(Int(heading)), tick))
+    .map(at => (Int(at.left), Int(at.right)))
 }
 
 test "a fan isn't heard until its sound has had time to arrive" {

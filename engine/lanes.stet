@@ -17,6 +17,9 @@ pub fn count_on_page(robots: Size, page: Size) -> LaneCount {
   min(robots - page * page_size, page_size)
 }
 
+// A robot's page and lane.
+pub inline fn locate(robot: Size) -> (Size, Lane) { (robot / page_size, u8(robot % page_size)) }
+
 pub inline fn block_count(lanes: LaneCount) -> Int { (lanes + block_size - 1) / block_size }
 
 pub data Picks { lanes: [Lane; page_size + 8] = [0; page_size + 8], count: LaneCount = 0 }

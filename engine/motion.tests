@@ -1,49 +1,90 @@
+import random
+
 fn at(x: Int, y: Int) -> Place { Place { x, y } }
 
-// Drives a lone robot from the middle of a floor of 21 by 21 tiles.
-fn driven(heading: Direction, left: Int, right: Int, ticks: Int) -> Body {
-  floor = Floor.parse("{".".repeat(21)}\n".repeat(21))
-  var body = Body { place: at(10, 10), heading }
-  for _ in 0..ticks {
-    move = body.drive(Wheels.asked_for(left, right))
-    body.settle(floor, [move], 0)
+// Some robots on a floor, with nothing but their bodies.
+data Yard { squares: List<Square>, traffic: Traffic, pages: List<Bodies> }
+
+fn Yard.new(drawing: Str, starts: [(Place, Direction)]) -> Yard {
+  floor = Floor.parse(drawing)
+  paths = Paths.new(floor)
+  squares = squares_of(floor, paths)
+  var bodies = Bodies { count: starts.size }
+  for lane, (place, heading) in starts {
+    bodies.put(u8(lane), squares, paths.spot(floor.id(place)), heading)
   }
 
-  body
+  Yard { squares, traffic: Traffic.new(floor, [starts.map(start => start.0)]), pages: [bodies] }
+}
+
+fn Yard.drive(edit self, left: i16, right: i16) {
+  @pages[0].drive(0, speed_for(left), speed_for(right))
+  @traffic.settle(@squares, edit @pages)
+}
+
+fn Yard.place(self, lane: Int = 0) -> Place { @squares[@pages[0].spots[lane]].place() }
+
+fn Yard.is_bumped(self, lane: Int = 0) -> Bool { @pages[0].is_bumped[lane] == 1 }
+
+// The first robot's place and heading, and how far it is toward its next turn and step.
+fn Yard.state(self) -> (Place, Direction, i16, i16, Bool) {
+  bodies = @pages[0]
+  (@place(), Direction.all[bodies.headings[0]], bodies.spins[0], bodies.travels[0], @is_bumped())
+}
+
+// Drives a lone robot from the middle of a floor of 21 by 21 tiles.
+fn driven(heading: Direction, left: i16, right: i16, ticks: Int) -> Yard {
+  var yard = Yard.new("{".".repeat(21)}\n".repeat(21), [(at(10, 10), heading)])
+  for _ in 0..ticks { yard.drive(left, right) }
+  yard
 }
 
 test "wheels that agree drive straight, and diagonal steps take longer" {
-  expect driven(:east, 7, 7, 20).place == at(17, 10)
-  expect driven(:east, 99, 99, 20).place == at(17, 10)
-  expect driven(:east, -1, -1, 20).place == at(9, 10)
-  expect driven(:south_east, 7, 7, 20).place == at(15, 15)
+  expect driven(:east, 7, 7, 20).place() == at(17, 10)
+  expect driven(:east, 99, 99, 20).place() == at(17, 10)
+  expect driven(:east, -1, -1, 20).place() == at(9, 10)
+  expect driven(:south_east, 7, 7, 20).place() == at(15, 15)
 }
 
 test "wheels that are opposed turn on the spot, toward the slower one" {
-  expect driven(:north, 7, -7, 4) == Body { place: at(10, 10), heading: :east }
-  expect driven(:north, -7, 7, 2) == Body { place: at(10, 10), heading: :north_west }
+  expect driven(:north, 7, -7, 4).state() == (at(10, 10), :east, 0, 0, false)
+  expect driven(:north, -7, 7, 2).state() == (at(10, 10), :north_west, 0, 0, false)
 }
 
 test "the bumper stays pressed until the robot turns or moves" {
-  var body = driven(:east, 7, 7, 40)
-  expect body.place == at(20, 10) and body.is_bumped
-  _ = body.drive(Wheels { left: 7, right: -7 })
-  expect body.is_bumped
-  _ = body.drive(Wheels { left: 7, right: -7 })
-  expect not body.is_bumped
+  var yard = driven(:east, 7, 7, 40)
+  expect yard.place() == at(20, 10) and yard.is_bumped()
+  yard.drive(7, -7)
+  expect yard.is_bumped()
+  yard.drive(7, -7)
+  expect not yard.is_bumped()
 }
 
 test "faster motors are louder, and a rug muffles them" {
-  expect Wheels { left: 0, right: 0 }.noise(false) == 44
-  expect Wheels { left: 7, right: -7 }.noise(false) == 72
-  expect Wheels { left: 7, right: -7 }.noise(true) == 62
+  expect motor_noise(0, 0, false) == 44
+  expect motor_noise(7, -7, false) == 72
+  expect motor_noise(7, -7, true) == 62
+}
+
+data Move { from: Place, to: Place }
+
+// Makes some moves at once. Each is a step or none.
+fn after(drawing: Str, moves: [Move]) -> Yard {
+  var yard = Yard.new(drawing, moves.map(move => (move.from, Direction.north)))
+  for lane, move in moves {
+    way = Direction.all.find_where(way => move.from.step(way) == move.to)
+    yard.pages[0].ways[lane] = u16(way else staying)
+  }
+
+  yard.traffic.settle(yard.squares, edit yard.pages)
+  yard
 }
 
 // Which of some moves are blocked, on a floor whose only wall is at the bottom right.
 fn blocked(steps: [(Int, Int, Int, Int)]) -> List<Bool> {
-  floor = Floor.parse("...\n...\n..#")
   moves = steps.map(((x, y, to_x, to_y)) => Move { from: at(x, y), to: at(to_x, to_y) })
-  List.filled_by(moves.size, robot => is_blocked(floor, moves, robot))
+  yard = after("...\n...\n..#", moves)
+  List.filled_by(moves.size, robot => yard.is_bumped(robot))
 }
 
 test "a wall or its corner stops a robot" {
@@ -60,4 +101,48 @@ test "robots that want the same tile, swap or cross are both stopped" {
 test "a tile that's being left is still taken, whichever robot is listed first" {
   expect blocked([(0, 0, 1, 0), (1, 0, 2, 0)]) == [true, false]
   expect blocked([(1, 0, 2, 0), (0, 0, 1, 0)]) == [false, true]
+}
+
+// A robot goes unless a wall is in the way, or another robot is on the tile, wants it, or would
+// meet it halfway.
+fn can_go(floor: Floor, moves: [Move], robot: Int) -> Bool {
+  Move { from, to } = moves[robot]
+  floor.is_clear(from, to) and (moves[..robot] + moves[robot + 1..]).all(other => {
+    to != other.from
+      and to != other.to
+      and (from.x + to.x != other.from.x + other.to.x or from.y + to.y != other.from.y + other.to.y)
+  })
+}
+
+test "a robot steps just when nothing blocks it, and never into a wall or a robot" (seed: Int) {
+  var rng = random.new(seed), drawing = "", open = List<Place>()
+  (width, height) = (rng.between(1, 6), rng.between(1, 6))
+  for y in 0..height {
+    for x in 0..width {
+      is_wall = rng.below(6) == 0
+      drawing.add(if is_wall { "#" } else { "." })
+      if not is_wall { open.push(at(x, y)) }
+    }
+
+    drawing.add("\n")
+  }
+
+  count = rng.between(1, 20)
+  var moves = List<Move>()
+  for from in rng.sample(open, count) {
+    way = Direction.all.get(rng.below(10))
+    moves.push(Move { from, to: if way is some(step) { from.step(step) } else { from } })
+  }
+
+  floor = Floor.parse(drawing)
+  yard = after(drawing, moves)
+  ends = List.filled_by(moves.size, robot => yard.place(robot))
+  expect Set.of(ends).size == ends.size and ends.all(place => floor.is_open(place))
+  for robot, move in moves {
+    own = ends[robot]
+    expect own == if can_go(floor, moves, robot) { move.to } else { move.from }
+    expect yard.is_bumped(robot) == (own != move.to)
+    expect yard.traffic.has_neighbor(robot)
+      == ends.any(other => max((other.x - own.x).abs(), (other.y - own.y).abs()) == 1)
+  }
 }

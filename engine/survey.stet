@@ -1,7 +1,7 @@
 // Finds the shortest paths from a group of tiles to all the others, with a vector lane for each
 // tile of the group.
 import ./decibels { Decibels, unit_power }
-import ./floor { Direction, Floor, TileId }
+import ./floor { Floor, TileId }
 
 // Lengths are in fifths of a tile, and 7 is close to 5 times the root of 2.
 pub const straight_step = 5
@@ -43,11 +43,7 @@ pub fn Survey.new(floor: Floor) -> Survey {
 
 fn junction_at(floor: Floor, id: TileId) -> Junction {
   place = floor.place(id)
-  var neighbors = [id; 8]
-  for at, way in Direction.all {
-    if floor.is_clear(place, place.step(way)) { neighbors[at] = floor.id(place.step(way)) }
-  }
-
+  neighbors = floor.neighbors(id)
   Junction { neighbors, x: u16(place.x), y: u16(place.y), is_rug: floor.tiles[id] is :rug }
 }
 

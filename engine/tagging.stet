@@ -1,22 +1,23 @@
 // Who gets tagged.
-import ./floor { Floor, Place }
-import ./motion { Body }
+import ./floor { Direction, Floor, Place }
+
+pub data Pose { place: Place, heading: Direction }
 
 // Returns the robot that the tagger is touching. If there are several, it's the one most nearly
 // ahead, so the order of the list doesn't matter.
-pub inline fn tagged_robot(floor: Floor, bodies: [Body], tagger: Size) -> Size? {
-  require tagger < bodies.size
+pub inline fn tagged_robot(floor: Floor, poses: [Pose], tagger: Size) -> Size? {
+  require tagger < poses.size
   claim (result is none)
-    == every body in bodies { not can_tag(floor, bodies[tagger].place, body.place) }
+    == every pose in poses { not can_tag(floor, poses[tagger].place, pose.place) }
   claim if result is some(robot) {
-    robot < bodies.size and can_tag(floor, bodies[tagger].place, bodies[robot].place)
+    robot < poses.size and can_tag(floor, poses[tagger].place, poses[robot].place)
   }
 
-  own = bodies[tagger]
+  own = poses[tagger]
   var chosen: Size? = none
-  for robot, body in bodies {
-    if not is_touching(floor, own.place, body.place) { continue }
-    if chosen is some(rival) and rank(own, bodies[rival].place) < rank(own, body.place) { continue }
+  for robot, pose in poses {
+    if not is_touching(floor, own.place, pose.place) { continue }
+    if chosen is some(rival) and rank(own, poses[rival].place) < rank(own, pose.place) { continue }
     chosen = robot
   }
 
@@ -32,7 +33,7 @@ inline fn is_touching(floor: Floor, a: Place, b: Place) -> Bool {
 // Eighths of a circle from the heading, in the order that they're tried. A tie goes to the right.
 const preferred_turns = [0, 1, -1, 2, -2, 3, -3, 4]
 
-fn rank(tagger: Body, neighbor: Place) -> Int {
+fn rank(tagger: Pose, neighbor: Place) -> Int {
   preferred_turns.find_where(turn => tagger.place.step(tagger.heading.turned(turn)) == neighbor)
     else panic("a robot that's touching is one step away")
 }

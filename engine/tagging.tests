@@ -1,10 +1,8 @@
-import ./floor { Direction }
-
 // The tagger is at x 1, y 1. This returns the place of the robot that it tags.
 fn tagged_among(drawing: Str, heading: Direction, others: [(Int, Int)]) -> (Int, Int)? {
   places = [(1, 1)] + others
-  bodies = places.map(((x, y)) => Body { place: Place { x, y }, heading })
-  places[try tagged_robot(Floor.parse(drawing), bodies, 0)]
+  poses = places.map(((x, y)) => Pose { place: Place { x, y }, heading })
+  places[try tagged_robot(Floor.parse(drawing), poses, 0)]
 }
 
 const open_floor = "....\n....\n...."
