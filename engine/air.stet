@@ -8,7 +8,7 @@
 // A cursor remembers the routes of the noises on each side of it. They only have to be looked up
 // again when the listener has stepped, or when a noise comes from a new spot.
 import ./ears { StereoRows, shadows_at }
-import ./lanes { Picks, Row, block_count, block_size, page_size }
+import ./lanes { LaneCount, Marks, Picks, Row, block_count, block_size, page_size }
 import ./motion { Bodies }
 import ./paths { Paths, Route, Spot }
 
@@ -100,7 +100,7 @@ pub simd fn Air.emit(edit self, page: Size, tick: Size, spots: [Spot], loudnesse
 }
 
 // Finds the loudest of the other robots' noises that reach each ear in this tick.
-pub simd fn Air.listen(
+pub fn Air.listen(
   edit self,
   paths: Paths,
   page: Size,
@@ -124,7 +124,7 @@ pub simd fn Air.listen(
     cursors.follow_listeners(paths, listeners)
     cursors.hear_one_each(now, listeners, edit loudest)
     cursors.fetch_next(paths, @rings, listeners, edit @scratch)
-    @scratch.picks.pick(listeners.count, lane => cursors.has_arrived(lane, now))
+    @scratch.picks.pick(listeners.count, cursors.mark_arrived(now, listeners.count))
     for lane in @scratch.picks.all() {
       cursors.hear_the_rest(paths, @rings, lane, now, listeners, edit loudest)
     }
@@ -135,7 +135,11 @@ inline fn Cursors.has_arrived(self, lane: Int, now: u16) -> Bool {
   (@is_live[lane] == 1) & (@next.delays[lane] <= now -% @made_at[lane])
 }
 
-inline fn Cursors.follow_listeners(edit self, paths: Paths, listeners: Bodies) {
+simd fn Cursors.mark_arrived(self, now: u16, count: LaneCount) -> Marks {
+  lanes.mark(count, lane => @has_arrived(lane, now))
+}
+
+fn Cursors.follow_listeners(edit self, paths: Paths, listeners: Bodies) {
   for lane in listeners.stepped.all() {
     @next.set_route(lane, paths.route(listeners.spots[lane], @next.spots[lane]))
     @last.set_route(lane, paths.route(listeners.spots[lane], @last.spots[lane]))
@@ -144,7 +148,7 @@ inline fn Cursors.follow_listeners(edit self, paths: Paths, listeners: Bodies) {
 
 // As robots part, there are ticks in which no noise arrives, and then the last one is drawn out to
 // fill the gap.
-inline fn Cursors.hear_one_each(edit self, now: u16, listeners: Bodies, edit loudest: StereoRows) {
+simd fn Cursors.hear_one_each(edit self, now: u16, listeners: Bodies, edit loudest: StereoRows) {
   for block in 0..block_count(listeners.count) {
     for k in 0..block_size {
       lane = block * block_size + k
@@ -169,33 +173,42 @@ inline fn Cursors.hear_last(self, lane: Int, listeners: Bodies, edit loudest: St
   loudest.right[lane] = max(loudest.right[lane], level.saturating_sub(right))
 }
 
-inline fn Cursors.fetch_next(
+fn Cursors.fetch_next(
   edit self,
   paths: Paths,
   rings: Rings,
   listeners: Bodies,
   edit scratch: Scratch,
 ) {
-  for block in 0..block_count(listeners.count) {
-    for k in 0..block_size {
-      lane = block * block_size + k
-      scratch.fetched[lane] = rings.place(@made_at[lane], @sources[lane])
-    }
-  }
-
+  @find_places(rings, listeners.count, edit scratch.fetched)
   noises = rings.noises[..]
   for edit fetched in scratch.fetched[..listeners.count] { fetched = noises[fetched] }
-  scratch.picks.pick(listeners.count, lane => u16.wrap(scratch.fetched[lane]) != @next.spots[lane])
-  for block in 0..block_count(listeners.count) {
-    for k in 0..block_size {
-      lane = block * block_size + k
-      @next.set_noise(lane, scratch.fetched[lane])
-    }
-  }
-
+  scratch.picks.pick(listeners.count, @next.set_noises(listeners.count, scratch.fetched))
   for lane in scratch.picks.all() {
     @next.set_route(lane, paths.route(listeners.spots[lane], @next.spots[lane]))
   }
+}
+
+simd fn Cursors.find_places(self, rings: Rings, count: LaneCount, edit places: Row<u32>) {
+  for block in 0..block_count(count) {
+    for k in 0..block_size {
+      lane = block * block_size + k
+      places[lane] = rings.place(@made_at[lane], @sources[lane])
+    }
+  }
+}
+
+// Marks the lanes whose new noise comes from another spot.
+simd fn Noises.set_noises(edit self, count: LaneCount, noises: Row<Noise>) -> Marks {
+  moved = lanes.mark(count, lane => u16(noises[lane] & 0xffff) != @spots[lane])
+  for block in 0..block_count(count) {
+    for k in 0..block_size {
+      lane = block * block_size + k
+      @set_noise(lane, noises[lane])
+    }
+  }
+
+  moved
 }
 
 inline fn Noises.set_noise(edit self, lane: Int, noise: Noise) {

@@ -15,7 +15,7 @@ fn Air.sound(
   }
 
   var loudest = StereoRows {}
-  bodies.stepped.pick(bodies.count, _ => true)
+  bodies.stepped.pick(bodies.count, lanes.every_lane)
   @emit(0, tick, bodies.spots[..bodies.count], loudnesses)
   @listen(paths, 0, tick, bodies, edit loudest)
   loudest

@@ -33,6 +33,6 @@ test complaint {
 
 test "the longest program can jump to its end" {
   longest = "jump end\n".repeat(255) + "end:"
-  expect Program.load(assemble(longest)).instructions[0].operands[0] == 255
+  expect Program.load(assemble(longest)).code.instructions[0].operands[0] == 255
   expect complaint(longest + " wait 1") == "line 256: a program can have at most 255 instructions"
 }

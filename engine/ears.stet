@@ -68,6 +68,13 @@ pub inline fn threshold(hum: u16, own_noise: u16) -> u16 {
   max(u16(quiet_room), max(hum, own_noise.saturating_sub(shielding)))
 }
 
+// What a program is told of a sound.
+pub inline fn heard(arrived: u16, threshold: u16) -> u16 {
+  claim if arrived < threshold { result == 0 } else { result == arrived }
+
+  if arrived < threshold { 0 } else { arrived }
+}
+
 // One ear in one tick. `arrived` is the loudest sound from another robot, even if it's masked.
 pub data Hearing { arrived: Decibels, threshold: Decibels }
 

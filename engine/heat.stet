@@ -8,9 +8,10 @@ import ./arena { Arena }
 import ./ears { Hearing, StereoRows }
 import ./floor { Direction }
 import ./game { Game }
-import ./lanes { Picks, Row, block_count, block_size, page_size }
-import ./machine { Machine }
+import ./lanes { LaneCount, Picks, Row, block_count, block_size, every_lane, page_size }
+import ./machine { Machines, Readings, Senses }
 import ./motion { Bodies, Flag, Speed, Traffic }
+import ./plan
 import ./replay { Frame, Outcome, Replay, Tag }
 import ./tagging { Pose }
 
@@ -32,10 +33,6 @@ data Match {
 // What a page of robots has besides their bodies. `frozen` counts the ticks that the wheels are
 // still locked for.
 data Players {
-  machines: List<Machine> = [],
-  asked_left: Row<i16> = [0; page_size],
-  asked_right: Row<i16> = [0; page_size],
-  asked_chirp: Row<i16> = [0; page_size],
   left_speeds: Row<Speed> = [0; page_size],
   right_speeds: Row<Speed> = [0; page_size],
   is_it: Row<Flag> = [0; page_size],
@@ -50,9 +47,11 @@ type Heat {
   matches: List<Match>,
   bodies: List<Bodies>,
   players: List<Players>,
+  machines: List<Machines>,
   traffic: Traffic,
   air: Air,
   picks: Picks = Picks {},
+  senses: Senses = Senses {},
 }
 
 // The games' starts have to be sound. A replay has no frames unless `is_recorded` is set.
@@ -87,7 +86,8 @@ fn Heat.new(arena: Arena, games: [Game], ticks: Size) -> Heat {
     Bodies { count: lanes.count_on_page(robots, page) }
   })
 
-  var players = bodies.map(_ => Players {}), matches = List<Match>(), first = 0
+  var players = bodies.map(_ => Players {}), machines = bodies.map(_ => Machines.new())
+  var matches = List<Match>(), first = 0
   for game in games {
     for index, robot in game.robots {
       (page, lane) = lanes.locate(first + index)
@@ -95,7 +95,7 @@ fn Heat.new(arena: Arena, games: [Game], ticks: Size) -> Heat {
 
       // A robot's luck goes by its starting tile, so that it doesn't depend on the list's order.
       rng = random.stream(game.seed, arena.floor.id(robot.place))
-      players[page].machines.push(Machine.new(robot.program, rng))
+      machines[page].add(robot.program, rng)
     }
 
     (page, lane) = lanes.locate(first + game.first_it)
@@ -115,7 +115,7 @@ fn Heat.new(arena: Arena, games: [Game], ticks: Size) -> Heat {
   places = games.map(game => game.robots.map(robot => robot.place))
   spots = places.map(game => game.map(place => arena.spot(place)))
   traffic = Traffic.new(arena.floor, places)
-  Heat { matches, bodies, players, traffic, air: Air.new(arena.paths, spots, ticks) }
+  Heat { matches, bodies, players, machines, traffic, air: Air.new(arena.paths, spots, ticks) }
 }
 
 fn Players.become_it(edit self, lane: u8, freeze_ticks: u8) {
@@ -126,12 +126,13 @@ fn Players.become_it(edit self, lane: u8, freeze_ticks: u8) {
 simd fn Heat.move_robots(edit self, arena: Arena) {
   for page, edit bodies in @bodies {
     edit players = @players[page]
+    orders = @machines[page].orders
     for block in 0..block_count(bodies.count) {
       for k in 0..block_size {
         lane = block * block_size + k
         frozen = players.frozen[lane]
-        left = motion.speed_for(if frozen > 0 { 0 } else { players.asked_left[lane] })
-        right = motion.speed_for(if frozen > 0 { 0 } else { players.asked_right[lane] })
+        left = motion.speed_for(if frozen > 0 { 0 } else { orders.left[lane] })
+        right = motion.speed_for(if frozen > 0 { 0 } else { orders.right[lane] })
         players.frozen[lane] = frozen.saturating_sub(1)
         players.left_speeds[lane] = left
         players.right_speeds[lane] = right
@@ -195,8 +196,8 @@ simd fn Heat.make_noise(edit self, tick: Size) {
         lane = block * block_size + k
         (left, right) = (players.left_speeds[lane], players.right_speeds[lane])
         motors = motion.motor_noise(left, right, bodies.is_on_rug[lane] == 1)
-        players.noises[lane] = max(motors, u16(players.asked_chirp[lane].clamp(0, loudest_chirp)))
-        players.asked_chirp[lane] = 0
+        players.noises[lane] =
+          max(motors, u16(@machines[page].orders.chirps[lane].clamp(0, loudest_chirp)))
       }
     }
 
@@ -204,24 +205,27 @@ simd fn Heat.make_noise(edit self, tick: Size) {
   }
 }
 
-simd fn Heat.listen(edit self, arena: Arena, tick: Size) {
-  is_hum_rising = tick <= arena.hum.steady_from
+fn Heat.listen(edit self, arena: Arena, tick: Size) {
   for page, bodies in @bodies {
     edit players = @players[page]
     @air.listen(arena.paths, page, tick, bodies, edit players.arrived)
-    @picks.pick(bodies.count, lane => is_hum_rising | (bodies.has_moved[lane] == 1))
+    is_rising = tick <= arena.hum.steady_from
+    @picks.pick(bodies.count, if is_rising { every_lane } else { bodies.moved })
     for lane in @picks.all() {
       hum = arena.hum.at(bodies.spots[lane], bodies.headings[lane], tick)
       (players.hums.left[lane], players.hums.right[lane]) = (hum.left, hum.right)
     }
 
-    for block in 0..block_count(bodies.count) {
-      for k in 0..block_size {
-        lane = block * block_size + k
-        noise = players.noises[lane]
-        players.thresholds.left[lane] = ears.threshold(players.hums.left[lane], noise)
-        players.thresholds.right[lane] = ears.threshold(players.hums.right[lane], noise)
-      }
+    players.find_thresholds(bodies.count)
+  }
+}
+
+simd fn Players.find_thresholds(edit self, count: LaneCount) {
+  for block in 0..block_count(count) {
+    for k in 0..block_size {
+      lane = block * block_size + k
+      @thresholds.left[lane] = ears.threshold(@hums.left[lane], @noises[lane])
+      @thresholds.right[lane] = ears.threshold(@hums.right[lane], @noises[lane])
     }
   }
 }
@@ -257,41 +261,28 @@ inline fn frame_of(arena: Arena, bodies: Bodies, players: Players, lane: u8) -> 
 
 fn Heat.think(edit self, tick: Size) {
   for page, bodies in @bodies {
-    edit players = @players[page]
-    for lane, edit machine in players.machines {
-      if not machine.is_awake(tick) { continue }
-      left = Hearing {
-        arrived: u8(players.arrived.left[lane]),
-        threshold: u8(players.thresholds.left[lane]),
-      }
+    sense(bodies, @players[page], edit @senses)
+    @machines[page].run(@senses, tick)
+  }
+}
 
-      right = Hearing {
-        arrived: u8(players.arrived.right[lane]),
-        threshold: u8(players.thresholds.right[lane]),
-      }
-
-      sense_sound(edit machine, left, right)
-      machine.set(:bumped, i16(bodies.is_bumped[lane]))
-      machine.set(:on_rug, i16(bodies.is_on_rug[lane]))
-      machine.set(:is_it, i16(players.is_it[lane]))
-      machine.set(:frozen, i16(players.frozen[lane]))
-      machine.set(:clock, i16.wrap(tick))
-      machine.set(:chirp, 0)
-      machine.run(tick)
-      players.asked_left[lane] = machine.get(:left_wheel)
-      players.asked_right[lane] = machine.get(:right_wheel)
-      players.asked_chirp[lane] = machine.get(:chirp)
+simd fn sense(bodies: Bodies, players: Players, edit senses: Senses) {
+  for block in 0..block_count(bodies.count) {
+    for k in 0..block_size {
+      lane = block * block_size + k
+      senses.readings[lane] = readings_of(bodies, players, lane)
+      senses.situations[lane] = plan.situation(players.is_it[lane], bodies.is_bumped[lane])
     }
   }
 }
 
 // This is the only way that sound gets into a program.
-inline fn sense_sound(edit machine: Machine, left: Hearing, right: Hearing) {
-  claim machine.get(:left_ear) == if left.arrived < left.threshold { 0 } else { left.arrived }
-  claim machine.get(:right_ear) == if right.arrived < right.threshold { 0 } else { right.arrived }
-
-  machine.set(:left_ear, left.heard())
-  machine.set(:right_ear, right.heard())
-  machine.set(:left_threshold, left.threshold)
-  machine.set(:right_threshold, right.threshold)
+inline fn readings_of(bodies: Bodies, players: Players, lane: Int) -> Readings {
+  (left, right) = (players.thresholds.left[lane], players.thresholds.right[lane])
+  left_ear = ears.heard(players.arrived.left[lane], left)
+  right_ear = ears.heard(players.arrived.right[lane], right)
+  sound = u32(left_ear | (right_ear <<% 8)) | (u32(left | (right <<% 8)) << 16)
+  touch = bodies.is_bumped[lane] | (bodies.is_on_rug[lane] << 8)
+  role = players.is_it[lane] | (players.frozen[lane] <<% 8)
+  u64(sound) | (u64(u32(touch) | (u32(role) << 16)) << 32)
 }

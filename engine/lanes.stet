@@ -38,25 +38,45 @@ fn tabulate_positions() -> [u64; 256] {
   packed
 }
 
-// Picks those of the first `lanes` lanes that pass a test, eight at a time and with no branch.
-pub inline fn Picks.pick(edit self, lanes: LaneCount, is_picked: fn(Lane) -> Bool) {
+// A bit for each lane of a page.
+pub type Marks = [u32; page_size / block_size]
+
+pub const every_lane: Marks = [u32.max_value(); page_size / block_size]
+
+// Marks the lanes that pass a test. It may also mark unused lanes in the last block.
+pub inline fn mark(lanes: LaneCount, is_marked: fn(Int) -> Bool) -> Marks {
+  var marks = [u32(0); page_size / block_size]
+  for block in 0..block_count(lanes) {
+    var mask: u32 = 0
+    for k in 0..block_size {
+      mask |= if is_marked(block * block_size + k) { u32(1) << k } else { 0 }
+    }
+
+    marks[block] = mask
+  }
+
+  marks
+}
+
+// Picks those of the first `lanes` lanes that are marked, eight at a time and with no branch.
+pub fn Picks.pick(edit self, lanes: LaneCount, marks: Marks) {
   var count = 0
   for block in 0..block_count(lanes) {
     start = block * block_size
-    var mask: u32 = 0
-    for k in 0..block_size {
-      mask |= if is_picked(u8(start + k)) { u32(1) << k } else { 0 }
-    }
-
-    in_use = (u64(1) << min(lanes - start, block_size)) - 1
-    for part in 0..4 {
-      byte = ((u64(mask) & in_use) >> (8 * part)) & 255
-      @lanes.store_le64(count, positions[byte] | (u64(start + 8 * part) * 0x0101_0101_0101_0101))
-      count += byte.count_ones()
-    }
+    in_use = u64(marks[block]) & ((u64(1) << min(lanes - start, block_size)) - 1)
+    count = @put(count, start, in_use)
+    count = @put(count, start + 8, in_use >> 8)
+    count = @put(count, start + 16, in_use >> 16)
+    count = @put(count, start + 24, in_use >> 24)
   }
 
   @count = count
+}
+
+// Puts the lanes for a mask's low byte after the first `count`, and returns the new count.
+inline fn Picks.put(edit self, count: Int, first_lane: Int, mask: u64) -> Int {
+  @lanes.store_le64(count, positions[mask & 255] | (u64(first_lane) * 0x0101_0101_0101_0101))
+  count + (mask & 255).count_ones()
 }
 
 pub inline fn Picks.all(self) -> [Lane] { @lanes[..@count] }

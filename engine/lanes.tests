@@ -1,7 +1,7 @@
 test "the lanes in use that pass the test are picked, in order" (seed: u8, unused: u8) {
-  lanes = page_size - each(0, Int(unused), page_size)
+  count = page_size - each(0, Int(unused), page_size)
   period = 1 + seed % 9
   var picks = Picks {}
-  picks.pick(lanes, lane => (lane ^ seed) % period == 0)
-  expect picks.all() == List.filled_by(lanes, k => u8(k)).filter(k => (k ^ seed) % period == 0)
+  picks.pick(count, mark(count, lane => (lane ^ seed) % period == 0))
+  expect picks.all() == List.filled_by(count, k => u8(k)).filter(k => (k ^ seed) % period == 0)
 }

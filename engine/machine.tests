@@ -1,6 +1,7 @@
 import ./program { Opcode }
 
-const a = 0x80
+// This is the left wheel, since a register that nothing reads may never be written.
+const a = 0x90
 const b = 0x81
 
 // Runs a program, and returns what's in register a after each tick.
@@ -10,10 +11,12 @@ fn a_by_tick(instructions: [(Opcode, Int, Int, Int)], ticks: Size) -> List<Int> 
     bytes.extend([u8(Int(opcode)), u8.wrap(x), u8.wrap(y), u8.wrap(z)])
   }
 
-  var machine = Machine.new(Program.load(bytes), random.new(1)), values = List<Int>()
+  program = Program.load(bytes)
+  var machines = Machines.new(), values = List<Int>()
+  machines.add(program, random.new(1))
   for tick in 0..ticks {
-    if machine.is_awake(tick) { machine.run(tick) }
-    values.push(machine.get(:a))
+    machines.run(Senses {}, tick)
+    values.push(machines.orders.left[0])
   }
 
   values

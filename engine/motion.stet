@@ -1,6 +1,6 @@
 // How wheels move robots, and what stops them.
 import ./floor { Direction, Floor, Place }
-import ./lanes { Lane, LaneCount, Picks, Row, page_size }
+import ./lanes { Lane, LaneCount, Marks, Picks, Row, page_size }
 import ./paths { Paths, Spot }
 import ./survey { diagonal_step, straight_step }
 
@@ -54,6 +54,7 @@ pub data Bodies {
   has_moved: Row<Flag> = [0; page_size],
   is_bumped: Row<Flag> = [0; page_size],
   is_on_rug: Row<Flag> = [0; page_size],
+  moved: Marks = [0; 8],
   trying: Picks = Picks {},
   stepped: Picks = Picks {},
 }
@@ -147,7 +148,8 @@ pub fn Traffic.new(floor: Floor, starts: [List<Place>]) -> Traffic {
 // makes no difference which robot comes first.
 pub inline fn Traffic.settle(edit self, squares: [Square], edit pages: [Bodies]) {
   for page, edit bodies in pages {
-    bodies.trying.pick(bodies.count, lane => bodies.ways[lane] != staying)
+    bodies.moved = lanes.mark(bodies.count, lane => bodies.has_moved[lane] == 1)
+    bodies.trying.pick(bodies.count, lanes.mark(bodies.count, lane => bodies.ways[lane] != staying))
     for lane in bodies.trying.all() {
       robot = page * page_size + lane
       @to[robot] = @from[robot] + @steps[bodies.ways[lane]]

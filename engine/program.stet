@@ -2,6 +2,9 @@
 
 must not panic
 
+import ./plan { Plan }
+import ./planner
+
 pub const instruction_size = 4
 
 // An address is one byte, and one address is needed for the program's end.
@@ -64,12 +67,17 @@ pub type Literal = Int where -100 <= it <= 127
 
 pub fn Register.byte(self) -> u8 { u8(0x80 + Int(self)) }
 
+pub fn is_register(operand: u8) -> Bool { Register.a.byte() <= operand <= Register.clock.byte() }
+
 pub fn is_writable(operand: u8) -> Bool { Register.a.byte() <= operand <= Register.chirp.byte() }
 
 pub data Instruction { opcode: Opcode, operands: [u8; 3] }
 
 // Only `load` makes one, so a Program never writes to a sensor or a number, or jumps past its end.
-pub type Program { internal readonly instructions: List<Instruction> }
+// Its copies share their code.
+pub type Program { internal readonly code: Frozen<Code> }
+
+pub data Code { instructions: List<Instruction>, plan: Plan }
   where instructions.size <= max_instructions
 
 Program is Equal
@@ -115,7 +123,8 @@ pub fn Program.load(bytes: [u8]) -> Program fails ProgramError {
     instructions.push(Instruction { opcode, operands })
   }
 
-  Program { instructions }
+  plan = planner.plan_for(instructions)
+  Program { code: Frozen.of(Code { instructions, plan }) }
 }
 
 fn fault_in(operand: u8, role: Role, instruction_count: Size) -> Fault? {

@@ -4,13 +4,13 @@ test "the bytes that README.md gives for opcodes and registers don't move" {
 }
 
 test "a program is loaded four bytes at a time" {
-  expect Program.load([1, 0x90, 7, 0, 9, 2, 0, 0]).instructions == [
+  expect Program.load([1, 0x90, 7, 0, 9, 2, 0, 0]).code.instructions == [
     Instruction { opcode: :set, operands: [0x90, 7, 0] },
     Instruction { opcode: :jump, operands: [2, 0, 0] },
   ]
 
-  expect Program.load([]).instructions.is_empty()
-  expect Program.load([0; 1020]).instructions.size == 255
+  expect Program.load([]).code.instructions.is_empty()
+  expect Program.load([0; 1020]).code.instructions.size == 255
 }
 
 test "a bad program is refused, with the place of its fault" {

@@ -1,0 +1,313 @@
+// Turns a program's instructions into strides.
+//
+// From a stride's address, it follows every path through the program with a formula in each
+// register, for as long as all the paths' tests and results fit in the stride's lanes.
+import ./formula { Condition, Formula, Slot, number, zero_slot }
+import ./plan {
+  Exit, Plan, Situation, Stride, address_slot, budget_slot, first_lane_source, formulas_per_stride,
+  instructions_per_tick, nap_slot, no_stride, tests_per_stride,
+}
+import ./program { Instruction, Register }
+
+// A bit for each slot.
+type SlotSet = u32
+
+// The instructions, and at each address the registers whose values may still matter.
+data Source { instructions: [Instruction], live: List<SlotSet> }
+
+pub fn plan_for(instructions: [Instruction]) -> Plan {
+  source = Source { instructions, live: live_registers(instructions) }
+  entries = List.filled(instructions.size + 1, [no_stride; 4])
+  var result = Plan { strides: [], exits: [], entries }
+  for situation in 0..4 { add_strides(edit result, source, u16(situation)) }
+  result.strides.shrink_to_fit()
+  result.exits.shrink_to_fit()
+  result
+}
+
+// Adds a stride for every address that a tick can begin at after a wait, or that an exit leads to.
+fn add_strides(edit result: Plan, source: Source, situation: Situation) {
+  var wanted: List<Int> = [0], is_seen = [false; 256], goes_on = List<(Int, Int)>()
+  for address, instruction in source.instructions {
+    if instruction.opcode is :wait { wanted.push(address + 1) }
+  }
+
+  while wanted.pop() is some(address) {
+    if replace(edit is_seen[address], true) { continue }
+    tree = Tree.grow(source, address, situation)
+    if tree.paths[0].cost == 0 {
+      wanted.push(address + 1)  // No formula can do this instruction's arithmetic.
+      continue
+    }
+
+    result.entries[address][situation] = u16(result.strides.size)
+    (stride, lanes) = tree.stride(u16(result.exits.size))
+    result.strides.push(stride)
+    for path in tree.paths {
+      if not path.ends_tick() { goes_on.push((result.exits.size, path.address)) }
+      wanted.push(path.address)
+      result.exits.push(path.exit(source, lanes))
+    }
+  }
+
+  for (at, address) in goes_on {
+    next = result.entries[address][situation]
+    edit exit = result.exits[at]
+    (exit.next, exit.has_stride, exit.has_single) = (next, next != no_stride, next == no_stride)
+  }
+}
+
+// The game reads these after every tick, and a tick can end at any instruction.
+const outputs: SlotSet = bit_for(Register.left_wheel.byte())
+  | bit_for(Register.right_wheel.byte())
+  | bit_for(Register.chirp.byte())
+  | (1 << nap_slot)
+
+fn bit_for(operand: u8) -> SlotSet {
+  if program.is_register(operand) { u32(1) << (operand - Register.a.byte()) } else { 0 }
+}
+
+fn live_registers(instructions: [Instruction]) -> List<SlotSet> {
+  var live = List.filled(instructions.size + 1, outputs), is_settled = false
+  while not is_settled {
+    live[instructions.size] = live[0]
+    is_settled = true
+    for address, instruction in reverse instructions {
+      var needed = if instruction.opcode is :jump { outputs } else { live[address + 1] }
+      for at, role in instruction.opcode.roles {
+        // An output is always the first operand, so it can't cancel an input.
+        operand = instruction.operands[at]
+        match role {
+          :output => needed = (needed & ~bit_for(operand)) | outputs
+          :input => needed |= bit_for(operand)
+          :address => needed |= live[operand]
+          :unused => {}
+        }
+      }
+
+      if replace(edit live[address], needed) != needed { is_settled = false }
+    }
+  }
+
+  live
+}
+
+// One way through the program so far. `asked` has a bit for each test that it has passed through,
+// and `answers` for those that held.
+data Path {
+  address: Int,
+  cost: Int = 0,
+  has_waited: Bool = false,
+  written: SlotSet = 0,
+  values: [Formula; 32],
+  asked: u8 = 0,
+  answers: u8 = 0,
+}
+
+const unchanged = unchanged_registers()
+
+fn unchanged_registers() -> [Formula; 32] {
+  var values = [number(0); 32]
+  for slot in 0..zero_slot { values[slot] = formula.register(u8(slot)) }
+  values
+}
+
+fn Path.new(address: Int, situation: Situation) -> Path {
+  var values = unchanged
+  is_it = situation >= plan.situation(1, 0)
+  values[Int(Register.is_it)] = number(i16(is_it))
+  values[Int(Register.bumped)] = number(i16(situation % 2))
+  if not is_it { values[Int(Register.frozen)] = number(0) }
+  Path { address, values }
+}
+
+fn Path.ends_tick(self) -> Bool { @has_waited or @cost == instructions_per_tick }
+
+fn Path.read(self, operand: u8) -> Formula {
+  if program.is_register(operand) { return @values[operand - Register.a.byte()] }
+  number(i8.wrap(operand))
+}
+
+fn Path.write(edit self, slot: Slot, value: Formula) {
+  @values[slot] = value
+  @written |= u32(1) << slot
+}
+
+fn Path.go_to(edit self, address: Int) {
+  @address = address
+  @cost += 1
+}
+
+// What an instruction leaves a path to do. A fork has the addresses for when its test holds and
+// when it doesn't.
+type Progress = went_on | stuck | fork(Formula, Int, Int)
+
+fn Path.follow(edit self, source: Source) -> Progress {
+  instruction = source.instructions.get(@address) else {
+    @has_waited = true  // At its end, a program waits for the next tick and starts again.
+    @go_to(0)
+    return :went_on
+  }
+
+  [first, second, third] = instruction.operands
+  (x, y, z) = (@read(first), @read(second), @read(third))
+  next = @address + 1
+  result: Formula? = match instruction.opcode {
+    :wait => {
+      @write(nap_slot, x)
+      @has_waited = true
+      @go_to(next)
+      return :went_on
+    }
+    :set => y
+    :add => formula.add(y, z)
+    :sub => formula.subtract(y, z)
+    :mul => formula.multiply(y, z)
+    :min => formula.lesser(y, z)
+    :max => formula.greater(y, z)
+    :div | :random => none
+    :jump => return @branch(Condition.known(true), first, next)
+    :if_equal => return @branch(formula.differs(x, y), next, third)
+    :if_not_equal => return @branch(formula.differs(x, y), third, next)
+    :if_less => return @branch(formula.is_less(x, y), third, next)
+    :if_at_least => return @branch(formula.is_less(x, y), next, third)
+  }
+
+  @write(first - Register.a.byte(), result else return :stuck)
+  @go_to(next)
+  :went_on
+}
+
+fn Path.branch(edit self, condition: Condition?, if_so: Int, if_not: Int) -> Progress {
+  match (condition else return :stuck) {
+    :outside(test) => :fork(test, if_so, if_not)
+    :known(holds) => {
+      @go_to(if holds { if_so } else { if_not })
+      :went_on
+    }
+  }
+}
+
+// Calls `visit` with each slot that an exit has to set if the path ends here, and its formula split
+// from its offset.
+inline fn Path.each_result(self, source: Source, visit: fn(Int, Formula, i16)) {
+  var left = @written & source.live[@address]
+  while left != 0 {
+    slot = left.trailing_zeros()
+    left &= left - 1
+    (rest, offset) = @values[slot].split()
+    visit(slot, rest, offset)
+  }
+}
+
+// `lanes` has the stride's formulas, of which the results are the last.
+fn Path.exit(self, source: Source, lanes: [Formula]) -> Exit {
+  var offsets = [i16(0); 32], sources = [u8(0); 32]
+  for slot in 0..32 { sources[slot] = u8(slot) }
+  (sources[address_slot], offsets[address_slot]) = (zero_slot, i16(@address))
+  offsets[budget_slot] = i16(-@cost)
+  @each_result(source, (slot, rest, offset) => {
+    offsets[slot] = offset
+    sources[slot] = rest.as_slot() else {
+      u8(first_lane_source + (lanes.find_last(rest) else panic("every result has a lane")))
+    }
+  })
+
+  Exit { offsets, sources, cost: u8(@cost) }
+}
+
+// A stride in the making, whose paths could all end where they are. `results` has the formulas that
+// each would then need lanes for.
+data Tree { tests: List<Formula>, paths: List<Path>, results: List<List<Formula>> }
+
+fn Tree.grow(source: Source, address: Int, situation: Situation) -> Tree {
+  var tree = Tree { tests: [], paths: [Path.new(address, situation)], results: [[]] }
+
+  // The nearest forks get the tests, since most runs pass through them.
+  var open: List<Int> = [0], done = 0
+  while done < open.size {
+    if tree.extend(source, open[done]) { open.extend([open[done], tree.paths.size - 1]) }
+    done += 1
+  }
+
+  tree
+}
+
+// Takes a path as far as will fit, and returns whether it forked, which adds a path at the end.
+fn Tree.extend(edit self, source: Source, at: Int) -> Bool {
+  var path = copy @paths[at]
+  while not path.ends_tick() {
+    match path.follow(source) {
+      :stuck => return false
+      :went_on => {}
+      :fork(test, if_so, if_not) => {
+        bit = u8(1) << (@tests.find(test) else @tests.size)
+        if path.asked & bit == 0 { return @fork(source, at, path, test, if_so, if_not) }
+        path.go_to(if path.answers & bit != 0 { if_so } else { if_not })
+      }
+    }
+
+    results = path.results(source)
+    if @has_room(at, results, @tests.size) { (@paths[at], @results[at]) = (path, results) }
+  }
+
+  false
+}
+
+fn Tree.fork(
+  edit self,
+  source: Source,
+  at: Int,
+  path: Path,
+  test: Formula,
+  if_so: Int,
+  if_not: Int,
+) -> Bool {
+  position = @tests.find(test) else @tests.size
+  if position == tests_per_stride { return false }
+  var yes = copy path, no = copy path
+  yes.go_to(if_so)
+  no.go_to(if_not)
+  bit = u8(1) << position
+  (yes.asked, yes.answers, no.asked) = (path.asked | bit, path.answers | bit, path.asked | bit)
+  (yes_results, no_results) = (yes.results(source), no.results(source))
+  if not @has_room(at, yes_results + no_results, max(@tests.size, position + 1)) { return false }
+  @tests.push_unique(test)
+  (@paths[at], @results[at]) = (yes, yes_results)
+  @paths.push(no)
+  @results.push(no_results)
+  true
+}
+
+fn Path.results(self, source: Source) -> List<Formula> {
+  var results = List<Formula>()
+  @each_result(source, (_, rest, _) => if rest.as_slot() is none { results.push(rest) })
+  results
+}
+
+// Whether there'd be lanes for everything if one path had these results instead of its own.
+fn Tree.has_room(self, replaced: Int, results: [Formula], test_count: Int) -> Bool {
+  var distinct = List<Formula>()
+  for at, own in @results {
+    for result in if at == replaced { results } else { own[..] } { distinct.push_unique(result) }
+  }
+
+  test_count + distinct.size <= formulas_per_stride
+}
+
+// Also returns the formula in each lane.
+fn Tree.stride(self, first_exit: u16) -> (Stride, List<Formula>) {
+  var results = List<Formula>(), stride = Stride { first_exit }
+  for own in @results {
+    for result in own { results.push_unique(result) }
+  }
+
+  lanes = @tests + results
+  for lane, each in lanes { stride.set_lane(lane, each) }
+  for holding, edit exit in stride.exits {
+    found = @paths.find_where(path => holding & path.asked == path.answers)
+    exit = u8(found else panic("the paths cover every set of answers"))
+  }
+
+  (stride, lanes)
+}

@@ -1,0 +1,87 @@
+// Compares machines with the plain computer, on programs that are made to trouble the planner.
+import earshot { Program }
+import random { Rng }
+import ../engine/machine { Machines, Senses }
+import ../engine/plan
+import ./plain_machine { Computer }
+
+// A few registers, so that instructions often use each other's results.
+fn any_target(edit rng: Rng) -> u8 { [u8(0x80), 0x81, 0x82, 0x8f, 0x90, 0x91, 0x92][rng.below(7)] }
+
+fn any_operand(edit rng: Rng) -> u8 {
+  match rng.below(8) {
+    0..=2 => any_target(edit rng)
+    3 | 4 => u8(rng.between(0x93, 0x9b))
+    5 | 6 => u8.wrap(rng.between(-2, 4))
+    else => u8(rng.below(256))
+  }
+}
+
+// Each program favors some opcodes, so that there are long stretches with no wait or no branch.
+fn any_program(edit rng: Rng) -> List<u8> {
+  most = [6, 30, 120, 255][rng.below(4)]
+  count = rng.between(0, most)
+  opcodes = List.filled_by(rng.between(2, 16), _ => rng.below(14))
+  var bytes = List<u8>()
+  for address in 0..count {
+    opcode = opcodes[rng.below(opcodes.size)]
+    var operands = [any_operand(edit rng), any_operand(edit rng), any_operand(edit rng)]
+    label = if rng.below(4) == 0 {
+      rng.between(0, count)
+    } else {
+      min(address + rng.between(1, 5), count)
+    }
+
+    match opcode {
+      0 => if rng.below(4) > 0 { operands[0] = u8.wrap(rng.between(-1, 3)) }
+      1..=8 => operands[0] = any_target(edit rng)
+      9 => operands[0] = u8(label)
+      else => operands[2] = u8(label)
+    }
+
+    bytes.push(u8(opcode))
+    bytes.extend(operands)
+  }
+
+  bytes
+}
+
+// The registers from left_ear to frozen. Only a robot that's "it" can be frozen.
+fn any_readings(edit rng: Rng) -> [u8; 8] {
+  var readings = [u8(0); 8]
+  for at in 0..4 { readings[at] = u8(rng.below(2) * rng.below(128)) }
+  for at in 4..7 { readings[at] = u8(rng.below(2)) }
+  readings[7] = readings[6] * u8(rng.below(2) * rng.below(256))
+  readings
+}
+
+test "machines give the plain computer's orders in every tick" (seed: Int) {
+  var rng = random.new(seed)
+  sources = List.filled_by(3, _ => any_program(edit rng))
+  programs = sources.map(bytes => Program.load(bytes))
+  var machines = Machines.new(), computers = List<Computer>(), senses = Senses {}
+  for lane in 0..5 {
+    machines.add(programs[lane % 3], random.stream(seed, lane))
+    computers.push(Computer { bytes: sources[lane % 3], rng: random.stream(seed, lane) })
+  }
+
+  first_tick = [0, 32_750][rng.below(2)]
+  for tick in first_tick..first_tick + 40 {
+    for lane, edit computer in computers {
+      readings = any_readings(edit rng)
+      senses.readings[lane] = readings.load_le64(0)
+      senses.situations[lane] = plan.situation(readings[6], readings[4])
+      for at, reading in readings { computer.store(0x93 + at, reading) }
+      computer.store(0x9b, tick)
+      computer.store(0x92, 0)
+      computer.think()
+    }
+
+    machines.run(senses, tick)
+    orders = machines.orders
+    for lane, computer in computers {
+      given = [orders.left[lane], orders.right[lane], orders.chirps[lane]].map(order => Int(order))
+      expect (tick, lane, given) == (tick, lane, [0x90, 0x91, 0x92].map(at => computer.value(at)))
+    }
+  }
+}
