@@ -21,7 +21,8 @@ pub table Mix | weights: [i16; 3] {
   shortfall   | [-1, 0, 1]
 }
 
-// It mixes x with y + constant, keeps that from low to high, multiplies by scale and adds offset.
+// It mixes x with y and adds the constant, keeps that from low to high, multiplies by scale and
+// adds offset.
 pub data Formula {
   mix: Mix = :sum,
   x: Term = no_term,
@@ -46,7 +47,7 @@ fn Formula.is_unbounded(self) -> Bool {
 // A linear formula has its terms in order of slot, and only has a y if it has an x.
 fn Formula.is_linear(self) -> Bool { @mix is :sum and @is_unbounded() }
 
-fn Formula.has_one_term(self) -> Bool { @is_linear() and @y.factor == 0 }
+fn Formula.is_one_term(self) -> Bool { @is_linear() and @y.factor == 0 and @constant == 0 }
 
 pub fn Formula.as_number(self) -> i16? {
   if @is_linear() and @x.factor == 0 { @constant } else { none }
@@ -115,13 +116,13 @@ pub fn multiply(a: Formula, b: Formula) -> Formula? {
 pub fn lesser(a: Formula, b: Formula) -> Formula? {
   if b.as_number() is some(high) { return a.kept_within(i16.min_value(), high) }
   if a.as_number() is some(high) { return b.kept_within(i16.min_value(), high) }
-  mixed(:lesser, a, b) else mixed(:lesser, b, a)
+  mixed(:lesser, a, b)
 }
 
 pub fn greater(a: Formula, b: Formula) -> Formula? {
   if b.as_number() is some(low) { return a.kept_within(low, i16.max_value()) }
   if a.as_number() is some(low) { return b.kept_within(low, i16.max_value()) }
-  mixed(:greater, a, b) else mixed(:greater, b, a)
+  mixed(:greater, a, b)
 }
 
 pub inline fn within(value: i16, low: i16, high: i16) -> i16 { min(max(value, low), high) }
@@ -133,8 +134,7 @@ fn Formula.kept_within(self, low: i16, high: i16) -> Formula? {
 }
 
 fn mixed(mix: Mix, a: Formula, b: Formula) -> Formula? {
-  if not a.has_one_term() or a.constant != 0 or not b.has_one_term() { return none }
-  Formula { mix, x: a.x, y: b.x, constant: b.constant }
+  if a.is_one_term() and b.is_one_term() { Formula { mix, x: a.x, y: b.x } } else { none }
 }
 
 // A lane's test holds if its formula's mix is outside the formula's bounds.

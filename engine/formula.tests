@@ -1,9 +1,9 @@
 import random { Rng }
 
 fn Formula.mix_of(self, slots: [i16; 32]) -> i16 {
-  (x, y) = (slots[@x.slot] *% @x.factor, slots[@y.slot] *% @y.factor +% @constant)
+  (x, y) = (slots[@x.slot] *% @x.factor, slots[@y.slot] *% @y.factor)
   [first, second, larger] = @mix.weights
-  x *% first +% y *% second +% max(x, y) *% larger
+  x *% first +% y *% second +% max(x, y) *% larger +% @constant
 }
 
 fn Formula.value(self, slots: [i16; 32]) -> i16 {

@@ -270,8 +270,8 @@ simd fn sense(bodies: Bodies, players: Players, edit senses: Senses) {
   for block in 0..block_count(bodies.count) {
     for k in 0..block_size {
       lane = block * block_size + k
-      senses.readings[lane] = readings_of(bodies, players, lane)
-      senses.situations[lane] = plan.situation(players.is_it[lane], bodies.is_bumped[lane])
+      situation = plan.situation(players.is_it[lane], bodies.is_bumped[lane])
+      senses.set(lane, readings_of(bodies, players, lane), situation)
     }
   }
 }
@@ -281,8 +281,14 @@ inline fn readings_of(bodies: Bodies, players: Players, lane: Int) -> Readings {
   (left, right) = (players.thresholds.left[lane], players.thresholds.right[lane])
   left_ear = ears.heard(players.arrived.left[lane], left)
   right_ear = ears.heard(players.arrived.right[lane], right)
-  sound = u32(left_ear | (right_ear <<% 8)) | (u32(left | (right <<% 8)) << 16)
-  touch = bodies.is_bumped[lane] | (bodies.is_on_rug[lane] << 8)
-  role = players.is_it[lane] | (players.frozen[lane] <<% 8)
-  u64(sound) | (u64(u32(touch) | (u32(role) << 16)) << 32)
+  [
+    i16.wrap(left_ear),
+    i16.wrap(right_ear),
+    i16.wrap(left),
+    i16.wrap(right),
+    i16(bodies.is_bumped[lane]),
+    i16(bodies.is_on_rug[lane]),
+    i16(players.is_it[lane]),
+    i16.wrap(players.frozen[lane]),
+  ]
 }

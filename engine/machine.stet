@@ -7,19 +7,34 @@ import hint
 import random { Rng }
 import ./formula { Slot, zero_slot }
 import ./lanes { Lane, LaneCount, Marks, Picks, Row, block_count, block_size, page_size }
-import ./plan {
-  Exit, Situation, Slots, Stride, address_slot, budget_slot, instructions_per_tick, nap_slot,
-  no_stride,
-}
+import ./plan { Exit, Situation, Slots, Stride, instructions_per_tick, nap_slot }
 import ./program { Instruction, Program, Register }
 
-// The registers from left_ear to frozen, a byte each from the lowest.
-pub type Readings = u64
+// The registers from left_ear to frozen.
+pub type Readings = [i16; 8]
+
+const first_output = plan.slot_of(:left_wheel)
+const chirp_slot = plan.slot_of(:chirp)
+const first_reading = plan.slot_of(:left_ear)
+const clock_slot = plan.slot_of(:clock)
 
 // What the programs are told in this tick.
 pub data Senses {
-  readings: Row<Readings> = [0; page_size],
+  readings: [i16; 8 * page_size] = [0; 8 * page_size],
   situations: Row<Situation> = [0; page_size],
+}
+
+pub inline fn Senses.set(edit self, lane: Int, readings: Readings, situation: Situation) {
+  // Written out like this, a block's stores become vector shuffles.
+  @readings[8 * lane] = readings[0]
+  @readings[8 * lane + 1] = readings[1]
+  @readings[8 * lane + 2] = readings[2]
+  @readings[8 * lane + 3] = readings[3]
+  @readings[8 * lane + 4] = readings[4]
+  @readings[8 * lane + 5] = readings[5]
+  @readings[8 * lane + 6] = readings[6]
+  @readings[8 * lane + 7] = readings[7]
+  @situations[lane] = situation
 }
 
 // What the programs ask for in the next.
@@ -31,10 +46,10 @@ pub data Orders {
 
 data Strides { strides: [Stride], exits: [Exit] }
 
-data Script { instructions: [Instruction], entries: [[u16; 4]] }
+data Script { instructions: [Instruction], starts: [u16] }
 
-// `at` is each machine's next stride. `striding` and `single` are the queues for strides and for
-// single instructions.
+// `at` is each machine's next stride, and `budgets` how many more instructions it may run in this
+// tick. `values` and `chosen` hold a stride's results until its exit is taken.
 pub type Machines {
   slots: Row<Slots> = [[0; 32]; page_size],
   count: LaneCount = 0,
@@ -43,6 +58,10 @@ pub type Machines {
   rngs: List<Rng> = [],
   naps: Row<i16> = [0; page_size],
   at: Row<u16> = [0; page_size],
+  budgets: Row<u8> = [0; page_size],
+  values: Row<[i16; 8]> = [[0; 8]; page_size],
+  chosen: Row<u16> = [0; page_size],
+  outputs: [i16; 4 * page_size] = [0; 4 * page_size],
   awake: Picks = Picks {},
   striding: Picks = Picks {},
   single: Picks = Picks {},
@@ -56,7 +75,7 @@ pub fn Machines.add(edit self, program: read Program, take rng: Rng) {
 
   code = program.code
   @strides.push(Strides { strides: code.plan.strides, exits: code.plan.exits })
-  @scripts.push(Script { instructions: code.instructions, entries: code.plan.entries })
+  @scripts.push(Script { instructions: code.instructions, starts: code.plan.starts })
   @rngs.push(rng)
   @count += 1
 }
@@ -65,100 +84,127 @@ pub fn Machines.add(edit self, program: read Program, take rng: Rng) {
 pub fn Machines.run(edit self, senses: Senses, tick: Size) {
   @awake.pick(@count, @count_down())
   @wake(senses, i16.wrap(tick))
-  while @striding.count + @single.count > 0 {
-    if @single.count > 0 { @run_singles(senses) }
-    @take_strides()
+  while @striding.count > 0 {
+    @evaluate_strides()
+    @take_exits()
+    @run_singles()
   }
 
-  for lane in @awake.all() {
-    @orders.left[lane] = @slots[lane][Int(Register.left_wheel)]
-    @orders.right[lane] = @slots[lane][Int(Register.right_wheel)]
-    @orders.chirps[lane] = @slots[lane][Int(Register.chirp)]
-    @naps[lane] = @slots[lane][nap_slot]
-  }
+  @collect_orders()
 }
 
-// Marks the machines that are awake, and forgets the last tick's chirps.
+// Marks the machines that are awake.
 simd fn Machines.count_down(edit self) -> Marks {
   for block in 0..block_count(@count) {
     for k in 0..block_size {
       lane = block * block_size + k
       @naps[lane] = max(@naps[lane], 1) - 1
-      @orders.chirps[lane] = 0
     }
   }
 
   lanes.mark(@count, lane => @naps[lane] == 0)
 }
 
-simd fn Machines.wake(edit self, senses: Senses, clock: i16) {
-  var striding = 0, single = 0
-  scripts = @scripts[..]
+simd fn Machines.collect_orders(edit self) {
   for lane in @awake.all() {
-    edit slots = @slots[lane]
-    next = scripts[lane].entries[slots[address_slot]][senses.situations[lane]]
-    readings = senses.readings[lane].le_bytes()
-    for k in 0..8 { slots[Int(Register.left_ear) + k] = readings[k] }
-    (slots[Int(Register.chirp)], slots[Int(Register.clock)]) = (0, clock)
-    (slots[nap_slot], slots[budget_slot]) = (0, instructions_per_tick)
-    @at[lane] = next
-    (@striding.lanes[striding], @single.lanes[single]) = (lane, lane)
-    striding += Int(next != no_stride)
-    single += Int(next == no_stride)
+    for k in 0..4 { @outputs[4 * Int(lane) + k] = @slots[lane][first_output + k] }
   }
 
-  (@striding.count, @single.count) = (striding, single)
+  for block in 0..block_count(@count) {
+    for k in 0..block_size {
+      lane = block * block_size + k
+      (left, right) = (@outputs[4 * lane], @outputs[4 * lane + 1])
+      (chirp, nap) = (@outputs[4 * lane + 2], @outputs[4 * lane + 3])
+      was_awake = @naps[lane] == 0
+      (@orders.left[lane], @orders.right[lane]) = (left, right)
+      @orders.chirps[lane] = if was_awake { chirp } else { 0 }
+      @naps[lane] = if was_awake { nap } else { @naps[lane] }
+    }
+  }
 }
 
-simd fn Machines.take_strides(edit self) {
+simd fn Machines.wake(edit self, senses: Senses, clock: i16) {
+  for lane in @awake.all() {
+    edit slots = @slots[lane]
+    for k in 0..8 {
+      slots[first_reading + k] = senses.readings[8 * Int(lane) + k]
+    }
+
+    (slots[chirp_slot], slots[nap_slot], slots[clock_slot]) = (0, 0, clock)
+    @at[lane] += senses.situations[lane]
+    @budgets[lane] = instructions_per_tick
+  }
+
+  @striding = @awake
+}
+
+// A stride is done in two loops, since in one, each machine would wait too long for its own loads.
+simd fn Machines.evaluate_strides(edit self) {
+  for lane in @striding.all() {
+    var slots = [i16(0); 32]
+    for k in 0..32 { slots[k] = @slots[lane][k] }
+    (values, chosen) = @strides[lane].strides[@at[lane]].evaluate(slots)
+    for k in 0..8 { @values[lane][k] = values[k] }
+    @chosen[lane] = chosen
+  }
+}
+
+simd fn Machines.take_exits(edit self) {
   var striding = 0, single = 0
   for position in 0..@striding.count {
     lane = @striding.lanes[position]
-    var slots = [i16(0); 32]
-    for k in 0..32 { slots[k] = @slots[lane][k] }
-    own = @strides[lane]
-    (values, chosen) = own.strides[@at[lane]].evaluate(slots)
-    exit = own.exits[chosen]
-    if exit.cost > @slots[lane][budget_slot] {
+    exit = @strides[lane].exits[@chosen[lane]]
+    if exit.cost > @budgets[lane] {
       hint.cold_path()
-      finish(edit @slots[lane], @scripts[lane].instructions, edit @rngs[lane])
+      @finish(lane)
       continue
     }
 
+    var slots = [i16(0); 32], values = [i16(0); 8]
+    for k in 0..32 { slots[k] = @slots[lane][k] }
+    for k in 0..8 { values[k] = @values[lane][k] }
     after = exit.apply(slots, values)
     for k in 0..32 { @slots[lane][k] = after[k] }
+    @budgets[lane] -= exit.cost
     @at[lane] = exit.next
     (@striding.lanes[striding], @single.lanes[single]) = (lane, lane)
-    striding += Int(exit.has_stride)
+    striding += Int(exit.goes_on)
     single += Int(exit.has_single)
   }
 
   (@striding.count, @single.count) = (striding, single)
 }
 
-// Runs instructions one by one, until there's a stride to go on with.
-fn Machines.run_singles(edit self, senses: Senses) {
-  var striding = Int(@striding.count)
+fn Machines.run_singles(edit self) {
   for lane in @single.all() {
-    script = @scripts[lane]
-    edit slots = @slots[lane]
-    while run_one(edit slots, script.instructions, edit @rngs[lane]) {
-      next = script.entries[slots[address_slot]][senses.situations[lane]]
-      if next != no_stride {
-        @at[lane] = next
-        @striding.lanes[striding] = lane
-        striding += 1
-        break
-      }
+    instruction = @strides[lane].exits[@chosen[lane]].single
+    calculate(edit @slots[lane], instruction, edit @rngs[lane])
+  }
+}
+
+// Runs the rest of a tick an instruction at a time, when there's no budget for a whole stride.
+fn Machines.finish(edit self, lane: Lane) {
+  hint.no_inline()
+  script = @scripts[lane]
+  edit slots = @slots[lane]
+  var address = Int(@strides[lane].strides[@at[lane]].address)
+  for _ in 0..@budgets[lane] {
+    // A wait or the program's end would have been within the stride's cost, and so is out of reach.
+    instruction = script.instructions[address]
+    [first, second, third] = instruction.operands
+    (x, y) = (value_of(slots, first), value_of(slots, second))
+    address += 1
+    match instruction.opcode {
+      :jump => address = first
+      :if_equal => if x == y { address = third }
+      :if_not_equal => if x != y { address = third }
+      :if_less => if x < y { address = third }
+      :if_at_least => if x >= y { address = third }
+      else => calculate(edit slots, instruction, edit @rngs[lane])
     }
   }
 
-  @striding.count = striding
-}
-
-fn finish(edit slots: Slots, instructions: [Instruction], edit rng: Rng) {
-  hint.no_inline()
-  while run_one(edit slots, instructions, edit rng) {}
+  @at[lane] = script.starts[address]
 }
 
 // An operand's value is a slot's plus a number, whichever kind it is.
@@ -169,7 +215,10 @@ const operands = tabulate_operands()
 fn tabulate_operands() -> [Operand; 256] {
   var table = [Operand { slot: zero_slot, number: 0 }; 256]
   for byte in 0..256 { table[byte].number = i8.wrap(byte) }
-  for at, register in Register.all { table[register.byte()] = Operand { slot: u8(at), number: 0 } }
+  for register in Register.all {
+    table[register.byte()] = Operand { slot: plan.slot_of(register), number: 0 }
+  }
+
   table
 }
 
@@ -177,38 +226,19 @@ inline fn value_of(slots: Slots, byte: u8) -> i16 {
   slots[operands[byte].slot] +% i16(operands[byte].number)
 }
 
-// Runs an instruction if there's any budget left, and returns whether the tick goes on.
-inline fn run_one(edit slots: Slots, instructions: [Instruction], edit rng: Rng) -> Bool {
-  if slots[budget_slot] == 0 { return false }
-  slots[budget_slot] -= 1
-  instruction = instructions.get(slots[address_slot]) else {
-    slots[address_slot] = 0  // At its end, a program waits for the next tick and starts again.
-    return false
+// Runs an instruction that sets a register.
+inline fn calculate(edit slots: Slots, instruction: Instruction, edit rng: Rng) {
+  [target, second, third] = instruction.operands
+  (y, z) = (value_of(slots, second), value_of(slots, third))
+  slots[operands[target].slot] = match instruction.opcode {
+    :set => y
+    :add => y +% z
+    :sub => y -% z
+    :mul => y *% z
+    :div => if z == 0 { 0 } else { i16.wrap(i32(y) / z) }
+    :min => min(y, z)
+    :max => max(y, z)
+    :random => if y < 1 { 0 } else { i16(rng.below(y)) }
+    else => panic("only arithmetic is calculated")
   }
-
-  slots[address_slot] += 1
-  [first, second, third] = instruction.operands
-  (x, y, z) = (value_of(slots, first), value_of(slots, second), value_of(slots, third))
-  target = operands[first].slot
-  match instruction.opcode {
-    :wait => {
-      slots[nap_slot] = x
-      return false
-    }
-    :set => slots[target] = y
-    :add => slots[target] = y +% z
-    :sub => slots[target] = y -% z
-    :mul => slots[target] = y *% z
-    :div => slots[target] = if z == 0 { 0 } else { i16.wrap(i32(y) / z) }
-    :min => slots[target] = min(y, z)
-    :max => slots[target] = max(y, z)
-    :random => slots[target] = if y < 1 { 0 } else { i16(rng.below(y)) }
-    :jump => slots[address_slot] = first
-    :if_equal => if x == y { slots[address_slot] = third }
-    :if_not_equal => if x != y { slots[address_slot] = third }
-    :if_less => if x < y { slots[address_slot] = third }
-    :if_at_least => if x >= y { slots[address_slot] = third }
-  }
-
-  true
 }

@@ -4,16 +4,16 @@
 // out eight formulas at once. The first few are tests, which choose one of its exits, and the exit
 // says what each register then holds.
 import ./formula { Formula, Slot }
+import ./program { Instruction, Register }
 
-// A machine's state fills one vector. The registers come first, in their own order.
+// A machine's registers fill one vector.
 pub type Slots = [i16; 32]
 
-// The ticks until the machine wakes.
-pub const nap_slot: Slot = 28
+// This has the ticks until the machine wakes. It's beside the wheels and the chirp, so that the
+// four can be read together.
+pub const nap_slot: Slot = 19
 
-// The next instruction, and how many more may run in this tick.
-pub const address_slot: Slot = 30
-pub const budget_slot: Slot = 31
+pub fn slot_of(register: Register) -> Slot { u8(Int(register) + Int(Int(register) >= nap_slot)) }
 
 // A program that hasn't waited by then is paused, and goes on in the next tick.
 pub const instructions_per_tick = 32
@@ -21,25 +21,30 @@ pub const instructions_per_tick = 32
 pub const formulas_per_stride = 8
 pub const tests_per_stride = 4
 
-// The parts of eight formulas, by lane. The terms' rows have the xs and then the ys. `exits` has
-// the exit for each set of tests that hold, counted from `first_exit`.
+// The parts of eight formulas, by lane. A lane has four terms, which are eight apart: it adds the
+// first two, and weighs the greater of the others. `exits` has the exit for each set of tests that
+// hold.
 pub data Stride {
-  slots: [Slot; 16] = [0; 16],
-  factors: [i16; 16] = [0; 16],
+  slots: [Slot; 32] = [0; 32],
+  factors: [i16; 32] = [0; 32],
   constants: [i16; 8] = [0; 8],
-  weights: [[i16; 8]; 3] = [[0; 8]; 3],
+  weights: [i16; 8] = [0; 8],
   lows: [i16; 8] = [0; 8],
   highs: [i16; 8] = [0; 8],
   scales: [i16; 8] = [0; 8],
-  exits: [u8; 1 << tests_per_stride] = [0; 1 << tests_per_stride],
-  first_exit: u16,
+  exits: [u16; 1 << tests_per_stride] = [0; 1 << tests_per_stride],
+  address: u8 = 0,
 }
 
 // The formula's offset is left for an exit to add.
 pub fn Stride.set_lane(edit self, lane: Int, formula: Formula) {
-  (@slots[lane], @slots[lane + 8]) = (formula.x.slot, formula.y.slot)
-  (@factors[lane], @factors[lane + 8]) = (formula.x.factor, formula.y.factor)
-  for at, weight in formula.mix.weights { @weights[at][lane] = weight }
+  (x, y) = (formula.x, formula.y)
+  [x_weight, y_weight, greater_weight] = formula.mix.weights
+  for at, (term, weight) in [(x, x_weight), (y, y_weight), (x, i16(1)), (y, i16(1))] {
+    (@slots[8 * at + lane], @factors[8 * at + lane]) = (term.slot, term.factor *% weight)
+  }
+
+  @weights[lane] = greater_weight
   (@lows[lane], @highs[lane]) = (formula.low, formula.high)
   (@constants[lane], @scales[lane]) = (formula.constant, formula.scale)
 }
@@ -47,18 +52,17 @@ pub fn Stride.set_lane(edit self, lane: Int, formula: Formula) {
 // A slot, or this plus one of the stride's lanes.
 pub const first_lane_source = 32
 
-// Where an instruction is run by itself, for want of a stride.
-pub const no_stride: u16 = 0xffff
-
-// Each slot gets its source plus its offset, which takes `cost` instructions. Unless that ends the
-// machine's tick, it goes on with the stride `next`, or else with a single instruction.
+// Each slot gets its source plus its offset. If the next instruction is one that no formula can do,
+// it's then run as a `single`. All that takes `cost` instructions. `next` is the stride to go on
+// with, or else the one that `Plan.starts` has for the machine's next tick.
 pub data Exit {
   offsets: [i16; 32],
   sources: [u8; 32],
-  next: u16 = no_stride,
+  next: u16,
   cost: u8,
-  has_stride: Bool = false,
-  has_single: Bool = false,
+  goes_on: Bool,
+  has_single: Bool,
+  single: Instruction,
 }
 
 // Most programs begin by asking whether they're "it" and whether they've bumped. So there are
@@ -71,22 +75,25 @@ pub inline fn situation(is_it: u16, is_bumped: u16) -> Situation {
   2 * is_it + is_bumped
 }
 
-// `entries` has the stride that starts at each address, by situation.
-pub data Plan { strides: List<Stride>, exits: List<Exit>, entries: List<[u16; 4]> }
+// Where a tick can begin, the strides for the four situations are together, and `starts` has the
+// first of them by address. Address 0 has stride 0.
+pub data Plan { strides: List<Stride>, exits: List<Exit>, starts: List<u16> }
+
+pub const no_stride: u16 = 0xffff
 
 // Returns the formulas' values, and the number of the exit that the tests choose.
-pub inline fn Stride.evaluate(self, slots: Slots) -> ([i16; 8], Int) {
-  var terms = [i16(0); 16], values = [i16(0); 8], holding: u8 = 0
-  for k in 0..16 { terms[k] = slots[@slots[k]] *% @factors[k] }
+pub inline fn Stride.evaluate(self, slots: Slots) -> ([i16; 8], u16) {
+  var terms = [i16(0); 32], values = [i16(0); 8], holding: u8 = 0
+  for k in 0..32 { terms[k] = slots[@slots[k]] *% @factors[k] }
   for k in 0..8 {
-    (x, y) = (terms[k], terms[k + 8] +% @constants[k])
-    mixed = x *% @weights[0][k] +% y *% @weights[1][k] +% max(x, y) *% @weights[2][k]
+    sum = terms[k] +% terms[k + 8] +% @constants[k]
+    mixed = sum +% max(terms[k + 16], terms[k + 24]) *% @weights[k]
     bounded = formula.within(mixed, @lows[k], @highs[k])
     holding |= if bounded != mixed { u8(1) << k } else { 0 }
     values[k] = bounded *% @scales[k]
   }
 
-  (values, Int(@first_exit) + @exits[holding % (1 << tests_per_stride)])
+  (values, @exits[holding % (1 << tests_per_stride)])
 }
 
 pub inline fn Exit.apply(self, slots: Slots, values: [i16; 8]) -> Slots {

@@ -4,8 +4,8 @@
 // register, for as long as all the paths' tests and results fit in the stride's lanes.
 import ./formula { Condition, Formula, Slot, number, zero_slot }
 import ./plan {
-  Exit, Plan, Situation, Stride, address_slot, budget_slot, first_lane_source, formulas_per_stride,
-  instructions_per_tick, nap_slot, no_stride, tests_per_stride,
+  Exit, Plan, Situation, Stride, first_lane_source, formulas_per_stride, instructions_per_tick,
+  nap_slot, no_stride, tests_per_stride,
 }
 import ./program { Instruction, Register }
 
@@ -17,43 +17,71 @@ data Source { instructions: [Instruction], live: List<SlotSet> }
 
 pub fn plan_for(instructions: [Instruction]) -> Plan {
   source = Source { instructions, live: live_registers(instructions) }
-  entries = List.filled(instructions.size + 1, [no_stride; 4])
-  var result = Plan { strides: [], exits: [], entries }
+  var result = Plan { strides: [], exits: [], starts: [] }
+  for counts in instruction_counts(instructions) {
+    can_begin = counts & 1 == 1
+    result.starts.push(if can_begin { u16(result.strides.size) } else { no_stride })
+    if can_begin { result.strides.grow_by(4, Stride {}) }
+  }
+
   for situation in 0..4 { add_strides(edit result, source, u16(situation)) }
   result.strides.shrink_to_fit()
   result.exits.shrink_to_fit()
   result
 }
 
-// Adds a stride for every address that a tick can begin at after a wait, or that an exit leads to.
+// For each address, a bit for each number of instructions that a tick might have run on its way
+// there. So the lowest bit says whether a tick can begin there.
+fn instruction_counts(instructions: [Instruction]) -> List<u32> {
+  var counts = List.filled(instructions.size + 1, u32(0)), is_settled = false
+  counts[0] = 1
+  while not is_settled {
+    before = copy counts
+    for address, instruction in instructions {
+      // The count that would reach 32 comes round to 0, as the tick ends and the next one begins.
+      after = counts[address].rotate_left(1)
+      match instruction.opcode {
+        :wait => counts[address + 1] |= u32(after != 0)
+        :jump => {}
+        else => counts[address + 1] |= after
+      }
+
+      if instruction.opcode.roles.find(:address) is some(at) {
+        counts[instruction.operands[at]] |= after
+      }
+    }
+
+    is_settled = counts == before
+  }
+
+  counts
+}
+
+// Makes a situation's strides, for each address where a tick can begin or an exit leads.
 fn add_strides(edit result: Plan, source: Source, situation: Situation) {
-  var wanted: List<Int> = [0], is_seen = [false; 256], goes_on = List<(Int, Int)>()
-  for address, instruction in source.instructions {
-    if instruction.opcode is :wait { wanted.push(address + 1) }
+  var numbers = [no_stride; 256], wanted = List<Int>()
+  for address, first in result.starts {
+    if first == no_stride { continue }
+    numbers[address] = first + situation
+    wanted.push(address)
   }
 
   while wanted.pop() is some(address) {
-    if replace(edit is_seen[address], true) { continue }
     tree = Tree.grow(source, address, situation)
-    if tree.paths[0].cost == 0 {
-      wanted.push(address + 1)  // No formula can do this instruction's arithmetic.
-      continue
-    }
-
-    result.entries[address][situation] = u16(result.strides.size)
-    (stride, lanes) = tree.stride(u16(result.exits.size))
-    result.strides.push(stride)
+    (stride, lanes) = tree.stride(u16(result.exits.size), u8(address))
+    result.strides[numbers[address]] = stride
     for path in tree.paths {
-      if not path.ends_tick() { goes_on.push((result.exits.size, path.address)) }
-      wanted.push(path.address)
-      result.exits.push(path.exit(source, lanes))
-    }
-  }
+      var exit = path.exit(source, lanes)
+      next = path.address + Int(exit.has_single)
+      if exit.goes_on and numbers[next] == no_stride {
+        numbers[next] = u16(result.strides.size)
+        result.strides.push(Stride {})
+        wanted.push(next)
+      }
 
-  for (at, address) in goes_on {
-    next = result.entries[address][situation]
-    edit exit = result.exits[at]
-    (exit.next, exit.has_stride, exit.has_single) = (next, next != no_stride, next == no_stride)
+      exit.next = if exit.goes_on { numbers[next] } else { result.starts[next] }
+      result.exits.push(exit)
+    }
   }
 }
 
@@ -63,8 +91,12 @@ const outputs: SlotSet = bit_for(Register.left_wheel.byte())
   | bit_for(Register.chirp.byte())
   | (1 << nap_slot)
 
+fn slot_for(operand: u8) -> Slot? {
+  plan.slot_of(try Register.all.get(Int(operand) - Register.a.byte()))
+}
+
 fn bit_for(operand: u8) -> SlotSet {
-  if program.is_register(operand) { u32(1) << (operand - Register.a.byte()) } else { 0 }
+  if slot_for(operand) is some(slot) { u32(1) << slot } else { 0 }
 }
 
 fn live_registers(instructions: [Instruction]) -> List<SlotSet> {
@@ -115,17 +147,16 @@ fn unchanged_registers() -> [Formula; 32] {
 fn Path.new(address: Int, situation: Situation) -> Path {
   var values = unchanged
   is_it = situation >= plan.situation(1, 0)
-  values[Int(Register.is_it)] = number(i16(is_it))
-  values[Int(Register.bumped)] = number(i16(situation % 2))
-  if not is_it { values[Int(Register.frozen)] = number(0) }
+  values[plan.slot_of(:is_it)] = number(i16(is_it))
+  values[plan.slot_of(:bumped)] = number(i16(situation % 2))
+  if not is_it { values[plan.slot_of(:frozen)] = number(0) }
   Path { address, values }
 }
 
 fn Path.ends_tick(self) -> Bool { @has_waited or @cost == instructions_per_tick }
 
 fn Path.read(self, operand: u8) -> Formula {
-  if program.is_register(operand) { return @values[operand - Register.a.byte()] }
-  number(i8.wrap(operand))
+  if slot_for(operand) is some(slot) { @values[slot] } else { number(i8.wrap(operand)) }
 }
 
 fn Path.write(edit self, slot: Slot, value: Formula) {
@@ -173,7 +204,7 @@ fn Path.follow(edit self, source: Source) -> Progress {
     :if_at_least => return @branch(formula.is_less(x, y), next, third)
   }
 
-  @write(first - Register.a.byte(), result else return :stuck)
+  @write(slot_for(first) else panic("only registers are written"), result else return :stuck)
   @go_to(next)
   :went_on
 }
@@ -204,8 +235,6 @@ inline fn Path.each_result(self, source: Source, visit: fn(Int, Formula, i16)) {
 fn Path.exit(self, source: Source, lanes: [Formula]) -> Exit {
   var offsets = [i16(0); 32], sources = [u8(0); 32]
   for slot in 0..32 { sources[slot] = u8(slot) }
-  (sources[address_slot], offsets[address_slot]) = (zero_slot, i16(@address))
-  offsets[budget_slot] = i16(-@cost)
   @each_result(source, (slot, rest, offset) => {
     offsets[slot] = offset
     sources[slot] = rest.as_slot() else {
@@ -213,7 +242,28 @@ fn Path.exit(self, source: Source, lanes: [Formula]) -> Exit {
     }
   })
 
-  Exit { offsets, sources, cost: u8(@cost) }
+  goes_on = not @ends_tick()
+  single = source.instructions.get(@address) else Instruction { opcode: :wait, operands: [0; 3] }
+  has_single = goes_on and needs_single(single)
+  Exit {
+    offsets,
+    sources,
+    next: no_stride,
+    cost: u8(@cost + Int(has_single)),
+    goes_on,
+    has_single,
+    single,
+  }
+}
+
+// Whether no formula can do an instruction, even at the start of a stride.
+fn needs_single(instruction: Instruction) -> Bool {
+  [_, y, z] = instruction.operands
+  match instruction.opcode {
+    :random | :div => true
+    :mul => program.is_register(y) and program.is_register(z)
+    else => false
+  }
 }
 
 // A stride in the making, whose paths could all end where they are. `results` has the formulas that
@@ -296,8 +346,8 @@ fn Tree.has_room(self, replaced: Int, results: [Formula], test_count: Int) -> Bo
 }
 
 // Also returns the formula in each lane.
-fn Tree.stride(self, first_exit: u16) -> (Stride, List<Formula>) {
-  var results = List<Formula>(), stride = Stride { first_exit }
+fn Tree.stride(self, first_exit: u16, address: u8) -> (Stride, List<Formula>) {
+  var results = List<Formula>(), stride = Stride { address }
   for own in @results {
     for result in own { results.push_unique(result) }
   }
@@ -306,7 +356,7 @@ fn Tree.stride(self, first_exit: u16) -> (Stride, List<Formula>) {
   for lane, each in lanes { stride.set_lane(lane, each) }
   for holding, edit exit in stride.exits {
     found = @paths.find_where(path => holding & path.asked == path.answers)
-    exit = u8(found else panic("the paths cover every set of answers"))
+    exit = first_exit + u16(found else panic("the paths cover every set of answers"))
   }
 
   (stride, lanes)

@@ -1,7 +1,7 @@
 // Compares machines with the plain computer, on programs that are made to trouble the planner.
 import earshot { Program }
 import random { Rng }
-import ../engine/machine { Machines, Senses }
+import ../engine/machine { Machines, Readings, Senses }
 import ../engine/plan
 import ./plain_machine { Computer }
 
@@ -47,11 +47,11 @@ fn any_program(edit rng: Rng) -> List<u8> {
 }
 
 // The registers from left_ear to frozen. Only a robot that's "it" can be frozen.
-fn any_readings(edit rng: Rng) -> [u8; 8] {
-  var readings = [u8(0); 8]
-  for at in 0..4 { readings[at] = u8(rng.below(2) * rng.below(128)) }
-  for at in 4..7 { readings[at] = u8(rng.below(2)) }
-  readings[7] = readings[6] * u8(rng.below(2) * rng.below(256))
+fn any_readings(edit rng: Rng) -> Readings {
+  var readings = [i16(0); 8]
+  for at in 0..4 { readings[at] = i16(rng.below(2) * rng.below(128)) }
+  for at in 4..7 { readings[at] = i16(rng.below(2)) }
+  readings[7] = readings[6] * i16(rng.below(2) * rng.below(256))
   readings
 }
 
@@ -69,8 +69,7 @@ test "machines give the plain computer's orders in every tick" (seed: Int) {
   for tick in first_tick..first_tick + 40 {
     for lane, edit computer in computers {
       readings = any_readings(edit rng)
-      senses.readings[lane] = readings.load_le64(0)
-      senses.situations[lane] = plan.situation(readings[6], readings[4])
+      senses.set(lane, readings, plan.situation(u16(readings[6]), u16(readings[4])))
       for at, reading in readings { computer.store(0x93 + at, reading) }
       computer.store(0x9b, tick)
       computer.store(0x92, 0)
