@@ -38,7 +38,7 @@ pub fn Arena.sound_path(self, from: Place, to: Place) -> SoundPath? {
   if not @floor.is_open(from) or not @floor.is_open(to) { return none }
   if not @paths.connects(@spot(to), @spot(from)) { return none }
   route = @paths.route(@spot(to), @spot(from))
-  SoundPath { delay: route.delay, loss: route.loss }
+  SoundPath { delay: route.delay, loss: u8(route.loss) }
 }
 
 // The place has to be open.

@@ -2,12 +2,32 @@
 // shadows them from sound that comes from elsewhere.
 import ./decibels { Decibels }
 import ./floor { Direction }
-import ./lanes { Row, page_size }
+import ./lanes { LaneCount, Row, block_count, block_size, page_size }
 import ./survey { Bearings }
 
 pub data Stereo { left: Decibels, right: Decibels }
 
 pub data StereoRows { left: Row<u16> = [0; page_size], right: Row<u16> = [0; page_size] }
+
+pub simd fn StereoRows.clear(edit self, count: LaneCount) {
+  for block in 0..block_count(count) {
+    for k in 0..block_size {
+      (@left[block * block_size + k], @right[block * block_size + k]) = (0, 0)
+    }
+  }
+}
+
+// Keeps a sound at each ear where it's the loudest so far, after that ear's shadow.
+pub inline fn StereoRows.offer(
+  edit self,
+  lane: Int,
+  level: u16,
+  left_shadow: u16,
+  right_shadow: u16,
+) {
+  @left[lane] = max(@left[lane], level.saturating_sub(left_shadow))
+  @right[lane] = max(@right[lane], level.saturating_sub(right_shadow))
+}
 
 // The loss at an ear, by the eighths of a circle between where it points and the sound's bearing.
 const shadow_by_angle: [Decibels; 8] = [0, 2, 5, 8, 10, 8, 5, 2]

@@ -51,7 +51,7 @@ fn stages_at(spot: Spot, fans: [Fan], paths: Paths) -> List<Stage> {
   var stages: List<Stage> = [Stage { from_tick: 0, levels: [0; 8] }], powers = [0; 8]
   for at, (route, loudness) in arrivals {
     for ear in 0..8 {
-      level = decibels.faded(decibels.faded(loudness, route.loss), shadows[ear][route.bearings])
+      level = decibels.faded(decibels.faded(loudness, u8(route.loss)), shadows[ear][route.bearings])
       powers[ear] += if level == 0 { 0 } else { decibels.power(level) }
     }
 

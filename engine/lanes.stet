@@ -22,7 +22,9 @@ pub inline fn locate(robot: Size) -> (Size, Lane) { (robot / page_size, u8(robot
 
 pub inline fn block_count(lanes: LaneCount) -> Int { (lanes + block_size - 1) / block_size }
 
-pub data Picks { lanes: [Lane; page_size + 8] = [0; page_size + 8], count: LaneCount = 0 }
+// There's room to write past the last lane, and as much more as makes it whole cache lines, so that
+// the rows of a record that holds one stay aligned.
+pub data Picks { lanes: [Lane; page_size + 56] = [0; page_size + 56], count: LaneCount = 0 }
 
 // The positions of each byte's set bits, one to a byte.
 const positions = tabulate_positions()

@@ -1,15 +1,15 @@
 // The shortest path between every two open tiles, worked out once for a floor, so that a game only
 // has to look up what a sound's journey does to it.
 import parallel
-import ./decibels { Decibels }
 import ./floor { Floor, TileId }
-import ./survey { Bearings, Link, Survey, group_size }
+import ./survey { Link, Survey, group_size }
 
 // An open tile's number in the table. Spots that are close in number are close on the floor.
 pub type Spot = u16
 
 // The bearings are the directions in which the listener could set off along a shortest path.
-pub data Route { delay: u16, loss: Decibels, bearings: Bearings }
+// The loss and the bearings each fit in a byte.
+pub data Route { delay: u16, loss: u16, bearings: u16 }
 
 // A path is the same both ways, so `links` has it only once, under the group of its higher spot. A
 // group's part has a row for each spot up to the group's last, and a row fills one cache line.
@@ -19,7 +19,7 @@ pub data Route { delay: u16, loss: Decibels, bearings: Bearings }
 pub type Paths {
   spots: List<Spot>,
   pub readonly tiles: List<TileId>,
-  links: List<Link>,
+  pub readonly links: List<Link>,
   overflows: List<List<u8>>,
   pub readonly longest_delay: u16,
 }
@@ -32,7 +32,7 @@ pub fn Paths.new(floor: Floor) -> Paths {
   survey = Survey.new(floor)
   group_count = tiles.size.ceil_div(group_size)
   bounds = List.filled_by(group_count + 1, group => start_of(group))
-  var links = List.filled(start_of(group_count), Link { delay: 0, loss: 0, bearings: [0, 0] })
+  var links = List.filled(start_of(group_count), Link { journey: 0, bearings: 0 })
   findings = parallel.map_parts(edit links, bounds, (group, edit part) => {
     first = group * group_size
     end = min(first + group_size, tiles.size)
@@ -67,25 +67,35 @@ pub fn Paths.connects(self, listener: Spot, source: Spot) -> Bool {
   listener == source or @route(listener, source).bearings != 0
 }
 
+inline fn group_of(a: Spot, b: Spot) -> Int { max(a, b) / group_size }
+
 inline fn place_in_group(a: Spot, b: Spot) -> Int {
   Int(min(a, b)) * group_size + max(a, b) % group_size
 }
 
-inline fn group_of(a: Spot, b: Spot) -> Int { max(a, b) / group_size }
+// Where two spots' link is in `links`.
+pub inline fn link_between(a: Spot, b: Spot) -> u32 {
+  u32(start_of(group_of(a, b)) + place_in_group(a, b))
+}
 
-// Starts to bring a route into the cache.
-pub inline fn Paths.prefetch(self, listener: Spot, source: Spot) {
-  @links.prefetch(start_of(group_of(listener, source)) + place_in_group(listener, source))
+pub inline fn Paths.has_overflows(self) -> Bool { @longest_delay > 255 }
+
+// The part of a delay that doesn't fit in its link.
+pub fn Paths.overflow(self, a: Spot, b: Spot) -> u16 {
+  bytes = @overflows[group_of(a, b)]
+  if bytes.is_empty() { 0 } else { u16(bytes[place_in_group(a, b)]) << 8 }
+}
+
+pub inline fn route_of(link: Link, overflow: u16, listener: Spot, source: Spot) -> Route {
+  bearings = link.bearings >> if listener > source { 8 } else { 0 }
+  Route {
+    delay: (link.journey & 255) | overflow,
+    loss: link.journey >> 8,
+    bearings: bearings & 255,
+  }
 }
 
 // The answer means nothing unless the two spots are connected.
-pub inline fn Paths.route(self, listener: Spot, source: Spot) -> Route {
-  (group, place) = (group_of(listener, source), place_in_group(listener, source))
-  link = @links[start_of(group) + place]
-  var delay = u16(link.delay)
-  if @longest_delay > 255 and not @overflows[group].is_empty() {
-    delay |= u16(@overflows[group][place]) << 8
-  }
-
-  Route { delay, loss: link.loss, bearings: link.bearings[Int(listener > source)] }
+pub fn Paths.route(self, listener: Spot, source: Spot) -> Route {
+  route_of(@links[link_between(listener, source)], @overflow(listener, source), listener, source)
 }

@@ -7,7 +7,7 @@ fn route_from(drawing: Str, x: Int, y: Int) -> Route {
   paths.route(0, paths.spot(floor.id(Place { x, y })))
 }
 
-fn bearings_of(ways: [Direction]) -> Bearings { u8(ways.sum(way => 1 << Int(way))) }
+fn bearings_of(ways: [Direction]) -> u16 { u16(ways.sum(way => 1 << Int(way))) }
 
 test "sound covers two tiles in a tick, and loses 6 dB each time that the distance doubles" {
   routes = [0, 1, 2, 4, 8, 9].map(x => route_from("..........", x, 0))

@@ -15,9 +15,10 @@ pub const group_size = 16
 // A set of directions, with a bit for each in the order of `Direction.all`.
 pub type Bearings = u8
 
-// The path between a tile and one of a group's, with the low byte of its delay. It has the bearings
-// at the tile's end and then at the group's, and none if there's no path.
-pub data Link { delay: u8, loss: Decibels, bearings: [Bearings; 2] }
+// The path between a tile and one of a group's. `journey` has the low byte of its delay, and then
+// its loss. `bearings` has those at the tile's end and then at the group's, and is 0 if there's no
+// path.
+pub data Link { journey: u16, bearings: u16 }
 
 // `overflows` has the high byte of each link's delay, unless they're all 0.
 pub data Findings { longest_delay: u16, overflows: List<u8> }
@@ -181,8 +182,8 @@ simd fn Survey.write_links(
     edit out = links.chunk(row, group_size)
     for k in 0..group_size {
       loss = u32(@spreading_losses[lengths[k]]) + @detour_losses[detours[k]] + (costs[k] & 255)
-      bearings = [u8(arrivals[k]), u8(trails[tile].departures[k])]
-      out[k] = Link { delay: u8(delays[k] & 255), loss: u8(min(loss, 255)), bearings }
+      journey = u16((delays[k] & 255) | (min(loss, 255) << 8))
+      out[k] = Link { journey, bearings: u16(arrivals[k] | (trails[tile].departures[k] << 8)) }
     }
 
     if longest > 255 {
