@@ -5,10 +5,9 @@
 // one in a queue takes a stride, and joins the queue again if it has more to do.
 import hint
 import random { Rng }
-import ./formula { Slot, zero_slot }
 import ./lanes { Lane, LaneCount, Marks, Picks, Row, block_count, block_size, page_size }
-import ./plan { Exit, Situation, Slots, Stride, instructions_per_tick, nap_slot }
-import ./program { Instruction, Program, Register }
+import ./plan { Exit, Operation, Plan, Situation, Slots, Stride, instructions_per_tick, nap_slot }
+import ./program { Program }
 
 // The registers from left_ear to frozen.
 pub type Readings = [i16; 8]
@@ -46,15 +45,13 @@ pub data Orders {
 
 data Strides { strides: [Stride], exits: [Exit] }
 
-data Script { instructions: [Instruction], starts: [u16] }
-
 // `at` is each machine's next stride, and `budgets` how many more instructions it may run in this
 // tick. `values` and `chosen` hold a stride's results until its exit is taken.
 pub type Machines {
   slots: Row<Slots> = [[0; 32]; page_size],
   count: LaneCount = 0,
-  strides: List<Strides> = [],
-  scripts: List<Script> = [],
+  strides: Row<Strides> = [Strides { strides: [], exits: [] }; page_size],
+  plans: List<read Plan> = [],
   rngs: List<Rng> = [],
   naps: Row<i16> = [0; page_size],
   at: Row<u16> = [0; page_size],
@@ -62,6 +59,9 @@ pub type Machines {
   values: Row<[i16; 8]> = [[0; 8]; page_size],
   chosen: Row<u16> = [0; page_size],
   outputs: [i16; 4 * page_size] = [0; 4 * page_size],
+  operations: Row<Operation> = [plan.no_operation; page_size],
+  draws: Row<Lane> = [0; page_size],
+  others: Row<Lane> = [0; page_size],
   awake: Picks = Picks {},
   striding: Picks = Picks {},
   single: Picks = Picks {},
@@ -74,8 +74,9 @@ pub fn Machines.add(edit self, program: read Program, take rng: Rng) {
   from program
 
   code = program.code
-  @strides.push(Strides { strides: code.plan.strides, exits: code.plan.exits })
-  @scripts.push(Script { instructions: code.instructions, starts: code.plan.starts })
+  @strides[@count] = Strides { strides: code.plan.strides, exits: code.plan.exits }
+  @plans.push(code.plan)
+
   @rngs.push(rng)
   @count += 1
 }
@@ -175,62 +176,57 @@ simd fn Machines.take_exits(edit self) {
   (@striding.count, @single.count) = (striding, single)
 }
 
+// Most singles draw a random number. They're sorted from the others with no branch.
 fn Machines.run_singles(edit self) {
+  hint.no_inline()
+  var draws = 0, others = 0
   for lane in @single.all() {
-    instruction = @strides[lane].exits[@chosen[lane]].single
-    calculate(edit @slots[lane], instruction, edit @rngs[lane])
+    operation = @strides[lane].exits[@chosen[lane]].single
+    @operations[lane] = operation
+    (@draws[draws], @others[others]) = (lane, lane)
+    draws += Int(operation.opcode is :random)
+    others += Int(operation.opcode is not :random)
+  }
+
+  for lane in @draws[..draws] {
+    [target, limit, _] = @operations[lane].operands
+    @slots[lane][target.slot] = draw(edit @rngs[lane], limit.value(@slots[lane]))
+  }
+
+  for lane in @others[..others] {
+    calculate(edit @slots[lane], @operations[lane], edit @rngs[lane])
   }
 }
 
 // Runs the rest of a tick an instruction at a time, when there's no budget for a whole stride.
 fn Machines.finish(edit self, lane: Lane) {
   hint.no_inline()
-  script = @scripts[lane]
+  own = @plans[lane]
   edit slots = @slots[lane]
-  var address = Int(@strides[lane].strides[@at[lane]].address)
+  var address = Int(own.addresses[@at[lane]])
   for _ in 0..@budgets[lane] {
     // A wait or the program's end would have been within the stride's cost, and so is out of reach.
-    instruction = script.instructions[address]
-    [first, second, third] = instruction.operands
-    (x, y) = (value_of(slots, first), value_of(slots, second))
+    operation = own.operations[address]
+    (x, y) = (operation.operands[0].value(slots), operation.operands[1].value(slots))
     address += 1
-    match instruction.opcode {
-      :jump => address = first
-      :if_equal => if x == y { address = third }
-      :if_not_equal => if x != y { address = third }
-      :if_less => if x < y { address = third }
-      :if_at_least => if x >= y { address = third }
-      else => calculate(edit slots, instruction, edit @rngs[lane])
+    match operation.opcode {
+      :jump => address = operation.label
+      :if_equal => if x == y { address = operation.label }
+      :if_not_equal => if x != y { address = operation.label }
+      :if_less => if x < y { address = operation.label }
+      :if_at_least => if x >= y { address = operation.label }
+      else => calculate(edit slots, operation, edit @rngs[lane])
     }
   }
 
-  @at[lane] = script.starts[address]
-}
-
-// An operand's value is a slot's plus a number, whichever kind it is.
-data Operand { slot: Slot, number: i8 }
-
-const operands = tabulate_operands()
-
-fn tabulate_operands() -> [Operand; 256] {
-  var table = [Operand { slot: zero_slot, number: 0 }; 256]
-  for byte in 0..256 { table[byte].number = i8.wrap(byte) }
-  for register in Register.all {
-    table[register.byte()] = Operand { slot: plan.slot_of(register), number: 0 }
-  }
-
-  table
-}
-
-inline fn value_of(slots: Slots, byte: u8) -> i16 {
-  slots[operands[byte].slot] +% i16(operands[byte].number)
+  @at[lane] = own.starts[address]
 }
 
 // Runs an instruction that sets a register.
-inline fn calculate(edit slots: Slots, instruction: Instruction, edit rng: Rng) {
-  [target, second, third] = instruction.operands
-  (y, z) = (value_of(slots, second), value_of(slots, third))
-  slots[operands[target].slot] = match instruction.opcode {
+inline fn calculate(edit slots: Slots, operation: Operation, edit rng: Rng) {
+  [target, second, third] = operation.operands
+  (y, z) = (second.value(slots), third.value(slots))
+  slots[target.slot] = match operation.opcode {
     :set => y
     :add => y +% z
     :sub => y -% z
@@ -238,7 +234,11 @@ inline fn calculate(edit slots: Slots, instruction: Instruction, edit rng: Rng) 
     :div => if z == 0 { 0 } else { i16.wrap(i32(y) / z) }
     :min => min(y, z)
     :max => max(y, z)
-    :random => if y < 1 { 0 } else { i16(rng.below(y)) }
+    :random => draw(edit rng, y)
     else => panic("only arithmetic is calculated")
   }
+}
+
+inline fn draw(edit rng: Rng, limit: i16) -> i16 {
+  if limit < 1 { 0 } else { i16(rng.below(limit)) }
 }

@@ -3,8 +3,8 @@
 // A stride does the work of many instructions with a few vector operations and no branch. It works
 // out eight formulas at once. The first few are tests, which choose one of its exits, and the exit
 // says what each register then holds.
-import ./formula { Formula, Slot }
-import ./program { Instruction, Register }
+import ./formula { Formula, Slot, zero_slot }
+import ./program { Opcode, Register }
 
 // A machine's registers fill one vector.
 pub type Slots = [i16; 32]
@@ -19,11 +19,11 @@ pub fn slot_of(register: Register) -> Slot { u8(Int(register) + Int(Int(register
 pub const instructions_per_tick = 32
 
 pub const formulas_per_stride = 8
-pub const tests_per_stride = 4
+pub const tests_per_stride = 3
 
-// The parts of eight formulas, by lane. A lane has four terms, which are eight apart: it adds the
-// first two, and weighs the greater of the others. `exits` has the exit for each set of tests that
-// hold.
+// The parts of eight formulas, by lane, in three cache lines. A lane has four terms, which are
+// eight apart: it adds the first two, and weighs the greater of the others. `exits` has the exit
+// for each set of tests that fail.
 pub data Stride {
   slots: [Slot; 32] = [0; 32],
   factors: [i16; 32] = [0; 32],
@@ -33,7 +33,6 @@ pub data Stride {
   highs: [i16; 8] = [0; 8],
   scales: [i16; 8] = [0; 8],
   exits: [u16; 1 << tests_per_stride] = [0; 1 << tests_per_stride],
-  address: u8 = 0,
 }
 
 // The formula's offset is left for an exit to add.
@@ -58,11 +57,26 @@ pub const first_lane_source = 32
 pub data Exit {
   offsets: [i16; 32],
   sources: [u8; 32],
-  next: u16,
+  next: u16 = no_stride,
   cost: u8,
   goes_on: Bool,
   has_single: Bool,
-  single: Instruction,
+  single: Operation,
+  padding: [u8; 18] = [0; 18],  // This makes it two whole cache lines.
+}
+
+// An operand's value is a slot's plus a number, whichever kind it is.
+pub data Operand { slot: Slot, number: i8 }
+
+pub inline fn Operand.value(self, slots: Slots) -> i16 { slots[@slot] +% i16(@number) }
+
+// An instruction that's ready to be run by itself. `label` is where it jumps to, if it does.
+pub data Operation { opcode: Opcode, label: u8, operands: [Operand; 3] }
+
+pub const no_operation = Operation {
+  opcode: :wait,
+  label: 0,
+  operands: [Operand { slot: zero_slot, number: 0 }; 3],
 }
 
 // Most programs begin by asking whether they're "it" and whether they've bumped. So there are
@@ -76,24 +90,30 @@ pub inline fn situation(is_it: u16, is_bumped: u16) -> Situation {
 }
 
 // Where a tick can begin, the strides for the four situations are together, and `starts` has the
-// first of them by address. Address 0 has stride 0.
-pub data Plan { strides: List<Stride>, exits: List<Exit>, starts: List<u16> }
+// first of them by address. Address 0 has stride 0. `addresses` has where each stride begins.
+pub data Plan {
+  strides: List<Stride>,
+  exits: List<Exit>,
+  operations: List<Operation>,
+  starts: List<u16>,
+  addresses: List<u8>,
+}
 
 pub const no_stride: u16 = 0xffff
 
 // Returns the formulas' values, and the number of the exit that the tests choose.
 pub inline fn Stride.evaluate(self, slots: Slots) -> ([i16; 8], u16) {
-  var terms = [i16(0); 32], values = [i16(0); 8], holding: u8 = 0
+  var terms = [i16(0); 32], values = [i16(0); 8], failing: u8 = 0
   for k in 0..32 { terms[k] = slots[@slots[k]] *% @factors[k] }
   for k in 0..8 {
     sum = terms[k] +% terms[k + 8] +% @constants[k]
     mixed = sum +% max(terms[k + 16], terms[k + 24]) *% @weights[k]
     bounded = formula.within(mixed, @lows[k], @highs[k])
-    holding |= if bounded != mixed { u8(1) << k } else { 0 }
+    failing |= if bounded == mixed { u8(1) << k } else { 0 }
     values[k] = bounded *% @scales[k]
   }
 
-  (values, @exits[holding % (1 << tests_per_stride)])
+  (values, @exits[failing % (1 << tests_per_stride)])
 }
 
 pub inline fn Exit.apply(self, slots: Slots, values: [i16; 8]) -> Slots {

@@ -4,8 +4,8 @@
 // register, for as long as all the paths' tests and results fit in the stride's lanes.
 import ./formula { Condition, Formula, Slot, number, zero_slot }
 import ./plan {
-  Exit, Plan, Situation, Stride, first_lane_source, formulas_per_stride, instructions_per_tick,
-  nap_slot, no_stride, tests_per_stride,
+  Exit, Operand, Operation, Plan, Situation, Stride, first_lane_source, formulas_per_stride,
+  instructions_per_tick, nap_slot, no_stride, tests_per_stride,
 }
 import ./program { Instruction, Register }
 
@@ -17,17 +17,37 @@ data Source { instructions: [Instruction], live: List<SlotSet> }
 
 pub fn plan_for(instructions: [Instruction]) -> Plan {
   source = Source { instructions, live: live_registers(instructions) }
-  var result = Plan { strides: [], exits: [], starts: [] }
-  for counts in instruction_counts(instructions) {
+  operations = instructions.map(instruction => operation_for(instruction))
+  var result = Plan { strides: [], exits: [], operations, starts: [], addresses: [] }
+  for address, counts in instruction_counts(instructions) {
     can_begin = counts & 1 == 1
     result.starts.push(if can_begin { u16(result.strides.size) } else { no_stride })
-    if can_begin { result.strides.grow_by(4, Stride {}) }
+    if can_begin { reserve_strides(edit result, address, 4) }
   }
 
   for situation in 0..4 { add_strides(edit result, source, u16(situation)) }
   result.strides.shrink_to_fit()
   result.exits.shrink_to_fit()
   result
+}
+
+fn reserve_strides(edit result: Plan, address: Int, count: Int) {
+  result.strides.grow_by(count, Stride {})
+  result.addresses.grow_by(count, u8(address))
+}
+
+fn operation_for(instruction: Instruction) -> Operation {
+  var operands = [Operand { slot: zero_slot, number: 0 }; 3]
+  for at, byte in instruction.operands {
+    if slot_for(byte) is some(slot) {
+      operands[at].slot = slot
+    } else {
+      operands[at].number = i8.wrap(byte)
+    }
+  }
+
+  label = instruction.operands[instruction.opcode.roles.find(:address) else 0]
+  Operation { opcode: instruction.opcode, label, operands }
 }
 
 // For each address, a bit for each number of instructions that a tick might have run on its way
@@ -68,14 +88,14 @@ fn add_strides(edit result: Plan, source: Source, situation: Situation) {
 
   while wanted.pop() is some(address) {
     tree = Tree.grow(source, address, situation)
-    (stride, lanes) = tree.stride(u16(result.exits.size), u8(address))
+    (stride, lanes) = tree.stride(u16(result.exits.size))
     result.strides[numbers[address]] = stride
     for path in tree.paths {
       var exit = path.exit(source, lanes)
       next = path.address + Int(exit.has_single)
       if exit.goes_on and numbers[next] == no_stride {
         numbers[next] = u16(result.strides.size)
-        result.strides.push(Stride {})
+        reserve_strides(edit result, next, 1)
         wanted.push(next)
       }
 
@@ -243,17 +263,9 @@ fn Path.exit(self, source: Source, lanes: [Formula]) -> Exit {
   })
 
   goes_on = not @ends_tick()
-  single = source.instructions.get(@address) else Instruction { opcode: :wait, operands: [0; 3] }
-  has_single = goes_on and needs_single(single)
-  Exit {
-    offsets,
-    sources,
-    next: no_stride,
-    cost: u8(@cost + Int(has_single)),
-    goes_on,
-    has_single,
-    single,
-  }
+  has_single = goes_on and source.instructions.get(@address) is some(next) and needs_single(next)
+  single = if has_single { operation_for(source.instructions[@address]) } else { plan.no_operation }
+  Exit { offsets, sources, cost: u8(@cost + Int(has_single)), goes_on, has_single, single }
 }
 
 // Whether no formula can do an instruction, even at the start of a stride.
@@ -346,16 +358,16 @@ fn Tree.has_room(self, replaced: Int, results: [Formula], test_count: Int) -> Bo
 }
 
 // Also returns the formula in each lane.
-fn Tree.stride(self, first_exit: u16, address: u8) -> (Stride, List<Formula>) {
-  var results = List<Formula>(), stride = Stride { address }
+fn Tree.stride(self, first_exit: u16) -> (Stride, List<Formula>) {
+  var results = List<Formula>(), stride = Stride {}
   for own in @results {
     for result in own { results.push_unique(result) }
   }
 
   lanes = @tests + results
   for lane, each in lanes { stride.set_lane(lane, each) }
-  for holding, edit exit in stride.exits {
-    found = @paths.find_where(path => holding & path.asked == path.answers)
+  for failing, edit exit in stride.exits {
+    found = @paths.find_where(path => ~failing & path.asked == path.answers)
     exit = first_exit + u16(found else panic("the paths cover every set of answers"))
   }
 
