@@ -9,9 +9,8 @@ import ./ears { Hearing, StereoRows }
 import ./floor { Direction }
 import ./game { Game }
 import ./lanes { LaneCount, Picks, Row, block_count, block_size, every_lane, page_size }
-import ./machine { Machines, Readings, Senses }
+import ./machine { Machines, Readings }
 import ./motion { Bodies, Flag, Speed, Traffic }
-import ./plan
 import ./replay { Frame, Outcome, Replay, Tag }
 import ./tagging { Pose }
 
@@ -51,7 +50,6 @@ type Heat {
   traffic: Traffic,
   air: Air,
   picks: Picks = Picks {},
-  senses: Senses = Senses {},
 }
 
 // The games' starts have to be sound. A replay has no frames unless `is_recorded` is set.
@@ -261,17 +259,16 @@ inline fn frame_of(arena: Arena, bodies: Bodies, players: Players, lane: u8) -> 
 
 fn Heat.think(edit self, tick: Size) {
   for page, bodies in @bodies {
-    sense(bodies, @players[page], edit @senses)
-    @machines[page].run(@senses, tick)
+    sense(bodies, @players[page], edit @machines[page])
+    @machines[page].run(tick)
   }
 }
 
-simd fn sense(bodies: Bodies, players: Players, edit senses: Senses) {
+simd fn sense(bodies: Bodies, players: Players, edit machines: Machines) {
   for block in 0..block_count(bodies.count) {
     for k in 0..block_size {
       lane = block * block_size + k
-      situation = plan.situation(players.is_it[lane], bodies.is_bumped[lane])
-      senses.set(lane, readings_of(bodies, players, lane), situation)
+      machines.sense(lane, readings_of(bodies, players, lane))
     }
   }
 }

@@ -6,7 +6,9 @@
 import hint
 import random { Rng }
 import ./lanes { Lane, LaneCount, Marks, Picks, Row, block_count, block_size, page_size }
-import ./plan { Exit, Operation, Plan, Situation, Slots, Stride, instructions_per_tick, nap_slot }
+import ./plan {
+  Exit, Operation, Plan, Slots, Stride, first_reading, instructions_per_tick, nap_slot,
+}
 import ./program { Program }
 
 // The registers from left_ear to frozen.
@@ -14,29 +16,11 @@ pub type Readings = [i16; 8]
 
 const first_output = plan.slot_of(:left_wheel)
 const chirp_slot = plan.slot_of(:chirp)
-const first_reading = plan.slot_of(:left_ear)
+const bumped_reading = plan.slot_of(:bumped) - first_reading
+const is_it_reading = plan.slot_of(:is_it) - first_reading
 const clock_slot = plan.slot_of(:clock)
 
-// What the programs are told in this tick.
-pub data Senses {
-  readings: [i16; 8 * page_size] = [0; 8 * page_size],
-  situations: Row<Situation> = [0; page_size],
-}
-
-pub inline fn Senses.set(edit self, lane: Int, readings: Readings, situation: Situation) {
-  // Written out like this, a block's stores become vector shuffles.
-  @readings[8 * lane] = readings[0]
-  @readings[8 * lane + 1] = readings[1]
-  @readings[8 * lane + 2] = readings[2]
-  @readings[8 * lane + 3] = readings[3]
-  @readings[8 * lane + 4] = readings[4]
-  @readings[8 * lane + 5] = readings[5]
-  @readings[8 * lane + 6] = readings[6]
-  @readings[8 * lane + 7] = readings[7]
-  @situations[lane] = situation
-}
-
-// What the programs ask for in the next.
+// What the programs ask for in the next tick.
 pub data Orders {
   left: Row<i16> = [0; page_size],
   right: Row<i16> = [0; page_size],
@@ -53,9 +37,12 @@ pub type Machines {
   strides: Row<Strides> = [Strides { strides: [], exits: [] }; page_size],
   plans: List<read Plan> = [],
   rngs: List<Rng> = [],
+  readings: [i16; 8 * page_size] = [0; 8 * page_size],
+  last_readings: [Row<i16>; 8] = [[0; page_size]; 8],
+  watched: Row<u16> = [0; page_size],
   naps: Row<i16> = [0; page_size],
   at: Row<u16> = [0; page_size],
-  budgets: Row<u8> = [0; page_size],
+  budgets: Row<u16> = [0; page_size],
   values: Row<[i16; 8]> = [[0; 8]; page_size],
   chosen: Row<u16> = [0; page_size],
   outputs: [i16; 4 * page_size] = [0; 4 * page_size],
@@ -81,10 +68,38 @@ pub fn Machines.add(edit self, program: read Program, take rng: Rng) {
   @count += 1
 }
 
-// Runs one tick's share of each program that's awake. Its arithmetic wraps around at 16 bits.
-pub fn Machines.run(edit self, senses: Senses, tick: Size) {
-  @awake.pick(@count, @count_down())
-  @wake(senses, i16.wrap(tick))
+// Gives a machine this tick's readings, and decides whether it's awake. One that has settled into
+// doing the same thing in every tick is left to doze until a reading that it depends on changes.
+pub inline fn Machines.sense(edit self, lane: Int, readings: Readings) {
+  var changed: u16 = 0
+  for at in 0..8 {
+    changed |= if @last_readings[at][lane] == readings[at] { 0 } else { u16(1) << at }
+    @last_readings[at][lane] = readings[at]
+  }
+
+  // Written out like this, a block's stores become vector shuffles.
+  @readings[8 * lane] = readings[0]
+  @readings[8 * lane + 1] = readings[1]
+  @readings[8 * lane + 2] = readings[2]
+  @readings[8 * lane + 3] = readings[3]
+  @readings[8 * lane + 4] = readings[4]
+  @readings[8 * lane + 5] = readings[5]
+  @readings[8 * lane + 6] = readings[6]
+  @readings[8 * lane + 7] = readings[7]
+
+  watched = @watched[lane]
+  nap = if (watched != 0) & (watched & changed == 0) { 1 } else { max(@naps[lane], 1) - 1 }
+  situation = plan.situation(readings[is_it_reading] != 0, readings[bumped_reading] != 0)
+  @naps[lane] = nap
+  @at[lane] |= if nap == 0 { situation } else { 0 }
+  @budgets[lane] = instructions_per_tick
+}
+
+// Runs one tick's share of each program that's awake, once every machine has been given its
+// readings. Its arithmetic wraps around at 16 bits.
+pub fn Machines.run(edit self, tick: Size) {
+  @awake.pick(@count, @mark_awake())
+  @wake(i16.wrap(tick))
   while @striding.count > 0 {
     @evaluate_strides()
     @take_exits()
@@ -94,17 +109,7 @@ pub fn Machines.run(edit self, senses: Senses, tick: Size) {
   @collect_orders()
 }
 
-// Marks the machines that are awake.
-simd fn Machines.count_down(edit self) -> Marks {
-  for block in 0..block_count(@count) {
-    for k in 0..block_size {
-      lane = block * block_size + k
-      @naps[lane] = max(@naps[lane], 1) - 1
-    }
-  }
-
-  lanes.mark(@count, lane => @naps[lane] == 0)
-}
+simd fn Machines.mark_awake(self) -> Marks { lanes.mark(@count, lane => @naps[lane] == 0) }
 
 simd fn Machines.collect_orders(edit self) {
   for lane in @awake.all() {
@@ -124,16 +129,12 @@ simd fn Machines.collect_orders(edit self) {
   }
 }
 
-simd fn Machines.wake(edit self, senses: Senses, clock: i16) {
+simd fn Machines.wake(edit self, clock: i16) {
   for lane in @awake.all() {
     edit slots = @slots[lane]
-    for k in 0..8 {
-      slots[first_reading + k] = senses.readings[8 * Int(lane) + k]
-    }
+    for k in 0..8 { slots[first_reading + k] = @readings[8 * Int(lane) + k] }
 
     (slots[chirp_slot], slots[nap_slot], slots[clock_slot]) = (0, 0, clock)
-    @at[lane] += senses.situations[lane]
-    @budgets[lane] = instructions_per_tick
   }
 
   @striding = @awake
@@ -167,7 +168,7 @@ simd fn Machines.take_exits(edit self) {
     after = exit.apply(slots, values)
     for k in 0..32 { @slots[lane][k] = after[k] }
     @budgets[lane] -= exit.cost
-    @at[lane] = exit.next
+    (@at[lane], @watched[lane]) = (exit.next, exit.watched)
     (@striding.lanes[striding], @single.lanes[single]) = (lane, lane)
     striding += Int(exit.goes_on)
     single += Int(exit.has_single)
@@ -219,7 +220,7 @@ fn Machines.finish(edit self, lane: Lane) {
     }
   }
 
-  @at[lane] = own.starts[address]
+  (@at[lane], @watched[lane]) = (own.starts[address], 0)
 }
 
 // Runs an instruction that sets a register.

@@ -15,7 +15,8 @@ fn a_by_tick(instructions: [(Opcode, Int, Int, Int)], ticks: Size) -> List<Int> 
   var machines = Machines.new(), values = List<Int>()
   machines.add(program, random.new(1))
   for tick in 0..ticks {
-    machines.run(Senses {}, tick)
+    machines.sense(0, [0; 8])
+    machines.run(tick)
     values.push(machines.orders.left[0])
   }
 

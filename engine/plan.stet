@@ -15,6 +15,12 @@ pub const nap_slot: Slot = 19
 
 pub fn slot_of(register: Register) -> Slot { u8(Int(register) + Int(Int(register) >= nap_slot)) }
 
+// The registers from left_ear to frozen are the readings.
+pub const first_reading = slot_of(:left_ear)
+
+// A bit for each reading.
+pub type ReadingSet = u8
+
 // A program that hasn't waited by then is paused, and goes on in the next tick.
 pub const instructions_per_tick = 32
 
@@ -54,6 +60,9 @@ pub const first_lane_source = 32
 // Each slot gets its source plus its offset. If the next instruction is one that no formula can do,
 // it's then run as a `single`. All that takes `cost` instructions. `next` is the stride to go on
 // with, or else the one that `Plan.starts` has for the machine's next tick.
+//
+// If every later tick would take the same exit and change nothing, for as long as some readings
+// stay the same, then `watched` has those readings. Otherwise it's empty.
 pub data Exit {
   offsets: [i16; 32],
   sources: [u8; 32],
@@ -62,7 +71,8 @@ pub data Exit {
   goes_on: Bool,
   has_single: Bool,
   single: Operation,
-  padding: [u8; 18] = [0; 18],  // This makes it two whole cache lines.
+  watched: ReadingSet = 0,
+  padding: [u8; 17] = [0; 17],  // This makes it two whole cache lines.
 }
 
 // An operand's value is a slot's plus a number, whichever kind it is.
@@ -83,10 +93,8 @@ pub const no_operation = Operation {
 // strides for each of the four answers, which don't have to ask.
 pub type Situation = u16 where it < 4
 
-pub inline fn situation(is_it: u16, is_bumped: u16) -> Situation {
-  require is_it <= 1, is_bumped <= 1
-
-  2 * is_it + is_bumped
+pub inline fn situation(is_it: Bool, is_bumped: Bool) -> Situation {
+  2 * u16(is_it) + u16(is_bumped)
 }
 
 // Where a tick can begin, the strides for the four situations are together, and `starts` has the

@@ -4,8 +4,8 @@
 // register, for as long as all the paths' tests and results fit in the stride's lanes.
 import ./formula { Condition, Formula, Slot, number, zero_slot }
 import ./plan {
-  Exit, Operand, Operation, Plan, Situation, Stride, first_lane_source, formulas_per_stride,
-  instructions_per_tick, nap_slot, no_stride, tests_per_stride,
+  Exit, Operand, Operation, Plan, ReadingSet, Situation, Stride, first_lane_source, first_reading,
+  formulas_per_stride, instructions_per_tick, nap_slot, no_stride, tests_per_stride,
 }
 import ./program { Instruction, Register }
 
@@ -100,16 +100,16 @@ fn add_strides(edit result: Plan, source: Source, situation: Situation) {
       }
 
       exit.next = if exit.goes_on { numbers[next] } else { result.starts[next] }
+      if path.address == address { exit.watched = tree.watched(source, path) }
       result.exits.push(exit)
     }
   }
 }
 
 // The game reads these after every tick, and a tick can end at any instruction.
-const outputs: SlotSet = bit_for(Register.left_wheel.byte())
-  | bit_for(Register.right_wheel.byte())
-  | bit_for(Register.chirp.byte())
-  | (1 << nap_slot)
+const outputs = bit_of(:left_wheel) | bit_of(:right_wheel) | bit_of(:chirp) | (1 << nap_slot)
+
+fn bit_of(register: Register) -> SlotSet { u32(1) << plan.slot_of(register) }
 
 fn slot_for(operand: u8) -> Slot? {
   plan.slot_of(try Register.all.get(Int(operand) - Register.a.byte()))
@@ -166,7 +166,7 @@ fn unchanged_registers() -> [Formula; 32] {
 
 fn Path.new(address: Int, situation: Situation) -> Path {
   var values = unchanged
-  is_it = situation >= plan.situation(1, 0)
+  is_it = situation >= plan.situation(true, false)
   values[plan.slot_of(:is_it)] = number(i16(is_it))
   values[plan.slot_of(:bumped)] = number(i16(situation % 2))
   if not is_it { values[plan.slot_of(:frozen)] = number(0) }
@@ -372,4 +372,22 @@ fn Tree.stride(self, first_exit: u16) -> (Stride, List<Formula>) {
   }
 
   (stride, lanes)
+}
+
+// For a path that ends where its stride began, this returns the readings that could make a later
+// tick do something new. It returns none if a later tick might do that anyway.
+fn Tree.watched(self, source: Source, path: Path) -> ReadingSet {
+  (changed, nap) = (path.written & source.live[path.address], path.values[nap_slot])
+  naps_long = changed & (1 << nap_slot) != 0 and (nap.as_number() else 2) > 1
+  if not path.ends_tick() or naps_long or changed & bit_of(:chirp) != 0 { return 0 }
+
+  var inputs = bit_of(:is_it) | bit_of(:bumped)  // These chose the stride.
+  path.each_result(source, (_, rest, _) => { inputs |= rest.inputs() })
+  for position, test in @tests {
+    if (path.asked >> position) & 1 == 1 { inputs |= test.inputs() }
+  }
+
+  // The game changes the chirp and the clock by itself.
+  if inputs & (changed | bit_of(:chirp) | bit_of(:clock)) != 0 { return 0 }
+  u8((inputs >> first_reading) & 255)
 }

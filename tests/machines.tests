@@ -1,8 +1,7 @@
 // Compares machines with the plain computer, on programs that are made to trouble the planner.
 import earshot { Program }
 import random { Rng }
-import ../engine/machine { Machines, Readings, Senses }
-import ../engine/plan
+import ../engine/machine { Machines, Readings }
 import ./plain_machine { Computer }
 
 // A few registers, so that instructions often use each other's results.
@@ -46,20 +45,22 @@ fn any_program(edit rng: Rng) -> List<u8> {
   bytes
 }
 
-// The registers from left_ear to frozen. Only a robot that's "it" can be frozen.
-fn any_readings(edit rng: Rng) -> Readings {
-  var readings = [i16(0); 8]
-  for at in 0..4 { readings[at] = i16(rng.below(2) * rng.below(128)) }
-  for at in 4..7 { readings[at] = i16(rng.below(2)) }
-  readings[7] = readings[6] * i16(rng.below(2) * rng.below(256))
-  readings
+// Changes a few readings or none, so that machines get to doze. Only one that's "it" can be frozen.
+fn change_readings(edit rng: Rng, edit readings: Readings) {
+  for _ in 0..[0, 1, 1, 8][rng.below(4)] {
+    at = rng.below(8)
+    most = [127, 127, 127, 127, 1, 1, 1, 255][at]
+    readings[at] = i16(rng.below(2) * rng.between(1, most))
+  }
+
+  readings[7] *= readings[6]
 }
 
 test "machines give the plain computer's orders in every tick" (seed: Int) {
   var rng = random.new(seed)
   sources = List.filled_by(3, _ => any_program(edit rng))
   programs = sources.map(bytes => Program.load(bytes))
-  var machines = Machines.new(), computers = List<Computer>(), senses = Senses {}
+  var machines = Machines.new(), computers = List<Computer>(), sensed = [[i16(0); 8]; 5]
   for lane in 0..5 {
     machines.add(programs[lane % 3], random.stream(seed, lane))
     computers.push(Computer { bytes: sources[lane % 3], rng: random.stream(seed, lane) })
@@ -68,15 +69,16 @@ test "machines give the plain computer's orders in every tick" (seed: Int) {
   first_tick = [0, 32_750][rng.below(2)]
   for tick in first_tick..first_tick + 40 {
     for lane, edit computer in computers {
-      readings = any_readings(edit rng)
-      senses.set(lane, readings, plan.situation(u16(readings[6]), u16(readings[4])))
+      change_readings(edit rng, edit sensed[lane])
+      readings = sensed[lane]
+      machines.sense(lane, readings)
       for at, reading in readings { computer.store(0x93 + at, reading) }
       computer.store(0x9b, tick)
       computer.store(0x92, 0)
       computer.think()
     }
 
-    machines.run(senses, tick)
+    machines.run(tick)
     orders = machines.orders
     for lane, computer in computers {
       given = [orders.left[lane], orders.right[lane], orders.chirps[lane]].map(order => Int(order))
