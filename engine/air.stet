@@ -50,7 +50,7 @@ inline fn Rings.place(self, tick: u16, robot: u16) -> u32 {
 
 // Each page has as many sets of cursors as its busiest listener needs. For each set, `moved` picks
 // the lanes whose next noise has just come from a new spot.
-pub type Air { rings: Rings, pages: List<List<Cursors>>, moved: List<Picks>, crowded: Picks }
+pub type Air { rings: Rings, pages: List<List<Cursors>>, moved: List<Picks>, picks: Picks }
 
 // Takes the spots that the robots start on, by game. Robots are numbered straight through them.
 pub fn Air.new(table: Paths, starts: [List<Spot>], ticks: Size) -> Air {
@@ -69,7 +69,7 @@ pub fn Air.new(table: Paths, starts: [List<Spot>], ticks: Size) -> Air {
   noises = List.filled(ring_size * robots, Noise(0))
   rings = Rings { robots: u32(robots), tick_mask: u16(ring_size - 1), noises }
   moved = List.filled(pages.map(sets => sets.size).max() else 0, Picks {})
-  Air { rings, pages, moved, crowded: Picks {} }
+  Air { rings, pages, moved, picks: Picks {} }
 }
 
 fn add_cursors(edit sets: List<Cursors>, table: Paths, game: [Spot], first: Size, listener: Size) {
@@ -135,7 +135,7 @@ pub fn Air.listen(
   loudest.clear(count)
   for at, edit cursors in @pages[page] {
     cursors.receive(table, stepped, listeners)
-    cursors.look_up_last(table, listeners)
+    cursors.look_up_last(table, listeners, edit @picks)
     cursors.hear_one_each(now, @rings, listeners, edit loudest)
     gather(@rings.noises, edit cursors.wanted, count)
     @moved[at].pick(count, cursors.next.set_noises(count, cursors.wanted))
@@ -144,8 +144,8 @@ pub fn Air.listen(
 
   for at, edit cursors in @pages[page] {
     cursors.receive(table, @moved[at].all(), listeners)
-    @crowded.pick(count, cursors.mark_arrived(now, count))
-    cursors.hear_the_rest(table, @rings, @crowded.all(), now, listeners, edit loudest)
+    @picks.pick(count, cursors.mark_arrived(now, count))
+    cursors.hear_the_rest(table, @rings, @picks.all(), now, listeners, edit loudest)
   }
 }
 
@@ -169,11 +169,18 @@ fn Cursors.receive(edit self, table: Paths, picked: [Lane], listeners: Bodies) {
   }
 }
 
-// The last noise is at most a step from the next, so its link is usually in the same cache line.
-fn Cursors.look_up_last(edit self, table: Paths, listeners: Bodies) {
+// The last noise usually has the next one's spot, and so its link. This looks up the others, which
+// it picks with no branch.
+fn Cursors.look_up_last(edit self, table: Paths, listeners: Bodies, edit apart: Picks) {
   hint.no_inline()
-  links = table.links[..]
+  var count = 0
   for lane in listeners.stepped.all() {
+    apart.lanes[count] = lane
+    count += Int(@last.spots[lane] != @next.spots[lane])
+  }
+
+  links = table.links[..]
+  for lane in apart.lanes[..count] {
     @last.set_link(lane, links[paths.link_between(listeners.spots[lane], @last.spots[lane])])
   }
 }
@@ -209,11 +216,12 @@ simd fn Cursors.hear_one_each(
 }
 
 inline fn Cursors.pass_if(edit self, lane: Int, has_arrived: Bool) {
+  has_same_link = has_arrived | (@last.spots[lane] == @next.spots[lane])
   @made_at[lane] +%= u16(has_arrived)
   @last.spots[lane] = if has_arrived { @next.spots[lane] } else { @last.spots[lane] }
   @last.loudnesses[lane] = if has_arrived { @next.loudnesses[lane] } else { @last.loudnesses[lane] }
-  @last.journeys[lane] = if has_arrived { @next.journeys[lane] } else { @last.journeys[lane] }
-  @last.bearings[lane] = if has_arrived { @next.bearings[lane] } else { @last.bearings[lane] }
+  @last.journeys[lane] = if has_same_link { @next.journeys[lane] } else { @last.journeys[lane] }
+  @last.bearings[lane] = if has_same_link { @next.bearings[lane] } else { @last.bearings[lane] }
 }
 
 // Replaces each place in the rings with the noise that's there.

@@ -7,8 +7,8 @@ pub data Workload { robots: Size, ticks: Size }
 // A heat only has more robots than this if it's a single game.
 const most_robots = 256
 
-// A batch is cut into at least this many heats if it can be, so that every core gets several.
-const fewest_heats = 16
+// A batch is cut into about this many heats or more, so that they can be shared among the cores.
+const fewest_heats = 8
 
 // A smaller heat than this would be little faster than its games one by one.
 const fewest_robots = 16
@@ -18,18 +18,18 @@ pub fn plan(batch: [Workload]) -> List<List<Size>> {
   order = List
     .filled_by(batch.size, game => Size(game))
     .sorted_by(game => (-batch[game].robots, -batch[game].ticks))
-  limit = (batch.sum(game => game.robots) / fewest_heats).clamp(fewest_robots, most_robots)
+  enough = max(batch.sum(game => game.robots).ceil_div(fewest_heats), fewest_robots)
   var heats = List<List<Size>>(), robots = 0
   for game in order {
-    robots += batch[game].robots
-    if robots <= limit
-        and edit heats.last() is some(heat)
-        and can_follow(batch[game], batch[heat[0]]) {
+    has_room = robots < enough and robots + batch[game].robots <= most_robots
+    if has_room and edit heats.last() is some(heat) and can_follow(batch[game], batch[heat[0]]) {
       heat.push(game)
     } else {
       heats.push([game])
-      robots = batch[game].robots
+      robots = 0
     }
+
+    robots += batch[game].robots
   }
 
   heats

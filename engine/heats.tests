@@ -11,7 +11,7 @@ fn heat_sizes(games: Size, robots: Size) -> List<Int> {
 
 test "heats are as large as they can be while every core still gets some" {
   expect heat_sizes(2048, 4) == List.filled(32, 64)
-  expect heat_sizes(32, 30) == List.filled(16, 2)
+  expect heat_sizes(32, 30) == List.filled(8, 4)
   expect heat_sizes(6, 4) == [4, 2]
   expect heat_sizes(2, 300) == [1, 1]
 }

@@ -38,7 +38,8 @@ pub type Machines {
   plans: List<read Plan> = [],
   rngs: List<Rng> = [],
   readings: [i16; 8 * page_size] = [0; 8 * page_size],
-  last_readings: [Row<i16>; 8] = [[0; page_size]; 8],
+  sensed: [Row<i16>; 8] = [[0; page_size]; 8],
+  last_sensed: [Row<i16>; 8] = [[0; page_size]; 8],
   watched: Row<u16> = [0; page_size],
   naps: Row<i16> = [0; page_size],
   at: Row<u16> = [0; page_size],
@@ -68,37 +69,51 @@ pub fn Machines.add(edit self, program: read Program, take rng: Rng) {
   @count += 1
 }
 
-// Gives a machine this tick's readings, and decides whether it's awake. One that has settled into
-// doing the same thing in every tick is left to doze until a reading that it depends on changes.
+// Gives a machine this tick's readings.
 pub inline fn Machines.sense(edit self, lane: Int, readings: Readings) {
-  var changed: u16 = 0
-  for at in 0..8 {
-    changed |= if @last_readings[at][lane] == readings[at] { 0 } else { u16(1) << at }
-    @last_readings[at][lane] = readings[at]
+  @sensed[0][lane] = readings[0]
+  @sensed[1][lane] = readings[1]
+  @sensed[2][lane] = readings[2]
+  @sensed[3][lane] = readings[3]
+  @sensed[4][lane] = readings[4]
+  @sensed[5][lane] = readings[5]
+  @sensed[6][lane] = readings[6]
+  @sensed[7][lane] = readings[7]
+}
+
+// Decides which machines are awake. One that has settled into doing the same thing in every tick is
+// left to doze until a reading that it depends on changes.
+simd fn Machines.rouse(edit self) -> Marks {
+  for block in 0..block_count(@count) {
+    start = block * block_size
+    var changed = [u16(0); block_size]
+    for at in 0..8 {
+      for k in 0..block_size {
+        reading = @sensed[at][start + k]
+        changed[k] |= if reading == @last_sensed[at][start + k] { 0 } else { u16(1) << at }
+        @last_sensed[at][start + k] = reading
+      }
+    }
+
+    for k in 0..block_size {
+      lane = start + k
+      is_dozing = (@watched[lane] != 0) & (@watched[lane] & changed[k] == 0)
+      nap = if is_dozing { 1 } else { max(@naps[lane], 1) - 1 }
+      situation =
+        plan.situation(@sensed[is_it_reading][lane] != 0, @sensed[bumped_reading][lane] != 0)
+      @naps[lane] = nap
+      @at[lane] |= if nap == 0 { situation } else { 0 }
+      @budgets[lane] = instructions_per_tick
+    }
   }
 
-  // Written out like this, a block's stores become vector shuffles.
-  @readings[8 * lane] = readings[0]
-  @readings[8 * lane + 1] = readings[1]
-  @readings[8 * lane + 2] = readings[2]
-  @readings[8 * lane + 3] = readings[3]
-  @readings[8 * lane + 4] = readings[4]
-  @readings[8 * lane + 5] = readings[5]
-  @readings[8 * lane + 6] = readings[6]
-  @readings[8 * lane + 7] = readings[7]
-
-  watched = @watched[lane]
-  nap = if (watched != 0) & (watched & changed == 0) { 1 } else { max(@naps[lane], 1) - 1 }
-  situation = plan.situation(readings[is_it_reading] != 0, readings[bumped_reading] != 0)
-  @naps[lane] = nap
-  @at[lane] |= if nap == 0 { situation } else { 0 }
-  @budgets[lane] = instructions_per_tick
+  lanes.mark(@count, lane => @naps[lane] == 0)
 }
 
 // Runs one tick's share of each program that's awake, once every machine has been given its
 // readings. Its arithmetic wraps around at 16 bits.
 pub fn Machines.run(edit self, tick: Size) {
-  @awake.pick(@count, @mark_awake())
+  @awake.pick(@count, @rouse())
   @wake(i16.wrap(tick))
   while @striding.count > 0 {
     @evaluate_strides()
@@ -108,8 +123,6 @@ pub fn Machines.run(edit self, tick: Size) {
 
   @collect_orders()
 }
-
-simd fn Machines.mark_awake(self) -> Marks { lanes.mark(@count, lane => @naps[lane] == 0) }
 
 simd fn Machines.collect_orders(edit self) {
   for lane in @awake.all() {
@@ -130,6 +143,21 @@ simd fn Machines.collect_orders(edit self) {
 }
 
 simd fn Machines.wake(edit self, clock: i16) {
+  for block in 0..block_count(@count) {
+    for k in 0..block_size {
+      // Written out like this, a block's stores become vector shuffles.
+      lane = block * block_size + k
+      @readings[8 * lane] = @sensed[0][lane]
+      @readings[8 * lane + 1] = @sensed[1][lane]
+      @readings[8 * lane + 2] = @sensed[2][lane]
+      @readings[8 * lane + 3] = @sensed[3][lane]
+      @readings[8 * lane + 4] = @sensed[4][lane]
+      @readings[8 * lane + 5] = @sensed[5][lane]
+      @readings[8 * lane + 6] = @sensed[6][lane]
+      @readings[8 * lane + 7] = @sensed[7][lane]
+    }
+  }
+
   for lane in @awake.all() {
     edit slots = @slots[lane]
     for k in 0..8 { slots[first_reading + k] = @readings[8 * Int(lane) + k] }
