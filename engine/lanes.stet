@@ -62,6 +62,11 @@ pub inline fn mark(lanes: LaneCount, is_marked: fn(Int) -> Bool) -> Marks {
 
 // Picks those of the first `lanes` lanes that are marked, eight at a time and with no branch.
 pub fn Picks.pick(edit self, lanes: LaneCount, marks: Marks) {
+  if lanes <= 8 {
+    @count = @put(0, 0, u64(marks[0]) & ((u64(1) << lanes) - 1))
+    return
+  }
+
   var count = 0
   for block in 0..block_count(lanes) {
     start = block * block_size

@@ -118,7 +118,7 @@ pub fn Machines.run(edit self, tick: Size) {
   while @striding.count > 0 {
     @evaluate_strides()
     @take_exits()
-    @run_singles()
+    if @single.count > 0 { @run_singles() }
   }
 
   @collect_orders()
@@ -158,14 +158,15 @@ simd fn Machines.wake(edit self, clock: i16) {
     }
   }
 
-  for lane in @awake.all() {
+  for position, lane in @awake.all() {
+    @striding.lanes[position] = lane
     edit slots = @slots[lane]
     for k in 0..8 { slots[first_reading + k] = @readings[8 * Int(lane) + k] }
 
     (slots[chirp_slot], slots[nap_slot], slots[clock_slot]) = (0, 0, clock)
   }
 
-  @striding = @awake
+  @striding.count = @awake.count
 }
 
 // A stride is done in two loops, since in one, each machine would wait too long for its own loads.

@@ -32,7 +32,12 @@ pub fn Paths.new(floor: Floor) -> Paths {
   survey = Survey.new(floor)
   group_count = tiles.size.ceil_div(group_size)
   bounds = List.filled_by(group_count + 1, group => start_of(group))
-  var links = List.filled(start_of(group_count), Link { journey: 0, bearings: 0 })
+
+  // Room that's never written costs no memory. Rounding it up lets a table reuse the block of one
+  // that has been dropped, which the runtime would otherwise keep beside it.
+  var links = List<Link>()
+  links.reserve_exact(1 << start_of(group_count).bit_width())
+  links.grow_to(start_of(group_count), Link { journey: 0, bearings: 0 })
   findings = parallel.map_parts(edit links, bounds, (group, edit part) => {
     first = group * group_size
     end = min(first + group_size, tiles.size)
