@@ -18,6 +18,7 @@ import ./engine/assembler
 import ./engine/ears
 import ./engine/floor
 import ./engine/game as games
+import ./engine/loader
 import ./engine/program
 import ./engine/replay
 
@@ -29,7 +30,7 @@ pub type Place = floor.Place
 pub type Direction = floor.Direction
 pub type DrawingError = floor.DrawingError
 
-pub type Program = program.Program
+pub type Program = loader.Program
 pub type ProgramError = program.ProgramError
 pub type Fault = program.Fault
 pub type AssemblyError = assembler.AssemblyError

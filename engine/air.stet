@@ -7,7 +7,7 @@
 //
 // A cursor remembers the routes of the noises on each side of it. They only have to be looked up
 // again when the listener has stepped, or when a noise comes from a new spot.
-import hint
+import ./decibels { Level }
 import ./ears { StereoRows, shadows, shadows_at }
 import ./floor { most_tiles }
 import ./lanes { Lane, LaneCount, Marks, Picks, Row, block_count, block_size, page_size }
@@ -15,13 +15,13 @@ import ./motion { Bodies }
 import ./paths { Paths, Route, Spot }
 import ./survey { Link }
 
-// A noise's spot, with its loudness in the upper half.
+// A noise's spot, with its loudness in the byte above.
 type Noise = u32
 
 // A noise for each lane, with the halves of its link to that lane's listener.
 data Noises {
   spots: Row<Spot> = [0; page_size],
-  loudnesses: Row<u16> = [0; page_size],
+  loudnesses: Row<Level> = [0; page_size],
   journeys: Row<u16> = [0; page_size],
   bearings: Row<u16> = [0; page_size],
 }
@@ -106,7 +106,7 @@ inline fn Cursors.look_up_next(edit self, table: Paths, lane: Int, listener: Spo
 
 // In each tick from 0 on, every page emits once, and then every page listens once. Between ticks,
 // each robot may take one step, to a spot of its own.
-pub simd fn Air.emit(edit self, page: Size, tick: Size, spots: [Spot], loudnesses: Row<u16>) {
+pub simd fn Air.emit(edit self, page: Size, tick: Size, spots: [Spot], loudnesses: Row<Level>) {
   require spots.size <= page_size
 
   start = @rings.place(u16.wrap(tick), u16(page * page_size))
@@ -150,7 +150,6 @@ pub fn Air.listen(
 }
 
 fn ask(table: Paths, picked: [Lane], listeners: Bodies, noises: Noises, edit wanted: Row<u32>) {
-  hint.no_inline()
   links = table.links[..]
   for lane in picked {
     link = paths.link_between(listeners.spots[lane], noises.spots[lane])
@@ -160,7 +159,6 @@ fn ask(table: Paths, picked: [Lane], listeners: Bodies, noises: Noises, edit wan
 }
 
 fn Cursors.receive(edit self, table: Paths, picked: [Lane], listeners: Bodies) {
-  hint.no_inline()
   links = table.links[..]
   for lane in picked { @next.set_link(lane, links[@wanted[lane]]) }
   if not table.has_overflows() { return }
@@ -172,7 +170,6 @@ fn Cursors.receive(edit self, table: Paths, picked: [Lane], listeners: Bodies) {
 // The last noise usually has the next one's spot, and so its link. This looks up the others, which
 // it picks with no branch.
 fn Cursors.look_up_last(edit self, table: Paths, listeners: Bodies, edit apart: Picks) {
-  hint.no_inline()
   var count = 0
   for lane in listeners.stepped.all() {
     apart.lanes[count] = lane
@@ -226,7 +223,6 @@ inline fn Cursors.pass_if(edit self, lane: Int, has_arrived: Bool) {
 
 // Replaces each place in the rings with the noise that's there.
 fn gather(noises: [Noise], edit places: Row<u32>, count: LaneCount) {
-  hint.no_inline()
   for four in 0..(count + 3) / 4 {
     for k in 0..4 { places[4 * four + k] = noises[places[4 * four + k]] }
   }
@@ -243,7 +239,7 @@ simd fn Noises.set_noises(edit self, count: LaneCount, noises: Row<Noise>) -> Ma
 
 inline fn Noises.set_noise(edit self, lane: Int, noise: Noise) {
   @spots[lane] = u16(noise & 0xffff)
-  @loudnesses[lane] = u16(noise >> 16)
+  @loudnesses[lane] = u16((noise >> 16) & 0xff)
 }
 
 // As robots close in, several noises arrive at once. This stops at this tick's noise if not before,
@@ -257,7 +253,6 @@ fn Cursors.hear_the_rest(
   listeners: Bodies,
   edit loudest: StereoRows,
 ) {
-  hint.no_inline()
   for lane in picked {
     (spot, heading) = (listeners.spots[lane], listeners.headings[lane])
     loop {

@@ -8,7 +8,7 @@ fn Air.sound(
   noises: [(Int, Int)],
   heading: Direction,
 ) -> StereoRows {
-  var bodies = Bodies { count: noises.size }, loudnesses = [u16(0); page_size]
+  var bodies = Bodies { count: noises.size }, loudnesses: Row<Level> = [0; page_size]
   for lane, (spot, loudness) in noises {
     (bodies.spots[lane], bodies.headings[lane]) = (u16(spot), u16(Int(heading)))
     loudnesses[lane] = u16(loudness)

@@ -1,4 +1,4 @@
-import ./program { Program }
+import ./loader { Program }
 
 test "text becomes bytes, with jumps both ways" {
   bytes = assemble("""

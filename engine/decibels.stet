@@ -3,6 +3,9 @@
 // Loudness in whole decibels. Anything at 0 is silent.
 pub type Decibels = u8
 
+// Decibels in a vector lane.
+pub type Level = u16 where it <= 255
+
 // The power of a sound of 0 dB.
 pub const unit_power = 1000
 

@@ -1,13 +1,14 @@
 // A robot's two microphones. They point 45 degrees to each side of its heading, and its body
 // shadows them from sound that comes from elsewhere.
-import ./decibels { Decibels }
+import ./decibels { Decibels, Level }
 import ./floor { Direction }
 import ./lanes { LaneCount, Row, block_count, block_size, page_size }
+import ./motion { Heading }
 import ./survey { Bearings }
 
 pub data Stereo { left: Decibels, right: Decibels }
 
-pub data StereoRows { left: Row<u16> = [0; page_size], right: Row<u16> = [0; page_size] }
+pub data StereoRows { left: Row<Level> = [0; page_size], right: Row<Level> = [0; page_size] }
 
 pub simd fn StereoRows.clear(edit self, count: LaneCount) {
   for block in 0..block_count(count) {
@@ -21,7 +22,7 @@ pub simd fn StereoRows.clear(edit self, count: LaneCount) {
 pub inline fn StereoRows.offer(
   edit self,
   lane: Int,
-  level: u16,
+  level: Level,
   left_shadow: u16,
   right_shadow: u16,
 ) {
@@ -46,9 +47,9 @@ fn tabulate_shadows() -> [[Decibels; 256]; 8] {
 
 // The losses at a robot's left and right ears. It's the same as looking in `shadows`, in a form
 // that suits vectors: it turns the bearings to the robot's heading, and looks up each half.
-pub inline fn shadows_at(heading: u16, bearings: u16) -> (u16, u16) {
+pub inline fn shadows_at(heading: Heading, bearings: u16) -> (u16, u16) {
   ways = if bearings == 0 { 255 } else { bearings }
-  turned = (ways *% rotators[heading & 7]) >> 8
+  turned = (ways *% rotators[heading]) >> 8
   (low, high) = (turned & 15, turned >> 4)
   (min(left_by_low[low], left_by_high[high]), min(right_by_low[low], right_by_high[high]))
 }
@@ -82,14 +83,14 @@ pub const quiet_room: Decibels = 20
 const shielding: Decibels = 25
 
 // The quietest sound that an ear can hear.
-pub inline fn threshold(hum: u16, own_noise: u16) -> u16 {
+pub inline fn threshold(hum: Level, own_noise: Level) -> Level {
   claim result == max(20, max(Int(hum), Int(own_noise) - 25))
 
   max(u16(quiet_room), max(hum, own_noise.saturating_sub(shielding)))
 }
 
 // What a program is told of a sound.
-pub inline fn heard(arrived: u16, threshold: u16) -> u16 {
+pub inline fn heard(arrived: i16, threshold: i16) -> i16 {
   claim if arrived < threshold { result == 0 } else { result == arrived }
 
   if arrived < threshold { 0 } else { arrived }

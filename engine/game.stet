@@ -4,7 +4,7 @@ import ./arena { Arena }
 import ./floor { Direction, Place }
 import ./heat
 import ./heats { Workload }
-import ./program { Program }
+import ./loader { Program }
 import ./replay { Outcome, Replay }
 
 pub data Robot { program: Program, place: Place, heading: Direction = :north }

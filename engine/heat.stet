@@ -5,6 +5,7 @@
 import random
 import ./air { Air }
 import ./arena { Arena }
+import ./decibels { Level }
 import ./ears { Hearing, StereoRows }
 import ./floor { Direction }
 import ./game { Game }
@@ -29,14 +30,16 @@ data Match {
   frames: List<Frame> = [],
 }
 
+type FrozenTicks = u16 where it <= 255
+
 // What a page of robots has besides their bodies. `frozen` counts the ticks that the wheels are
 // still locked for.
 data Players {
   left_speeds: Row<Speed> = [0; page_size],
   right_speeds: Row<Speed> = [0; page_size],
   is_it: Row<Flag> = [0; page_size],
-  frozen: Row<u16> = [0; page_size],
-  noises: Row<u16> = [0; page_size],
+  frozen: Row<FrozenTicks> = [0; page_size],
+  noises: Row<Level> = [0; page_size],
   hums: StereoRows = StereoRows {},
   arrived: StereoRows = StereoRows {},
   thresholds: StereoRows = StereoRows {},
@@ -275,17 +278,15 @@ simd fn sense(bodies: Bodies, players: Players, edit machines: Machines) {
 
 // This is the only way that sound gets into a program.
 inline fn readings_of(bodies: Bodies, players: Players, lane: Int) -> Readings {
-  (left, right) = (players.thresholds.left[lane], players.thresholds.right[lane])
-  left_ear = ears.heard(players.arrived.left[lane], left)
-  right_ear = ears.heard(players.arrived.right[lane], right)
+  (left, right) = (i16(players.thresholds.left[lane]), i16(players.thresholds.right[lane]))
   [
-    i16.wrap(left_ear),
-    i16.wrap(right_ear),
-    i16.wrap(left),
-    i16.wrap(right),
+    ears.heard(i16(players.arrived.left[lane]), left),
+    ears.heard(i16(players.arrived.right[lane]), right),
+    left,
+    right,
     i16(bodies.is_bumped[lane]),
     i16(bodies.is_on_rug[lane]),
     i16(players.is_it[lane]),
-    i16.wrap(players.frozen[lane]),
+    i16(players.frozen[lane]),
   ]
 }

@@ -3,6 +3,9 @@
 // A heat's robots are kept in pages. A page has a row for each thing that's known of a robot, with
 // a lane for each robot, and vector code goes along the rows a block at a time. What only some
 // robots need is done for a list of picked lanes, since a branch would often be mispredicted.
+//
+// A `simd fn` only gets a version for AVX-512 if it does arithmetic on whole blocks, and it may
+// lose that by calling another. `stet build -v` lists the ones that have it.
 
 pub const page_size = 256
 pub const block_size = 32

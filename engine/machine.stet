@@ -3,13 +3,12 @@
 //
 // Which way a program goes is too hard for a processor to predict, so the machines take turns: each
 // one in a queue takes a stride, and joins the queue again if it has more to do.
-import hint
 import random { Rng }
 import ./lanes { Lane, LaneCount, Marks, Picks, Row, block_count, block_size, page_size }
+import ./loader { Program }
 import ./plan {
   Exit, Operation, Plan, Slots, Stride, first_reading, instructions_per_tick, nap_slot,
 }
-import ./program { Program }
 
 // The registers from left_ear to frozen.
 pub type Readings = [i16; 8]
@@ -27,32 +26,45 @@ pub data Orders {
   chirps: Row<i16> = [0; page_size],
 }
 
+// The parts of a plan that every stride needs, one load nearer.
 data Strides { strides: [Stride], exits: [Exit] }
 
-// `at` is each machine's next stride, and `budgets` how many more instructions it may run in this
-// tick. `values` and `chosen` hold a stride's results until its exit is taken.
 pub type Machines {
   slots: Row<Slots> = [[0; 32]; page_size],
   count: LaneCount = 0,
   strides: Row<Strides> = [Strides { strides: [], exits: [] }; page_size],
   plans: List<read Plan> = [],
   rngs: List<Rng> = [],
-  readings: [i16; 8 * page_size] = [0; 8 * page_size],
-  sensed: [Row<i16>; 8] = [[0; page_size]; 8],
-  last_sensed: [Row<i16>; 8] = [[0; page_size]; 8],
-  watched: Row<u16> = [0; page_size],
-  naps: Row<i16> = [0; page_size],
+
+  // A machine's next stride, and how many more instructions it may run in this tick.
   at: Row<u16> = [0; page_size],
   budgets: Row<u16> = [0; page_size],
+
+  // The ticks until it wakes, and the readings that it's watching if it's dozing.
+  naps: Row<i16> = [0; page_size],
+  watched: Row<u16> = [0; page_size],
+
+  // The readings for this tick and the last, with a row for each sensor.
+  sensed: [Row<i16>; 8] = [[0; page_size]; 8],
+  last_sensed: [Row<i16>; 8] = [[0; page_size]; 8],
+
+  // Rows on their way to and from the slots, with each machine's part together.
+  readings: [i16; 8 * page_size] = [0; 8 * page_size],
+  outputs: [i16; 4 * page_size] = [0; 4 * page_size],
+
+  // A stride's results until its exit is taken, and then its single until that's run.
   values: Row<[i16; 8]> = [[0; 8]; page_size],
   chosen: Row<u16> = [0; page_size],
-  outputs: [i16; 4 * page_size] = [0; 4 * page_size],
   operations: Row<Operation> = [plan.no_operation; page_size],
-  draws: Row<Lane> = [0; page_size],
-  others: Row<Lane> = [0; page_size],
+
+  // The queues.
   awake: Picks = Picks {},
   striding: Picks = Picks {},
   single: Picks = Picks {},
+  overdrawn: Picks = Picks {},
+  draws: Row<Lane> = [0; page_size],
+  others: Row<Lane> = [0; page_size],
+
   pub readonly orders: Orders = Orders {},
 }
 
@@ -64,7 +76,6 @@ pub fn Machines.add(edit self, program: read Program, take rng: Rng) {
   code = program.code
   @strides[@count] = Strides { strides: code.plan.strides, exits: code.plan.exits }
   @plans.push(code.plan)
-
   @rngs.push(rng)
   @count += 1
 }
@@ -102,7 +113,7 @@ simd fn Machines.rouse(edit self) -> Marks {
       situation =
         plan.situation(@sensed[is_it_reading][lane] != 0, @sensed[bumped_reading][lane] != 0)
       @naps[lane] = nap
-      @at[lane] |= if nap == 0 { situation } else { 0 }
+      @at[lane] |= if nap == 0 { situation } else { 0 }  // A start is a multiple of 4.
       @budgets[lane] = instructions_per_tick
     }
   }
@@ -114,11 +125,13 @@ simd fn Machines.rouse(edit self) -> Marks {
 // readings. Its arithmetic wraps around at 16 bits.
 pub fn Machines.run(edit self, tick: Size) {
   @awake.pick(@count, @rouse())
+  @group_readings()
   @wake(i16.wrap(tick))
   while @striding.count > 0 {
     @evaluate_strides()
     @take_exits()
     if @single.count > 0 { @run_singles() }
+    for position in 0..@overdrawn.count { @finish(@overdrawn.lanes[position]) }
   }
 
   @collect_orders()
@@ -142,7 +155,7 @@ simd fn Machines.collect_orders(edit self) {
   }
 }
 
-simd fn Machines.wake(edit self, clock: i16) {
+simd fn Machines.group_readings(edit self) {
   for block in 0..block_count(@count) {
     for k in 0..block_size {
       // Written out like this, a block's stores become vector shuffles.
@@ -157,12 +170,13 @@ simd fn Machines.wake(edit self, clock: i16) {
       @readings[8 * lane + 7] = @sensed[7][lane]
     }
   }
+}
 
+simd fn Machines.wake(edit self, clock: i16) {
   for position, lane in @awake.all() {
     @striding.lanes[position] = lane
     edit slots = @slots[lane]
     for k in 0..8 { slots[first_reading + k] = @readings[8 * Int(lane) + k] }
-
     (slots[chirp_slot], slots[nap_slot], slots[clock_slot]) = (0, 0, clock)
   }
 
@@ -181,13 +195,13 @@ simd fn Machines.evaluate_strides(edit self) {
 }
 
 simd fn Machines.take_exits(edit self) {
-  var striding = 0, single = 0
+  var striding = 0, single = 0, overdrawn = 0
   for position in 0..@striding.count {
     lane = @striding.lanes[position]
     exit = @strides[lane].exits[@chosen[lane]]
     if exit.cost > @budgets[lane] {
-      hint.cold_path()
-      @finish(lane)
+      @overdrawn.lanes[overdrawn] = lane
+      overdrawn += 1
       continue
     }
 
@@ -203,12 +217,11 @@ simd fn Machines.take_exits(edit self) {
     single += Int(exit.has_single)
   }
 
-  (@striding.count, @single.count) = (striding, single)
+  (@striding.count, @single.count, @overdrawn.count) = (striding, single, overdrawn)
 }
 
 // Most singles draw a random number. They're sorted from the others with no branch.
 fn Machines.run_singles(edit self) {
-  hint.no_inline()
   var draws = 0, others = 0
   for lane in @single.all() {
     operation = @strides[lane].exits[@chosen[lane]].single
@@ -230,7 +243,6 @@ fn Machines.run_singles(edit self) {
 
 // Runs the rest of a tick an instruction at a time, when there's no budget for a whole stride.
 fn Machines.finish(edit self, lane: Lane) {
-  hint.no_inline()
   own = @plans[lane]
   edit slots = @slots[lane]
   var address = Int(own.addresses[@at[lane]])

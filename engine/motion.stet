@@ -159,7 +159,7 @@ pub inline fn Traffic.settle(edit self, squares: [Square], edit pages: [Bodies])
   for page, edit bodies in pages {
     for lane in bodies.trying.all() {
       spot = bodies.spots[lane]
-      next = squares[spot].neighbors[bodies.ways[lane] % 8]
+      next = squares[spot].neighbors[bodies.ways[lane]]
       is_blocked = (next == spot) | @is_in_the_way(page * page_size + lane)
       bodies.is_bumped[lane] = u16(is_blocked)
       bodies.spots[lane] = [next, spot][Int(is_blocked)]

@@ -2,9 +2,6 @@
 
 must not panic
 
-import ./plan { Plan }
-import ./planner
-
 pub const instruction_size = 4
 
 // An address is one byte, and one address is needed for the program's end.
@@ -73,15 +70,6 @@ pub fn is_writable(operand: u8) -> Bool { Register.a.byte() <= operand <= Regist
 
 pub data Instruction { opcode: Opcode, operands: [u8; 3] }
 
-// Only `load` makes one, so a Program never writes to a sensor or a number, or jumps past its end.
-// Its copies share their code.
-pub type Program { internal readonly code: Frozen<Code> }
-
-pub data Code { instructions: List<Instruction>, plan: Plan }
-  where instructions.size <= max_instructions
-
-Program is Equal
-
 pub type Fault = cut_short | too_long | unknown_opcode | not_writable | jump_past_end
 
 // The offset is that of the first byte of the instruction at fault.
@@ -101,7 +89,8 @@ ProgramError is Shown {
   }
 }
 
-pub fn Program.load(bytes: [u8]) -> Program fails ProgramError {
+// The instructions never write to a sensor or a number, or jump past the end.
+pub fn decode(bytes: [u8]) -> List<Instruction> fails ProgramError {
   if bytes.size > max_instructions * instruction_size {
     fail ProgramError { offset: max_instructions * instruction_size, fault: :too_long }
   }
@@ -123,8 +112,7 @@ pub fn Program.load(bytes: [u8]) -> Program fails ProgramError {
     instructions.push(Instruction { opcode, operands })
   }
 
-  plan = planner.plan_for(instructions)
-  Program { code: Frozen.of(Code { instructions, plan }) }
+  instructions
 }
 
 fn fault_in(operand: u8, role: Role, instruction_count: Size) -> Fault? {
