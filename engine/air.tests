@@ -75,3 +75,17 @@ test "the loudest noise masks the others, and none comes from a sealed room" {
     expect loudest.right[0] == if tick == 0 { 0 } else { 60 - 6 }
   }
 }
+
+test "a delay that needs two bytes is kept to as a listener walks across the first byte's limit" {
+  paths = Paths.new(Floor.parse(".".repeat(530)))
+  (start, pace) = each((500, 1), (529, -1))
+  var air = Air.new(paths, [[0, u16(start)]], 280), heard = List<Int>(), due = List<Int>()
+  for tick in 0..280 {
+    listener = start + pace * (tick - 240).clamp(0, 29)
+    noises = [(0, if tick == 0 { 100 } else { 0 }), (listener, 0)]
+    if air.sound(paths, tick, noises, :west).left[1] > 0 { heard.push(tick) }
+    if 2 * tick >= listener { due.push(tick) }
+  }
+
+  expect heard.first() == due.first() and heard.size > 0
+}

@@ -5,8 +5,12 @@ fn at(x: Int, y: Int) -> Place { Place { x, y } }
 // Some robots on a floor, with nothing but their bodies.
 data Yard { squares: List<Square>, traffic: Traffic, pages: List<Bodies> }
 
+// A game refuses such a start before it has any bodies, and so does a yard.
+data BadStart {}
+
 fn Yard.new(drawing: Str, starts: [(Place, Direction)]) -> Yard {
   floor = Floor.parse(drawing)
+  if starts.any(start => not floor.is_open(start.0)) { fail BadStart {} }
   paths = Paths.new(floor)
   squares = squares_of(floor, paths)
   var bodies = Bodies { count: starts.size }

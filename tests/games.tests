@@ -1,16 +1,35 @@
 import earshot { Arena, Frame, Game, Place, Program, Robot }
 import random
 import ./plain_game
-import ./samples
+import ./samples { Sample }
 
-test "a game plays out just as the plain version does" (seed: Int) {
-  sample = samples.any_sample(seed)
+fn expect_plain_result(sample: Sample) {
   arena = Arena.parse(sample.drawing)
   expected = plain_game.record(sample)
   replay = earshot.record(arena, sample.game())
   for tick in 0..sample.ticks { expect (tick, replay.at(tick)) == (tick, expected.at(tick)) }
   expect replay.outcome == expected.outcome
   expect earshot.play(arena, sample.game()) == expected.outcome
+}
+
+test "a game plays out just as the plain version does" (seed: Int) {
+  expect_plain_result(samples.any_sample(seed))
+}
+
+test "so does a class's game, which fills more than one vector" {
+  set_time_limit(120s)
+  var rng = random.new(1)
+  drawing = samples.drawing_of(edit rng, 14, 9, walls: 2)
+  expect_plain_result(samples.sample_on(edit rng, drawing, 35, seed: 1, ticks: 60))
+}
+
+// Walls divide the floor into pens, so that each robot has few others to hear.
+test "so does a game whose robots fill more than one page" {
+  set_time_limit(120s)
+  var rng = random.new(2)
+  drawing = "{"..~.#".repeat(8)}\n{".3..#".repeat(8)}\n{"#".repeat(40)}\n".repeat(8)
+  sample = samples.sample_on(edit rng, drawing, 270, seed: 2, ticks: 20)
+  expect_plain_result(Sample { ..sample, first_it: each(0, 269) })
 }
 
 test "a robot's place in the list makes no difference" (seed: Int) {

@@ -86,3 +86,10 @@ test "machines give the plain computer's orders in every tick" (seed: Int) {
     }
   }
 }
+
+test "programs are equal just when their bytes are" (seed: Int) {
+  var rng = random.new(seed)
+  bytes = any_program(edit rng)
+  expect Program.load(bytes) == Program.load(bytes)
+  expect Program.load([0, 1, 0, 0]) != Program.load([0, 1, 0, 1])
+}

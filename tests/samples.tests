@@ -8,6 +8,11 @@ pub fn any_drawing(edit rng: Rng) -> Text {
   width = rng.between(1, 24)
   height = rng.between(1, min(48 / width, 8))
   walls = rng.below(4)
+  drawing_of(edit rng, width, height, walls)
+}
+
+// About `walls` in 16 of the tiles are walls, but never the first.
+pub fn drawing_of(edit rng: Rng, width: Int, height: Int, walls: Int) -> Text {
   var drawing = ""
   for y in 0..height {
     for x in 0..width {
@@ -55,6 +60,12 @@ pub fn Sample.game(self) -> Game {
 pub fn any_sample(seed: Int) -> Sample {
   var rng = random.new(seed)
   drawing = any_drawing(edit rng)
+  count = rng.between(2, 6)
+  sample_on(edit rng, drawing, count, seed, ticks: 120)
+}
+
+// It has fewer robots than `count` if there isn't room for them.
+pub fn sample_on(edit rng: Rng, drawing: Str, count: Size, seed: Int, ticks: Size) -> Sample {
   var spots = List<Spot>()
   for y, row in drawing.lines() {
     for x, symbol in row.bytes {
@@ -62,14 +73,13 @@ pub fn any_sample(seed: Int) -> Sample {
     }
   }
 
-  count = rng.between(2, 6)
   var entrants = List<Entrant>()
   for spot in rng.sample(spots, count) {
     entrants.push(Entrant { bytes: any_program(edit rng), spot, heading: rng.below(8) })
   }
 
   first_it = rng.below(entrants.size)
-  Sample { drawing, entrants, ticks: 120, first_it, seed, freeze_ticks: u8(rng.below(12)) }
+  Sample { drawing, entrants, ticks, first_it, seed, freeze_ticks: u8(rng.below(12)) }
 }
 
 // Drives about at full speed, and chirps a number that depends on all of its sensors, so that a
