@@ -62,11 +62,6 @@ pub fn Formula.split(self) -> (Formula, i16) {
 // A bit for each slot that the value depends on, and perhaps for the zero slot.
 pub fn Formula.inputs(self) -> u32 { (u32(1) << @x.slot) | (u32(1) << @y.slot) }
 
-// The slot that this is a plain copy of.
-pub fn Formula.as_slot(self) -> Slot? {
-  if self == number(0) or self == register(@x.slot) { @x.slot } else { none }
-}
-
 fn Formula.shifted(self, amount: i16) -> Formula {
   if @is_linear() { return Formula { ..self, constant: @constant +% amount } }
   Formula { ..self, offset: @offset +% amount }

@@ -39,7 +39,6 @@ test "a formula has the value of the arithmetic that made it" (seed: Int) {
     if is_less(a, b) is some(condition) { expect condition.holds(slots) == (x < y) }
     (rest, last) = a.split()
     expect rest.value(slots) +% last == x
-    if a.as_slot() is some(slot) { expect slots[slot] == x }
 
     (found, expected) = [
       (add(a, b), x +% y),

@@ -205,9 +205,9 @@ simd fn Machines.take_exits(edit self) {
       continue
     }
 
-    var slots = [i16(0); 32], values = [i16(0); 8]
+    var slots = [i16(0); 32], values = [i16(0); 32]
     for k in 0..32 { slots[k] = @slots[lane][k] }
-    for k in 0..8 { values[k] = @values[lane][k] }
+    for k in 0..32 { values[k] = @values[lane][k % 8] }
     after = exit.apply(slots, values)
     for k in 0..32 { @slots[lane][k] = after[k] }
     @budgets[lane] -= exit.cost

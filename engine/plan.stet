@@ -1,8 +1,8 @@
 // A program in the form that machines run fastest.
 //
 // A stride does the work of many instructions with a few vector operations and no branch. It works
-// out eight formulas at once. The first few are tests, which choose one of its exits, and the exit
-// says what each register then holds.
+// out several formulas at once. The first few are tests, which choose one of its exits, and the
+// exit says what each register then holds.
 import ./formula { Formula, Slot, zero_slot }
 import ./program { Opcode, Register }
 
@@ -24,17 +24,19 @@ pub type ReadingSet = u8
 // A program that hasn't waited by then is paused, and goes on in the next tick.
 pub const instructions_per_tick = 32
 
-pub const formulas_per_stride = 8
+// Of a stride's eight lanes, the last is left to give 0.
+pub const formulas_per_stride = 7
 pub const tests_per_stride = 3
 
-// The parts of eight formulas, by lane, in three cache lines. A lane has four terms, which are
-// eight apart: it adds the first two, and weighs the greater of the others. `exits` has the exit
-// for each set of tests that fail.
+type WideSlot = u16 where it < 32
+
+// The parts of eight formulas, by lane, in three cache lines. The terms' rows have the xs and then
+// the ys. `exits` has the exit for each set of tests that fail.
 pub data Stride {
-  slots: [Slot; 32] = [0; 32],
-  factors: [i16; 32] = [0; 32],
+  slots: [WideSlot; 16] = [0; 16],
+  factors: [i16; 16] = [0; 16],
+  weights: [[i16; 8]; 3] = [[0; 8]; 3],
   constants: [i16; 8] = [0; 8],
-  weights: [i16; 8] = [0; 8],
   lows: [i16; 8] = [0; 8],
   highs: [i16; 8] = [0; 8],
   scales: [i16; 8] = [0; 8],
@@ -43,19 +45,18 @@ pub data Stride {
 
 // The formula's offset is left for an exit to add.
 pub fn Stride.set_lane(edit self, lane: Int, formula: Formula) {
-  (x, y) = (formula.x, formula.y)
-  [x_weight, y_weight, greater_weight] = formula.mix.weights
-  for at, (term, weight) in [(x, x_weight), (y, y_weight), (x, i16(1)), (y, i16(1))] {
-    (@slots[8 * at + lane], @factors[8 * at + lane]) = (term.slot, term.factor *% weight)
-  }
-
-  @weights[lane] = greater_weight
+  (@slots[lane], @slots[lane + 8]) = (formula.x.slot, formula.y.slot)
+  (@factors[lane], @factors[lane + 8]) = (formula.x.factor, formula.y.factor)
+  for at, weight in formula.mix.weights { @weights[at][lane] = weight }
   (@lows[lane], @highs[lane]) = (formula.low, formula.high)
   (@constants[lane], @scales[lane]) = (formula.constant, formula.scale)
 }
 
-// A slot, or this plus one of the stride's lanes.
-pub const first_lane_source = 32
+// One of the stride's lanes, or the slot's own value.
+pub type Source = u8 where it <= itself
+
+pub const zero_lane: Source = 7
+pub const itself = 8
 
 // Each slot gets its source plus its offset. If the next instruction is one that no formula can do,
 // it's then run as a `single`. All that takes `cost` instructions. `next` is the stride to go on
@@ -65,7 +66,7 @@ pub const first_lane_source = 32
 // stay the same, then `watched` has those readings. Otherwise it's empty.
 pub data Exit {
   offsets: [i16; 32],
-  sources: [u8; 32],
+  sources: [Source; 32],
   next: u16 = no_stride,
   cost: u8,
   goes_on: Bool,
@@ -111,11 +112,14 @@ pub const no_stride: u16 = 0xffff
 
 // Returns the formulas' values, and the number of the exit that the tests choose.
 pub inline fn Stride.evaluate(self, slots: Slots) -> ([i16; 8], u16) {
+  // Only 16 terms are used. With 32, the compiler makes a version for AVX-512 too, where one
+  // instruction looks up all the slots.
   var terms = [i16(0); 32], values = [i16(0); 8], failing: u8 = 0
-  for k in 0..32 { terms[k] = slots[@slots[k]] *% @factors[k] }
+  for k in 0..32 { terms[k] = slots[@slots[k % 16]] *% @factors[k % 16] }
   for k in 0..8 {
-    sum = terms[k] +% terms[k + 8] +% @constants[k]
-    mixed = sum +% max(terms[k + 16], terms[k + 24]) *% @weights[k]
+    (x, y) = (terms[k], terms[k + 8])
+    mixed =
+      x *% @weights[0][k] +% y *% @weights[1][k] +% (max(x, y) *% @weights[2][k] +% @constants[k])
     bounded = formula.within(mixed, @lows[k], @highs[k])
     failing |= if bounded == mixed { u8(1) << k } else { 0 }
     values[k] = bounded *% @scales[k]
@@ -124,12 +128,13 @@ pub inline fn Stride.evaluate(self, slots: Slots) -> ([i16; 8], u16) {
   (values, @exits[failing % (1 << tests_per_stride)])
 }
 
-pub inline fn Exit.apply(self, slots: Slots, values: [i16; 8]) -> Slots {
+// Only 8 values are used. They come in a row of 32 for the sake of AVX-512, as the terms do above.
+pub inline fn Exit.apply(self, slots: Slots, values: [i16; 32]) -> Slots {
   var after = [i16(0); 32]
   for k in 0..32 {
     source = u16(@sources[k])
-    (kept, computed) = (slots[source % 32], values[source % 8])
-    after[k] = (if source < first_lane_source { kept } else { computed }) +% @offsets[k]
+    computed = values[source % 8]
+    after[k] = (if source == itself { slots[k] } else { computed }) +% @offsets[k]
   }
 
   after

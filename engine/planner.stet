@@ -4,8 +4,8 @@
 // register, for as long as all the paths' tests and results fit in the stride's lanes.
 import ./formula { Condition, Formula, Slot, number, zero_slot }
 import ./plan {
-  Exit, Operand, Operation, Plan, ReadingSet, Situation, Stride, first_lane_source, first_reading,
-  formulas_per_stride, instructions_per_tick, nap_slot, no_stride, tests_per_stride,
+  Exit, Operand, Operation, Plan, ReadingSet, Situation, Stride, first_reading, formulas_per_stride,
+  instructions_per_tick, nap_slot, no_stride, tests_per_stride,
 }
 import ./program { Instruction, Register }
 
@@ -13,10 +13,10 @@ import ./program { Instruction, Register }
 type SlotSet = u32
 
 // The instructions, and at each address the registers whose values may still matter.
-data Source { instructions: [Instruction], live: List<SlotSet> }
+data Listing { instructions: [Instruction], live: List<SlotSet> }
 
 pub fn plan_for(instructions: [Instruction]) -> Plan {
-  source = Source { instructions, live: live_registers(instructions) }
+  listing = Listing { instructions, live: live_registers(instructions) }
   operations = instructions.map(instruction => operation_for(instruction))
   var result = Plan { strides: [], exits: [], operations, starts: [], addresses: [] }
   for address, counts in instruction_counts(instructions) {
@@ -25,7 +25,7 @@ pub fn plan_for(instructions: [Instruction]) -> Plan {
     if can_begin { reserve_strides(edit result, address, 4) }
   }
 
-  for situation in 0..4 { add_strides(edit result, source, u16(situation)) }
+  for situation in 0..4 { add_strides(edit result, listing, u16(situation)) }
   result.strides.shrink_to_fit()
   result.exits.shrink_to_fit()
   result
@@ -78,7 +78,7 @@ fn instruction_counts(instructions: [Instruction]) -> List<u32> {
 }
 
 // Makes a situation's strides, for each address where a tick can begin or an exit leads.
-fn add_strides(edit result: Plan, source: Source, situation: Situation) {
+fn add_strides(edit result: Plan, listing: Listing, situation: Situation) {
   var numbers = [no_stride; 256], wanted = List<Int>()
   for address, first in result.starts {
     if first == no_stride { continue }
@@ -87,11 +87,11 @@ fn add_strides(edit result: Plan, source: Source, situation: Situation) {
   }
 
   while wanted.pop() is some(address) {
-    tree = Tree.grow(source, address, situation)
+    tree = Tree.grow(listing, address, situation)
     (stride, lanes) = tree.stride(u16(result.exits.size))
     result.strides[numbers[address]] = stride
     for path in tree.paths {
-      var exit = path.exit(source, lanes)
+      var exit = path.exit(listing, lanes)
       next = path.address + Int(exit.has_single)
       if exit.goes_on and numbers[next] == no_stride {
         numbers[next] = u16(result.strides.size)
@@ -100,7 +100,7 @@ fn add_strides(edit result: Plan, source: Source, situation: Situation) {
       }
 
       exit.next = if exit.goes_on { numbers[next] } else { result.starts[next] }
-      if path.address == address { exit.watched = tree.watched(source, path) }
+      if path.address == address { exit.watched = tree.watched(listing, path) }
       result.exits.push(exit)
     }
   }
@@ -193,8 +193,8 @@ fn Path.go_to(edit self, address: Int) {
 // when it doesn't.
 type Progress = went_on | stuck | fork(Formula, Int, Int)
 
-fn Path.follow(edit self, source: Source) -> Progress {
-  instruction = source.instructions.get(@address) else {
+fn Path.follow(edit self, listing: Listing) -> Progress {
+  instruction = listing.instructions.get(@address) else {
     @has_waited = true  // At its end, a program waits for the next tick and starts again.
     @go_to(0)
     return :went_on
@@ -241,8 +241,8 @@ fn Path.branch(edit self, condition: Condition?, if_so: Int, if_not: Int) -> Pro
 
 // Calls `visit` with each slot that an exit has to set if the path ends here, and its formula split
 // from its offset.
-inline fn Path.each_result(self, source: Source, visit: fn(Int, Formula, i16)) {
-  var left = @written & source.live[@address]
+inline fn Path.each_result(self, listing: Listing, visit: fn(Int, Formula, i16)) {
+  var left = @written & listing.live[@address]
   while left != 0 {
     slot = left.trailing_zeros()
     left &= left - 1
@@ -251,20 +251,30 @@ inline fn Path.each_result(self, source: Source, visit: fn(Int, Formula, i16)) {
   }
 }
 
+fn needs_lane(slot: Int, rest: Formula) -> Bool {
+  rest != number(0) and rest != formula.register(u8(slot))
+}
+
 // `lanes` has the stride's formulas, of which the results are the last.
-fn Path.exit(self, source: Source, lanes: [Formula]) -> Exit {
-  var offsets = [i16(0); 32], sources = [u8(0); 32]
-  for slot in 0..32 { sources[slot] = u8(slot) }
-  @each_result(source, (slot, rest, offset) => {
+fn Path.exit(self, listing: Listing, lanes: [Formula]) -> Exit {
+  var offsets = [i16(0); 32], sources: [plan.Source; 32] = [plan.itself; 32]
+  @each_result(listing, (slot, rest, offset) => {
     offsets[slot] = offset
-    sources[slot] = rest.as_slot() else {
-      u8(first_lane_source + (lanes.find_last(rest) else panic("every result has a lane")))
+    if needs_lane(slot, rest) {
+      sources[slot] = u8(lanes.find_last(rest) else panic("every result has a lane"))
+    } else if rest == number(0) {
+      sources[slot] = plan.zero_lane
     }
   })
 
   goes_on = not @ends_tick()
-  has_single = goes_on and source.instructions.get(@address) is some(next) and needs_single(next)
-  single = if has_single { operation_for(source.instructions[@address]) } else { plan.no_operation }
+  has_single = goes_on and listing.instructions.get(@address) is some(next) and needs_single(next)
+  single = if has_single {
+    operation_for(listing.instructions[@address])
+  } else {
+    plan.no_operation
+  }
+
   Exit { offsets, sources, cost: u8(@cost + Int(has_single)), goes_on, has_single, single }
 }
 
@@ -282,13 +292,13 @@ fn needs_single(instruction: Instruction) -> Bool {
 // each would then need lanes for.
 data Tree { tests: List<Formula>, paths: List<Path>, results: List<List<Formula>> }
 
-fn Tree.grow(source: Source, address: Int, situation: Situation) -> Tree {
+fn Tree.grow(listing: Listing, address: Int, situation: Situation) -> Tree {
   var tree = Tree { tests: [], paths: [Path.new(address, situation)], results: [[]] }
 
   // The nearest forks get the tests, since most runs pass through them.
   var open: List<Int> = [0], done = 0
   while done < open.size {
-    if tree.extend(source, open[done]) { open.extend([open[done], tree.paths.size - 1]) }
+    if tree.extend(listing, open[done]) { open.extend([open[done], tree.paths.size - 1]) }
     done += 1
   }
 
@@ -296,20 +306,20 @@ fn Tree.grow(source: Source, address: Int, situation: Situation) -> Tree {
 }
 
 // Takes a path as far as will fit, and returns whether it forked, which adds a path at the end.
-fn Tree.extend(edit self, source: Source, at: Int) -> Bool {
+fn Tree.extend(edit self, listing: Listing, at: Int) -> Bool {
   var path = copy @paths[at]
   while not path.ends_tick() {
-    match path.follow(source) {
+    match path.follow(listing) {
       :stuck => return false
       :went_on => {}
       :fork(test, if_so, if_not) => {
         bit = u8(1) << (@tests.find(test) else @tests.size)
-        if path.asked & bit == 0 { return @fork(source, at, path, test, if_so, if_not) }
+        if path.asked & bit == 0 { return @fork(listing, at, path, test, if_so, if_not) }
         path.go_to(if path.answers & bit != 0 { if_so } else { if_not })
       }
     }
 
-    results = path.results(source)
+    results = path.results(listing)
     if @has_room(at, results, @tests.size) { (@paths[at], @results[at]) = (path, results) }
   }
 
@@ -318,7 +328,7 @@ fn Tree.extend(edit self, source: Source, at: Int) -> Bool {
 
 fn Tree.fork(
   edit self,
-  source: Source,
+  listing: Listing,
   at: Int,
   path: Path,
   test: Formula,
@@ -332,7 +342,7 @@ fn Tree.fork(
   no.go_to(if_not)
   bit = u8(1) << position
   (yes.asked, yes.answers, no.asked) = (path.asked | bit, path.answers | bit, path.asked | bit)
-  (yes_results, no_results) = (yes.results(source), no.results(source))
+  (yes_results, no_results) = (yes.results(listing), no.results(listing))
   if not @has_room(at, yes_results + no_results, max(@tests.size, position + 1)) { return false }
   @tests.push_unique(test)
   (@paths[at], @results[at]) = (yes, yes_results)
@@ -341,9 +351,9 @@ fn Tree.fork(
   true
 }
 
-fn Path.results(self, source: Source) -> List<Formula> {
+fn Path.results(self, listing: Listing) -> List<Formula> {
   var results = List<Formula>()
-  @each_result(source, (_, rest, _) => if rest.as_slot() is none { results.push(rest) })
+  @each_result(listing, (slot, rest, _) => if needs_lane(slot, rest) { results.push(rest) })
   results
 }
 
@@ -376,13 +386,13 @@ fn Tree.stride(self, first_exit: u16) -> (Stride, List<Formula>) {
 
 // For a path that ends where its stride began, this returns the readings that could make a later
 // tick do something new. It returns none if a later tick might do that anyway.
-fn Tree.watched(self, source: Source, path: Path) -> ReadingSet {
-  (changed, nap) = (path.written & source.live[path.address], path.values[nap_slot])
+fn Tree.watched(self, listing: Listing, path: Path) -> ReadingSet {
+  (changed, nap) = (path.written & listing.live[path.address], path.values[nap_slot])
   naps_long = changed & (1 << nap_slot) != 0 and (nap.as_number() else 2) > 1
   if not path.ends_tick() or naps_long or changed & bit_of(:chirp) != 0 { return 0 }
 
   var inputs = bit_of(:is_it) | bit_of(:bumped)  // These chose the stride.
-  path.each_result(source, (_, rest, _) => { inputs |= rest.inputs() })
+  path.each_result(listing, (_, rest, _) => { inputs |= rest.inputs() })
   for position, test in @tests {
     if (path.asked >> position) & 1 == 1 { inputs |= test.inputs() }
   }
