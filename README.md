@@ -44,20 +44,27 @@ fn main() {
 
 | Call | What it does |
 |-|-|
-| `Arena.parse(drawing)` | Works out every path. It takes 4 bytes for each pair of tiles, so it refuses more than 4,096 tiles (64 MiB) unless you raise `max_tiles`, up to 65,536 (16 GiB). |
+| `Arena.parse(drawing)` | Works out every path. It takes 4 bytes for each pair of open tiles, so it refuses more than 4,096 tiles (32 MiB) unless you raise `max_tiles`, up to 65,536 (8 GiB). |
 | `arena.sound_path(from, to)` | Gives the delay and the loss between two places. |
-| `assemble(text)`, `Program.load(bytes)` | Turn text into bytes, and check bytes. A refusal names the line or the byte. |
+| `assemble(text)`, `Program.load(bytes)` | Turn text into bytes, and check bytes. A refusal names the line or the byte. Loading also plans how to run the program, so load it once and give copies to the robots. |
 | `play(arena, game)` | Returns the tags, and how long each robot was "it". |
 | `record(arena, game)` | Also returns a frame for each robot and tick: its place, its noise, and each ear's threshold and loudest sound, even a masked one. |
-| `play_all`, `record_all` | Do the same for a list of games, on all cores. |
+| `play_all`, `record_all` | Do the same for a list of games, on all cores. The games run side by side in vectors, so a batch is much faster than its games one at a time. |
 
 The demo draws a chirp's delays and a chase, and holds a tournament between the four programs in
 demo/robots/, which are good ones to start from:
 
     stet build demo/main.stet -o tmp/demo && tmp/demo
 
-On four cores of an AMD EPYC, bench/main.stet plays about 20,000 games a second, each of four robots
-and 1,000 ticks. A game's time grows with the square of its number of robots.
+## Speed
+These times are from four cores of an Intel Xeon with AVX-512. A game's time grows with the square
+of its number of robots.
+
+| Benchmark | What it runs | Result |
+|-|-|-|
+| bench/league.stet | A city's league: 24 arenas, 120 programs, and 96,960 games of 1,000 ticks, with one in twenty recorded | About 6 s and 54 MB, or 8 s with AVX2 alone |
+| bench/main.stet | The demo's programs, in games of four robots and 1,000 ticks | Over 50,000 games a second |
+| bench/odd.stet | Tiny and unusual inputs | About 0.3 ms for a lone game of four |
 
 ## The rules
 In each tick, all the robots move, then there may be a tag, then they all make their noise, and
@@ -117,17 +124,19 @@ In text, `name:` marks a label and `#` begins a comment. An operand x or y is a 
 
 ## What's proved, and what's tested
 Proved, for every input:
-- Given the sound and the hum at an ear, its threshold follows the masking rule, and its register
-  gets 0 for a sound below that, and the true loudness for any other.
-- The robot that's chosen for a tag is in contact with no wall between, and one is chosen whenever
-  there's such a robot.
-- Given a tick's moves, a robot takes its step exactly when nothing blocks it, and none ends up in
-  a wall or on another's tile.
-- Loading a program can't crash, whatever its bytes.
+- Given the hum at an ear and the robot's own noise, the ear's threshold follows the masking rule.
+  Given a sound and a threshold, what's heard is 0 for a sound below it, and the true loudness for
+  any other. Putting that in the right robot's register is only tested.
+- Given where the robots stand, the one that's chosen for a tag is in contact with no wall between,
+  and one is chosen whenever there's such a robot. The quick check that skips this choice when
+  nobody is next to "it" is only tested.
+- Checking a program's bytes can't crash, whatever they are. Planning how to run a program that
+  passes, which `Program.load` also does, is only tested.
 
-The rest is only tested. That includes the paths, the rings that hold a sound back until its delay
-has passed, running programs, and the loop that feeds the proved parts. Generated games are compared
-frame by frame with a slow, plain version in tests/. Their replays are also checked for sound that
-comes too soon, and for any change when the robots are listed in another order. test/full_size.stet
-runs arenas of 4,096 tiles, and batches on real threads. Indexes and sums that aren't proved safe
-are checked at run time.
+The rest is only tested. That includes the rules of moving and bumping, the paths, the rings that
+hold a sound back until its delay has passed, running programs, and the loop that feeds the proved
+parts. Generated games, paths and programs are compared with slow, plain versions in tests/, the
+games frame by frame. Their replays are also checked for sound that comes too soon, for a robot in a
+wall or on another's tile, and for any change when the robots are listed in another order or the
+games are batched. test/full_size.stet runs arenas of 4,096 tiles, and batches on real threads.
+Indexes and sums that aren't proved safe are checked at run time.
