@@ -1,4 +1,7 @@
-import ./program { Opcode }
+import earshot
+import ../tests/plain_machine { Computer }
+import ../tests/tricky
+import ./program { Opcode, Register }
 
 // This is the left wheel, since a register that nothing reads may never be written.
 const a = 0x90
@@ -74,4 +77,131 @@ test "an endless loop only gets its share of each tick" {
 
 test "random gives each number below its limit" {
   expect Set.of(a_by_tick([(:random, a, 3, 0)], 50)) == Set.of([0, 1, 2])
+}
+
+// All that decides what a program does from here on. `registers` has those of a to p that it may
+// still read, and the next random number stands for its generator.
+data State { address: Int, rest: Int, registers: List<Int>, orders: List<Int>, next_random: u64 }
+
+fn next_random(rng: Rng) -> u64 {
+  var spare = copy rng
+  spare.next()
+}
+
+// A machine that's dozing stands for a program that runs in every tick, so it has no rest.
+fn Machines.state(self, lane: Int, needed: [u8]) -> State {
+  orders = [@orders.left[lane], @orders.right[lane], @orders.chirps[lane]]
+  State {
+    address: @plans[lane].addresses[@at[lane]],
+    rest: if @watched[lane] == 0 { max(@naps[lane], 1) } else { 1 },
+    registers: needed.map(register => Int(@slots[lane][register - 0x80])),
+    orders: orders.map(order => Int(order)),
+    next_random: next_random(@rngs[lane]),
+  }
+}
+
+fn plain_state(computer: Computer, needed: [u8]) -> State {
+  State {
+    address: computer.address,
+    rest: max(computer.rest, 1),
+    registers: needed.map(register => computer.value(register)),
+    orders: [0x90, 0x91, 0x92].map(register => computer.value(register)),
+    next_random: next_random(computer.rng),
+  }
+}
+
+// Runs the programs by turns on some machines and as many plain computers, and compares them after
+// every tick. `is_calm` says in which ticks no reading changes. Returns how many ticks were dozed.
+fn expect_plain_states(
+  sources: [List<u8>],
+  count: Int,
+  seed: Int,
+  ticks: [Int],
+  is_calm: fn(Int) -> Bool,
+) -> Int {
+  programs = sources.map(bytes => Program.load(bytes))
+  var machines = Machines.new(), computers = List<Computer>()
+  for lane in 0..count {
+    machines.add(programs[lane % sources.size], random.stream(seed, lane))
+    computers.push(Computer { bytes: sources[lane % sources.size], rng: random.stream(seed, lane) })
+  }
+
+  var rng = random.new(seed), sensed = List.filled(count, [i16(0); 8]), dozed = 0
+  var needed_at = Map<(Int, Int), List<u8>>()
+  for tick in ticks {
+    for lane, edit computer in computers {
+      if not is_calm(tick) { tricky.change_readings(edit rng, edit sensed[lane]) }
+      machines.sense(lane, sensed[lane])
+      for at, reading in sensed[lane] { computer.store(0x93 + at, reading) }
+      computer.store(0x9b, tick)
+      computer.store(0x92, 0)
+      computer.think()
+    }
+
+    machines.run(tick)
+    for lane, computer in computers {
+      needed = needed_at.get_or_insert_by((lane % sources.size, computer.address), () => {
+        List
+          .filled_by(16, at => u8(0x80 + at))
+          .filter(register => plain_machine.may_read(computer.bytes, computer.address, register))
+      })
+
+      expect (tick, lane, machines.state(lane, needed))
+        == (tick, lane, plain_state(computer, needed))
+      dozed += Int(machines.watched[lane] != 0 and not machines.awake.all().has(u8(lane)))
+    }
+  }
+
+  dozed
+}
+
+fn ticks_from(first: Int, count: Int) -> List<Int> { List.filled_by(count, at => first + at) }
+
+test "machines have the plain computer's state after every tick" (seed: Int) {
+  set_time_limit(120s)
+  var rng = random.new(seed)
+  sources = List.filled_by(3, _ => tricky.any_program(edit rng))
+  ticks = ticks_from([0, 32_750, 65_500][rng.below(3)], 400)
+  _ = expect_plain_states(sources, 5, seed, ticks, tick => 100 <= tick - ticks[0] < 300)
+}
+
+test "so does a full page of them" {
+  set_time_limit(120s)
+  var rng = random.new(3)
+  sources = List.filled_by(50, _ => tricky.any_program(edit rng))
+  expect expect_plain_states(sources, page_size, 3, ticks_from(0, 40), _ => false) > 0
+}
+
+test "a dozing machine wakes for any one reading that it goes by" {
+  set_time_limit(120s)
+  sensor = each(Register.all[Int(Register.left_ear)..Int(Register.clock)]).name
+  source = each(
+    "set left_wheel {sensor}",
+    "if_equal {sensor} 0 end\nadd a a 1\nend:",
+    "if_equal {sensor} 0 end\nset chirp 90\nend:",
+    "if_equal {sensor} 0 end\nwait 3\nend:",
+    "top: if_equal {sensor} 0 top\nrandom a 99",
+  )
+
+  bytes = earshot.assemble(source)
+  expect expect_plain_states([bytes], 3, 1, ticks_from(0, 200), tick => tick % 5 > 0) > 0
+}
+
+test "a machine doesn't doze through a slow count, a time on the clock or a long wait" {
+  set_time_limit(120s)
+  source = each(
+    "add a a 1\nmul b 100 10\nif_less a b end\nset left_wheel 7\nend:",
+    "mul a 100 10\nif_less clock a end\nset left_wheel 7\nend:",
+    "mul a 100 5\nwait a\nadd left_wheel left_wheel 1",
+  )
+
+  expect expect_plain_states([earshot.assemble(source)], 1, 1, ticks_from(0, 1100), _ => true) == 0
+}
+
+// Each register is passed through all the others, so a mix-up of any two shows.
+test "each of the sixteen registers keeps a value of its own" {
+  names = Register.all[..16].map(register => register.name)
+  lines = List.filled_by(16, at => "sub {names[at]} {names[(at + 5) % 16]} {names[(at + 1) % 16]}")
+  bytes = earshot.assemble("random a 100\n{lines.join("\n")}")
+  _ = expect_plain_states([bytes], 2, 1, ticks_from(0, 50), _ => true)
 }

@@ -54,3 +54,30 @@ pub fn Computer.think(edit self) {
     }
   }
 }
+
+// Whether some way through the program from an address reads a register before it writes it.
+pub fn may_read(bytes: [u8], start: Int, register: u8) -> Bool {
+  var seen = List.filled(bytes.size / 4 + 1, false), waiting: List<Int> = [start]
+  while waiting.pop() is some(address) {
+    if replace(edit seen[address], true) { continue }
+    [opcode, first, second, third, ..] = bytes[4 * address..] else {
+      waiting.push(0)
+      continue
+    }
+
+    inputs: List<u8> = match opcode {
+      0 => [first]
+      1 | 8 => [second]
+      2..=7 => [second, third]
+      9 => []
+      else => [first, second]
+    }
+
+    if inputs.has(register) { return true }
+    if 1 <= opcode <= 8 and first == register { continue }
+    waiting.push(if opcode == 9 { Int(first) } else { address + 1 })
+    if opcode >= 10 { waiting.push(third) }
+  }
+
+  false
+}
