@@ -14,6 +14,7 @@ fn main() {
   chirp_crosses_the_longest_corridor()
   every_tile_has_a_fan_and_a_robot()
   long_game_stays_quiet()
+  chirps_keep_time_as_the_ticks_wrap()
 }
 
 fn robot(source: Str, x: Int, y: Int) -> Robot {
@@ -59,4 +60,16 @@ fn long_game_stays_quiet() {
     frames.all(frame => frame.left.arrived == 0 and frame.left.threshold == 20),
     "a wall leaked",
   )
+}
+
+// The air counts ticks in 16 bits. A chirp in every hundredth tick takes 300 to go round the wall,
+// so three are on their way each time that the count wraps.
+fn chirps_keep_time_as_the_ticks_wrap() {
+  corridor = ".".repeat(300)
+  arena = Arena.parse("{corridor}\n{"#".repeat(299)}.\n{corridor}")
+  robots = [robot("", 0, 0), robot("top: set chirp 100\nwait 100\njump top", 0, 2)]
+  for tick, frame in earshot.record(arena, Game { robots, ticks: 140_000 }).of(0) {
+    is_due = tick > 300 and tick % 100 == 1
+    check((frame.right.arrived > 0) == is_due, "a chirp is early or late at tick {tick}")
+  }
 }
