@@ -130,8 +130,7 @@ Proved, for every input:
 - Given where the robots stand, the one that's chosen for a tag is in contact with no wall between,
   and one is chosen whenever there's such a robot. The quick check that skips this choice when
   nobody is next to "it" is only tested.
-- Checking a program's bytes can't crash, whatever they are. Planning how to run a program that
-  passes, which `Program.load` also does, is only tested.
+- `Program.load` can't crash or hang, whatever the bytes. That covers checking and planning them.
 
 The rest is only tested. That includes the rules of moving and bumping, the paths, the rings that
 hold a sound back until its delay has passed, running programs, and the loop that feeds the proved

@@ -13,6 +13,10 @@ pub data Code { instructions: List<Instruction>, plan: Plan }
 
 // Planning takes tens of microseconds or more, so load a program once and copy it.
 pub fn Program.load(bytes: [u8]) -> Program fails ProgramError {
+  // No bytes can crash it or hang it.
+  claim never panics
+  claim terminates
+
   instructions = program.decode(bytes)
   plan = planner.plan_for(instructions)
   Program { code: Frozen.of(Code { instructions, plan }) }

@@ -4,7 +4,7 @@
 // out several formulas at once. The first few are tests, which choose one of its exits, and the
 // exit says what each register then holds.
 import ./formula { Formula, Slot, zero_slot }
-import ./program { Opcode, Register }
+import ./program { Opcode, Register, address_count }
 
 // A machine's registers fill one vector.
 pub type Slots = [i16; 32]
@@ -45,6 +45,8 @@ pub data Stride {
 
 // The formula's offset is left for an exit to add.
 pub fn Stride.set_lane(edit self, lane: Int, formula: Formula) {
+  require 0 <= lane < formulas_per_stride
+
   (@slots[lane], @slots[lane + 8]) = (formula.x.slot, formula.y.slot)
   (@factors[lane], @factors[lane + 8]) = (formula.x.factor, formula.y.factor)
   for at, weight in formula.mix.weights { @weights[at][lane] = weight }
@@ -104,7 +106,7 @@ pub data Plan {
   strides: List<Stride>,
   exits: List<Exit>,
   operations: List<Operation>,
-  starts: List<u16>,
+  starts: [u16; address_count],
   addresses: List<u8>,
 }
 

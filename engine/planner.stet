@@ -2,36 +2,59 @@
 //
 // From a stride's address, it follows every path through the program with a formula in each
 // register, for as long as all the paths' tests and results fit in the stride's lanes.
+
+must not panic
+
 import ./formula { Condition, Formula, Slot, number, zero_slot }
 import ./plan {
   Exit, Operand, Operation, Plan, ReadingSet, Situation, Stride, first_reading, formulas_per_stride,
   instructions_per_tick, nap_slot, no_stride, tests_per_stride,
 }
-import ./program { Instruction, Register }
+import ./program { Instruction, Register, address_count, max_instructions }
 
 // A bit for each slot.
 type SlotSet = u32
 
+type Address = Int where 0 <= it < address_count
+
 // The instructions, and at each address the registers whose values may still matter.
-data Listing { instructions: [Instruction], live: List<SlotSet> }
+data Listing { instructions: [Instruction], live: BitsByAddress }
+  where instructions.size <= max_instructions
 
 pub fn plan_for(instructions: [Instruction]) -> Plan {
+  require instructions.size <= max_instructions
+
   listing = Listing { instructions, live: live_registers(instructions) }
   operations = instructions.map(instruction => operation_for(instruction))
-  var result = Plan { strides: [], exits: [], operations, starts: [], addresses: [] }
+  starts = [no_stride; address_count]
+  var result = Plan { strides: [], exits: [], operations, starts, addresses: [] }
   for address, counts in instruction_counts(instructions) {
-    can_begin = counts & 1 == 1
-    result.starts.push(if can_begin { u16(result.strides.size) } else { no_stride })
-    if can_begin { reserve_strides(edit result, address, 4) }
+    invariant has_starts(result) and result.strides.size <= 4 * address and result.exits.size == 0
+
+    if counts & 1 == 0 { continue }
+    result.starts[address] = u16(result.strides.size)
+    reserve_strides(edit result, address, 4)
   }
 
-  for situation in 0..4 { add_strides(edit result, listing, u16(situation)) }
+  for situation in 0..4 {
+    invariant has_starts(result) and result.strides.size <= (4 + situation) * address_count
+    invariant result.exits.size <= situation * address_count * most_paths
+
+    add_strides(edit result, listing, u16(situation))
+  }
+
   result.strides.shrink_to_fit()
   result.exits.shrink_to_fit()
   result
 }
 
-fn reserve_strides(edit result: Plan, address: Int, count: Int) {
+// Wherever a tick can begin, there's a stride for each situation.
+spec fn has_starts(made: Plan) -> Bool {
+  every first in made.starts { first == no_stride or first + 4 <= made.strides.size }
+    and made.addresses.size == made.strides.size
+}
+
+inline fn reserve_strides(edit result: Plan, address: Address, count: Int) {
   result.strides.grow_by(count, Stride {})
   result.addresses.grow_by(count, u8(address))
 }
@@ -50,59 +73,153 @@ fn operation_for(instruction: Instruction) -> Operation {
   Operation { opcode: instruction.opcode, label, operands }
 }
 
+// A set of bits for each address, which are added to until nothing more follows from them.
+type BitsByAddress = [u32; address_count]
+
+// Returns whether any of the bits were new.
+inline fn add_bits(edit sets: BitsByAddress, address: Address, bits: u32) -> Bool {
+  claim if result { room_in(sets) < room_in(old sets) } else { room_in(sets) == room_in(old sets) }
+
+  before = sets[address]
+  sets[address] = before | bits
+  sets[address] != before
+}
+
+// Each new bit makes this less, so a search for them has to end.
+spec fn room_in(sets: BitsByAddress) -> Int {
+  claim result >= 0
+
+  sets.sum(bits => u32.max_value() - bits)
+}
+
 // For each address, a bit for each number of instructions that a tick might have run on its way
 // there. So the lowest bit says whether a tick can begin there.
-fn instruction_counts(instructions: [Instruction]) -> List<u32> {
-  var counts = List.filled(instructions.size + 1, u32(0)), is_settled = false
+fn instruction_counts(instructions: [Instruction]) -> BitsByAddress {
+  require instructions.size <= max_instructions
+
+  var counts = [u32(0); address_count]
   counts[0] = 1
-  while not is_settled {
-    before = copy counts
+  loop {
+    decreases room_in(counts)
+
+    spec room = room_in(counts)
+    var has_grown = false
     for address, instruction in instructions {
+      invariant room_in(counts) + Int(has_grown) <= room
+
       // The count that would reach 32 comes round to 0, as the tick ends and the next one begins.
       after = counts[address].rotate_left(1)
-      match instruction.opcode {
-        :wait => counts[address + 1] |= u32(after != 0)
-        :jump => {}
-        else => counts[address + 1] |= after
+      onward = match instruction.opcode {
+        :wait => u32(after != 0)
+        :jump => 0
+        else => after
       }
 
+      has_grown |= add_bits(edit counts, address + 1, onward)
       if instruction.opcode.roles.find(:address) is some(at) {
-        counts[instruction.operands[at]] |= after
+        has_grown |= add_bits(edit counts, instruction.operands[at], after)
       }
     }
 
-    is_settled = counts == before
+    if not has_grown { return counts }
   }
-
-  counts
 }
 
 // Makes a situation's strides, for each address where a tick can begin or an exit leads.
-fn add_strides(edit result: Plan, listing: Listing, situation: Situation) {
-  var numbers = [no_stride; 256], wanted = List<Int>()
-  for address, first in result.starts {
-    if first == no_stride { continue }
-    numbers[address] = first + situation
-    wanted.push(address)
+fn add_strides(edit draft: Plan, listing: Listing, situation: Situation) {
+  proved require has_starts(draft) and draft.strides.size <= 7 * address_count
+  proved require draft.exits.size <= 3 * address_count * most_paths
+  claim has_starts(draft) and draft.strides.size <= old draft.strides.size + address_count
+  claim draft.exits.size <= old draft.exits.size + address_count * most_paths
+
+  var agenda = Agenda.new(draft, situation)
+  while agenda.wanted.pop() is some(address) {
+    invariant has_starts(draft) and agenda.fits(draft)
+    invariant draft.strides.size + agenda.unnumbered() <= old draft.strides.size + address_count
+    invariant draft.exits.size + agenda.left() * most_paths
+      <= old draft.exits.size + address_count * most_paths
+    decreases agenda.left()
+
+    add_stride(edit draft, edit agenda, listing, address, situation)
+  }
+}
+
+// The number of the stride at each address that has one, and the addresses whose strides are still
+// to be made.
+data Agenda { numbers: [u16; address_count], wanted: List<Address> }
+
+spec fn Agenda.unnumbered(self) -> Int {
+  claim 0 <= result <= address_count
+
+  @numbers.count(each => each == no_stride)
+}
+
+// At most this many strides are left to make, since an address is only wanted once.
+spec fn Agenda.left(self) -> Int { @unnumbered() + @wanted.size }
+
+spec fn Agenda.fits(self, draft: Plan) -> Bool {
+  every address in @wanted { @numbers[address] < draft.strides.size }
+}
+
+fn Agenda.new(draft: Plan, situation: Situation) -> Agenda {
+  proved require has_starts(draft) and draft.strides.size <= 7 * address_count
+  claim result.fits(draft) and result.left() <= address_count
+
+  var agenda = Agenda { numbers: [no_stride; address_count], wanted: [] }
+  for address, first in draft.starts {
+    invariant agenda.fits(draft) and agenda.left() <= address_count
+    invariant every later in address..address_count { agenda.numbers[later] == no_stride }
+
+    if first != no_stride { agenda.add(address, first + situation) }
   }
 
-  while wanted.pop() is some(address) {
-    tree = Tree.grow(listing, address, situation)
-    (stride, lanes) = tree.stride(u16(result.exits.size))
-    result.strides[numbers[address]] = stride
-    for path in tree.paths {
-      var exit = path.exit(listing, lanes)
-      next = path.address + Int(exit.has_single)
-      if exit.goes_on and numbers[next] == no_stride {
-        numbers[next] = u16(result.strides.size)
-        reserve_strides(edit result, next, 1)
-        wanted.push(next)
-      }
+  agenda
+}
 
-      exit.next = if exit.goes_on { numbers[next] } else { result.starts[next] }
-      if path.address == address { exit.watched = tree.watched(listing, path) }
-      result.exits.push(exit)
+inline fn Agenda.add(edit self, address: Address, stride: u16) {
+  proved require @numbers[address] == no_stride and stride != no_stride and @left() <= address_count
+  claim @unnumbered() == (old self).unnumbered() - 1 and @wanted == old @wanted + [address]
+  claim @numbers == (old @numbers).with_item_at(address, stride)
+
+  @numbers[address] = stride
+  @wanted.push(address)
+}
+
+fn add_stride(
+  edit draft: Plan,
+  edit agenda: Agenda,
+  listing: Listing,
+  address: Address,
+  situation: Situation,
+) {
+  proved require agenda.fits(draft) and agenda.numbers[address] < draft.strides.size
+  proved require has_starts(draft) and draft.strides.size + agenda.unnumbered() <= 8 * address_count
+  proved require agenda.left() <= address_count
+  proved require draft.exits.size <= 4 * address_count * most_paths
+  claim has_starts(draft) and agenda.fits(draft) and agenda.left() == (old agenda).left()
+  claim draft.strides.size + agenda.unnumbered()
+    == old draft.strides.size + (old agenda).unnumbered()
+  claim draft.exits.size <= old draft.exits.size + most_paths
+
+  tree = Tree.grow(listing, address, situation)
+  lanes = tree.tests + tree.pool
+  draft.strides[agenda.numbers[address]] = tree.stride(lanes, u16(draft.exits.size))
+  for at, path in tree.paths {
+    invariant has_starts(draft) and agenda.fits(draft) and agenda.left() == (old agenda).left()
+    invariant draft.strides.size + agenda.unnumbered()
+      == old draft.strides.size + (old agenda).unnumbered()
+    invariant draft.exits.size == old draft.exits.size + at
+
+    var exit = path.exit(listing, lanes)
+    next = path.address + Int(exit.has_single)
+    if exit.goes_on and agenda.numbers[next] == no_stride {
+      agenda.add(next, u16(draft.strides.size))
+      reserve_strides(edit draft, next, 1)
     }
+
+    exit.next = if exit.goes_on { agenda.numbers[next] } else { draft.starts[next] }
+    if path.address == address { exit.watched = tree.watched(listing, path) }
+    draft.exits.push(exit)
   }
 }
 
@@ -119,41 +236,59 @@ fn bit_for(operand: u8) -> SlotSet {
   if slot_for(operand) is some(slot) { u32(1) << slot } else { 0 }
 }
 
-fn live_registers(instructions: [Instruction]) -> List<SlotSet> {
-  var live = List.filled(instructions.size + 1, outputs), is_settled = false
-  while not is_settled {
-    live[instructions.size] = live[0]
-    is_settled = true
-    for address, instruction in reverse instructions {
-      var needed = if instruction.opcode is :jump { outputs } else { live[address + 1] }
-      for at, role in instruction.opcode.roles {
-        // An output is always the first operand, so it can't cancel an input.
-        operand = instruction.operands[at]
-        match role {
-          :output => needed = (needed & ~bit_for(operand)) | outputs
-          :input => needed |= bit_for(operand)
-          :address => needed |= live[operand]
-          :unused => {}
-        }
-      }
+fn live_registers(instructions: [Instruction]) -> BitsByAddress {
+  require instructions.size <= max_instructions
 
-      if replace(edit live[address], needed) != needed { is_settled = false }
+  var live = [outputs; address_count]
+  loop {
+    decreases room_in(live)
+
+    spec room = room_in(live)
+    var has_grown = add_bits(edit live, instructions.size, live[0])
+    for address, instruction in reverse instructions {
+      invariant room_in(live) + Int(has_grown) <= room
+
+      has_grown |= add_bits(edit live, address, needed_by(instruction, live[address + 1], live))
+    }
+
+    if not has_grown { return live }
+  }
+}
+
+// The registers that matter before an instruction, given those that matter at the next one.
+fn needed_by(instruction: Instruction, onward: SlotSet, live: BitsByAddress) -> SlotSet {
+  var needed = if instruction.opcode is :jump { outputs } else { onward }
+  for at, role in instruction.opcode.roles {
+    // An output is always the first operand, so it can't cancel an input.
+    operand = instruction.operands[at]
+    match role {
+      :output => needed = (needed & ~bit_for(operand)) | outputs
+      :input => needed |= bit_for(operand)
+      :address => needed |= live[operand]
+      :unused => {}
     }
   }
 
-  live
+  needed
 }
+
+// A bit for each of a stride's tests.
+type TestSet = u8 where it < most_paths
+
+const most_paths = 1 << tests_per_stride
+
+type Cost = Int where 0 <= it <= instructions_per_tick
 
 // One way through the program so far. `asked` has a bit for each test that it has passed through,
 // and `answers` for those that held.
 data Path {
-  address: Int,
-  cost: Int = 0,
+  address: Address,
+  cost: Cost = 0,
   has_waited: Bool = false,
   written: SlotSet = 0,
   values: [Formula; 32],
-  asked: u8 = 0,
-  answers: u8 = 0,
+  asked: TestSet = 0,
+  answers: TestSet = 0,
 }
 
 const unchanged = unchanged_registers()
@@ -164,7 +299,7 @@ fn unchanged_registers() -> [Formula; 32] {
   values
 }
 
-fn Path.new(address: Int, situation: Situation) -> Path {
+fn Path.new(address: Address, situation: Situation) -> Path {
   var values = unchanged
   is_it = situation >= plan.situation(true, false)
   values[plan.slot_of(:is_it)] = number(i16(is_it))
@@ -184,16 +319,22 @@ fn Path.write(edit self, slot: Slot, value: Formula) {
   @written |= u32(1) << slot
 }
 
-fn Path.go_to(edit self, address: Int) {
+fn Path.go_to(edit self, address: Address) {
+  require @cost < instructions_per_tick
+
   @address = address
   @cost += 1
 }
 
 // What an instruction leaves a path to do. A fork has the addresses for when its test holds and
 // when it doesn't.
-type Progress = went_on | stuck | fork(Formula, Int, Int)
+type Progress = went_on | stuck | fork(Formula, Address, Address)
 
 fn Path.follow(edit self, listing: Listing) -> Progress {
+  require @cost < instructions_per_tick
+  claim @cost == old @cost + Int(result is :went_on)
+  claim @asked == old @asked and @answers == old @answers
+
   instruction = listing.instructions.get(@address) else {
     @has_waited = true  // At its end, a program waits for the next tick and starts again.
     @go_to(0)
@@ -224,12 +365,14 @@ fn Path.follow(edit self, listing: Listing) -> Progress {
     :if_at_least => return @branch(formula.is_less(x, y), next, third)
   }
 
-  @write(slot_for(first) else panic("only registers are written"), result else return :stuck)
+  @write(slot_for(first) else never, result else return :stuck)
   @go_to(next)
   :went_on
 }
 
-fn Path.branch(edit self, condition: Condition?, if_so: Int, if_not: Int) -> Progress {
+fn Path.branch(edit self, condition: Condition?, if_so: Address, if_not: Address) -> Progress {
+  require @cost < instructions_per_tick
+
   match (condition else return :stuck) {
     :outside(test) => :fork(test, if_so, if_not)
     :known(holds) => {
@@ -239,33 +382,41 @@ fn Path.branch(edit self, condition: Condition?, if_so: Int, if_not: Int) -> Pro
   }
 }
 
-// Calls `visit` with each slot that an exit has to set if the path ends here, and its formula split
-// from its offset.
-inline fn Path.each_result(self, listing: Listing, visit: fn(Int, Formula, i16)) {
-  var left = @written & listing.live[@address]
-  while left != 0 {
-    slot = left.trailing_zeros()
-    left &= left - 1
-    (rest, offset) = @values[slot].split()
-    visit(slot, rest, offset)
+// The slots that an exit has to set if the path ends here.
+fn Path.changed(self, listing: Listing) -> SlotSet { @written & listing.live[@address] }
+
+fn has_slot(slots: SlotSet, slot: Slot) -> Bool { (slots >> slot) & 1 == 1 }
+
+// Whether these formulas are all the lanes that the path would need if it ended here.
+spec fn Path.is_served_by(self, listing: Listing, lanes: [Formula]) -> Bool {
+  every slot in 0..first_reading {
+    if @needs(listing, u8(slot)) is some(rest) { lanes.has(rest) }
   }
 }
 
-fn needs_lane(slot: Int, rest: Formula) -> Bool {
-  rest != number(0) and rest != formula.register(u8(slot))
+// The formula that a lane has to work out for a slot if the path ends here.
+fn Path.needs(self, listing: Listing, slot: Slot) -> Formula? {
+  if not has_slot(@changed(listing), slot) { return none }
+  (rest, _) = @values[slot].split()
+  if rest == number(0) or rest == formula.register(slot) { none } else { rest }
 }
 
 // `lanes` has the stride's formulas, of which the results are the last.
 fn Path.exit(self, listing: Listing, lanes: [Formula]) -> Exit {
+  proved require lanes.size <= formulas_per_stride and @is_served_by(listing, lanes)
+  claim if result.has_single { @address < max_instructions }
+
   var offsets = [i16(0); 32], sources: [plan.Source; 32] = [plan.itself; 32]
-  @each_result(listing, (slot, rest, offset) => {
+  for slot in 0..first_reading {
+    if not has_slot(@changed(listing), u8(slot)) { continue }
+    (rest, offset) = @values[slot].split()
     offsets[slot] = offset
-    if needs_lane(slot, rest) {
-      sources[slot] = u8(lanes.find_last(rest) else panic("every result has a lane"))
+    if @needs(listing, u8(slot)) is some(needed) {
+      sources[slot] = u8(lanes.find_last(needed) else never)
     } else if rest == number(0) {
       sources[slot] = plan.zero_lane
     }
-  })
+  }
 
   goes_on = not @ends_tick()
   has_single = goes_on and listing.instructions.get(@address) is some(next) and needs_single(next)
@@ -289,15 +440,58 @@ fn needs_single(instruction: Instruction) -> Bool {
 }
 
 // A stride in the making, whose paths could all end where they are. `results` has the formulas that
-// each would then need lanes for.
-data Tree { tests: List<Formula>, paths: List<Path>, results: List<List<Formula>> }
+// each would then need lanes for, and `pool` has each of those once.
+data Tree {
+  tests: List<Formula>,
+  paths: List<Path>,
+  results: List<List<Formula>>,
+  pool: List<Formula>,
+}
 
-fn Tree.grow(listing: Listing, address: Int, situation: Situation) -> Tree {
-  var tree = Tree { tests: [], paths: [Path.new(address, situation)], results: [[]] }
+// Everything has a lane.
+spec fn Tree.fits(self, listing: Listing) -> Bool {
+  @tests.size <= tests_per_stride
+    and @tests.size + @pool.size <= formulas_per_stride
+    and @results.size == @paths.size
+    and every at, path in @paths {
+      path.is_served_by(listing, @results[at]) and has_all(@pool, @results[at])
+    }
+}
+
+spec fn has_all(pool: [Formula], wanted: [Formula]) -> Bool {
+  every each in wanted { pool.has(each) }
+}
+
+// Whatever the tests' answers are, they lead down one of the paths. The shares limit their number.
+spec fn covers_all(paths: [Path]) -> Bool {
+  paths.sum(path => share_of(path.asked)) == most_paths
+    and (every path in paths { path.answers & path.asked == path.answers })
+    and every failing in 0..most_paths {
+      any path in paths { path.is_taken(u8(failing)) }
+    }
+}
+
+// How many sets of answers lead down a path that has asked these tests.
+spec fn share_of(asked: TestSet) -> Int {
+  claim result >= 1
+
+  [8, 4, 4, 2, 4, 2, 2, 1][asked]
+}
+
+fn Path.is_taken(self, failing: TestSet) -> Bool { ~failing & @asked == @answers }
+
+fn Tree.grow(listing: Listing, address: Address, situation: Situation) -> Tree {
+  claim result.fits(listing) and covers_all(result.paths) and result.paths.size <= most_paths
+
+  var tree = Tree { tests: [], paths: [Path.new(address, situation)], results: [[]], pool: [] }
 
   // The nearest forks get the tests, since most runs pass through them.
-  var open: List<Int> = [0], done = 0
+  var open: List<Size> = [0], done = 0
   while done < open.size {
+    invariant tree.fits(listing) and covers_all(tree.paths) and tree.paths.size <= most_paths
+    invariant open.size == 2 * tree.paths.size - 1 and every at in open { at < tree.paths.size }
+    decreases 2 * most_paths - done
+
     if tree.extend(listing, open[done]) { open.extend([open[done], tree.paths.size - 1]) }
     done += 1
   }
@@ -306,93 +500,172 @@ fn Tree.grow(listing: Listing, address: Int, situation: Situation) -> Tree {
 }
 
 // Takes a path as far as will fit, and returns whether it forked, which adds a path at the end.
-fn Tree.extend(edit self, listing: Listing, at: Int) -> Bool {
+fn Tree.extend(edit self, listing: Listing, at: Size) -> Bool {
+  proved require at < @paths.size and @fits(listing) and covers_all(@paths)
+  claim @fits(listing) and covers_all(@paths) and @paths.size == old @paths.size + Int(result)
+
   var path = copy @paths[at]
   while not path.ends_tick() {
+    invariant @fits(listing) and covers_all(@paths) and @paths.size == old @paths.size
+    invariant path.asked == @paths[at].asked and path.answers == @paths[at].answers
+    decreases instructions_per_tick - path.cost
+
     match path.follow(listing) {
       :stuck => return false
       :went_on => {}
       :fork(test, if_so, if_not) => {
-        bit = u8(1) << (@tests.find(test) else @tests.size)
-        if path.asked & bit == 0 { return @fork(listing, at, path, test, if_so, if_not) }
+        position = @tests.find(test) else @tests.size
+        if position == tests_per_stride { return false }
+        bit = u8(1) << position
+        if path.asked & bit == 0 {
+          (yes, no) = path.fork(bit, if_so, if_not)
+          return @fork(listing, at, test, yes, no)
+        }
+
         path.go_to(if path.answers & bit != 0 { if_so } else { if_not })
       }
     }
 
-    results = path.results(listing)
-    if @has_room(at, results, @tests.size) { (@paths[at], @results[at]) = (path, results) }
+    @advance(listing, at, path)
   }
 
   false
 }
 
-fn Tree.fork(
-  edit self,
-  listing: Listing,
-  at: Int,
-  path: Path,
-  test: Formula,
-  if_so: Int,
-  if_not: Int,
-) -> Bool {
-  position = @tests.find(test) else @tests.size
-  if position == tests_per_stride { return false }
-  var yes = copy path, no = copy path
+// Lets a path end further on, if there are lanes for that.
+fn Tree.advance(edit self, listing: Listing, at: Size, path: Path) {
+  proved require at < @paths.size and @fits(listing) and covers_all(@paths)
+  proved require path.asked == @paths[at].asked and path.answers == @paths[at].answers
+  claim @fits(listing) and covers_all(@paths)
+  claim @paths == old @paths or @paths == (old @paths).with_item_at(at, path)
+
+  results = path.results(listing)
+  pool = @pool_with(at, results, @tests.size) else return
+  (@paths[at], @results[at], @pool) = (path, results, pool)
+}
+
+// The two ways on from a test, which has this bit.
+fn Path.fork(self, bit: TestSet, if_so: Address, if_not: Address) -> (Path, Path) {
+  proved require @cost < instructions_per_tick and bit is 1 | 2 | 4
+  proved require @asked & bit == 0 and @answers & @asked == @answers
+  claim @divides_into(result.0, result.1)
+
+  var yes = copy self, no = copy self
   yes.go_to(if_so)
   no.go_to(if_not)
-  bit = u8(1) << position
-  (yes.asked, yes.answers, no.asked) = (path.asked | bit, path.answers | bit, path.asked | bit)
+  (yes.asked, yes.answers, no.asked) = (@asked | bit, @answers | bit, @asked | bit)
+  (yes, no)
+}
+
+spec fn Path.divides_into(self, yes: Path, no: Path) -> Bool {
+  share_of(@asked) == share_of(yes.asked) + share_of(no.asked)
+    and yes.answers & yes.asked == yes.answers
+    and no.answers & no.asked == no.answers
+    and every failing in 0..most_paths {
+      if @is_taken(u8(failing)) { yes.is_taken(u8(failing)) or no.is_taken(u8(failing)) }
+    }
+}
+
+// Puts two paths in place of one, if there are lanes for them and their test.
+fn Tree.fork(edit self, listing: Listing, at: Size, test: Formula, yes: Path, no: Path) -> Bool {
+  proved require at < @paths.size and @fits(listing) and covers_all(@paths)
+  proved require @paths[at].divides_into(yes, no)
+  proved require @tests.has(test) or @tests.size < tests_per_stride
+  claim @fits(listing) and covers_all(@paths)
+  claim @paths == if result { (old @paths).with_item_at(at, yes) + [no] } else { old @paths }
+
   (yes_results, no_results) = (yes.results(listing), no.results(listing))
-  if not @has_room(at, yes_results + no_results, max(@tests.size, position + 1)) { return false }
+  test_count = @tests.size + Int(not @tests.has(test))
+  pool = @pool_with(at, yes_results + no_results, test_count) else return false
   @tests.push_unique(test)
-  (@paths[at], @results[at]) = (yes, yes_results)
+  (@paths[at], @results[at], @pool) = (yes, yes_results, pool)
   @paths.push(no)
   @results.push(no_results)
   true
 }
 
 fn Path.results(self, listing: Listing) -> List<Formula> {
+  claim @is_served_by(listing, result) and result.size <= first_reading
+
   var results = List<Formula>()
-  @each_result(listing, (slot, rest, _) => if needs_lane(slot, rest) { results.push(rest) })
+  for slot in 0..first_reading {
+    invariant results.size <= slot and every earlier in 0..slot {
+      if @needs(listing, u8(earlier)) is some(rest) { results.has(rest) }
+    }
+
+    if @needs(listing, u8(slot)) is some(rest) { results.push(rest) }
+  }
+
   results
 }
 
-// Whether there'd be lanes for everything if one path had these results instead of its own.
-fn Tree.has_room(self, replaced: Int, results: [Formula], test_count: Int) -> Bool {
-  var distinct = List<Formula>()
-  for at, own in @results {
-    for result in if at == replaced { results } else { own[..] } { distinct.push_unique(result) }
+// What the pool would be if one path had these results instead of its own, unless there wouldn't be
+// lanes for it.
+fn Tree.pool_with(self, replaced: Size, results: [Formula], test_count: Size) -> List<Formula>? {
+  proved require replaced < @results.size and test_count <= tests_per_stride
+  claim if result is some(pool) {
+    test_count + pool.size <= formulas_per_stride
+      and has_all(pool, results)
+      and every at, own in @results { at == replaced or has_all(pool, own) }
   }
 
-  test_count + distinct.size <= formulas_per_stride
+  var pool = List<Formula>()
+  for at, own in @results {
+    invariant test_count + pool.size <= formulas_per_stride
+    invariant if replaced < at { has_all(pool, results) }
+    invariant every earlier in 0..at { earlier == replaced or has_all(pool, @results[earlier]) }
+
+    wanted = if at == replaced { results } else { own[..] }
+    if not add_all(edit pool, wanted, formulas_per_stride - test_count) { return none }
+  }
+
+  pool
 }
 
-// Also returns the formula in each lane.
-fn Tree.stride(self, first_exit: u16) -> (Stride, List<Formula>) {
-  var results = List<Formula>(), stride = Stride {}
-  for own in @results {
-    for result in own { results.push_unique(result) }
+// Returns false if the pool would have more formulas than its limit.
+fn add_all(edit pool: List<Formula>, wanted: [Formula], limit: Size) -> Bool {
+  proved require pool.size <= limit <= formulas_per_stride
+  claim if result {
+    pool.size <= limit and has_all(pool, wanted) and has_all(pool, old pool)
   }
 
-  lanes = @tests + results
+  for at, each in wanted {
+    invariant pool.size <= limit and has_all(pool, wanted[..at]) and has_all(pool, old pool)
+
+    pool.push_unique(each)
+    if pool.size > limit { return false }
+  }
+
+  true
+}
+
+fn Tree.stride(self, lanes: [Formula], first_exit: u16) -> Stride {
+  proved require lanes.size <= formulas_per_stride and covers_all(@paths)
+  proved require first_exit + @paths.size <= u16.max_value()
+
+  var stride = Stride {}
   for lane, each in lanes { stride.set_lane(lane, each) }
   for failing, edit exit in stride.exits {
-    found = @paths.find_where(path => ~failing & path.asked == path.answers)
-    exit = first_exit + u16(found else panic("the paths cover every set of answers"))
+    exit = first_exit + u16(@paths.find_where(path => path.is_taken(u8(failing))) else never)
   }
 
-  (stride, lanes)
+  stride
 }
 
 // For a path that ends where its stride began, this returns the readings that could make a later
 // tick do something new. It returns none if a later tick might do that anyway.
 fn Tree.watched(self, listing: Listing, path: Path) -> ReadingSet {
-  (changed, nap) = (path.written & listing.live[path.address], path.values[nap_slot])
+  proved require @tests.size <= tests_per_stride
+
+  (changed, nap) = (path.changed(listing), path.values[nap_slot])
   naps_long = changed & (1 << nap_slot) != 0 and (nap.as_number() else 2) > 1
   if not path.ends_tick() or naps_long or changed & bit_of(:chirp) != 0 { return 0 }
 
   var inputs = bit_of(:is_it) | bit_of(:bumped)  // These chose the stride.
-  path.each_result(listing, (_, rest, _) => { inputs |= rest.inputs() })
+  for slot in 0..first_reading {
+    if has_slot(changed, u8(slot)) { inputs |= path.values[slot].inputs() }
+  }
+
   for position, test in @tests {
     if (path.asked >> position) & 1 == 1 { inputs |= test.inputs() }
   }

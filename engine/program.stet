@@ -5,7 +5,8 @@ must not panic
 pub const instruction_size = 4
 
 // An address is one byte, and one address is needed for the program's end.
-pub const max_instructions = 255
+pub const address_count = 256
+pub const max_instructions = address_count - 1
 
 // What an instruction does with one of its operands.
 pub type Role = unused | input | output | address
@@ -68,7 +69,9 @@ pub fn is_register(operand: u8) -> Bool { Register.a.byte() <= operand <= Regist
 
 pub fn is_writable(operand: u8) -> Bool { Register.a.byte() <= operand <= Register.chirp.byte() }
 
+// An output is always the first operand.
 pub data Instruction { opcode: Opcode, operands: [u8; 3] }
+  where opcode.roles[0] is not :output or is_writable(operands[0])
 
 pub type Fault = cut_short | too_long | unknown_opcode | not_writable | jump_past_end
 
@@ -91,6 +94,8 @@ ProgramError is Shown {
 
 // The instructions never write to a sensor or a number, or jump past the end.
 pub fn decode(bytes: [u8]) -> List<Instruction> fails ProgramError {
+  claim if succeeds { result.size <= max_instructions }
+
   if bytes.size > max_instructions * instruction_size {
     fail ProgramError { offset: max_instructions * instruction_size, fault: :too_long }
   }
