@@ -131,6 +131,7 @@ Proved, for every input:
   and one is chosen whenever there's such a robot. The quick check that skips this choice when
   nobody is next to "it" is only tested.
 - `Program.load` can't crash or hang, whatever the bytes. That covers checking and planning them.
+- Running the programs for a tick always ends, whatever they are and whatever they sense.
 
 The rest is only tested. That includes the rules of moving and bumping, the paths, the rings that
 hold a sound back until its delay has passed, running programs, and the loop that feeds the proved

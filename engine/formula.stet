@@ -38,6 +38,11 @@ pub fn number(constant: i16) -> Formula { Formula { constant } }
 
 pub fn register(slot: Slot) -> Formula { Formula { x: Term { slot, factor: 1 } } }
 
+// Just a number or a register. Any two of these can be combined, unless it's to multiply registers.
+pub spec fn Formula.is_simple(self) -> Bool {
+  self == number(@constant) or self == register(@x.slot)
+}
+
 fn Formula.is_unscaled(self) -> Bool { @scale == 1 and @offset == 0 }
 
 fn Formula.is_unbounded(self) -> Bool {

@@ -26,6 +26,8 @@ pub data Orders {
   chirps: Row<i16> = [0; page_size],
 }
 
+type Budget = u16 where it <= instructions_per_tick
+
 // The parts of a plan that every stride needs, one load nearer.
 data Strides { strides: [Stride], exits: [Exit] }
 
@@ -38,7 +40,7 @@ pub type Machines {
 
   // A machine's next stride, and how many more instructions it may run in this tick.
   at: Row<u16> = [0; page_size],
-  budgets: Row<u16> = [0; page_size],
+  budgets: Row<Budget> = [0; page_size],
 
   // The ticks until it wakes, and the readings that it's watching if it's dozing.
   naps: Row<i16> = [0; page_size],
@@ -67,6 +69,9 @@ pub type Machines {
 
   pub readonly orders: Orders = Orders {},
 }
+  claim every own in @strides {
+    every exit in own.exits { exit.is_sound() }
+  }
 
 pub fn Machines.new() -> Machines { Machines {} }
 
@@ -124,12 +129,22 @@ simd fn Machines.rouse(edit self) -> Marks {
 // Runs one tick's share of each program that's awake, once every machine has been given its
 // readings. Its arithmetic wraps around at 16 bits.
 pub fn Machines.run(edit self, tick: Size) {
+  // No program can hang a game.
+  claim terminates
+
   @awake.pick(@count, @rouse())
   @group_readings()
   @wake(i16.wrap(tick))
+
+  // Each round of strides takes at least one instruction from every machine that goes on.
+  spec var most: Int = instructions_per_tick
   while @striding.count > 0 {
+    invariant most >= -1 and every lane in @striding.all() { @budgets[lane] <= most }
+    decreases most + 1
+
     @evaluate_strides()
-    @take_exits()
+    @take_exits(proof_only(most))
+    spec most -= 1
     if @single.count > 0 { @run_singles() }
     for position in 0..@overdrawn.count { @finish(@overdrawn.lanes[position]) }
   }
@@ -194,9 +209,16 @@ simd fn Machines.evaluate_strides(edit self) {
   }
 }
 
-simd fn Machines.take_exits(edit self) {
+simd fn Machines.take_exits(edit self, most: ProofOnly<Int>) {
+  proved require every lane in @striding.all() { @budgets[lane] <= most }
+  claim every lane in @striding.all() { @budgets[lane] < most }
+
   var striding = 0, single = 0, overdrawn = 0
   for position in 0..@striding.count {
+    invariant 0 <= striding <= position
+    invariant every at in 0..striding { @budgets[@striding.lanes[at]] < most }
+    invariant every at in position..@striding.count { @budgets[@striding.lanes[at]] <= most }
+
     lane = @striding.lanes[position]
     exit = @strides[lane].exits[@chosen[lane]]
     if exit.cost > @budgets[lane] {

@@ -78,6 +78,9 @@ pub data Exit {
   padding: [u8; 17] = [0; 17],  // This makes it two whole cache lines.
 }
 
+// An exit that goes on uses up some of the tick's instructions, so a tick can't go on forever.
+pub spec fn Exit.is_sound(self) -> Bool { @cost >= 1 or not @goes_on }
+
 // An operand's value is a slot's plus a number, whichever kind it is.
 pub data Operand { slot: Slot, number: i8 }
 
@@ -108,6 +111,11 @@ pub data Plan {
   operations: List<Operation>,
   starts: [u16; address_count],
   addresses: List<u8>,
+}
+
+// What machines rely on, whatever the program is.
+pub spec fn Plan.is_sound(self) -> Bool {
+  every exit in @exits { exit.is_sound() }
 }
 
 pub const no_stride: u16 = 0xffff

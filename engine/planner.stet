@@ -23,6 +23,7 @@ data Listing { instructions: [Instruction], live: BitsByAddress }
 
 pub fn plan_for(instructions: [Instruction]) -> Plan {
   require instructions.size <= max_instructions
+  claim result.is_sound()
 
   listing = Listing { instructions, live: live_registers(instructions) }
   operations = instructions.map(instruction => operation_for(instruction))
@@ -37,6 +38,7 @@ pub fn plan_for(instructions: [Instruction]) -> Plan {
   }
 
   for situation in 0..4 {
+    invariant result.is_sound()
     invariant has_starts(result) and result.strides.size <= (4 + situation) * address_count
     invariant result.exits.size <= situation * address_count * most_paths
 
@@ -131,6 +133,7 @@ fn add_strides(edit draft: Plan, listing: Listing, situation: Situation) {
   proved require draft.exits.size <= 3 * address_count * most_paths
   claim has_starts(draft) and draft.strides.size <= old draft.strides.size + address_count
   claim draft.exits.size <= old draft.exits.size + address_count * most_paths
+  claim if (old draft).is_sound() { draft.is_sound() }
 
   var agenda = Agenda.new(draft, situation)
   while agenda.wanted.pop() is some(address) {
@@ -138,6 +141,7 @@ fn add_strides(edit draft: Plan, listing: Listing, situation: Situation) {
     invariant draft.strides.size + agenda.unnumbered() <= old draft.strides.size + address_count
     invariant draft.exits.size + agenda.left() * most_paths
       <= old draft.exits.size + address_count * most_paths
+    invariant if (old draft).is_sound() { draft.is_sound() }
     decreases agenda.left()
 
     add_stride(edit draft, edit agenda, listing, address, situation)
@@ -200,6 +204,7 @@ fn add_stride(
   claim draft.strides.size + agenda.unnumbered()
     == old draft.strides.size + (old agenda).unnumbered()
   claim draft.exits.size <= old draft.exits.size + most_paths
+  claim if (old draft).is_sound() { draft.is_sound() }
 
   tree = Tree.grow(listing, address, situation)
   lanes = tree.tests + tree.pool
@@ -209,6 +214,7 @@ fn add_stride(
     invariant draft.strides.size + agenda.unnumbered()
       == old draft.strides.size + (old agenda).unnumbered()
     invariant draft.exits.size == old draft.exits.size + at
+    invariant if (old draft).is_sound() { draft.is_sound() }
 
     var exit = path.exit(listing, lanes)
     next = path.address + Int(exit.has_single)
@@ -300,12 +306,28 @@ fn unchanged_registers() -> [Formula; 32] {
 }
 
 fn Path.new(address: Address, situation: Situation) -> Path {
+  claim result.is_fresh()
+
   var values = unchanged
   is_it = situation >= plan.situation(true, false)
   values[plan.slot_of(:is_it)] = number(i16(is_it))
   values[plan.slot_of(:bumped)] = number(i16(situation % 2))
   if not is_it { values[plan.slot_of(:frozen)] = number(0) }
   Path { address, values }
+}
+
+spec fn Path.is_fresh(self) -> Bool {
+  @cost == 0
+    and not @has_waited
+    and @written == 0
+    and @asked == 0
+    and @answers == 0
+    and every value in @values { value.is_simple() }
+}
+
+// Whether an exit from here would run at least one instruction.
+spec fn Path.gets_somewhere(self, listing: Listing) -> Bool {
+  @cost >= 1 or (listing.instructions.get(@address) is some(next) and needs_single(next))
 }
 
 fn Path.ends_tick(self) -> Bool { @has_waited or @cost == instructions_per_tick }
@@ -334,6 +356,12 @@ fn Path.follow(edit self, listing: Listing) -> Progress {
   require @cost < instructions_per_tick
   claim @cost == old @cost + Int(result is :went_on)
   claim @asked == old @asked and @answers == old @answers
+  claim if result is not :went_on { self == old self }
+
+  // A stride's first instruction is a single, or else it takes one lane at most.
+  claim if (old self).is_fresh() and not (old self).gets_somewhere(listing) {
+    result is not :stuck and @written.count_ones() <= 1
+  }
 
   instruction = listing.instructions.get(@address) else {
     @has_waited = true  // At its end, a program waits for the next tick and starts again.
@@ -404,6 +432,8 @@ fn Path.needs(self, listing: Listing, slot: Slot) -> Formula? {
 // `lanes` has the stride's formulas, of which the results are the last.
 fn Path.exit(self, listing: Listing, lanes: [Formula]) -> Exit {
   proved require lanes.size <= formulas_per_stride and @is_served_by(listing, lanes)
+  proved require @gets_somewhere(listing)
+  claim result.is_sound()
   claim if result.has_single { @address < max_instructions }
 
   var offsets = [i16(0); 32], sources: [plan.Source; 32] = [plan.itself; 32]
@@ -458,6 +488,14 @@ spec fn Tree.fits(self, listing: Listing) -> Bool {
     }
 }
 
+spec fn Tree.is_fresh(self) -> Bool {
+  @tests.size == 0 and @paths.size == 1 and @paths[0].is_fresh()
+}
+
+spec fn Tree.gets_somewhere(self, listing: Listing) -> Bool {
+  every path in @paths { path.gets_somewhere(listing) }
+}
+
 spec fn has_all(pool: [Formula], wanted: [Formula]) -> Bool {
   every each in wanted { pool.has(each) }
 }
@@ -482,6 +520,7 @@ fn Path.is_taken(self, failing: TestSet) -> Bool { ~failing & @asked == @answers
 
 fn Tree.grow(listing: Listing, address: Address, situation: Situation) -> Tree {
   claim result.fits(listing) and covers_all(result.paths) and result.paths.size <= most_paths
+  claim result.gets_somewhere(listing)
 
   var tree = Tree { tests: [], paths: [Path.new(address, situation)], results: [[]], pool: [] }
 
@@ -490,6 +529,7 @@ fn Tree.grow(listing: Listing, address: Address, situation: Situation) -> Tree {
   while done < open.size {
     invariant tree.fits(listing) and covers_all(tree.paths) and tree.paths.size <= most_paths
     invariant open.size == 2 * tree.paths.size - 1 and every at in open { at < tree.paths.size }
+    invariant if done == 0 { tree.is_fresh() } else { tree.gets_somewhere(listing) }
     decreases 2 * most_paths - done
 
     if tree.extend(listing, open[done]) { open.extend([open[done], tree.paths.size - 1]) }
@@ -502,12 +542,15 @@ fn Tree.grow(listing: Listing, address: Address, situation: Situation) -> Tree {
 // Takes a path as far as will fit, and returns whether it forked, which adds a path at the end.
 fn Tree.extend(edit self, listing: Listing, at: Size) -> Bool {
   proved require at < @paths.size and @fits(listing) and covers_all(@paths)
+  proved require @is_fresh() or @gets_somewhere(listing)
   claim @fits(listing) and covers_all(@paths) and @paths.size == old @paths.size + Int(result)
+  claim @gets_somewhere(listing)
 
   var path = copy @paths[at]
   while not path.ends_tick() {
     invariant @fits(listing) and covers_all(@paths) and @paths.size == old @paths.size
     invariant path.asked == @paths[at].asked and path.answers == @paths[at].answers
+    invariant @gets_somewhere(listing) or (@is_fresh() and path == @paths[0])
     decreases instructions_per_tick - path.cost
 
     match path.follow(listing) {
@@ -538,6 +581,7 @@ fn Tree.advance(edit self, listing: Listing, at: Size, path: Path) {
   proved require path.asked == @paths[at].asked and path.answers == @paths[at].answers
   claim @fits(listing) and covers_all(@paths)
   claim @paths == old @paths or @paths == (old @paths).with_item_at(at, path)
+  claim if old @paths.size == 1 and path.written.count_ones() <= 1 { @paths[at] == path }
 
   results = path.results(listing)
   pool = @pool_with(at, results, @tests.size) else return
@@ -549,6 +593,8 @@ fn Path.fork(self, bit: TestSet, if_so: Address, if_not: Address) -> (Path, Path
   proved require @cost < instructions_per_tick and bit is 1 | 2 | 4
   proved require @asked & bit == 0 and @answers & @asked == @answers
   claim @divides_into(result.0, result.1)
+  claim result.0.cost >= 1 and result.0.written == @written
+  claim result.1.cost >= 1 and result.1.written == @written
 
   var yes = copy self, no = copy self
   yes.go_to(if_so)
@@ -573,6 +619,7 @@ fn Tree.fork(edit self, listing: Listing, at: Size, test: Formula, yes: Path, no
   proved require @tests.has(test) or @tests.size < tests_per_stride
   claim @fits(listing) and covers_all(@paths)
   claim @paths == if result { (old @paths).with_item_at(at, yes) + [no] } else { old @paths }
+  claim if old @paths.size == 1 and yes.written == 0 and no.written == 0 { result }
 
   (yes_results, no_results) = (yes.results(listing), no.results(listing))
   test_count = @tests.size + Int(not @tests.has(test))
@@ -585,11 +632,12 @@ fn Tree.fork(edit self, listing: Listing, at: Size, test: Formula, yes: Path, no
 }
 
 fn Path.results(self, listing: Listing) -> List<Formula> {
-  claim @is_served_by(listing, result) and result.size <= first_reading
+  claim @is_served_by(listing, result) and result.size <= @written.count_ones()
 
   var results = List<Formula>()
   for slot in 0..first_reading {
-    invariant results.size <= slot and every earlier in 0..slot {
+    invariant results.size <= (@written & ((u32(1) << slot) - 1)).count_ones()
+    invariant every earlier in 0..slot {
       if @needs(listing, u8(earlier)) is some(rest) { results.has(rest) }
     }
 
@@ -609,8 +657,13 @@ fn Tree.pool_with(self, replaced: Size, results: [Formula], test_count: Size) ->
       and every at, own in @results { at == replaced or has_all(pool, own) }
   }
 
+  claim if @results.size == 1 and test_count + results.size <= formulas_per_stride {
+    result is not none
+  }
+
   var pool = List<Formula>()
   for at, own in @results {
+    invariant if at == 0 { pool.size == 0 }
     invariant test_count + pool.size <= formulas_per_stride
     invariant if replaced < at { has_all(pool, results) }
     invariant every earlier in 0..at { earlier == replaced or has_all(pool, @results[earlier]) }
@@ -629,7 +682,10 @@ fn add_all(edit pool: List<Formula>, wanted: [Formula], limit: Size) -> Bool {
     pool.size <= limit and has_all(pool, wanted) and has_all(pool, old pool)
   }
 
+  claim if old pool.size + wanted.size <= limit { result }
+
   for at, each in wanted {
+    invariant pool.size <= old pool.size + at
     invariant pool.size <= limit and has_all(pool, wanted[..at]) and has_all(pool, old pool)
 
     pool.push_unique(each)
