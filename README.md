@@ -124,9 +124,9 @@ In text, `name:` marks a label and `#` begins a comment. An operand x or y is a 
 
 ## What's proved, and what's tested
 Proved, for every input:
-- Given the hum at an ear and the robot's own noise, the ear's threshold follows the masking rule.
-  Given a sound and a threshold, what's heard is 0 for a sound below it, and the true loudness for
-  any other. Putting that in the right robot's register is only tested.
+- In every tick, each ear's threshold follows the masking rule, given the fans' hum there and the
+  robot's own noise. A program that runs finds 0 in `left_ear` or `right_ear` for a sound below that
+  ear's threshold, and the true loudness for any other, at each of its instructions.
 - Given where the robots stand, the one that's chosen for a tag is in contact with no wall between,
   and one is chosen whenever there's such a robot. The quick check that skips this choice when
   nobody is next to "it" is only tested.

@@ -8,11 +8,12 @@ import ./arena { Arena }
 import ./decibels { Level }
 import ./ears { Hearing, StereoRows }
 import ./floor { Direction }
-import ./game { Game }
+import ./game { Game, Robot }
 import ./lanes { LaneCount, Picks, Row, block_count, block_size, every_lane, page_size }
 import ./machine { Machines, Readings }
 import ./motion { Bodies, Flag, Speed, Traffic }
 import ./replay { Frame, Outcome, Replay, Tag }
+import ./seats as seating { Seat }
 import ./tagging { Pose }
 
 const loudest_chirp = 100
@@ -55,6 +56,13 @@ type Heat {
   picks: Picks = Picks {},
 }
 
+// Each robot has a body, a player and a machine, in the same lane of the same page.
+spec fn Heat.has_whole_pages(self) -> Bool {
+  @players.size == @bodies.size
+    and @machines.size == @bodies.size
+    and every page, bodies in @bodies { @machines[page].size() == bodies.count }
+}
+
 // The games' starts have to be sound. A replay has no frames unless `is_recorded` is set.
 pub fn run(arena: Arena, games: [Game], is_recorded: Bool) -> List<Replay> {
   ticks = games.map(game => game.ticks).max() else 0
@@ -64,12 +72,10 @@ pub fn run(arena: Arena, games: [Game], is_recorded: Bool) -> List<Replay> {
   }
 
   for tick in 0..ticks {
-    heat.move_robots(arena)
-    heat.tag(arena, tick)
-    heat.make_noise(tick)
-    heat.listen(arena, tick)
+    invariant heat.has_whole_pages()
+
+    heat.play_tick(arena, tick)
     if is_recorded { heat.record(arena, tick) }
-    heat.think(tick)
   }
 
   var replays = List<Replay>()
@@ -81,28 +87,30 @@ pub fn run(arena: Arena, games: [Game], is_recorded: Bool) -> List<Replay> {
   replays
 }
 
+// Every tick of every game is played by this, so its claims are the rules that are proved.
+fn Heat.play_tick(edit self, arena: Arena, tick: Size) {
+  proved require @has_whole_pages()
+  claim @has_whole_pages()
+
+  // Anything below the local masking threshold stays hidden from the program.
+  claim @has_thresholds(@bodies.size) and @hides_masked_sounds(@bodies.size)
+
+  @move_robots(arena)
+  @tag(arena, tick)
+  @make_noise(tick)
+  @listen(arena, tick)
+  @think(tick)
+}
+
 fn Heat.new(arena: Arena, games: [Game], ticks: Size) -> Heat {
-  robots = games.sum(game => game.robots.size)
-  var bodies = List.filled_by(robots.ceil_div(page_size), page => {
-    Bodies { count: lanes.count_on_page(robots, page) }
-  })
+  claim result.has_whole_pages()
 
-  var players = bodies.map(_ => Players {}), machines = bodies.map(_ => Machines.new())
-  var matches = List<Match>(), first = 0
-  for game in games {
-    for index, robot in game.robots {
-      (page, lane) = lanes.locate(first + index)
-      bodies[page].put(lane, arena.squares, arena.spot(robot.place), robot.heading)
+  var seats = List<Seat>(), matches = List<Match>()
+  for number, game in games {
+    invariant seating.are_in_order(seats) and every seat in seats { seat.game < number }
 
-      // A robot's luck goes by its starting tile, so that it doesn't depend on the list's order.
-      rng = random.stream(game.seed, arena.floor.id(robot.place))
-      machines[page].add(robot.program, rng)
-    }
-
-    (page, lane) = lanes.locate(first + game.first_it)
-    players[page].become_it(lane, game.freeze_ticks)
     matches.push(Match {
-      first,
+      first: seats.size,
       robots: game.robots.size,
       ticks: game.ticks,
       freeze_ticks: game.freeze_ticks,
@@ -110,13 +118,66 @@ fn Heat.new(arena: Arena, games: [Game], ticks: Size) -> Heat {
       thaws_at: game.freeze_ticks,
     })
 
-    first += game.robots.size
+    seating.add_game(edit seats, number, game.robots.size)
+  }
+
+  var bodies = List<Bodies>(), machines = List<Machines>()
+  for page in 0..seats.size.ceil_div(page_size) {
+    invariant bodies.size == page and machines.size == page
+    invariant every done in 0..page { machines[done].size() == bodies[done].count }
+
+    (first, end) = (page * page_size, min((page + 1) * page_size, seats.size))
+    bodies.push(bodies_for(arena, games, seats, first, end))
+    machines.push(machines_for(arena, games, seats, first, end))
+  }
+
+  var players = bodies.map(_ => Players {})
+  for game in matches {
+    (page, lane) = lanes.locate(game.first + game.it)
+    players[page].become_it(lane, game.freeze_ticks)
   }
 
   places = games.map(game => game.robots.map(robot => robot.place))
   spots = places.map(game => game.map(place => arena.spot(place)))
   traffic = Traffic.new(arena.floor, places)
   Heat { matches, bodies, players, machines, traffic, air: Air.new(arena.paths, spots, ticks) }
+}
+
+inline fn robot_in(games: [Game], seats: [Seat], number: Size) -> read Robot {
+  from games
+
+  games[seats[number].game].robots[number - seats[number].first]
+}
+
+// Makes the page that has the robots from `first` up to `end`.
+fn bodies_for(arena: Arena, games: [Game], seats: [Seat], first: Size, end: Size) -> Bodies {
+  claim result.count == end - first
+
+  var bodies = Bodies { count: end - first }
+  for number in first..end {
+    robot = robot_in(games, seats, number)
+    bodies.put(u8(number - first), arena.squares, arena.spot(robot.place), robot.heading)
+  }
+
+  bodies
+}
+
+fn machines_for(arena: Arena, games: [Game], seats: [Seat], first: Size, end: Size) -> Machines {
+  from games
+  require first <= end
+  claim result.size() == end - first
+
+  var machines = Machines.new()
+  for number in first..end {
+    invariant machines.size() == number - first
+
+    // A robot's luck goes by its starting tile, so that it doesn't depend on the list's order.
+    robot = robot_in(games, seats, number)
+    rng = random.stream(games[seats[number].game].seed, arena.floor.id(robot.place))
+    machines.add(robot.program, rng)
+  }
+
+  machines
 }
 
 fn Players.become_it(edit self, lane: u8, freeze_ticks: u8) {
@@ -207,7 +268,12 @@ simd fn Heat.make_noise(edit self, tick: Size) {
 }
 
 fn Heat.listen(edit self, arena: Arena, tick: Size) {
+  proved require @has_whole_pages()
+  claim @has_whole_pages() and @has_thresholds(@bodies.size)
+
   for page, bodies in @bodies {
+    invariant @has_whole_pages() and @has_thresholds(page)
+
     edit players = @players[page]
     @air.listen(arena.paths, page, tick, bodies, edit players.arrived)
     is_rising = tick <= arena.hum.steady_from
@@ -221,9 +287,31 @@ fn Heat.listen(edit self, arena: Arena, tick: Size) {
   }
 }
 
+// On the first `pages` pages, each ear's threshold follows the masking rule.
+spec fn Heat.has_thresholds(self, pages: Int) -> Bool {
+  require pages <= @players.size and pages <= @bodies.size
+
+  every page in 0..pages { @players[page].has_thresholds(@bodies[page].count) }
+}
+
+spec fn Players.has_thresholds(self, count: Int) -> Bool {
+  require count <= page_size
+
+  every lane in 0..count {
+    @thresholds.left[lane] == max(20, max(Int(@hums.left[lane]), @noises[lane] - 25))
+      and @thresholds.right[lane] == max(20, max(Int(@hums.right[lane]), @noises[lane] - 25))
+  }
+}
+
 simd fn Players.find_thresholds(edit self, count: LaneCount) {
+  claim @has_thresholds(count)
+
   for block in 0..block_count(count) {
+    invariant @has_thresholds(block * block_size)
+
     for k in 0..block_size {
+      invariant @has_thresholds(block * block_size + k)
+
       lane = block * block_size + k
       @thresholds.left[lane] = ears.threshold(@hums.left[lane], @noises[lane])
       @thresholds.right[lane] = ears.threshold(@hums.right[lane], @noises[lane])
@@ -261,15 +349,58 @@ inline fn frame_of(arena: Arena, bodies: Bodies, players: Players, lane: u8) -> 
 }
 
 fn Heat.think(edit self, tick: Size) {
+  proved require @has_whole_pages()
+  claim @has_whole_pages() and @hides_masked_sounds(@bodies.size)
+
   for page, bodies in @bodies {
+    invariant @has_whole_pages() and @hides_masked_sounds(page)
+
     sense(bodies, @players[page], edit @machines[page])
     @machines[page].run(tick)
   }
 }
 
+// What a program is to be told of a sound.
+spec fn unmasked(arrived: Int, threshold: Int) -> Int {
+  if arrived < threshold { 0 } else { arrived }
+}
+
+// On the first `pages` pages, each program that has run found 0 in an ear's register for a sound
+// below that ear's threshold, and the true loudness for any other.
+spec fn Heat.hides_masked_sounds(self, pages: Int) -> Bool {
+  require pages <= @players.size and pages <= @machines.size
+
+  every page in 0..pages { has_told(@players[page], @machines[page]) }
+}
+
+spec fn has_told(players: Players, machines: Machines) -> Bool {
+  (arrived, thresholds) = (players.arrived, players.thresholds)
+  every lane in machines.ran() {
+    machines.register(lane, :left_ear) == unmasked(arrived.left[lane], thresholds.left[lane])
+      and machines.register(lane, :right_ear)
+        == unmasked(arrived.right[lane], thresholds.right[lane])
+  }
+}
+
+spec fn has_given(players: Players, machines: Machines, count: Int) -> Bool {
+  require count <= page_size
+
+  (arrived, thresholds) = (players.arrived, players.thresholds)
+  every lane in 0..count {
+    machines.given(lane, 0) == unmasked(arrived.left[lane], thresholds.left[lane])
+      and machines.given(lane, 1) == unmasked(arrived.right[lane], thresholds.right[lane])
+  }
+}
+
 simd fn sense(bodies: Bodies, players: Players, edit machines: Machines) {
+  claim has_given(players, machines, bodies.count)
+
   for block in 0..block_count(bodies.count) {
+    invariant has_given(players, machines, block * block_size)
+
     for k in 0..block_size {
+      invariant has_given(players, machines, block * block_size + k)
+
       lane = block * block_size + k
       machines.sense(lane, readings_of(bodies, players, lane))
     }

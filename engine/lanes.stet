@@ -15,11 +15,6 @@ pub type Lane = u8
 pub type LaneCount = Int where 0 <= it <= page_size
 pub type Block = Int where 0 <= it < page_size / block_size
 
-// How many of a heat's robots are on one of its pages.
-pub fn count_on_page(robots: Size, page: Size) -> LaneCount {
-  min(robots - page * page_size, page_size)
-}
-
 // A robot's page and lane.
 pub inline fn locate(robot: Size) -> (Size, Lane) { (robot / page_size, u8(robot % page_size)) }
 

@@ -9,6 +9,7 @@ import ./loader { Program }
 import ./plan {
   Exit, Operation, Plan, Slots, Stride, first_reading, instructions_per_tick, nap_slot,
 }
+import ./program { Register }
 
 // The registers from left_ear to frozen.
 pub type Readings = [i16; 8]
@@ -72,11 +73,55 @@ pub type Machines {
   claim every own in @strides {
     every exit in own.exits { exit.is_sound() }
   }
+  claim every own in @plans { own.is_sound() }
+  claim every operation in @operations { operation.spares_readings() }
 
-pub fn Machines.new() -> Machines { Machines {} }
+pub spec fn Machines.size(self) -> Int { @count }
+
+// What a machine has been given for this tick.
+pub spec fn Machines.given(self, lane: Int, at: Int) -> i16 {
+  require 0 <= lane < page_size and 0 <= at < 8
+
+  @sensed[at][lane]
+}
+
+// What an instruction gets if it reads a register.
+pub spec fn Machines.register(self, lane: Int, register: Register) -> i16 {
+  require 0 <= lane < page_size
+
+  @slots[lane][plan.slot_of(register)]
+}
+
+// The machines that ran their programs in the last tick.
+pub spec fn Machines.ran(self) -> [Lane] { @awake.lanes[..@awake.count] }
+
+// Whether a machine is neither in a long wait nor dozing.
+pub spec fn Machines.is_due(self, lane: Int) -> Bool {
+  0 <= lane < @count and @naps[lane] <= 1 and @watched[lane] == 0
+}
+
+// Whether these machines' sensor registers hold this tick's readings.
+spec fn Machines.are_current(self, picked: [Lane]) -> Bool {
+  every lane in picked {
+    every at in 0..8 { @slots[lane][first_reading + at] == @sensed[at][lane] }
+  }
+}
+
+spec fn has_same_readings(now: Row<Slots>, before: Row<Slots>) -> Bool {
+  every lane in 0..page_size {
+    every slot in first_reading..first_reading + 8 { now[lane][slot] == before[lane][slot] }
+  }
+}
+
+pub fn Machines.new() -> Machines {
+  claim result.size() == 0
+
+  Machines {}
+}
 
 pub fn Machines.add(edit self, program: read Program, take rng: Rng) {
   from program
+  claim @size() == (old self).size() + 1
 
   code = program.code
   @strides[@count] = Strides { strides: code.plan.strides, exits: code.plan.exits }
@@ -87,6 +132,13 @@ pub fn Machines.add(edit self, program: read Program, take rng: Rng) {
 
 // Gives a machine this tick's readings.
 pub inline fn Machines.sense(edit self, lane: Int, readings: Readings) {
+  require 0 <= lane < page_size
+  claim every other in 0..page_size {
+    every at in 0..8 {
+      @given(other, at) == if other == lane { readings[at] } else { (old self).given(other, at) }
+    }
+  }
+
   @sensed[0][lane] = readings[0]
   @sensed[1][lane] = readings[1]
   @sensed[2][lane] = readings[2]
@@ -100,7 +152,17 @@ pub inline fn Machines.sense(edit self, lane: Int, readings: Readings) {
 // Decides which machines are awake. One that has settled into doing the same thing in every tick is
 // left to doze until a reading that it depends on changes.
 simd fn Machines.rouse(edit self) -> Marks {
+  claim every lane in 0..@count {
+    if (old self).is_due(lane) { lanes.is_marked(result, lane) }
+  }
+
   for block in 0..block_count(@count) {
+    invariant every lane in 0..@count {
+      if (old self).is_due(lane) {
+        @naps[lane] <= 1 and (lane >= block * block_size or @naps[lane] == 0)
+      }
+    }
+
     start = block * block_size
     var changed = [u16(0); block_size]
     for at in 0..8 {
@@ -112,6 +174,10 @@ simd fn Machines.rouse(edit self) -> Marks {
     }
 
     for k in 0..block_size {
+      invariant every lane in 0..@count {
+        if (old self).is_due(lane) { @naps[lane] <= 1 and (lane >= start + k or @naps[lane] == 0) }
+      }
+
       lane = start + k
       is_dozing = (@watched[lane] != 0) & (@watched[lane] & changed[k] == 0)
       nap = if is_dozing { 1 } else { max(@naps[lane], 1) - 1 }
@@ -132,6 +198,21 @@ pub fn Machines.run(edit self, tick: Size) {
   // No program can hang a game.
   claim terminates
 
+  // Those that run have what they were given in their ears' registers. That's so from before their
+  // first instruction, since each function that runs one requires it.
+  claim every lane in @ran() {
+    @register(lane, :left_ear) == @given(lane, 0) and @register(lane, :right_ear) == @given(lane, 1)
+  }
+
+  claim every lane in 0..page_size {
+    every at in 0..8 { @given(lane, at) == (old self).given(lane, at) }
+  }
+
+  claim every lane in @ran() { lane < @size() }
+  claim every lane in 0..@size() {
+    if (old self).is_due(lane) { @ran().has(u8(lane)) }
+  }
+
   @awake.pick(@count, @rouse())
   @group_readings()
   @wake(i16.wrap(tick))
@@ -140,13 +221,19 @@ pub fn Machines.run(edit self, tick: Size) {
   spec var most: Int = instructions_per_tick
   while @striding.count > 0 {
     invariant most >= -1 and every lane in @striding.all() { @budgets[lane] <= most }
+    invariant @are_current(@ran()) and @are_current(@striding.all())
     decreases most + 1
 
+    spec before = @slots
     @evaluate_strides()
     @take_exits(proof_only(most))
     spec most -= 1
     if @single.count > 0 { @run_singles() }
-    for position in 0..@overdrawn.count { @finish(@overdrawn.lanes[position]) }
+    for position in 0..@overdrawn.count {
+      invariant has_same_readings(@slots, before)
+
+      @finish(@overdrawn.lanes[position])
+    }
   }
 
   @collect_orders()
@@ -170,9 +257,23 @@ simd fn Machines.collect_orders(edit self) {
   }
 }
 
+spec fn Machines.has_grouped(self, count: Int) -> Bool {
+  require count <= page_size
+
+  every lane in 0..count {
+    every at in 0..8 { @readings[8 * lane + at] == @sensed[at][lane] }
+  }
+}
+
 simd fn Machines.group_readings(edit self) {
+  claim @has_grouped(@count)
+
   for block in 0..block_count(@count) {
+    invariant @has_grouped(block * block_size)
+
     for k in 0..block_size {
+      invariant @has_grouped(block * block_size + k)
+
       // Written out like this, a block's stores become vector shuffles.
       lane = block * block_size + k
       @readings[8 * lane] = @sensed[0][lane]
@@ -188,7 +289,12 @@ simd fn Machines.group_readings(edit self) {
 }
 
 simd fn Machines.wake(edit self, clock: i16) {
+  proved require @has_grouped(@count) and every lane in @ran() { lane < @count }
+  claim @are_current(@ran()) and @striding.all() == @ran()
+
   for position, lane in @awake.all() {
+    invariant @are_current(@ran()[..position]) and @striding.lanes[..position] == @ran()[..position]
+
     @striding.lanes[position] = lane
     edit slots = @slots[lane]
     for k in 0..8 { slots[first_reading + k] = @readings[8 * Int(lane) + k] }
@@ -200,6 +306,8 @@ simd fn Machines.wake(edit self, clock: i16) {
 
 // A stride is done in two loops, since in one, each machine would wait too long for its own loads.
 simd fn Machines.evaluate_strides(edit self) {
+  proved require @are_current(@striding.all())
+
   for lane in @striding.all() {
     var slots = [i16(0); 32]
     for k in 0..32 { slots[k] = @slots[lane][k] }
@@ -211,11 +319,17 @@ simd fn Machines.evaluate_strides(edit self) {
 
 simd fn Machines.take_exits(edit self, most: ProofOnly<Int>) {
   proved require every lane in @striding.all() { @budgets[lane] <= most }
+  proved require @are_current(@striding.all())
   claim every lane in @striding.all() { @budgets[lane] < most }
+  claim has_same_readings(@slots, old @slots) and @are_current(@striding.all())
+  claim @are_current(@single.all()) and @are_current(@overdrawn.all())
 
   var striding = 0, single = 0, overdrawn = 0
   for position in 0..@striding.count {
-    invariant 0 <= striding <= position
+    invariant 0 <= striding <= position and 0 <= single <= position and 0 <= overdrawn <= position
+    invariant has_same_readings(@slots, old @slots)
+      and @are_current(@striding.lanes[..@striding.count])
+    invariant @are_current(@single.lanes[..single]) and @are_current(@overdrawn.lanes[..overdrawn])
     invariant every at in 0..striding { @budgets[@striding.lanes[at]] < most }
     invariant every at in position..@striding.count { @budgets[@striding.lanes[at]] <= most }
 
@@ -244,6 +358,9 @@ simd fn Machines.take_exits(edit self, most: ProofOnly<Int>) {
 
 // Most singles draw a random number. They're sorted from the others with no branch.
 fn Machines.run_singles(edit self) {
+  proved require @are_current(@single.all())
+  claim has_same_readings(@slots, old @slots)
+
   var draws = 0, others = 0
   for lane in @single.all() {
     operation = @strides[lane].exits[@chosen[lane]].single
@@ -265,6 +382,9 @@ fn Machines.run_singles(edit self) {
 
 // Runs the rest of a tick an instruction at a time, when there's no budget for a whole stride.
 fn Machines.finish(edit self, lane: Lane) {
+  proved require @are_current([lane])
+  claim has_same_readings(@slots, old @slots)
+
   own = @plans[lane]
   edit slots = @slots[lane]
   var address = Int(own.addresses[@at[lane]])
@@ -288,6 +408,10 @@ fn Machines.finish(edit self, lane: Lane) {
 
 // Runs an instruction that sets a register.
 inline fn calculate(edit slots: Slots, operation: Operation, edit rng: Rng) {
+  claim if operation.is_sound() {
+    every slot in first_reading..first_reading + 8 { slots[slot] == (old slots)[slot] }
+  }
+
   [target, second, third] = operation.operands
   (y, z) = (second.value(slots), third.value(slots))
   slots[target.slot] = match operation.opcode {

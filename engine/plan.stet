@@ -78,8 +78,13 @@ pub data Exit {
   padding: [u8; 17] = [0; 17],  // This makes it two whole cache lines.
 }
 
-// An exit that goes on uses up some of the tick's instructions, so a tick can't go on forever.
-pub spec fn Exit.is_sound(self) -> Bool { @cost >= 1 or not @goes_on }
+// An exit that goes on uses up some of the tick's instructions, so a tick can't go on forever. And
+// no exit changes what a program senses.
+pub spec fn Exit.is_sound(self) -> Bool {
+  (@cost >= 1 or not @goes_on)
+    and (every slot in first_reading..32 { @sources[slot] == itself and @offsets[slot] == 0 })
+    and @single.spares_readings()
+}
 
 // An operand's value is a slot's plus a number, whichever kind it is.
 pub data Operand { slot: Slot, number: i8 }
@@ -88,6 +93,14 @@ pub inline fn Operand.value(self, slots: Slots) -> i16 { slots[@slot] +% i16(@nu
 
 // An instruction that's ready to be run by itself. `label` is where it jumps to, if it does.
 pub data Operation { opcode: Opcode, label: u8, operands: [Operand; 3] }
+
+pub spec fn Operation.spares_readings(self) -> Bool {
+  not first_reading <= @operands[0].slot < first_reading + 8
+}
+
+pub spec fn Operation.is_sound(self) -> Bool {
+  @opcode.roles[0] is not :output or @spares_readings()
+}
 
 pub const no_operation = Operation {
   opcode: :wait,
@@ -115,7 +128,7 @@ pub data Plan {
 
 // What machines rely on, whatever the program is.
 pub spec fn Plan.is_sound(self) -> Bool {
-  every exit in @exits { exit.is_sound() }
+  (every exit in @exits { exit.is_sound() }) and every each in @operations { each.is_sound() }
 }
 
 pub const no_stride: u16 = 0xffff
@@ -140,6 +153,10 @@ pub inline fn Stride.evaluate(self, slots: Slots) -> ([i16; 8], u16) {
 
 // Only 8 values are used. They come in a row of 32 for the sake of AVX-512, as the terms do above.
 pub inline fn Exit.apply(self, slots: Slots, values: [i16; 32]) -> Slots {
+  claim if @is_sound() {
+    every slot in first_reading..32 { result[slot] == slots[slot] }
+  }
+
   var after = [i16(0); 32]
   for k in 0..32 {
     source = u16(@sources[k])

@@ -62,6 +62,8 @@ inline fn reserve_strides(edit result: Plan, address: Address, count: Int) {
 }
 
 fn operation_for(instruction: Instruction) -> Operation {
+  claim result.is_sound() and result.opcode == instruction.opcode
+
   var operands = [Operand { slot: zero_slot, number: 0 }; 3]
   for at, byte in instruction.operands {
     if slot_for(byte) is some(slot) {
