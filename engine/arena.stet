@@ -11,6 +11,9 @@ pub type Arena {
   internal readonly hum: Hum,
   internal readonly squares: List<Square>,
 }
+  claim @paths.numbers(@floor) and motion.follow_floor(@squares, @floor)
+  claim @squares.size == @paths.tiles.size
+  claim every spot, square in @squares { square.place() == @floor.place(@paths.tiles[spot]) }
 
 // Reads a drawing in which . is bare floor, ~ is a rug, # is a wall, and 1 to 9 is a fan of 10 to
 // 90 dB. This takes time, and 4 bytes, for each pair of open tiles, so keep the result.
@@ -42,4 +45,10 @@ pub fn Arena.sound_path(self, from: Place, to: Place) -> SoundPath? {
 }
 
 // The place has to be open.
-internal fn Arena.spot(self, place: Place) -> Spot { @paths.spot(@floor.id(place)) }
+internal fn Arena.spot(self, place: Place) -> Spot {
+  claim if @floor.is_floor(place.x, place.y) {
+    result < @squares.size and @squares[result].place() == place
+  }
+
+  @paths.spot(@floor.id(place))
+}

@@ -38,6 +38,11 @@ pub fn Place.step(self, direction: Direction) -> Place {
   Place { x: @x + direction.dx, y: @y + direction.dy }
 }
 
+// The tiles are the same, or share a side or a corner.
+pub spec fn Place.is_near(self, other: Place) -> Bool {
+  -1 <= @x - other.x <= 1 and -1 <= @y - other.y <= 1
+}
+
 pub type DrawingError = empty | uneven_row(Int) | unknown_symbol(Place) | too_many_tiles(Int)
 
 DrawingError is Shown {
@@ -92,6 +97,7 @@ pub fn Floor.has(self, place: Place) -> Bool { 0 <= place.x < @width and 0 <= pl
 
 pub fn Floor.id(self, place: Place) -> TileId {
   require @has(place)
+  claim result == place.y * @width + place.x and result < @tiles.size and @place(result) == place
 
   u16(place.y * @width + place.x)
 }
@@ -103,10 +109,28 @@ pub fn Floor.tile(self, place: Place) -> Tile {
   if @has(place) { @tiles[place.y * @width + place.x] } else { :wall }
 }
 
-pub fn Floor.is_open(self, place: Place) -> Bool { @tile(place) is not :wall }
+pub spec fn Floor.is_floor(self, x: Int, y: Int) -> Bool {
+  0 <= x < @width
+    and 0 <= y < @height
+    and @tiles.get(y * @width + x) is some(tile)
+    and tile is not :wall
+}
+
+// There's no wall in the smallest rectangle that has both of two tiles that touch.
+pub spec fn Floor.has_no_wall(self, a: Place, b: Place) -> Bool {
+  @is_floor(a.x, a.y) and @is_floor(a.x, b.y) and @is_floor(b.x, a.y) and @is_floor(b.x, b.y)
+}
+
+pub fn Floor.is_open(self, place: Place) -> Bool {
+  claim result == @is_floor(place.x, place.y)
+
+  @tile(place) is not :wall
+}
 
 // Whether no wall is on or between two tiles that touch. Nothing cuts across a wall's corner.
 pub fn Floor.is_clear(self, a: Place, b: Place) -> Bool {
+  claim result == @has_no_wall(a, b)
+
   @is_open(a)
     and @is_open(b)
     and @is_open(Place { x: a.x, y: b.y })
@@ -115,6 +139,11 @@ pub fn Floor.is_clear(self, a: Place, b: Place) -> Bool {
 
 // The tile that a step leads to in each direction, or the same tile if a wall blocks the step.
 pub fn Floor.neighbors(self, id: TileId) -> [TileId; 8] {
+  claim every at, way in Direction.all {
+    goal = @place(id).step(way)
+    result[at] == if @has_no_wall(@place(id), goal) { goal.y * @width + goal.x } else { id }
+  }
+
   place = @place(id)
   var neighbors = [id; 8]
   for at, way in Direction.all {

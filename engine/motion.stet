@@ -87,14 +87,65 @@ pub inline fn Bodies.drive(edit self, lane: Int, left: Speed, right: Speed) {
 // An open tile as a robot finds it. A step that a wall blocks leads back to the same spot.
 pub data Square { neighbors: [Spot; 8], x: u16, y: u16, is_rug: Bool }
 
+// Each square is on an open tile, and its neighbors are where the floor's steps lead.
+pub spec fn follow_floor(squares: [Square], floor: Floor) -> Bool {
+  every spot, square in squares { square.follows_floor(spot, squares, floor) }
+}
+
+spec fn Square.follows_floor(self, spot: Int, squares: [Square], floor: Floor) -> Bool {
+  floor.is_floor(@x, @y) and every at, next in @neighbors {
+    goal = Place { x: @x + Direction.all[at].dx, y: @y + Direction.all[at].dy }
+    next < squares.size
+      and if floor.has_no_wall(@place(), goal) {
+        squares[next].place() == goal
+      } else {
+        next == spot
+      }
+  }
+}
+
 // Returns a square for each spot.
 pub fn squares_of(floor: Floor, paths: Paths) -> List<Square> {
-  paths.tiles.map(tile => {
-    place = floor.place(tile)
-    var neighbors = floor.neighbors(tile)
-    for edit neighbor in neighbors { neighbor = paths.spot(neighbor) }
-    Square { neighbors, x: u16(place.x), y: u16(place.y), is_rug: floor.tiles[tile] is :rug }
-  })
+  proved require paths.numbers(floor)
+  claim follow_floor(result, floor) and result.size == paths.tiles.size
+  claim every spot, square in result { square.place() == floor.place(paths.tiles[spot]) }
+
+  var squares = List<Square>()
+  for spot in 0..paths.tiles.size {
+    invariant squares.size == spot
+    invariant every done, square in squares { square.is_at(done, floor, paths) }
+
+    squares.push(square_at(spot, floor, paths))
+  }
+
+  squares
+}
+
+// The same as following the floor, but by the table's numbers and not by the other squares.
+spec fn Square.is_at(self, spot: Int, floor: Floor, paths: Paths) -> Bool {
+  0 <= spot < paths.tiles.size
+    and @place() == floor.place(paths.tiles[spot])
+    and floor.is_floor(@x, @y)
+    and every at, next in @neighbors {
+      goal = Place { x: @x + Direction.all[at].dx, y: @y + Direction.all[at].dy }
+      next < paths.tiles.size
+        and if floor.has_no_wall(@place(), goal) {
+          floor.place(paths.tiles[next]) == goal
+        } else {
+          next == spot
+        }
+    }
+}
+
+fn square_at(spot: Size, floor: Floor, paths: Paths) -> Square {
+  proved require paths.numbers(floor) and spot < paths.tiles.size
+  claim result.is_at(spot, floor, paths)
+
+  tile = paths.tiles[spot]
+  place = floor.place(tile)
+  var neighbors = floor.neighbors(tile)
+  for edit neighbor in neighbors { neighbor = paths.spot(neighbor) }
+  Square { neighbors, x: u16(place.x), y: u16(place.y), is_rug: floor.tiles[tile] is :rug }
 }
 
 pub fn Square.place(self) -> Place { Place { x: @x, y: @y } }

@@ -1,7 +1,7 @@
 // The shortest path between every two open tiles, worked out once for a floor, so that a game only
 // has to look up what a sound's journey does to it.
 import parallel
-import ./floor { Floor, TileId }
+import ./floor { Floor, Place, TileId }
 import ./survey { Link, Survey, group_size }
 
 // An open tile's number in the table. Spots that are close in number are close on the floor.
@@ -24,10 +24,35 @@ pub type Paths {
   pub readonly longest_delay: u16,
 }
 
+// Each open tile has a spot of its own, and each spot is an open tile's.
+pub spec fn Paths.numbers(self, floor: Floor) -> Bool {
+  lists_open_tiles(@tiles, floor)
+    and @spots.size == floor.tiles.size
+    and every spot, tile in @tiles { @spots[tile] == spot }
+}
+
+spec fn lists_open_tiles(tiles: [TileId], floor: Floor) -> Bool {
+  (every id in tiles { id < floor.tiles.size and floor.tiles[id] is not :wall })
+    and every id, tile in floor.tiles { tile is :wall or tiles.has(u16(id)) }
+}
+
+spec fn has_no_repeats(tiles: [TileId]) -> Bool {
+  every later in 0..tiles.size {
+    every at in 0..later { tiles[at] != tiles[later] }
+  }
+}
+
 pub fn Paths.new(floor: Floor) -> Paths {
+  claim result.numbers(floor)
+
   tiles = open_tiles_in_strips(floor)
   var spots = List.filled(floor.tiles.size, Spot(0))
-  for spot, tile in tiles { spots[tile] = u16(spot) }
+  for spot, tile in tiles {
+    invariant spots.size == floor.tiles.size
+      and every done in 0..spot { spots[tiles[done]] == done }
+
+    spots[tile] = u16(spot)
+  }
 
   survey = Survey.new(floor)
   group_count = tiles.size.ceil_div(group_size)
@@ -50,17 +75,35 @@ pub fn Paths.new(floor: Floor) -> Paths {
 
 // Goes along strips of four rows, a column at a time, so that a group is about four tiles square.
 fn open_tiles_in_strips(floor: Floor) -> List<TileId> {
+  claim lists_open_tiles(result, floor) and has_no_repeats(result)
+
   var tiles = List<TileId>()
-  for top in 0..floor.height by 4 {
+  for strip in 0..floor.height.ceil_div(4) {
+    invariant has_listed(tiles, floor, 4 * strip, 0, 4 * strip)
+
+    top = 4 * strip
     for x in 0..floor.width {
+      invariant has_listed(tiles, floor, top, x, top)
+
       for y in top..min(top + 4, floor.height) {
-        id = y * floor.width + x
-        if floor.tiles[id] is not :wall { tiles.push(u16(id)) }
+        invariant has_listed(tiles, floor, top, x, y)
+
+        id = floor.id(Place { x, y })
+        if floor.tiles[id] is not :wall { tiles.push(id) }
       }
     }
   }
 
   tiles
+}
+
+// The list has the open tiles that come before x and y, in the strip that begins at row `top`.
+spec fn has_listed(tiles: [TileId], floor: Floor, top: Int, x: Int, y: Int) -> Bool {
+  has_no_repeats(tiles) and every id: TileId {
+    at = floor.place(id)
+    is_before = at.y < top or (at.y < top + 4 and (at.x < x or (at.x == x and at.y < y)))
+    tiles.has(id) == (id < floor.tiles.size and floor.tiles[id] is not :wall and is_before)
+  }
 }
 
 inline fn start_of(group: Int) -> Int { group * (group + 1) * (group_size * group_size / 2) }

@@ -38,20 +38,7 @@ fn rank(tagger: Pose, neighbor: Place) -> Int {
     else panic("a robot that's touching is one step away")
 }
 
-// The tiles share a side or a corner, and there's no wall in the smallest rectangle that has both.
-spec fn can_tag(floor: Floor, a: Place, b: Place) -> Bool {
-  a != b
-    and -1 <= a.x - b.x <= 1
-    and -1 <= a.y - b.y <= 1
-    and is_floor(floor, a.x, a.y)
-    and is_floor(floor, a.x, b.y)
-    and is_floor(floor, b.x, a.y)
-    and is_floor(floor, b.x, b.y)
-}
-
-spec fn is_floor(floor: Floor, x: Int, y: Int) -> Bool {
-  0 <= x < floor.width
-    and 0 <= y < floor.height
-    and floor.tiles.get(y * floor.width + x) is some(tile)
-    and tile is not :wall
+// The tiles share a side or a corner, and there's no wall between them.
+pub spec fn can_tag(floor: Floor, a: Place, b: Place) -> Bool {
+  a != b and a.is_near(b) and floor.has_no_wall(a, b)
 }
