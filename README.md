@@ -127,13 +127,16 @@ Proved, for every input:
 - In every tick, each ear's threshold follows the masking rule, given the fans' hum there and the
   robot's own noise. A program that runs finds 0 in `left_ear` or `right_ear` for a sound below that
   ear's threshold, and the true loudness for any other, at each of its instructions.
+- In every tick, a robot that tries a step takes it or bumps, just as the rules say, judged from where
+  all the robots in its game stood as the tick began. It goes one tile at most, and never ends in a
+  wall or on another robot's tile. When its wheels try a step or a turn is only tested.
 - Given where the robots stand, the one that's chosen for a tag is in contact with no wall between,
   and one is chosen whenever there's such a robot. The quick check that skips this choice when
   nobody is next to "it" is only tested.
 - `Program.load` can't crash or hang, whatever the bytes. That covers checking and planning them.
 - Running the programs for a tick always ends, whatever they are and whatever they sense.
 
-The rest is only tested. That includes the rules of moving and bumping, the paths, the rings that
+The rest is only tested. That includes the paths, the rings that
 hold a sound back until its delay has passed, running programs, and the loop that feeds the proved
 parts. Generated games, paths and programs are compared with slow, plain versions in tests/, the
 games frame by frame. Their replays are also checked for sound that comes too soon, for a robot in a

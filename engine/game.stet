@@ -64,6 +64,8 @@ fn run_one(arena: Arena, game: Game, is_recorded: Bool) -> Replay fails GameErro
 
 fn run_all(arena: Arena, batch: [Game], is_recorded: Bool) -> List<Replay> fails BatchError {
   for index, game in batch {
+    invariant every checked in batch[..index] { checked.can_start(arena) }
+
     check_starts(arena, game) catch error { fail BatchError { game: index, error } }
   }
 
@@ -81,7 +83,17 @@ fn run_all(arena: Arena, batch: [Game], is_recorded: Bool) -> List<Replay> fails
   replays
 }
 
+// One of the robots is "it", and each starts on an open tile of its own.
+pub spec fn Game.can_start(self, arena: Arena) -> Bool {
+  @first_it < @robots.size and every index, robot in @robots {
+    arena.floor.is_floor(robot.place.x, robot.place.y)
+      and every earlier in 0..index { @robots[earlier].place != robot.place }
+  }
+}
+
 fn check_starts(arena: Arena, game: Game) {
+  claim succeeds == game.can_start(arena)
+
   if game.first_it >= game.robots.size { fail GameError.first_it_is_missing }
   for index, robot in game.robots {
     if not arena.floor.is_open(robot.place) { fail GameError.not_on_floor(index) }

@@ -2,19 +2,24 @@
 //
 // A tick has four phases: moving, tagging, making noise, and listening and thinking. Every robot
 // finishes one phase before any begins the next, which is what makes them act at the same instant.
+part proofs/heat
+
 import random
 import ./air { Air }
 import ./arena { Arena }
 import ./decibels { Level }
 import ./ears { Hearing, StereoRows }
-import ./floor { Direction }
+import ./floor { Direction, Place }
 import ./game { Game, Robot }
 import ./lanes { LaneCount, Picks, Row, block_count, block_size, every_lane, page_size }
 import ./machine { Machines, Readings }
-import ./motion { Bodies, Flag, Speed, Traffic }
+import ./motion { Bodies, Flag, Speed }
+import ./moves as rules
+import ./paths { Spot }
 import ./replay { Frame, Outcome, Replay, Tag }
 import ./seats as seating { Seat }
 import ./tagging { Pose }
+import ./traffic { Traffic }
 
 const loudest_chirp = 100
 
@@ -63,8 +68,25 @@ spec fn Heat.has_whole_pages(self) -> Bool {
     and every page, bodies in @bodies { @machines[page].size() == bodies.count }
 }
 
-// The games' starts have to be sound. A replay has no frames unless `is_recorded` is set.
+spec fn Heat.seats(self) -> [Seat] { @traffic.seats }
+
+// Where each robot stands.
+spec fn Heat.places(self, arena: Arena) -> [Place] {
+  motion.places_of(arena.squares, @bodies, @seats().size)
+}
+
+// What's so between any two ticks.
+spec fn Heat.is_sound(self, arena: Arena) -> Bool {
+  @has_whole_pages()
+    and motion.have_robots(@bodies, @seats().size)
+    and @traffic.tracks(arena.floor, @places(arena))
+    and rules.are_apart(arena.floor, @seats(), @places(arena))
+}
+
+// A replay has no frames unless `is_recorded` is set.
 pub fn run(arena: Arena, games: [Game], is_recorded: Bool) -> List<Replay> {
+  proved require every game in games { game.can_start(arena) }
+
   ticks = games.map(game => game.ticks).max() else 0
   var heat = Heat.new(arena, games, ticks)
   if is_recorded {
@@ -72,7 +94,7 @@ pub fn run(arena: Arena, games: [Game], is_recorded: Bool) -> List<Replay> {
   }
 
   for tick in 0..ticks {
-    invariant heat.has_whole_pages()
+    invariant heat.is_sound(arena)
 
     heat.play_tick(arena, tick)
     if is_recorded { heat.record(arena, tick) }
@@ -89,8 +111,15 @@ pub fn run(arena: Arena, games: [Game], is_recorded: Bool) -> List<Replay> {
 
 // Every tick of every game is played by this, so its claims are the rules that are proved.
 fn Heat.play_tick(edit self, arena: Arena, tick: Size) {
-  proved require @has_whole_pages()
-  claim @has_whole_pages()
+  proved require @is_sound(arena)
+  claim @is_sound(arena) and @seats() == (old self).seats()
+
+  // All robots move from the same instant.
+  claim @has_moved_by_the_rules(old self, arena)
+
+  // No robot goes more than a tile, or ends in a wall or on another robot's tile.
+  claim rules.are_steps(arena.floor, (old self).places(arena), @places(arena))
+  claim rules.are_apart(arena.floor, @seats(), @places(arena))
 
   // Anything below the local masking threshold stays hidden from the program.
   claim @has_thresholds(@bodies.size) and @hides_masked_sounds(@bodies.size)
@@ -103,11 +132,47 @@ fn Heat.play_tick(edit self, arena: Arena, tick: Size) {
 }
 
 fn Heat.new(arena: Arena, games: [Game], ticks: Size) -> Heat {
-  claim result.has_whole_pages()
+  proved require every game in games { game.can_start(arena) }
+  claim result.is_sound(arena)
+
+  (seats, matches) = seat_robots(games)
+  robots = List.filled_by(seats.size, number => robot_in(games, seats, number))
+  places = robots.map(robot => robot.place)
+  spots = places.map(place => arena.spot(place))
+  proof start_apart(arena, games, seats, places)
+
+  var bodies = List<Bodies>(), machines = List<Machines>()
+  for page in 0..seats.size.ceil_div(page_size) {
+    invariant bodies.size == page and machines.size == page
+    invariant motion.have_robots(bodies, min(page * page_size, seats.size))
+    invariant every done in 0..page { machines[done].size() == bodies[done].count }
+    invariant every robot in 0..min(page * page_size, seats.size) {
+      motion.spot_of(bodies, robot) == spots[robot]
+    }
+
+    (first, end) = (page * page_size, min((page + 1) * page_size, seats.size))
+    bodies.push(bodies_for(arena, robots[first..end], spots[first..end]))
+    machines.push(machines_for(arena, games, seats, first, end))
+  }
+
+  prove motion.places_of(arena.squares, bodies, seats.size) == places
+  var players = bodies.map(_ => Players {})
+  for game in matches {
+    (page, lane) = lanes.locate(game.first + game.it)
+    players[page].become_it(lane, game.freeze_ticks)
+  }
+
+  traffic = Traffic.new(arena.floor, seats, places)
+  by_game = matches.map(game => copy spots[game.first..game.first + game.robots])
+  Heat { matches, bodies, players, machines, traffic, air: Air.new(arena.paths, by_game, ticks) }
+}
+
+fn seat_robots(games: [Game]) -> (List<Seat>, List<Match>) {
+  claim have_seats(games, result.0)
 
   var seats = List<Seat>(), matches = List<Match>()
   for number, game in games {
-    invariant seating.are_in_order(seats) and every seat in seats { seat.game < number }
+    invariant have_seats(games[..number], seats)
 
     matches.push(Match {
       first: seats.size,
@@ -121,26 +186,13 @@ fn Heat.new(arena: Arena, games: [Game], ticks: Size) -> Heat {
     seating.add_game(edit seats, number, game.robots.size)
   }
 
-  var bodies = List<Bodies>(), machines = List<Machines>()
-  for page in 0..seats.size.ceil_div(page_size) {
-    invariant bodies.size == page and machines.size == page
-    invariant every done in 0..page { machines[done].size() == bodies[done].count }
+  (seats, matches)
+}
 
-    (first, end) = (page * page_size, min((page + 1) * page_size, seats.size))
-    bodies.push(bodies_for(arena, games, seats, first, end))
-    machines.push(machines_for(arena, games, seats, first, end))
+spec fn have_seats(games: [Game], seats: [Seat]) -> Bool {
+  seating.are_in_order(seats) and every seat in seats {
+    seat.game < games.size and seat.end - seat.first == games[seat.game].robots.size
   }
-
-  var players = bodies.map(_ => Players {})
-  for game in matches {
-    (page, lane) = lanes.locate(game.first + game.it)
-    players[page].become_it(lane, game.freeze_ticks)
-  }
-
-  places = games.map(game => game.robots.map(robot => robot.place))
-  spots = places.map(game => game.map(place => arena.spot(place)))
-  traffic = Traffic.new(arena.floor, places)
-  Heat { matches, bodies, players, machines, traffic, air: Air.new(arena.paths, spots, ticks) }
 }
 
 inline fn robot_in(games: [Game], seats: [Seat], number: Size) -> read Robot {
@@ -149,19 +201,18 @@ inline fn robot_in(games: [Game], seats: [Seat], number: Size) -> read Robot {
   games[seats[number].game].robots[number - seats[number].first]
 }
 
-// Makes the page that has the robots from `first` up to `end`.
-fn bodies_for(arena: Arena, games: [Game], seats: [Seat], first: Size, end: Size) -> Bodies {
-  claim result.count == end - first
+fn bodies_for(arena: Arena, robots: [read Robot], spots: [Spot]) -> Bodies {
+  claim result.count == spots.size and every lane, spot in spots { result.spots[lane] == spot }
 
-  var bodies = Bodies { count: end - first }
-  for number in first..end {
-    robot = robot_in(games, seats, number)
-    bodies.put(u8(number - first), arena.squares, arena.spot(robot.place), robot.heading)
+  var bodies = Bodies { count: spots.size }
+  for lane, spot in spots {
+    bodies.put(u8(lane), arena.squares, spot, robots[lane].heading)
   }
 
   bodies
 }
 
+// Makes the page that has the robots from `first` up to `end`.
 fn machines_for(arena: Arena, games: [Game], seats: [Seat], first: Size, end: Size) -> Machines {
   from games
   require first <= end
@@ -185,7 +236,37 @@ fn Players.become_it(edit self, lane: u8, freeze_ticks: u8) {
   @frozen[lane] = freeze_ticks
 }
 
+// Each robot that tried a step has taken it or has bumped, just as the rules say, going by where
+// they all stood before.
+spec fn Heat.has_moved_by_the_rules(self, before: Heat, arena: Arena) -> Bool {
+  moves = motion.moves_of(arena.squares, before.bodies, @bodies, @seats().size)
+  rules.lead_to(arena.floor, @seats(), moves, @places(arena)) and every robot, move in moves {
+    move.to == move.from
+      or motion.has_bumped(@bodies, robot) != rules.can_go(arena.floor, @seats(), moves, robot)
+  }
+}
+
 simd fn Heat.move_robots(edit self, arena: Arena) {
+  proved require @is_sound(arena)
+  claim @is_sound(arena) and @seats() == (old self).seats()
+  claim @has_moved_by_the_rules(old self, arena)
+  claim rules.are_steps(arena.floor, (old self).places(arena), @places(arena))
+
+  @drive()
+  spec driven = @bodies
+  spec moves = motion.moves_of(arena.squares, driven, driven, @seats().size)
+  prove @places(arena) == (old self).places(arena)
+  @traffic.settle(proof_only(arena.floor), arena.squares, edit @bodies)
+  prove moves == motion.moves_of(arena.squares, old @bodies, @bodies, @seats().size)
+  proof rules.do_no_harm(arena.floor, @seats(), (old self).places(arena), moves, @places(arena))
+}
+
+// Turns every robot's wheels, which leaves them all where they are.
+inline fn Heat.drive(edit self) {
+  claim @players.size == old @players.size and every page, bodies in @bodies {
+    bodies.spots == (old @bodies)[page].spots and bodies.count == (old @bodies)[page].count
+  }
+
   for page, edit bodies in @bodies {
     edit players = @players[page]
     orders = @machines[page].orders
@@ -202,8 +283,6 @@ simd fn Heat.move_robots(edit self, arena: Arena) {
       }
     }
   }
-
-  @traffic.settle(arena.squares, edit @bodies)
 }
 
 simd fn Heat.tag(edit self, arena: Arena, tick: Size) {

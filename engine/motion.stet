@@ -1,6 +1,7 @@
-// How wheels move robots, and what stops them.
+// How wheels move robots. What stops them is in traffic.stet.
 import ./floor { Direction, Floor, Place }
 import ./lanes { Lane, LaneCount, Marks, Picks, Row, page_size }
+import ./moves { Move }
 import ./paths { Paths, Spot }
 import ./survey { diagonal_step, straight_step }
 
@@ -38,9 +39,9 @@ pub type Heading = u16 where it < 8
 pub type Flag = u16 where it <= 1
 
 // The way that a robot is trying to step, if it's a heading.
-type Way = u16 where it <= staying
+pub type Way = u16 where it <= staying
 
-const staying = 8
+pub const staying = 8
 
 // A page of robots. `has_moved` is set if one turned or tried to step in this tick, `trying` has
 // those that tried, and `stepped` those that did.
@@ -151,119 +152,75 @@ fn square_at(spot: Size, floor: Floor, paths: Paths) -> Square {
 pub fn Square.place(self) -> Place { Place { x: @x, y: @y } }
 
 pub fn Bodies.put(edit self, lane: Lane, squares: [Square], spot: Spot, heading: Direction) {
+  claim @spots == (old @spots).with_item_at(lane, spot)
+
   @spots[lane] = spot
   @headings[lane] = u16(Int(heading))
   @is_on_rug[lane] = u16(squares[spot].is_rug)
 }
 
-// A place as one number. Each game has a floor of its own, with a margin, and the rows are so far
-// apart that two cells add up to a different number for each midpoint.
-type Cell = i32 where -(1 << 29) < it < 1 << 29
-
-// Cells are compared this many at a time.
-const chunk_size = 8
-
-// No robot is near this.
-const nowhere = -(1 << 28)
-
-// Where each robot of a heat stands as a tick begins, and where it's trying to go, which may be the
-// same cell. `firsts` has the first robot of each one's game, and no game is longer than `chunks`.
-// The lists of cells have that much to spare at their ends.
-pub type Traffic {
-  from: List<Cell>,
-  to: List<Cell>,
-  firsts: List<u16>,
-  chunks: Size,
-  stride: Cell,
-  steps: [Cell; staying + 1],
+// The pages have this many robots, and only the last page may have room for more.
+pub spec fn have_robots(pages: [Bodies], robots: Int) -> Bool {
+  0 <= robots <= pages.size * page_size
+    and every page, bodies in pages { bodies.count == min(robots - page * page_size, page_size) }
 }
 
-// Takes the places that the robots start on, by game.
-pub fn Traffic.new(floor: Floor, starts: [List<Place>]) -> Traffic {
-  stride = 2 * (floor.width + 2)
-  var cells = List<Cell>(), firsts = List<u16>(), steps = [Cell(0); staying + 1]
-  for game, places in starts {
-    firsts.grow_by(places.size, u16(cells.size))
-    for place in places {
-      cells.push(i32((game * (floor.height + 2) + place.y) * stride + place.x))
-    }
-  }
-
-  for at, way in Direction.all { steps[at] = i32(way.dy * stride + way.dx) }
-  chunks = (starts.map(places => places.size).max() else 0).ceil_div(chunk_size)
-  cells.grow_by(chunks * chunk_size, nowhere)
-  Traffic { from: cells, to: cells, firsts, chunks, stride: i32(stride), steps }
-}
-
-// Takes each robot's step, or presses its bumper. Every move is judged before any is made, so it
-// makes no difference which robot comes first.
-pub inline fn Traffic.settle(edit self, squares: [Square], edit pages: [Bodies]) {
-  for page, edit bodies in pages {
-    bodies.moved = lanes.mark(bodies.count, lane => bodies.has_moved[lane] == 1)
-    bodies.trying.pick(bodies.count, lanes.mark(bodies.count, lane => bodies.ways[lane] != staying))
-    for lane in bodies.trying.all() {
-      robot = page * page_size + lane
-      @to[robot] = @from[robot] + @steps[bodies.ways[lane]]
-    }
-  }
-
-  for page, edit bodies in pages {
-    for lane in bodies.trying.all() {
-      spot = bodies.spots[lane]
-      next = squares[spot].neighbors[bodies.ways[lane]]
-      is_blocked = (next == spot) | @is_in_the_way(page * page_size + lane)
-      bodies.is_bumped[lane] = u16(is_blocked)
-      bodies.spots[lane] = [next, spot][Int(is_blocked)]
-    }
-  }
-
-  for page, edit bodies in pages {
-    var count = 0
-    for lane in bodies.trying.all() {
-      robot = page * page_size + lane
-      cell = [@to[robot], @from[robot]][bodies.is_bumped[lane]]
-      (@from[robot], @to[robot]) = (cell, cell)
-      bodies.is_on_rug[lane] = u16(squares[bodies.spots[lane]].is_rug)
-      bodies.stepped.lanes[count] = lane
-      count += 1 - bodies.is_bumped[lane]
-    }
-
-    bodies.stepped.count = count
+pub spec fn spot_of(pages: [Bodies], robot: Int) -> Spot {
+  if 0 <= robot < pages.size * page_size {
+    pages[robot / page_size].spots[robot % page_size]
+  } else {
+    0
   }
 }
 
-// Whether another robot is on the tile that this one wants, wants it too, or would meet it halfway.
-// Two moves meet if they have the same midpoint, as the two diagonals of a square do.
-inline fn Traffic.is_in_the_way(self, robot: Size) -> Bool {
-  (from, to) = (@from[robot], @to[robot])
-  var clashes = 0
-  for chunk in 0..@chunks {
-    start = @firsts[robot] + chunk * chunk_size
-    (froms, tos) = (@from[start..start + chunk_size], @to[start..start + chunk_size])
-    var mask: u8 = 0
-    for k in 0..chunk_size {
-      does_clash = (to == froms[k]) | (to == tos[k]) | (from + to == froms[k] + tos[k])
-      mask |= if does_clash { u8(1) << k } else { 0 }
-    }
-
-    clashes += mask.count_ones()
+pub spec fn way_of(pages: [Bodies], robot: Int) -> Way {
+  if 0 <= robot < pages.size * page_size {
+    pages[robot / page_size].ways[robot % page_size]
+  } else {
+    staying
   }
-
-  clashes > 1  // A move clashes with itself.
 }
 
-// Whether there's a robot on any of the eight tiles around this one, whatever walls there are.
-pub inline fn Traffic.has_neighbor(self, robot: Size) -> Bool {
-  own = @from[robot]
-  var mask: u8 = 0
-  for chunk in 0..@chunks {
-    start = @firsts[robot] + chunk * chunk_size
-    cells = @from[start..start + chunk_size]
-    for k in 0..chunk_size {
-      gap = i32((cells[k] - own).abs())
-      mask |= if (gap == 1) | ((gap - @stride).abs() <= 1) { u8(1) << k } else { 0 }
-    }
+pub spec fn has_bumped(pages: [Bodies], robot: Int) -> Bool {
+  0 <= robot < pages.size * page_size and pages[robot / page_size].is_bumped[robot % page_size] == 1
+}
+
+pub spec fn place_at(squares: [Square], spot: Spot) -> Place {
+  if spot < squares.size { squares[spot].place() } else { Place { x: -1, y: -1 } }
+}
+
+// Where each robot stands.
+pub spec fn places_of(squares: [Square], pages: [Bodies], robots: Int) -> [Place] {
+  opaque
+
+  claim result.size == max(robots, 0)
+  claim every robot in 0..robots { result[robot] == place_at(squares, spot_of(pages, robot)) }
+
+  range_list(0, robots).map(robot => place_at(squares, spot_of(pages, robot)))
+}
+
+pub spec fn move_from(squares: [Square], spot: Spot, way: Way) -> Move {
+  claim result.from.is_near(result.to)
+
+  from = place_at(squares, spot)
+  if way == staying { return Move { from, to: from } }
+  Move { from, to: Place { x: from.x + Direction.all[way].dx, y: from.y + Direction.all[way].dy } }
+}
+
+// The moves that the robots have tried in a tick, by their bodies before and after it.
+pub spec fn moves_of(squares: [Square], before: [Bodies], after: [Bodies], robots: Int) -> [Move] {
+  opaque
+
+  claim result.size == max(robots, 0)
+  claim every robot in 0..robots {
+    result[robot] == move_from(squares, spot_of(before, robot), way_of(after, robot))
   }
 
-  mask != 0
+  range_list(0, robots)
+    .map(robot => move_from(squares, spot_of(before, robot), way_of(after, robot)))
+}
+
+// Each robot that has changed its spot is among those that have stepped.
+pub spec fn Bodies.lists_steps(self, before: Row<Spot>) -> Bool {
+  every lane in 0..@count { @spots[lane] == before[lane] or @stepped.all().has(u8(lane)) }
 }

@@ -1,9 +1,11 @@
 import random
+import ./seats { Seat }
+import ./traffic { Traffic }
 
 fn at(x: Int, y: Int) -> Place { Place { x, y } }
 
 // Some robots on a floor, with nothing but their bodies.
-data Yard { squares: List<Square>, traffic: Traffic, pages: List<Bodies> }
+data Yard { floor: Floor, squares: List<Square>, traffic: Traffic, pages: List<Bodies> }
 
 // A game refuses such a start before it has any bodies, and so does a yard.
 data BadStart {}
@@ -18,12 +20,18 @@ fn Yard.new(drawing: Str, starts: [(Place, Direction)]) -> Yard {
     bodies.put(u8(lane), squares, paths.spot(floor.id(place)), heading)
   }
 
-  Yard { squares, traffic: Traffic.new(floor, [starts.map(start => start.0)]), pages: [bodies] }
+  seats = List.filled(starts.size, Seat { game: 0, first: 0, end: starts.size })
+  Yard {
+    floor,
+    squares,
+    traffic: Traffic.new(floor, seats, starts.map(start => start.0)),
+    pages: [bodies],
+  }
 }
 
 fn Yard.drive(edit self, left: i16, right: i16) {
   @pages[0].drive(0, speed_for(left), speed_for(right))
-  @traffic.settle(@squares, edit @pages)
+  @traffic.settle(proof_only(@floor), @squares, edit @pages)
 }
 
 fn Yard.place(self, lane: Int = 0) -> Place { @squares[@pages[0].spots[lane]].place() }
@@ -70,8 +78,6 @@ test "faster motors are louder, and a rug muffles them" {
   expect motor_noise(7, -7, true) == 62
 }
 
-data Move { from: Place, to: Place }
-
 // Makes some moves at once. Each is a step or none.
 fn after(drawing: Str, moves: [Move]) -> Yard {
   var yard = Yard.new(drawing, moves.map(move => (move.from, Direction.north)))
@@ -80,7 +86,7 @@ fn after(drawing: Str, moves: [Move]) -> Yard {
     yard.pages[0].ways[lane] = u16(way else staying)
   }
 
-  yard.traffic.settle(yard.squares, edit yard.pages)
+  yard.traffic.settle(proof_only(yard.floor), yard.squares, edit yard.pages)
   yard
 }
 

@@ -19,9 +19,18 @@ pub fn add_game(edit seats: List<Seat>, game: Size, robots: Size) {
     if robot < old seats.size {
       seat == (old seats)[robot]
     } else {
-      seat.game == game and seat.first == old seats.size
+      seat == Seat { game, first: old seats.size, end: seats.size }
     }
   }
 
   seats.grow_by(robots, Seat { game, first: seats.size, end: seats.size + robots })
+}
+
+pub proof fn share_a_game(seats: [Seat], a: Int, b: Int) {
+  require are_in_order(seats), 0 <= a < seats.size, 0 <= b < seats.size
+  claim if seats[a].game == seats[b].game { seats[a] == seats[b] }
+
+  (own, other) = (seats[a], seats[b])
+  prove seats[own.first].game == own.game and seats[own.end - 1].game == own.game
+  prove seats[other.first].game == other.game and seats[other.end - 1].game == other.game
 }
