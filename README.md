@@ -130,9 +130,8 @@ Proved, for every input:
 - In every tick, a robot that tries a step takes it or bumps, just as the rules say, judged from where
   all the robots in its game stood as the tick began. It goes one tile at most, and never ends in a
   wall or on another robot's tile. When its wheels try a step or a turn is only tested.
-- Given where the robots stand, the one that's chosen for a tag is in contact with no wall between,
-  and one is chosen whenever there's such a robot. The quick check that skips this choice when
-  nobody is next to "it" is only tested.
+- In every tick that "it" is free, it tags a robot just when one is in contact with no wall between,
+  and that's the kind of robot that it tags. Which of several it picks is only tested.
 - `Program.load` can't crash or hang, whatever the bytes. That covers checking and planning them.
 - Running the programs for a tick always ends, whatever they are and whatever they sense.
 

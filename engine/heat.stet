@@ -9,7 +9,7 @@ import ./air { Air }
 import ./arena { Arena }
 import ./decibels { Level }
 import ./ears { Hearing, StereoRows }
-import ./floor { Direction, Place }
+import ./floor { Direction, Floor, Place }
 import ./game { Game, Robot }
 import ./lanes { LaneCount, Picks, Row, block_count, block_size, every_lane, page_size }
 import ./machine { Machines, Readings }
@@ -75,12 +75,23 @@ spec fn Heat.places(self, arena: Arena) -> [Place] {
   motion.places_of(arena.squares, @bodies, @seats().size)
 }
 
+// Each game's robots are those that have its seats, and one of them is "it".
+spec fn are_seated(matches: [Match], seats: [Seat]) -> Bool {
+  every number, game in matches {
+    end = game.first + game.robots
+    game.it < game.robots and end <= seats.size and every robot in game.first..end {
+      seats[robot] == Seat { game: number, first: game.first, end }
+    }
+  }
+}
+
 // What's so between any two ticks.
 spec fn Heat.is_sound(self, arena: Arena) -> Bool {
   @has_whole_pages()
     and motion.have_robots(@bodies, @seats().size)
     and @traffic.tracks(arena.floor, @places(arena))
     and rules.are_apart(arena.floor, @seats(), @places(arena))
+    and are_seated(@matches, @seats())
 }
 
 // A replay has no frames unless `is_recorded` is set.
@@ -124,6 +135,9 @@ fn Heat.play_tick(edit self, arena: Arena, tick: Size) {
   // Anything below the local masking threshold stays hidden from the program.
   claim @has_thresholds(@bodies.size) and @hides_masked_sounds(@bodies.size)
 
+  // There's a tag just when "it" is free, and in contact with a robot with no wall between them.
+  claim have_tagged(old @matches, @matches, arena.floor, @places(arena), tick)
+
   @move_robots(arena)
   @tag(arena, tick)
   @make_noise(tick)
@@ -133,7 +147,13 @@ fn Heat.play_tick(edit self, arena: Arena, tick: Size) {
 
 fn Heat.new(arena: Arena, games: [Game], ticks: Size) -> Heat {
   proved require every game in games { game.can_start(arena) }
-  claim result.is_sound(arena)
+  claim result.is_sound(arena) and result.matches.size == games.size
+  claim every number, game in games {
+    own = result.matches[number]
+    own.robots == game.robots.size and every index, robot in game.robots {
+      result.places(arena)[own.first + index] == robot.place
+    }
+  }
 
   (seats, matches) = seat_robots(games)
   robots = List.filled_by(seats.size, number => robot_in(games, seats, number))
@@ -168,11 +188,16 @@ fn Heat.new(arena: Arena, games: [Game], ticks: Size) -> Heat {
 }
 
 fn seat_robots(games: [Game]) -> (List<Seat>, List<Match>) {
+  proved require every game in games { game.first_it < game.robots.size }
   claim have_seats(games, result.0)
+    and are_seated(result.1, result.0)
+    and result.1.size == games.size
 
   var seats = List<Seat>(), matches = List<Match>()
   for number, game in games {
     invariant have_seats(games[..number], seats)
+      and are_seated(matches, seats)
+      and matches.size == number
 
     matches.push(Match {
       first: seats.size,
@@ -285,11 +310,54 @@ inline fn Heat.drive(edit self) {
   }
 }
 
+spec fn have_tagged(
+  before: [Match],
+  after: [Match],
+  floor: Floor,
+  places: [Place],
+  tick: Int,
+) -> Bool {
+  after.size == before.size
+    and every number, game in before { game.has_tagged(after[number], floor, places, tick) }
+}
+
+// If "it" was free and could tag someone, one such robot has been tagged and is now "it". Otherwise
+// nothing has changed.
+spec fn Match.has_tagged(self, after: Match, floor: Floor, places: [Place], tick: Int) -> Bool {
+  is_free = @thaws_at <= tick < @ticks
+  if not is_free or every robot in 0..@robots { not @can_tag(robot, floor, places) } {
+    return after == self
+  }
+
+  @can_tag(after.it, floor, places)
+    and after.tags.size == @tags.size + 1
+    and after.tags[..@tags.size] == @tags
+    and after.tags[@tags.size].tick == tick
+    and after.tags[@tags.size].tagger == @it
+    and after.tags[@tags.size].tagged == after.it
+    and after.thaws_at == tick + 1 + @freeze_ticks
+    and after == Match { ..self, it: after.it, thaws_at: after.thaws_at, tags: after.tags }
+}
+
+spec fn Match.can_tag(self, robot: Int, floor: Floor, places: [Place]) -> Bool {
+  0 <= robot < @robots
+    and @first + max(@it, robot) < places.size
+    and tagging.can_tag(floor, places[@first + @it], places[@first + robot])
+}
+
 simd fn Heat.tag(edit self, arena: Arena, tick: Size) {
-  for edit game in @matches {
+  spec places = (old self).places(arena)
+  proved require @is_sound(arena)
+  claim @is_sound(arena) and have_tagged(old @matches, @matches, arena.floor, places, tick)
+
+  for number, edit game in @matches {
+    invariant have_tagged((old @matches)[..number], @matches[..number], arena.floor, places, tick)
+    invariant @matches[number..] == (old @matches)[number..] and @players.size == old @players.size
+
     is_playing = (game.thaws_at <= tick) & (tick < game.ticks)
-    if is_playing & @traffic.has_neighbor(game.first + game.it) {
-      game.tag_if_touching(arena, tick, @bodies, edit @players)
+    it = game.first + game.it
+    if is_playing & @traffic.has_neighbor(proof_only(arena.floor), proof_only(places), it) {
+      game.tag_if_touching(arena, tick, @bodies, edit @players, proof_only(places))
     }
   }
 }
@@ -300,13 +368,21 @@ fn Match.tag_if_touching(
   tick: Size,
   bodies: [Bodies],
   edit players: [Players],
+  places: ProofOnly<List<Place>>,
 ) {
+  proved require @thaws_at <= tick < @ticks and @it < @robots and @first + @robots <= places.size
+  proved require places == motion.places_of(arena.squares, bodies, places.size)
+  proved require motion.have_robots(bodies, places.size)
+  proved require every place in places { arena.floor.is_floor(place.x, place.y) }
+  claim (old self).has_tagged(self, arena.floor, places, tick)
+
   poses = List.filled_by(@robots, robot => {
     (page, lane) = lanes.locate(@first + robot)
     place = arena.squares[bodies[page].spots[lane]].place()
     Pose { place, heading: Direction.all[bodies[page].headings[lane]] }
   })
 
+  prove every robot, pose in poses { pose.place == places[@first + robot] }
   tagged = tagging.tagged_robot(arena.floor, poses, @it) else return
   @tags.push(Tag { tick, tagger: @it, tagged, place: poses[tagged].place })
   (old_page, old_lane) = lanes.locate(@first + @it)

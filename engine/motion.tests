@@ -152,7 +152,7 @@ test "a robot steps just when nothing blocks it, and never into a wall or a robo
     own = ends[robot]
     expect own == if can_go(floor, moves, robot) { move.to } else { move.from }
     expect yard.is_bumped(robot) == (own != move.to)
-    expect yard.traffic.has_neighbor(robot)
+    expect yard.traffic.has_neighbor(proof_only(floor), proof_only(ends), robot)
       == ends.any(other => max((other.x - own.x).abs(), (other.y - own.y).abs()) == 1)
   }
 }

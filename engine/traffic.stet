@@ -343,13 +343,30 @@ inline fn Traffic.is_in_the_way(self, robot: Size) -> Bool {
 }
 
 // Whether there's a robot on any of the eight tiles around this one, whatever walls there are.
-pub inline fn Traffic.has_neighbor(self, robot: Size) -> Bool {
+pub inline fn Traffic.has_neighbor(
+  self,
+  floor: ProofOnly<Floor>,
+  places: ProofOnly<List<Place>>,
+  robot: Size,
+) -> Bool {
+  proved require @tracks(floor, places) and robot < places.size
+  claim every other in @seats[robot].first..@seats[robot].end {
+    if places[other] != places[robot] and places[other].is_near(places[robot]) { result }
+  }
+
+  proof neighbors_are_next(self, floor, places, robot)
   own = @from[robot]
   var mask: u8 = 0
   for chunk in 0..@chunks {
+    invariant (mask != 0) == any other in @firsts[robot]..@firsts[robot] + chunk * chunk_size {
+      @are_next(robot, other)
+    }
+
     start = @firsts[robot] + chunk * chunk_size
     cells = @from[start..start + chunk_size]
     for k in 0..chunk_size {
+      invariant (mask != 0) == any other in @firsts[robot]..start + k { @are_next(robot, other) }
+
       gap = i32((cells[k] - own).abs())
       mask |= if (gap == 1) | ((gap - @stride).abs() <= 1) { u8(1) << k } else { 0 }
     }

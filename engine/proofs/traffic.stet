@@ -173,3 +173,18 @@ spec fn Traffic.has_followed(
   @from[robot] == (if is_trying and not is_bumped { to } else { from })
     and @to[robot] == if is_trying and is_bumped { from } else { to }
 }
+
+spec fn Traffic.are_next(self, robot: Int, other: Int) -> Bool {
+  if not 0 <= robot < @from.size or not 0 <= other < @from.size { return false }
+  gap = max(@from[other] - @from[robot], @from[robot] - @from[other])
+  gap == 1 or -1 <= gap - @stride <= 1
+}
+
+proof fn neighbors_are_next(traffic: Traffic, floor: Floor, places: [Place], robot: Int) {
+  require traffic.tracks(floor, places), 0 <= robot < places.size
+  claim every other in traffic.seats[robot].first..traffic.seats[robot].end {
+    if places[other] != places[robot] and places[other].is_near(places[robot]) {
+      traffic.are_next(robot, other)
+    }
+  }
+}
