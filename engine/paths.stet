@@ -23,6 +23,10 @@ pub type Paths {
   overflows: List<List<u8>>,
   pub readonly longest_delay: u16,
 }
+  claim every link in @links { link.journey & 255 <= @longest_delay }
+  claim every bytes in @overflows {
+    every high in bytes { 256 * high <= @longest_delay }
+  }
 
 // Each open tile has a spot of its own, and each spot is an open tile's.
 pub spec fn Paths.numbers(self, floor: Floor) -> Bool {
@@ -69,7 +73,20 @@ pub fn Paths.new(floor: Floor) -> Paths {
     survey.link(tiles[first..end], tiles[..end], edit part)
   })
 
+  prove every found in findings {
+    every high in found.overflows { 256 * high <= found.longest_delay }
+  }
+
+  prove every group, found in findings {
+    every at in bounds[group]..bounds[group + 1] { links[at].journey & 255 <= found.longest_delay }
+  }
+
   longest_delay = findings.map(found => found.longest_delay).max() else 0
+  prove every found in findings { found.longest_delay <= longest_delay }
+  prove every group in 0..=group_count {
+    every at in 0..bounds[group] { links[at].journey & 255 <= longest_delay }
+  }
+
   Paths { spots, tiles, links, overflows: findings.map(found => found.overflows), longest_delay }
 }
 
@@ -130,11 +147,15 @@ pub inline fn Paths.has_overflows(self) -> Bool { @longest_delay > 255 }
 
 // The part of a delay that doesn't fit in its link.
 pub fn Paths.overflow(self, a: Spot, b: Spot) -> u16 {
+  claim result == @high_delay(a, b)
+
   bytes = @overflows[group_of(a, b)]
   if bytes.is_empty() { 0 } else { u16(bytes[place_in_group(a, b)]) << 8 }
 }
 
 pub inline fn route_of(link: Link, overflow: u16, listener: Spot, source: Spot) -> Route {
+  claim if overflow % 256 == 0 { result.delay == overflow + (link.journey & 255) }
+
   bearings = link.bearings >> if listener > source { 8 } else { 0 }
   Route {
     delay: (link.journey & 255) | overflow,
@@ -143,7 +164,28 @@ pub inline fn route_of(link: Link, overflow: u16, listener: Spot, source: Spot) 
   }
 }
 
+// The two parts of a delay, as the table has them.
+pub spec fn Paths.low_delay(self, a: Spot, b: Spot) -> u16 {
+  claim result <= min(@longest_delay, 255)
+
+  if @links.get(link_between(a, b)) is some(link) { link.journey & 255 } else { 0 }
+}
+
+pub spec fn Paths.high_delay(self, a: Spot, b: Spot) -> u16 {
+  claim result <= @longest_delay and result % 256 == 0
+
+  bytes = @overflows.get(group_of(a, b)) else return 0
+  256 * u16(bytes.get(place_in_group(a, b)) else 0)
+}
+
+// The ticks that a sound takes, which is what `Arena.sound_path` tells a player.
+pub spec fn Paths.delay(self, listener: Spot, source: Spot) -> Int {
+  @high_delay(listener, source) + @low_delay(listener, source)
+}
+
 // The answer means nothing unless the two spots are connected.
 pub fn Paths.route(self, listener: Spot, source: Spot) -> Route {
+  claim result.delay == @delay(listener, source)
+
   route_of(@links[link_between(listener, source)], @overflow(listener, source), listener, source)
 }

@@ -23,6 +23,12 @@ pub data Link { journey: u16, bearings: u16 }
 // `overflows` has the high byte of each link's delay, unless they're all 0.
 pub data Findings { longest_delay: u16, overflows: List<u8> }
 
+// Neither part of any delay is longer than this.
+pub spec fn are_within(links: [Link], overflows: [u8], longest: Int) -> Bool {
+  (every link in links { link.journey & 255 <= longest })
+    and every high in overflows { 256 * high <= longest }
+}
+
 // A step that a wall blocks leads back to the tile itself.
 data Junction { neighbors: [TileId; 8], x: u16, y: u16, is_rug: Bool }
 
@@ -72,6 +78,10 @@ inline fn step_length(way: Int) -> u32 {
 
 // Fills in a row of links for each of `tiles`, with a link to each of the group's tiles.
 pub fn Survey.link(self, group: [TileId], tiles: [TileId], edit links: [Link]) -> Findings {
+  claim if are_within(old links, [], 0) {
+    are_within(links, result.overflows, result.longest_delay)
+  }
+
   @write_links(@search(group), group, tiles, edit links)
 }
 
@@ -152,6 +162,10 @@ simd fn Survey.write_links(
   tiles: [TileId],
   edit links: [Link],
 ) -> Findings {
+  claim if are_within(old links, [], 0) {
+    are_within(links, result.overflows, result.longest_delay)
+  }
+
   var xs = [u16(0); group_size], ys = [u16(0); group_size]
   for lane, tile in group {
     (xs[lane], ys[lane]) = (@junctions[tile].x, @junctions[tile].y)
@@ -159,6 +173,8 @@ simd fn Survey.write_links(
 
   var longest: u32 = 0, overflows = List<u8>()
   for row, tile in tiles {
+    invariant if are_within(old links, [], 0) { are_within(links, overflows, longest) }
+
     here = @junctions[tile]
     costs = trails[tile].costs
     var arrivals = [u32(0); group_size]
