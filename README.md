@@ -124,6 +124,8 @@ In text, `name:` marks a label and `#` begins a comment. An operand x or y is a 
 
 ## What's proved, and what's tested
 Proved, for every input:
+- In every tick, what reaches an ear is silence, or no louder than a noise of another robot in the
+  game whose path's delay has passed. The delays themselves are only tested.
 - In every tick, each ear's threshold follows the masking rule, given the fans' hum there and the
   robot's own noise. A program that runs finds 0 in `left_ear` or `right_ear` for a sound below that
   ear's threshold, and the true loudness for any other, at each of its instructions.
@@ -135,8 +137,7 @@ Proved, for every input:
 - `Program.load` can't crash or hang, whatever the bytes. That covers checking and planning them.
 - Running the programs for a tick always ends, whatever they are and whatever they sense.
 
-The rest is only tested. That includes the paths, the rings that
-hold a sound back until its delay has passed, running programs, and the loop that feeds the proved
+The rest is only tested. That includes the paths, running programs, and the loop that feeds the proved
 parts. Generated games, paths and programs are compared with slow, plain versions in tests/, the
 games frame by frame. Their replays are also checked for sound that comes too soon, for a robot in a
 wall or on another's tile, and for any change when the robots are listed in another order or the

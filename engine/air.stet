@@ -7,12 +7,17 @@
 //
 // A cursor remembers the routes of the noises on each side of it. They only have to be looked up
 // again when the listener has stepped, or when a noise comes from a new spot.
+
+part proofs/air
+
 import ./decibels { Level }
 import ./ears { StereoRows, shadows, shadows_at }
 import ./floor { most_tiles }
+import ./history { History, Sound }
 import ./lanes { Lane, LaneCount, Marks, Picks, Row, block_count, block_size, page_size }
 import ./motion { Bodies }
 import ./paths { Paths, Route, Spot }
+import ./seats as seating { Seat }
 import ./survey { Link }
 
 // A noise's spot, with its loudness in the byte above.
@@ -52,40 +57,119 @@ inline fn Rings.place(self, tick: u16, robot: u16) -> u32 {
 // the lanes whose next noise has just come from a new spot.
 pub type Air { rings: Rings, pages: List<List<Cursors>>, moved: List<Picks>, picks: Picks }
 
-// Takes the spots that the robots start on, by game. Robots are numbered straight through them.
-pub fn Air.new(table: Paths, starts: [List<Spot>], ticks: Size) -> Air {
-  robots = starts.sum(game => game.size)
-  var pages = List.filled(robots.ceil_div(page_size), List<Cursors>()), first = 0
-  for game in starts {
-    for listener, _ in game {
-      robot = first + listener
-      add_cursors(edit pages[robot / page_size], table, game, first, listener)
-    }
+// The rings have the noises from before a tick, on the pages from `page` on, and that tick's too on
+// those before it.
+pub spec fn Air.remembers(self, table: Paths, past: History, tick: Int, page: Int) -> Bool {
+  @rings.are_sized(table, past) and every robot in 0..past.seats.size {
+    @rings.remember(past, robot, if robot < page * page_size { tick + 1 } else { tick })
+  }
+}
 
-    first += game.size
+// The cursors are ready for a tick on the pages from `page` on, and for the next on those before
+// it.
+pub spec fn Air.is_ready(self, table: Paths, past: History, tick: Int, page: Int) -> Bool {
+  every at, sets in @pages {
+    are_ready(sets, table, past, at * page_size, if at < page { tick + 1 } else { tick })
+  }
+}
+
+spec fn are_ready(sets: [Cursors], table: Paths, past: History, first: Int, tick: Int) -> Bool {
+  every cursors in sets {
+    cursors.are_ready(table, past, first, past.seats.size - first, tick)
+  }
+}
+
+// All that the air knows is still so when a tick's sounds are added to the history.
+pub proof fn stays_ready(air: Air, table: Paths, past: History, sounds: [Sound]) {
+  spec tick = past.ticks.size
+
+  require air.remembers(table, past, tick, 0), air.is_ready(table, past, tick, 0)
+
+  claim air.remembers(table, past.followed_by(sounds), tick, 0)
+  claim air.is_ready(table, past.followed_by(sounds), tick, 0)
+
+  prove every page, sets in air.pages {
+    every cursors in sets {
+      every lane in 0..min(past.seats.size - page * page_size, page_size) {
+        cursors.at(lane).is_ready(table, past.followed_by(sounds), page * page_size + lane, tick)
+      }
+    }
+  } by {
+    cursor_stays_ready(cursors.at(lane), table, past, sounds, page * page_size + lane)
+  }
+}
+
+pub spec fn Air.page_count(self) -> Int { @pages.size }
+
+// Takes the spot that each robot starts on.
+pub fn Air.new(table: Paths, seats: [Seat], starts: [Spot], ticks: Size) -> Air {
+  spec past = History { seats, starts, length: ticks }
+  proved require seating.are_in_order(seats) and starts.size == seats.size
+  claim result.remembers(table, past, 0, 0) and result.is_ready(table, past, 0, 0)
+  claim result.page_count() == seats.size.ceil_div(page_size)
+
+  robots = seats.size
+  var pages = List<List<Cursors>>()
+  for page in 0..robots.ceil_div(page_size) {
+    invariant pages.size == page
+    invariant every at, sets in pages { are_ready(sets, table, past, at * page_size, 0) }
+
+    pages.push(cursors_for(table, seats, starts, page * page_size, proof_only(past)))
   }
 
-  ring_size = 1 << min(Int(table.longest_delay), ticks).bit_width()
+  ring_size = 1 << min(max(Int(table.longest_delay), 1), ticks).bit_width()
   noises = List.filled(ring_size * robots, Noise(0))
   rings = Rings { robots: u32(robots), tick_mask: u16(ring_size - 1), noises }
   moved = List.filled(pages.map(sets => sets.size).max() else 0, Picks {})
   Air { rings, pages, moved, picks: Picks {} }
 }
 
-fn add_cursors(edit sets: List<Cursors>, table: Paths, game: [Spot], first: Size, listener: Size) {
-  lane = (first + listener) % page_size
-  var count = 0
-  for source, spot in game {
-    // A robot can't leave its room, so a pair that has no path now never will.
-    if source == listener or not table.connects(game[listener], spot) { continue }
-    if count == sets.size { sets.push(Cursors {}) }
-    edit cursors = sets[count]
-    cursors.sources[lane] = u16(first + source)
-    cursors.is_live[lane] = 1
-    cursors.next.spots[lane] = spot
-    cursors.look_up_next(table, lane, game[listener])
-    count += 1
+// Makes the cursors for the page whose robots are numbered from `first`.
+fn cursors_for(
+  table: Paths,
+  seats: [Seat],
+  starts: [Spot],
+  first: Size,
+  past: ProofOnly<History>,
+) -> List<Cursors> {
+  proved require seating.are_in_order(seats) and starts.size == seats.size
+  proved require past.seats == seats and past.starts == starts
+  claim are_ready(result, table, past, first, 0)
+
+  prove every listener in 0..seats.size { past.accounts_for(table, listener, 0) } by {
+    history.silence_is_accounted_for(past, table, listener)
   }
+
+  var sets = List<Cursors>()
+  for listener in first..min(first + page_size, seats.size) {
+    invariant are_ready(sets, table, past, first, 0)
+
+    var count = 0
+    for source in seats[listener].first..seats[listener].end {
+      invariant are_ready(sets, table, past, first, 0)
+
+      // A robot can't leave its room, so a pair that has no path now never will.
+      if source == listener or not table.connects(starts[listener], starts[source]) { continue }
+      if count == sets.size { sets.push(Cursors {}) }
+      sets[count].start(table, listener - first, starts[listener], u16(source), starts[source])
+      count += 1
+    }
+  }
+
+  sets
+}
+
+fn Cursors.start(edit self, table: Paths, lane: Int, listener: Spot, source: u16, spot: Spot) {
+  require 0 <= lane < page_size
+  claim every other in 0..page_size { other == lane or @at(other) == (old self).at(other) }
+  claim @at(lane).source == source and @at(lane).made_at == 0 and @at(lane).last_loudness == 0
+  claim if table.has_overflows() or old @overflows[lane] == 0 {
+    @at(lane).has_delay(table, listener)
+  }
+
+  (@sources[lane], @is_live[lane], @made_at[lane]) = (source, 1, 0)
+  (@next.spots[lane], @last.loudnesses[lane]) = (spot, 0)
+  @look_up_next(table, lane, listener)
 }
 
 inline fn Noises.set_link(edit self, lane: Int, link: Link) {
@@ -106,12 +190,62 @@ inline fn Cursors.look_up_next(edit self, table: Paths, lane: Int, listener: Spo
 
 // In each tick from 0 on, every page emits once, and then every page listens once. Between ticks,
 // each robot may take one step, to a spot of its own.
-pub simd fn Air.emit(edit self, page: Size, tick: Size, spots: [Spot], loudnesses: Row<Level>) {
+pub simd fn Air.emit(
+  edit self,
+  page: Size,
+  tick: Size,
+  spots: [Spot],
+  loudnesses: Row<Level>,
+  table: ProofOnly<Paths>,
+  past: ProofOnly<History>,
+) {
   require spots.size <= page_size
+  proved require @remembers(table, past, tick, page)
+  proved require spots.size == min(past.seats.size - page * page_size, page_size)
+  proved require every lane, spot in spots {
+    past.sound(tick, page * page_size + lane) == Sound { spot, loudness: loudnesses[lane] }
+  }
 
-  start = @rings.place(u16.wrap(tick), u16(page * page_size))
-  for lane, edit noise in @rings.noises[start..start + spots.size] {
+  claim @remembers(table, past, tick, page + 1)
+  claim @page_count() == (old self).page_count()
+  claim if (old self).is_ready(table, past, tick, 0) { @is_ready(table, past, tick, 0) }
+
+  @rings.write(u16.wrap(tick), page * page_size, spots, loudnesses)
+  prove every earlier in max(tick - @rings.tick_mask, 0)..tick {
+    short(earlier) & @rings.tick_mask != short(tick) & @rings.tick_mask
+  } by {
+    recent_ticks_are_apart(@rings.tick_mask, earlier, tick)
+  }
+}
+
+inline fn Rings.write(edit self, now: u16, first: Size, spots: [Spot], loudnesses: Row<Level>) {
+  require spots.size <= page_size
+  proved require first + spots.size <= @robots
+  claim every lane, spot in spots {
+    @sound(now, first + lane) == Sound { spot, loudness: loudnesses[lane] }
+  }
+
+  claim every tick: u16 {
+    every robot in 0..@robots {
+      is_written = tick & @tick_mask == now & @tick_mask and 0 <= robot - first < spots.size
+      is_written or @sound(tick, robot) == (old self).sound(tick, robot)
+    }
+  }
+
+  start = @place(now, u16(first))
+  for lane, edit noise in @noises[start..start + spots.size] {
     noise = u32(spots[lane]) | (u32(loudnesses[lane]) << 16)
+  }
+}
+
+// The history's last tick has a page's robots where they are, and any that has just got there is
+// listed as having stepped. So no cursor is left with the delay to where its listener was.
+pub spec fn are_followed(listeners: Bodies, past: History, first: Int) -> Bool {
+  tick = past.ticks.size - 1
+  every lane in 0..listeners.count {
+    spot = listeners.spots[lane]
+    spot == past.sound(tick, first + lane).spot
+      and (spot == past.spot_before(tick, first + lane) or listeners.stepped.all().has(u8(lane)))
   }
 }
 
@@ -126,32 +260,136 @@ pub fn Air.listen(
   tick: Size,
   listeners: Bodies,
   edit loudest: StereoRows,
+  past: ProofOnly<History>,
 ) {
-  (now, count, stepped) = (u16.wrap(tick), listeners.count, listeners.stepped.all())
-  for edit cursors in @pages[page] {
-    ask(table, stepped, listeners, cursors.next, edit cursors.wanted)
+  spec first = page * page_size
+  proved require past.ticks.size == tick + 1 and tick < past.length
+  proved require @remembers(table, past, tick + 1, 0) and @is_ready(table, past, tick, page)
+  proved require listeners.count == min(past.seats.size - first, page_size)
+  proved require are_followed(listeners, past, first)
+
+  // No sound arrives before its path's delay has passed.
+  claim every lane in 0..listeners.count {
+    past.accounts_for(table, first + lane, loudest.left[lane])
+      and past.accounts_for(table, first + lane, loudest.right[lane])
   }
 
-  loudest.clear(count)
-  for at, edit cursors in @pages[page] {
-    cursors.receive(table, stepped, listeners)
+  claim @remembers(table, past, tick + 1, 0) and @is_ready(table, past, tick, page + 1)
+  claim @page_count() == (old self).page_count()
+
+  spec scene = Scene { past, first, count: listeners.count }
+  now = u16.wrap(tick)
+  edit own = @pages[page]
+  for at, edit cursors in own {
+    invariant every done in 0..at { own[done].can_begin(table, scene, listeners) }
+    invariant every left in at..own.size {
+      own[left].are_ready(table, past, first, listeners.count, tick)
+    }
+
+    ask(table, listeners.stepped.all(), listeners, cursors.next, edit cursors.wanted)
+  }
+
+  loudest.clear(listeners.count)
+  prove every lane in 0..listeners.count { past.accounts_for(table, first + lane, 0) } by {
+    history.silence_is_accounted_for(past, table, first + lane)
+  }
+
+  for at, edit cursors in own {
+    invariant scene.accounts_for(table, loudest) and at <= @moved.size
+    invariant every done in 0..at { own[done].can_go_on(table, scene, @moved[done], listeners) }
+    invariant every left in at..own.size { own[left].can_begin(table, scene, listeners) }
+
+    cursors.receive(table, listeners.stepped.all(), listeners)
     cursors.look_up_last(table, listeners, edit @picks)
-    cursors.hear_one_each(now, @rings, listeners, edit loudest)
-    gather(@rings.noises, edit cursors.wanted, count)
-    @moved[at].pick(count, cursors.next.set_noises(count, cursors.wanted))
-    ask(table, @moved[at].all(), listeners, cursors.next, edit cursors.wanted)
+    cursors.begin(table, @rings, now, listeners, edit loudest, edit @moved[at], proof_only(scene))
   }
 
-  for at, edit cursors in @pages[page] {
+  for at, edit cursors in own {
+    invariant scene.accounts_for(table, loudest)
+    invariant every done in 0..at {
+      own[done].are_ready(table, past, first, listeners.count, tick + 1)
+    }
+
+    invariant every left in at..own.size {
+      own[left].can_go_on(table, scene, @moved[left], listeners)
+    }
+
     cursors.receive(table, @moved[at].all(), listeners)
-    @picks.pick(count, cursors.mark_arrived(now, count))
-    cursors.hear_the_rest(table, @rings, @picks.all(), now, listeners, edit loudest)
+    @picks.pick(listeners.count, cursors.mark_arrived(now, listeners.count))
+    cursors.hear_the_rest(
+      table,
+      @rings,
+      @picks.all(),
+      now,
+      listeners,
+      edit loudest,
+      proof_only(scene),
+    )
   }
 }
 
+// Lets through one noise in each lane where one has arrived, and fetches the one after it.
+inline fn Cursors.begin(
+  edit self,
+  table: Paths,
+  rings: Rings,
+  now: u16,
+  listeners: Bodies,
+  edit loudest: StereoRows,
+  edit moved: Picks,
+  scene: ProofOnly<Scene>,
+) {
+  proved require scene.has(now, listeners) and scene.is_remembered(table, rings)
+  proved require @are_placed(table, scene) and @have_older_noises(scene)
+  proved require @have_delays(table, listeners) and scene.accounts_for(table, loudest)
+  claim @can_go_on(table, scene, moved, listeners) and scene.accounts_for(table, loudest)
+
+  @hear_one_each(now, rings, listeners, edit loudest)
+  prove every lane in 0..scene.count {
+    @at(lane).is_placed(table, scene.past, scene.first + lane, scene.tick())
+      and scene.past.accounts_for(table, scene.first + lane, loudest.left[lane])
+      and scene.past.accounts_for(table, scene.first + lane, loudest.right[lane])
+  } by {
+    (listener, last) = (scene.first + lane, @last.loudnesses[lane])
+    if (old self).at(lane).has_arrived(scene.tick()) {
+      passes_in_time((old self).at(lane), table, scene.past, listener)
+    }
+
+    history.quieter_is_accounted_for(
+      scene.past,
+      table,
+      listener,
+      loudest.left[lane],
+      (old loudest).left[lane],
+      last,
+    )
+    history.quieter_is_accounted_for(
+      scene.past,
+      table,
+      listener,
+      loudest.right[lane],
+      (old loudest).right[lane],
+      last,
+    )
+  }
+
+  spec passed = self
+  gather(rings.noises, edit @wanted, listeners.count)
+  moved.pick(listeners.count, @next.set_noises(listeners.count, @wanted))
+  prove every lane in 0..scene.count { @at(lane).has_noise(scene.past, scene.tick()) } by {
+    ring_has_next(passed.at(lane), table, scene, rings, scene.first + lane)
+  }
+
+  ask(table, moved.all(), listeners, @next, edit @wanted)
+}
+
 fn ask(table: Paths, picked: [Lane], listeners: Bodies, noises: Noises, edit wanted: Row<u32>) {
+  claim has_asked(picked, listeners, noises, wanted)
+
   links = table.links[..]
-  for lane in picked {
+  for at, lane in picked {
+    invariant has_asked(picked[..at], listeners, noises, wanted)
+
     link = paths.link_between(listeners.spots[lane], noises.spots[lane])
     wanted[lane] = link
     links.prefetch(link)
@@ -159,10 +397,34 @@ fn ask(table: Paths, picked: [Lane], listeners: Bodies, noises: Noises, edit wan
 }
 
 fn Cursors.receive(edit self, table: Paths, picked: [Lane], listeners: Bodies) {
+  proved require @have_asked(table, picked, listeners)
+  claim @have_delays(table, listeners)
+
   links = table.links[..]
-  for lane in picked { @next.set_link(lane, links[@wanted[lane]]) }
+  for at, lane in picked {
+    invariant every each in 0..page_size {
+      @at(each).low_delay
+        == if picked[..at].has(u8(each)) {
+          table.low_delay(listeners.spots[each], @next.spots[each])
+        } else {
+          (old self).at(each).low_delay
+        }
+    }
+
+    @next.set_link(lane, links[@wanted[lane]])
+  }
+
   if not table.has_overflows() { return }
-  for lane in picked {
+  for at, lane in picked {
+    invariant every each in 0..page_size {
+      @overflows[each]
+        == if picked[..at].has(u8(each)) {
+          table.high_delay(listeners.spots[each], @next.spots[each])
+        } else {
+          (old @overflows)[each]
+        }
+    }
+
     @overflows[lane] = table.overflow(listeners.spots[lane], @next.spots[lane])
   }
 }
@@ -182,12 +444,18 @@ fn Cursors.look_up_last(edit self, table: Paths, listeners: Bodies, edit apart: 
   }
 }
 
+// Two robots are a tile apart at least, so no noise arrives in the tick that it's made. Saying so
+// here keeps a cursor from passing this tick's noise, whatever the table has.
 inline fn Cursors.has_arrived(self, lane: Int, now: u16) -> Bool {
-  delay = @next.route(lane, @overflows[lane], listener: 0).delay
+  require 0 <= lane < page_size
+
+  delay = max(@next.route(lane, @overflows[lane], listener: 0).delay, 1)
   (@is_live[lane] == 1) & (delay <= now -% @made_at[lane])
 }
 
 simd fn Cursors.mark_arrived(self, now: u16, count: LaneCount) -> Marks {
+  claim every lane in 0..count { lanes.is_marked(result, lane) == @has_arrived(lane, now) }
+
   lanes.mark(count, lane => @has_arrived(lane, now))
 }
 
@@ -200,8 +468,15 @@ simd fn Cursors.hear_one_each(
   listeners: Bodies,
   edit loudest: StereoRows,
 ) {
+  spec lanes_done = block_count(listeners.count) * block_size
+  claim @have_heard_one(old self, lanes_done, now, rings, loudest, old loudest)
+
   for block in 0..block_count(listeners.count) {
+    invariant @have_heard_one(old self, block * block_size, now, rings, loudest, old loudest)
+
     for k in 0..block_size {
+      invariant @have_heard_one(old self, block * block_size + k, now, rings, loudest, old loudest)
+
       lane = block * block_size + k
       @pass_if(lane, @has_arrived(lane, now))
       route = @last.route(lane, 0, listeners.spots[lane])
@@ -223,18 +498,36 @@ inline fn Cursors.pass_if(edit self, lane: Int, has_arrived: Bool) {
 
 // Replaces each place in the rings with the noise that's there.
 fn gather(noises: [Noise], edit places: Row<u32>, count: LaneCount) {
+  claim every lane in 0..count { noises.get((old places)[lane]) == places[lane] }
+
   for four in 0..(count + 3) / 4 {
+    invariant every lane in 0..page_size {
+      if lane < 4 * four {
+        noises.get((old places)[lane]) == places[lane]
+      } else {
+        places[lane] == (old places)[lane]
+      }
+    }
+
     for k in 0..4 { places[4 * four + k] = noises[places[4 * four + k]] }
   }
 }
 
 // Marks the lanes whose new noise comes from another spot.
 simd fn Noises.set_noises(edit self, count: LaneCount, noises: Row<Noise>) -> Marks {
-  lanes.mark(count, lane => {
-    before = @spots[lane]
-    @set_noise(lane, noises[lane])
-    @spots[lane] != before
-  })
+  claim every lane in 0..count {
+    Sound { spot: @spots[lane], loudness: @loudnesses[lane] } == sound_of(noises[lane])
+      and lanes.is_marked(result, lane) == (@spots[lane] != (old @spots)[lane])
+  }
+
+  marks = lanes.mark(count, lane => u16(noises[lane] & 0xffff) != @spots[lane])
+  for block in 0..block_count(count) {
+    for k in 0..block_size {
+      @set_noise(block * block_size + k, noises[block * block_size + k])
+    }
+  }
+
+  marks
 }
 
 inline fn Noises.set_noise(edit self, lane: Int, noise: Noise) {
@@ -242,8 +535,7 @@ inline fn Noises.set_noise(edit self, lane: Int, noise: Noise) {
   @loudnesses[lane] = u16((noise >> 16) & 0xff)
 }
 
-// As robots close in, several noises arrive at once. This stops at this tick's noise if not before,
-// since that's at least a tile away.
+// As robots close in, several noises arrive at once.
 fn Cursors.hear_the_rest(
   edit self,
   table: Paths,
@@ -252,18 +544,98 @@ fn Cursors.hear_the_rest(
   now: u16,
   listeners: Bodies,
   edit loudest: StereoRows,
+  scene: ProofOnly<Scene>,
 ) {
-  for lane in picked {
-    (spot, heading) = (listeners.spots[lane], listeners.headings[lane])
-    loop {
-      @pass_if(lane, true)
-      route = @last.route(lane, 0, spot)
-      (left, right) =
-        (shadows[(heading + 7) % 8][route.bearings], shadows[(heading + 1) % 8][route.bearings])
-      loudest.offer(lane, @last.loudnesses[lane].saturating_sub(route.loss), left, right)
-      @next.set_noise(lane, rings.noises[rings.place(@made_at[lane], @sources[lane])])
-      @look_up_next(table, lane, spot)
-      if not @has_arrived(lane, now) { break }
+  proved require scene.has(now, listeners) and scene.is_remembered(table, rings)
+  proved require @are_placed(table, scene)
+    and @have_noises(scene)
+    and @have_delays(table, listeners)
+  proved require scene.accounts_for(table, loudest) and lanes.is_rising(picked)
+  proved require every lane in picked { lane < scene.count }
+  proved require every lane in 0..scene.count {
+    picked.has(u8(lane)) == @at(lane).has_arrived(scene.tick())
+  }
+
+  claim @are_ready(table, scene.past, scene.first, scene.count, scene.tick() + 1)
+  claim scene.accounts_for(table, loudest)
+
+  for at, lane in picked {
+    invariant scene.accounts_for(table, loudest) and every each in 0..scene.count {
+      @at(each).is_current(table, scene.past, scene.first + each)
+        and @at(each).has_arrived(scene.tick()) == picked[at..].has(u8(each))
     }
+
+    @catch_up(table, rings, lane, now, listeners, edit loudest, scene)
+  }
+
+  prove every lane in 0..scene.count {
+    @at(lane).is_ready(table, scene.past, scene.first + lane, scene.tick() + 1)
+  } by {
+    waits_for_next_tick(@at(lane), table, scene.past, scene.first + lane)
+  }
+}
+
+// Lets through one lane's noises, up to the first that's still on its way.
+inline fn Cursors.catch_up(
+  edit self,
+  table: Paths,
+  rings: Rings,
+  lane: Lane,
+  now: u16,
+  listeners: Bodies,
+  edit loudest: StereoRows,
+  scene: ProofOnly<Scene>,
+) {
+  spec listener = scene.first + lane
+  proved require scene.has(now, listeners)
+    and scene.is_remembered(table, rings)
+    and lane < scene.count
+  proved require @at(lane).is_current(table, scene.past, listener)
+    and @at(lane).has_arrived(scene.tick())
+  proved require scene.accounts_for(table, loudest)
+  claim @at(lane).is_current(table, scene.past, listener)
+    and not @at(lane).has_arrived(scene.tick())
+  claim every other in 0..page_size { other == lane or @at(other) == (old self).at(other) }
+  claim scene.accounts_for(table, loudest)
+
+  (spot, heading) = (listeners.spots[lane], listeners.headings[lane])
+  loop {
+    invariant @at(lane).is_current(table, scene.past, listener)
+      and @at(lane).has_arrived(scene.tick())
+    invariant every other in 0..page_size { other == lane or @at(other) == (old self).at(other) }
+    invariant scene.accounts_for(table, loudest)
+    decreases @at(lane).age(scene.tick())
+
+    proof passes_in_time(@at(lane), table, scene.past, listener)
+    @pass_if(lane, true)
+    proof ring_has_next(@at(lane), table, scene, rings, listener)
+    route = @last.route(lane, 0, spot)
+    (left, right) =
+      (shadows[(heading + 7) % 8][route.bearings], shadows[(heading + 1) % 8][route.bearings])
+    spec before = loudest
+    loudest.offer(lane, @last.loudnesses[lane].saturating_sub(route.loss), left, right)
+    proof {
+      last = @last.loudnesses[lane]
+      history.quieter_is_accounted_for(
+        scene.past,
+        table,
+        listener,
+        loudest.left[lane],
+        before.left[lane],
+        last,
+      )
+      history.quieter_is_accounted_for(
+        scene.past,
+        table,
+        listener,
+        loudest.right[lane],
+        before.right[lane],
+        last,
+      )
+    }
+
+    @next.set_noise(lane, rings.noises[rings.place(@made_at[lane], @sources[lane])])
+    @look_up_next(table, lane, spot)
+    if not @has_arrived(lane, now) { break }
   }
 }

@@ -1,5 +1,18 @@
 import ./floor { Direction, Floor }
 
+// The air for one game.
+fn air_for(paths: Paths, starts: [Spot], ticks: Size) -> Air {
+  Air.new(
+    paths,
+    List.filled(starts.size, Seat { game: 0, first: 0, end: starts.size }),
+    starts,
+    ticks,
+  )
+}
+
+// Tests keep no history.
+fn unknown() -> ProofOnly<History> { proof_only(History { seats: [], starts: [], length: 0 }) }
+
 // Has robots make their noises, each a spot and a loudness, and returns what reaches their ears.
 fn Air.sound(
   edit self,
@@ -16,8 +29,8 @@ fn Air.sound(
 
   var loudest = StereoRows {}
   bodies.stepped.pick(bodies.count, lanes.every_lane)
-  @emit(0, tick, bodies.spots[..bodies.count], loudnesses)
-  @listen(paths, 0, tick, bodies, edit loudest)
+  @emit(0, tick, bodies.spots[..bodies.count], loudnesses, proof_only(paths), unknown())
+  @listen(paths, 0, tick, bodies, edit loudest, unknown())
   loudest
 }
 
@@ -28,7 +41,7 @@ fn ticks_heard(
   chirp_tick: Int,
 ) -> List<Int> {
   paths = Paths.new(Floor.parse(".".repeat(100)))
-  var air = Air.new(paths, [[u16(source_at(0)), u16(listener_at(0))]], 150), heard = List<Int>()
+  var air = air_for(paths, [u16(source_at(0)), u16(listener_at(0))], 150), heard = List<Int>()
   for tick in 0..150 {
     noises = [(source_at(tick), if tick == chirp_tick { 90 } else { 0 }), (listener_at(tick), 90)]
     if air.sound(paths, tick, noises, :east).left[1] > 0 { heard.push(tick) }
@@ -60,7 +73,7 @@ test "no chirp is skipped as two robots close in" {
 
 test "a steady noise has no gaps as two robots part" {
   paths = Paths.new(Floor.parse(".".repeat(100)))
-  var air = Air.new(paths, [[49, 50]], 49)
+  var air = air_for(paths, [49, 50], 49)
   for tick in 0..49 {
     loudest = air.sound(paths, tick, [(49 - tick, 90), (50 + tick, 0)], :east)
     expect (loudest.left[1] > 0) == (tick > 0)
@@ -69,7 +82,7 @@ test "a steady noise has no gaps as two robots part" {
 
 test "the loudest noise masks the others, and none comes from a sealed room" {
   paths = Paths.new(Floor.parse("...#."))
-  var air = Air.new(paths, [[0, 1, 2, 3]], 10)
+  var air = air_for(paths, [0, 1, 2, 3], 10)
   for tick in 0..10 {
     loudest = air.sound(paths, tick, [(0, 100), (1, 40), (2, 60), (3, 100)], :north_east)
     expect loudest.right[0] == if tick == 0 { 0 } else { 60 - 6 }
@@ -79,7 +92,7 @@ test "the loudest noise masks the others, and none comes from a sealed room" {
 test "a delay that needs two bytes is kept to as a listener walks across the first byte's limit" {
   paths = Paths.new(Floor.parse(".".repeat(530)))
   (start, pace) = each((500, 1), (529, -1))
-  var air = Air.new(paths, [[0, u16(start)]], 280), heard = List<Int>(), due = List<Int>()
+  var air = air_for(paths, [0, u16(start)], 280), heard = List<Int>(), due = List<Int>()
   for tick in 0..280 {
     listener = start + pace * (tick - 240).clamp(0, 29)
     noises = [(0, if tick == 0 { 100 } else { 0 }), (listener, 0)]

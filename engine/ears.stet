@@ -11,6 +11,8 @@ pub data Stereo { left: Decibels, right: Decibels }
 pub data StereoRows { left: Row<Level> = [0; page_size], right: Row<Level> = [0; page_size] }
 
 pub simd fn StereoRows.clear(edit self, count: LaneCount) {
+  claim every lane in 0..count { @left[lane] == 0 and @right[lane] == 0 }
+
   for block in 0..block_count(count) {
     for k in 0..block_size {
       (@left[block * block_size + k], @right[block * block_size + k]) = (0, 0)

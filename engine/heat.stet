@@ -11,6 +11,7 @@ import ./decibels { Level }
 import ./ears { Hearing, StereoRows }
 import ./floor { Direction, Floor, Place }
 import ./game { Game, Robot }
+import ./history { History, Sound }
 import ./lanes { LaneCount, Picks, Row, block_count, block_size, every_lane, page_size }
 import ./machine { Machines, Readings }
 import ./motion { Bodies, Flag, Speed }
@@ -59,6 +60,7 @@ type Heat {
   traffic: Traffic,
   air: Air,
   picks: Picks = Picks {},
+  past: ProofOnly<History>,
 }
 
 // Each robot has a body, a player and a machine, in the same lane of the same page.
@@ -94,6 +96,35 @@ spec fn Heat.is_sound(self, arena: Arena) -> Bool {
     and are_seated(@matches, @seats())
 }
 
+// The history ends with the robots where they are, and the air is ready for the tick after it.
+spec fn Heat.is_ready(self, arena: Arena, tick: Int) -> Bool {
+  @past.ticks.size == tick
+    and @past.seats == @seats()
+    and @air.page_count() == @bodies.size
+    and @air.remembers(arena.paths, @past, tick, 0)
+    and @air.is_ready(arena.paths, @past, tick, 0)
+    and stood_at(@bodies, @past, tick)
+}
+
+// The history has the robots on these spots as a tick begins.
+spec fn stood_at(pages: [Bodies], past: History, tick: Int) -> Bool {
+  every page, bodies in pages {
+    every lane in 0..bodies.count {
+      bodies.spots[lane] == past.spot_before(tick, page * page_size + lane)
+    }
+  }
+}
+
+// Each robot is where the history last had it, or else is listed as having stepped.
+spec fn have_stepped_from(pages: [Bodies], past: History) -> Bool {
+  every page, bodies in pages {
+    every lane in 0..bodies.count {
+      bodies.spots[lane] == past.spot_before(past.ticks.size, page * page_size + lane)
+        or bodies.stepped.all().has(u8(lane))
+    }
+  }
+}
+
 // A replay has no frames unless `is_recorded` is set.
 pub fn run(arena: Arena, games: [Game], is_recorded: Bool) -> List<Replay> {
   proved require every game in games { game.can_start(arena) }
@@ -105,7 +136,7 @@ pub fn run(arena: Arena, games: [Game], is_recorded: Bool) -> List<Replay> {
   }
 
   for tick in 0..ticks {
-    invariant heat.is_sound(arena)
+    invariant heat.is_sound(arena) and heat.is_ready(arena, tick) and heat.past.length == ticks
 
     heat.play_tick(arena, tick)
     if is_recorded { heat.record(arena, tick) }
@@ -122,8 +153,11 @@ pub fn run(arena: Arena, games: [Game], is_recorded: Bool) -> List<Replay> {
 
 // Every tick of every game is played by this, so its claims are the rules that are proved.
 fn Heat.play_tick(edit self, arena: Arena, tick: Size) {
-  proved require @is_sound(arena)
-  claim @is_sound(arena) and @seats() == (old self).seats()
+  proved require @is_sound(arena) and @is_ready(arena, tick) and tick < @past.length
+  claim @is_sound(arena) and @is_ready(arena, tick + 1) and @seats() == (old self).seats()
+
+  // No sound arrives before its path's delay has passed.
+  claim @past == (old @past).followed_by(@sounds()) and @hears_nothing_early(arena, @bodies.size)
 
   // All robots move from the same instant.
   claim @has_moved_by_the_rules(old self, arena)
@@ -140,13 +174,15 @@ fn Heat.play_tick(edit self, arena: Arena, tick: Size) {
 
   @move_robots(arena)
   @tag(arena, tick)
-  @make_noise(tick)
+  @make_noise()
+  @emit(arena, tick)
   @listen(arena, tick)
   @think(tick)
 }
 
 fn Heat.new(arena: Arena, games: [Game], ticks: Size) -> Heat {
   proved require every game in games { game.can_start(arena) }
+  claim result.is_ready(arena, 0) and result.past.length == ticks
   claim result.is_sound(arena) and result.matches.size == games.size
   claim every number, game in games {
     own = result.matches[number]
@@ -183,8 +219,16 @@ fn Heat.new(arena: Arena, games: [Game], ticks: Size) -> Heat {
   }
 
   traffic = Traffic.new(arena.floor, seats, places)
-  by_game = matches.map(game => copy spots[game.first..game.first + game.robots])
-  Heat { matches, bodies, players, machines, traffic, air: Air.new(arena.paths, by_game, ticks) }
+  past: ProofOnly<History> = proof_only(History { seats, starts: spots, length: ticks })
+  Heat {
+    matches,
+    bodies,
+    players,
+    machines,
+    traffic,
+    air: Air.new(arena.paths, seats, spots, ticks),
+    past,
+  }
 }
 
 fn seat_robots(games: [Game]) -> (List<Seat>, List<Match>) {
@@ -276,6 +320,7 @@ simd fn Heat.move_robots(edit self, arena: Arena) {
   claim @is_sound(arena) and @seats() == (old self).seats()
   claim @has_moved_by_the_rules(old self, arena)
   claim rules.are_steps(arena.floor, (old self).places(arena), @places(arena))
+  claim if stood_at(old @bodies, @past, @past.ticks.size) { have_stepped_from(@bodies, @past) }
 
   @drive()
   spec driven = @bodies
@@ -405,7 +450,9 @@ fn Match.scores(self) -> List<Size> {
   ticks_as_it
 }
 
-simd fn Heat.make_noise(edit self, tick: Size) {
+simd fn Heat.make_noise(edit self) {
+  claim @players.size == old @players.size
+
   for page, bodies in @bodies {
     edit players = @players[page]
     for block in 0..block_count(bodies.count) {
@@ -417,20 +464,90 @@ simd fn Heat.make_noise(edit self, tick: Size) {
           max(motors, u16(@machines[page].orders.chirps[lane].clamp(0, loudest_chirp)))
       }
     }
+  }
+}
 
-    @air.emit(page, tick, bodies.spots[..bodies.count], players.noises)
+// The noise that each robot is making, and where.
+spec fn Heat.sounds(self) -> [Sound] {
+  claim result.size == @seats().size
+  claim every robot, sound in result { sound == @sound(robot) }
+
+  range_list(0, @seats().size).map(robot => @sound(robot))
+}
+
+spec fn Heat.sound(self, robot: Int) -> Sound {
+  is_known = 0 <= robot < @players.size * page_size
+  loudness = if is_known { @players[robot / page_size].noises[robot % page_size] } else { 0 }
+  Sound { spot: motion.spot_of(@bodies, robot), loudness }
+}
+
+fn Heat.emit(edit self, arena: Arena, tick: Size) {
+  proved require @is_sound(arena) and @past.ticks.size == tick and @past.seats == @seats()
+  proved require @air.remembers(arena.paths, @past, tick, 0)
+    and @air.is_ready(arena.paths, @past, tick, 0)
+  proved require have_stepped_from(@bodies, @past)
+  claim stood_at(@bodies, @past, tick + 1)
+  claim every page, bodies in @bodies { air.are_followed(bodies, @past, page * page_size) }
+  claim @past == (old @past).followed_by(@sounds()) and @air.page_count() == (old @air).page_count()
+  claim @air.remembers(arena.paths, @past, tick + 1, 0)
+    and @air.is_ready(arena.paths, @past, tick, 0)
+
+  proof air.stays_ready(@air, arena.paths, @past, @sounds())
+  @past = proof_only(@past.followed_by(@sounds()))
+  for page, bodies in @bodies {
+    invariant @air.remembers(arena.paths, @past, tick, page)
+      and @air.is_ready(arena.paths, @past, tick, 0)
+    invariant @air.page_count() == (old @air).page_count()
+
+    @air.emit(
+      page,
+      tick,
+      bodies.spots[..bodies.count],
+      @players[page].noises,
+      proof_only(arena.paths),
+      @past,
+    )
+  }
+}
+
+// On the first `pages` pages, whatever has reached an ear has had time to get there.
+spec fn Heat.hears_nothing_early(self, arena: Arena, pages: Int) -> Bool {
+  require pages <= @players.size and pages <= @bodies.size
+
+  every page in 0..pages {
+    arrived = @players[page].arrived
+    every lane in 0..@bodies[page].count {
+      @past.accounts_for(arena.paths, page * page_size + lane, arrived.left[lane])
+        and @past.accounts_for(arena.paths, page * page_size + lane, arrived.right[lane])
+    }
   }
 }
 
 fn Heat.listen(edit self, arena: Arena, tick: Size) {
-  proved require @has_whole_pages()
-  claim @has_whole_pages() and @has_thresholds(@bodies.size)
+  proved require @has_whole_pages() and motion.have_robots(@bodies, @past.seats.size)
+  proved require @past.ticks.size == tick + 1
+    and tick < @past.length
+    and @air.page_count() == @bodies.size
+  proved require @air.remembers(arena.paths, @past, tick + 1, 0)
+    and @air.is_ready(arena.paths, @past, tick, 0)
+  proved require every page, bodies in @bodies { air.are_followed(bodies, @past, page * page_size) }
+  claim @has_whole_pages()
+    and @has_thresholds(@bodies.size)
+    and @hears_nothing_early(arena, @bodies.size)
+  claim @air.remembers(arena.paths, @past, tick + 1, 0)
+    and @air.is_ready(arena.paths, @past, tick + 1, 0)
+  claim @air.page_count() == @bodies.size
+  claim every page, players in @players { players.noises == (old @players)[page].noises }
 
   for page, bodies in @bodies {
-    invariant @has_whole_pages() and @has_thresholds(page)
+    invariant @has_whole_pages() and @has_thresholds(page) and @hears_nothing_early(arena, page)
+    invariant @air.remembers(arena.paths, @past, tick + 1, 0)
+      and @air.is_ready(arena.paths, @past, tick, page)
+    invariant @air.page_count() == @bodies.size
+    invariant every at, each in @players { each.noises == (old @players)[at].noises }
 
     edit players = @players[page]
-    @air.listen(arena.paths, page, tick, bodies, edit players.arrived)
+    @air.listen(arena.paths, page, tick, bodies, edit players.arrived, @past)
     is_rising = tick <= arena.hum.steady_from
     @picks.pick(bodies.count, if is_rising { every_lane } else { bodies.moved })
     for lane in @picks.all() {

@@ -128,7 +128,13 @@ inline fn start_of(group: Int) -> Int { group * (group + 1) * (group_size * grou
 // The tile has to be open.
 pub fn Paths.spot(self, tile: TileId) -> Spot { @spots[tile] }
 
+pub spec fn Paths.has_path(self, a: Spot, b: Spot) -> Bool {
+  a == b or (@links.get(link_between(a, b)) is some(link) and link.bearings != 0)
+}
+
 pub fn Paths.connects(self, listener: Spot, source: Spot) -> Bool {
+  claim if result { @has_path(listener, source) }
+
   listener == source or @route(listener, source).bearings != 0
 }
 

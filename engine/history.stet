@@ -1,0 +1,121 @@
+// The first rule of sound, in terms of all the noises that a heat has made. None of this is built.
+// Claims hold air.stet to it.
+import ./decibels { Level }
+import ./paths { Paths, Spot }
+import ./seats { Seat }
+
+// A robot's noise in one tick, and where it stood.
+pub data Sound { spot: Spot, loudness: Level }
+
+// `ticks` has each robot's sound for each tick so far, and there will be at most `length` of them.
+pub spec data History {
+  seats: List<Seat>,
+  starts: List<Spot>,
+  length: Int,
+  ticks: List<List<Sound>> = [],
+}
+
+pub spec fn History.followed_by(self, sounds: [Sound]) -> History {
+  History { ..self, ticks: @ticks + [sounds] }
+}
+
+pub spec fn History.sound(self, tick: Int, robot: Int) -> Sound {
+  is_known = 0 <= tick < @ticks.size and 0 <= robot < @ticks[tick].size
+  if is_known { @ticks[tick][robot] } else { Sound { spot: 0, loudness: 0 } }
+}
+
+// Where a robot stood as a tick began.
+pub spec fn History.spot_before(self, tick: Int, robot: Int) -> Spot {
+  if tick == 0 { @starts.get(robot) else 0 } else { @sound(tick - 1, robot).spot }
+}
+
+// The source is another robot in the listener's game, and they didn't start sealed from each other.
+pub spec fn History.can_hear(self, table: Paths, listener: Int, source: Int) -> Bool {
+  0 <= listener < @seats.size
+    and @seats[listener].first <= source < min(@seats[listener].end, @seats.size)
+    and source != listener
+    and table.has_path(@spot_before(0, listener), @spot_before(0, source))
+}
+
+// By this tick, a noise's delay had passed, from where it was made to where the listener then
+// stood.
+pub spec fn History.has_reached(
+  self,
+  table: Paths,
+  listener: Int,
+  source: Int,
+  made_at: Int,
+  tick: Int,
+) -> Bool {
+  @can_hear(table, listener, source)
+    and made_at + table.delay(@sound(tick, listener).spot, @sound(made_at, source).spot) <= tick
+}
+
+// It's silence, or no louder than a noise that has had time to reach the listener. The air takes no
+// notice of how loud a noise is, so it couldn't keep to this if it ever let one through early.
+pub spec fn History.accounts_for(self, table: Paths, listener: Int, level: Int) -> Bool {
+  opaque
+
+  level == 0 or any source in 0..@seats.size {
+    any tick in 0..@ticks.size {
+      any made_at in 0..tick {
+        @has_reached(table, listener, source, made_at, tick)
+          and level <= @sound(made_at, source).loudness
+      }
+    }
+  }
+}
+
+pub proof fn silence_is_accounted_for(past: History, table: Paths, listener: Int) {
+  claim past.accounts_for(table, listener, 0)
+
+  unfold past.accounts_for(table, listener, 0)
+}
+
+pub proof fn arrival_is_accounted_for(
+  past: History,
+  table: Paths,
+  listener: Int,
+  source: Int,
+  made_at: Int,
+  tick: Int,
+) {
+  require 0 <= made_at < tick < past.ticks.size,
+    past.has_reached(table, listener, source, made_at, tick)
+  claim past.accounts_for(table, listener, past.sound(made_at, source).loudness)
+
+  unfold past.accounts_for(table, listener, past.sound(made_at, source).loudness)
+}
+
+pub proof fn quieter_is_accounted_for(
+  past: History,
+  table: Paths,
+  listener: Int,
+  level: Int,
+  a: Int,
+  b: Int,
+) {
+  require past.accounts_for(table, listener, a), past.accounts_for(table, listener, b)
+  require 0 <= level <= max(a, b)
+  claim past.accounts_for(table, listener, level)
+
+  unfold past.accounts_for(table, listener, a)
+  unfold past.accounts_for(table, listener, b)
+  unfold past.accounts_for(table, listener, level)
+}
+
+pub proof fn stays_accounted_for(
+  past: History,
+  sounds: [Sound],
+  table: Paths,
+  listener: Int,
+  level: Int,
+) {
+  require past.accounts_for(table, listener, level)
+  claim past.followed_by(sounds).accounts_for(table, listener, level)
+
+  later = past.followed_by(sounds)
+  prove every tick in 0..past.ticks.size { later.ticks[tick] == past.ticks[tick] }
+  unfold past.accounts_for(table, listener, level)
+  unfold later.accounts_for(table, listener, level)
+}

@@ -1,0 +1,285 @@
+// What the rings and the cursors know of a heat's history, at each stage of a tick.
+part of air
+
+// No noise is on its way for longer than this. A delay's low byte may be anything below its high
+// one.
+spec fn reach_of(table: Paths) -> Int {
+  if table.has_overflows() { table.longest_delay | 255 } else { max(table.longest_delay, 1) }
+}
+
+spec fn sound_of(noise: Noise) -> Sound {
+  Sound { spot: u16(noise & 0xffff), loudness: u16((noise >> 16) & 0xff) }
+}
+
+spec fn short(tick: Int) -> u16 { u16(tick.floor_mod(1 << 16)) }
+
+spec fn Rings.index(self, tick: u16, robot: Int) -> Int { (tick & @tick_mask) * @robots + robot }
+
+spec fn Rings.sound(self, tick: u16, robot: Int) -> Sound {
+  sound_of(@noises.get(@index(tick, robot)) else 0)
+}
+
+// The rings' size is a power of two, and no noise is still on its way when it's overwritten.
+spec fn Rings.are_sized(self, table: Paths, past: History) -> Bool {
+  @robots == past.seats.size
+    and @tick_mask & (@tick_mask +% 1) == 0
+    and @tick_mask >= min(reach_of(table), past.length)
+}
+
+// A robot's ring has its latest noises from before tick `end`.
+spec fn Rings.remember(self, past: History, robot: Int, end: Int) -> Bool {
+  every tick in max(end - 1 - @tick_mask, 0)..end {
+    @sound(short(tick), robot) == past.sound(tick, robot)
+  }
+}
+
+proof fn recent_ticks_are_apart(mask: u16, earlier: Int, later: Int) {
+  require mask & (mask +% 1) == 0, 0 < later - earlier <= mask
+  claim short(earlier) & mask != short(later) & mask
+
+  (a, b) = (short(earlier), short(later))
+  prove b -% a == later - earlier
+  prove if mask & (mask +% 1) == 0 and 0 < b -% a <= mask { a & mask != b & mask } by bits
+}
+
+// The parts of one lane's cursor that decide what it lets through, and when.
+data Cursor {
+  source: u16,
+  is_live: Bool,
+  made_at: u16,
+  low_delay: u16,
+  high_delay: u16,
+  next: Sound,
+  last_loudness: Level,
+}
+
+spec fn Cursors.at(self, lane: Int) -> Cursor {
+  require 0 <= lane < page_size
+
+  Cursor {
+    source: @sources[lane],
+    is_live: @is_live[lane] == 1,
+    made_at: @made_at[lane],
+    low_delay: @next.journeys[lane] & 255,
+    high_delay: @overflows[lane],
+    next: Sound { spot: @next.spots[lane], loudness: @next.loudnesses[lane] },
+    last_loudness: @last.loudnesses[lane],
+  }
+}
+
+// How long ago the next noise was made.
+spec fn Cursor.age(self, tick: Int) -> Int { short(tick) -% @made_at }
+
+spec fn Cursor.has_arrived(self, tick: Int) -> Bool {
+  @is_live and max(@high_delay + @low_delay, 1) <= @age(tick)
+}
+
+spec fn Cursor.passed(self) -> Cursor {
+  Cursor { ..self, made_at: @made_at +% 1, last_loudness: @next.loudness }
+}
+
+// What it has let through had arrived, and the 16 bits of `made_at` stand for a recent tick.
+spec fn Cursor.is_placed(self, table: Paths, past: History, listener: Int, tick: Int) -> Bool {
+  past.accounts_for(table, listener, @last_loudness)
+    and (not @is_live
+      or (past.can_hear(table, listener, @source) and @age(tick) <= min(tick, reach_of(table))))
+}
+
+// Its copy of the next noise is right.
+spec fn Cursor.has_noise(self, past: History, tick: Int) -> Bool {
+  not @is_live or @next == past.sound(tick - @age(tick), @source)
+}
+
+// Its copy of that noise's delay is right, for a listener on this spot.
+spec fn Cursor.has_delay(self, table: Paths, spot: Spot) -> Bool {
+  @high_delay % 256 == 0
+    and (table.has_overflows() or @high_delay == 0)
+    and (not @is_live
+      or (@low_delay == table.low_delay(spot, @next.spot)
+        and @high_delay == table.high_delay(spot, @next.spot)))
+}
+
+// As a tick begins. Only before the first one has the next noise not been made.
+spec fn Cursor.is_ready(self, table: Paths, past: History, listener: Int, tick: Int) -> Bool {
+  @is_placed(table, past, listener, tick)
+    and (@age(tick) == 0 or @has_noise(past, tick))
+    and @has_delay(table, past.spot_before(tick, listener))
+}
+
+// Within the history's last tick.
+spec fn Cursor.is_current(self, table: Paths, past: History, listener: Int) -> Bool {
+  tick = past.ticks.size - 1
+  @is_placed(table, past, listener, tick)
+    and @has_noise(past, tick)
+    and @has_delay(table, past.sound(tick, listener).spot)
+}
+
+proof fn passes_in_time(cursor: Cursor, table: Paths, past: History, listener: Int) {
+  spec tick = past.ticks.size - 1
+
+  require cursor.is_current(table, past, listener), cursor.has_arrived(tick)
+
+  claim cursor.passed().is_placed(table, past, listener, tick)
+  claim cursor.passed().age(tick) == cursor.age(tick) - 1
+
+  history.arrival_is_accounted_for(
+    past,
+    table,
+    listener,
+    cursor.source,
+    tick - cursor.age(tick),
+    tick,
+  )
+}
+
+proof fn waits_for_next_tick(cursor: Cursor, table: Paths, past: History, listener: Int) {
+  require past.ticks.size >= 1, cursor.is_current(table, past, listener)
+  require not cursor.has_arrived(past.ticks.size - 1)
+  claim cursor.is_ready(table, past, listener, past.ticks.size)
+
+  tick = past.ticks.size - 1
+  prove if cursor.is_live { cursor.high_delay + cursor.low_delay <= reach_of(table) }
+  prove if cursor.is_live { cursor.age(tick + 1) == cursor.age(tick) + 1 }
+}
+
+proof fn cursor_stays_ready(
+  cursor: Cursor,
+  table: Paths,
+  past: History,
+  sounds: [Sound],
+  listener: Int,
+) {
+  require cursor.is_ready(table, past, listener, past.ticks.size)
+  claim cursor.is_ready(table, past.followed_by(sounds), listener, past.ticks.size)
+
+  history.stays_accounted_for(past, sounds, table, listener, cursor.last_loudness)
+}
+
+// A page of listeners in the history's last tick. Its robots are numbered from `first`.
+spec data Scene { past: History, first: Int, count: LaneCount }
+
+spec fn Scene.tick(self) -> Int { @past.ticks.size - 1 }
+
+spec fn Scene.has(self, now: u16, listeners: Bodies) -> Bool {
+  0 <= @tick() < @past.length
+    and now == short(@tick())
+    and listeners.count == @count
+    and every lane in 0..@count {
+      listeners.spots[lane] == @past.sound(@tick(), @first + lane).spot
+    }
+}
+
+spec fn Scene.is_remembered(self, table: Paths, rings: Rings) -> Bool {
+  rings.are_sized(table, @past)
+    and every robot in 0..@past.seats.size { rings.remember(@past, robot, @past.ticks.size) }
+}
+
+spec fn Scene.accounts_for(self, table: Paths, loudest: StereoRows) -> Bool {
+  every lane in 0..@count {
+    @past.accounts_for(table, @first + lane, loudest.left[lane])
+      and @past.accounts_for(table, @first + lane, loudest.right[lane])
+  }
+}
+
+spec fn Cursors.are_ready(
+  self,
+  table: Paths,
+  past: History,
+  first: Int,
+  count: Int,
+  tick: Int,
+) -> Bool {
+  every lane in 0..min(count, page_size) { @at(lane).is_ready(table, past, first + lane, tick) }
+}
+
+spec fn Cursors.are_placed(self, table: Paths, scene: Scene) -> Bool {
+  every lane in 0..scene.count {
+    @at(lane).is_placed(table, scene.past, scene.first + lane, scene.tick())
+  }
+}
+
+spec fn Cursors.have_noises(self, scene: Scene) -> Bool {
+  every lane in 0..scene.count { @at(lane).has_noise(scene.past, scene.tick()) }
+}
+
+// Every noise that could have arrived, which one from this very tick can't.
+spec fn Cursors.have_older_noises(self, scene: Scene) -> Bool {
+  every lane in 0..scene.count {
+    @at(lane).age(scene.tick()) == 0 or @at(lane).has_noise(scene.past, scene.tick())
+  }
+}
+
+spec fn Cursors.have_delays(self, table: Paths, listeners: Bodies) -> Bool {
+  every lane in 0..listeners.count { @at(lane).has_delay(table, listeners.spots[lane]) }
+}
+
+// Each delay is right, or else its link has been asked for.
+spec fn Cursors.have_asked(self, table: Paths, picked: [Lane], listeners: Bodies) -> Bool {
+  has_asked(picked, listeners, @next, @wanted) and every lane in 0..listeners.count {
+    (table.has_overflows() or @overflows[lane] == 0)
+      and (picked.has(u8(lane)) or @at(lane).has_delay(table, listeners.spots[lane]))
+  }
+}
+
+spec fn has_asked(picked: [Lane], listeners: Bodies, noises: Noises, wanted: Row<u32>) -> Bool {
+  every lane in picked {
+    wanted[lane] == paths.link_between(listeners.spots[lane], noises.spots[lane])
+  }
+}
+
+// As a page starts to listen.
+spec fn Cursors.can_begin(self, table: Paths, scene: Scene, listeners: Bodies) -> Bool {
+  @are_placed(table, scene)
+    and @have_older_noises(scene)
+    and @have_asked(table, listeners.stepped.all(), listeners)
+}
+
+// Once each cursor has let one noise through or none, and has fetched the next.
+spec fn Cursors.can_go_on(
+  self,
+  table: Paths,
+  scene: Scene,
+  moved: Picks,
+  listeners: Bodies,
+) -> Bool {
+  @are_placed(table, scene) and @have_noises(scene) and @have_asked(table, moved.all(), listeners)
+}
+
+// The first `count` lanes have let through one noise if it had arrived, and no ear has got more
+// than the last noise. The other lanes are as they were.
+spec fn Cursors.have_heard_one(
+  self,
+  before: Cursors,
+  count: Int,
+  now: u16,
+  rings: Rings,
+  loudest: StereoRows,
+  loudest_before: StereoRows,
+) -> Bool {
+  every lane in 0..page_size {
+    was = before.at(lane)
+    (left, right) = (loudest_before.left[lane], loudest_before.right[lane])
+    if lane < count {
+      @at(lane) == (if before.has_arrived(lane, now) { was.passed() } else { was })
+        and @wanted[lane] == rings.index(@made_at[lane], @sources[lane])
+        and loudest.left[lane] <= max(left, @last.loudnesses[lane])
+        and loudest.right[lane] <= max(right, @last.loudnesses[lane])
+    } else {
+      @at(lane) == was and loudest.left[lane] == left and loudest.right[lane] == right
+    }
+  }
+}
+
+proof fn ring_has_next(cursor: Cursor, table: Paths, scene: Scene, rings: Rings, listener: Int) {
+  require scene.is_remembered(table, rings), 0 <= scene.tick() < scene.past.length
+  require cursor.is_placed(table, scene.past, listener, scene.tick())
+  claim Cursor { ..cursor, next: rings.sound(cursor.made_at, cursor.source) }.has_noise(
+    scene.past,
+    scene.tick(),
+  )
+
+  if cursor.is_live {
+    prove short(scene.tick() - cursor.age(scene.tick())) == cursor.made_at
+    prove rings.remember(scene.past, cursor.source, scene.past.ticks.size)
+  }
+}
