@@ -135,7 +135,7 @@ Proved, for every input:
 - In every tick that "it" is free, it tags a robot just when one is in contact with no wall between,
   and that's the kind of robot that it tags. Which of several it picks is only tested.
 - `Program.load` can't crash or hang, whatever the bytes. That covers checking and planning them.
-- Running the programs for a tick always ends, whatever they are and whatever they sense.
+- Playing a game can't hang, whatever the programs and the arena are.
 
 The rest is only tested. That includes the paths, running programs, and the loop that feeds the proved
 parts. Generated games, paths and programs are compared with slow, plain versions in tests/, the

@@ -129,6 +129,9 @@ spec fn have_stepped_from(pages: [Bodies], past: History) -> Bool {
 pub fn run(arena: Arena, games: [Game], is_recorded: Bool) -> List<Replay> {
   proved require every game in games { game.can_start(arena) }
 
+  // No program and no drawing can hang a game.
+  claim terminates
+
   ticks = games.map(game => game.ticks).max() else 0
   var heat = Heat.new(arena, games, ticks)
   if is_recorded {
