@@ -12,7 +12,7 @@ import ./ears { Hearing, StereoRows }
 import ./floor { Direction, Floor, Place }
 import ./game { Game, Robot }
 import ./history { History, Sound }
-import ./lanes { LaneCount, Picks, Row, block_count, block_size, every_lane, page_size }
+import ./lanes { Lane, LaneCount, Picks, Row, block_count, block_size, every_lane, page_size }
 import ./machine { Machines, Readings }
 import ./motion { Bodies, Flag, Speed }
 import ./moves as rules
@@ -635,46 +635,50 @@ fn Heat.think(edit self, tick: Size) {
   }
 }
 
-// What a program is to be told of a sound.
-spec fn unmasked(arrived: Int, threshold: Int) -> Int {
-  if arrived < threshold { 0 } else { arrived }
-}
-
-// On the first `pages` pages, each program that has run found 0 in an ear's register for a sound
-// below that ear's threshold, and the true loudness for any other.
+// On the first `pages` pages, each program that has run found just what it should in its sensors.
 spec fn Heat.hides_masked_sounds(self, pages: Int) -> Bool {
-  require pages <= @players.size and pages <= @machines.size
+  require pages <= @bodies.size and pages <= @players.size and pages <= @machines.size
 
-  every page in 0..pages { has_told(@players[page], @machines[page]) }
-}
-
-spec fn has_told(players: Players, machines: Machines) -> Bool {
-  (arrived, thresholds) = (players.arrived, players.thresholds)
-  every lane in machines.ran() {
-    machines.register(lane, :left_ear) == unmasked(arrived.left[lane], thresholds.left[lane])
-      and machines.register(lane, :right_ear)
-        == unmasked(arrived.right[lane], thresholds.right[lane])
+  every page in 0..pages {
+    every lane in @machines[page].ran() {
+      @machines[page].sensors(lane) == due_readings(@bodies[page], @players[page], lane)
+    }
   }
 }
 
-spec fn has_given(players: Players, machines: Machines, count: Int) -> Bool {
+// An ear's register has 0 for a sound below that ear's threshold, and the true loudness for any
+// other. No other register has anything of the sound.
+spec fn due_readings(bodies: Bodies, players: Players, lane: Lane) -> Readings {
+  (left, left_threshold) = (players.arrived.left[lane], players.thresholds.left[lane])
+  (right, right_threshold) = (players.arrived.right[lane], players.thresholds.right[lane])
+  [
+    if left < left_threshold { 0 } else { i16(left) },
+    if right < right_threshold { 0 } else { i16(right) },
+    i16(left_threshold),
+    i16(right_threshold),
+    i16(bodies.is_bumped[lane]),
+    i16(bodies.is_on_rug[lane]),
+    i16(players.is_it[lane]),
+    i16(players.frozen[lane]),
+  ]
+}
+
+spec fn has_given(bodies: Bodies, players: Players, machines: Machines, count: Int) -> Bool {
   require count <= page_size
 
-  (arrived, thresholds) = (players.arrived, players.thresholds)
   every lane in 0..count {
-    machines.given(lane, 0) == unmasked(arrived.left[lane], thresholds.left[lane])
-      and machines.given(lane, 1) == unmasked(arrived.right[lane], thresholds.right[lane])
+    machines.given(lane) == due_readings(bodies, players, u8(lane))
   }
 }
 
 simd fn sense(bodies: Bodies, players: Players, edit machines: Machines) {
-  claim has_given(players, machines, bodies.count)
+  claim has_given(bodies, players, machines, bodies.count)
 
   for block in 0..block_count(bodies.count) {
-    invariant has_given(players, machines, block * block_size)
+    invariant has_given(bodies, players, machines, block * block_size)
 
     for k in 0..block_size {
-      invariant has_given(players, machines, block * block_size + k)
+      invariant has_given(bodies, players, machines, block * block_size + k)
 
       lane = block * block_size + k
       machines.sense(lane, readings_of(bodies, players, lane))

@@ -9,7 +9,6 @@ import ./loader { Program }
 import ./plan {
   Exit, Operation, Plan, Slots, Stride, first_reading, instructions_per_tick, nap_slot,
 }
-import ./program { Register }
 
 // The registers from left_ear to frozen.
 pub type Readings = [i16; 8]
@@ -79,17 +78,37 @@ pub type Machines {
 pub spec fn Machines.size(self) -> Int { @count }
 
 // What a machine has been given for this tick.
-pub spec fn Machines.given(self, lane: Int, at: Int) -> i16 {
-  require 0 <= lane < page_size and 0 <= at < 8
-
-  @sensed[at][lane]
-}
-
-// What an instruction gets if it reads a register.
-pub spec fn Machines.register(self, lane: Int, register: Register) -> i16 {
+pub spec fn Machines.given(self, lane: Int) -> Readings {
   require 0 <= lane < page_size
 
-  @slots[lane][plan.slot_of(register)]
+  rows = @sensed
+  [
+    rows[0][lane],
+    rows[1][lane],
+    rows[2][lane],
+    rows[3][lane],
+    rows[4][lane],
+    rows[5][lane],
+    rows[6][lane],
+    rows[7][lane],
+  ]
+}
+
+// What its instructions get if they read these registers.
+pub spec fn Machines.sensors(self, lane: Int) -> Readings {
+  require 0 <= lane < page_size
+
+  slots = @slots[lane]
+  [
+    slots[plan.slot_of(:left_ear)],
+    slots[plan.slot_of(:right_ear)],
+    slots[plan.slot_of(:left_threshold)],
+    slots[plan.slot_of(:right_threshold)],
+    slots[plan.slot_of(:bumped)],
+    slots[plan.slot_of(:on_rug)],
+    slots[plan.slot_of(:is_it)],
+    slots[plan.slot_of(:frozen)],
+  ]
 }
 
 // The machines that ran their programs in the last tick.
@@ -134,9 +153,7 @@ pub fn Machines.add(edit self, program: read Program, take rng: Rng) {
 pub inline fn Machines.sense(edit self, lane: Int, readings: Readings) {
   require 0 <= lane < page_size
   claim every other in 0..page_size {
-    every at in 0..8 {
-      @given(other, at) == if other == lane { readings[at] } else { (old self).given(other, at) }
-    }
+    @given(other) == if other == lane { readings } else { (old self).given(other) }
   }
 
   @sensed[0][lane] = readings[0]
@@ -198,16 +215,10 @@ pub fn Machines.run(edit self, tick: Size) {
   // No program can hang a game.
   claim terminates
 
-  // Those that run have what they were given in their ears' registers. That's so from before their
-  // first instruction, since each function that runs one requires it.
-  claim every lane in @ran() {
-    @register(lane, :left_ear) == @given(lane, 0) and @register(lane, :right_ear) == @given(lane, 1)
-  }
-
-  claim every lane in 0..page_size {
-    every at in 0..8 { @given(lane, at) == (old self).given(lane, at) }
-  }
-
+  // Those that run have what they were given in their sensors' registers. That's so from before
+  // their first instruction, since each function that runs one requires it.
+  claim every lane in @ran() { @sensors(lane) == @given(lane) }
+  claim every lane in 0..page_size { @given(lane) == (old self).given(lane) }
   claim every lane in @ran() { lane < @size() }
   claim every lane in 0..@size() {
     if (old self).is_due(lane) { @ran().has(u8(lane)) }
