@@ -2,7 +2,8 @@
 //
 // A tick has four phases: moving, tagging, making noise, and listening and thinking. Every robot
 // finishes one phase before any begins the next, which is what makes them act at the same instant.
-part proofs/heat
+
+part tick_rules, proofs/heat
 
 import random
 import ./air { Air }
@@ -61,68 +62,6 @@ type Heat {
   air: Air,
   picks: Picks = Picks {},
   past: ProofOnly<History>,
-}
-
-// Each robot has a body, a player and a machine, in the same lane of the same page.
-spec fn Heat.has_whole_pages(self) -> Bool {
-  @players.size == @bodies.size
-    and @machines.size == @bodies.size
-    and every page, bodies in @bodies { @machines[page].size() == bodies.count }
-}
-
-spec fn Heat.seats(self) -> [Seat] { @traffic.seats }
-
-// Where each robot stands.
-spec fn Heat.places(self, arena: Arena) -> [Place] {
-  motion.places_of(arena.squares, @bodies, @seats().size)
-}
-
-// Each game's robots are those that have its seats, and one of them is "it".
-spec fn are_seated(matches: [Match], seats: [Seat]) -> Bool {
-  every number, game in matches {
-    end = game.first + game.robots
-    game.it < game.robots and end <= seats.size and every robot in game.first..end {
-      seats[robot] == Seat { game: number, first: game.first, end }
-    }
-  }
-}
-
-// What's so between any two ticks.
-spec fn Heat.is_sound(self, arena: Arena) -> Bool {
-  @has_whole_pages()
-    and motion.have_robots(@bodies, @seats().size)
-    and @traffic.tracks(arena.floor, @places(arena))
-    and rules.are_apart(arena.floor, @seats(), @places(arena))
-    and are_seated(@matches, @seats())
-}
-
-// The history ends with the robots where they are, and the air is ready for the tick after it.
-spec fn Heat.is_ready(self, arena: Arena, tick: Int) -> Bool {
-  @past.ticks.size == tick
-    and @past.seats == @seats()
-    and @air.page_count() == @bodies.size
-    and @air.remembers(arena.paths, @past, tick, 0)
-    and @air.is_ready(arena.paths, @past, tick, 0)
-    and stood_at(@bodies, @past, tick)
-}
-
-// The history has the robots on these spots as a tick begins.
-spec fn stood_at(pages: [Bodies], past: History, tick: Int) -> Bool {
-  every page, bodies in pages {
-    every lane in 0..bodies.count {
-      bodies.spots[lane] == past.spot_before(tick, page * page_size + lane)
-    }
-  }
-}
-
-// Each robot is where the history last had it, or else is listed as having stepped.
-spec fn have_stepped_from(pages: [Bodies], past: History) -> Bool {
-  every page, bodies in pages {
-    every lane in 0..bodies.count {
-      bodies.spots[lane] == past.spot_before(past.ticks.size, page * page_size + lane)
-        or bodies.stepped.all().has(u8(lane))
-    }
-  }
 }
 
 // A replay has no frames unless `is_recorded` is set.
@@ -261,12 +200,6 @@ fn seat_robots(games: [Game]) -> (List<Seat>, List<Match>) {
   (seats, matches)
 }
 
-spec fn have_seats(games: [Game], seats: [Seat]) -> Bool {
-  seating.are_in_order(seats) and every seat in seats {
-    seat.game < games.size and seat.end - seat.first == games[seat.game].robots.size
-  }
-}
-
 inline fn robot_in(games: [Game], seats: [Seat], number: Size) -> read Robot {
   from games
 
@@ -308,16 +241,6 @@ fn Players.become_it(edit self, lane: u8, freeze_ticks: u8) {
   @frozen[lane] = freeze_ticks
 }
 
-// Each robot that tried a step has taken it or has bumped, just as the rules say, going by where
-// they all stood before.
-spec fn Heat.has_moved_by_the_rules(self, before: Heat, arena: Arena) -> Bool {
-  moves = motion.moves_of(arena.squares, before.bodies, @bodies, @seats().size)
-  rules.lead_to(arena.floor, @seats(), moves, @places(arena)) and every robot, move in moves {
-    move.to == move.from
-      or motion.has_bumped(@bodies, robot) != rules.can_go(arena.floor, @seats(), moves, robot)
-  }
-}
-
 simd fn Heat.move_robots(edit self, arena: Arena) {
   proved require @is_sound(arena)
   claim @is_sound(arena) and @seats() == (old self).seats()
@@ -356,41 +279,6 @@ inline fn Heat.drive(edit self) {
       }
     }
   }
-}
-
-spec fn have_tagged(
-  before: [Match],
-  after: [Match],
-  floor: Floor,
-  places: [Place],
-  tick: Int,
-) -> Bool {
-  after.size == before.size
-    and every number, game in before { game.has_tagged(after[number], floor, places, tick) }
-}
-
-// If "it" was free and could tag someone, one such robot has been tagged and is now "it". Otherwise
-// nothing has changed.
-spec fn Match.has_tagged(self, after: Match, floor: Floor, places: [Place], tick: Int) -> Bool {
-  is_free = @thaws_at <= tick < @ticks
-  if not is_free or every robot in 0..@robots { not @can_tag(robot, floor, places) } {
-    return after == self
-  }
-
-  @can_tag(after.it, floor, places)
-    and after.tags.size == @tags.size + 1
-    and after.tags[..@tags.size] == @tags
-    and after.tags[@tags.size].tick == tick
-    and after.tags[@tags.size].tagger == @it
-    and after.tags[@tags.size].tagged == after.it
-    and after.thaws_at == tick + 1 + @freeze_ticks
-    and after == Match { ..self, it: after.it, thaws_at: after.thaws_at, tags: after.tags }
-}
-
-spec fn Match.can_tag(self, robot: Int, floor: Floor, places: [Place]) -> Bool {
-  0 <= robot < @robots
-    and @first + max(@it, robot) < places.size
-    and tagging.can_tag(floor, places[@first + @it], places[@first + robot])
 }
 
 simd fn Heat.tag(edit self, arena: Arena, tick: Size) {
@@ -470,20 +358,6 @@ simd fn Heat.make_noise(edit self) {
   }
 }
 
-// The noise that each robot is making, and where.
-spec fn Heat.sounds(self) -> [Sound] {
-  claim result.size == @seats().size
-  claim every robot, sound in result { sound == @sound(robot) }
-
-  range_list(0, @seats().size).map(robot => @sound(robot))
-}
-
-spec fn Heat.sound(self, robot: Int) -> Sound {
-  is_known = 0 <= robot < @players.size * page_size
-  loudness = if is_known { @players[robot / page_size].noises[robot % page_size] } else { 0 }
-  Sound { spot: motion.spot_of(@bodies, robot), loudness }
-}
-
 fn Heat.emit(edit self, arena: Arena, tick: Size) {
   proved require @is_sound(arena) and @past.ticks.size == tick and @past.seats == @seats()
   proved require @air.remembers(arena.paths, @past, tick, 0)
@@ -510,19 +384,6 @@ fn Heat.emit(edit self, arena: Arena, tick: Size) {
       proof_only(arena.paths),
       @past,
     )
-  }
-}
-
-// On the first `pages` pages, whatever has reached an ear has had time to get there.
-spec fn Heat.hears_nothing_early(self, arena: Arena, pages: Int) -> Bool {
-  require pages <= @players.size and pages <= @bodies.size
-
-  every page in 0..pages {
-    arrived = @players[page].arrived
-    every lane in 0..@bodies[page].count {
-      @past.accounts_for(arena.paths, page * page_size + lane, arrived.left[lane])
-        and @past.accounts_for(arena.paths, page * page_size + lane, arrived.right[lane])
-    }
   }
 }
 
@@ -559,22 +420,6 @@ fn Heat.listen(edit self, arena: Arena, tick: Size) {
     }
 
     players.find_thresholds(bodies.count)
-  }
-}
-
-// On the first `pages` pages, each ear's threshold follows the masking rule.
-spec fn Heat.has_thresholds(self, pages: Int) -> Bool {
-  require pages <= @players.size and pages <= @bodies.size
-
-  every page in 0..pages { @players[page].has_thresholds(@bodies[page].count) }
-}
-
-spec fn Players.has_thresholds(self, count: Int) -> Bool {
-  require count <= page_size
-
-  every lane in 0..count {
-    @thresholds.left[lane] == max(20, max(Int(@hums.left[lane]), @noises[lane] - 25))
-      and @thresholds.right[lane] == max(20, max(Int(@hums.right[lane]), @noises[lane] - 25))
   }
 }
 
@@ -632,42 +477,6 @@ fn Heat.think(edit self, tick: Size) {
 
     sense(bodies, @players[page], edit @machines[page])
     @machines[page].run(tick)
-  }
-}
-
-// On the first `pages` pages, each program that has run found just what it should in its sensors.
-spec fn Heat.hides_masked_sounds(self, pages: Int) -> Bool {
-  require pages <= @bodies.size and pages <= @players.size and pages <= @machines.size
-
-  every page in 0..pages {
-    every lane in @machines[page].ran() {
-      @machines[page].sensors(lane) == due_readings(@bodies[page], @players[page], lane)
-    }
-  }
-}
-
-// An ear's register has 0 for a sound below that ear's threshold, and the true loudness for any
-// other. No other register has anything of the sound.
-spec fn due_readings(bodies: Bodies, players: Players, lane: Lane) -> Readings {
-  (left, left_threshold) = (players.arrived.left[lane], players.thresholds.left[lane])
-  (right, right_threshold) = (players.arrived.right[lane], players.thresholds.right[lane])
-  [
-    if left < left_threshold { 0 } else { i16(left) },
-    if right < right_threshold { 0 } else { i16(right) },
-    i16(left_threshold),
-    i16(right_threshold),
-    i16(bodies.is_bumped[lane]),
-    i16(bodies.is_on_rug[lane]),
-    i16(players.is_it[lane]),
-    i16(players.frozen[lane]),
-  ]
-}
-
-spec fn has_given(bodies: Bodies, players: Players, machines: Machines, count: Int) -> Bool {
-  require count <= page_size
-
-  every lane in 0..count {
-    machines.given(lane) == due_readings(bodies, players, u8(lane))
   }
 }
 

@@ -3,6 +3,9 @@
 //
 // Which way a program goes is too hard for a processor to predict, so the machines take turns: each
 // one in a queue takes a stride, and joins the queue again if it has more to do.
+
+part proofs/machine
+
 import random { Rng }
 import ./lanes { Lane, LaneCount, Marks, Picks, Row, block_count, block_size, page_size }
 import ./loader { Program }
@@ -117,19 +120,6 @@ pub spec fn Machines.ran(self) -> [Lane] { @awake.lanes[..@awake.count] }
 // Whether a machine is neither in a long wait nor dozing.
 pub spec fn Machines.is_due(self, lane: Int) -> Bool {
   0 <= lane < @count and @naps[lane] <= 1 and @watched[lane] == 0
-}
-
-// Whether these machines' sensor registers hold this tick's readings.
-spec fn Machines.are_current(self, picked: [Lane]) -> Bool {
-  every lane in picked {
-    every at in 0..8 { @slots[lane][first_reading + at] == @sensed[at][lane] }
-  }
-}
-
-spec fn has_same_readings(now: Row<Slots>, before: Row<Slots>) -> Bool {
-  every lane in 0..page_size {
-    every slot in first_reading..first_reading + 8 { now[lane][slot] == before[lane][slot] }
-  }
 }
 
 pub fn Machines.new() -> Machines {
@@ -265,14 +255,6 @@ simd fn Machines.collect_orders(edit self) {
       @orders.chirps[lane] = if was_awake { chirp } else { 0 }
       @naps[lane] = if was_awake { nap } else { @naps[lane] }
     }
-  }
-}
-
-spec fn Machines.has_grouped(self, count: Int) -> Bool {
-  require count <= page_size
-
-  every lane in 0..count {
-    every at in 0..8 { @readings[8 * lane + at] == @sensed[at][lane] }
   }
 }
 

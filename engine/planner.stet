@@ -5,6 +5,8 @@
 
 must not panic
 
+part proofs/planner
+
 import ./formula { Condition, Formula, Slot, number, zero_slot }
 import ./plan {
   Exit, Operand, Operation, Plan, ReadingSet, Situation, Stride, first_reading, formulas_per_stride,
@@ -50,12 +52,6 @@ pub fn plan_for(instructions: [Instruction]) -> Plan {
   result
 }
 
-// Wherever a tick can begin, there's a stride for each situation.
-spec fn has_starts(made: Plan) -> Bool {
-  every first in made.starts { first == no_stride or first + 4 <= made.strides.size }
-    and made.addresses.size == made.strides.size
-}
-
 inline fn reserve_strides(edit result: Plan, address: Address, count: Int) {
   result.strides.grow_by(count, Stride {})
   result.addresses.grow_by(count, u8(address))
@@ -87,13 +83,6 @@ inline fn add_bits(edit sets: BitsByAddress, address: Address, bits: u32) -> Boo
   before = sets[address]
   sets[address] = before | bits
   sets[address] != before
-}
-
-// Each new bit makes this less, so a search for them has to end.
-spec fn room_in(sets: BitsByAddress) -> Int {
-  claim result >= 0
-
-  sets.sum(bits => u32.max_value() - bits)
 }
 
 // For each address, a bit for each number of instructions that a tick might have run on its way
@@ -153,19 +142,6 @@ fn add_strides(edit draft: Plan, listing: Listing, situation: Situation) {
 // The number of the stride at each address that has one, and the addresses whose strides are still
 // to be made.
 data Agenda { numbers: [u16; address_count], wanted: List<Address> }
-
-spec fn Agenda.unnumbered(self) -> Int {
-  claim 0 <= result <= address_count
-
-  @numbers.count(each => each == no_stride)
-}
-
-// At most this many strides are left to make, since an address is only wanted once.
-spec fn Agenda.left(self) -> Int { @unnumbered() + @wanted.size }
-
-spec fn Agenda.fits(self, draft: Plan) -> Bool {
-  every address in @wanted { @numbers[address] < draft.strides.size }
-}
 
 fn Agenda.new(draft: Plan, situation: Situation) -> Agenda {
   proved require has_starts(draft) and draft.strides.size <= 7 * address_count
@@ -318,20 +294,6 @@ fn Path.new(address: Address, situation: Situation) -> Path {
   Path { address, values }
 }
 
-spec fn Path.is_fresh(self) -> Bool {
-  @cost == 0
-    and not @has_waited
-    and @written == 0
-    and @asked == 0
-    and @answers == 0
-    and every value in @values { value.is_simple() }
-}
-
-// Whether an exit from here would run at least one instruction.
-spec fn Path.gets_somewhere(self, listing: Listing) -> Bool {
-  @cost >= 1 or (listing.instructions.get(@address) is some(next) and needs_single(next))
-}
-
 fn Path.ends_tick(self) -> Bool { @has_waited or @cost == instructions_per_tick }
 
 fn Path.read(self, operand: u8) -> Formula {
@@ -417,13 +379,6 @@ fn Path.changed(self, listing: Listing) -> SlotSet { @written & listing.live[@ad
 
 fn has_slot(slots: SlotSet, slot: Slot) -> Bool { (slots >> slot) & 1 == 1 }
 
-// Whether these formulas are all the lanes that the path would need if it ended here.
-spec fn Path.is_served_by(self, listing: Listing, lanes: [Formula]) -> Bool {
-  every slot in 0..first_reading {
-    if @needs(listing, u8(slot)) is some(rest) { lanes.has(rest) }
-  }
-}
-
 // The formula that a lane has to work out for a slot if the path ends here.
 fn Path.needs(self, listing: Listing, slot: Slot) -> Formula? {
   if not has_slot(@changed(listing), slot) { return none }
@@ -478,44 +433,6 @@ data Tree {
   paths: List<Path>,
   results: List<List<Formula>>,
   pool: List<Formula>,
-}
-
-// Everything has a lane.
-spec fn Tree.fits(self, listing: Listing) -> Bool {
-  @tests.size <= tests_per_stride
-    and @tests.size + @pool.size <= formulas_per_stride
-    and @results.size == @paths.size
-    and every at, path in @paths {
-      path.is_served_by(listing, @results[at]) and has_all(@pool, @results[at])
-    }
-}
-
-spec fn Tree.is_fresh(self) -> Bool {
-  @tests.size == 0 and @paths.size == 1 and @paths[0].is_fresh()
-}
-
-spec fn Tree.gets_somewhere(self, listing: Listing) -> Bool {
-  every path in @paths { path.gets_somewhere(listing) }
-}
-
-spec fn has_all(pool: [Formula], wanted: [Formula]) -> Bool {
-  every each in wanted { pool.has(each) }
-}
-
-// Whatever the tests' answers are, they lead down one of the paths. The shares limit their number.
-spec fn covers_all(paths: [Path]) -> Bool {
-  paths.sum(path => share_of(path.asked)) == most_paths
-    and (every path in paths { path.answers & path.asked == path.answers })
-    and every failing in 0..most_paths {
-      any path in paths { path.is_taken(u8(failing)) }
-    }
-}
-
-// How many sets of answers lead down a path that has asked these tests.
-spec fn share_of(asked: TestSet) -> Int {
-  claim result >= 1
-
-  [8, 4, 4, 2, 4, 2, 2, 1][asked]
 }
 
 fn Path.is_taken(self, failing: TestSet) -> Bool { ~failing & @asked == @answers }
@@ -603,15 +520,6 @@ fn Path.fork(self, bit: TestSet, if_so: Address, if_not: Address) -> (Path, Path
   no.go_to(if_not)
   (yes.asked, yes.answers, no.asked) = (@asked | bit, @answers | bit, @asked | bit)
   (yes, no)
-}
-
-spec fn Path.divides_into(self, yes: Path, no: Path) -> Bool {
-  share_of(@asked) == share_of(yes.asked) + share_of(no.asked)
-    and yes.answers & yes.asked == yes.answers
-    and no.answers & no.asked == no.answers
-    and every failing in 0..most_paths {
-      if @is_taken(u8(failing)) { yes.is_taken(u8(failing)) or no.is_taken(u8(failing)) }
-    }
 }
 
 // Puts two paths in place of one, if there are lanes for them and their test.
