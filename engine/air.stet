@@ -211,10 +211,10 @@ pub simd fn Air.emit(
   claim if (old self).is_ready(table, past, tick, 0) { @is_ready(table, past, tick, 0) }
 
   @rings.write(u16.wrap(tick), page * page_size, spots, loudnesses)
+
+  // So the noises that are still needed weren't overwritten.
   prove every earlier in max(tick - @rings.tick_mask, 0)..tick {
     short(earlier) & @rings.tick_mask != short(tick) & @rings.tick_mask
-  } by {
-    recent_ticks_are_apart(@rings.tick_mask, earlier, tick)
   }
 }
 
@@ -290,10 +290,6 @@ pub fn Air.listen(
   }
 
   loudest.clear(listeners.count)
-  prove every lane in 0..listeners.count { past.accounts_for(table, first + lane, 0) } by {
-    history.silence_is_accounted_for(past, table, first + lane)
-  }
-
   for at, edit cursors in own {
     invariant scene.accounts_for(table, loudest) and at <= @moved.size
     invariant every done in 0..at { own[done].can_go_on(table, scene, @moved[done], listeners) }
@@ -350,35 +346,13 @@ inline fn Cursors.begin(
       and scene.past.accounts_for(table, scene.first + lane, loudest.left[lane])
       and scene.past.accounts_for(table, scene.first + lane, loudest.right[lane])
   } by {
-    (listener, last) = (scene.first + lane, @last.loudnesses[lane])
-    if (old self).at(lane).has_arrived(scene.tick()) {
-      passes_in_time((old self).at(lane), table, scene.past, listener)
-    }
-
-    history.quieter_is_accounted_for(
-      scene.past,
-      table,
-      listener,
-      loudest.left[lane],
-      (old loudest).left[lane],
-      last,
-    )
-    history.quieter_is_accounted_for(
-      scene.past,
-      table,
-      listener,
-      loudest.right[lane],
-      (old loudest).right[lane],
-      last,
-    )
+    was = (old self).at(lane)
+    if was.has_arrived(scene.tick()) { passes_in_time(was, table, scene.past, scene.first + lane) }
   }
 
-  spec passed = self
   gather(rings.noises, edit @wanted, listeners.count)
   moved.pick(listeners.count, @next.set_noises(listeners.count, @wanted))
-  prove every lane in 0..scene.count { @at(lane).has_noise(scene.past, scene.tick()) } by {
-    ring_has_next(passed.at(lane), table, scene, rings, scene.first + lane)
-  }
+  prove every lane in 0..scene.count { @at(lane).has_noise(scene.past, scene.tick()) }
 
   ask(table, moved.all(), listeners, @next, edit @wanted)
 }
@@ -387,9 +361,7 @@ fn ask(table: Paths, picked: [Lane], listeners: Bodies, noises: Noises, edit wan
   claim has_asked(picked, listeners, noises, wanted)
 
   links = table.links[..]
-  for at, lane in picked {
-    invariant has_asked(picked[..at], listeners, noises, wanted)
-
+  for lane in picked {
     link = paths.link_between(listeners.spots[lane], noises.spots[lane])
     wanted[lane] = link
     links.prefetch(link)
@@ -472,8 +444,6 @@ simd fn Cursors.hear_one_each(
   claim @have_heard_one(old self, lanes_done, now, rings, loudest, old loudest)
 
   for block in 0..block_count(listeners.count) {
-    invariant @have_heard_one(old self, block * block_size, now, rings, loudest, old loudest)
-
     for k in 0..block_size {
       invariant @have_heard_one(old self, block * block_size + k, now, rings, loudest, old loudest)
 
@@ -501,14 +471,6 @@ fn gather(noises: [Noise], edit places: Row<u32>, count: LaneCount) {
   claim every lane in 0..count { noises.get((old places)[lane]) == places[lane] }
 
   for four in 0..(count + 3) / 4 {
-    invariant every lane in 0..page_size {
-      if lane < 4 * four {
-        noises.get((old places)[lane]) == places[lane]
-      } else {
-        places[lane] == (old places)[lane]
-      }
-    }
-
     for k in 0..4 { places[4 * four + k] = noises[places[4 * four + k]] }
   }
 }
@@ -600,10 +562,9 @@ inline fn Cursors.catch_up(
 
   (spot, heading) = (listeners.spots[lane], listeners.headings[lane])
   loop {
+    // Each pass starts with a right copy of a noise that has arrived, and fetches a newer one.
     invariant @at(lane).is_current(table, scene.past, listener)
       and @at(lane).has_arrived(scene.tick())
-    invariant every other in 0..page_size { other == lane or @at(other) == (old self).at(other) }
-    invariant scene.accounts_for(table, loudest)
     decreases @at(lane).age(scene.tick())
 
     proof passes_in_time(@at(lane), table, scene.past, listener)

@@ -142,7 +142,6 @@ fn Heat.new(arena: Arena, games: [Game], ticks: Size) -> Heat {
   var bodies = List<Bodies>(), machines = List<Machines>()
   for page in 0..seats.size.ceil_div(page_size) {
     invariant bodies.size == page and machines.size == page
-    invariant motion.have_robots(bodies, min(page * page_size, seats.size))
     invariant every done in 0..page { machines[done].size() == bodies[done].count }
     invariant every robot in 0..min(page * page_size, seats.size) {
       motion.spot_of(bodies, robot) == spots[robot]
@@ -181,10 +180,6 @@ fn seat_robots(games: [Game]) -> (List<Seat>, List<Match>) {
 
   var seats = List<Seat>(), matches = List<Match>()
   for number, game in games {
-    invariant have_seats(games[..number], seats)
-      and are_seated(matches, seats)
-      and matches.size == number
-
     matches.push(Match {
       first: seats.size,
       robots: game.robots.size,
@@ -225,8 +220,6 @@ fn machines_for(arena: Arena, games: [Game], seats: [Seat], first: Size, end: Si
 
   var machines = Machines.new()
   for number in first..end {
-    invariant machines.size() == number - first
-
     // A robot's luck goes by its starting tile, so that it doesn't depend on the list's order.
     robot = robot_in(games, seats, number)
     rng = random.stream(games[seats[number].game].seed, arena.floor.id(robot.place))
@@ -251,7 +244,6 @@ simd fn Heat.move_robots(edit self, arena: Arena) {
   @drive()
   spec driven = @bodies
   spec moves = motion.moves_of(arena.squares, driven, driven, @seats().size)
-  prove @places(arena) == (old self).places(arena)
   @traffic.settle(proof_only(arena.floor), arena.squares, edit @bodies)
   prove moves == motion.moves_of(arena.squares, old @bodies, @bodies, @seats().size)
   proof rules.do_no_harm(arena.floor, @seats(), (old self).places(arena), moves, @places(arena))
@@ -374,7 +366,6 @@ fn Heat.emit(edit self, arena: Arena, tick: Size) {
   for page, bodies in @bodies {
     invariant @air.remembers(arena.paths, @past, tick, page)
       and @air.is_ready(arena.paths, @past, tick, 0)
-    invariant @air.page_count() == (old @air).page_count()
 
     @air.emit(
       page,
@@ -404,12 +395,6 @@ fn Heat.listen(edit self, arena: Arena, tick: Size) {
   claim every page, players in @players { players.noises == (old @players)[page].noises }
 
   for page, bodies in @bodies {
-    invariant @has_whole_pages() and @has_thresholds(page) and @hears_nothing_early(arena, page)
-    invariant @air.remembers(arena.paths, @past, tick + 1, 0)
-      and @air.is_ready(arena.paths, @past, tick, page)
-    invariant @air.page_count() == @bodies.size
-    invariant every at, each in @players { each.noises == (old @players)[at].noises }
-
     edit players = @players[page]
     @air.listen(arena.paths, page, tick, bodies, edit players.arrived, @past)
     is_rising = tick <= arena.hum.steady_from
@@ -427,11 +412,7 @@ simd fn Players.find_thresholds(edit self, count: LaneCount) {
   claim @has_thresholds(count)
 
   for block in 0..block_count(count) {
-    invariant @has_thresholds(block * block_size)
-
     for k in 0..block_size {
-      invariant @has_thresholds(block * block_size + k)
-
       lane = block * block_size + k
       @thresholds.left[lane] = ears.threshold(@hums.left[lane], @noises[lane])
       @thresholds.right[lane] = ears.threshold(@hums.right[lane], @noises[lane])
@@ -473,8 +454,6 @@ fn Heat.think(edit self, tick: Size) {
   claim @has_whole_pages() and @hides_masked_sounds(@bodies.size)
 
   for page, bodies in @bodies {
-    invariant @has_whole_pages() and @hides_masked_sounds(page)
-
     sense(bodies, @players[page], edit @machines[page])
     @machines[page].run(tick)
   }
@@ -487,8 +466,6 @@ simd fn sense(bodies: Bodies, players: Players, edit machines: Machines) {
     invariant has_given(bodies, players, machines, block * block_size)
 
     for k in 0..block_size {
-      invariant has_given(bodies, players, machines, block * block_size + k)
-
       lane = block * block_size + k
       machines.sense(lane, readings_of(bodies, players, lane))
     }

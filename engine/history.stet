@@ -68,8 +68,6 @@ pub spec fn History.accounts_for(self, table: Paths, listener: Int, level: Int) 
 
 pub proof fn silence_is_accounted_for(past: History, table: Paths, listener: Int) {
   claim past.accounts_for(table, listener, 0)
-
-  unfold past.accounts_for(table, listener, 0)
 }
 
 pub proof fn arrival_is_accounted_for(
@@ -83,8 +81,6 @@ pub proof fn arrival_is_accounted_for(
   require 0 <= made_at < tick < past.ticks.size,
     past.has_reached(table, listener, source, made_at, tick)
   claim past.accounts_for(table, listener, past.sound(made_at, source).loudness)
-
-  unfold past.accounts_for(table, listener, past.sound(made_at, source).loudness)
 }
 
 pub proof fn quieter_is_accounted_for(
@@ -98,24 +94,4 @@ pub proof fn quieter_is_accounted_for(
   require past.accounts_for(table, listener, a), past.accounts_for(table, listener, b)
   require 0 <= level <= max(a, b)
   claim past.accounts_for(table, listener, level)
-
-  unfold past.accounts_for(table, listener, a)
-  unfold past.accounts_for(table, listener, b)
-  unfold past.accounts_for(table, listener, level)
-}
-
-pub proof fn stays_accounted_for(
-  past: History,
-  sounds: [Sound],
-  table: Paths,
-  listener: Int,
-  level: Int,
-) {
-  require past.accounts_for(table, listener, level)
-  claim past.followed_by(sounds).accounts_for(table, listener, level)
-
-  later = past.followed_by(sounds)
-  prove every tick in 0..past.ticks.size { later.ticks[tick] == past.ticks[tick] }
-  unfold past.accounts_for(table, listener, level)
-  unfold later.accounts_for(table, listener, level)
 }

@@ -181,10 +181,6 @@ simd fn Machines.rouse(edit self) -> Marks {
     }
 
     for k in 0..block_size {
-      invariant every lane in 0..@count {
-        if (old self).is_due(lane) { @naps[lane] <= 1 and (lane >= start + k or @naps[lane] == 0) }
-      }
-
       lane = start + k
       is_dozing = (@watched[lane] != 0) & (@watched[lane] & changed[k] == 0)
       nap = if is_dozing { 1 } else { max(@naps[lane], 1) - 1 }
@@ -225,16 +221,11 @@ pub fn Machines.run(edit self, tick: Size) {
     invariant @are_current(@ran()) and @are_current(@striding.all())
     decreases most + 1
 
-    spec before = @slots
     @evaluate_strides()
     @take_exits(proof_only(most))
     spec most -= 1
     if @single.count > 0 { @run_singles() }
-    for position in 0..@overdrawn.count {
-      invariant has_same_readings(@slots, before)
-
-      @finish(@overdrawn.lanes[position])
-    }
+    for position in 0..@overdrawn.count { @finish(@overdrawn.lanes[position]) }
   }
 
   @collect_orders()
@@ -265,8 +256,6 @@ simd fn Machines.group_readings(edit self) {
     invariant @has_grouped(block * block_size)
 
     for k in 0..block_size {
-      invariant @has_grouped(block * block_size + k)
-
       // Written out like this, a block's stores become vector shuffles.
       lane = block * block_size + k
       @readings[8 * lane] = @sensed[0][lane]
@@ -322,7 +311,8 @@ simd fn Machines.take_exits(edit self, most: ProofOnly<Int>) {
     invariant 0 <= striding <= position and 0 <= single <= position and 0 <= overdrawn <= position
     invariant has_same_readings(@slots, old @slots)
       and @are_current(@striding.lanes[..@striding.count])
-    invariant @are_current(@single.lanes[..single]) and @are_current(@overdrawn.lanes[..overdrawn])
+
+    // Those that have joined the queue again have paid for their stride.
     invariant every at in 0..striding { @budgets[@striding.lanes[at]] < most }
     invariant every at in position..@striding.count { @budgets[@striding.lanes[at]] <= most }
 

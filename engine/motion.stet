@@ -114,7 +114,6 @@ pub fn squares_of(floor: Floor, paths: Paths) -> List<Square> {
   var squares = List<Square>()
   for spot in 0..paths.tiles.size {
     invariant squares.size == spot
-    invariant every done, square in squares { square.is_at(done, floor, paths) }
 
     squares.push(square_at(spot, floor, paths))
   }

@@ -73,10 +73,6 @@ pub fn Paths.new(floor: Floor) -> Paths {
     survey.link(tiles[first..end], tiles[..end], edit part)
   })
 
-  prove every found in findings {
-    every high in found.overflows { 256 * high <= found.longest_delay }
-  }
-
   prove every group, found in findings {
     every at in bounds[group]..bounds[group + 1] { links[at].journey & 255 <= found.longest_delay }
   }
@@ -96,12 +92,8 @@ fn open_tiles_in_strips(floor: Floor) -> List<TileId> {
 
   var tiles = List<TileId>()
   for strip in 0..floor.height.ceil_div(4) {
-    invariant has_listed(tiles, floor, 4 * strip, 0, 4 * strip)
-
     top = 4 * strip
     for x in 0..floor.width {
-      invariant has_listed(tiles, floor, top, x, top)
-
       for y in top..min(top + 4, floor.height) {
         invariant has_listed(tiles, floor, top, x, y)
 

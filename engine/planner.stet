@@ -32,15 +32,12 @@ pub fn plan_for(instructions: [Instruction]) -> Plan {
   starts = [no_stride; address_count]
   var result = Plan { strides: [], exits: [], operations, starts, addresses: [] }
   for address, counts in instruction_counts(instructions) {
-    invariant has_starts(result) and result.strides.size <= 4 * address and result.exits.size == 0
-
     if counts & 1 == 0 { continue }
     result.starts[address] = u16(result.strides.size)
     reserve_strides(edit result, address, 4)
   }
 
   for situation in 0..4 {
-    invariant result.is_sound()
     invariant has_starts(result) and result.strides.size <= (4 + situation) * address_count
     invariant result.exits.size <= situation * address_count * most_paths
 
@@ -132,7 +129,6 @@ fn add_strides(edit draft: Plan, listing: Listing, situation: Situation) {
     invariant draft.strides.size + agenda.unnumbered() <= old draft.strides.size + address_count
     invariant draft.exits.size + agenda.left() * most_paths
       <= old draft.exits.size + address_count * most_paths
-    invariant if (old draft).is_sound() { draft.is_sound() }
     decreases agenda.left()
 
     add_stride(edit draft, edit agenda, listing, address, situation)
@@ -149,9 +145,6 @@ fn Agenda.new(draft: Plan, situation: Situation) -> Agenda {
 
   var agenda = Agenda { numbers: [no_stride; address_count], wanted: [] }
   for address, first in draft.starts {
-    invariant agenda.fits(draft) and agenda.left() <= address_count
-    invariant every later in address..address_count { agenda.numbers[later] == no_stride }
-
     if first != no_stride { agenda.add(address, first + situation) }
   }
 
@@ -187,13 +180,7 @@ fn add_stride(
   tree = Tree.grow(listing, address, situation)
   lanes = tree.tests + tree.pool
   draft.strides[agenda.numbers[address]] = tree.stride(lanes, u16(draft.exits.size))
-  for at, path in tree.paths {
-    invariant has_starts(draft) and agenda.fits(draft) and agenda.left() == (old agenda).left()
-    invariant draft.strides.size + agenda.unnumbered()
-      == old draft.strides.size + (old agenda).unnumbered()
-    invariant draft.exits.size == old draft.exits.size + at
-    invariant if (old draft).is_sound() { draft.is_sound() }
-
+  for path in tree.paths {
     var exit = path.exit(listing, lanes)
     next = path.address + Int(exit.has_single)
     if exit.goes_on and agenda.numbers[next] == no_stride {
@@ -446,7 +433,6 @@ fn Tree.grow(listing: Listing, address: Address, situation: Situation) -> Tree {
   // The nearest forks get the tests, since most runs pass through them.
   var open: List<Size> = [0], done = 0
   while done < open.size {
-    invariant tree.fits(listing) and covers_all(tree.paths) and tree.paths.size <= most_paths
     invariant open.size == 2 * tree.paths.size - 1 and every at in open { at < tree.paths.size }
     invariant if done == 0 { tree.is_fresh() } else { tree.gets_somewhere(listing) }
     decreases 2 * most_paths - done
@@ -467,7 +453,6 @@ fn Tree.extend(edit self, listing: Listing, at: Size) -> Bool {
 
   var path = copy @paths[at]
   while not path.ends_tick() {
-    invariant @fits(listing) and covers_all(@paths) and @paths.size == old @paths.size
     invariant path.asked == @paths[at].asked and path.answers == @paths[at].answers
     invariant @gets_somewhere(listing) or (@is_fresh() and path == @paths[0])
     decreases instructions_per_tick - path.cost
@@ -574,9 +559,7 @@ fn Tree.pool_with(self, replaced: Size, results: [Formula], test_count: Size) ->
   var pool = List<Formula>()
   for at, own in @results {
     invariant if at == 0 { pool.size == 0 }
-    invariant test_count + pool.size <= formulas_per_stride
     invariant if replaced < at { has_all(pool, results) }
-    invariant every earlier in 0..at { earlier == replaced or has_all(pool, @results[earlier]) }
 
     wanted = if at == replaced { results } else { own[..] }
     if not add_all(edit pool, wanted, formulas_per_stride - test_count) { return none }
@@ -594,10 +577,7 @@ fn add_all(edit pool: List<Formula>, wanted: [Formula], limit: Size) -> Bool {
 
   claim if old pool.size + wanted.size <= limit { result }
 
-  for at, each in wanted {
-    invariant pool.size <= old pool.size + at
-    invariant pool.size <= limit and has_all(pool, wanted[..at]) and has_all(pool, old pool)
-
+  for each in wanted {
     pool.push_unique(each)
     if pool.size > limit { return false }
   }

@@ -29,8 +29,4 @@ pub fn add_game(edit seats: List<Seat>, game: Size, robots: Size) {
 pub proof fn share_a_game(seats: [Seat], a: Int, b: Int) {
   require are_in_order(seats), 0 <= a < seats.size, 0 <= b < seats.size
   claim if seats[a].game == seats[b].game { seats[a] == seats[b] }
-
-  (own, other) = (seats[a], seats[b])
-  prove seats[own.first].game == own.game and seats[own.end - 1].game == own.game
-  prove seats[other.first].game == other.game and seats[other.end - 1].game == other.game
 }

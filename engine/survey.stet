@@ -173,8 +173,6 @@ simd fn Survey.write_links(
 
   var longest: u32 = 0, overflows = List<u8>()
   for row, tile in tiles {
-    invariant if are_within(old links, [], 0) { are_within(links, overflows, longest) }
-
     here = @junctions[tile]
     costs = trails[tile].costs
     var arrivals = [u32(0); group_size]

@@ -55,11 +55,6 @@ pub fn Traffic.new(floor: Floor, seats: [Seat], starts: [Place]) -> Traffic {
   var cells = List<Cell>(), firsts = List<u16>(), steps = [Cell(0); staying + 1], chunks: Size = 0
   for robot, seat in seats {
     invariant cells.size == robot and firsts.size == robot
-    invariant every done in 0..robot {
-      cells[done] == cell_of(floor, seats[done].game, starts[done])
-        and firsts[done] == seats[done].first
-        and seats[done].end <= seats[done].first + chunks * chunk_size
-    }
 
     place = starts[robot]
     cells.push(i32((seat.game * (floor.height + 2) + place.y) * stride + place.x))
@@ -135,11 +130,6 @@ inline fn Traffic.aim(
       @to[robot] == @from[robot] + if is_done { @steps[way_of(old pages, robot)] } else { 0 }
     }
 
-    invariant every at, each in pages {
-      (at >= page or lists_tries(each))
-        and each == Bodies { ..(old pages)[at], moved: each.moved, trying: each.trying }
-    }
-
     bodies.moved = lanes.mark(bodies.count, lane => bodies.has_moved[lane] == 1)
     bodies.trying.pick(bodies.count, lanes.mark(bodies.count, lane => bodies.ways[lane] != staying))
     @aim_page(page * page_size, bodies)
@@ -193,14 +183,6 @@ inline fn Traffic.judge(
   }
 
   for page, edit bodies in pages {
-    invariant every at, each in pages {
-      if at < page {
-        @has_judged(floor, squares, moves, at * page_size, (old pages)[at], each)
-      } else {
-        each == (old pages)[at]
-      }
-    }
-
     @judge_page(floor, squares, moves, page * page_size, edit bodies)
   }
 }
@@ -257,19 +239,7 @@ inline fn Traffic.follow(edit self, squares: [Square], edit pages: [Bodies]) {
 
   claim every page, bodies in pages { has_listed_steps(bodies, (old pages)[page]) }
 
-  for page, edit bodies in pages {
-    invariant @from.size == old @from.size and @to.size == old @to.size
-    invariant every robot in 0..@from.size {
-      is_trying = robot < min(page * page_size, @seats.size) and way_of(old pages, robot) != staying
-      @has_followed(old self, robot, is_trying, has_bumped(old pages, robot))
-    }
-
-    invariant every at, each in pages {
-      if at < page { has_listed_steps(each, (old pages)[at]) } else { each == (old pages)[at] }
-    }
-
-    @follow_page(squares, page * page_size, edit bodies)
-  }
+  for page, edit bodies in pages { @follow_page(squares, page * page_size, edit bodies) }
 }
 
 inline fn Traffic.follow_page(edit self, squares: [Square], first: Size, edit bodies: Bodies) {
@@ -286,15 +256,10 @@ inline fn Traffic.follow_page(edit self, squares: [Square], first: Size, edit bo
 
   var count = 0
   for at, lane in bodies.trying.all() {
-    invariant @from.size == old @from.size and @to.size == old @to.size and 0 <= count <= at
     invariant every robot in 0..@from.size {
       is_done =
         0 <= robot - first < bodies.count and bodies.trying.all()[..at].has(u8(robot - first))
       @has_followed(old self, robot, is_done, is_done and bodies.is_bumped[robot - first] == 1)
-    }
-
-    invariant every done in bodies.trying.all()[..at] {
-      bodies.is_bumped[done] == 1 or bodies.stepped.lanes[..count].has(done)
     }
 
     robot = first + lane

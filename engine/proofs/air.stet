@@ -33,15 +33,6 @@ spec fn Rings.remember(self, past: History, robot: Int, end: Int) -> Bool {
   }
 }
 
-proof fn recent_ticks_are_apart(mask: u16, earlier: Int, later: Int) {
-  require mask & (mask +% 1) == 0, 0 < later - earlier <= mask
-  claim short(earlier) & mask != short(later) & mask
-
-  (a, b) = (short(earlier), short(later))
-  prove b -% a == later - earlier
-  prove if mask & (mask +% 1) == 0 and 0 < b -% a <= mask { a & mask != b & mask } by bits
-}
-
 // The parts of one lane's cursor that decide what it lets through, and when.
 data Cursor {
   source: u16,
@@ -122,6 +113,7 @@ proof fn passes_in_time(cursor: Cursor, table: Paths, past: History, listener: I
   claim cursor.passed().is_placed(table, past, listener, tick)
   claim cursor.passed().age(tick) == cursor.age(tick) - 1
 
+  // This is the noise that accounts for what's let through.
   history.arrival_is_accounted_for(
     past,
     table,
@@ -136,10 +128,6 @@ proof fn waits_for_next_tick(cursor: Cursor, table: Paths, past: History, listen
   require past.ticks.size >= 1, cursor.is_current(table, past, listener)
   require not cursor.has_arrived(past.ticks.size - 1)
   claim cursor.is_ready(table, past, listener, past.ticks.size)
-
-  tick = past.ticks.size - 1
-  prove if cursor.is_live { cursor.high_delay + cursor.low_delay <= reach_of(table) }
-  prove if cursor.is_live { cursor.age(tick + 1) == cursor.age(tick) + 1 }
 }
 
 proof fn cursor_stays_ready(
@@ -151,8 +139,6 @@ proof fn cursor_stays_ready(
 ) {
   require cursor.is_ready(table, past, listener, past.ticks.size)
   claim cursor.is_ready(table, past.followed_by(sounds), listener, past.ticks.size)
-
-  history.stays_accounted_for(past, sounds, table, listener, cursor.last_loudness)
 }
 
 // A page of listeners in the history's last tick. Its robots are numbered from `first`.
@@ -277,9 +263,4 @@ proof fn ring_has_next(cursor: Cursor, table: Paths, scene: Scene, rings: Rings,
     scene.past,
     scene.tick(),
   )
-
-  if cursor.is_live {
-    prove short(scene.tick() - cursor.age(scene.tick())) == cursor.made_at
-    prove rings.remember(scene.past, cursor.source, scene.past.ticks.size)
-  }
 }

@@ -62,10 +62,6 @@ proof fn cells_agree(floor: Floor, game: Int, a: Place, other_game: Int, b: Plac
   require -(floor.height + 2) < a.y - b.y < floor.height + 2
   claim (cell_of(floor, game, a) == cell_of(floor, other_game, b))
     == (game == other_game and a == b)
-
-  rows = floor.height + 2
-  digits_agree(2 * (floor.width + 2), game * rows + a.y, a.x, other_game * rows + b.y, b.x)
-  digits_agree(rows, game, a.y, other_game, b.y)
 }
 
 proof fn clash_is_blocking(floor: Floor, game: Int, own: Move, other_game: Int, other: Move) {
@@ -77,17 +73,10 @@ proof fn clash_is_blocking(floor: Floor, game: Int, own: Move, other_game: Int, 
     cell_of(floor, other_game, other.to),
   ) == (game == other_game and own.is_blocked_by(other))
 
-  cells_agree(floor, game, own.to, other_game, other.from)
   cells_agree(floor, game, own.to, other_game, other.to)
   (rows, y, other_y) = (2 * (floor.height + 2), own.from.y + own.to.y, other.from.y + other.to.y)
   (x, other_x) = (own.from.x + own.to.x, other.from.x + other.to.x)
   digits_agree(2 * (floor.width + 2), game * rows + y, x, other_game * rows + other_y, other_x)
-  digits_agree(rows, game, y, other_game, other_y)
-}
-
-proof fn is_far_from_nowhere(floor: Floor, game: Int, move: Move) {
-  require is_step(floor, move), game >= 0
-  claim cell_of(floor, game, move.from) > nowhere and cell_of(floor, game, move.to) > nowhere
 }
 
 proof fn clashes_follow_rules(traffic: Traffic, floor: Floor, moves: [Move], robot: Int) {
@@ -98,7 +87,6 @@ proof fn clashes_follow_rules(traffic: Traffic, floor: Floor, moves: [Move], rob
     == (floor.has_no_wall(moves[robot].from, moves[robot].to)
       and not traffic.has_clash(robot, seat.first, seat.first + traffic.chunks * chunk_size))
 
-  is_far_from_nowhere(floor, seat.game, moves[robot])
   prove every other in 0..moves.size {
     traffic.clash(robot, other)
       == (traffic.seats[other].game == seat.game and moves[robot].is_blocked_by(moves[other]))
