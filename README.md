@@ -123,23 +123,41 @@ In text, `name:` marks a label and `#` begins a comment. An operand x or y is a 
 | 0x9b | `clock` | The tick |
 
 ## What's proved, and what's tested
-Proved, for every input:
-- In every tick, what reaches an ear is silence, or no louder than a noise of another robot in the
-  game whose path's delay has passed. The delays themselves are only tested.
-- In every tick, each ear's threshold follows the masking rule, given the fans' hum there and the
-  robot's own noise. A program that runs finds 0 in `left_ear` or `right_ear` for a sound below that
-  ear's threshold, and the true loudness for any other, at each of its instructions.
-- In every tick, a robot that tries a step takes it or bumps, just as the rules say, judged from where
-  all the robots in its game stood as the tick began. It goes one tile at most, and never ends in a
-  wall or on another robot's tile. When its wheels try a step or a turn is only tested.
-- In every tick that "it" is free, it tags a robot just when one is in contact with no wall between,
-  and that's the kind of robot that it tags. Which of several it picks is only tested.
-- `Program.load` can't crash or hang, whatever the bytes. That covers checking and planning them.
-- Playing a game can't hang, whatever the programs and the arena are.
+Every tick of every game, alone or in a batch, is played by `Heat.play_tick` in engine/heat.stet.
+These four are its claims, and are proved for every arena, program and start that's accepted:
+- **No sound arrives early.** What reaches an ear is silence, or no louder than some noise of
+  another robot in the game that has had time to arrive. That is, the noise's delay has passed, from
+  where it was made to where the listener stood in this tick or an earlier one. The delay is the one
+  that `sound_path` gives. That it's the shortest way's delay is only tested, and so are how loud
+  the sound is, that none is late or lost, and when the fans' hum arrives.
+- **Masked sound stays hidden.** Each ear's threshold follows the masking rule, given the hum there
+  and the robot's own noise. A program that runs has 0 in `left_ear` or `right_ear` for a sound
+  below that ear's threshold, and the true loudness for any other. The registers from
+  `left_threshold` to `frozen` have just their own readings, and no instruction changes any of the
+  eight. Working out the hum is only tested, and so is waking a program that has dozed off when a
+  reading changes.
+- **Robots move by the rules.** A robot that tries a step takes it or bumps just as the rules say,
+  judged from where all the robots in its game stood as the tick began. It goes one tile at most,
+  never past a wall's corner, and never ends in a wall or on another robot's tile. When its wheels
+  turn it or try a step is only tested.
+- **Tags need contact, and none is lost.** If the freeze is over, and "it" is in contact with any
+  robots with no wall between, one of them is tagged and becomes "it". Otherwise nobody is. Which of
+  several is chosen is only tested. So are the first freeze's length, the scores, and showing a tag
+  in the robots' wheels and their `is_it` and `frozen`.
 
-The rest is only tested. That includes the paths, running programs, and the loop that feeds the proved
-parts. Generated games, paths and programs are compared with slow, plain versions in tests/, the
-games frame by frame. Their replays are also checked for sound that comes too soon, for a robot in a
-wall or on another's tile, and for any change when the robots are listed in another order or the
-games are batched. test/full_size.stet runs arenas of 4,096 tiles, and batches on real threads.
-Indexes and sums that aren't proved safe are checked at run time.
+These are proved too:
+- `Program.load` can't crash or hang, whatever the bytes. That covers checking and planning them.
+- Playing a game can't hang, whatever its programs and its arena are.
+
+The rest is only tested. That includes reading a drawing and finding its paths, that a planned
+program does what its instructions say, copying a tick into a replay, and dividing up a batch. Nor
+is it proved that a game can't crash: indexes and sums that aren't proved safe are checked at run
+time, and the four claims are about ticks that finish.
+
+Generated games, paths and programs are compared with slow, plain versions in tests/. Games are
+compared frame by frame. Programs are compared after each of 400 ticks, by their orders, their
+place, their sleep, their random numbers and every register that they may still read. Replays are
+also checked for sound that comes too soon, in a straight line or round walls, for a robot in a wall
+or on another's tile, and for any change when the robots are listed in another order or the games
+are batched. test/full_size.stet runs arenas of 4,096 tiles, games that outlast 16 bits of ticks,
+and batches on real threads.
