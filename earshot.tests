@@ -146,3 +146,10 @@ test complaint {
   ".", [], 2                        => "first_it isn't one of the robots"
   ".", [], 0                        => "robot 1 starts on another robot's tile"
 }
+
+test "an arena that's all wall has no path, and no room for a robot" {
+  (arena, place) = (Arena.parse("#"), Place { x: 0, y: 0 })
+  expect arena.sound_path(place, place) is none
+  game = Game { robots: [Robot { program: Program.load([]), place }], ticks: 1 }
+  expect play(arena, game) fails :not_on_floor(0)
+}

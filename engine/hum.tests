@@ -1,8 +1,12 @@
-import ./floor { Direction }
+import ./floor { Direction, Place }
+
+// A game refuses to put a robot in a wall, and so does this.
+data InWall {}
 
 // The hum at the top left tile, in each of the first six ticks.
 fn hum_by_tick(drawing: Str, heading: Direction) -> List<(Int, Int)> {
   floor = Floor.parse(drawing)
+  if not floor.is_open(Place { x: 0, y: 0 }) { fail InWall {} }
   paths = Paths.new(floor)
   hum = Hum.new(floor, paths)
   List

@@ -1,8 +1,12 @@
 import ./floor { Direction, Place }
 
+// An arena gives no path to or from a wall, and nor does this.
+data InWall {}
+
 // The route to the drawing's top left tile.
 fn route_from(drawing: Str, x: Int, y: Int) -> Route {
   floor = Floor.parse(drawing)
+  if not floor.is_open(Place { x: 0, y: 0 }) or not floor.is_open(Place { x, y }) { fail InWall {} }
   paths = Paths.new(floor)
   paths.route(0, paths.spot(floor.id(Place { x, y })))
 }
