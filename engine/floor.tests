@@ -5,6 +5,10 @@ test "a drawing is read row by row" {
   expect floor.id(Place { x: 1, y: 1 }) == 4 and floor.place(4) == Place { x: 1, y: 1 }
 }
 
+test "a drawing may begin with a byte order mark" {
+  expect Floor.parse("\u{feff}.#\r\n~.\r\n").tiles == [:bare, :wall, :rug, :bare]
+}
+
 test "a bad drawing is refused" {
   expect Floor.parse(" \n") fails :empty
   expect Floor.parse("..\n...") fails :uneven_row(1)
