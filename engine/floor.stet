@@ -65,7 +65,7 @@ pub type Floor {
 // Reads a drawing with a line for each row. Blank lines, and spaces around a row, are ignored.
 pub fn Floor.parse(drawing: Str, max_tiles: TileCount = default_max_tiles) -> Floor {
   var tiles = List<Tile>(), width = 0, height = 0
-  for line in drawing.split('\n') {
+  for line in drawing.lines() {
     row = line.trim()
     if row.is_empty() { continue }
     for x, symbol in row.bytes {
