@@ -13,6 +13,10 @@ test "text becomes bytes, with jumps both ways" {
   expect Program.load(bytes) succeeds
 }
 
+test "a comment ends at a carriage return" {
+  expect assemble("# Drive on.\rset left_wheel 7\r") == [1, 0x90, 7, 0]
+}
+
 fn complaint(source: Str) -> Text {
   _ = assemble(source) catch error { return "{error}" }
   "none"
