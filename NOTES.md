@@ -34,6 +34,8 @@ SPEC.md is a brief, so these were decided here. The owner may want another answe
 - Robots' noises don't add up, and nor do they raise another robot's threshold. Only fans add up.
 - A robot can drive over a fan, and everything beyond a drawing's edge is wall.
 - A drawing's blank lines, and the spaces around a row, are ignored.
+- In a drawing or a program's text, a line ends with LF, CR LF or CR, and a byte order mark at the
+  start is ignored.
 - A robot turns before it steps. A blocked step makes no extra noise, and its travel is lost.
 - A robot can't step onto a tile in the same tick that another leaves it.
 - If "it" touches several robots, it tags the one most nearly ahead, and the right one in a tie.

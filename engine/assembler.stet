@@ -1,5 +1,6 @@
 // Turns a program's text into its bytes. A line has an instruction such as `add a a 1`, a label
 // such as `top:`, or both. A comment begins with #.
+import ./lines { lines_of }
 import ./program { Literal, Opcode, Register, Role, max_instructions }
 
 pub type Mistake =
@@ -36,7 +37,7 @@ data Statement { line: Int, name: Str, operands: List<Str> }
 pub fn assemble(source: Str) -> List<u8> fails AssemblyError {
   // Labels are collected first, so that a jump can go forward.
   var statements = List<Statement>(), labels = Map<Text, u8>()
-  for index, text in source.lines() {
+  for index, text in lines_of(source) {
     line = index + 1
     (code, _) = text.cut('#')
     var words = code.words().list()

@@ -1,5 +1,6 @@
 // The floor plan: a grid of square tiles, and the steps between them that no wall blocks. Robots,
 // tags and sound all go by the same steps.
+import ./lines { lines_of }
 
 // Tiles are numbered in 16 bits, which keeps the rings of sound small.
 pub const most_tiles = 1 << 16
@@ -65,7 +66,7 @@ pub type Floor {
 // Reads a drawing with a line for each row. Blank lines, and spaces around a row, are ignored.
 pub fn Floor.parse(drawing: Str, max_tiles: TileCount = default_max_tiles) -> Floor {
   var tiles = List<Tile>(), width = 0, height = 0
-  for line in drawing.lines() {
+  for line in lines_of(drawing) {
     row = line.trim()
     if row.is_empty() { continue }
     for x, symbol in row.bytes {
