@@ -142,8 +142,8 @@ These four are its claims, and are proved for every arena, program and start tha
   turn it or try a step is only tested.
 - **Tags need contact, and none is lost.** If the freeze is over, and "it" is in contact with any
   robots with no wall between, one of them is tagged and becomes "it". Otherwise nobody is. Which of
-  several is chosen is only tested. So are the first freeze's length, the scores, and showing a tag
-  in the robots' wheels and their `is_it` and `frozen`.
+  several is chosen is only tested. So are the scores, and showing a tag in the robots' wheels and
+  their `is_it` and `frozen`.
 
 These are proved too:
 - `Program.load` can't crash or hang, whatever the bytes. That covers checking and planning them.

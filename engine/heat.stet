@@ -123,12 +123,12 @@ fn Heat.play_tick(edit self, arena: Arena, tick: Size) {
 }
 
 fn Heat.new(arena: Arena, games: [Game], ticks: Size) -> Heat {
-  proved require every game in games { game.can_start(arena) }
+  proved require every game in games { game.can_start(arena) and game.ticks <= ticks }
   claim result.is_ready(arena, 0) and result.past.length == ticks
   claim result.is_sound(arena) and result.matches.size == games.size
   claim every number, game in games {
     own = result.matches[number]
-    own.robots == game.robots.size and every index, robot in game.robots {
+    own.is_start_of(game) and every index, robot in game.robots {
       result.places(arena)[own.first + index] == robot.place
     }
   }
@@ -177,6 +177,7 @@ fn seat_robots(games: [Game]) -> (List<Seat>, List<Match>) {
   claim have_seats(games, result.0)
     and are_seated(result.1, result.0)
     and result.1.size == games.size
+  claim every number, game in games { result.1[number].is_start_of(game) }
 
   var seats = List<Seat>(), matches = List<Match>()
   for number, game in games {

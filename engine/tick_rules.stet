@@ -90,6 +90,16 @@ spec fn due_readings(bodies: Bodies, players: Players, lane: Lane) -> Readings {
   ]
 }
 
+// The rule of tagging goes by a match's settings, so those have to be the game's own.
+spec fn Match.is_start_of(self, game: Game) -> Bool {
+  @robots == game.robots.size
+    and @ticks == game.ticks
+    and @freeze_ticks == game.freeze_ticks
+    and @it == game.first_it
+    and @thaws_at == game.freeze_ticks
+    and @tags.is_empty()
+}
+
 spec fn have_tagged(
   before: [Match],
   after: [Match],
@@ -115,6 +125,7 @@ spec fn Match.has_tagged(self, after: Match, floor: Floor, places: [Place], tick
     and after.tags[@tags.size].tick == tick
     and after.tags[@tags.size].tagger == @it
     and after.tags[@tags.size].tagged == after.it
+    and places.get(@first + after.it) == after.tags[@tags.size].place
     and after.thaws_at == tick + 1 + @freeze_ticks
     and after == Match { ..self, it: after.it, thaws_at: after.thaws_at, tags: after.tags }
 }
