@@ -44,8 +44,8 @@ fn main() {
 
 | Call | What it does |
 |-|-|
-| `Arena.parse(drawing)` | Works out every path. It takes 4 bytes for each pair of open tiles, so it refuses more than 4,096 tiles (32 MiB) unless you raise `max_tiles`, up to 65,536 (8 GiB). |
-| `arena.sound_path(from, to)` | Gives the delay and the loss between two places. |
+| `Arena.parse(drawing)` | Works out every path. It takes 4 bytes for each pair of open tiles, so it refuses more than 4,096 tiles (32 MiB) unless you raise `max_tiles`, up to 65,536 (8 GiB). If a path is over 510 tiles long, it can take half as much again. |
+| `arena.sound_path(from, to)` | Gives the delay and the loss between two places. A loss of over 255 dB is given as 255. |
 | `assemble(text)`, `Program.load(bytes)` | Turn text into bytes, and check bytes. A refusal names the line or the byte. Loading also plans how to run the program, so load it once and give copies to the robots. |
 | `play(arena, game)` | Returns the tags, and how long each robot was "it". |
 | `record(arena, game)` | Also returns a frame for each robot and tick: its place, its noise, and each ear's threshold and loudest sound, even a masked one. |
@@ -58,7 +58,8 @@ demo/robots/, which are good ones to start from:
 
 ## Speed
 These times are from four cores of an Intel Xeon with AVX-512. A game's time grows with the square
-of its number of robots.
+of its number of robots, and so does its memory: 1,000 robots that can all hear each other take about
+30 MB, and 4,096 take about 470 MB.
 
 | Benchmark | What it runs | Result |
 |-|-|-|
@@ -120,7 +121,7 @@ In text, `name:` marks a label and `#` begins a comment. An operand x or y is a 
 | 0x97 | `bumped` | 1 from a blocked step until the robot next turns or moves |
 | 0x98, 0x99 | `on_rug`, `is_it` | 1 or 0 |
 | 0x9a | `frozen` | How many more ticks its wheels are locked for |
-| 0x9b | `clock` | The tick |
+| 0x9b | `clock` | The tick. It wraps too, from 32,767 to -32,768. |
 
 ## What's proved, and what's tested
 Every tick of every game, alone or in a batch, is played by `Heat.play_tick` in engine/heat.stet.

@@ -16,7 +16,7 @@ pub type Arena {
   claim every spot, square in @squares { square.place() == @floor.place(@paths.tiles[spot]) }
 
 // Reads a drawing in which . is bare floor, ~ is a rug, # is a wall, and 1 to 9 is a fan of 10 to
-// 90 dB. This takes time, and 4 bytes, for each pair of open tiles, so keep the result.
+// 90 dB. This takes time, and 4 to 6 bytes, for each pair of open tiles, so keep the result.
 pub fn Arena.parse(drawing: Str, max_tiles: TileCount = default_max_tiles) -> Arena
     fails DrawingError {
   floor = Floor.parse(drawing, max_tiles)

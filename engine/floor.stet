@@ -5,7 +5,7 @@ import ./lines { lines_of }
 // Tiles are numbered in 16 bits, which keeps the rings of sound small.
 pub const most_tiles = 1 << 16
 
-// The table of paths takes 4 bytes for each pair of open tiles, which is up to 32 MiB here.
+// The table of paths takes 4 to 6 bytes for each pair of open tiles, which is up to 48 MiB here.
 pub const default_max_tiles = 64 * 64
 
 pub type TileCount = Int where 1 <= it <= most_tiles
