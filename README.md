@@ -129,18 +129,19 @@ These four are its claims, and are proved for every arena, program and start tha
 - **No sound arrives early.** What reaches an ear is silence, or no louder than some noise of
   another robot in the game that has had time to arrive. That is, the noise's delay has passed, from
   where it was made to where the listener stood in this tick or an earlier one. The delay is the one
-  that `sound_path` gives. That it's the shortest way's delay is only tested, and so are how loud
-  the sound is, that none is late or lost, and when the fans' hum arrives.
+  that `sound_path` gives. This only limits loudness, so once a loud noise has arrived, it doesn't
+  rule out a quieter one coming early. That's only tested. So are that the delay is the shortest
+  way's, how loud the sound is, that none is late or lost, and when the fans' hum arrives.
 - **Masked sound stays hidden.** Each ear's threshold follows the masking rule, given the hum there
   and the robot's own noise. A program that runs has 0 in `left_ear` or `right_ear` for a sound
   below that ear's threshold, and the true loudness for any other. The registers from
   `left_threshold` to `frozen` have just their own readings, and no instruction changes any of the
-  eight. Working out the hum is only tested, and so is waking a program that has dozed off when a
-  reading changes.
+  eight. This is about robots' sounds: a quiet fan can still show in the threshold. Working out the
+  hum is only tested, and so is waking a program that has dozed off when a reading changes.
 - **Robots move by the rules.** A robot that tries a step takes it or bumps just as the rules say,
   judged from where all the robots in its game stood as the tick began. It goes one tile at most,
   never past a wall's corner, and never ends in a wall or on another robot's tile. When its wheels
-  turn it or try a step is only tested.
+  turn it or try a step, and which way, is only tested.
 - **Tags need contact, and none is lost.** If the freeze is over, and "it" is in contact with any
   robots with no wall between, one of them is tagged and becomes "it". Otherwise nobody is. Which of
   several is chosen is only tested. So are the scores, and showing a tag in the robots' wheels and
@@ -151,9 +152,9 @@ These are proved too:
 - Playing a game can't hang, whatever its programs and its arena are.
 
 The rest is only tested. That includes reading a drawing and finding its paths, that a planned
-program does what its instructions say, copying a tick into a replay, and dividing up a batch. Nor
-is it proved that a game can't crash: indexes and sums that aren't proved safe are checked at run
-time, and the four claims are about ticks that finish.
+program does what its instructions say, copying ticks and tags into the results, and dividing up a
+batch. Nor is it proved that a game can't crash: indexes and sums that aren't proved safe are
+checked at run time, and the four claims are about ticks that finish.
 
 Generated games, paths and programs are compared with slow, plain versions in tests/. Games are
 compared frame by frame. Programs are compared after each of 400 ticks, by their orders, their
