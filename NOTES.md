@@ -7,11 +7,21 @@ SPEC.md is a brief, so these were decided here. The owner may want another answe
 - **What sets the masking threshold?** At each ear, it's the loudest of the quiet room, the fans
   together, and the robot's own noise. A sound exactly at the threshold is heard.
 - **May a program know the threshold?** Yes, or it couldn't look for a fan to hide beside. The fans
-  blend into one hum, so a quiet fan can raise that number a little, but can't be heard by itself.
+  blend into one hum, so a fan that's below the threshold can still raise it, and a program can
+  tell. In the middle of `4.3`, facing north, the quiet fan reaches the right ear at 28 dB, and
+  raises its threshold from 32 to 33. If "stays hidden" is meant of fans too, the hum could be the
+  loudest fan alone, or the threshold could be kept secret.
+- **Can one robot's noise mask another's?** Only in that a program is told just the loudest. Even a
+  chirp of 100 dB next to it doesn't raise its threshold, and a replay leaves the quieter out.
+- **Should a sleeping program miss a chirp?** It does, since `wait` stops it listening, though the
+  replay shows the chirp. The alternative is to tell it the loudest sound since it last ran.
 - **Does sound go through walls, or echo?** No. It takes the shortest way round, and nothing is
   heard from a sealed room.
 - **What is contact?** Standing on tiles that share a side or a corner. At a corner, a wall on
   either of the other two tiles counts as being between the robots.
+- **Does a robot that a wall stops still block the tile that it wanted?** Yes, so one that drives at
+  a wall's corner can make another bump on the far side, even from a sealed room. If it keeps time
+  with the other, that one never gets the tile. The alternative is to ignore steps that walls block.
 
 ## Rules that must always hold
 1. No sound arrives before its path's delay has passed, even if the robots move meanwhile.
@@ -40,7 +50,6 @@ SPEC.md is a brief, so these were decided here. The owner may want another answe
 - A robot can't step onto a tile in the same tick that another leaves it.
 - If "it" touches several robots, it tags the one most nearly ahead, and the right one in a tie.
 - A frozen robot still listens, thinks and chirps. Its motors sound as they do at rest.
-- A sleeping program misses what's heard meanwhile, though the replay shows it.
 - The tick of a tag counts toward the tagged robot's time as "it".
 - A robot's random numbers depend on the game's seed and its starting tile.
 - If a game in a batch has a bad start, the whole batch fails, and names the first such game.

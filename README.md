@@ -58,8 +58,8 @@ demo/robots/, which are good ones to start from:
 
 ## Speed
 These times are from four cores of an Intel Xeon with AVX-512. A game's time grows with the square
-of its number of robots, and so does its memory: 1,000 robots that can all hear each other take about
-30 MB, and 4,096 take about 470 MB.
+of its number of robots, and so does its memory: 1,000 robots that can all hear each other take
+about 30 MB, and 4,096 take about 470 MB.
 
 | Benchmark | What it runs | Result |
 |-|-|-|
