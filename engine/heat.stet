@@ -16,7 +16,7 @@ import ./history { History, Sound }
 import ./lanes { Lane, LaneCount, Picks, Row, block_count, block_size, every_lane, page_size }
 import ./machine { Machines, Readings }
 import ./motion { Bodies, Flag, Speed }
-import ./moves as rules
+import ./moves as rules { Move }
 import ./paths { Spot }
 import ./replay { Frame, Outcome, Replay, Tag }
 import ./seats as seating { Seat }
@@ -107,6 +107,9 @@ fn Heat.play_tick(edit self, arena: Arena, tick: Size) {
   // No robot goes more than a tile, or ends in a wall or on another robot's tile.
   claim rules.are_steps(arena.floor, (old self).places(arena), @places(arena))
   claim rules.are_apart(arena.floor, @seats(), @places(arena))
+
+  // No robot is kept off a tile that no other could get to.
+  claim rules.get_through(arena.floor, @seats(), @moves(old self, arena), @places(arena))
 
   // Anything below the local masking threshold stays hidden from the program.
   claim @has_thresholds(@bodies.size) and @hides_masked_sounds(@bodies.size)
@@ -240,6 +243,7 @@ simd fn Heat.move_robots(edit self, arena: Arena) {
   claim @is_sound(arena) and @seats() == (old self).seats()
   claim @has_moved_by_the_rules(old self, arena)
   claim rules.are_steps(arena.floor, (old self).places(arena), @places(arena))
+  claim rules.get_through(arena.floor, @seats(), @moves(old self, arena), @places(arena))
   claim if stood_at(old @bodies, @past, @past.ticks.size) { have_stepped_from(@bodies, @past) }
 
   @drive()

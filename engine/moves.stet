@@ -5,6 +5,11 @@ import ./seats { Seat }
 // Where a robot stands as a tick begins, and where it's trying to go, which may be the same place.
 pub data Move { from: Place, to: Place }
 
+// The move as other robots find it. One that a wall stops wants no tile, and is standing still.
+pub spec fn Move.within_walls(self, floor: Floor) -> Move {
+  if floor.has_no_wall(@from, @to) { self } else { Move { from: @from, to: @from } }
+}
+
 // The other robot is on the tile that this one wants, wants it too, or would meet it halfway.
 pub spec fn Move.is_blocked_by(self, other: Move) -> Bool {
   @to == other.from
@@ -19,7 +24,9 @@ pub spec fn can_go(floor: Floor, seats: [Seat], moves: [Move], robot: Int) -> Bo
 
   own = moves[robot]
   floor.has_no_wall(own.from, own.to) and every other in 0..moves.size {
-    other == robot or seats[other].game != seats[robot].game or not own.is_blocked_by(moves[other])
+    other == robot
+      or seats[other].game != seats[robot].game
+      or not own.is_blocked_by(moves[other].within_walls(floor))
   }
 }
 
@@ -47,6 +54,21 @@ pub spec fn are_steps(floor: Floor, starts: [Place], ends: [Place]) -> Bool {
   }
 }
 
+// A step that no wall stops is taken, unless another robot in the game is on that tile or has a
+// clear step to it. So a robot that's walled off from a tile keeps nobody off it.
+pub spec fn get_through(floor: Floor, seats: [Seat], moves: [Move], ends: [Place]) -> Bool {
+  moves.size == seats.size and ends.size == seats.size and every robot, move in moves {
+    ends[robot] == move.to
+      or not floor.has_no_wall(move.from, move.to)
+      or any other, rival in moves {
+        other != robot
+          and seats[other].game == seats[robot].game
+          and rival.from.is_near(move.to)
+          and floor.has_no_wall(rival.from, move.to)
+      }
+  }
+}
+
 // Whatever steps the robots try, following the rules does none of them any harm.
 pub proof fn do_no_harm(
   floor: Floor,
@@ -58,4 +80,5 @@ pub proof fn do_no_harm(
   require are_apart(floor, seats, starts), lead_to(floor, seats, moves, ends)
   require every robot, move in moves { move.from == starts[robot] and move.from.is_near(move.to) }
   claim are_apart(floor, seats, ends) and are_steps(floor, starts, ends)
+  claim get_through(floor, seats, moves, ends)
 }

@@ -36,10 +36,15 @@ spec fn Heat.hears_nothing_early(self, arena: Arena, pages: Int) -> Bool {
   }
 }
 
+// The move that each robot has tried since `before`, whether or not anything stopped it.
+spec fn Heat.moves(self, before: Heat, arena: Arena) -> [Move] {
+  motion.moves_of(arena.squares, before.bodies, @bodies, @seats().size)
+}
+
 // Each robot that tried a step has taken it or has bumped, just as the rules say, going by where
 // they all stood before.
 spec fn Heat.has_moved_by_the_rules(self, before: Heat, arena: Arena) -> Bool {
-  moves = motion.moves_of(arena.squares, before.bodies, @bodies, @seats().size)
+  moves = @moves(before, arena)
   rules.lead_to(arena.floor, @seats(), moves, @places(arena)) and every robot, move in moves {
     move.to == move.from
       or motion.has_bumped(@bodies, robot) != rules.can_go(arena.floor, @seats(), moves, robot)

@@ -60,15 +60,22 @@ pub fn record(sample: Sample) -> Replay {
 
 fn move_all(room: Room, edit players: [Player]) {
   var steps = List<(Spot, Spot)>()
-  for edit player in players { steps.push((player.spot, player.turn_wheels())) }
+  for edit player in players {
+    goal = player.turn_wheels()
+
+    // A robot that a wall stops bumps, and to the others it's standing still.
+    is_walled = not room.has_no_wall(player.spot, goal)
+    if is_walled { player.is_bumped = true }
+    steps.push((player.spot, if is_walled { player.spot } else { goal }))
+  }
+
   for index, (from, to) in steps {
     if from == to { continue }
     others = steps[..index] + steps[index + 1..]
     other_diagonal = ((from.0, to.1), (to.0, from.1))
-    players[index].is_bumped = not room.has_no_wall(from, to)
-      or others.any(
-        ((a, b)) => a == to or b == to or (a, b) == other_diagonal or (b, a) == other_diagonal
-      )
+    players[index].is_bumped = others.any(
+      ((a, b)) => a == to or b == to or (a, b) == other_diagonal or (b, a) == other_diagonal
+    )
     if not players[index].is_bumped { players[index].spot = to }
   }
 }
