@@ -19,9 +19,6 @@ SPEC.md is a brief, so these were decided here. The owner may want another answe
   heard from a sealed room.
 - **What is contact?** Standing on tiles that share a side or a corner. At a corner, a wall on
   either of the other two tiles counts as being between the robots.
-- **Does a robot that a wall stops still block the tile that it wanted?** Yes, so one that drives at
-  a wall's corner can make another bump on the far side, even from a sealed room. If it keeps time
-  with the other, that one never gets the tile. The alternative is to ignore steps that walls block.
 
 ## Rules that must always hold
 1. No sound arrives before its path's delay has passed, even if the robots move meanwhile.
@@ -29,8 +26,9 @@ SPEC.md is a brief, so these were decided here. The owner may want another answe
 3. Anything below the local masking threshold stays hidden from the program.
 4. All robots move from the same instant, so a robot's place in the list gives it no advantage.
 5. A tag requires contact, with no wall between the two robots.
-6. No robot drives through a wall or another robot.
-7. No player's program or drawing can crash or hang a game, and the same game always plays out the
+6. No robot drives through a wall or another robot, or ends in a wall or on another robot's tile.
+7. A step that a wall stops is never in another robot's way.
+8. No player's program or drawing can crash or hang a game, and the same game always plays out the
    same way, on any number of cores.
 
 ## Other rules that a user would notice

@@ -74,7 +74,10 @@ then they all listen and run their programs. What a program asks for happens in 
 **Moving.** A robot stands on a tile and faces one of eight ways. Each wheel runs at -7 to 7. Their
 sum drives it, and a tile takes a total of 40, or 56 diagonally. Their difference turns it, and 45
 degrees takes 28. It bumps and stays put if a wall or a wall's corner is in the way, or if another
-robot is on the tile, wants it too, or would cross its path.
+robot is on the tile, wants it too, or would cross its path. A robot that a wall, a wall's corner or
+the drawing's edge stops wants no tile in that tick, going forward or backward. To the others it's
+standing still, and blocks only the tile that it's on. One that another robot stops still wants its
+tile.
 
 **Tagging.** The robot that's "it" tags one on any of the eight tiles around it, if no wall is
 between them. That one becomes "it", and is frozen for `freeze_ticks` (40), as the first one is at
@@ -140,8 +143,10 @@ These four are its claims, and are proved for every arena, program and start tha
   hum is only tested, and so is waking a program that has dozed off when a reading changes.
 - **Robots move by the rules.** A robot that tries a step takes it or bumps just as the rules say,
   judged from where all the robots in its game stood as the tick began. It goes one tile at most,
-  never past a wall's corner, and never ends in a wall or on another robot's tile. When its wheels
-  turn it or try a step, and which way, is only tested.
+  never past a wall's corner, and never ends in a wall or on another robot's tile. A step that a
+  wall stops is never in another robot's way, so a robot is only kept off a tile by a wall, or by
+  one that's on it or has a clear step to it. When its wheels turn it or try a step, and which way,
+  is only tested. So is that a bump loses its travel and makes no extra noise.
 - **Tags need contact, and none is lost.** If the freeze is over, and "it" is in contact with any
   robots with no wall between, one of them is tagged and becomes "it". Otherwise nobody is. Which of
   several is chosen is only tested. So are the scores, and showing a tag in the robots' wheels and

@@ -5,10 +5,11 @@ part proofs/traffic
 import ./floor { Direction, Floor, Place }
 import ./lanes { page_size }
 import ./motion {
-  Bodies, Square, follow_floor, has_bumped, have_robots, move_from, moves_of, place_at, places_of,
-  spot_of, staying, way_of,
+  Bodies, Square, Way, follow_floor, has_bumped, have_robots, move_from, moves_of, place_at,
+  places_of, spot_of, staying, way_of,
 }
 import ./moves as rules { Move }
+import ./paths { Spot }
 import ./seats as seating { Seat }
 
 // A place as one number. Each game has a floor of its own, with a margin, and the rows are so far
@@ -21,9 +22,9 @@ const chunk_size = 8
 // No robot is near this.
 const nowhere = -(1 << 28)
 
-// Where each robot of a heat stands as a tick begins, and where it's trying to go, which may be the
-// same cell. `firsts` has the first robot of each one's game, and no game is longer than `chunks`.
-// The lists of cells have that much to spare at their ends.
+// Where each robot of a heat stands as a tick begins, and the cell that it wants. That's its own if
+// it's staying, or a wall stops it. `firsts` has the first robot of each one's game, and no game is
+// longer than `chunks`. The lists of cells have that much to spare at their ends.
 pub type Traffic {
   from: List<Cell>,
   to: List<Cell>,
@@ -98,7 +99,7 @@ pub inline fn Traffic.settle(
     bodies.count == before.count and bodies.ways == before.ways and bodies.lists_steps(before.spots)
   }
 
-  @aim(floor, proof_only(squares), edit pages)
+  @aim(floor, squares, edit pages)
   @judge(floor, squares, proof_only(moves), edit pages)
   prove every robot, move in moves {
     can_go = rules.can_go(floor, @seats, moves, robot)
@@ -109,14 +110,9 @@ pub inline fn Traffic.settle(
 }
 
 // Works out the cell that each robot wants.
-inline fn Traffic.aim(
-  edit self,
-  floor: ProofOnly<Floor>,
-  squares: ProofOnly<List<Square>>,
-  edit pages: [Bodies],
-) {
+inline fn Traffic.aim(edit self, floor: ProofOnly<Floor>, squares: [Square], edit pages: [Bodies]) {
   spec robots = old @seats.size
-  proved require have_robots(pages, robots)
+  proved require follow_floor(squares, floor) and have_robots(pages, robots)
   proved require @tracks(floor, places_of(squares, pages, robots))
   claim @holds(floor, moves_of(squares, old pages, old pages, robots))
   claim every page, bodies in pages {
@@ -127,22 +123,23 @@ inline fn Traffic.aim(
   for page, edit bodies in pages {
     invariant @to.size == old @to.size and every robot in 0..@to.size {
       is_done = robot < min(page * page_size, robots)
-      @to[robot] == @from[robot] + if is_done { @steps[way_of(old pages, robot)] } else { 0 }
+      (spot, way) = (spot_of(old pages, robot), way_of(old pages, robot))
+      @to[robot] == @from[robot] + if is_done { @offset(squares, spot, way) } else { 0 }
     }
 
     bodies.moved = lanes.mark(bodies.count, lane => bodies.has_moved[lane] == 1)
     bodies.trying.pick(bodies.count, lanes.mark(bodies.count, lane => bodies.ways[lane] != staying))
-    @aim_page(page * page_size, bodies)
+    @aim_page(squares, page * page_size, bodies)
   }
 }
 
-inline fn Traffic.aim_page(edit self, first: Size, bodies: Bodies) {
+inline fn Traffic.aim_page(edit self, squares: [Square], first: Size, bodies: Bodies) {
   proved require lists_tries(bodies) and first + bodies.count <= @to.size and @from.size == @to.size
   claim @to.size == old @to.size and every robot in 0..@to.size {
     is_trying = 0 <= robot - first < bodies.count and bodies.ways[robot - first] != staying
     @to[robot]
       == if is_trying {
-        @from[robot] + @steps[bodies.ways[robot - first]]
+        @from[robot] + @offset(squares, bodies.spots[robot - first], bodies.ways[robot - first])
       } else {
         (old @to)[robot]
       }
@@ -154,13 +151,15 @@ inline fn Traffic.aim_page(edit self, first: Size, bodies: Bodies) {
         0 <= robot - first < bodies.count and bodies.trying.all()[..at].has(u8(robot - first))
       @to[robot]
         == if is_done {
-          @from[robot] + @steps[bodies.ways[robot - first]]
+          @from[robot] + @offset(squares, bodies.spots[robot - first], bodies.ways[robot - first])
         } else {
           (old @to)[robot]
         }
     }
 
-    @to[first + lane] = @from[first + lane] + @steps[bodies.ways[lane]]
+    (spot, way) = (bodies.spots[lane], bodies.ways[lane])
+    is_walled = squares[spot].neighbors[way] == spot
+    @to[first + lane] = @from[first + lane] + [@steps[way], 0][Int(is_walled)]
   }
 }
 

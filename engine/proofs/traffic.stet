@@ -21,12 +21,19 @@ spec fn Traffic.is_laid_out(self, floor: Floor) -> Bool {
     and every spare in @seats.size..@from.size { @from[spare] == nowhere and @to[spare] == nowhere }
 }
 
-// The cells are those of these moves, each of which starts on the floor and is a step or none.
+// How far the cell that a robot wants is from its own.
+spec fn Traffic.offset(self, squares: [Square], spot: Spot, way: Way) -> Int {
+  is_open = way != staying and spot < squares.size and squares[spot].neighbors[way] != spot
+  if is_open { @steps[way] } else { 0 }
+}
+
+// The cells are those of these moves, as far as walls let them go. Each starts on the floor, and is
+// a step or none.
 spec fn Traffic.holds(self, floor: Floor, moves: [Move]) -> Bool {
   @is_laid_out(floor) and moves.size == @seats.size and every robot, move in moves {
     is_step(floor, move)
       and @from[robot] == cell_of(floor, @seats[robot].game, move.from)
-      and @to[robot] == cell_of(floor, @seats[robot].game, move.to)
+      and @to[robot] == cell_of(floor, @seats[robot].game, move.within_walls(floor).to)
   }
 }
 
@@ -87,11 +94,12 @@ proof fn clashes_follow_rules(traffic: Traffic, floor: Floor, moves: [Move], rob
     == (floor.has_no_wall(moves[robot].from, moves[robot].to)
       and not traffic.has_clash(robot, seat.first, seat.first + traffic.chunks * chunk_size))
 
-  prove every other in 0..moves.size {
+  spec own = moves[robot].within_walls(floor)
+  prove every other, move in moves {
     traffic.clash(robot, other)
-      == (traffic.seats[other].game == seat.game and moves[robot].is_blocked_by(moves[other]))
+      == (traffic.seats[other].game == seat.game and own.is_blocked_by(move.within_walls(floor)))
   } by {
-    clash_is_blocking(floor, seat.game, moves[robot], traffic.seats[other].game, moves[other])
+    clash_is_blocking(floor, seat.game, own, traffic.seats[other].game, move.within_walls(floor))
   }
 }
 
