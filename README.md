@@ -104,7 +104,7 @@ tick. At its end, it waits for one tick and starts again. Arithmetic is signed, 
 
 | Opcode | Text | What it does |
 |-|-|-|
-| 0 | `wait x` | Sleeps for x ticks, and at least one. The wheels keep turning. |
+| 0 | `wait x` | Sleeps for x ticks, and at least one. The wheels keep turning. A sleeping program doesn't listen, so it misses a chirp for good, though the replay still shows the chirp at its ear. |
 | 1 | `set r x` | r = x |
 | 2 to 7 | `add r x y`, `sub`, `mul`, `div`, `min`, `max` | r = x + y, and so on. `div` rounds toward 0, and gives 0 if y is 0. |
 | 8 | `random r x` | r = a number from 0 to x - 1, or 0 if there's none. The game's `seed` decides. |

@@ -104,6 +104,23 @@ test "a masked chirp changes nothing that the listener does" {
   expect noises[1] == noises[0] and noises[2] != noises[0]
 }
 
+test "a sleeping program misses a chirp for good, though the replay shows it" {
+  // The chirp arrives in tick 2, and the listener sleeps from tick 0 until it wakes.
+  wakes_at = each(2, 3)
+  listener = robot("wait {wakes_at}\ntop: set chirp left_ear\nwait 1\njump top", 0, 0, :south_east)
+  frames = replay_of("...", [listener, robot(chirp_once, 2, 0)], 10).of(0)
+  expect frames[2].left.heard() == 84
+  expect frames.map(frame => frame.noise).max() == u8(if wakes_at == 2 { 84 } else { 44 })
+}
+
+test "a fan that's below the threshold still shows in it" {
+  thresholds = ["4..", "4.3"].map(drawing => {
+    replay_of(drawing, [robot(still, 1, 0, :north)], 5).at(4)[0].right.threshold
+  })
+
+  expect thresholds == [32, 33]
+}
+
 test "a batch gives each game's own result, in order" {
   arena = Arena.parse("......\n......")
   restless = "random left_wheel 8\nrandom right_wheel 8\nwait 5"
