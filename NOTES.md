@@ -14,6 +14,13 @@ There are none.
 7. A step that a wall stops is never in another robot's way.
 8. No player's program or drawing can crash or hang a game, and the same game always plays out the
    same way, on any number of cores.
+9. A study has the same replay as recording, and agrees with it: each ear's loudest listed noise and
+   its threshold are the frame's.
+10. A study accounts for every noise exactly once at every other robot, so each tally adds up to the
+    game's ticks.
+11. A study lists no noise before its own delay has passed.
+12. A question about a robot or a tick that isn't in the game, or a tally of a robot with itself, is
+    refused, and never crashes.
 
 ## Other rules that a user would notice
 - One robot is "it", and a tag passes that on. Nobody is ever out.
@@ -25,7 +32,8 @@ There are none.
   may show in it. In the middle of `4.3`, facing north, the quiet fan reaches the right ear at
   28 dB, and raises its threshold from 32 to 33.
 - One robot's noise masks another's only in that a program is told just the loudest, and a replay
-  leaves the quieter out. Even a chirp of 100 dB next to a robot doesn't raise its threshold.
+  leaves the quieter out. A study lists it as drowned. Even a chirp of 100 dB next to a robot
+  doesn't raise its threshold.
 - A sleeping program doesn't listen, and misses a chirp for good. The replay still shows the chirp.
 - Sound doesn't go through walls, or echo. It takes the shortest way round, and nothing is heard
   from a sealed room.
@@ -48,3 +56,18 @@ There are none.
 - The tick of a tag counts toward the tagged robot's time as "it".
 - A robot's random numbers depend on the game's seed and its starting tile.
 - If a game in a batch has a bad start, the whole batch fails, and names the first such game.
+- A program is asleep only between a `wait` and the tick in which that wait ends. So it's awake
+  after `wait 1`, at its end, and when it's paused after 32 instructions.
+- An ear's masker is the loudest of its threshold's parts. Ties go to the room, and then the fans.
+- A noise's fate at an ear is the first that fits of faded, masked, drowned, missed and heard. Equal
+  noises don't drown each other, and one that's drawn out can drown another.
+- A noise is a chirp only if it's louder than the robot's motors were in that tick.
+- A noise that's drawn out has the delay, the loss and the fate of the tick that lists it. A tally
+  goes by first arrivals alone, so a chirp that's missed and then heard drawn out counts as missed.
+- A study lists a fan once its delay to where the listener now stands has passed, even if it has
+  faded to 0. It never lists a fan or a noise that has no path.
+- The way that's shown for a sound is a shortest one with the fewest rugs. Among those, each step
+  from the source goes in the first direction that it can, clockwise from north. An ear's shadow
+  still goes by the best of all the shortest paths, so it may not match the way's last step.
+- A way's three losses aren't capped. The loss of a listed noise or fan is capped at 255 dB.
+- If a question has several faults, the refusal names the first, in the order of its arguments.
