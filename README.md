@@ -46,6 +46,7 @@ fn main() {
 |-|-|
 | `Arena.parse(drawing)` | Works out every path. It takes 4 bytes for each pair of open tiles, so it refuses more than 4,096 tiles (32 MiB) unless you raise `max_tiles`, up to 65,536 (8 GiB). If a path is over 510 tiles long, it can take half as much again. |
 | `arena.sound_path(from, to)` | Gives the delay and the loss between two places. A loss of over 255 dB is given as 255. |
+| `arena.sound_way(from, to)` | Gives the tiles that a sound goes by, for drawing, and its losses by distance, walls and rugs, which aren't capped. Each call searches the floor. |
 | `assemble(text)`, `Program.load(bytes)` | Turn text into bytes, and check bytes. A refusal names the line or the byte. Loading also plans how to run the program, so load it once and give copies to the robots. |
 | `play(arena, game)` | Returns the tags, and how long each robot was "it". |
 | `record(arena, game)` | Also returns a frame for each robot and tick: its place, its noise, and each ear's threshold and loudest sound, even a masked one. |

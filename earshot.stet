@@ -21,9 +21,11 @@ import ./engine/game as games
 import ./engine/loader
 import ./engine/program
 import ./engine/replay
+import ./engine/way
 
 pub type Arena = arenas.Arena
 pub type SoundPath = arenas.SoundPath
+pub type Way = way.Way
 pub type Tile = floor.Tile
 pub type TileCount = floor.TileCount
 pub type Place = floor.Place

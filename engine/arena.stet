@@ -4,6 +4,7 @@ import ./floor { DrawingError, Floor, Place, Tile, TileCount, default_max_tiles 
 import ./hum { Hum }
 import ./motion { Square }
 import ./paths { Paths, Spot }
+import ./way { Way }
 
 pub type Arena {
   internal readonly floor: Floor,
@@ -45,6 +46,11 @@ pub fn Arena.sound_path(self, from: Place, to: Place) -> SoundPath? {
   route = @paths.route(@spot(to), @spot(from))
   SoundPath { delay: route.delay, loss: u8(route.loss) }
 }
+
+// The way that a sound takes, which is a shortest one with the fewest rugs. Among those, each step
+// goes in the first direction that it can, clockwise from north. Returns none when `sound_path`
+// does. Each call searches the floor.
+pub fn Arena.sound_way(self, from: Place, to: Place) -> Way? { way.find(@floor, from, to) }
 
 // The place has to be open.
 internal fn Arena.spot(self, place: Place) -> Spot {

@@ -55,12 +55,12 @@ fn junction_at(floor: Floor, id: TileId) -> Junction {
 }
 
 // The inverse square law: 6 dB for each doubling of the distance, starting from one tile.
-fn spreading_loss(length: Int) -> Decibels {
+pub fn spreading_loss(length: Int) -> Decibels {
   decibels.of_power(unit_power * length * length / (straight_step * straight_step))
 }
 
 // As with a real noise barrier, this depends on how much longer the walls have made the path.
-fn detour_loss(detour: Int) -> Decibels { decibels.of_power(unit_power * (1 + detour)) }
+pub fn detour_loss(detour: Int) -> Decibels { decibels.of_power(unit_power * (1 + detour)) }
 
 // A path's length times 256, plus its rugs. So the lowest is the shortest path that has the fewest
 // rugs. 255 rugs are enough to silence anything, and more aren't counted.
@@ -72,7 +72,7 @@ const unreached = 1 << 28
 // The best paths so far from each of the group's tiles to one tile, and the ways that they set off.
 data Trails { costs: [Cost; group_size], departures: [u32; group_size] }
 
-inline fn step_length(way: Int) -> u32 {
+pub inline fn step_length(way: Int) -> u32 {
   if way % 2 == 0 { straight_step } else { diagonal_step }
 }
 
@@ -188,7 +188,7 @@ simd fn Survey.write_links(
     var delays = [u32(0); group_size]
     for k in 0..group_size {
       lengths[k] = if costs[k] == unreached { 0 } else { costs[k] >> 8 }
-      detours[k] = lengths[k].saturating_sub(open_length(here, xs[k], ys[k]))
+      detours[k] = lengths[k].saturating_sub(open_length(here.x, here.y, xs[k], ys[k]))
       delays[k] = (lengths[k] + (sound_speed - 1)) / sound_speed
       longest = max(longest, delays[k])
     }
@@ -210,8 +210,8 @@ simd fn Survey.write_links(
 }
 
 // How long the path between two tiles would be if there were no walls.
-inline fn open_length(from: Junction, x: u16, y: u16) -> u32 {
-  across = u32(max(from.x, x) - min(from.x, x))
-  down = u32(max(from.y, y) - min(from.y, y))
+pub inline fn open_length(from_x: u16, from_y: u16, x: u16, y: u16) -> u32 {
+  across = u32(max(from_x, x) - min(from_x, x))
+  down = u32(max(from_y, y) - min(from_y, y))
   straight_step * max(across, down) + (diagonal_step - straight_step) * min(across, down)
 }

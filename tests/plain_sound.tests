@@ -78,11 +78,37 @@ fn decibels(amount: Int) -> Int {
   level
 }
 
-pub fn Room.loss(self, from: Spot, to: Spot) -> Int {
+// By distance, by walls and by rugs.
+pub fn Room.losses(self, from: Spot, to: Spot) -> (Int, Int, Int) {
   (length, rugs) = @journeys[(from, to)]
   (across, down) = ((from.0 - to.0).abs(), (from.1 - to.1).abs())
   direct = 7 * min(across, down) + 5 * (across - down).abs()
-  decibels(40 * length * length) + decibels(1000 * (1 + length - direct)) + rugs
+  (decibels(40 * length * length), decibels(1000 * (1 + length - direct)), rugs)
+}
+
+pub fn Room.loss(self, from: Spot, to: Spot) -> Int {
+  (distance, walls, rugs) = @losses(from, to)
+  distance + walls + rugs
+}
+
+// It has to have a path. A step will do if the best path can still be had after it.
+pub fn Room.way(self, from: Spot, to: Spot) -> List<Spot> {
+  var spots: List<Spot> = [from], length = 0, rugs = 0, here = from
+  while here != to {
+    rugs += Int(@is_rug(here))
+    heading = [0, 1, 2, 3, 4, 5, 6, 7].find_where(heading => {
+      next = neighbor(here, heading)
+      if not @has_no_wall(here, next) { return false }
+      rest = @journeys[(next, to)]
+      (length + step_length(heading) + rest.0, rugs + rest.1) == @journeys[(from, to)]
+    }) else panic("some step will do")
+
+    length += step_length(heading)
+    here = neighbor(here, heading)
+    spots.push(here)
+  }
+
+  spots
 }
 
 // How loud a sound is at an ear that points in some direction. It has to have a path.
