@@ -20,7 +20,9 @@ import ./engine/floor
 import ./engine/game as games
 import ./engine/loader
 import ./engine/program
+import ./engine/reception
 import ./engine/replay
+import ./engine/study as studies
 import ./engine/way
 
 pub type Arena = arenas.Arena
@@ -49,6 +51,12 @@ pub type Replay = replay.Replay
 pub type Frame = replay.Frame
 pub type Hearing = ears.Hearing
 
+pub type Study = studies.Study
+pub type QuestionError = studies.QuestionError
+pub type Reception = reception.Reception
+pub type Threshold = reception.Threshold
+pub type Masker = reception.Masker
+
 // Turns a program's text into bytes that `Program.load` accepts.
 pub fn assemble(source: Str) -> List<u8> fails AssemblyError { assembler.assemble(source) }
 
@@ -57,6 +65,14 @@ pub fn play(arena: Arena, game: Game) -> Outcome fails GameError { games.play(ar
 
 // Plays a game, and also returns where each robot was and what it heard, in 12 bytes for each tick.
 pub fn record(arena: Arena, game: Game) -> Replay fails GameError { games.record(arena, game) }
+
+// Records a game, and returns a study that has its replay and can explain each of its sounds. The
+// study borrows the arena.
+pub fn study(arena: read Arena, game: Game) -> Study fails GameError {
+  from arena
+
+  games.study(arena, game)
+}
 
 // Plays many games on all cores, and returns their outcomes in the same order.
 pub fn play_all(arena: Arena, batch: [Game]) -> List<Outcome> fails BatchError {

@@ -82,7 +82,7 @@ fn shadow(ear: Direction, bearings: Bearings) -> Decibels {
 pub const quiet_room: Decibels = 20
 
 // The microphones are shielded from the robot's own motors and chirper by this much.
-const shielding: Decibels = 25
+pub const shielding: Decibels = 25
 
 // The quietest sound that an ear can hear.
 pub inline fn threshold(hum: Level, own_noise: Level) -> Level {

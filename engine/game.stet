@@ -6,6 +6,7 @@ import ./heat
 import ./heats { Workload }
 import ./loader { Program }
 import ./replay { Outcome, Replay }
+import ./study as studies { Study }
 
 pub data Robot { program: Program, place: Place, heading: Direction = :north }
 
@@ -44,6 +45,13 @@ pub fn play(arena: Arena, game: Game) -> Outcome fails GameError {
 
 pub fn record(arena: Arena, game: Game) -> Replay fails GameError {
   run_one(arena, game, is_recorded: true)
+}
+
+pub fn study(arena: read Arena, game: Game) -> Study fails GameError {
+  from arena
+
+  check_starts(arena, game)
+  Study.new(arena, game)
 }
 
 pub fn play_all(arena: Arena, batch: [Game]) -> List<Outcome> fails BatchError {

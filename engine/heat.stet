@@ -18,7 +18,7 @@ import ./machine { Machines, Readings }
 import ./motion { Bodies, Flag, Speed }
 import ./moves as rules { Move }
 import ./paths { Spot }
-import ./replay { Frame, Outcome, Replay, Tag }
+import ./replay { Activity, Frame, Outcome, Replay, Tag }
 import ./seats as seating { Seat }
 import ./tagging { Pose }
 import ./traffic { Traffic }
@@ -85,12 +85,26 @@ pub fn run(arena: Arena, games: [Game], is_recorded: Bool) -> List<Replay> {
   }
 
   var replays = List<Replay>()
-  for game in take heat.matches {
-    ticks_as_it = game.scores()
-    replays.push(Replay { outcome: Outcome { tags: game.tags, ticks_as_it }, frames: game.frames })
+  for game in take heat.matches { replays.push(game.into_replay()) }
+  replays
+}
+
+// Records one game, with an activity for each frame. It's apart from `run`, so that games that
+// aren't studied pay nothing for it.
+pub fn run_closely(arena: Arena, game: Game) -> (Replay, List<Activity>) {
+  proved require game.can_start(arena)
+  claim terminates
+
+  var heat = Heat.new(arena, [game], game.ticks), activities = List<Activity>()
+  for tick in 0..game.ticks {
+    invariant heat.is_sound(arena) and heat.is_ready(arena, tick) and heat.past.length == game.ticks
+
+    heat.play_tick(arena, tick)
+    heat.record(arena, tick)
+    for robot in 0..game.robots.size { activities.push(heat.activity(robot)) }
   }
 
-  replays
+  (heat.matches.remove(0).into_replay(), activities)
 }
 
 // Every tick of every game is played by this, so its claims are the rules that are proved.
@@ -326,6 +340,11 @@ fn Match.tag_if_touching(
   @thaws_at = tick + 1 + @freeze_ticks
 }
 
+inline fn Match.into_replay(take self) -> Replay {
+  ticks_as_it = @scores()
+  Replay { outcome: Outcome { tags: @tags, ticks_as_it }, frames: @frames }
+}
+
 // How long each robot was "it".
 fn Match.scores(self) -> List<Size> {
   var ticks_as_it = List.filled(@robots, Size(0)), since = 0
@@ -452,6 +471,11 @@ inline fn frame_of(arena: Arena, bodies: Bodies, players: Players, lane: u8) -> 
       threshold: u8(players.thresholds.right[lane]),
     },
   }
+}
+
+fn Heat.activity(self, robot: Size) -> Activity {
+  (page, lane) = lanes.locate(robot)
+  Activity { is_asleep: @machines[page].has_slept(lane) }
 }
 
 fn Heat.think(edit self, tick: Size) {

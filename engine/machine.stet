@@ -231,6 +231,12 @@ pub fn Machines.run(edit self, tick: Size) {
   @collect_orders()
 }
 
+// Whether a machine spent the last tick in a wait. One that's dozing didn't, since it stands for a
+// program that runs in every tick.
+pub fn Machines.has_slept(self, lane: Lane) -> Bool {
+  @watched[lane] == 0 and not @awake.all().has(lane)
+}
+
 simd fn Machines.collect_orders(edit self) {
   for lane in @awake.all() {
     for k in 0..4 { @outputs[4 * Int(lane) + k] = @slots[lane][first_output + k] }

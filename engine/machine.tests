@@ -148,6 +148,7 @@ fn expect_plain_states(
 
       expect (tick, lane, machines.state(lane, needed))
         == (tick, lane, plain_state(computer, needed))
+      expect (tick, lane, machines.has_slept(u8(lane))) == (tick, lane, computer.has_slept)
       dozed += Int(machines.watched[lane] != 0 and not machines.awake.all().has(u8(lane)))
     }
   }

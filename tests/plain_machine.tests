@@ -8,6 +8,7 @@ pub data Computer {
   registers: Map<Int, Int> = Map(),
   address: Int = 0,
   rest: Int = 0,
+  has_slept: Bool = false,
 }
 
 pub fn Computer.value(self, operand: Int) -> Int {
@@ -22,7 +23,8 @@ pub fn Computer.store(edit self, operand: Int, value: Int) {
 
 pub fn Computer.think(edit self) {
   @rest -= 1
-  if @rest > 0 { return }
+  @has_slept = @rest > 0
+  if @has_slept { return }
   for _ in 0..32 {
     at = 4 * @address
     if at == @bytes.size {
