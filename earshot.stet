@@ -56,6 +56,10 @@ pub type QuestionError = studies.QuestionError
 pub type Reception = reception.Reception
 pub type Threshold = reception.Threshold
 pub type Masker = reception.Masker
+pub type Arrival = reception.Arrival
+pub type Noise = reception.Noise
+pub type NoiseAtEar = reception.NoiseAtEar
+pub type Fate = reception.Fate
 
 // Turns a program's text into bytes that `Program.load` accepts.
 pub fn assemble(source: Str) -> List<u8> fails AssemblyError { assembler.assemble(source) }

@@ -475,7 +475,13 @@ inline fn frame_of(arena: Arena, bodies: Bodies, players: Players, lane: u8) -> 
 
 fn Heat.activity(self, robot: Size) -> Activity {
   (page, lane) = lanes.locate(robot)
-  Activity { is_asleep: @machines[page].has_slept(lane) }
+  players = @players[page]
+  (left, right) = (players.left_speeds[lane], players.right_speeds[lane])
+  motors = motion.motor_noise(left, right, @bodies[page].is_on_rug[lane] == 1)
+  Activity {
+    is_asleep: @machines[page].has_slept(lane),
+    is_chirping: players.noises[lane] > motors,
+  }
 }
 
 fn Heat.think(edit self, tick: Size) {

@@ -1,6 +1,7 @@
 // What a study says of one robot in one tick.
 import ./decibels { Decibels }
 import ./ears
+import ./floor { Place }
 
 pub type Masker = room | fans | own_noise
 
@@ -19,5 +20,38 @@ pub fn Threshold.masker(self) -> Masker {
   if @room == @level() { :room } else if @fans == @level() { :fans } else { :own_noise }
 }
 
-// `left` and `right` are the ears' thresholds.
-pub data Reception { is_asleep: Bool, left: Threshold, right: Threshold }
+// A drowned noise lost to a louder one at that ear, and a missed one came while the program slept.
+pub type Fate = faded | masked(Masker) | drowned | missed | heard
+
+// `loudest` is the level of the loudest robot noise at the ear.
+internal fn fate_of(
+  level: Decibels,
+  threshold: Threshold,
+  loudest: Decibels,
+  is_asleep: Bool,
+) -> Fate {
+  if level == 0 { return :faded }
+  if level < threshold.level() { return :masked(threshold.masker()) }
+  if level < loudest { return :drowned }
+  if is_asleep { :missed } else { :heard }
+}
+
+// A robot's noise of one tick, as it was made. It's a chirp if it's louder than the motors.
+pub data Noise { robot: Size, tick: Size, place: Place, loudness: Decibels, is_chirp: Bool }
+
+pub data NoiseAtEar { shadow: Decibels, level: Decibels, fate: Fate }
+
+// A noise as it reaches a robot. The delay and the loss are to where that robot now stands. One
+// that's drawn out first arrived in an earlier tick, and lasts until its robot's next one comes.
+pub data Arrival {
+  noise: Noise,
+  is_drawn_out: Bool,
+  delay: Int,
+  loss: Decibels,
+  left: NoiseAtEar,
+  right: NoiseAtEar,
+}
+
+// `left` and `right` are the ears' thresholds. The noises are in order of robot, and then of the
+// tick that they were made in.
+pub data Reception { is_asleep: Bool, left: Threshold, right: Threshold, noises: List<Arrival> }

@@ -2,11 +2,17 @@
 //
 // A study keeps little more than the replay, and works out each answer from that and the arena. To
 // keep the answers would take memory for each pair of robots in each tick.
+//
+// A step changes a delay by one tick at most. So a robot's noises arrive in the order that they
+// were made, and one that has arrived stays arrived, which lets arrivals be found by bisection.
 import ./arena { Arena }
+import ./decibels { Decibels }
+import ./ears { Stereo }
 import ./game { Game }
 import ./heat
-import ./paths { Spot }
-import ./reception { Reception, Threshold }
+import ./motion { Heading }
+import ./paths { Route, Spot }
+import ./reception { Arrival, Noise, NoiseAtEar, Reception, Threshold, fate_of }
 import ./replay { Activity, Frame, Replay }
 
 // It borrows its arena, which is too large to copy. There's an activity for each frame.
@@ -42,7 +48,27 @@ pub fn Study.reception(self, robot: Int, tick: Int) -> Reception fails QuestionE
   @check_robot(robot)
   @check_tick(tick)
   listener = @listener(robot, tick)
-  Reception { is_asleep: listener.is_asleep, left: listener.left, right: listener.right }
+  var noises = List<Arrival>()
+  for source in 0..@robots {
+    if source != robot and @connects(robot, source) { @add_noises(edit noises, listener, source) }
+  }
+
+  Reception { is_asleep: listener.is_asleep, left: listener.left, right: listener.right, noises }
+}
+
+// Adds those of one robot's noises that arrive in this tick, or else the one that's drawn out.
+fn Study.add_noises(self, edit noises: List<Arrival>, listener: Listener, source: Int) {
+  (robot, tick) = (listener.robot, listener.tick)
+  first = bisect(0, tick, made_at => not @has_reached(robot, tick - 1, source, made_at))
+  var made_at = first
+  while @has_reached(robot, tick, source, made_at) {
+    noises.push(@arrival(listener, source, made_at, is_drawn_out: false))
+    made_at += 1
+  }
+
+  if made_at == first and first > 0 {
+    noises.push(@arrival(listener, source, first - 1, is_drawn_out: true))
+  }
 }
 
 fn Study.check_robot(self, robot: Int) {
@@ -59,15 +85,92 @@ fn Study.activity(self, robot: Int, tick: Int) -> Activity { @activities[tick * 
 
 fn Study.spot(self, robot: Int, tick: Int) -> Spot { @arena.spot(@frame(robot, tick).place()) }
 
+// A robot can't leave its room, so any tick would give the same answer.
+fn Study.connects(self, robot: Int, source: Int) -> Bool {
+  @arena.paths.connects(@spot(robot, 0), @spot(source, 0))
+}
+
+// Whether a noise's delay has passed by some tick, to where a robot stands then. Two robots are a
+// tile apart at least, so no noise arrives in the tick that it's made.
+fn Study.has_reached(self, robot: Int, tick: Int, source: Int, made_at: Int) -> Bool {
+  made_at < tick
+    and made_at + @arena.paths.route(@spot(robot, tick), @spot(source, made_at)).delay <= tick
+}
+
+// The first number from `start` up to `end` that passes a test, or else `end`. The numbers that
+// pass have to come after all those that don't.
+inline fn bisect(start: Int, end: Int, passes: fn(Int) -> Bool) -> Int {
+  var low = start, high = end
+  while low < high {
+    middle = low + (high - low) / 2
+    if passes(middle) { high = middle } else { low = middle + 1 }
+  }
+
+  low
+}
+
 // A robot in one tick, with all that decides what becomes of a sound there.
-data Listener { is_asleep: Bool, left: Threshold, right: Threshold }
+data Listener {
+  robot: Size,
+  tick: Size,
+  spot: Spot,
+  heading: Heading,
+  is_asleep: Bool,
+  left: Threshold,
+  right: Threshold,
+  loudest: Stereo,
+}
 
 fn Study.listener(self, robot: Int, tick: Int) -> Listener {
   (frame, spot) = (@frame(robot, tick), @spot(robot, tick))
-  hum = @arena.hum.at(spot, u16(Int(frame.heading)), tick)
+  heading = u16(Int(frame.heading))
+  hum = @arena.hum.at(spot, heading, tick)
   Listener {
+    robot,
+    tick,
+    spot,
+    heading,
     is_asleep: @activity(robot, tick).is_asleep,
     left: Threshold.of(hum.left, frame.noise),
     right: Threshold.of(hum.right, frame.noise),
+    loudest: Stereo { left: frame.left.arrived, right: frame.right.arrived },
   }
+}
+
+fn Study.arrival(
+  self,
+  listener: Listener,
+  source: Int,
+  made_at: Int,
+  is_drawn_out: Bool,
+) -> Arrival {
+  made = @frame(source, made_at)
+  is_chirp = @activity(source, made_at).is_chirping
+  route = @arena.paths.route(listener.spot, @spot(source, made_at))
+  (shadows, levels) = listener.receive(made.noise, route)
+  left = fate_of(levels.left, listener.left, listener.loudest.left, listener.is_asleep)
+  right = fate_of(levels.right, listener.right, listener.loudest.right, listener.is_asleep)
+  Arrival {
+    noise: Noise {
+      robot: source,
+      tick: made_at,
+      place: made.place(),
+      loudness: made.noise,
+      is_chirp,
+    },
+    is_drawn_out,
+    delay: route.delay,
+    loss: u8(route.loss),
+    left: NoiseAtEar { shadow: shadows.left, level: levels.left, fate: left },
+    right: NoiseAtEar { shadow: shadows.right, level: levels.right, fate: right },
+  }
+}
+
+// The ears' shadows for a sound that comes by some route, and the levels that are left.
+inline fn Listener.receive(self, loudness: Decibels, route: Route) -> (Stereo, Stereo) {
+  left = ears.shadows[(@heading + 7) % 8][route.bearings]
+  right = ears.shadows[(@heading + 1) % 8][route.bearings]
+  level = decibels.faded(loudness, u8(route.loss))
+  levels = Stereo { left: decibels.faded(level, left), right: decibels.faded(level, right) }
+  (Stereo { left, right }, levels)
 }

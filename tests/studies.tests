@@ -1,5 +1,8 @@
 // What a study says of some small games.
-import earshot { Arena, Direction, Game, Place, Program, Robot, Study, Threshold }
+import earshot {
+  Arena, Arrival, Direction, Fate, Game, Masker, Noise, NoiseAtEar, Place, Program, Robot, Study,
+  Threshold,
+}
 
 const forward = "set left_wheel 7\nset right_wheel 7"
 
@@ -15,6 +18,19 @@ fn ticks_asleep(study: Study, robot: Int) -> List<Int> {
   ticks.filter(tick => study.reception(robot, tick).is_asleep)
 }
 
+// The one noise that's at robot 0 in a tick.
+fn only_noise(study: Study, tick: Int) -> Arrival {
+  noises = study.reception(0, tick).noises
+  expect noises.size == 1
+  noises[0]
+}
+
+fn levels(arrival: Arrival) -> (Int, Int) { (arrival.left.level, arrival.right.level) }
+
+fn at_both(arrival: Arrival, fate: Fate) -> Bool {
+  arrival.left.fate == fate and arrival.right.fate == fate
+}
+
 test "a chirp drowns a robot's motors" {
   arena = Arena.parse(".........")
   robots = [robot(4), robot(0, "set chirp 80\nwait 100"), robot(8)]
@@ -22,7 +38,20 @@ test "a chirp drowns a robot's motors" {
 
   quiet = study.reception(0, 1)
   expect quiet.left == Threshold { room: 20, fans: 0, own_noise: 19 } and quiet.right == quiet.left
-  expect quiet.left.masker() == :room
+  expect quiet.left.masker() == :room and quiet.noises.is_empty()
+
+  [chirp, motors] = study.reception(0, 3).noises else panic("there are two noises")
+  expect chirp == Arrival {
+    noise: Noise { robot: 1, tick: 1, place: at(0), loudness: 80, is_chirp: true },
+    is_drawn_out: false,
+    delay: 2,
+    loss: 12,
+    left: NoiseAtEar { shadow: 2, level: 66, fate: :heard },
+    right: NoiseAtEar { shadow: 8, level: 60, fate: :heard },
+  }
+
+  expect motors.noise == Noise { robot: 2, tick: 1, place: at(8), loudness: 44, is_chirp: false }
+  expect levels(motors) == (24, 30) and at_both(motors, :drowned)
 }
 
 test "a sleeping program misses chirps" {
@@ -30,6 +59,11 @@ test "a sleeping program misses chirps" {
   robots = [robot(0, "wait 3", :east), robot(4, "set chirp 80")]
   study = earshot.study(arena, Game { robots, ticks: 9 })
   expect ticks_asleep(study, 0) == [1, 2, 5, 6]
+  for tick in 3..9 {
+    chirp = only_noise(study, tick)
+    expect chirp.noise.is_chirp and levels(chirp) == (66, 66)
+    expect at_both(chirp, if tick is 5 | 6 { :missed } else { :heard })
+  }
 }
 
 // The engine lets most of these doze, which isn't sleep.
@@ -48,11 +82,70 @@ test "a robot's own chirp masks what it would hear" {
   thresholds = [2, 3, 4].map(tick => study.reception(0, tick).left)
   expect thresholds.map(threshold => threshold.own_noise) == [30, 31, 20]
   expect thresholds.map(threshold => threshold.masker()) == [:own_noise, :own_noise, :room]
+  for (tick, fate) in [(2, Fate.heard), (3, :masked(:own_noise)), (4, :missed)] {
+    expect levels(only_noise(study, tick)) == (30, 30) and at_both(only_noise(study, tick), fate)
+  }
 }
 
-fn masker_of(fans: u8, own_noise: u8) -> earshot.Masker {
-  Threshold { room: 20, fans, own_noise }.masker()
+test "as a robot closes in, one of its noises drowns another" {
+  arena = Arena.parse("............")
+  robots = [robot(0, heading: :east), robot(7, forward, :west)]
+  study = earshot.study(arena, Game { robots, ticks: 12 })
+  [older, newer] = study.reception(0, 6).noises else panic("there are two noises")
+  expect older.noise == Noise { robot: 1, tick: 2, place: at(7), loudness: 72, is_chirp: false }
+  expect older.delay == 4 and levels(older) == (54, 54) and at_both(older, :drowned)
+  expect newer.noise == Noise { robot: 1, tick: 3, place: at(6), loudness: 72, is_chirp: false }
+  expect newer.delay == 3 and levels(newer) == (55, 55) and at_both(newer, :heard)
 }
+
+test "as a robot drives away, its noise is drawn out" {
+  arena = Arena.parse("............")
+  robots = [robot(0, heading: :east), robot(4, forward, :east)]
+  study = earshot.study(arena, Game { robots, ticks: 8 })
+  first = only_noise(study, 4)
+  expect first.noise.tick == 2 and not first.is_drawn_out
+  expect levels(first) == (58, 58) and at_both(first, :heard)
+  expect only_noise(study, 5) == Arrival { ..first, is_drawn_out: true }
+}
+
+test "rugs fade a robot's motors but not its chirp, and a wall stops both" {
+  arena = Arena.parse(".{"~".repeat(20)}.#.")
+  robots = [robot(0, heading: :east), robot(21, "set chirp 100\nwait 100"), robot(23)]
+  study = earshot.study(arena, Game { robots, ticks: 13 })
+  (motors, chirp) = (only_noise(study, 11), only_noise(study, 12))
+  expect motors.noise.tick == 0 and motors.loss == 46 and at_both(motors, :faded)
+  expect chirp.noise.is_chirp and levels(chirp) == (52, 52) and at_both(chirp, :heard)
+  expect study.reception(0, 13) fails :no_such_tick(13)
+  expect study.reception(3, 0) fails :no_such_robot(3)
+}
+
+test "equal noises don't drown each other" {
+  arena = Arena.parse("...")
+  robots = [robot(1), robot(0, "set chirp 80"), robot(2, "set chirp 86")]
+  study = earshot.study(arena, Game { robots, ticks: 3 })
+  noises = study.reception(0, 2).noises
+  expect noises.map(each => (each.left.level, each.left.fate)) == [(78, :heard), (78, :heard)]
+  expect noises.map(each => each.right.fate) == [:drowned, :heard]
+}
+
+// Whether robot 1's noise of tick 1 is a chirp. If it's "it", it's frozen.
+fn is_chirp(drawing: Str, source: Str, first_it: Size) -> Bool {
+  arena = Arena.parse(drawing)
+  study = earshot.study(arena, Game { robots: [robot(0), robot(1, source)], ticks: 3, first_it })
+  only_noise(study, 2).noise.is_chirp
+}
+
+test is_chirp {
+  "..", "set chirp 44", 0                    => false
+  "..", "set chirp 45", 0                    => true
+  ".~", "set chirp 34", 0                    => false
+  ".~", "set chirp 35", 0                    => true
+  "..", "set left_wheel -7\nset chirp 58", 0 => false
+  "..", "set left_wheel -7\nset chirp 59", 0 => true
+  "..", "set left_wheel -7\nset chirp 45", 1 => true
+}
+
+fn masker_of(fans: u8, own_noise: u8) -> Masker { Threshold { room: 20, fans, own_noise }.masker() }
 
 test masker_of {
   20, 20 => :room
