@@ -60,6 +60,8 @@ pub type Arrival = reception.Arrival
 pub type Noise = reception.Noise
 pub type NoiseAtEar = reception.NoiseAtEar
 pub type Fate = reception.Fate
+pub type FanSound = reception.FanSound
+pub type FanAtEar = reception.FanAtEar
 
 // Turns a program's text into bytes that `Program.load` accepts.
 pub fn assemble(source: Str) -> List<u8> fails AssemblyError { assembler.assemble(source) }

@@ -52,6 +52,24 @@ pub data Arrival {
   right: NoiseAtEar,
 }
 
+pub data FanAtEar { shadow: Decibels, level: Decibels }
+
+// One fan's part in the hum at a robot.
+pub data FanSound {
+  place: Place,
+  loudness: Decibels,
+  delay: Int,
+  loss: Decibels,
+  left: FanAtEar,
+  right: FanAtEar,
+}
+
 // `left` and `right` are the ears' thresholds. The noises are in order of robot, and then of the
-// tick that they were made in.
-pub data Reception { is_asleep: Bool, left: Threshold, right: Threshold, noises: List<Arrival> }
+// tick that they were made in. The fans are those whose delay has passed, in reading order.
+pub data Reception {
+  is_asleep: Bool,
+  left: Threshold,
+  right: Threshold,
+  noises: List<Arrival>,
+  fans: List<FanSound>,
+}

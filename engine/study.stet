@@ -8,11 +8,12 @@
 import ./arena { Arena }
 import ./decibels { Decibels }
 import ./ears { Stereo }
+import ./floor { Place }
 import ./game { Game }
 import ./heat
 import ./motion { Heading }
-import ./paths { Route, Spot }
-import ./reception { Arrival, Noise, NoiseAtEar, Reception, Threshold, fate_of }
+import ./paths { Paths, Route, Spot }
+import ./reception { Arrival, FanAtEar, FanSound, Noise, NoiseAtEar, Reception, Threshold, fate_of }
 import ./replay { Activity, Frame, Replay }
 
 // It borrows its arena, which is too large to copy. There's an activity for each frame.
@@ -20,9 +21,12 @@ pub type Study {
   pub readonly replay: Replay,
   arena: read Arena,
   activities: List<Activity>,
+  fans: List<Fan>,
   robots: Size,
   ticks: Size,
 }
+
+data Fan { place: Place, spot: Spot, loudness: Decibels }
 
 pub type QuestionError = no_such_robot(Int) | no_such_tick(Int)
 
@@ -40,7 +44,25 @@ internal fn Study.new(arena: read Arena, game: Game) -> Study {
   proved require game.can_start(arena)
 
   (replay, activities) = heat.run_closely(arena, game)
-  Study { replay, arena, activities, robots: game.robots.size, ticks: game.ticks }
+  Study {
+    replay,
+    arena,
+    activities,
+    fans: fans_of(arena),
+    robots: game.robots.size,
+    ticks: game.ticks,
+  }
+}
+
+// In reading order, which isn't the order of their spots.
+fn fans_of(arena: Arena) -> List<Fan> {
+  var fans = List<Fan>()
+  for id, tile in arena.floor.tiles {
+    place = arena.floor.place(u16(id))
+    if tile is :fan(loudness) { fans.push(Fan { place, spot: arena.spot(place), loudness }) }
+  }
+
+  fans
 }
 
 // What reached a robot in a tick.
@@ -53,7 +75,14 @@ pub fn Study.reception(self, robot: Int, tick: Int) -> Reception fails QuestionE
     if source != robot and @connects(robot, source) { @add_noises(edit noises, listener, source) }
   }
 
-  Reception { is_asleep: listener.is_asleep, left: listener.left, right: listener.right, noises }
+  fans = @fans.filter_map(fan => listener.sound_of(fan, @arena.paths))
+  Reception {
+    is_asleep: listener.is_asleep,
+    left: listener.left,
+    right: listener.right,
+    noises,
+    fans,
+  }
 }
 
 // Adds those of one robot's noises that arrive in this tick, or else the one that's drawn out.
@@ -163,6 +192,21 @@ fn Study.arrival(
     loss: u8(route.loss),
     left: NoiseAtEar { shadow: shadows.left, level: levels.left, fate: left },
     right: NoiseAtEar { shadow: shadows.right, level: levels.right, fate: right },
+  }
+}
+
+// Returns none unless the fan has a path, and its delay has passed.
+inline fn Listener.sound_of(self, fan: Fan, table: Paths) -> FanSound? {
+  route = table.route(@spot, fan.spot)
+  if not table.connects(@spot, fan.spot) or route.delay > @tick { return none }
+  (shadows, levels) = @receive(fan.loudness, route)
+  FanSound {
+    place: fan.place,
+    loudness: fan.loudness,
+    delay: route.delay,
+    loss: u8(route.loss),
+    left: FanAtEar { shadow: shadows.left, level: levels.left },
+    right: FanAtEar { shadow: shadows.right, level: levels.right },
   }
 }
 

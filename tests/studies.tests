@@ -1,7 +1,7 @@
 // What a study says of some small games.
 import earshot {
-  Arena, Arrival, Direction, Fate, Game, Masker, Noise, NoiseAtEar, Place, Program, Robot, Study,
-  Threshold,
+  Arena, Arrival, Direction, FanAtEar, FanSound, Fate, Game, Masker, Noise, NoiseAtEar, Place,
+  Program, Robot, Study, Threshold,
 }
 
 const forward = "set left_wheel 7\nset right_wheel 7"
@@ -38,7 +38,7 @@ test "a chirp drowns a robot's motors" {
 
   quiet = study.reception(0, 1)
   expect quiet.left == Threshold { room: 20, fans: 0, own_noise: 19 } and quiet.right == quiet.left
-  expect quiet.left.masker() == :room and quiet.noises.is_empty()
+  expect quiet.left.masker() == :room and quiet.noises.is_empty() and quiet.fans.is_empty()
 
   [chirp, motors] = study.reception(0, 3).noises else panic("there are two noises")
   expect chirp == Arrival {
@@ -73,6 +73,26 @@ test "a program with no long wait is never asleep" {
     each("", "wait 1", "wait 0", "wait -5", "wait a", "top: jump top", "top: wait 1\njump top")
   study = earshot.study(arena, Game { robots: [robot(0, source)], ticks: 9 })
   expect ticks_asleep(study, 0).is_empty()
+}
+
+test "a fan masks a robot's motors once its own sound has come" {
+  arena = Arena.parse("..........6")
+  study = earshot.study(arena, Game { robots: [robot(4), robot(0)], ticks: 6 })
+  expect study.reception(0, 2).fans.is_empty()
+  expect levels(only_noise(study, 2)) == (30, 24) and at_both(only_noise(study, 2), :heard)
+
+  (left, right) = (FanAtEar { shadow: 8, level: 37 }, FanAtEar { shadow: 2, level: 43 })
+  expect study.reception(0, 3).fans
+    == [FanSound { place: at(10), loudness: 60, delay: 3, loss: 15, left, right }]
+  expect at_both(only_noise(study, 3), :masked(:fans))
+}
+
+test "fans are listed in reading order, even a faded one, but none that has no path" {
+  arena = Arena.parse("5...1#9\n7....##")
+  study = earshot.study(arena, Game { robots: [robot(0)], ticks: 3 })
+  expect study.reception(0, 0).fans.map(fan => (fan.delay, fan.left.level)) == [(0, 50)]
+  expect study.reception(0, 2).fans.map(fan => (fan.loudness, fan.left.level))
+    == [(50, 50), (10, 0), (70, 62)]
 }
 
 test "a robot's own chirp masks what it would hear" {
