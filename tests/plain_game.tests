@@ -6,7 +6,16 @@ import ./plain_machine { Computer }
 import ./plain_sound { Room, Spot, neighbor }
 import ./samples { Sample }
 
-data Sound { maker: Int, spot: Spot, loudness: Int, tick: Int }
+pub data Sound { maker: Int, spot: Spot, loudness: Int, tick: Int, is_chirp: Bool }
+
+// One robot in one tick, with the sounds that have just arrived there and those that are drawn out.
+pub data Scene {
+  own: Sound,
+  heading: Int,
+  is_asleep: Bool,
+  arrived: List<Sound>,
+  drawn_out: List<Sound>,
+}
 
 data Player {
   computer: Computer,
@@ -21,7 +30,10 @@ data Player {
   newest_arrived: Map<Int, Sound> = Map(),
 }
 
-pub fn record(sample: Sample) -> Replay {
+pub fn record(sample: Sample) -> Replay { play(sample).0 }
+
+// There's a scene for each frame.
+pub fn play(sample: Sample) -> (Replay, List<Scene>) {
   room = Room.new(sample.drawing)
   width = sample.drawing.lines()[0].size
   var players = sample.entrants.map(entrant => {
@@ -33,7 +45,7 @@ pub fn record(sample: Sample) -> Replay {
     }
   })
 
-  var it = sample.first_it, frames = List<Frame>()
+  var it = sample.first_it, frames = List<Frame>(), scenes = List<Scene>()
   var outcome = Outcome { tags: [], ticks_as_it: List.filled(players.size, 0) }
   players[it].frozen = sample.freeze_ticks
   for tick in 0..sample.ticks {
@@ -51,11 +63,13 @@ pub fn record(sample: Sample) -> Replay {
     sounds = List.filled_by(players.size, maker => players[maker].sound(room, maker, tick))
     for index in 0..players.size {
       players[index].on_the_way.append(sounds.filter(sound => sound.maker != index))
-      frames.push(players[index].listen_and_think(room, sounds[index], index == it))
+      (frame, scene) = players[index].listen_and_think(room, sounds[index], index == it)
+      frames.push(frame)
+      scenes.push(scene)
     }
   }
 
-  Replay { outcome, frames }
+  (Replay { outcome, frames }, scenes)
 }
 
 fn move_all(room: Room, edit players: [Player]) {
@@ -112,19 +126,21 @@ fn touched(room: Room, players: [Player], it: Int) -> Int? {
 
 fn Player.sound(self, room: Room, maker: Int, tick: Int) -> Sound {
   motors = @motor_noise - if room.is_rug(@spot) { 10 } else { 0 }
-  Sound { maker, spot: @spot, loudness: max(motors, min(@computer.value(0x92), 100)), tick }
+  chirp = min(@computer.value(0x92), 100)
+  Sound { maker, spot: @spot, loudness: max(motors, chirp), tick, is_chirp: chirp > motors }
 }
 
 fn has_arrived(room: Room, sound: Sound, spot: Spot, tick: Int) -> Bool {
   room.delay(sound.spot, spot) is some(delay) and sound.tick + delay <= tick
 }
 
-fn Player.listen_and_think(edit self, room: Room, own: Sound, is_it: Bool) -> Frame {
+fn Player.listen_and_think(edit self, room: Room, own: Sound, is_it: Bool) -> (Frame, Scene) {
   // It hears what has just arrived, and each robot's newest noise lasts until its next one comes.
-  var sounds = @on_the_way.filter(sound => has_arrived(room, sound, @spot, own.tick))
+  arrived = @on_the_way.filter(sound => has_arrived(room, sound, @spot, own.tick))
   @on_the_way.retain(sound => not has_arrived(room, sound, own.spot, own.tick))
-  for sound in sounds { @newest_arrived[sound.maker] = sound }
-  sounds.append(@newest_arrived.values())
+  for sound in arrived { @newest_arrived[sound.maker] = sound }
+  drawn_out = @newest_arrived.values().filter(sound => not arrived.has(sound))
+  sounds = arrived + drawn_out
   expect sounds.all(sound => has_arrived(room, sound, @spot, own.tick))
 
   (left, left_ear) = hear(room, sounds, own, @heading - 1)
@@ -144,7 +160,7 @@ fn Player.listen_and_think(edit self, room: Room, own: Sound, is_it: Bool) -> Fr
   for offset, reading in readings { @computer.store(0x93 + offset, reading) }
   @computer.store(0x92, 0)
   @computer.think()
-  Frame {
+  frame = Frame {
     x: u16(@spot.0),
     y: u16(@spot.1),
     heading: Direction.all[@heading],
@@ -153,6 +169,8 @@ fn Player.listen_and_think(edit self, room: Room, own: Sound, is_it: Bool) -> Fr
     left,
     right,
   }
+
+  (frame, Scene { own, heading: @heading, is_asleep: @computer.has_slept, arrived, drawn_out })
 }
 
 // Returns what reached an ear, and what the program is told.

@@ -113,6 +113,10 @@ pub fn Room.way(self, from: Spot, to: Spot) -> List<Spot> {
 
 // How loud a sound is at an ear that points in some direction. It has to have a path.
 pub fn Room.level(self, loudness: Int, from: Spot, to: Spot, ear: Int) -> Int {
+  max(loudness - @loss(from, to) - @shadow(from, to, ear), 0)
+}
+
+pub fn Room.shadow(self, from: Spot, to: Spot, ear: Int) -> Int {
   length = @journeys[(from, to)].0
   var shadow = if from == to { 0 } else { 99 }
   for bearing in 0..8 {
@@ -123,7 +127,7 @@ pub fn Room.level(self, loudness: Int, from: Spot, to: Spot, ear: Int) -> Int {
     }
   }
 
-  max(loudness - @loss(from, to) - shadow, 0)
+  shadow
 }
 
 pub fn Room.hum(self, to: Spot, ear: Int, tick: Int) -> Int {

@@ -1,0 +1,97 @@
+// A slow, plain version of a study. It goes by the sounds that the plain game delivered, and never
+// looks at a replay. It shares only the types of its answers with the engine.
+import earshot {
+  Arrival, FanAtEar, FanSound, Fate, Masker, Noise, NoiseAtEar, Place, Reception, Threshold,
+}
+import ./plain_game { Scene, Sound }
+import ./plain_sound { Room, Spot }
+
+// An ear is known by the eighths of a circle that it's turned from the robot's heading.
+const left = -1
+const right = 1
+
+fn place_of(spot: Spot) -> Place { Place { x: spot.0, y: spot.1 } }
+
+pub fn reception(room: Room, scene: Scene) -> Reception {
+  sounds = (scene.arrived + scene.drawn_out).sorted_by(sound => (sound.maker, sound.tick))
+  (at_left, at_right) = (at_ear(room, scene, sounds, left), at_ear(room, scene, sounds, right))
+  noises = List.filled_by(sounds.size, at => {
+    sound = sounds[at]
+    Arrival {
+      noise: Noise {
+        robot: sound.maker,
+        tick: sound.tick,
+        place: place_of(sound.spot),
+        loudness: u8(sound.loudness),
+        is_chirp: sound.is_chirp,
+      },
+      is_drawn_out: scene.drawn_out.has(sound),
+      delay: room.delay(sound.spot, scene.own.spot) else panic("it has arrived"),
+      loss: u8(min(room.loss(sound.spot, scene.own.spot), 255)),
+      left: at_left[at],
+      right: at_right[at],
+    }
+  })
+
+  Reception {
+    is_asleep: scene.is_asleep,
+    left: threshold(room, scene, left),
+    right: threshold(room, scene, right),
+    noises,
+    fans: fans(room, scene),
+  }
+}
+
+fn threshold(room: Room, scene: Scene, ear: Int) -> Threshold {
+  hum = room.hum(scene.own.spot, scene.heading + ear, scene.own.tick)
+  Threshold { room: 20, fans: u8(hum), own_noise: u8(scene.own.loudness - 25) }
+}
+
+fn at_ear(room: Room, scene: Scene, sounds: [Sound], ear: Int) -> List<NoiseAtEar> {
+  (here, pointing) = (scene.own.spot, scene.heading + ear)
+  parts = threshold(room, scene, ear)
+  var masker = Masker.room, least = parts.room
+  if parts.fans > least { (masker, least) = (:fans, parts.fans) }
+  if parts.own_noise > least { (masker, least) = (:own_noise, parts.own_noise) }
+
+  levels = sounds.map(sound => room.level(sound.loudness, sound.spot, here, pointing))
+  List.filled_by(sounds.size, at => {
+    level = levels[at]
+    fates: List<(Bool, Fate)> = [
+      (level == 0, :faded),
+      (level < least, :masked(masker)),
+      (levels.any(other => other > level), :drowned),
+      (scene.is_asleep, :missed),
+    ]
+
+    NoiseAtEar {
+      shadow: u8(room.shadow(sounds[at].spot, here, pointing)),
+      level: u8(level),
+      fate: fates.first_where(((fits, _)) => fits)?.1 else :heard,
+    }
+  })
+}
+
+// The room's symbols are in reading order.
+fn fans(room: Room, scene: Scene) -> List<FanSound> {
+  here = scene.own.spot
+  room.symbols.filter_map((spot, symbol) => {
+    loudness = 10 * Int(try symbol.to_digit(10))
+    delay = try room.delay(spot, here)
+    if delay > scene.own.tick { return none }
+    ears = [left, right].map(ear => FanAtEar {
+      shadow: u8(room.shadow(spot, here, scene.heading + ear)),
+      level: u8(room.level(loudness, spot, here, scene.heading + ear)),
+    })
+
+    loss = u8(min(room.loss(spot, here), 255))
+    FanSound {
+      place: place_of(spot),
+      loudness: u8(loudness),
+      delay,
+      loss,
+      left: ears[0],
+      right: ears[1],
+    }
+  })
+}

@@ -1,0 +1,60 @@
+// Studies of generated games, against the plain version and against the rules that must hold.
+import earshot { Arena, Hearing, NoiseAtEar, Threshold }
+import random
+import ./plain_game
+import ./plain_sound { Room }
+import ./plain_study
+import ./samples { Sample }
+
+fn expect_plain_study(sample: Sample) {
+  (arena, room) = (Arena.parse(sample.drawing), Room.new(sample.drawing))
+  study = earshot.study(arena, sample.game())
+  (replay, scenes) = plain_game.play(sample)
+  expect study.replay == replay
+  for scene in scenes {
+    (robot, tick) = (scene.own.maker, scene.own.tick)
+    expect (robot, tick, study.reception(robot, tick))
+      == (robot, tick, plain_study.reception(room, scene))
+  }
+}
+
+test "a study says just what the plain version does" (seed: Int) {
+  set_time_limit(120s)
+  expect_plain_study(samples.any_sample(seed))
+}
+
+// Walls divide the floor into pens, so that each robot has few others to hear.
+test "so does one whose robots fill more than one page" {
+  set_time_limit(120s)
+  var rng = random.new(2)
+  drawing = "{"..~.#".repeat(8)}\n{".3..#".repeat(8)}\n{"#".repeat(40)}\n".repeat(8)
+  expect_plain_study(samples.sample_on(edit rng, drawing, 270, seed: 2, ticks: 6))
+}
+
+fn expect_agreement(hearing: Hearing, threshold: Threshold, noises: [NoiseAtEar], is_asleep: Bool) {
+  loudest = noises.map(noise => noise.level).max() else 0
+  expect hearing == Hearing { arrived: loudest, threshold: threshold.level() }
+
+  // What's called heard is just what the program was told.
+  told = if is_asleep { 0 } else { hearing.heard() }
+  expect noises.all(noise => (noise.fate is :heard) == (noise.level == told and told > 0))
+}
+
+test "a study has the recorded replay, agrees with it, and lists no noise early" (seed: Int) {
+  set_time_limit(120s)
+  sample = samples.any_sample(seed)
+  arena = Arena.parse(sample.drawing)
+  (study, replay) = (earshot.study(arena, sample.game()), earshot.record(arena, sample.game()))
+  expect study.replay == replay
+  for tick in 0..sample.ticks {
+    for robot, frame in replay.at(tick) {
+      got = study.reception(robot, tick)
+      expect_agreement(frame.left, got.left, got.noises.map(each => each.left), got.is_asleep)
+      expect_agreement(frame.right, got.right, got.noises.map(each => each.right), got.is_asleep)
+      for arrival in got.noises {
+        path = try arena.sound_path(arrival.noise.place, frame.place())
+        expect arrival.noise.tick + path.delay <= tick
+      }
+    }
+  }
+}
