@@ -15,6 +15,7 @@ pub module
 
 import ./engine/arena as arenas
 import ./engine/assembler
+import ./engine/delivery
 import ./engine/ears
 import ./engine/floor
 import ./engine/game as games
@@ -62,6 +63,8 @@ pub type NoiseAtEar = reception.NoiseAtEar
 pub type Fate = reception.Fate
 pub type FanSound = reception.FanSound
 pub type FanAtEar = reception.FanAtEar
+pub type Delivery = delivery.Delivery
+pub type Journey = delivery.Journey
 
 // Turns a program's text into bytes that `Program.load` accepts.
 pub fn assemble(source: Str) -> List<u8> fails AssemblyError { assembler.assemble(source) }

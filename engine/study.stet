@@ -7,6 +7,7 @@
 // were made, and one that has arrived stays arrived, which lets arrivals be found by bisection.
 import ./arena { Arena }
 import ./decibels { Decibels }
+import ./delivery { Delivery, Journey }
 import ./ears { Stereo }
 import ./floor { Place }
 import ./game { Game }
@@ -98,6 +99,27 @@ fn Study.add_noises(self, edit noises: List<Arrival>, listener: Listener, source
   if made_at == first and first > 0 {
     noises.push(@arrival(listener, source, first - 1, is_drawn_out: true))
   }
+}
+
+// Where a robot's noise of a tick went, with a delivery for each other robot, in order.
+pub fn Study.deliveries(self, robot: Int, tick: Int) -> List<Delivery> fails QuestionError {
+  @check_robot(robot)
+  @check_tick(tick)
+  var deliveries = List<Delivery>()
+  for other in 0..@robots {
+    if other != robot {
+      deliveries.push(Delivery { robot: other, journey: @journey(other, robot, tick) })
+    }
+  }
+
+  deliveries
+}
+
+fn Study.journey(self, robot: Int, source: Int, made_at: Int) -> Journey {
+  if not @connects(robot, source) { return :no_path }
+  tick = bisect(made_at + 1, @ticks, tick => @has_reached(robot, tick, source, made_at))
+  if tick == @ticks { return :on_its_way }
+  :arrived(tick, @arrival(@listener(robot, tick), source, made_at, is_drawn_out: false))
 }
 
 fn Study.check_robot(self, robot: Int) {

@@ -1,7 +1,8 @@
 // A slow, plain version of a study. It goes by the sounds that the plain game delivered, and never
 // looks at a replay. It shares only the types of its answers with the engine.
 import earshot {
-  Arrival, FanAtEar, FanSound, Fate, Masker, Noise, NoiseAtEar, Place, Reception, Threshold,
+  Arrival, FanAtEar, FanSound, Fate, Journey, Masker, Noise, NoiseAtEar, Place, Reception,
+  Threshold,
 }
 import ./plain_game { Scene, Sound }
 import ./plain_sound { Room, Spot }
@@ -12,7 +13,36 @@ const right = 1
 
 fn place_of(spot: Spot) -> Place { Place { x: spot.0, y: spot.1 } }
 
-pub fn reception(room: Room, scene: Scene) -> Reception {
+// `journeys` has each noise's journey, by its listener, its maker and its tick.
+pub data Answers { receptions: List<Reception>, journeys: Map<(Int, Int, Int), Journey> }
+
+// There's a reception for each scene.
+pub fn answers(room: Room, scenes: [Scene]) -> Answers {
+  receptions = scenes.map(scene => reception(room, scene))
+  starts = scenes.filter(scene => scene.own.tick == 0).map(scene => scene.own)
+  var journeys = Map<(Int, Int, Int), Journey>()
+  for scene in scenes {
+    for start in starts.filter(start => start.maker != scene.own.maker) {
+      has_path = room.delay(scene.own.spot, start.spot) is not none
+      journeys[(start.maker, scene.own.maker, scene.own.tick)] = if has_path {
+        :on_its_way
+      } else {
+        :no_path
+      }
+    }
+  }
+
+  for at, scene in scenes {
+    for arrival in receptions[at].noises.filter(arrival => not arrival.is_drawn_out) {
+      journeys[(scene.own.maker, arrival.noise.robot, arrival.noise.tick)] =
+        :arrived(scene.own.tick, arrival)
+    }
+  }
+
+  Answers { receptions, journeys }
+}
+
+fn reception(room: Room, scene: Scene) -> Reception {
   sounds = (scene.arrived + scene.drawn_out).sorted_by(sound => (sound.maker, sound.tick))
   (at_left, at_right) = (at_ear(room, scene, sounds, left), at_ear(room, scene, sounds, right))
   noises = List.filled_by(sounds.size, at => {

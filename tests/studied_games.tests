@@ -1,5 +1,5 @@
 // Studies of generated games, against the plain version and against the rules that must hold.
-import earshot { Arena, Hearing, NoiseAtEar, Threshold }
+import earshot { Arena, Arrival, Delivery, Hearing, NoiseAtEar, Threshold }
 import random
 import ./plain_game
 import ./plain_sound { Room }
@@ -11,10 +11,14 @@ fn expect_plain_study(sample: Sample) {
   study = earshot.study(arena, sample.game())
   (replay, scenes) = plain_game.play(sample)
   expect study.replay == replay
-  for scene in scenes {
+  expected = plain_study.answers(room, scenes)
+  robots = List.filled_by(sample.entrants.size, robot => robot)
+  for at, scene in scenes {
     (robot, tick) = (scene.own.maker, scene.own.tick)
-    expect (robot, tick, study.reception(robot, tick))
-      == (robot, tick, plain_study.reception(room, scene))
+    expect (robot, tick, study.reception(robot, tick)) == (robot, tick, expected.receptions[at])
+    expect study.deliveries(robot, tick) == robots.filter(other => other != robot).map(other => {
+      Delivery { robot: other, journey: expected.journeys[(other, robot, tick)] }
+    })
   }
 }
 
@@ -57,4 +61,30 @@ test "a study has the recorded replay, agrees with it, and lists no noise early"
       }
     }
   }
+}
+
+// This sets the two questions against each other, with no plain version.
+test "each noise is listed once at each robot that it has come to, and at no other" (seed: Int) {
+  set_time_limit(120s)
+  sample = samples.any_sample(seed)
+  arena = Arena.parse(sample.drawing)
+  study = earshot.study(arena, sample.game())
+  var listed = List<(Int, Int, Arrival)>(), delivered = List<(Int, Int, Arrival)>()
+  for tick in 0..sample.ticks {
+    for robot in 0..sample.entrants.size {
+      for arrival in study.reception(robot, tick).noises {
+        if not arrival.is_drawn_out { listed.push((robot, tick, arrival)) }
+      }
+
+      for delivery in study.deliveries(robot, tick) {
+        if delivery.journey is :arrived(when, arrival) {
+          delivered.push((delivery.robot, when, arrival))
+        }
+      }
+    }
+  }
+
+  expect listed == delivered.sorted_by(
+    ((robot, tick, arrival)) => (tick, robot, arrival.noise.robot, arrival.noise.tick)
+  )
 }

@@ -1,7 +1,7 @@
 // What a study says of some small games.
 import earshot {
-  Arena, Arrival, Direction, FanAtEar, FanSound, Fate, Game, Masker, Noise, NoiseAtEar, Place,
-  Program, Robot, Study, Threshold,
+  Arena, Arrival, Delivery, Direction, FanAtEar, FanSound, Fate, Game, Masker, Noise, NoiseAtEar,
+  Place, Program, Robot, Study, Threshold,
 }
 
 const forward = "set left_wheel 7\nset right_wheel 7"
@@ -52,6 +52,14 @@ test "a chirp drowns a robot's motors" {
 
   expect motors.noise == Noise { robot: 2, tick: 1, place: at(8), loudness: 44, is_chirp: false }
   expect levels(motors) == (24, 30) and at_both(motors, :drowned)
+
+  [near, far] = study.deliveries(1, 1) else panic("there are two other robots")
+  expect near == Delivery { robot: 0, journey: :arrived(3, chirp) }
+  expect far.robot == 2
+    and far.journey is :arrived(5, there)
+    and levels(there) == (60, 54)
+    and at_both(there, :heard)
+  expect study.deliveries(1, 4) == [0, 2].map(robot => Delivery { robot, journey: :on_its_way })
 }
 
 test "a sleeping program misses chirps" {
@@ -126,6 +134,7 @@ test "as a robot drives away, its noise is drawn out" {
   expect first.noise.tick == 2 and not first.is_drawn_out
   expect levels(first) == (58, 58) and at_both(first, :heard)
   expect only_noise(study, 5) == Arrival { ..first, is_drawn_out: true }
+  expect study.deliveries(1, 2) == [Delivery { robot: 0, journey: :arrived(4, first) }]
 }
 
 test "rugs fade a robot's motors but not its chirp, and a wall stops both" {
@@ -135,6 +144,11 @@ test "rugs fade a robot's motors but not its chirp, and a wall stops both" {
   (motors, chirp) = (only_noise(study, 11), only_noise(study, 12))
   expect motors.noise.tick == 0 and motors.loss == 46 and at_both(motors, :faded)
   expect chirp.noise.is_chirp and levels(chirp) == (52, 52) and at_both(chirp, :heard)
+  for (tick, arrival) in [(0, motors), (1, chirp)] {
+    expect study.deliveries(1, tick).map(each => each.journey)
+      == [:arrived(tick + 11, arrival), :no_path]
+  }
+
   expect study.reception(0, 13) fails :no_such_tick(13)
   expect study.reception(3, 0) fails :no_such_robot(3)
 }
@@ -189,6 +203,8 @@ test "a question about a robot or a tick that isn't in the game is refused" {
   bad = each(2, 3, -1, Int.max_value(), Int.min_value())
   expect study.reception(bad, 0) fails :no_such_robot(bad)
   expect study.reception(0, bad) fails :no_such_tick(bad)
+  expect study.deliveries(bad, 0) fails :no_such_robot(bad)
+  expect study.deliveries(0, bad) fails :no_such_tick(bad)
   expect study.reception(bad, bad) fails :no_such_robot(bad)
 }
 
