@@ -65,6 +65,8 @@ pub type FanSound = reception.FanSound
 pub type FanAtEar = reception.FanAtEar
 pub type Delivery = delivery.Delivery
 pub type Journey = delivery.Journey
+pub type Tally = delivery.Tally
+pub type EarTally = delivery.EarTally
 
 // Turns a program's text into bytes that `Program.load` accepts.
 pub fn assemble(source: Str) -> List<u8> fails AssemblyError { assembler.assemble(source) }

@@ -7,7 +7,7 @@
 // were made, and one that has arrived stays arrived, which lets arrivals be found by bisection.
 import ./arena { Arena }
 import ./decibels { Decibels }
-import ./delivery { Delivery, Journey }
+import ./delivery { Delivery, Journey, Tally }
 import ./ears { Stereo }
 import ./floor { Place }
 import ./game { Game }
@@ -29,13 +29,14 @@ pub type Study {
 
 data Fan { place: Place, spot: Spot, loudness: Decibels }
 
-pub type QuestionError = no_such_robot(Int) | no_such_tick(Int)
+pub type QuestionError = no_such_robot(Int) | no_such_tick(Int) | same_robot(Int)
 
 QuestionError is Shown {
   fn text(self) -> Text {
     match self {
       :no_such_robot(robot) => "the game has no robot {robot}"
       :no_such_tick(tick) => "the game has no tick {tick}"
+      :same_robot(robot) => "robot {robot} can't be tallied with itself"
     }
   }
 }
@@ -113,6 +114,16 @@ pub fn Study.deliveries(self, robot: Int, tick: Int) -> List<Delivery> fails Que
   }
 
   deliveries
+}
+
+// How well a robot heard another, with one count at each ear for each of the game's ticks.
+pub fn Study.tally(self, robot: Int, source: Int) -> Tally fails QuestionError {
+  @check_robot(robot)
+  @check_robot(source)
+  if robot == source { fail QuestionError.same_robot(robot) }
+  var tally = Tally {}
+  for made_at in 0..@ticks { tally.add(@journey(robot, source, made_at)) }
+  tally
 }
 
 fn Study.journey(self, robot: Int, source: Int, made_at: Int) -> Journey {

@@ -1,8 +1,8 @@
 // A slow, plain version of a study. It goes by the sounds that the plain game delivered, and never
 // looks at a replay. It shares only the types of its answers with the engine.
 import earshot {
-  Arrival, FanAtEar, FanSound, Fate, Journey, Masker, Noise, NoiseAtEar, Place, Reception,
-  Threshold,
+  Arrival, EarTally, FanAtEar, FanSound, Fate, Journey, Masker, Noise, NoiseAtEar, Place, Reception,
+  Tally, Threshold,
 }
 import ./plain_game { Scene, Sound }
 import ./plain_sound { Room, Spot }
@@ -40,6 +40,30 @@ pub fn answers(room: Room, scenes: [Scene]) -> Answers {
   }
 
   Answers { receptions, journeys }
+}
+
+pub fn Answers.tally(self, robot: Int, source: Int, ticks: Size) -> Tally {
+  journeys = List.filled_by(ticks, tick => @journeys[(robot, source, tick)])
+  Tally { left: ear_tally(journeys, left), right: ear_tally(journeys, right) }
+}
+
+fn ear_tally(journeys: [Journey], ear: Int) -> EarTally {
+  fates = journeys.filter_map(journey => {
+    :arrived(_, arrival) = journey else return none
+    some(if ear == left { arrival.left.fate } else { arrival.right.fate })
+  })
+
+  EarTally {
+    faded: fates.count(fate => fate is :faded),
+    masked_by_room: fates.count(fate => fate is :masked(:room)),
+    masked_by_fans: fates.count(fate => fate is :masked(:fans)),
+    masked_by_own_noise: fates.count(fate => fate is :masked(:own_noise)),
+    drowned: fates.count(fate => fate is :drowned),
+    missed: fates.count(fate => fate is :missed),
+    heard: fates.count(fate => fate is :heard),
+    on_their_way: journeys.count(journey => journey is :on_its_way),
+    no_path: journeys.count(journey => journey is :no_path),
+  }
 }
 
 fn reception(room: Room, scene: Scene) -> Reception {

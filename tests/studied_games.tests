@@ -20,6 +20,12 @@ fn expect_plain_study(sample: Sample) {
       Delivery { robot: other, journey: expected.journeys[(other, robot, tick)] }
     })
   }
+
+  for robot in robots {
+    for source in robots.filter(source => source != robot) {
+      expect study.tally(robot, source) == expected.tally(robot, source, sample.ticks)
+    }
+  }
 }
 
 test "a study says just what the plain version does" (seed: Int) {

@@ -1,7 +1,7 @@
 // What a study says of some small games.
 import earshot {
-  Arena, Arrival, Delivery, Direction, FanAtEar, FanSound, Fate, Game, Masker, Noise, NoiseAtEar,
-  Place, Program, Robot, Study, Threshold,
+  Arena, Arrival, Delivery, Direction, EarTally, FanAtEar, FanSound, Fate, Game, Masker, Noise,
+  NoiseAtEar, Place, Program, QuestionError, Robot, Study, Tally, Threshold,
 }
 
 const forward = "set left_wheel 7\nset right_wheel 7"
@@ -30,6 +30,8 @@ fn levels(arrival: Arrival) -> (Int, Int) { (arrival.left.level, arrival.right.l
 fn at_both(arrival: Arrival, fate: Fate) -> Bool {
   arrival.left.fate == fate and arrival.right.fate == fate
 }
+
+fn both_ears(tally: EarTally) -> Tally { Tally { left: tally, right: tally } }
 
 test "a chirp drowns a robot's motors" {
   arena = Arena.parse(".........")
@@ -60,6 +62,9 @@ test "a chirp drowns a robot's motors" {
     and levels(there) == (60, 54)
     and at_both(there, :heard)
   expect study.deliveries(1, 4) == [0, 2].map(robot => Delivery { robot, journey: :on_its_way })
+
+  expect study.tally(0, 2).left == EarTally { drowned: 4, on_their_way: 2 }
+  expect study.tally(0, 2).right == EarTally { heard: 3, drowned: 1, on_their_way: 2 }
 }
 
 test "a sleeping program misses chirps" {
@@ -72,6 +77,8 @@ test "a sleeping program misses chirps" {
     expect chirp.noise.is_chirp and levels(chirp) == (66, 66)
     expect at_both(chirp, if tick is 5 | 6 { :missed } else { :heard })
   }
+
+  expect study.tally(0, 1) == both_ears(EarTally { heard: 4, missed: 3, on_their_way: 2 })
 }
 
 // The engine lets most of these doze, which isn't sleep.
@@ -93,6 +100,7 @@ test "a fan masks a robot's motors once its own sound has come" {
   expect study.reception(0, 3).fans
     == [FanSound { place: at(10), loudness: 60, delay: 3, loss: 15, left, right }]
   expect at_both(only_noise(study, 3), :masked(:fans))
+  expect study.tally(0, 1) == both_ears(EarTally { heard: 1, masked_by_fans: 3, on_their_way: 2 })
 }
 
 test "fans are listed in reading order, even a faded one, but none that has no path" {
@@ -124,6 +132,7 @@ test "as a robot closes in, one of its noises drowns another" {
   expect older.delay == 4 and levels(older) == (54, 54) and at_both(older, :drowned)
   expect newer.noise == Noise { robot: 1, tick: 3, place: at(6), loudness: 72, is_chirp: false }
   expect newer.delay == 3 and levels(newer) == (55, 55) and at_both(newer, :heard)
+  expect study.tally(0, 1) == both_ears(EarTally { heard: 8, drowned: 2, on_their_way: 2 })
 }
 
 test "as a robot drives away, its noise is drawn out" {
@@ -135,6 +144,16 @@ test "as a robot drives away, its noise is drawn out" {
   expect levels(first) == (58, 58) and at_both(first, :heard)
   expect only_noise(study, 5) == Arrival { ..first, is_drawn_out: true }
   expect study.deliveries(1, 2) == [Delivery { robot: 0, journey: :arrived(4, first) }]
+  expect study.tally(0, 1) == both_ears(EarTally { heard: 5, on_their_way: 3 })
+}
+
+test "a noise that's slept through is tallied as missed, though it's then heard drawn out" {
+  arena = Arena.parse("............")
+  robots = [robot(0, "wait 5", :east), robot(4, forward, :east)]
+  study = earshot.study(arena, Game { robots, ticks: 6 })
+  expect at_both(only_noise(study, 4), :missed)
+  expect only_noise(study, 5).is_drawn_out and at_both(only_noise(study, 5), :heard)
+  expect study.tally(0, 1) == both_ears(EarTally { missed: 3, on_their_way: 3 })
 }
 
 test "rugs fade a robot's motors but not its chirp, and a wall stops both" {
@@ -149,6 +168,8 @@ test "rugs fade a robot's motors but not its chirp, and a wall stops both" {
       == [:arrived(tick + 11, arrival), :no_path]
   }
 
+  expect study.tally(0, 1) == both_ears(EarTally { faded: 1, heard: 1, on_their_way: 11 })
+  expect study.tally(0, 2) == both_ears(EarTally { no_path: 13 })
   expect study.reception(0, 13) fails :no_such_tick(13)
   expect study.reception(3, 0) fails :no_such_robot(3)
 }
@@ -205,10 +226,27 @@ test "a question about a robot or a tick that isn't in the game is refused" {
   expect study.reception(0, bad) fails :no_such_tick(bad)
   expect study.deliveries(bad, 0) fails :no_such_robot(bad)
   expect study.deliveries(0, bad) fails :no_such_tick(bad)
+  expect study.tally(bad, 0) fails :no_such_robot(bad)
+  expect study.tally(0, bad) fails :no_such_robot(bad)
+  expect study.tally(bad, bad) fails :no_such_robot(bad)
   expect study.reception(bad, bad) fails :no_such_robot(bad)
 }
 
-test "a study can be of an arena that has just been parsed" {
-  study = earshot.study(Arena.parse("."), Game { robots: [robot(0)], ticks: 0 })
+test "a robot can't be tallied with itself" {
+  study = earshot.study(Arena.parse(".."), Game { robots: [robot(0), robot(1)], ticks: 2 })
+  expect study.tally(1, 1) fails :same_robot(1)
+}
+
+fn refusal_text(error: QuestionError) -> Text { "{error}" }
+
+test refusal_text {
+  :no_such_robot(3) => "the game has no robot 3"
+  :no_such_tick(-1) => "the game has no tick -1"
+  :same_robot(2)    => "robot 2 can't be tallied with itself"
+}
+
+test "a game of no ticks has empty tallies, and no tick to ask about" {
+  study = earshot.study(Arena.parse(".."), Game { robots: [robot(0), robot(1)], ticks: 0 })
+  expect study.tally(0, 1) == Tally {}
   expect study.reception(0, 0) fails :no_such_tick(0)
 }
