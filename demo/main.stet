@@ -1,5 +1,6 @@
-// Shows how sound crosses a classroom, replays the moments before a tag, and holds a tournament.
-import earshot { Arena, Game, Hearing, Place, Replay }
+// Shows how sound crosses a classroom, replays the moments before a tag, explains a chirp, and
+// holds a tournament.
+import earshot { Arena, Fate, Game, Hearing, Journey, Noise, Place, Replay, Study, Way }
 import ./classroom { Player }
 
 fn main() { show_all(classroom.tournament(1600, 1000)) }
@@ -7,7 +8,9 @@ fn main() { show_all(classroom.tournament(1600, 1000)) }
 fn show_all(games: [Game]) {
   arena = Arena.parse(classroom.drawing)
   show_delays(arena, Place { x: 9, y: 1 })
-  show_first_tag(arena, earshot.record(arena, games[9]))
+  study = earshot.study(arena, games[9])
+  show_first_tag(arena, study.replay)
+  explain_chirp(arena, study, games[9].ticks)
   show_scores(arena, games)
 }
 
@@ -48,7 +51,7 @@ fn show_first_tag(arena: Arena, replay: Replay) {
   trail = replay.of(tag.tagger)[..tag.tick + 1]
   draw(arena, place => {
     if replay.at(tag.tick).find_where(frame => frame.place() == place) is some(robot) {
-      return Player.all[robot].name[..1].upper_ascii()
+      return initial(robot)
     }
 
     if trail.any(frame => frame.place() == place) { "." } else { none }
@@ -65,6 +68,77 @@ fn show_first_tag(arena: Arena, replay: Replay) {
 
 fn describe(ear: Hearing) -> Text {
   if ear.is_masked() { "[{ear.arrived}]" } else { "{ear.heard()} " }
+}
+
+// A chirp, with the way that it took to a robot that didn't hear it.
+data Lesson { chirp: Noise, listener: Size, way: Way }
+
+// Finds the first chirp that came round a wall and went unheard.
+fn find_lesson(arena: Arena, study: Study, ticks: Size) -> Lesson? {
+  for tick in 0..ticks {
+    for listener, frame in study.replay.at(tick) {
+      for arrival in study.reception(listener, tick).noises {
+        is_heard = arrival.left.fate is :heard or arrival.right.fate is :heard
+        if not arrival.noise.is_chirp or arrival.is_drawn_out or is_heard { continue }
+        way = arena.sound_way(arrival.noise.place, frame.place()) else panic("the chirp got there")
+        if way.wall_loss > 0 { return Lesson { chirp: arrival.noise, listener, way } }
+      }
+    }
+  }
+
+  none
+}
+
+fn explain_chirp(arena: Arena, study: Study, ticks: Size) {
+  Lesson { chirp, listener, way } = find_lesson(arena, study, ticks)
+    else return Console.print("\nNo chirp came round a wall and went unheard.")
+
+  (chirper, hearer) = (Player.all[chirp.robot].name, Player.all[listener].name)
+  Console.print(
+    "\nThe {chirper} chirps at {chirp.loudness} dB at tick {chirp.tick}. Its way to the {hearer} is dotted:"
+  )
+  draw(arena, place => {
+    step = try way.places.find(place)
+    if step == 0 {
+      initial(chirp.robot)
+    } else if step == way.places.size - 1 {
+      initial(listener)
+    } else {
+      "."
+    }
+  })
+
+  Console.print(
+    "It loses {way.distance_loss} dB by distance, {way.wall_loss} round the wall and {way.rug_loss} on rugs."
+  )
+  for delivery in study.deliveries(chirp.robot, chirp.tick) {
+    tell_journey(Player.all[delivery.robot].name, delivery.journey)
+  }
+}
+
+fn initial(robot: Size) -> Text { Player.all[robot].name[..1].upper_ascii() }
+
+fn tell_journey(name: Str, journey: Journey) {
+  match journey {
+    :no_path => Console.print("It has no path to the {name}.")
+    :on_its_way => Console.print("It's still on its way to the {name} when the game ends.")
+    :arrived(tick, arrival) => {
+      Console.print("It reaches the {name} at tick {tick}.")
+      for (side, ear) in [("left", arrival.left), ("right", arrival.right)] {
+        Console.print("  At the {side} ear it's {ear.level} dB, and {in_words(ear.fate)}.")
+      }
+    }
+  }
+}
+
+table in_words(fate: Fate) -> Str {
+  :faded              => "has faded away"
+  :masked(:room)      => "is masked by the room"
+  :masked(:fans)      => "is masked by the fans"
+  :masked(:own_noise) => "is masked by the robot's own noise"
+  :drowned            => "is drowned by a louder noise"
+  :missed             => "is missed, because the program is asleep"
+  :heard              => "is heard"
 }
 
 fn show_scores(arena: Arena, games: [Game]) {

@@ -10,6 +10,34 @@ test "the demo shows a tag, a masked sound and the scores" {
   expect printed.contains("16 games had")
 }
 
+test "the demo draws a chirp's way round a wall, and tells its fate at each robot" {
+  var stdout = FakeStdout.new()
+  with Console = edit stdout { show_all(classroom.tournament(16, 300)) }
+  expect stdout.out.utf8_lossy().contains("""
+    The trickster chirps at 95 dB at tick 212. Its way to the stalker is dotted:
+    ############################################################
+    ##             S      ## T                                ##
+    ##    ~~~~~~~~   .    ## .                                ##
+    ##    ~~~~~~~~     .  ## .        ##########              ##
+    ##    ~~~~~~~~       . . .        ##                      ##
+    ##                                ##                      ##
+    ##                    ##          ##            ~~~~~~    ##
+    ##                    ##                        ~~~~~~    ##
+    ##><                  ##                                ><##
+    ############################################################
+    It loses 19 dB by distance, 13 round the wall and 0 on rugs.
+    It reaches the lurker at tick 222.
+      At the left ear it's 58 dB, and is heard.
+      At the right ear it's 55 dB, and is heard.
+    It reaches the rusher at tick 214.
+      At the left ear it's 67 dB, and is heard.
+      At the right ear it's 72 dB, and is heard.
+    It reaches the stalker at tick 217.
+      At the left ear it's 58 dB, and is missed, because the program is asleep.
+      At the right ear it's 53 dB, and is missed, because the program is asleep.
+    """)
+}
+
 // The ticks that a chaser takes to tag someone, over 16 games. One with no tag counts in full.
 fn time_to_tag(source: Str) -> Int {
   arena = Arena.parse(classroom.drawing)
