@@ -52,6 +52,11 @@ pub fn Arena.sound_path(self, from: Place, to: Place) -> SoundPath? {
 // does. Each call searches the floor.
 pub fn Arena.sound_way(self, from: Place, to: Place) -> Way? { way.find(@floor, from, to) }
 
+// The delay that `sound_path` gives, where there's a path.
+internal spec fn Arena.delay(self, from: Place, to: Place) -> Int {
+  @paths.delay(@paths.spot_at(@floor, to), @paths.spot_at(@floor, from))
+}
+
 // The place has to be open.
 internal fn Arena.spot(self, place: Place) -> Spot {
   claim if @floor.is_floor(place.x, place.y) {

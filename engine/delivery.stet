@@ -22,9 +22,16 @@ pub data EarTally {
   no_path: Size = 0,
 }
 
+pub spec fn EarTally.total(self) -> Int {
+  masked = @masked_by_room + @masked_by_fans + @masked_by_own_noise
+  @faded + masked + @drowned + @missed + @heard + @on_their_way + @no_path
+}
+
 pub data Tally { left: EarTally = EarTally {}, right: EarTally = EarTally {} }
 
 internal fn Tally.add(edit self, journey: Journey) {
+  claim @left.total() == (old @left).total() + 1 and @right.total() == (old @right).total() + 1
+
   match journey {
     :arrived(_, arrival) => {
       @left.add(arrival.left.fate)

@@ -120,6 +120,10 @@ inline fn start_of(group: Int) -> Int { group * (group + 1) * (group_size * grou
 // The tile has to be open.
 pub fn Paths.spot(self, tile: TileId) -> Spot { @spots[tile] }
 
+pub spec fn Paths.spot_at(self, floor: Floor, place: Place) -> Spot {
+  @spots.get(place.y * floor.width + place.x) else 0
+}
+
 pub spec fn Paths.has_path(self, a: Spot, b: Spot) -> Bool {
   a == b or (@links.get(link_between(a, b)) is some(link) and link.bearings != 0)
 }

@@ -1,6 +1,6 @@
 // What a study says of one robot in one tick.
 import ./decibels { Decibels }
-import ./ears
+import ./ears { Hearing }
 import ./floor { Place }
 
 pub type Masker = room | fans | own_noise
@@ -17,6 +17,9 @@ pub fn Threshold.level(self) -> Decibels { max(@room, max(@fans, @own_noise)) }
 
 // The loudest part. Ties go to the room, and then the fans.
 pub fn Threshold.masker(self) -> Masker {
+  claim (result is :room) == (@room >= @fans and @room >= @own_noise)
+  claim (result is :own_noise) == (@own_noise > @room and @own_noise > @fans)
+
   if @room == @level() { :room } else if @fans == @level() { :fans } else { :own_noise }
 }
 
@@ -30,6 +33,17 @@ internal fn fate_of(
   loudest: Decibels,
   is_asleep: Bool,
 ) -> Fate {
+  spec least = max(threshold.room, max(threshold.fans, threshold.own_noise))
+  claim (result is :faded) == (level == 0)
+  claim (result is :masked(_)) == (0 < level < least)
+  claim (result is :drowned) == (max(least, 1) <= level < loudest)
+  claim if result is :masked(masker) { masker == threshold.masker() }
+
+  // A pupil is told that a noise was heard just when the program was awake, and was given its
+  // level.
+  spec given = Hearing { arrived: loudest, threshold: least }.heard()
+  claim if 0 < level <= loudest { (result is :heard) == (not is_asleep and level == given) }
+
   if level == 0 { return :faded }
   if level < threshold.level() { return :masked(threshold.masker()) }
   if level < loudest { return :drowned }

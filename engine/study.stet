@@ -44,6 +44,7 @@ QuestionError is Shown {
 internal fn Study.new(arena: read Arena, game: Game) -> Study {
   from arena
   proved require game.can_start(arena)
+  claim result.robots == game.robots.size and result.ticks == game.ticks
 
   (replay, activities) = heat.run_closely(arena, game)
   Study {
@@ -69,11 +70,24 @@ fn fans_of(arena: Arena) -> List<Fan> {
 
 // What reached a robot in a tick.
 pub fn Study.reception(self, robot: Int, tick: Int) -> Reception fails QuestionError {
+  claim succeeds == (0 <= robot < @robots and 0 <= tick < @ticks)
+
+  // No noise is listed before its own delay has passed, and nor is a fan.
+  claim if succeeds {
+    every arrival in result.noises { @is_in_time(arrival, robot, tick) }
+  }
+
+  claim if succeeds {
+    every fan in result.fans { fan.delay <= tick }
+  }
+
   @check_robot(robot)
   @check_tick(tick)
   listener = @listener(robot, tick)
   var noises = List<Arrival>()
   for source in 0..@robots {
+    invariant every arrival in noises { @is_in_time(arrival, robot, tick) }
+
     if source != robot and @connects(robot, source) { @add_noises(edit noises, listener, source) }
   }
 
@@ -87,12 +101,41 @@ pub fn Study.reception(self, robot: Int, tick: Int) -> Reception fails QuestionE
   }
 }
 
+// It's another robot's noise as the replay has it, and its delay had passed to where this robot
+// stood in this tick, or in the one before if it's drawn out.
+spec fn Study.is_in_time(self, arrival: Arrival, robot: Int, tick: Int) -> Bool {
+  noise = arrival.noise
+  by_tick = if arrival.is_drawn_out { tick - 1 } else { tick }
+  noise.robot != robot and @has_noise(noise) and @is_due(robot, by_tick, noise.robot, noise.tick)
+}
+
+spec fn Study.has_noise(self, noise: Noise) -> Bool {
+  @replay.frames.get(noise.tick * @robots + noise.robot) is some(made)
+    and made.place() == noise.place
+    and made.noise == noise.loudness
+}
+
+// By this tick, a noise's delay had passed, from where it was made to where the robot then stood.
+spec fn Study.is_due(self, robot: Int, tick: Int, source: Int, made_at: Int) -> Bool {
+  opaque
+
+  @replay.frames.get(made_at * @robots + source) is some(made)
+    and @replay.frames.get(tick * @robots + robot) is some(there)
+    and made_at + @arena.delay(made.place(), there.place()) <= tick
+}
+
 // Adds those of one robot's noises that arrive in this tick, or else the one that's drawn out.
 fn Study.add_noises(self, edit noises: List<Arrival>, listener: Listener, source: Int) {
+  proved require source != listener.robot
+  proved require every arrival in noises { @is_in_time(arrival, listener.robot, listener.tick) }
+  claim every arrival in noises { @is_in_time(arrival, listener.robot, listener.tick) }
+
   (robot, tick) = (listener.robot, listener.tick)
   first = bisect(0, tick, made_at => not @has_reached(robot, tick - 1, source, made_at))
   var made_at = first
   while @has_reached(robot, tick, source, made_at) {
+    invariant every arrival in noises { @is_in_time(arrival, robot, tick) }
+
     noises.push(@arrival(listener, source, made_at, is_drawn_out: false))
     made_at += 1
   }
@@ -104,10 +147,26 @@ fn Study.add_noises(self, edit noises: List<Arrival>, listener: Listener, source
 
 // Where a robot's noise of a tick went, with a delivery for each other robot, in order.
 pub fn Study.deliveries(self, robot: Int, tick: Int) -> List<Delivery> fails QuestionError {
+  claim succeeds == (0 <= robot < @robots and 0 <= tick < @ticks)
+
+  // The noise is accounted for exactly once at every other robot, and is early at none.
+  claim if succeeds {
+    every each in result { @can_deliver(each.journey, each.robot, robot, tick) }
+  }
+
+  claim if succeeds {
+    result.size == @robots - 1 and every at, each in result { each.robot == at + Int(at >= robot) }
+  }
+
   @check_robot(robot)
   @check_tick(tick)
   var deliveries = List<Delivery>()
   for other in 0..@robots {
+    invariant deliveries.size == other - Int(other > robot)
+    invariant every at, each in deliveries {
+      each.robot == at + Int(at >= robot) and @can_deliver(each.journey, each.robot, robot, tick)
+    }
+
     if other != robot {
       deliveries.push(Delivery { robot: other, journey: @journey(other, robot, tick) })
     }
@@ -116,17 +175,39 @@ pub fn Study.deliveries(self, robot: Int, tick: Int) -> List<Delivery> fails Que
   deliveries
 }
 
+// If it has a first arrival, that's of this very noise, and no sooner than its delay allows.
+spec fn Study.can_deliver(self, journey: Journey, robot: Int, source: Int, made_at: Int) -> Bool {
+  :arrived(tick, arrival) = journey else return true
+  arrival.noise.robot == source
+    and arrival.noise.tick == made_at
+    and not arrival.is_drawn_out
+    and @is_in_time(arrival, robot, tick)
+}
+
 // How well a robot heard another, with one count at each ear for each of the game's ticks.
 pub fn Study.tally(self, robot: Int, source: Int) -> Tally fails QuestionError {
+  claim succeeds == (0 <= robot < @robots and 0 <= source < @robots and robot != source)
+  claim if succeeds {
+    result.left.total() == @ticks and result.right.total() == @ticks
+  }
+
   @check_robot(robot)
   @check_robot(source)
   if robot == source { fail QuestionError.same_robot(robot) }
   var tally = Tally {}
-  for made_at in 0..@ticks { tally.add(@journey(robot, source, made_at)) }
+  for made_at in 0..@ticks {
+    invariant tally.left.total() == made_at and tally.right.total() == made_at
+
+    tally.add(@journey(robot, source, made_at))
+  }
+
   tally
 }
 
 fn Study.journey(self, robot: Int, source: Int, made_at: Int) -> Journey {
+  proved require robot != source and made_at < @ticks
+  claim @can_deliver(result, robot, source, made_at)
+
   if not @connects(robot, source) { return :no_path }
   tick = bisect(made_at + 1, @ticks, tick => @has_reached(robot, tick, source, made_at))
   if tick == @ticks { return :on_its_way }
@@ -155,6 +236,8 @@ fn Study.connects(self, robot: Int, source: Int) -> Bool {
 // Whether a noise's delay has passed by some tick, to where a robot stands then. Two robots are a
 // tile apart at least, so no noise arrives in the tick that it's made.
 fn Study.has_reached(self, robot: Int, tick: Int, source: Int, made_at: Int) -> Bool {
+  claim result == (made_at < tick and @is_due(robot, tick, source, made_at))
+
   made_at < tick
     and made_at + @arena.paths.route(@spot(robot, tick), @spot(source, made_at)).delay <= tick
 }
@@ -164,6 +247,8 @@ fn Study.has_reached(self, robot: Int, tick: Int, source: Int, made_at: Int) -> 
 inline fn bisect(start: Int, end: Int, passes: fn(Int) -> Bool) -> Int {
   var low = start, high = end
   while low < high {
+    invariant (low == start or not passes(low - 1)) and (high == end or passes(high))
+
     middle = low + (high - low) / 2
     if passes(middle) { high = middle } else { low = middle + 1 }
   }
@@ -206,6 +291,9 @@ fn Study.arrival(
   made_at: Int,
   is_drawn_out: Bool,
 ) -> Arrival {
+  claim result.noise.robot == source and result.noise.tick == made_at and @has_noise(result.noise)
+  claim result.is_drawn_out == is_drawn_out
+
   made = @frame(source, made_at)
   is_chirp = @activity(source, made_at).is_chirping
   route = @arena.paths.route(listener.spot, @spot(source, made_at))

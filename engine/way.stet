@@ -15,11 +15,15 @@ Cost is Ordered
 
 // Returns a shortest way with the fewest rugs, or none if there's no path.
 pub fn find(floor: Floor, from: Place, to: Place) -> Way? {
+  claim if result is some(way) { is_walk(floor, way.places, from, to) }
+
   if not floor.is_open(from) or not floor.is_open(to) { return none }
   costs = costs_to(floor, to)
   total = try costs[floor.id(from)]
   var places: List<Place> = [from], here = from
   while here != to {
+    invariant is_walk(floor, places, from, here)
+
     here = next_place(floor, costs, here)
     places.push(here)
   }
@@ -30,6 +34,14 @@ pub fn find(floor: Floor, from: Place, to: Place) -> Way? {
     distance_loss: survey.spreading_loss(total.length),
     wall_loss: survey.detour_loss(detour),
     rug_loss: total.rugs,
+  }
+}
+
+// The places lead from one end to the other a tile at a time, and never through a wall or past its
+// corner.
+spec fn is_walk(floor: Floor, places: [Place], from: Place, to: Place) -> Bool {
+  places.first() == from and places.last() == to and every at in 1..places.size {
+    places[at - 1].is_near(places[at]) and floor.has_no_wall(places[at - 1], places[at])
   }
 }
 
@@ -60,6 +72,8 @@ fn Cost.with_step(self, direction: Direction, is_rug: Bool) -> Cost {
 
 // Takes the first step, clockwise from north, that keeps to a path of the least cost.
 fn next_place(floor: Floor, costs: [Cost?], here: Place) -> Place {
+  claim here.is_near(result) and floor.has_no_wall(here, result)
+
   for direction in Direction.all {
     next = here.step(direction)
     if not floor.is_clear(here, next) { continue }
