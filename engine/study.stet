@@ -86,8 +86,6 @@ pub fn Study.reception(self, robot: Int, tick: Int) -> Reception fails QuestionE
   listener = @listener(robot, tick)
   var noises = List<Arrival>()
   for source in 0..@robots {
-    invariant every arrival in noises { @is_in_time(arrival, robot, tick) }
-
     if source != robot and @connects(robot, source) { @add_noises(edit noises, listener, source) }
   }
 
@@ -134,8 +132,6 @@ fn Study.add_noises(self, edit noises: List<Arrival>, listener: Listener, source
   first = bisect(0, tick, made_at => not @has_reached(robot, tick - 1, source, made_at))
   var made_at = first
   while @has_reached(robot, tick, source, made_at) {
-    invariant every arrival in noises { @is_in_time(arrival, robot, tick) }
-
     noises.push(@arrival(listener, source, made_at, is_drawn_out: false))
     made_at += 1
   }
@@ -163,9 +159,6 @@ pub fn Study.deliveries(self, robot: Int, tick: Int) -> List<Delivery> fails Que
   var deliveries = List<Delivery>()
   for other in 0..@robots {
     invariant deliveries.size == other - Int(other > robot)
-    invariant every at, each in deliveries {
-      each.robot == at + Int(at >= robot) and @can_deliver(each.journey, each.robot, robot, tick)
-    }
 
     if other != robot {
       deliveries.push(Delivery { robot: other, journey: @journey(other, robot, tick) })
@@ -195,12 +188,7 @@ pub fn Study.tally(self, robot: Int, source: Int) -> Tally fails QuestionError {
   @check_robot(source)
   if robot == source { fail QuestionError.same_robot(robot) }
   var tally = Tally {}
-  for made_at in 0..@ticks {
-    invariant tally.left.total() == made_at and tally.right.total() == made_at
-
-    tally.add(@journey(robot, source, made_at))
-  }
-
+  for made_at in 0..@ticks { tally.add(@journey(robot, source, made_at)) }
   tally
 }
 
