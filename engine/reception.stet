@@ -37,6 +37,7 @@ internal fn fate_of(
   claim (result is :faded) == (level == 0)
   claim (result is :masked(_)) == (0 < level < least)
   claim (result is :drowned) == (max(least, 1) <= level < loudest)
+  claim (result is :missed) == (is_asleep and level >= max(max(least, 1), loudest))
   claim if result is :masked(masker) { masker == threshold.masker() }
 
   // A pupil is told that a noise was heard just when the program was awake, and was given its
