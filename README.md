@@ -2,7 +2,7 @@
 The engine for Robot Hide and Listen, a school game about how sound travels and masks other sound.
 Blind toy robots play tag by ear. Players draw an arena of walls, rugs and fans, and write the
 robots' programs. The package plays the games, and returns the tags, replays and what each robot
-heard. It has no input or output of its own.
+heard, and can explain every sound. It has no input or output of its own.
 
 ## Using it
 Add it to your project with `stet add PATH/TO/THIS/FOLDER school/earshot`.
@@ -51,11 +51,41 @@ fn main() {
 | `play(arena, game)` | Returns the tags, and how long each robot was "it". |
 | `record(arena, game)` | Also returns a frame for each robot and tick: its place, its noise, and each ear's threshold and loudest sound, even a masked one. |
 | `play_all`, `record_all` | Do the same for a list of games, on all cores. The games run side by side in vectors, so a batch is much faster than its games one at a time. |
+| `study(arena, game)` | Records a game, and answers questions about its sounds, as below. |
 
-The demo draws a chirp's delays and a chase, and holds a tournament between the four programs in
-demo/robots/, which are good ones to start from:
+The demo draws a chirp's delays and a chase, explains why a chirp went unheard, and holds a
+tournament between the four programs in demo/robots/, which are good ones to start from:
 
     stet build demo/main.stet -o tmp/demo && tmp/demo
+
+## Studying a game
+A study says whose each sound was, how it came, and what hid it. With the arena and the robots
+above:
+
+```stet
+study = earshot.study(arena, Game { robots, ticks: 150 })
+for arrival in study.reception(robot: 0, tick: 10).noises {
+  (noise, left) = (arrival.noise, arrival.left)
+  Console.print("robot {noise.robot}'s noise of tick {noise.tick} is {left.level} dB: {left.fate}")
+}
+
+tally = study.tally(robot: 0, source: 1).left
+Console.print("the chaser's left ear heard {tally.heard} of the chirper's 150 noises")
+```
+
+| Call | What it gives |
+|-|-|
+| `study.replay` | The replay that `record` gives. |
+| `study.reception(robot, tick)` | Whether its program was asleep, and each ear's threshold in three parts, of which the loudest is its `masker()`. Then the other robots' noises that arrive or are drawn out, by robot and tick made, and the fans whose delay has passed, in reading order. Each has its delay and loss, and each ear's shadow and level. |
+| `study.deliveries(robot, tick)` | For each other robot, when and how that tick's noise first arrived, or that it was on its way at the game's end, or had no path. |
+| `study.tally(robot, source)` | For each of the robot's ears, the source's noises by their fate on first arrival, and those that were on their way or had no path. |
+
+A noise's fate at an ear is the first that fits: `faded` to 0, `masked` by the ear's masker,
+`drowned` by a louder robot noise, `missed` by a sleeping program, or `heard`.
+
+A question fails with a `QuestionError` if its robot or tick isn't in the game, or if it tallies a
+robot with itself. A study borrows its arena, so keep the arena for as long as the study. It holds
+about 14 bytes for each robot and tick, and works out each answer when it's asked.
 
 ## Speed
 These times are from four cores of an Intel Xeon with AVX-512. A game's time grows with the square
@@ -67,6 +97,7 @@ about 30 MB, and 4,096 take about 470 MB.
 | bench/league.stet | A city's league: 24 arenas, 120 programs, and 96,960 games of 1,000 ticks, with one in twenty recorded | About 6 s and 54 MB, or 8 s with AVX2 alone |
 | bench/main.stet | The demo's programs, in games of four robots and 1,000 ticks | Over 50,000 games a second |
 | bench/odd.stet | Tiny and unusual inputs | About 0.3 ms for a lone game of four |
+| test/large_studies.stet | Every question about 30 robots and 1,000 ticks | About 0.3 s, or 1 to 2 s among 4,096 fans |
 
 ## The rules
 In each tick, all the robots move, then there may be a tag, then they all make their noise, and
@@ -156,16 +187,30 @@ These four are its claims, and are proved for every arena, program and start tha
 These are proved too:
 - `Program.load` can't crash or hang, whatever the bytes. That covers checking and planning them.
 - Playing a game can't hang, whatever its programs and its arena are.
+- A study lists no noise before its own delay has passed, from where the replay has it made to where
+  the listener stood in that tick, or in the tick before if it's drawn out. The same goes for the
+  arrivals in `deliveries`. That none is late, lost or listed twice is only tested, and so is that
+  a study has the recorded replay and agrees with it.
+- `deliveries` has exactly one entry for each other robot, and each ear's tally adds up to the
+  game's ticks. That each noise is in the right count is only tested.
+- A question is refused only for a robot or a tick that isn't in the game, or a tally of a robot
+  with itself, and such a question is never answered. That no question crashes is only tested.
+- Maskers and fates follow their rules, given a noise's level, the threshold's parts, the loudest
+  level at the ear and whether the program slept. Finding those is only tested.
+- A way leads from one end to the other a tile at a time, and never through a wall or past its
+  corner. That one is found, which one it is, and its losses are only tested.
 
 The rest is only tested. That includes reading a drawing and finding its paths, that a planned
 program does what its instructions say, copying ticks and tags into the results, and dividing up a
 batch. Nor is it proved that a game can't crash: indexes and sums that aren't proved safe are
 checked at run time, and the four claims are about ticks that finish.
 
-Generated games, paths and programs are compared with slow, plain versions in tests/. Games are
-compared frame by frame. Programs are compared after each of 400 ticks, by their orders, their
-place, their sleep, their random numbers and every register that they may still read. Replays are
-also checked for sound that comes too soon, in a straight line or round walls, for a robot in a wall
-or on another's tile, and for any change when the robots are listed in another order or the games
-are batched. test/full_size.stet runs arenas of 4,096 tiles, games that outlast 16 bits of ticks,
-and batches on real threads.
+Generated games, studies, paths, ways and programs are compared with slow, plain versions in tests/.
+Games are compared frame by frame, and studies by every question's answer. Programs are compared
+after each of 400 ticks, by their orders, their place, their sleep, their random numbers and every
+register that they may still read. Replays are also checked for sound that comes too soon, in a
+straight line or round walls, for a robot in a wall or on another's tile, and for any change when
+the robots are listed in another order or the games are batched. test/full_size.stet runs arenas of
+4,096 tiles, games that outlast 16 bits of ticks, and batches on real threads.
+test/large_studies.stet asks every question of studies with 4,096 fans, 4,096 robots, long delays
+and 70,000 ticks.
