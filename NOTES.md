@@ -1,13 +1,16 @@
 # Notes
 
 ## Open questions about the spec
-There are none.
+- Should a masked noise end a snooze? The ticket for `snooze x y` asks only for a level of y dB at
+  an ear, but waking would tell the program of a sound that rule 3 hides. So rule 3 is kept, and the
+  noise has to reach that ear's threshold too.
 
 ## Rules that must always hold
 1. No sound arrives before its path's delay has passed, even if the robots move meanwhile.
 2. Every noise reaches every ear that it has a path to. A chirp is never skipped, though a
-   sleeping program misses it.
-3. Another robot's sound that's below the local masking threshold stays hidden from the program.
+   program that stays asleep misses it.
+3. Another robot's sound that's below the local masking threshold stays hidden from the program,
+   so it never ends a snooze.
 4. All robots move from the same instant, so a robot's place in the list gives it no advantage.
 5. A tag requires contact, with no wall between the two robots.
 6. No robot drives through a wall or another robot, or ends in a wall or on another robot's tile.
@@ -21,6 +24,9 @@ There are none.
 11. A study lists no noise before its own delay has passed.
 12. A question about a robot or a tick that isn't in the game, or a tally of a robot with itself, is
     refused, and never crashes.
+13. A snooze lasts at least one tick, and never longer than the same `wait`.
+14. A game with no snooze in it plays out as it did before there were snoozes, and a league of those
+    is no slower.
 
 ## Other rules that a user would notice
 - One robot is "it", and a tag passes that on. Nobody is ever out.
@@ -34,7 +40,13 @@ There are none.
 - One robot's noise masks another's only in that a program is told just the loudest, and a replay
   leaves the quieter out. A study lists it as drowned. Even a chirp of 100 dB next to a robot
   doesn't raise its threshold.
-- A sleeping program doesn't listen, and misses a chirp for good. The replay still shows the chirp.
+- A sleeping program misses a chirp for good, unless the chirp ends its snooze. The replay still
+  shows the chirp.
+- `snooze x y` reads x and y once, and sleeps as `wait x` does. It ends early in the first later
+  tick in which either ear hears y dB or more from another robot, whether that's motors, a chirp or
+  a noise that's drawn out. A y below 1 counts as 1. Fans and the robot's own noise never end it.
+- A woken program goes on in that same tick, with that tick's readings and 32 instructions, and the
+  rest of its sleep is dropped. A plain `wait` is never ended early, even straight after a snooze.
 - Sound doesn't go through walls, or echo. It takes the shortest way round, and nothing is heard
   from a sealed room.
 - A sound's delay is measured from the tile where it was made to the tile where the listener is now,
@@ -56,8 +68,8 @@ There are none.
 - The tick of a tag counts toward the tagged robot's time as "it".
 - A robot's random numbers depend on the game's seed and its starting tile.
 - If a game in a batch has a bad start, the whole batch fails, and names the first such game.
-- A program is asleep only between a `wait` and the tick in which that wait ends. So it's awake
-  after `wait 1`, at its end, and when it's paused after 32 instructions.
+- A program is asleep only between a `wait` or a `snooze` and the tick in which that ends, early or
+  not. So it's awake after `wait 1`, at its end, and when it's paused after 32 instructions.
 - An ear's masker is the loudest of its threshold's parts. Ties go to the room, and then the fans.
 - A noise's fate at an ear is the first that fits of faded, masked, drowned, missed and heard. Equal
   noises don't drown each other, and one that's drawn out can drown another.
