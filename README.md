@@ -131,8 +131,9 @@ that reaches the threshold, and 0 otherwise.
 
 ## Programs
 A program has up to 255 instructions of four bytes: an opcode and three operands, with 0 for any
-that isn't used. It runs until it waits, or for 32 instructions, and goes on from there in a later
-tick. At its end, it waits for one tick and starts again. Arithmetic is signed, and wraps at 16 bits.
+that isn't used. It runs until it waits or snoozes, or for 32 instructions, and goes on from there in
+a later tick. At its end, it waits for one tick and starts again. Arithmetic is signed, and wraps at
+16 bits.
 
 | Opcode | Text | What it does |
 |-|-|-|
@@ -142,6 +143,7 @@ tick. At its end, it waits for one tick and starts again. Arithmetic is signed, 
 | 8 | `random r x` | r = a number from 0 to x - 1, or 0 if there's none. The game's `seed` decides. |
 | 9 | `jump label` | Goes to an instruction. Its byte is that instruction's number, from 0. |
 | 10 to 13 | `if_equal x y label`, `if_not_equal`, `if_less`, `if_at_least` | Jumps if x = y, and so on. |
+| 14 | `snooze x y` | Sleeps as `wait x` does, but wakes early in a later tick if either ear hears y dB or more from another robot. It then goes on in that same tick, with that tick's readings. x and y are read once, and a y below 1 counts as 1. A masked noise doesn't wake it, and nor does a fan or its own noise. |
 
 In text, `name:` marks a label and `#` begins a comment. An operand x or y is a number from -100 to
 127, as a signed byte, or a register. An operand r is a register up to 0x92. They all start at 0.

@@ -6,7 +6,7 @@
 pub type Slot = u8 where it < 32
 
 // This slot always holds 0.
-pub const zero_slot: Slot = 29
+pub const zero_slot: Slot = 30
 
 // A register times a number.
 pub data Term { slot: Slot, factor: i16 }

@@ -10,7 +10,7 @@ import random { Rng }
 import ./lanes { Lane, LaneCount, Marks, Picks, Row, block_count, block_size, page_size }
 import ./loader { Program }
 import ./plan {
-  Exit, Operation, Plan, Slots, Stride, first_reading, instructions_per_tick, nap_slot,
+  Exit, Operation, Plan, Slots, Stride, alarm_slot, first_reading, instructions_per_tick, nap_slot,
 }
 
 // The registers from left_ear to frozen.
@@ -18,6 +18,8 @@ pub type Readings = [i16; 8]
 
 const first_output = plan.slot_of(:left_wheel)
 const chirp_slot = plan.slot_of(:chirp)
+const left_ear_reading = plan.slot_of(:left_ear) - first_reading
+const right_ear_reading = plan.slot_of(:right_ear) - first_reading
 const bumped_reading = plan.slot_of(:bumped) - first_reading
 const is_it_reading = plan.slot_of(:is_it) - first_reading
 const clock_slot = plan.slot_of(:clock)
@@ -40,6 +42,9 @@ pub type Machines {
   strides: Row<Strides> = [Strides { strides: [], exits: [] }; page_size],
   plans: List<read Plan> = [],
   rngs: List<Rng> = [],
+
+  // The machines whose programs have a snooze. The others pay nothing for it.
+  snoozers: List<Lane> = [],
 
   // A machine's next stride, and how many more instructions it may run in this tick.
   at: Row<u16> = [0; page_size],
@@ -136,6 +141,7 @@ pub fn Machines.add(edit self, program: read Program, take rng: Rng) {
   @strides[@count] = Strides { strides: code.plan.strides, exits: code.plan.exits }
   @plans.push(code.plan)
   @rngs.push(rng)
+  if code.plan.has_snooze { @snoozers.push(u8(@count)) }
   @count += 1
 }
 
@@ -154,6 +160,18 @@ pub inline fn Machines.sense(edit self, lane: Int, readings: Readings) {
   @sensed[5][lane] = readings[5]
   @sensed[6][lane] = readings[6]
   @sensed[7][lane] = readings[7]
+}
+
+// Has a snooze end in this tick if either ear hears enough. It goes by the readings, which have
+// nothing of a masked sound. A snooze that ends, early or not, leaves no alarm for a later wait.
+inline fn Machines.stir(edit self) {
+  for lane in @snoozers {
+    alarm = @slots[lane][alarm_slot]
+    heard = max(@sensed[left_ear_reading][lane], @sensed[right_ear_reading][lane])
+    nap = if (alarm > 0) & (heard >= alarm) { 1 } else { @naps[lane] }
+    @naps[lane] = nap
+    @slots[lane][alarm_slot] = if nap > 1 { alarm } else { 0 }
+  }
 }
 
 // Decides which machines are awake. One that has settled into doing the same thing in every tick is
@@ -210,6 +228,7 @@ pub fn Machines.run(edit self, tick: Size) {
     if (old self).is_due(lane) { @ran().has(u8(lane)) }
   }
 
+  @stir()
   @awake.pick(@count, @rouse())
   @group_readings()
   @wake(i16.wrap(tick))
@@ -231,8 +250,8 @@ pub fn Machines.run(edit self, tick: Size) {
   @collect_orders()
 }
 
-// Whether a machine spent the last tick in a wait. One that's dozing didn't, since it stands for a
-// program that runs in every tick.
+// Whether a machine spent the last tick in a wait or a snooze. One that's dozing didn't, since it
+// stands for a program that runs in every tick.
 pub fn Machines.has_slept(self, lane: Lane) -> Bool {
   @watched[lane] == 0 and not @awake.all().has(lane)
 }
@@ -378,7 +397,7 @@ fn Machines.finish(edit self, lane: Lane) {
   edit slots = @slots[lane]
   var address = Int(own.addresses[@at[lane]])
   for _ in 0..@budgets[lane] {
-    // A wait or the program's end would have been within the stride's cost, and so is out of reach.
+    // A wait, a snooze or the program's end would be the last of the stride's cost, out of reach.
     operation = own.operations[address]
     (x, y) = (operation.operands[0].value(slots), operation.operands[1].value(slots))
     address += 1

@@ -13,7 +13,13 @@ pub type Slots = [i16; 32]
 // four can be read together.
 pub const nap_slot: Slot = 19
 
-pub fn slot_of(register: Register) -> Slot { u8(Int(register) + Int(Int(register) >= nap_slot)) }
+// During a snooze, this has the level that would end it, which is at least 1. Otherwise it has 0.
+pub const alarm_slot: Slot = 20
+
+// The sensors come after those two.
+pub fn slot_of(register: Register) -> Slot {
+  u8(Int(register) + 2 * Int(Int(register) >= nap_slot))
+}
 
 // The registers from left_ear to frozen are the readings.
 pub const first_reading = slot_of(:left_ear)
@@ -124,6 +130,7 @@ pub data Plan {
   operations: List<Operation>,
   starts: [u16; address_count],
   addresses: List<u8>,
+  has_snooze: Bool,
 }
 
 // What machines rely on, whatever the program is.

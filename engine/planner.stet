@@ -9,8 +9,8 @@ part proofs/planner
 
 import ./formula { Condition, Formula, Slot, number, zero_slot }
 import ./plan {
-  Exit, Operand, Operation, Plan, ReadingSet, Situation, Stride, first_reading, formulas_per_stride,
-  instructions_per_tick, nap_slot, no_stride, tests_per_stride,
+  Exit, Operand, Operation, Plan, ReadingSet, Situation, Stride, alarm_slot, first_reading,
+  formulas_per_stride, instructions_per_tick, nap_slot, no_stride, tests_per_stride,
 }
 import ./program { Instruction, Register, address_count, max_instructions }
 
@@ -30,7 +30,8 @@ pub fn plan_for(instructions: [Instruction]) -> Plan {
   listing = Listing { instructions, live: live_registers(instructions) }
   operations = instructions.map(instruction => operation_for(instruction))
   starts = [no_stride; address_count]
-  var result = Plan { strides: [], exits: [], operations, starts, addresses: [] }
+  has_snooze = instructions.any(instruction => instruction.opcode is :snooze)
+  var result = Plan { strides: [], exits: [], operations, starts, addresses: [], has_snooze }
   for address, counts in instruction_counts(instructions) {
     if counts & 1 == 0 { continue }
     result.starts[address] = u16(result.strides.size)
@@ -100,7 +101,7 @@ fn instruction_counts(instructions: [Instruction]) -> BitsByAddress {
       // The count that would reach 32 comes round to 0, as the tick ends and the next one begins.
       after = counts[address].rotate_left(1)
       onward = match instruction.opcode {
-        :wait => u32(after != 0)
+        :wait | :snooze => u32(after != 0)
         :jump => 0
         else => after
       }
@@ -195,7 +196,8 @@ fn add_stride(
 }
 
 // The game reads these after every tick, and a tick can end at any instruction.
-const outputs = bit_of(:left_wheel) | bit_of(:right_wheel) | bit_of(:chirp) | (1 << nap_slot)
+const outputs =
+  bit_of(:left_wheel) | bit_of(:right_wheel) | bit_of(:chirp) | (1 << nap_slot) | (1 << alarm_slot)
 
 fn bit_of(register: Register) -> SlotSet { u32(1) << plan.slot_of(register) }
 
@@ -309,9 +311,9 @@ fn Path.follow(edit self, listing: Listing) -> Progress {
   claim @asked == old @asked and @answers == old @answers
   claim if result is not :went_on { self == old self }
 
-  // A stride's first instruction is a single, or else it takes one lane at most.
+  // A stride's first instruction is a single, or else it takes two lanes at most.
   claim if (old self).is_fresh() and not (old self).gets_somewhere(listing) {
-    result is not :stuck and @written.count_ones() <= 1
+    result is not :stuck and @written.count_ones() <= 2
   }
 
   instruction = listing.instructions.get(@address) else {
@@ -324,7 +326,11 @@ fn Path.follow(edit self, listing: Listing) -> Progress {
   (x, y, z) = (@read(first), @read(second), @read(third))
   next = @address + 1
   result: Formula? = match instruction.opcode {
-    :wait => {
+    :wait | :snooze => {
+      if instruction.opcode is :snooze {
+        @write(alarm_slot, formula.greater(y, number(1)) else return :stuck)
+      }
+
       @write(nap_slot, x)
       @has_waited = true
       @go_to(next)
@@ -485,7 +491,7 @@ fn Tree.advance(edit self, listing: Listing, at: Size, path: Path) {
   proved require path.asked == @paths[at].asked and path.answers == @paths[at].answers
   claim @fits(listing) and covers_all(@paths)
   claim @paths == old @paths or @paths == (old @paths).with_item_at(at, path)
-  claim if old @paths.size == 1 and path.written.count_ones() <= 1 { @paths[at] == path }
+  claim if old @paths.size == 1 and path.written.count_ones() <= 2 { @paths[at] == path }
 
   results = path.results(listing)
   pool = @pool_with(at, results, @tests.size) else return

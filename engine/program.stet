@@ -27,6 +27,7 @@ pub table Opcode | roles: [Role; 3] {
   if_not_equal   | [:input, :input, :address]
   if_less        | [:input, :input, :address]
   if_at_least    | [:input, :input, :address]
+  snooze         | [:input, :input, :unused]
 }
 
 // Those from left_ear on are sensors, which a program can only read.

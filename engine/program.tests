@@ -1,5 +1,6 @@
 test "the bytes that README.md gives for opcodes and registers don't move" {
   expect Int(Opcode.wait) == 0 and Int(Opcode.jump) == 9 and Int(Opcode.if_at_least) == 13
+  expect Int(Opcode.snooze) == 14
   expect [Register.a, :left_wheel, :left_ear, :clock].map(r => r.byte()) == [0x80, 0x90, 0x93, 0x9b]
 }
 
@@ -16,7 +17,7 @@ test "a program is loaded four bytes at a time" {
 test "a bad program is refused, with the place of its fault" {
   expect decode([0, 0, 0, 0, 0]) fails ProgramError { offset: 4, fault: :cut_short }
   expect decode([0; 1024]) fails ProgramError { offset: 1020, fault: :too_long }
-  expect decode([14, 0, 0, 0]) fails ProgramError { offset: 0, fault: :unknown_opcode }
+  expect decode([15, 0, 0, 0]) fails ProgramError { offset: 0, fault: :unknown_opcode }
   expect decode([9, 2, 0, 0]) fails ProgramError { offset: 0, fault: :jump_past_end }
   expect decode([12, 0, 0, 2]) fails ProgramError { offset: 0, fault: :jump_past_end }
 }
