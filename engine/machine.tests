@@ -181,6 +181,7 @@ test "a dozing machine wakes for any one reading that it goes by" {
     "if_equal {sensor} 0 end\nadd a a 1\nend:",
     "if_equal {sensor} 0 end\nset chirp 90\nend:",
     "if_equal {sensor} 0 end\nwait 3\nend:",
+    "top: if_equal {sensor} 0 top\nsnooze 9 40\nwait 3",
     "top: if_equal {sensor} 0 top\nrandom a 99",
   )
 
@@ -197,6 +198,27 @@ test "a machine doesn't doze through a slow count, a time on the clock or a long
   )
 
   expect expect_plain_states([earshot.assemble(source)], 1, 1, ticks_from(0, 1100), _ => true) == 0
+}
+
+// These are too short to sleep, have operands that take another stride to work out, or come near a
+// tick's last instruction.
+test "a snooze is the plain computer's, however it's planned" {
+  set_time_limit(120s)
+  source = each(
+    "jump end\ntop: snooze 1 left_ear\nend: jump top",
+    "top: if_equal bumped 0 end\nwait 4\nend: snooze on_rug 1",
+    "min a left_threshold 30\nmul a a 3\nsnooze 20 a\nwait 3",
+    "add a left_ear clock\nsub b right_ear 60\nmax b b clock\nadd b b 1\nsnooze a b",
+    "{"add a a 1\n".repeat(each(30..34))}snooze 9 a\nset a 0\nwait 2",
+  )
+
+  _ = expect_plain_states(
+    [earshot.assemble(source)],
+    3,
+    1,
+    ticks_from(0, 200),
+    tick => tick % 3 > 0,
+  )
 }
 
 // Each register is passed through all the others, so a mix-up of any two shows.

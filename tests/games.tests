@@ -97,7 +97,7 @@ test "any bytes that load can be played" (words: List<(u8, u8, u8, u8)>) {
   // Most instructions would be refused, so this keeps the ones that aren't.
   var bytes = List<u8>()
   for (opcode, x, y, z) in words {
-    longer = bytes + [opcode % 14, x, y, z]
+    longer = bytes + [opcode % 15, x, y, z]
     _ = Program.load(longer) catch _ { continue }
     bytes = longer
   }

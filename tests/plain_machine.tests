@@ -1,13 +1,15 @@
 // A slow, plain version of a robot's computer, which reads the program's bytes as it goes.
 import random { Rng }
 
-// The registers are kept by their operand bytes.
+// The registers are kept by their operand bytes. `wakes_for` has the y of its last sleep, if that
+// was a snooze.
 pub data Computer {
   bytes: List<u8>,
   rng: Rng,
   registers: Map<Int, Int> = Map(),
   address: Int = 0,
   rest: Int = 0,
+  wakes_for: Int? = none,
   has_slept: Bool = false,
 }
 
@@ -23,6 +25,8 @@ pub fn Computer.store(edit self, operand: Int, value: Int) {
 
 pub fn Computer.think(edit self) {
   @rest -= 1
+  ears = [@value(0x93), @value(0x94)]
+  if @wakes_for is some(y) and ears.any(level => level >= max(y, 1)) { @rest = 0 }
   @has_slept = @rest > 0
   if @has_slept { return }
   for _ in 0..32 {
@@ -37,7 +41,7 @@ pub fn Computer.think(edit self) {
     @address += 1
     match opcode {
       0 => {
-        @rest = x
+        (@rest, @wakes_for) = (x, none)
         return
       }
       1 => @store(first, y)
@@ -52,6 +56,10 @@ pub fn Computer.think(edit self) {
         @store(first, number)
       }
       9 => @address = first
+      14 => {
+        (@rest, @wakes_for) = (x, y)
+        return
+      }
       else => if [x == y, x != y, x < y, x >= y][opcode - 10] { @address = third }
     }
   }
@@ -78,7 +86,7 @@ pub fn may_read(bytes: [u8], start: Int, register: u8) -> Bool {
     if inputs.has(register) { return true }
     if 1 <= opcode <= 8 and first == register { continue }
     waiting.push(if opcode == 9 { Int(first) } else { address + 1 })
-    if opcode >= 10 { waiting.push(third) }
+    if 10 <= opcode <= 13 { waiting.push(third) }
   }
 
   false

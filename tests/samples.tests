@@ -110,12 +110,16 @@ fn any_program(edit rng: Rng) -> List<u8> {
   extra = rng.below(12)
   count = bytes.size / 4 + extra
   for _ in 0..extra {
-    opcode = rng.below(14)
+    opcode = rng.below(15)
     var operands = [any_value(edit rng), any_value(edit rng), any_value(edit rng)]
     match opcode {
       0 => operands[0] = u8.wrap(rng.between(-1, 40))
       1..=8 => operands[0] = any_writable(edit rng)
       9 => operands[0] = u8(rng.between(0, count))
+      14 => {
+        operands[0] = u8.wrap(rng.between(-1, 40))
+        if rng.below(2) == 0 { operands[1] = u8(rng.between(20, 90)) }
+      }
       else => operands[2] = u8(rng.between(0, count))
     }
 

@@ -94,3 +94,22 @@ test "each noise is listed once at each robot that it has come to, and at no oth
     ((robot, tick, arrival)) => (tick, robot, arrival.noise.robot, arrival.noise.tick)
   )
 }
+
+// This goes by the study and the program's text alone. Robot 0 snoozes whenever it runs.
+test "a snooze ends when its ticks are up or it hears enough, and no sooner" (seed: Int) {
+  set_time_limit(120s)
+  var sample = samples.any_sample(seed), rng = random.new(seed)
+  (x, y) = (rng.between(-2, 30), rng.between(-2, 90))
+  sample.entrants[0].bytes =
+    earshot.assemble("set left_wheel 7\nset right_wheel 6\ntop: snooze {x} {y}\njump top")
+  arena = Arena.parse(sample.drawing)
+  study = earshot.study(arena, sample.game())
+  var began = 0
+  for tick in 1..sample.ticks {
+    frame = study.replay.at(tick)[0]
+    hears_enough = [frame.left, frame.right].any(ear => ear.arrived >= max(ear.threshold, y))
+    ends = tick >= began + x or hears_enough
+    expect (tick, study.reception(0, tick).is_asleep) == (tick, not ends)
+    if ends { began = tick }
+  }
+}

@@ -18,7 +18,7 @@ fn any_operand(edit rng: Rng) -> u8 {
 pub fn any_program(edit rng: Rng) -> List<u8> {
   most = [6, 30, 120, 255][rng.below(4)]
   count = rng.between(0, most)
-  opcodes = List.filled_by(rng.between(2, 16), _ => rng.below(14))
+  opcodes = List.filled_by(rng.between(2, 16), _ => rng.below(15))
   var bytes = List<u8>()
   for address in 0..count {
     opcode = opcodes[rng.below(opcodes.size)]
@@ -33,6 +33,7 @@ pub fn any_program(edit rng: Rng) -> List<u8> {
       0 => if rng.below(4) > 0 { operands[0] = u8.wrap(rng.between(-1, 3)) }
       1..=8 => operands[0] = any_target(edit rng)
       9 => operands[0] = u8(label)
+      14 => if rng.below(2) == 0 { operands[0] = u8.wrap(rng.between(-1, 12)) }
       else => operands[2] = u8(label)
     }
 
