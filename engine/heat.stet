@@ -128,6 +128,9 @@ fn Heat.play_tick(edit self, arena: Arena, tick: Size) {
   // Anything below the local masking threshold stays hidden from the program.
   claim @has_thresholds(@bodies.size) and @hides_masked_sounds(@bodies.size)
 
+  // A sleep ends early just when a snooze hears enough, and so never for a masked sound.
+  claim @wakes_by_the_rules(old @machines, @bodies.size)
+
   // There's a tag just when "it" is free, and in contact with a robot with no wall between them.
   claim have_tagged(old @matches, @matches, arena.floor, @places(arena), tick)
 
@@ -487,6 +490,7 @@ fn Heat.activity(self, robot: Size) -> Activity {
 fn Heat.think(edit self, tick: Size) {
   proved require @has_whole_pages()
   claim @has_whole_pages() and @hides_masked_sounds(@bodies.size)
+  claim @wakes_by_the_rules(old @machines, @bodies.size)
 
   for page, bodies in @bodies {
     sense(bodies, @players[page], edit @machines[page])

@@ -127,6 +127,26 @@ pub spec fn Machines.is_due(self, lane: Int) -> Bool {
   0 <= lane < @count and @naps[lane] <= 1 and @watched[lane] == 0
 }
 
+// The ticks that are left of a machine's wait or snooze. It's due once that's 1 or less.
+pub spec fn Machines.rest(self, lane: Int) -> Int {
+  require 0 <= lane < page_size
+
+  if @watched[lane] == 0 { @naps[lane] } else { 1 }
+}
+
+// Whether a machine is snoozing, and would be woken by hearing this level.
+pub spec fn Machines.wakes_for(self, lane: Int, level: Int) -> Bool {
+  require 0 <= lane < page_size
+
+  @snoozers.has(u8(lane)) and 1 <= @slots[lane][alarm_slot] <= level
+}
+
+pub spec fn Machines.is_stirred(self, lane: Int) -> Bool {
+  require 0 <= lane < page_size
+
+  @wakes_for(lane, @given(lane)[0]) or @wakes_for(lane, @given(lane)[1])
+}
+
 pub fn Machines.new() -> Machines {
   claim result.size() == 0
 
@@ -165,7 +185,13 @@ pub inline fn Machines.sense(edit self, lane: Int, readings: Readings) {
 // Has a snooze end in this tick if either ear hears enough. It goes by the readings, which have
 // nothing of a masked sound. A snooze that ends, early or not, leaves no alarm for a later wait.
 inline fn Machines.stir(edit self) {
-  for lane in @snoozers {
+  claim every lane in 0..page_size {
+    @naps[lane] == if (old self).is_stirred(lane) { 1 } else { (old @naps)[lane] }
+  }
+
+  for position, lane in @snoozers {
+    invariant @has_stirred(old self, @snoozers[..position])
+
     alarm = @slots[lane][alarm_slot]
     heard = max(@sensed[left_ear_reading][lane], @sensed[right_ear_reading][lane])
     nap = if (alarm > 0) & (heard >= alarm) { 1 } else { @naps[lane] }
@@ -181,10 +207,20 @@ simd fn Machines.rouse(edit self) -> Marks {
     if (old self).is_due(lane) { lanes.is_marked(result, lane) }
   }
 
+  claim every lane in 0..@count {
+    if (old self).rest(lane) > 1 { not lanes.is_marked(result, lane) }
+  }
+
   for block in 0..block_count(@count) {
     invariant every lane in 0..@count {
       if (old self).is_due(lane) {
         @naps[lane] <= 1 and (lane >= block * block_size or @naps[lane] == 0)
+      }
+    }
+
+    invariant every lane in 0..@count {
+      if (old self).rest(lane) > 1 {
+        @naps[lane] == (old @naps)[lane] - Int(lane < block * block_size)
       }
     }
 
@@ -226,6 +262,11 @@ pub fn Machines.run(edit self, tick: Size) {
   claim every lane in @ran() { lane < @size() }
   claim every lane in 0..@size() {
     if (old self).is_due(lane) { @ran().has(u8(lane)) }
+  }
+
+  // One with more sleep left runs just if it's snoozing, and an ear has been given enough.
+  claim every lane in 0..@size() {
+    if (old self).rest(lane) > 1 { @ran().has(u8(lane)) == (old self).is_stirred(lane) }
   }
 
   @stir()

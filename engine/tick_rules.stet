@@ -95,6 +95,22 @@ spec fn due_readings(bodies: Bodies, players: Players, lane: Lane) -> Readings {
   ]
 }
 
+// On the first `pages` pages, a program with more sleep left has run just if it was snoozing, and a
+// sound at one of its ears reached both that ear's threshold and the snooze's level.
+spec fn Heat.wakes_by_the_rules(self, before: [Machines], pages: Int) -> Bool {
+  require pages <= @players.size and pages <= @machines.size
+
+  pages <= before.size and every page in 0..pages {
+    (arrived, thresholds) = (@players[page].arrived, @players[page].thresholds)
+    every lane in 0..before[page].size() {
+      (left, right) = (arrived.left[lane], arrived.right[lane])
+      is_woken = (left >= thresholds.left[lane] and before[page].wakes_for(lane, left))
+        or (right >= thresholds.right[lane] and before[page].wakes_for(lane, right))
+      if before[page].rest(lane) > 1 { @machines[page].ran().has(u8(lane)) == is_woken }
+    }
+  }
+}
+
 // The rule of tagging goes by a match's settings, so those have to be the game's own.
 spec fn Match.is_start_of(self, game: Game) -> Bool {
   @robots == game.robots.size

@@ -21,3 +21,13 @@ spec fn Machines.has_grouped(self, count: Int) -> Bool {
     every at in 0..8 { @readings[8 * lane + at] == @sensed[at][lane] }
   }
 }
+
+// Since `before`, only these machines have been checked for a noise that ends a snooze.
+spec fn Machines.has_stirred(self, before: Machines, done: [Lane]) -> Bool {
+  every lane in 0..page_size {
+    alarm = @slots[lane][alarm_slot]
+    is_ended = done.has(u8(lane)) and before.is_stirred(lane)
+    @naps[lane] == (if is_ended { 1 } else { before.naps[lane] })
+      and (alarm == before.slots[lane][alarm_slot] or (done.has(u8(lane)) and alarm == 0))
+  }
+}
