@@ -134,13 +134,20 @@ pub spec fn Machines.rest(self, lane: Int) -> Int {
   if @watched[lane] == 0 { @naps[lane] } else { 1 }
 }
 
-// Whether a machine is snoozing, and would be woken by hearing this level.
+// The level that would end a machine's snooze, or 0 if it isn't in one.
+pub spec fn Machines.alarm(self, lane: Int) -> Int {
+  require 0 <= lane < page_size
+
+  if @snoozers.has(u8(lane)) { @slots[lane][alarm_slot] } else { 0 }
+}
+
 pub spec fn Machines.wakes_for(self, lane: Int, level: Int) -> Bool {
   require 0 <= lane < page_size
 
-  @snoozers.has(u8(lane)) and 1 <= @slots[lane][alarm_slot] <= level
+  1 <= @alarm(lane) <= level
 }
 
+// Whether either ear has been given enough to end a machine's snooze.
 pub spec fn Machines.is_stirred(self, lane: Int) -> Bool {
   require 0 <= lane < page_size
 
@@ -189,6 +196,10 @@ inline fn Machines.stir(edit self) {
     @naps[lane] == if (old self).is_stirred(lane) { 1 } else { (old @naps)[lane] }
   }
 
+  claim every lane in 0..page_size {
+    @alarm(lane) == if @naps[lane] > 1 { (old self).alarm(lane) } else { 0 }
+  }
+
   for position, lane in @snoozers {
     invariant @has_stirred(old self, @snoozers[..position])
 
@@ -208,7 +219,9 @@ simd fn Machines.rouse(edit self) -> Marks {
   }
 
   claim every lane in 0..@count {
-    if (old self).rest(lane) > 1 { not lanes.is_marked(result, lane) }
+    if (old self).rest(lane) > 1 {
+      not lanes.is_marked(result, lane) and @naps[lane] == (old @naps)[lane] - 1
+    }
   }
 
   for block in 0..block_count(@count) {
@@ -269,8 +282,16 @@ pub fn Machines.run(edit self, tick: Size) {
     if (old self).rest(lane) > 1 { @ran().has(u8(lane)) == (old self).is_stirred(lane) }
   }
 
+  // If it sleeps on, it has one tick less to go, and the same alarm. So no sleep is drawn out.
+  claim every lane in 0..@size() {
+    if (old self).rest(lane) > 1 and not @ran().has(u8(lane)) {
+      @rest(lane) == (old self).rest(lane) - 1 and @alarm(lane) == (old self).alarm(lane)
+    }
+  }
+
   @stir()
   @awake.pick(@count, @rouse())
+  spec roused = self
   @group_readings()
   @wake(i16.wrap(tick))
 
@@ -279,6 +300,7 @@ pub fn Machines.run(edit self, tick: Size) {
   while @striding.count > 0 {
     invariant most >= -1 and every lane in @striding.all() { @budgets[lane] <= most }
     invariant @are_current(@ran()) and @are_current(@striding.all())
+    invariant @spares_sleepers(roused)
     decreases most + 1
 
     @evaluate_strides()
@@ -298,6 +320,10 @@ pub fn Machines.has_slept(self, lane: Lane) -> Bool {
 }
 
 simd fn Machines.collect_orders(edit self) {
+  claim every lane in 0..page_size {
+    if (old @naps)[lane] != 0 { @naps[lane] == (old @naps)[lane] }
+  }
+
   for lane in @awake.all() {
     for k in 0..4 { @outputs[4 * Int(lane) + k] = @slots[lane][first_output + k] }
   }
@@ -338,7 +364,7 @@ simd fn Machines.group_readings(edit self) {
 
 simd fn Machines.wake(edit self, clock: i16) {
   proved require @has_grouped(@count) and every lane in @ran() { lane < @count }
-  claim @are_current(@ran()) and @striding.all() == @ran()
+  claim @are_current(@ran()) and @striding.all() == @ran() and @spares_sleepers(old self)
 
   for position, lane in @awake.all() {
     invariant @are_current(@ran()[..position]) and @striding.lanes[..position] == @ran()[..position]
@@ -371,6 +397,7 @@ simd fn Machines.take_exits(edit self, most: ProofOnly<Int>) {
   claim every lane in @striding.all() { @budgets[lane] < most }
   claim has_same_readings(@slots, old @slots) and @are_current(@striding.all())
   claim @are_current(@single.all()) and @are_current(@overdrawn.all())
+  claim @spares_sleepers(old self)
 
   var striding = 0, single = 0, overdrawn = 0
   for position in 0..@striding.count {
@@ -408,10 +435,12 @@ simd fn Machines.take_exits(edit self, most: ProofOnly<Int>) {
 // Most singles draw a random number. They're sorted from the others with no branch.
 fn Machines.run_singles(edit self) {
   proved require @are_current(@single.all())
-  claim has_same_readings(@slots, old @slots)
+  claim has_same_readings(@slots, old @slots) and @spares_sleepers(old self)
 
   var draws = 0, others = 0
   for lane in @single.all() {
+    invariant @are_current(@draws[..draws]) and @are_current(@others[..others])
+
     operation = @strides[lane].exits[@chosen[lane]].single
     @operations[lane] = operation
     (@draws[draws], @others[others]) = (lane, lane)
@@ -432,7 +461,7 @@ fn Machines.run_singles(edit self) {
 // Runs the rest of a tick an instruction at a time, when there's no budget for a whole stride.
 fn Machines.finish(edit self, lane: Lane) {
   proved require @are_current([lane])
-  claim has_same_readings(@slots, old @slots)
+  claim has_same_readings(@slots, old @slots) and @spares_sleepers(old self)
 
   own = @plans[lane]
   edit slots = @slots[lane]
