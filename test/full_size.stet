@@ -15,6 +15,8 @@ fn main() {
   every_tile_has_a_fan_and_a_robot()
   long_game_stays_quiet()
   chirps_keep_time_as_the_ticks_wrap()
+  one_chirp_wakes_part_of_a_full_arena()
+  longest_snoozes_keep_time()
 }
 
 fn robot(source: Str, x: Int, y: Int) -> Robot {
@@ -71,5 +73,38 @@ fn chirps_keep_time_as_the_ticks_wrap() {
   for tick, frame in earshot.record(arena, Game { robots, ticks: 140_000 }).of(0) {
     is_due = tick > 300 and tick % 100 == 1
     check((frame.right.arrived > 0) == is_due, "a chirp is early or late at tick {tick}")
+  }
+}
+
+// A woken robot starts a wheel, which makes its motors 2 dB louder, and too quiet to wake another.
+fn one_chirp_wakes_part_of_a_full_arena() {
+  arena = Arena.parse("{".".repeat(64)}\n".repeat(64))
+  robots = List.filled_by(4096, id => {
+    source = if id == 0 { "set chirp 100" } else { "snooze 127 66\nset left_wheel 1" }
+    robot("{source}\nwait 127", id % 64, id / 64)
+  })
+
+  replay = earshot.record(arena, Game { robots, ticks: 48 })
+  var woken = 0
+  for id in 1..robots.size {
+    frames = replay.of(id)
+    heard_at = frames.find_where(frame => max(frame.left.heard(), frame.right.heard()) >= 66)
+    started_at = frames.find_where(frame => frame.noise > 44)
+    check(started_at == heard_at.map(tick => tick + 1), "robot {id} woke at the wrong time")
+    woken += Int(started_at is not none)
+  }
+
+  check(0 < woken < robots.size - 1, "the chirp should wake some robots and not others")
+}
+
+// Two snoozes of 32,767 ticks run out, and a chirp of tick 70,001 ends the third, two ticks later.
+fn longest_snoozes_keep_time() {
+  snoozer =
+    robot("mul a 64 64\nmul a a 8\nsub a a 1\ntop: snooze a 60\nset chirp 70\njump top", 0, 0)
+  chirper = robot("mul a 100 100\n{"wait a\n".repeat(7)}set chirp 80\nwait a", 4, 0)
+  replay = earshot.record(Arena.parse("....."), Game { robots: [snoozer, chirper], ticks: 80_000 })
+  for tick, frame in replay.of(0) {
+    is_due = tick is 32_768 | 65_535 | 70_004
+    check((frame.noise == 70) == is_due, "a snooze is short or long at tick {tick}")
   }
 }
