@@ -162,7 +162,7 @@ In text, `name:` marks a label and `#` begins a comment. An operand x or y is a 
 
 ## What's proved, and what's tested
 Every tick of every game, alone or in a batch, is played by `Heat.play_tick` in engine/heat.stet.
-These four are its claims, and are proved for every arena, program and start that's accepted:
+These five are its claims, and are proved for every arena, program and start that's accepted:
 - **No sound arrives early.** What reaches an ear is silence, or no louder than some noise of
   another robot in the game that has had time to arrive. That is, the noise's delay has passed, from
   where it was made to where the listener stood in this tick or an earlier one. The delay is the one
@@ -175,6 +175,10 @@ These four are its claims, and are proved for every arena, program and start tha
   `left_threshold` to `frozen` have just their own readings, and no instruction changes any of the
   eight. This is about robots' sounds: a quiet fan can still show in the threshold. Working out the
   hum is only tested, and so is waking a program that has dozed off when a reading changes.
+- **Only a noise that's heard ends a sleep early.** A program with more sleep left runs just when
+  it has a snooze's level set, and another robot's sound at one ear reaches both that level and that
+  ear's threshold. So silence and masked sounds never wake it. That a `snooze` sets the right level
+  and length, and that a `wait` sets no level, is only tested.
 - **Robots move by the rules.** A robot that tries a step takes it or bumps just as the rules say,
   judged from where all the robots in its game stood as the tick began. It goes one tile at most,
   never past a wall's corner, and never ends in a wall or on another robot's tile. A step that a
@@ -189,6 +193,9 @@ These four are its claims, and are proved for every arena, program and start tha
 These are proved too:
 - `Program.load` can't crash or hang, whatever the bytes. That covers checking and planning them.
 - Playing a game can't hang, whatever its programs and its arena are.
+- In each tick that a program sleeps through, its sleep gets one tick shorter and its snooze's level
+  stays the same, and it runs when the sleep is up. That a snooze starts out as long as the same
+  `wait`, and at least one tick, is only tested.
 - A study lists no noise before its own delay has passed, from where the replay has it made to where
   the listener stood in that tick, or in the tick before if it's drawn out. The same goes for the
   arrivals in `deliveries`. That none is late, lost or listed twice is only tested, and so is that
@@ -205,7 +212,7 @@ These are proved too:
 The rest is only tested. That includes reading a drawing and finding its paths, that a planned
 program does what its instructions say, copying ticks and tags into the results, and dividing up a
 batch. Nor is it proved that a game can't crash: indexes and sums that aren't proved safe are
-checked at run time, and the four claims are about ticks that finish.
+checked at run time, and the five claims are about ticks that finish.
 
 Generated games, studies, paths, ways and programs are compared with slow, plain versions in tests/.
 Games are compared frame by frame, and studies by every question's answer. Programs are compared
@@ -213,6 +220,6 @@ after each of 400 ticks, by their orders, their place, their sleep, their random
 register that they may still read. Replays are also checked for sound that comes too soon, in a
 straight line or round walls, for a robot in a wall or on another's tile, and for any change when
 the robots are listed in another order or the games are batched. test/full_size.stet runs arenas of
-4,096 tiles, games that outlast 16 bits of ticks, and batches on real threads.
-test/large_studies.stet asks every question of studies with 4,096 fans, 4,096 robots, long delays
-and 70,000 ticks.
+4,096 tiles, games that outlast 16 bits of ticks, the longest snoozes, an arena full of snoozing
+robots, and batches on real threads. test/large_studies.stet asks every question of studies with
+4,096 fans, 4,096 robots, long delays and 70,000 ticks.
