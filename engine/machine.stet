@@ -282,10 +282,12 @@ pub fn Machines.run(edit self, tick: Size) {
     if (old self).rest(lane) > 1 { @ran().has(u8(lane)) == (old self).is_stirred(lane) }
   }
 
-  // If it sleeps on, it has one tick less to go, and the same alarm. So no sleep is drawn out.
+  // If it sleeps on, it has one tick less to go, and the same alarm. So no sleep runs over.
   claim every lane in 0..@size() {
     if (old self).rest(lane) > 1 and not @ran().has(u8(lane)) {
-      @rest(lane) == (old self).rest(lane) - 1 and @alarm(lane) == (old self).alarm(lane)
+      @rest(lane) == (old self).rest(lane) - 1
+        and @alarm(lane) == (old self).alarm(lane)
+        and @is_due(lane) == (@rest(lane) == 1)
     }
   }
 
