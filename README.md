@@ -161,58 +161,59 @@ In text, `name:` marks a label and `#` begins a comment. An operand x or y is a 
 | 0x9b | `clock` | The tick. It wraps too, from 32,767 to -32,768. |
 
 ## What's proved, and what's tested
-Every tick of every game, alone or in a batch, is played by `Heat.play_tick` in engine/heat.stet.
-These five are its claims, and are proved for every arena, program and start that's accepted:
-- **No sound arrives early.** What reaches an ear is silence, or no louder than some noise of
-  another robot in the game that has had time to arrive. That is, the noise's delay has passed, from
-  where it was made to where the listener stood in this tick or an earlier one. The delay is the one
-  that `sound_path` gives. This only limits loudness, so once a loud noise has arrived, it doesn't
-  rule out a quieter one coming early. That's only tested. So are that the delay is the shortest
-  way's, how loud the sound is, that none is late or lost, and when the fans' hum arrives.
-- **Masked sound stays hidden.** Each ear's threshold follows the masking rule, given the hum there
-  and the robot's own noise. A program that runs has 0 in `left_ear` or `right_ear` for a sound
-  below that ear's threshold, and the true loudness for any other. The registers from
-  `left_threshold` to `frozen` have just their own readings, and no instruction changes any of the
-  eight. This is about robots' sounds: a quiet fan can still show in the threshold. Working out the
-  hum is only tested, and so is waking a program that has dozed off when a reading changes.
-- **Only a noise that's heard ends a sleep early.** A program with more sleep left runs just when
-  it has a snooze's level set, and another robot's sound at one ear reaches both that level and that
-  ear's threshold. So silence and masked sounds never wake it. That a `snooze` sets the right level
-  and length, and that a `wait` sets no level, is only tested.
+Five rules are claimed of each tick, for every arena, program and start that's accepted, alone or in
+a batch. The main claims are on `Heat.play_tick`, in engine/heat.stet.
+- **No sound arrives early.** Only part of this is proved. An ear gets no robot's noise until one
+  has had time to arrive. After that, nothing at the ear is louder than the loudest such noise was
+  at its source. But motors sound in every tick, so for most of a game the proof would let a distant
+  chirp come early, as long as it had faded to the motors' loudness. That each noise waits for its
+  own delay is only tested, and so is when the fans' hum arrives.
+- **Masked sound stays hidden.** Each ear's threshold follows the masking rule. When a program runs,
+  `left_ear` and `right_ear` have 0 for a sound below that ear's threshold, and its level otherwise.
+  The registers from `left_threshold` to `frozen` have just their own readings, and no instruction
+  changes any of these eight. This is about robots' sounds: a quiet fan can still show in the
+  threshold.
+- **Only a noise that's heard ends a sleep early.** A snooze ends early just when the sound at one
+  ear reaches both the snooze's level and that ear's threshold, so never for silence or a masked
+  sound. A sleep that has no level never ends early. Until it ends, a sleep keeps its level and gets
+  a tick shorter in each tick, and the program runs when it's up. That `wait` and `snooze` start a
+  sleep of the right length, and with the right level or none, is only tested.
 - **Robots move by the rules.** A robot that tries a step takes it or bumps just as the rules say,
   judged from where all the robots in its game stood as the tick began. It goes one tile at most,
-  never past a wall's corner, and never ends in a wall or on another robot's tile. A step that a
-  wall stops is never in another robot's way, so a robot is only kept off a tile by a wall, or by
-  one that's on it or has a clear step to it. When its wheels turn it or try a step, and which way,
-  is only tested. So is that a bump loses its travel and makes no extra noise.
+  never past a wall's corner, and never ends in a wall or on another robot's tile. Only a wall can
+  keep it off a tile, or a robot that's on the tile or has a clear step to it. When its wheels turn
+  it or try a step, and which way, is only tested. So is that a bump loses its travel and makes no
+  extra noise.
 - **Tags need contact, and none is lost.** If the freeze is over, and "it" is in contact with any
   robots with no wall between, one of them is tagged and becomes "it". Otherwise nobody is. Which of
-  several is chosen is only tested. So are the scores, and showing a tag in the robots' wheels and
-  their `is_it` and `frozen`.
+  several is chosen is only tested. So are the scores, locking the tagged robot's wheels, and
+  setting `is_it` and `frozen`.
 
 These are proved too:
-- `Program.load` can't crash or hang, whatever the bytes. That covers checking and planning them.
+- `Program.load` can't crash or hang, whatever the bytes.
 - Playing a game can't hang, whatever its programs and its arena are.
-- In each tick that a program sleeps through, its sleep gets one tick shorter and its snooze's level
-  stays the same, and it runs when the sleep is up. That a snooze starts out as long as the same
-  `wait`, and at least one tick, is only tested.
-- A study lists no noise before its own delay has passed, from where the replay has it made to where
-  the listener stood in that tick, or in the tick before if it's drawn out. The same goes for the
-  arrivals in `deliveries`. That none is late, lost or listed twice is only tested, and so is that
-  a study has the recorded replay and agrees with it.
+- A study lists no noise before its own delay has passed, in `reception` or in `deliveries`. That a
+  study agrees with what happened in the game is only tested.
 - `deliveries` has exactly one entry for each other robot, and each ear's tally adds up to the
   game's ticks. That each noise is in the right count is only tested.
-- A question is refused only for a robot or a tick that isn't in the game, or a tally of a robot
-  with itself, and such a question is never answered. That no question crashes is only tested.
-- Maskers and fates follow their rules, given a noise's level, the threshold's parts, the loudest
-  level at the ear and whether the program slept. Finding those is only tested.
+- A study refuses a question just when its robot or tick isn't in the game, or it tallies a robot
+  with itself.
+- Maskers and fates follow their rules, given the levels at the ear and whether the program slept.
+  Finding out whether it slept is only tested.
 - A way leads from one end to the other a tile at a time, and never through a wall or past its
   corner. That one is found, which one it is, and its losses are only tested.
 
-The rest is only tested. That includes reading a drawing and finding its paths, that a planned
-program does what its instructions say, copying ticks and tags into the results, and dividing up a
-batch. Nor is it proved that a game can't crash: indexes and sums that aren't proved safe are
-checked at run time, and the five claims are about ticks that finish.
+The rest is only tested, including these:
+- **The sound itself.** The proofs take each delay as `sound_path` gives it, and each level and the
+  fans' hum as they were worked out. They don't show that those are right, that no noise is late,
+  lost or listed twice, or that fans and a robot's own noise are kept out of `left_ear` and
+  `right_ear`.
+- **That a program does what its instructions say.** For speed, the engine rewrites programs, and
+  skips the ticks in which it expects one to do nothing new.
+- **That nothing else crashes.** A game or a question could stop at one of the checks that are made
+  at run time, and the proofs are about those that finish.
+- **The work around a game:** reading a drawing or a program's text, dividing up a batch, and
+  copying ticks and tags into the results.
 
 Generated games, studies, paths, ways and programs are compared with slow, plain versions in tests/.
 Games are compared frame by frame, and studies by every question's answer. Programs are compared
