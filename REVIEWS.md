@@ -47,3 +47,48 @@ east, and robot 1 is at (4,0) with `wait 3/set chirp 80/wait 100`.
 
 The other gaps that NOTES.md names behave as it says, and an earlier ticket settled them: a quiet fan
 shows in the threshold, a loud robot doesn't raise it, and a sleeper misses a chirp.
+
+## 2027-01-09, at accd7a7
+One bug was found, in the memory that an arena asks for. No game played out wrongly.
+
+### The bug
+**An arena counts for twice the memory that README.md gives, so a caller with a limit is stopped.**
+- **Input.** `Arena.parse` of 64 rows of 64 dots, the largest default arena, inside `tasks.isolated`
+  with `memory: 60 << 20`.
+- **Right answer.** The arena. README.md says that 4,096 tiles take 32 MiB, and no path here is over
+  510 tiles long. Rows of 63 dots fit in 36 MiB.
+- **What it did.** The task was stopped: "its limit is 61440 KB, and it's using 170 KB and asked for
+  65536 KB more". It needs a limit of 65 MiB.
+- **In a server.** One that parses 24 of these before it listens (768 MiB by README.md) exits with
+  code 2 under `STET_MEMORY=1500M`, "with 1551 MB in use". Under `2G` it starts, with 837 MiB
+  resident, but a request that parses one more gets a 503. With rows of 63 dots, both work under
+  `1200M`.
+- **Larger arenas.** Open squares of side 91, 128 and 256 should take 131 MiB, 512 MiB and 8 GiB.
+  The first two need limits of 258 and 1,027 MiB, and the last is stopped at 15 GiB. Resident memory
+  is as README.md says, so only a caller with a limit sees this.
+
+### What was tried
+This looked where the review above didn't, from callers outside this repository.
+- 3.2 million programs of up to 80 instructions, most with few registers and half starting from
+  values such as -32,768, agreed with the plain computer on orders and sleep for 60 ticks.
+- 45,000 games were played again with the arena turned a quarter and padded with walls, the robots
+  shuffled and the game cut short. So were 24 of up to 1,500 robots. Every frame matched, and so did
+  1.8 million receptions.
+- 2,400 recorded games gave one digest on 1 to 4 cores, without AVX-512, in a development build and
+  as JavaScript. Running 32 batches at once on one arena changed nothing, nor did stopping one.
+- Batches of identical, tiny, lone-robot and very uneven games, and on floors of 65,536 by 1 and 1
+  by 65,536, matched their games played singly, and were never slower.
+- The league has the same totals as before snoozes (31e2816), and the same time, within the noise of
+  12 runs each.
+- `random` showed no bias, and no link between nearby seeds or tiles, over 4,005 seeds and 16 tiles.
+- 16 kinds of floor, such as diagonal walls, rings and all fans, each parsed in under 0.3 s at 4,096
+  tiles. Three awkward ones took 31 to 65 s at 65,536. `stet release` passes.
+
+### For the owner to decide
+The four points above are still open. There's one more, and it's small.
+
+5. **A level within 0.001 dB of a whole number can round the other way from README.md's formula.**
+   Draw two rows of 1,300 dots, with a wall between them that's open in the last column. The way
+   from (901,0) to (901,2) has a `wall_loss` of 36, where 10 log(1 + 5 × 796) is 35.9999 and
+   NOTES.md rounds down. Likewise, 2 of 32,000 fans' hums were 1 dB under the exact sum. Only a
+   pupil with a calculator would notice. Should NOTES.md say how exact the decibels are?
