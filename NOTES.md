@@ -1,9 +1,7 @@
 # Notes
 
 ## Open questions about the spec
-- Should a masked noise end a snooze? The ticket for `snooze x y` asks only for a level of y dB at
-  an ear, but waking would tell the program of a sound that rule 3 hides. So rule 3 is kept, and the
-  noise has to reach that ear's threshold too.
+None.
 
 ## Rules that must always hold
 1. No sound arrives before its path's delay has passed, even if the robots move meanwhile.
@@ -44,7 +42,8 @@
   shows the chirp.
 - `snooze x y` reads x and y once, and sleeps as `wait x` does. It ends early in the first later
   tick in which either ear hears y dB or more from another robot, whether that's motors, a chirp or
-  a noise that's drawn out. A y below 1 counts as 1. Fans and the robot's own noise never end it.
+  a noise that's drawn out. The noise has to reach both y and the threshold, at the same ear. A y
+  below 1 counts as 1. Fans and the robot's own noise never end it.
 - A woken program goes on in that same tick, with that tick's readings and 32 instructions, and the
   rest of its sleep is dropped. A plain `wait` is never ended early, even straight after a snooze.
 - Sound doesn't go through walls, or echo. It takes the shortest way round, and nothing is heard
