@@ -44,7 +44,7 @@ fn main() {
 
 | Call | What it does |
 |-|-|
-| `Arena.parse(drawing)` | Works out every path. It takes 4 bytes for each pair of open tiles, so it refuses more than 4,096 tiles (32 MiB) unless you raise `max_tiles`, up to 65,536 (8 GiB). If a path is over 510 tiles long, it can take half as much again. |
+| `Arena.parse(drawing)` | Works out every path. That takes a lot of memory, as below, so it refuses more than 4,096 tiles unless you raise `max_tiles`, up to 65,536. |
 | `arena.sound_path(from, to)` | Gives the delay and the loss between two places. A loss of over 255 dB is given as 255. |
 | `arena.sound_way(from, to)` | Gives the tiles that a sound goes by, for drawing, and its losses by distance, walls and rugs, which aren't capped. Each call searches the floor. |
 | `assemble(text)`, `Program.load(bytes)` | Turn text into bytes, and check bytes. A refusal names the line or the byte. Loading also plans how to run the program, so load it once and give copies to the robots. |
@@ -86,6 +86,16 @@ A noise's fate at an ear is the first that fits: `faded` to 0, `masked` by the e
 A question fails with a `QuestionError` if its robot or tick isn't in the game, or if it tallies a
 robot with itself. A study borrows its arena, so keep the arena for as long as the study. It holds
 about 14 bytes for each robot and tick, and works out each answer when it's asked.
+
+## Memory
+An arena takes 4 bytes for each pair of open tiles, which is 32 MiB for 4,096 and 8 GiB for 65,536.
+If a path is over 510 tiles long, it can take half as much again. Reading a drawing fits in that
+figure, plus 2% and 2 MiB, except for these:
+- **Fans** add 10 bytes to an open tile for each tick in which its hum grows, so at most 10 for each
+  fan. The most that has been seen is under 1 KiB a tile, among thousands of fans.
+- **Walls** add up to 200 bytes each while the drawing is read, if it has over 4,096 tiles.
+- **Each core** after the first adds 130 bytes for each tile while the drawing is read, which is
+  half a MiB for 4,096. A server's request or an isolated task uses only one core.
 
 ## Speed
 These times are from four cores of an Intel Xeon with AVX-512. A game's time grows with the square
