@@ -63,5 +63,6 @@ fn stages_at(spot: Spot, fans: [Fan], paths: Paths) -> List<Stage> {
     }
   }
 
+  stages.shrink_to_fit()
   stages
 }

@@ -62,10 +62,12 @@ pub fn Paths.new(floor: Floor) -> Paths {
   group_count = tiles.size.ceil_div(group_size)
   bounds = List.filled_by(group_count + 1, group => start_of(group))
 
-  // Room that's never written costs no memory. Rounding it up lets a table reuse the block of one
-  // that has been dropped, which the runtime would otherwise keep beside it.
+  // Spare room would count toward a caller's limit on memory. Asking for half first lets the table
+  // take over the block of a smaller one that has been dropped, and grow it. The runtime would
+  // otherwise keep that block beside it.
   var links = List<Link>()
-  links.reserve_exact(1 << start_of(group_count).bit_width())
+  links.reserve_exact(start_of(group_count) / 2)
+  links.reserve_exact(start_of(group_count))
   links.grow_to(start_of(group_count), Link { journey: 0, bearings: 0 })
   findings = parallel.map_parts(edit links, bounds, (group, edit part) => {
     first = group * group_size
