@@ -20,11 +20,12 @@ None.
 10. A study accounts for every noise exactly once at every other robot, so each tally adds up to the
     game's ticks.
 11. A study lists no noise before its own delay has passed.
-12. A question about a robot or a tick that isn't in the game, or a tally of a robot with itself, is
-    refused, and never crashes.
+12. A question to a study or a replay about a robot or a tick that isn't in the game, or a tally of
+    a robot with itself, is refused, and never crashes.
 13. A snooze lasts at least one tick, and never longer than the same `wait`.
 14. A game with no snooze in it plays out as it did before there were snoozes, and a league of those
     is no slower.
+15. An arena fits in the memory that README.md gives for it.
 
 ## Other rules that a user would notice
 - One robot is "it", and a tag passes that on. Nobody is ever out.

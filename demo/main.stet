@@ -49,10 +49,9 @@ fn show_first_tag(arena: Arena, replay: Replay) {
     "\nThe {tagger.name} tags the {Player.all[tag.tagged].name} at tick {tag.tick}. Its trail is dotted:"
   )
   trail = replay.of(tag.tagger)[..tag.tick + 1]
+  frames = replay.at(tag.tick)
   draw(arena, place => {
-    if replay.at(tag.tick).find_where(frame => frame.place() == place) is some(robot) {
-      return initial(robot)
-    }
+    if frames.find_where(frame => frame.place() == place) is some(robot) { return initial(robot) }
 
     if trail.any(frame => frame.place() == place) { "." } else { none }
   })

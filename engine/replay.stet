@@ -1,7 +1,12 @@
 // What a game returns.
+
+// A viewer passes on whatever a pupil asks for, so no question may crash it.
+must not panic
+
 import ./decibels { Decibels }
 import ./ears { Hearing }
 import ./floor { Direction, Place }
+import ./study { QuestionError }
 
 // The place is where the tagged robot stood.
 pub data Tag { tick: Size, tagger: Size, tagged: Size, place: Place }
@@ -29,13 +34,28 @@ pub data Activity { is_asleep: Bool, is_chirping: Bool }
 pub data Replay { outcome: Outcome, frames: List<Frame> }
 
 // Every robot's frame for one of the game's ticks.
-pub fn Replay.at(self, tick: Size) -> [Frame] { @frames.chunk(tick, @robot_count()) }
+pub fn Replay.at(self, tick: Int) -> [Frame] fails QuestionError {
+  claim succeeds == (0 <= tick < @tick_count())
+  claim if succeeds {
+    result.size == @robot_count()
+      and every robot, frame in result { frame == @frames[tick * @robot_count() + robot] }
+  }
+
+  @frames.chunk(tick, @robot_count())
+}
 
 // One robot's frame for every tick.
-pub fn Replay.of(self, robot: Size) -> List<Frame> {
+pub fn Replay.of(self, robot: Int) -> List<Frame> fails QuestionError {
   require robot < @robot_count()
+  claim succeeds == (0 <= robot < @robot_count())
+  claim if succeeds {
+    result.size == @tick_count()
+      and every tick, frame in result { frame == @frames[tick * @robot_count() + robot] }
+  }
 
-  List.filled_by(@frames.size / @robot_count(), tick => @at(tick)[robot])
+  List.filled_by(@tick_count(), tick => @at(tick)[robot])
 }
 
 fn Replay.robot_count(self) -> Size { @outcome.ticks_as_it.size }
+
+fn Replay.tick_count(self) -> Size { @frames.size / @robot_count() }
