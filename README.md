@@ -50,6 +50,7 @@ fn main() {
 | `assemble(text)`, `Program.load(bytes)` | Turn text into bytes, and check bytes. A refusal names the line or the byte. Loading also plans how to run the program, so load it once and give copies to the robots. |
 | `play(arena, game)` | Returns the tags, and how long each robot was "it". |
 | `record(arena, game)` | Also returns a frame for each robot and tick: its place, its noise, and each ear's threshold and loudest sound, even a masked one. |
+| `replay.at(tick)`, `replay.of(robot)` | Give every robot's frame for a tick, or one robot's for every tick. Each fails with a `QuestionError` if its tick or robot isn't in the game. |
 | `play_all`, `record_all` | Do the same for a list of games, on all cores. The games run side by side in vectors, so a batch is much faster than its games one at a time. |
 | `study(arena, game)` | Records a game, and answers questions about its sounds, as below. |
 
@@ -208,6 +209,9 @@ These are proved too:
   game's ticks. That each noise is in the right count is only tested.
 - A study refuses a question just when its robot or tick isn't in the game, or it tallies a robot
   with itself.
+- A replay's `at` and `of` can't crash. They refuse a tick or a robot just when the replay doesn't
+  have it, and otherwise give its frames. That a replay has all of its game's ticks and robots is
+  only tested.
 - Maskers and fates follow their rules, given the levels at the ear and whether the program slept.
   Finding out whether it slept is only tested.
 - A way leads from one end to the other a tile at a time, and never through a wall or past its

@@ -21,6 +21,7 @@ import ./engine/floor
 import ./engine/game as games
 import ./engine/loader
 import ./engine/program
+import ./engine/question
 import ./engine/reception
 import ./engine/replay
 import ./engine/study as studies
@@ -53,7 +54,7 @@ pub type Frame = replay.Frame
 pub type Hearing = ears.Hearing
 
 pub type Study = studies.Study
-pub type QuestionError = studies.QuestionError
+pub type QuestionError = question.QuestionError
 pub type Reception = reception.Reception
 pub type Threshold = reception.Threshold
 pub type Masker = reception.Masker

@@ -1,12 +1,8 @@
 // What a game returns.
-
-// A viewer passes on whatever a pupil asks for, so no question may crash it.
-must not panic
-
 import ./decibels { Decibels }
 import ./ears { Hearing }
 import ./floor { Direction, Place }
-import ./study { QuestionError }
+import ./question { QuestionError, check_robot, check_tick }
 
 // The place is where the tagged robot stood.
 pub data Tag { tick: Size, tagger: Size, tagged: Size, place: Place }
@@ -35,27 +31,33 @@ pub data Replay { outcome: Outcome, frames: List<Frame> }
 
 // Every robot's frame for one of the game's ticks.
 pub fn Replay.at(self, tick: Int) -> [Frame] fails QuestionError {
+  claim never panics
   claim succeeds == (0 <= tick < @tick_count())
   claim if succeeds {
     result.size == @robot_count()
       and every robot, frame in result { frame == @frames[tick * @robot_count() + robot] }
   }
 
+  check_tick(tick, @tick_count())
   @frames.chunk(tick, @robot_count())
 }
 
 // One robot's frame for every tick.
 pub fn Replay.of(self, robot: Int) -> List<Frame> fails QuestionError {
-  require robot < @robot_count()
+  claim never panics
   claim succeeds == (0 <= robot < @robot_count())
   claim if succeeds {
     result.size == @tick_count()
       and every tick, frame in result { frame == @frames[tick * @robot_count() + robot] }
   }
 
-  List.filled_by(@tick_count(), tick => @at(tick)[robot])
+  check_robot(robot, @robot_count())
+  List.filled_by(@tick_count(), tick => @frames[tick * @robot_count() + robot])
 }
 
 fn Replay.robot_count(self) -> Size { @outcome.ticks_as_it.size }
 
-fn Replay.tick_count(self) -> Size { @frames.size / @robot_count() }
+// Every game has a robot, but a caller can build a replay that has none.
+fn Replay.tick_count(self) -> Size {
+  if @robot_count() == 0 { 0 } else { @frames.size / @robot_count() }
+}

@@ -14,6 +14,7 @@ import ./game { Game }
 import ./heat
 import ./motion { Heading }
 import ./paths { Paths, Route, Spot }
+import ./question { QuestionError, check_robot, check_tick }
 import ./reception { Arrival, FanAtEar, FanSound, Noise, NoiseAtEar, Reception, Threshold, fate_of }
 import ./replay { Activity, Frame, Replay }
 
@@ -28,18 +29,6 @@ pub type Study {
 }
 
 data Fan { place: Place, spot: Spot, loudness: Decibels }
-
-pub type QuestionError = no_such_robot(Int) | no_such_tick(Int) | same_robot(Int)
-
-QuestionError is Shown {
-  fn text(self) -> Text {
-    match self {
-      :no_such_robot(robot) => "the game has no robot {robot}"
-      :no_such_tick(tick) => "the game has no tick {tick}"
-      :same_robot(robot) => "robot {robot} can't be tallied with itself"
-    }
-  }
-}
 
 internal fn Study.new(arena: read Arena, game: Game) -> Study {
   from arena
@@ -81,8 +70,8 @@ pub fn Study.reception(self, robot: Int, tick: Int) -> Reception fails QuestionE
     every fan in result.fans { fan.delay <= tick }
   }
 
-  @check_robot(robot)
-  @check_tick(tick)
+  check_robot(robot, @robots)
+  check_tick(tick, @ticks)
   listener = @listener(robot, tick)
   var noises = List<Arrival>()
   for source in 0..@robots {
@@ -154,8 +143,8 @@ pub fn Study.deliveries(self, robot: Int, tick: Int) -> List<Delivery> fails Que
     result.size == @robots - 1 and every at, each in result { each.robot == at + Int(at >= robot) }
   }
 
-  @check_robot(robot)
-  @check_tick(tick)
+  check_robot(robot, @robots)
+  check_tick(tick, @ticks)
   var deliveries = List<Delivery>()
   for other in 0..@robots {
     invariant deliveries.size == other - Int(other > robot)
@@ -184,8 +173,8 @@ pub fn Study.tally(self, robot: Int, source: Int) -> Tally fails QuestionError {
     result.left.total() == @ticks and result.right.total() == @ticks
   }
 
-  @check_robot(robot)
-  @check_robot(source)
+  check_robot(robot, @robots)
+  check_robot(source, @robots)
   if robot == source { fail QuestionError.same_robot(robot) }
   var tally = Tally {}
   for made_at in 0..@ticks { tally.add(@journey(robot, source, made_at)) }
@@ -200,14 +189,6 @@ fn Study.journey(self, robot: Int, source: Int, made_at: Int) -> Journey {
   tick = bisect(made_at + 1, @ticks, tick => @has_reached(robot, tick, source, made_at))
   if tick == @ticks { return :on_its_way }
   :arrived(tick, @arrival(@listener(robot, tick), source, made_at, is_drawn_out: false))
-}
-
-fn Study.check_robot(self, robot: Int) {
-  if not 0 <= robot < @robots { fail QuestionError.no_such_robot(robot) }
-}
-
-fn Study.check_tick(self, tick: Int) {
-  if not 0 <= tick < @ticks { fail QuestionError.no_such_tick(tick) }
 }
 
 fn Study.frame(self, robot: Int, tick: Int) -> Frame { @replay.frames[tick * @robots + robot] }

@@ -1,5 +1,5 @@
 // Asking a replay for ticks and robots, in the game and out of it.
-import earshot { Arena, Game, Place, Program, Replay, Robot }
+import earshot { Arena, Game, Outcome, Place, Program, Replay, Robot }
 
 type Maker = record | batch | study
 
@@ -36,4 +36,10 @@ test "a game of no ticks has no tick 0, but has its robots" {
   replay = replay_of(each(Maker.all), robots: 2, ticks: 0)
   expect shown(() => replay.at(0).size) == "the game has no tick 0"
   expect replay.of(1).is_empty()
+}
+
+test "a replay that was built with no robots refuses everything" {
+  replay = Replay { outcome: Outcome { tags: [], ticks_as_it: [] }, frames: [] }
+  expect replay.at(0) fails :no_such_tick(0)
+  expect replay.of(0) fails :no_such_robot(0)
 }
