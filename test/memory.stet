@@ -1,6 +1,6 @@
 // Reads drawings under limits on memory, which count all that's asked for, even if it's never
 // written.
-import earshot { Arena }
+import earshot { Arena, Place }
 import random { Rng }
 import tasks
 
@@ -18,7 +18,7 @@ fn main() {
     for kind in Kind.all {
       var rng = random.new(seed)
       drawing = any_drawing(edit rng, kind)
-      check_fits("{kind} {seed}", drawing, stated_bytes(drawing, has_long_path: kind is :corridor))
+      check_fits("{kind} {seed}", drawing, stated_bytes(drawing))
     }
   }
 }
@@ -31,8 +31,11 @@ fn check_fits(name: Str, drawing: Str, limit: Int) {
   }
 }
 
-// The most that README.md says a drawing takes.
-fn stated_bytes(drawing: Str, has_long_path: Bool) -> Int {
+// The most that README.md says a drawing takes. Here, only a path along a row can be long.
+fn stated_bytes(drawing: Str) -> Int {
+  arena = Arena.parse(drawing, max_tiles: 65_536)
+  along = arena.sound_path(Place { x: 0, y: 0 }, Place { x: arena.width() - 1, y: 0 })
+  has_long_path = along is some(path) and path.delay > 510 / 2
   (walls, fans) = (drawing.count("#"), drawing.bytes.count(symbol => symbol.is_digit()))
   open = drawing.count(".") + drawing.count("~") + fans
   figure = (if has_long_path { 6 } else { 4 }) * open * open / 2
