@@ -154,7 +154,17 @@ a later tick. At its end, it waits for one tick and starts again. Arithmetic is 
 | 8 | `random r x` | r = a number from 0 to x - 1, or 0 if there's none. The game's `seed` decides. |
 | 9 | `jump label` | Goes to an instruction. Its byte is that instruction's number, from 0. |
 | 10 to 13 | `if_equal x y label`, `if_not_equal`, `if_less`, `if_at_least` | Jumps if x = y, and so on. |
-| 14 | `snooze x y` | Sleeps as `wait x` does, but wakes early in a later tick if either ear hears y dB or more from another robot. It then goes on in that same tick, with that tick's readings. x and y are read once, and a y below 1 counts as 1. A masked noise doesn't wake it, and nor does a fan or its own noise. |
+| 14 | `snooze x y` | Sleeps as `wait x` does, but wakes early in a later tick if either ear hears y dB or more from another robot. It then goes on in that same tick, with that tick's readings. x and y are read once, and a y below 1 counts as 1. A masked noise doesn't wake it, and nor does a fan or its own noise. Don't put it on the last line, as below. |
+
+**A snooze on a program's last line never gets to read the noise that woke it.** The program's end
+takes that tick, and a chirp is over by the next. So put what reads the ears after the snooze, or
+follow it with a `jump`. This program answers a chirp of 60 dB or more, as loudly as its left ear
+heard it:
+
+    snooze 100 60
+    set chirp left_ear
+
+With its lines the other way round, it's woken, but never answers.
 
 In text, `name:` marks a label and `#` begins a comment. An operand x or y is a number from -100 to
 127, as a signed byte, or a register. An operand r is a register up to 0x92. They all start at 0.

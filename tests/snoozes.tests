@@ -136,6 +136,24 @@ test "a woken program has that tick's readings, and 32 instructions" {
   expect frames[6..9].map(frame => frame.noise) == [44, 66 + 6, 99]
 }
 
+// Robot 0's noises that are louder than its motors, by tick.
+fn echoes(source: Str) -> List<(Int, Int)> {
+  arena = Arena.parse(".....")
+  var found = List<(Int, Int)>()
+  for tick, frame in study_of(arena, robot(0, source, :east), chirper()).replay.of(0) {
+    if frame.noise != 44 { found.push((tick, frame.noise)) }
+  }
+
+  found
+}
+
+// A program's end takes a tick, so a snooze on its last line never gets to read what woke it.
+test echoes {
+  "set chirp left_ear\nsnooze 100 60"                => []
+  "top: set chirp left_ear\nsnooze 100 60\njump top" => [(7, 66)]
+  "snooze 100 60\nset chirp left_ear"                => [(7, 66)]
+}
+
 test "a snooze is opcode 14, with two operands" {
   expect earshot.assemble("snooze 10 a") == [14, 10, 128, 0]
   expect Program.load([14, 10, 128, 0]) succeeds
