@@ -40,6 +40,7 @@ pub data SoundPath { delay: Int, loss: Decibels }
 // Returns none if either place is a wall or off the floor, or if walls seal one from the other.
 pub fn Arena.sound_path(self, from: Place, to: Place) -> SoundPath? {
   claim if result is some(path) { path.delay == @paths.delay(@spot(to), @spot(from)) }
+  claim if result is some(path) { path.loss == @paths.loss(@spot(to), @spot(from)) }
 
   if not @floor.is_open(from) or not @floor.is_open(to) { return none }
   if not @paths.connects(@spot(to), @spot(from)) { return none }

@@ -66,6 +66,20 @@ pub spec fn History.accounts_for(self, table: Paths, listener: Int, level: Int) 
   }
 }
 
+// A check on the rule itself. Two robots stand 20 ticks and 32 dB apart, and robot 1's motors make
+// 44 dB in ticks 28 and 29. In tick 49, robot 0 can't get more than is left of those, whatever
+// chirps came before or are on their way.
+pub proof fn far_chirp_has_to_wait(past: History, table: Paths, here: Spot, there: Spot) {
+  require past.seats.size == 2, past.ticks.size == 50
+  require table.delay(here, there) == 20, table.loss(here, there) == 32
+  require every tick in 0..50 {
+    past.sound(tick, 0).spot == here and past.sound(tick, 1).spot == there
+  }
+
+  require past.sound(28, 1).loudness == 44, past.sound(29, 1).loudness == 44
+  claim every level in 13..=255 { not past.accounts_for(table, 0, level) }
+}
+
 pub proof fn silence_is_accounted_for(past: History, table: Paths, listener: Int) {
   claim past.accounts_for(table, listener, 0)
 }

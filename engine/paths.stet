@@ -187,9 +187,14 @@ pub spec fn Paths.delay(self, listener: Spot, source: Spot) -> Int {
   @high_delay(listener, source) + @low_delay(listener, source)
 }
 
+// The decibels that it loses before the listener's shadow, which is what that tells a player too.
+pub spec fn Paths.loss(self, listener: Spot, source: Spot) -> u16 {
+  if @links.get(link_between(listener, source)) is some(link) { link.journey >> 8 } else { 0 }
+}
+
 // The answer means nothing unless the two spots are connected.
 pub fn Paths.route(self, listener: Spot, source: Spot) -> Route {
-  claim result.delay == @delay(listener, source)
+  claim result.delay == @delay(listener, source) and result.loss == @loss(listener, source)
 
   route_of(@links[link_between(listener, source)], @overflow(listener, source), listener, source)
 }

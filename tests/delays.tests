@@ -80,6 +80,21 @@ test "a chirp from just behind a wall takes as long as the way round it" {
   expect frames[..width].all(frame => frame.left.arrived == 0 and frame.right.arrived == 0)
 }
 
+// The motors' 44 dB and the chirp's 70 each lose 32 dB on the way, and 2 to the ear's shadow.
+test "a far chirp takes just as long when the motors are already being heard" {
+  chirper = Program.load(earshot.assemble("wait 29\nset chirp 70\nwait 100"))
+  robots = [
+    Robot { program: Program.load([]), place: Place { x: 0, y: 0 }, heading: :east },
+    Robot { program: chirper, place: Place { x: 40, y: 0 } },
+  ]
+
+  frames = earshot.record(Arena.parse(".".repeat(41)), Game { robots, ticks: 55 }).of(0)
+  for tick, frame in frames {
+    level = if tick < 20 { 0 } else if tick == 50 { 36 } else { 10 }
+    expect (tick, Int(frame.left.arrived), Int(frame.right.arrived)) == (tick, level, level)
+  }
+}
+
 // So a noise that has arrived stays arrived, and can be drawn out while its listener walks away.
 test "a step changes a delay by one tick at most" (seed: Int) {
   var rng = random.new(seed)
