@@ -184,11 +184,12 @@ In text, `name:` marks a label and `#` begins a comment. An operand x or y is a 
 ## What's proved, and what's tested
 Five rules are claimed of each tick, for every arena, program and start that's accepted, alone or in
 a batch. The main claims are on `Heat.play_tick`, in engine/heat.stet.
-- **No sound arrives early.** Only part of this is proved. An ear gets no robot's noise until one
-  has had time to arrive. After that, nothing at the ear is louder than the loudest such noise was
-  at its source. But motors sound in every tick, so for most of a game the proof would let a distant
-  chirp come early, as long as it had faded to the motors' loudness. That each noise waits for its
-  own delay is only tested, and so is when the fans' hum arrives.
+- **No robot's noise arrives early.** The level at an ear is silence, or at most what's left of
+  another robot's noise whose own delay has passed, after the loss on its path to where the listener
+  now stands. A noise stops counting in the tick after that robot's next one arrives, so neither
+  motors nor an old chirp can stand in for a chirp that's on its way. This is only an upper limit,
+  and leaves out the ear's shadow of up to 10 dB. The exact level is only tested, and so is when the
+  fans' hum arrives.
 - **Masked sound stays hidden.** Each ear's threshold follows the masking rule. When a program runs,
   `left_ear` and `right_ear` have 0 for a sound below that ear's threshold, and its level otherwise.
   The registers from `left_threshold` to `frozen` have just their own readings, and no instruction
@@ -228,10 +229,10 @@ These are proved too:
   corner. That one is found, which one it is, and its losses are only tested.
 
 The rest is only tested, including these:
-- **The sound itself.** The proofs take each delay as `sound_path` gives it, and each level and the
-  fans' hum as they were worked out. They don't show that those are right, that no noise is late,
-  lost or listed twice, or that fans and a robot's own noise are kept out of `left_ear` and
-  `right_ear`.
+- **The sound itself.** The proofs take each delay and loss as `sound_path` gives them, and each
+  robot's loudness and the fans' hum as they were worked out. They don't show that those are right,
+  that no noise is late, lost, too quiet or listed twice, or that fans and a robot's own noise are
+  kept out of `left_ear` and `right_ear`.
 - **That a program does what its instructions say.** For speed, the engine rewrites programs, and
   skips the ticks in which it expects one to do nothing new.
 - **That nothing else crashes.** A game or a question could stop at one of the checks that are made

@@ -136,10 +136,6 @@ fn cursors_for(
   proved require past.seats == seats and past.starts == starts
   claim are_ready(result, table, past, first, 0)
 
-  prove every listener in 0..seats.size { past.accounts_for(table, listener, 0) } by {
-    history.silence_is_accounted_for(past, table, listener)
-  }
-
   var sets = List<Cursors>()
   for listener in first..min(first + page_size, seats.size) {
     invariant are_ready(sets, table, past, first, 0)
@@ -150,6 +146,7 @@ fn cursors_for(
 
       // A robot can't leave its room, so a pair that has no path now never will.
       if source == listener or not table.connects(starts[listener], starts[source]) { continue }
+      proof history.is_awaited(past, table, listener, source, 0, 0)
       if count == sets.size { sets.push(Cursors {}) }
       sets[count].start(table, listener - first, starts[listener], u16(source), starts[source])
       count += 1
@@ -162,9 +159,9 @@ fn cursors_for(
 fn Cursors.start(edit self, table: Paths, lane: Int, listener: Spot, source: u16, spot: Spot) {
   require 0 <= lane < page_size
   claim every other in 0..page_size { other == lane or @at(other) == (old self).at(other) }
-  claim @at(lane).source == source and @at(lane).made_at == 0 and @at(lane).last_loudness == 0
+  claim @at(lane).source == source and @at(lane).made_at == 0 and @at(lane).last.loudness == 0
   claim if table.has_overflows() or old @overflows[lane] == 0 {
-    @at(lane).has_delay(table, listener)
+    @at(lane).has_route(table, listener)
   }
 
   (@sources[lane], @is_live[lane], @made_at[lane]) = (source, 1, 0)
@@ -290,6 +287,10 @@ pub fn Air.listen(
   }
 
   loudest.clear(listeners.count)
+  prove every lane in 0..listeners.count { past.accounts_for(table, first + lane, 0) } by {
+    history.silence_is_accounted_for(past, table, first + lane)
+  }
+
   for at, edit cursors in own {
     invariant scene.accounts_for(table, loudest) and at <= @moved.size
     invariant every done in 0..at { own[done].can_go_on(table, scene, @moved[done], listeners) }
@@ -337,17 +338,21 @@ inline fn Cursors.begin(
 ) {
   proved require scene.has(now, listeners) and scene.is_remembered(table, rings)
   proved require @are_placed(table, scene) and @have_older_noises(scene)
-  proved require @have_delays(table, listeners) and scene.accounts_for(table, loudest)
+  proved require @have_routes(table, listeners) and @have_looked_up_last(table, listeners)
+  proved require scene.accounts_for(table, loudest)
   claim @can_go_on(table, scene, moved, listeners) and scene.accounts_for(table, loudest)
 
   @hear_one_each(now, rings, listeners, edit loudest)
   prove every lane in 0..scene.count {
     @at(lane).is_placed(table, scene.past, scene.first + lane, scene.tick())
+      and @at(lane).has_last_loss(table, listeners.spots[lane])
       and scene.past.accounts_for(table, scene.first + lane, loudest.left[lane])
       and scene.past.accounts_for(table, scene.first + lane, loudest.right[lane])
   } by {
-    was = (old self).at(lane)
-    if was.has_arrived(scene.tick()) { passes_in_time(was, table, scene.past, scene.first + lane) }
+    (was, listener, before) = ((old self).at(lane), scene.first + lane, old loudest)
+    if was.has_arrived(scene.tick()) { passes_in_time(was, table, scene.past, listener) }
+    offers_in_time(@at(lane), table, scene.past, listener, before.left[lane], loudest.left[lane])
+    offers_in_time(@at(lane), table, scene.past, listener, before.right[lane], loudest.right[lane])
   }
 
   gather(rings.noises, edit @wanted, listeners.count)
@@ -370,17 +375,18 @@ fn ask(table: Paths, picked: [Lane], listeners: Bodies, noises: Noises, edit wan
 
 fn Cursors.receive(edit self, table: Paths, picked: [Lane], listeners: Bodies) {
   proved require @have_asked(table, picked, listeners)
-  claim @have_delays(table, listeners)
+  claim @have_routes(table, listeners)
 
   links = table.links[..]
   for at, lane in picked {
     invariant every each in 0..page_size {
-      @at(each).low_delay
-        == if picked[..at].has(u8(each)) {
-          table.low_delay(listeners.spots[each], @next.spots[each])
-        } else {
-          (old self).at(each).low_delay
-        }
+      (spot, source) = (listeners.spots[each], @next.spots[each])
+      if picked[..at].has(u8(each)) {
+        @at(each).low_delay == table.low_delay(spot, source)
+          and @at(each).next_loss == table.loss(spot, source)
+      } else {
+        @next.journeys[each] == (old @next.journeys)[each]
+      }
     }
 
     @next.set_link(lane, links[@wanted[lane]])
@@ -404,14 +410,27 @@ fn Cursors.receive(edit self, table: Paths, picked: [Lane], listeners: Bodies) {
 // The last noise usually has the next one's spot, and so its link. This looks up the others, which
 // it picks with no branch.
 fn Cursors.look_up_last(edit self, table: Paths, listeners: Bodies, edit apart: Picks) {
+  proved require @have_last_losses(table, listeners, listeners.stepped.all())
+  claim @have_looked_up_last(table, listeners)
+
   var count = 0
-  for lane in listeners.stepped.all() {
+  for at, lane in listeners.stepped.all() {
+    invariant 0 <= count <= at and every done in listeners.stepped.all()[..at] {
+      @last.spots[done] == @next.spots[done] or apart.lanes[..count].has(done)
+    }
+
     apart.lanes[count] = lane
     count += Int(@last.spots[lane] != @next.spots[lane])
   }
 
   links = table.links[..]
-  for lane in apart.lanes[..count] {
+  for at, lane in apart.lanes[..count] {
+    invariant every each in 0..listeners.count {
+      @last.spots[each] == @next.spots[each]
+        or apart.lanes[at..count].has(u8(each))
+        or @at(each).has_last_loss(table, listeners.spots[each])
+    }
+
     @last.set_link(lane, links[paths.link_between(listeners.spots[lane], @last.spots[lane])])
   }
 }
@@ -511,7 +530,8 @@ fn Cursors.hear_the_rest(
   proved require scene.has(now, listeners) and scene.is_remembered(table, rings)
   proved require @are_placed(table, scene)
     and @have_noises(scene)
-    and @have_delays(table, listeners)
+    and @have_routes(table, listeners)
+    and @have_last_losses(table, listeners, [])
   proved require scene.accounts_for(table, loudest) and lanes.is_rising(picked)
   proved require every lane in picked { lane < scene.count }
   proved require every lane in 0..scene.count {
@@ -576,22 +596,14 @@ inline fn Cursors.catch_up(
     spec before = loudest
     loudest.offer(lane, @last.loudnesses[lane].saturating_sub(route.loss), left, right)
     proof {
-      last = @last.loudnesses[lane]
-      history.quieter_is_accounted_for(
-        scene.past,
+      offers_in_time(@at(lane), table, scene.past, listener, before.left[lane], loudest.left[lane])
+      offers_in_time(
+        @at(lane),
         table,
-        listener,
-        loudest.left[lane],
-        before.left[lane],
-        last,
-      )
-      history.quieter_is_accounted_for(
         scene.past,
-        table,
         listener,
-        loudest.right[lane],
         before.right[lane],
-        last,
+        loudest.right[lane],
       )
     }
 

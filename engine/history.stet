@@ -38,7 +38,7 @@ pub spec fn History.can_hear(self, table: Paths, listener: Int, source: Int) -> 
 }
 
 // By this tick, a noise's delay had passed, from where it was made to where the listener then
-// stood.
+// stood. None arrives in the tick that it's made.
 pub spec fn History.has_reached(
   self,
   table: Paths,
@@ -48,22 +48,56 @@ pub spec fn History.has_reached(
   tick: Int,
 ) -> Bool {
   @can_hear(table, listener, source)
+    and 0 <= made_at < tick
     and made_at + table.delay(@sound(tick, listener).spot, @sound(made_at, source).spot) <= tick
 }
 
-// It's silence, or no louder than a noise that has had time to reach the listener. The air takes no
-// notice of how loud a noise is, so it couldn't keep to this if it ever let one through early.
+// A noise's own delay has passed, in one of the ticks so far.
+pub spec fn History.has_arrived(
+  self,
+  table: Paths,
+  listener: Int,
+  source: Int,
+  made_at: Int,
+) -> Bool {
+  opaque
+
+  any tick in 0..@ticks.size { @has_reached(table, listener, source, made_at, tick) }
+}
+
+// As this tick began, the listener was still waiting for this noise, or for one before it.
+pub spec fn History.was_awaited(
+  self,
+  table: Paths,
+  listener: Int,
+  source: Int,
+  made_at: Int,
+  tick: Int,
+) -> Bool {
+  opaque
+
+  any earlier in 0..=made_at { not @has_reached(table, listener, source, earlier, tick - 1) }
+}
+
+// A level in the last tick is silence, or at most what's left of a noise that has arrived, after
+// the loss on its path to where the listener now stands. A noise stops counting in the tick after
+// the next one arrives, so an old chirp can't stand in for one that's on its way.
 pub spec fn History.accounts_for(self, table: Paths, listener: Int, level: Int) -> Bool {
   opaque
 
+  now = @ticks.size - 1
   level == 0 or any source in 0..@seats.size {
-    any tick in 0..@ticks.size {
-      any made_at in 0..tick {
-        @has_reached(table, listener, source, made_at, tick)
-          and level <= @sound(made_at, source).loudness
-      }
+    any made_at in 0..now {
+      @has_arrived(table, listener, source, made_at)
+        and @was_awaited(table, listener, source, made_at + 1, now)
+        and level <= @left_of(table, listener, @sound(made_at, source))
     }
   }
+}
+
+// What's left of a noise where the listener stands in the last tick, before its ears' shadows.
+pub spec fn History.left_of(self, table: Paths, listener: Int, noise: Sound) -> Int {
+  max(Int(noise.loudness) - table.loss(@sound(@ticks.size - 1, listener).spot, noise.spot), 0)
 }
 
 // A check on the rule itself. Two robots stand 20 ticks and 32 dB apart, and robot 1's motors make
@@ -90,11 +124,14 @@ pub proof fn arrival_is_accounted_for(
   listener: Int,
   source: Int,
   made_at: Int,
-  tick: Int,
 ) {
-  require 0 <= made_at < tick < past.ticks.size,
-    past.has_reached(table, listener, source, made_at, tick)
-  claim past.accounts_for(table, listener, past.sound(made_at, source).loudness)
+  require past.has_arrived(table, listener, source, made_at)
+  require past.was_awaited(table, listener, source, made_at + 1, past.ticks.size - 1)
+  claim past.accounts_for(
+    table,
+    listener,
+    past.left_of(table, listener, past.sound(made_at, source)),
+  )
 }
 
 pub proof fn quieter_is_accounted_for(
@@ -108,4 +145,47 @@ pub proof fn quieter_is_accounted_for(
   require past.accounts_for(table, listener, a), past.accounts_for(table, listener, b)
   require 0 <= level <= max(a, b)
   claim past.accounts_for(table, listener, level)
+}
+
+pub proof fn arrives(past: History, table: Paths, listener: Int, source: Int, made_at: Int) {
+  spec now = past.ticks.size - 1
+
+  require past.has_reached(table, listener, source, made_at, now)
+  require past.was_awaited(table, listener, source, made_at, now)
+
+  claim past.has_arrived(table, listener, source, made_at)
+  claim past.was_awaited(table, listener, source, made_at + 1, now)
+}
+
+pub proof fn is_awaited(
+  past: History,
+  table: Paths,
+  listener: Int,
+  source: Int,
+  made_at: Int,
+  tick: Int,
+) {
+  require made_at >= 0, not past.has_reached(table, listener, source, made_at, tick - 1)
+  claim past.was_awaited(table, listener, source, made_at, tick)
+}
+
+// A new tick changes nothing about those before it.
+pub proof fn stays_so(
+  past: History,
+  table: Paths,
+  sounds: [Sound],
+  listener: Int,
+  source: Int,
+  made_at: Int,
+) {
+  spec later = past.followed_by(sounds)
+
+  claim if past.has_arrived(table, listener, source, made_at - 1) {
+    later.has_arrived(table, listener, source, made_at - 1)
+      and later.sound(made_at - 1, source) == past.sound(made_at - 1, source)
+  }
+
+  claim if past.was_awaited(table, listener, source, made_at, past.ticks.size) {
+    later.was_awaited(table, listener, source, made_at, past.ticks.size)
+  }
 }

@@ -23,7 +23,8 @@ spec fn Heat.sound(self, robot: Int) -> Sound {
   Sound { spot: motion.spot_of(@bodies, robot), loudness }
 }
 
-// On the first `pages` pages, whatever has reached an ear has had time to get there.
+// On the first `pages` pages, no ear has more than is left of a noise that has had time to get
+// there.
 spec fn Heat.hears_nothing_early(self, arena: Arena, pages: Int) -> Bool {
   require pages <= @players.size and pages <= @bodies.size
 

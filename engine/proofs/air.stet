@@ -33,7 +33,7 @@ spec fn Rings.remember(self, past: History, robot: Int, end: Int) -> Bool {
   }
 }
 
-// The parts of one lane's cursor that decide what it lets through, and when.
+// The parts of one lane's cursor that decide what it lets through, when, and how faded.
 data Cursor {
   source: u16,
   is_live: Bool,
@@ -41,7 +41,9 @@ data Cursor {
   low_delay: u16,
   high_delay: u16,
   next: Sound,
-  last_loudness: Level,
+  next_loss: u16,
+  last: Sound,
+  last_loss: u16,
 }
 
 spec fn Cursors.at(self, lane: Int) -> Cursor {
@@ -54,7 +56,9 @@ spec fn Cursors.at(self, lane: Int) -> Cursor {
     low_delay: @next.journeys[lane] & 255,
     high_delay: @overflows[lane],
     next: Sound { spot: @next.spots[lane], loudness: @next.loudnesses[lane] },
-    last_loudness: @last.loudnesses[lane],
+    next_loss: @next.journeys[lane] >> 8,
+    last: Sound { spot: @last.spots[lane], loudness: @last.loudnesses[lane] },
+    last_loss: @last.journeys[lane] >> 8,
   }
 }
 
@@ -66,14 +70,28 @@ spec fn Cursor.has_arrived(self, tick: Int) -> Bool {
 }
 
 spec fn Cursor.passed(self) -> Cursor {
-  Cursor { ..self, made_at: @made_at +% 1, last_loudness: @next.loudness }
+  Cursor { ..self, made_at: @made_at +% 1, last: @next, last_loss: @next_loss }
 }
 
-// What it has let through had arrived, and the 16 bits of `made_at` stand for a recent tick.
+// If nothing passes, the last noise still takes the next one's link when they share a spot.
+spec fn Cursor.held(self) -> Cursor {
+  Cursor { ..self, last_loss: if @last.spot == @next.spot { @next_loss } else { @last_loss } }
+}
+
+// What it gives the ears, before their shadows.
+spec fn Cursor.level(self) -> Int { max(Int(@last.loudness) - @last_loss, 0) }
+
+// The next noise was still on its way as this tick began, and the last, unless it's silence, is the
+// one before it and has arrived. The 16 bits of `made_at` stand for a recent tick.
 spec fn Cursor.is_placed(self, table: Paths, past: History, listener: Int, tick: Int) -> Bool {
-  past.accounts_for(table, listener, @last_loudness)
-    and (not @is_live
-      or (past.can_hear(table, listener, @source) and @age(tick) <= min(tick, reach_of(table))))
+  if not @is_live { return @last.loudness == 0 }
+  made_at = tick - @age(tick)
+  past.can_hear(table, listener, @source)
+    and @age(tick) <= min(tick, reach_of(table))
+    and past.was_awaited(table, listener, @source, made_at, tick)
+    and (@last.loudness == 0
+      or (@last == past.sound(made_at - 1, @source)
+        and past.has_arrived(table, listener, @source, made_at - 1)))
 }
 
 // Its copy of the next noise is right.
@@ -81,20 +99,27 @@ spec fn Cursor.has_noise(self, past: History, tick: Int) -> Bool {
   not @is_live or @next == past.sound(tick - @age(tick), @source)
 }
 
-// Its copy of that noise's delay is right, for a listener on this spot.
-spec fn Cursor.has_delay(self, table: Paths, spot: Spot) -> Bool {
+// Its copies of that noise's delay and loss are right, for a listener on this spot.
+spec fn Cursor.has_route(self, table: Paths, spot: Spot) -> Bool {
   @high_delay % 256 == 0
     and (table.has_overflows() or @high_delay == 0)
     and (not @is_live
       or (@low_delay == table.low_delay(spot, @next.spot)
-        and @high_delay == table.high_delay(spot, @next.spot)))
+        and @high_delay == table.high_delay(spot, @next.spot)
+        and @next_loss == table.loss(spot, @next.spot)))
+}
+
+// So is its copy of the last noise's loss.
+spec fn Cursor.has_last_loss(self, table: Paths, spot: Spot) -> Bool {
+  @last.loudness == 0 or @last_loss == table.loss(spot, @last.spot)
 }
 
 // As a tick begins. Only before the first one has the next noise not been made.
 spec fn Cursor.is_ready(self, table: Paths, past: History, listener: Int, tick: Int) -> Bool {
   @is_placed(table, past, listener, tick)
     and (@age(tick) == 0 or @has_noise(past, tick))
-    and @has_delay(table, past.spot_before(tick, listener))
+    and @has_route(table, past.spot_before(tick, listener))
+    and @has_last_loss(table, past.spot_before(tick, listener))
 }
 
 // Within the history's last tick.
@@ -102,32 +127,66 @@ spec fn Cursor.is_current(self, table: Paths, past: History, listener: Int) -> B
   tick = past.ticks.size - 1
   @is_placed(table, past, listener, tick)
     and @has_noise(past, tick)
-    and @has_delay(table, past.sound(tick, listener).spot)
+    and @has_route(table, past.sound(tick, listener).spot)
+    and @has_last_loss(table, past.sound(tick, listener).spot)
 }
 
 proof fn passes_in_time(cursor: Cursor, table: Paths, past: History, listener: Int) {
   spec tick = past.ticks.size - 1
 
-  require cursor.is_current(table, past, listener), cursor.has_arrived(tick)
+  require cursor.is_placed(table, past, listener, tick), cursor.has_noise(past, tick)
+  require cursor.has_route(table, past.sound(tick, listener).spot), cursor.has_arrived(tick)
 
   claim cursor.passed().is_placed(table, past, listener, tick)
   claim cursor.passed().age(tick) == cursor.age(tick) - 1
 
-  // This is the noise that accounts for what's let through.
-  history.arrival_is_accounted_for(
-    past,
-    table,
-    listener,
-    cursor.source,
-    tick - cursor.age(tick),
-    tick,
-  )
+  history.arrives(past, table, listener, cursor.source, tick - cursor.age(tick))
+}
+
+// The last noise accounts for an ear that has got no more than is left of it.
+proof fn offers_in_time(
+  cursor: Cursor,
+  table: Paths,
+  past: History,
+  listener: Int,
+  before: Int,
+  after: Int,
+) {
+  spec tick = past.ticks.size - 1
+
+  require cursor.is_placed(table, past, listener, tick)
+  require cursor.has_last_loss(table, past.sound(tick, listener).spot)
+  require past.accounts_for(table, listener, before), 0 <= after <= max(before, cursor.level())
+
+  claim past.accounts_for(table, listener, after)
+
+  if cursor.last.loudness == 0 {
+    history.silence_is_accounted_for(past, table, listener)
+  } else {
+    history.arrival_is_accounted_for(
+      past,
+      table,
+      listener,
+      cursor.source,
+      tick - cursor.age(tick) - 1,
+    )
+  }
+
+  history.quieter_is_accounted_for(past, table, listener, after, before, cursor.level())
 }
 
 proof fn waits_for_next_tick(cursor: Cursor, table: Paths, past: History, listener: Int) {
-  require past.ticks.size >= 1, cursor.is_current(table, past, listener)
-  require not cursor.has_arrived(past.ticks.size - 1)
-  claim cursor.is_ready(table, past, listener, past.ticks.size)
+  spec tick = past.ticks.size - 1
+
+  require tick >= 0, cursor.is_current(table, past, listener), not cursor.has_arrived(tick)
+
+  claim cursor.is_ready(table, past, listener, tick + 1)
+
+  if cursor.is_live {
+    prove cursor.age(tick) < reach_of(table)
+    prove cursor.age(tick + 1) == cursor.age(tick) + 1
+    history.is_awaited(past, table, listener, cursor.source, tick - cursor.age(tick), tick + 1)
+  }
 }
 
 proof fn cursor_stays_ready(
@@ -137,8 +196,13 @@ proof fn cursor_stays_ready(
   sounds: [Sound],
   listener: Int,
 ) {
-  require cursor.is_ready(table, past, listener, past.ticks.size)
-  claim cursor.is_ready(table, past.followed_by(sounds), listener, past.ticks.size)
+  spec tick = past.ticks.size
+
+  require cursor.is_ready(table, past, listener, tick)
+
+  claim cursor.is_ready(table, past.followed_by(sounds), listener, tick)
+
+  history.stays_so(past, table, sounds, listener, cursor.source, tick - cursor.age(tick))
 }
 
 // A page of listeners in the history's last tick. Its robots are numbered from `first`.
@@ -195,15 +259,29 @@ spec fn Cursors.have_older_noises(self, scene: Scene) -> Bool {
   }
 }
 
-spec fn Cursors.have_delays(self, table: Paths, listeners: Bodies) -> Bool {
-  every lane in 0..listeners.count { @at(lane).has_delay(table, listeners.spots[lane]) }
+spec fn Cursors.have_routes(self, table: Paths, listeners: Bodies) -> Bool {
+  every lane in 0..listeners.count { @at(lane).has_route(table, listeners.spots[lane]) }
 }
 
-// Each delay is right, or else its link has been asked for.
+// The last noises' losses are right, in all the lanes but these.
+spec fn Cursors.have_last_losses(self, table: Paths, listeners: Bodies, stale: [Lane]) -> Bool {
+  every lane in 0..listeners.count {
+    stale.has(u8(lane)) or @at(lane).has_last_loss(table, listeners.spots[lane])
+  }
+}
+
+// Each last noise's loss is right, or else is about to be taken from the next one's link.
+spec fn Cursors.have_looked_up_last(self, table: Paths, listeners: Bodies) -> Bool {
+  every lane in 0..listeners.count {
+    @last.spots[lane] == @next.spots[lane] or @at(lane).has_last_loss(table, listeners.spots[lane])
+  }
+}
+
+// Each route is right, or else its link has been asked for.
 spec fn Cursors.have_asked(self, table: Paths, picked: [Lane], listeners: Bodies) -> Bool {
   has_asked(picked, listeners, @next, @wanted) and every lane in 0..listeners.count {
     (table.has_overflows() or @overflows[lane] == 0)
-      and (picked.has(u8(lane)) or @at(lane).has_delay(table, listeners.spots[lane]))
+      and (picked.has(u8(lane)) or @at(lane).has_route(table, listeners.spots[lane]))
   }
 }
 
@@ -218,6 +296,7 @@ spec fn Cursors.can_begin(self, table: Paths, scene: Scene, listeners: Bodies) -
   @are_placed(table, scene)
     and @have_older_noises(scene)
     and @have_asked(table, listeners.stepped.all(), listeners)
+    and @have_last_losses(table, listeners, listeners.stepped.all())
 }
 
 // Once each cursor has let one noise through or none, and has fetched the next.
@@ -228,11 +307,14 @@ spec fn Cursors.can_go_on(
   moved: Picks,
   listeners: Bodies,
 ) -> Bool {
-  @are_placed(table, scene) and @have_noises(scene) and @have_asked(table, moved.all(), listeners)
+  @are_placed(table, scene)
+    and @have_noises(scene)
+    and @have_asked(table, moved.all(), listeners)
+    and @have_last_losses(table, listeners, [])
 }
 
 // The first `count` lanes have let through one noise if it had arrived, and no ear has got more
-// than the last noise. The other lanes are as they were.
+// than is left of the last noise. The other lanes are as they were.
 spec fn Cursors.have_heard_one(
   self,
   before: Cursors,
@@ -246,10 +328,10 @@ spec fn Cursors.have_heard_one(
     was = before.at(lane)
     (left, right) = (loudest_before.left[lane], loudest_before.right[lane])
     if lane < count {
-      @at(lane) == (if before.has_arrived(lane, now) { was.passed() } else { was })
+      @at(lane) == (if before.has_arrived(lane, now) { was.passed() } else { was.held() })
         and @wanted[lane] == rings.index(@made_at[lane], @sources[lane])
-        and loudest.left[lane] <= max(left, @last.loudnesses[lane])
-        and loudest.right[lane] <= max(right, @last.loudnesses[lane])
+        and loudest.left[lane] <= max(left, @at(lane).level())
+        and loudest.right[lane] <= max(right, @at(lane).level())
     } else {
       @at(lane) == was and loudest.left[lane] == left and loudest.right[lane] == right
     }
