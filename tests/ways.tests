@@ -1,5 +1,5 @@
 // The way that an arena shows for a sound.
-import earshot { Arena, Place, Way }
+import earshot { Arena, Place, SoundPath, Way }
 import random
 import ./plain_sound { Room, Spot }
 import ./samples
@@ -34,6 +34,22 @@ test "the way from a tile to itself is that tile" {
 test "a way's losses aren't capped" {
   expect way_in("~".repeat(300), (0, 0), (299, 0))
     == way_of(List.filled_by(300, x => (x, 0)), (49, 0, 300))
+}
+
+// With rows of 399, the walls add 796 tiles, and 10 log(1 + 5 * 796) is 35.9999.
+test "a loss that's just short of a whole decibel is rounded down" {
+  (width, wall_loss) = each((399, 35), (400, 36))
+  arena = Arena.parse("{".".repeat(width)}\n{"#".repeat(width - 1)}.\n{".".repeat(width)}")
+  way = try arena.sound_way(at((0, 0)), at((0, 2)))
+  expect (way.distance_loss, way.wall_loss) == (58, wall_loss)
+  expect arena.sound_path(at((0, 0)), at((0, 2)))
+    == SoundPath { delay: width, loss: u8(58 + wall_loss) }
+}
+
+test "a loss that's just a whole decibel isn't" {
+  arena = Arena.parse(".".repeat(1001))
+  ways = [10, 100, 999, 1000].filter_map(x => arena.sound_way(at((0, 0)), at((x, 0))))
+  expect ways.map(way => way.distance_loss) == [20, 40, 59, 60]
 }
 
 // The one bare tile is at either end, so it's met both before and after 255 rugs.
