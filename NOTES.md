@@ -53,7 +53,7 @@ None.
   and is rounded up to a whole tick. Both ears get it in the same tick.
 - When robots close in, several noises can arrive in one tick, and the loudest counts. When they
   part, the newest noise is drawn out until the next one arrives, so a chirp may last longer.
-- A diagonal step counts as 1.4 tiles, and each loss is rounded down to a whole decibel.
+- A diagonal step counts as 1.4 tiles.
 - If several paths are shortest, the sound gets the fewest rugs and the least shadow of any of them.
   A rug at either end of a path counts.
 - Robots' noises don't add up. Only fans do.

@@ -129,8 +129,9 @@ the start. The least time as "it" wins.
 **Noise.** Motors make 44 dB at rest, and 2 more for each unit of each wheel's speed. A rug takes 10
 off. A chirp lasts one tick, and replaces the motors' noise if it's louder. Fans start at tick 0.
 
-**Travel.** Sound takes the shortest way round the walls, at two tiles a tick. It loses:
-- 6 dB for each doubling of the path's length, from one tile on
+**Travel.** Sound takes the shortest way round the walls, at two tiles a tick. It loses these, each
+rounded down to a whole decibel:
+- 20 log(n) dB, if the path is n tiles long, from one tile on. That's about 6 dB for each doubling.
 - 10 log(1 + 5d) dB, if walls have made the path d tiles longer
 - 1 dB for each rug tile on the path
 - 0, 2, 5, 8 or 10 dB, as it comes from 0 to 180 degrees off the way that the ear points. The ears
@@ -138,7 +139,8 @@ off. A chirp lasts one tick, and replaces the motors' noise if it's louder. Fans
 
 **Masking.** An ear's threshold is the loudest of the quiet room (20 dB), the fans added together,
 and the robot's own noise less 25 dB. The program is told the loudest sound from another robot if
-that reaches the threshold, and 0 otherwise.
+that reaches the threshold, and 0 otherwise. The fans' sum is rounded down, but one that's within
+0.001 dB of a whole number may round either way.
 
 ## Programs
 A program has up to 255 instructions of four bytes: an opcode and three operands, with 0 for any

@@ -64,7 +64,7 @@ fn Room.length(self, from: Spot, to: Spot) -> Int? { (try @journeys.get((from, t
 
 pub fn Room.delay(self, from: Spot, to: Spot) -> Int? { (try @length(from, to)).ceil_div(10) }
 
-// Powers are kept to four figures, with 1000 for 0 dB.
+// The fans' powers are kept to four figures, with 1000 for 0 dB.
 fn power(level: Int) -> Int {
   figures = (1000.0 * 10.0.pow(F64(level % 10) / 10.0)).round()
   (figures.to_int() else panic("it's below 10,000")) * 10.pow(level / 10)
@@ -83,8 +83,12 @@ pub fn Room.losses(self, from: Spot, to: Spot) -> (Int, Int, Int) {
   (length, rugs) = @journeys[(from, to)]
   (across, down) = ((from.0 - to.0).abs(), (from.1 - to.1).abs())
   direct = 7 * min(across, down) + 5 * (across - down).abs()
-  (decibels(40 * length * length), decibels(1000 * (1 + length - direct)), rugs)
+  by_distance = 20.0 * max(F64(length) / 5.0, 1.0).log10()
+  by_walls = 10.0 * F64(1 + length - direct).log10()
+  (rounded_down(by_distance), rounded_down(by_walls), rugs)
 }
+
+fn rounded_down(loss: F64) -> Int { loss.floor().to_int() else panic("a loss is finite") }
 
 pub fn Room.loss(self, from: Spot, to: Spot) -> Int {
   (distance, walls, rugs) = @losses(from, to)
