@@ -242,6 +242,10 @@ The rest is only tested, including these:
 - **The work around a game:** reading a drawing or a program's text, dividing up a batch, and
   copying ticks and tags into the results.
 
+The losses by distance and by walls are checked against exact arithmetic at every length that a
+floor can have. test/memory.stet reads drawings of many kinds, with the figures above as limits on
+memory.
+
 Generated games, studies, paths, ways and programs are compared with slow, plain versions in tests/.
 Games are compared frame by frame, and studies by every question's answer. Programs are compared
 after each of 400 ticks, by their orders, their place, their sleep, their random numbers and every

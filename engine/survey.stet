@@ -1,6 +1,6 @@
 // Finds the shortest paths from a group of tiles to all the others, with a vector lane for each
 // tile of the group.
-import ./decibels { Decibels, unit_power }
+import ./decibels { Decibels }
 import ./floor { Floor, TileId }
 
 // Lengths are in fifths of a tile, and 7 is close to 5 times the root of 2.
@@ -54,13 +54,15 @@ fn junction_at(floor: Floor, id: TileId) -> Junction {
   Junction { neighbors, x: u16(place.x), y: u16(place.y), is_rug: floor.tiles[id] is :rug }
 }
 
-// The inverse square law: 6 dB for each doubling of the distance, starting from one tile.
+// The inverse square law: 20 log of the distance in tiles, starting from one tile. In tenths of a
+// tile, the distance is whole, and comes to 20 dB more.
 pub fn spreading_loss(length: Int) -> Decibels {
-  decibels.of_power(unit_power * length * length / (straight_step * straight_step))
+  tenths = max(length, straight_step) * (10 / straight_step)
+  decibels.of_ratio(tenths * tenths) - 20
 }
 
 // As with a real noise barrier, this depends on how much longer the walls have made the path.
-pub fn detour_loss(detour: Int) -> Decibels { decibels.of_power(unit_power * (1 + detour)) }
+pub fn detour_loss(detour: Int) -> Decibels { decibels.of_ratio(1 + detour) }
 
 // A path's length times 256, plus its rugs. So the lowest is the shortest path that has the fewest
 // rugs. 255 rugs are enough to silence anything, and more aren't counted.
