@@ -146,7 +146,7 @@ fn cursors_for(
 
       // A robot can't leave its room, so a pair that has no path now never will.
       if source == listener or not table.connects(starts[listener], starts[source]) { continue }
-      proof history.is_awaited(past, table, listener, source, 0, 0)
+      proof history.first_noise_is_awaited(past, table, listener, source)
       if count == sets.size { sets.push(Cursors {}) }
       sets[count].start(table, listener - first, starts[listener], u16(source), starts[source])
       count += 1
@@ -287,10 +287,6 @@ pub fn Air.listen(
   }
 
   loudest.clear(listeners.count)
-  prove every lane in 0..listeners.count { past.accounts_for(table, first + lane, 0) } by {
-    history.silence_is_accounted_for(past, table, first + lane)
-  }
-
   for at, edit cursors in own {
     invariant scene.accounts_for(table, loudest) and at <= @moved.size
     invariant every done in 0..at { own[done].can_go_on(table, scene, @moved[done], listeners) }

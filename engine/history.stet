@@ -114,78 +114,7 @@ pub proof fn far_chirp_has_to_wait(past: History, table: Paths, here: Spot, ther
   claim every level in 13..=255 { not past.accounts_for(table, 0, level) }
 }
 
-pub proof fn silence_is_accounted_for(past: History, table: Paths, listener: Int) {
-  claim past.accounts_for(table, listener, 0)
-}
-
-pub proof fn arrival_is_accounted_for(
-  past: History,
-  table: Paths,
-  listener: Int,
-  source: Int,
-  made_at: Int,
-) {
-  require past.has_arrived(table, listener, source, made_at)
-  require past.was_awaited(table, listener, source, made_at + 1, past.ticks.size - 1)
-  claim past.accounts_for(
-    table,
-    listener,
-    past.left_of(table, listener, past.sound(made_at, source)),
-  )
-}
-
-pub proof fn quieter_is_accounted_for(
-  past: History,
-  table: Paths,
-  listener: Int,
-  level: Int,
-  a: Int,
-  b: Int,
-) {
-  require past.accounts_for(table, listener, a), past.accounts_for(table, listener, b)
-  require 0 <= level <= max(a, b)
-  claim past.accounts_for(table, listener, level)
-}
-
-pub proof fn arrives(past: History, table: Paths, listener: Int, source: Int, made_at: Int) {
-  spec now = past.ticks.size - 1
-
-  require past.has_reached(table, listener, source, made_at, now)
-  require past.was_awaited(table, listener, source, made_at, now)
-
-  claim past.has_arrived(table, listener, source, made_at)
-  claim past.was_awaited(table, listener, source, made_at + 1, now)
-}
-
-pub proof fn is_awaited(
-  past: History,
-  table: Paths,
-  listener: Int,
-  source: Int,
-  made_at: Int,
-  tick: Int,
-) {
-  require made_at >= 0, not past.has_reached(table, listener, source, made_at, tick - 1)
-  claim past.was_awaited(table, listener, source, made_at, tick)
-}
-
-// A new tick changes nothing about those before it.
-pub proof fn stays_so(
-  past: History,
-  table: Paths,
-  sounds: [Sound],
-  listener: Int,
-  source: Int,
-  made_at: Int,
-) {
-  spec later = past.followed_by(sounds)
-
-  claim if past.has_arrived(table, listener, source, made_at - 1) {
-    later.has_arrived(table, listener, source, made_at - 1)
-      and later.sound(made_at - 1, source) == past.sound(made_at - 1, source)
-  }
-
-  claim if past.was_awaited(table, listener, source, made_at, past.ticks.size) {
-    later.was_awaited(table, listener, source, made_at, past.ticks.size)
-  }
+// No noise has arrived before the game begins.
+pub proof fn first_noise_is_awaited(past: History, table: Paths, listener: Int, source: Int) {
+  claim past.was_awaited(table, listener, source, 0, 0)
 }

@@ -139,8 +139,6 @@ proof fn passes_in_time(cursor: Cursor, table: Paths, past: History, listener: I
 
   claim cursor.passed().is_placed(table, past, listener, tick)
   claim cursor.passed().age(tick) == cursor.age(tick) - 1
-
-  history.arrives(past, table, listener, cursor.source, tick - cursor.age(tick))
 }
 
 // The last noise accounts for an ear that has got no more than is left of it.
@@ -159,20 +157,6 @@ proof fn offers_in_time(
   require past.accounts_for(table, listener, before), 0 <= after <= max(before, cursor.level())
 
   claim past.accounts_for(table, listener, after)
-
-  if cursor.last.loudness == 0 {
-    history.silence_is_accounted_for(past, table, listener)
-  } else {
-    history.arrival_is_accounted_for(
-      past,
-      table,
-      listener,
-      cursor.source,
-      tick - cursor.age(tick) - 1,
-    )
-  }
-
-  history.quieter_is_accounted_for(past, table, listener, after, before, cursor.level())
 }
 
 proof fn waits_for_next_tick(cursor: Cursor, table: Paths, past: History, listener: Int) {
@@ -182,11 +166,8 @@ proof fn waits_for_next_tick(cursor: Cursor, table: Paths, past: History, listen
 
   claim cursor.is_ready(table, past, listener, tick + 1)
 
-  if cursor.is_live {
-    prove cursor.age(tick) < reach_of(table)
-    prove cursor.age(tick + 1) == cursor.age(tick) + 1
-    history.is_awaited(past, table, listener, cursor.source, tick - cursor.age(tick), tick + 1)
-  }
+  // A noise that's still on its way is young enough for its age to go up without wrapping.
+  if cursor.is_live { prove cursor.age(tick) < reach_of(table) }
 }
 
 proof fn cursor_stays_ready(
@@ -201,8 +182,6 @@ proof fn cursor_stays_ready(
   require cursor.is_ready(table, past, listener, tick)
 
   claim cursor.is_ready(table, past.followed_by(sounds), listener, tick)
-
-  history.stays_so(past, table, sounds, listener, cursor.source, tick - cursor.age(tick))
 }
 
 // A page of listeners in the history's last tick. Its robots are numbered from `first`.
