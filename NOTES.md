@@ -23,8 +23,8 @@ None.
 12. A question to a study or a replay about a robot or a tick that isn't in the game, or a tally of
     a robot with itself, is refused, and never crashes.
 13. A snooze lasts at least one tick, and never longer than the same `wait`.
-14. A game with no snooze in it plays out as it did before there were snoozes, and a league of those
-    is no slower.
+14. A game with no snooze in it plays out as it did before there were snoozes, except where a loss
+    was then 1 dB off its formula, and a league of those is no slower.
 15. An arena fits in the memory that README.md gives for it.
 
 ## Other rules that a user would notice

@@ -159,7 +159,7 @@ a later tick. At its end, it waits for one tick and starts again. Arithmetic is 
 | 14 | `snooze x y` | Sleeps as `wait x` does, but wakes early in a later tick if either ear hears y dB or more from another robot. It then goes on in that same tick, with that tick's readings. x and y are read once, and a y below 1 counts as 1. A masked noise doesn't wake it, and nor does a fan or its own noise. Don't put it on the last line, as below. |
 
 **A snooze on a program's last line never gets to read the noise that woke it.** The program's end
-takes that tick, and a chirp is over by the next. So put what reads the ears after the snooze, or
+takes that tick, and the ears have new readings in the next. So read the ears after the snooze, or
 follow it with a `jump`. This program answers a chirp of 60 dB or more, as loudly as its left ear
 heard it:
 
