@@ -139,8 +139,13 @@ rounded down to a whole decibel:
 
 **Masking.** An ear's threshold is the loudest of the quiet room (20 dB), the fans added together,
 and the robot's own noise less 25 dB. The program is told the loudest sound from another robot if
-that reaches the threshold, and 0 otherwise. The fans' sum is rounded down, but one that's within
-0.001 dB of a whole number may round either way.
+that's at the threshold or above it, and 0 otherwise. Robots' noises don't add up, and however loud
+one is, it raises no other robot's threshold. It only drowns the quieter ones, which neither the
+program nor the replay gets.
+
+The fans are one hum, and a program may read its threshold, so even a fan that's below the threshold
+can show in it. The fans' sum is rounded down, but one that's within 0.001 dB of a whole number may
+round either way.
 
 ## Programs
 A program has up to 255 instructions of four bytes: an opcode and three operands, with 0 for any
