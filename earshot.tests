@@ -1,16 +1,11 @@
-const still = ""
-const forward = "set left_wheel 7\nset right_wheel 7"
-
-fn robot(source: Str, x: Int, y: Int, heading: Direction = :east) -> Robot {
-  Robot { program: Program.load(assemble(source)), place: Place { x, y }, heading }
-}
+import ./tests/helpers { forward, robot }
 
 fn tags_in(drawing: Str, robots: [Robot], ticks: Size) -> List<Tag> {
   play(Arena.parse(drawing), Game { robots, ticks, freeze_ticks: 10 }).tags
 }
 
 test "the robot that's it waits, and then drives into another and tags it" {
-  robots = [robot(forward, 0, 0), robot(still, 8, 0)]
+  robots = [robot(0, 0, forward, :east), robot(8, 0, heading: :east)]
   outcome = play(Arena.parse("........."), Game { robots, ticks: 70 })
 
   // It's frozen for ticks 0 to 39, and seven steps take 20 more.
@@ -19,29 +14,30 @@ test "the robot that's it waits, and then drives into another and tags it" {
 }
 
 test "a tagged robot can't tag back until it has thawed" {
-  tags = tags_in("..", [robot(still, 0, 0), robot(still, 1, 0)], 40)
+  tags = tags_in("..", [robot(0, 0, heading: :east), robot(1, 0, heading: :east)], 40)
   expect tags.map(tag => (tag.tick, tag.tagged)) == [(10, 1), (21, 0), (32, 1)]
 }
 
 test "there's no tag through a wall" {
-  expect tags_in(".#.", [robot(forward, 0, 0), robot(forward, 2, 0, :west)], 50).is_empty()
-  expect tags_in(".#\n#.", [robot(forward, 0, 0, :south_east), robot(still, 1, 1)], 50).is_empty()
+  expect tags_in(".#.", [robot(0, 0, forward, :east), robot(2, 0, forward, :west)], 50).is_empty()
+  expect tags_in(".#\n#.", [robot(0, 0, forward, :south_east), robot(1, 1, heading: :east)], 50)
+    .is_empty()
 }
 
 test "a program acts on a sound, unless a fan masks it" {
-  listener = robot("wait 10\nif_equal left_ear 0 end\n{forward}\nend:", 1, 0)
-  robots = [listener, robot(still, 5, 0)]
+  listener = robot(1, 0, "wait 10\nif_equal left_ear 0 end\n{forward}\nend:", :east)
+  robots = [listener, robot(5, 0, heading: :east)]
   expect tags_in("......", robots, 50).size > 0
   expect tags_in("6.....", robots, 50).is_empty()
 }
 
 test "a game with a bad start is refused" {
   arena = Arena.parse("..#")
-  first = robot(still, 0, 0)
+  first = robot(0, 0, heading: :east)
   expect play(arena, Game { robots: [], ticks: 1 }) fails :first_it_is_missing
   expect play(arena, Game { robots: [first], ticks: 1, first_it: 1 }) fails :first_it_is_missing
   expect play(arena, Game { robots: [first, first], ticks: 1 }) fails :tile_is_taken(1)
-  outside = robot(still, each(2, 3, -1, Int.max_value(), Int.min_value()), 0)
+  outside = robot(each(2, 3, -1, Int.max_value(), Int.min_value()), 0, heading: :east)
   expect play(arena, Game { robots: [first, outside], ticks: 1 }) fails :not_on_floor(1)
 }
 
@@ -58,7 +54,7 @@ fn replay_of(drawing: Str, robots: [Robot], ticks: Size) -> Replay {
 
 test "a replay has the game's outcome, and each robot's frame for each tick" {
   arena = Arena.parse(".....")
-  game = Game { robots: [robot(forward, 0, 0), robot(still, 4, 0)], ticks: 60 }
+  game = Game { robots: [robot(0, 0, forward, :east), robot(4, 0, heading: :east)], ticks: 60 }
   played = record(arena, game)
   expect played.outcome == play(arena, game) and played.frames.size == 120
   [tag] = played.outcome.tags else panic("there's one tag")
@@ -71,7 +67,7 @@ test "a replay has the game's outcome, and each robot's frame for each tick" {
 const chirp_once = "set chirp 90\nrest: wait 127\njump rest"
 
 test "a chirp takes time to round a corner" {
-  robots = [robot(chirp_once, 0, 0), robot(still, 2, 0, :south)]
+  robots = [robot(0, 0, chirp_once, :east), robot(2, 0, heading: :south)]
   open = replay_of("...\n".repeat(6), robots, 20).of(1)
   expect open.find_where(frame => frame.right.heard() > 44) == 1 + 1
 
@@ -83,10 +79,10 @@ test "a chirp takes time to round a corner" {
 }
 
 test "a robot's own motors mask what it would hear at rest" {
-  other = robot(still, 4, 0)
-  resting = replay_of(".....", [other, robot(still, 0, 0)], 5).at(4)[1].left
+  other = robot(4, 0, heading: :east)
+  resting = replay_of(".....", [other, robot(0, 0, heading: :east)], 5).at(4)[1].left
   expect resting == Hearing { arrived: 30, threshold: 20 } and resting.heard() == 30
-  driving = replay_of(".....", [other, robot(forward, 0, 0)], 5).at(4)[1].left
+  driving = replay_of(".....", [other, robot(0, 0, forward, :east)], 5).at(4)[1].left
   expect driving.is_masked() and driving.threshold == 47 and driving.heard() == 0
 }
 
@@ -95,9 +91,9 @@ const echo = "add chirp left_ear right_ear\nadd chirp chirp 45"
 
 test "a masked chirp changes nothing that the listener does" {
   drawing = "7" + ".".repeat(20)
-  listener = robot(echo, 0, 0)
-  noises = [still, chirp_once, "set chirp 100"].map(source => {
-    replay_of(drawing, [listener, robot(source, 20, 0)], 30).of(0).map(frame => frame.noise)
+  listener = robot(0, 0, echo, :east)
+  noises = ["", chirp_once, "set chirp 100"].map(source => {
+    replay_of(drawing, [listener, robot(20, 0, source, :east)], 30).of(0).map(frame => frame.noise)
   })
 
   // These arrive at 16, 62 and 72 dB, against the fan's 70.
@@ -107,15 +103,15 @@ test "a masked chirp changes nothing that the listener does" {
 test "a sleeping program misses a chirp for good, though the replay shows it" {
   // The chirp arrives in tick 2, and the listener sleeps from tick 0 until it wakes.
   wakes_at = each(2, 3)
-  listener = robot("wait {wakes_at}\ntop: set chirp left_ear\nwait 1\njump top", 0, 0, :south_east)
-  frames = replay_of("...", [listener, robot(chirp_once, 2, 0)], 10).of(0)
+  listener = robot(0, 0, "wait {wakes_at}\ntop: set chirp left_ear\nwait 1\njump top", :south_east)
+  frames = replay_of("...", [listener, robot(2, 0, chirp_once, :east)], 10).of(0)
   expect frames[2].left.heard() == 84
   expect frames.map(frame => frame.noise).max() == u8(if wakes_at == 2 { 84 } else { 44 })
 }
 
 test "a fan that's below the threshold still shows in it" {
   thresholds = ["4..", "4.3"].map(drawing => {
-    replay_of(drawing, [robot(still, 1, 0, :north)], 5).at(4)[0].right.threshold
+    replay_of(drawing, [robot(1, 0)], 5).at(4)[0].right.threshold
   })
 
   expect thresholds == [32, 33]
@@ -124,7 +120,7 @@ test "a fan that's below the threshold still shows in it" {
 test "a batch gives each game's own result, in order" {
   arena = Arena.parse("......\n......")
   restless = "random left_wheel 8\nrandom right_wheel 8\nwait 5"
-  robots = [robot(restless, 0, 0), robot(restless, 3, 1)]
+  robots = [robot(0, 0, restless, :east), robot(3, 1, restless, :east)]
   batch = List.filled_by(6, seed => Game { robots, ticks: 200, seed })
   replays = record_all(arena, batch)
   expect replays == batch.map(game => record(arena, game)) and replays[0] != replays[1]
@@ -134,7 +130,7 @@ test "a batch gives each game's own result, in order" {
 
 test "a batch names its first bad game" {
   arena = Arena.parse(".#")
-  batch = [0, 1, 1].map(x => Game { robots: [robot(still, x, 0)], ticks: 1 })
+  batch = [0, 1, 1].map(x => Game { robots: [robot(x, 0, heading: :east)], ticks: 1 })
   expect play_all(arena, batch) fails BatchError { game: 1, error: :not_on_floor(0) }
   _ = record_all(arena, batch) catch error {
     expect "{error}" == "game 1: robot 0 starts in a wall, or outside the arena"

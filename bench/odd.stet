@@ -1,6 +1,7 @@
 // Times inputs that are unlike the league's: tiny ones, single games, and extreme shapes.
 import earshot { Arena, Game, Place, Program, Robot }
 import ../demo/classroom { Player }
+import ../tests/helpers { robot }
 
 fn timed<E>(job: Str, repeats: Int, work: fn() -> Int fails E) fails E {
   start = Clock.monotonic()
@@ -8,10 +9,6 @@ fn timed<E>(job: Str, repeats: Int, work: fn() -> Int fails E) fails E {
   for _ in 0..repeats { answer = work() }
   Console.print("{job}: {answer}")
   Log.line("  {(Clock.monotonic() - start) / repeats}")
-}
-
-fn robot(source: Str, x: Int, y: Int) -> Robot {
-  Robot { program: Program.load(earshot.assemble(source)), place: Place { x, y } }
 }
 
 fn score(arena: Arena, game: Game) -> Int { earshot.play(arena, game).ticks_as_it[0] }
@@ -30,7 +27,7 @@ fn main() {
   timed("record one game of 4", 1000, () => earshot.record(room, game).frames.size)
 
   spinner = "top: add a a 1\nmul b a a\nif_less b 99 top\nset left_wheel b\njump top"
-  spinners = Game { robots: List.filled_by(4, at => robot(spinner, 2 + at, 1)), ticks: 1000 }
+  spinners = Game { robots: List.filled_by(4, at => robot(2 + at, 1, spinner)), ticks: 1000 }
   busy = List.filled(512, spinners)
   timed("play 512 games that never wait", 1, () => earshot.play_all(room, busy).size)
 

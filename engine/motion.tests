@@ -1,8 +1,7 @@
 import random
+import ../tests/helpers { at }
 import ./seats { Seat }
 import ./traffic { Traffic }
-
-fn at(x: Int, y: Int) -> Place { Place { x, y } }
 
 // Some robots on a floor, with nothing but their bodies.
 data Yard { floor: Floor, squares: List<Square>, traffic: Traffic, pages: List<Bodies> }

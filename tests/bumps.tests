@@ -1,17 +1,15 @@
 // Who bumps and who gets through, where robots meet beside walls.
-import earshot { Arena, Direction, Game, Place, Program, Replay, Robot, Tag }
-
-fn at(x: Int, y: Int) -> Place { Place { x, y } }
+import earshot { Arena, Direction, Game, Place, Replay, Robot, Tag }
+import ./helpers { at, robot }
 
 // At 7 diagonally or 5 straight, it tries a step at ticks 4, 8, 12 and so on.
-fn driver(place: Place, heading: Direction, speed: Int, then: Str = "") -> Robot {
-  source = "set left_wheel {speed}\nset right_wheel {speed}\n{then}"
-  Robot { program: Program.load(earshot.assemble(source)), place, heading }
+fn driver(x: Int, y: Int, heading: Direction, speed: Int, then: Str = "") -> Robot {
+  robot(x, y, "set left_wheel {speed}\nset right_wheel {speed}\n{then}", heading)
 }
 
 // These two both drive at the tile (1, 1).
 fn rivals(then: Str = "") -> List<Robot> {
-  [driver(at(0, 0), :south_east, 7, then), driver(at(2, 1), :west, 5, then)]
+  [driver(0, 0, :south_east, 7, then), driver(2, 1, :west, 5, then)]
 }
 
 // Also checks that two or three robots do the same in every order, alone and in a batch.
@@ -69,27 +67,26 @@ test "a robot that a wall's corner stops feels a bump, and the one that gets the
 }
 
 test "a robot that backs into a wall's corner keeps nobody off a tile" {
-  robots = [driver(at(0, 0), :north_west, -7), driver(at(1, 2), :north, 5)]
+  robots = [driver(0, 0, :north_west, -7), driver(1, 2, :north, 5)]
   replay = replay_of("..\n#.\n..", robots, 8)
   expect trail(replay, 0) == [(0, at(0, 0))]
   expect trail(replay, 1) == [(0, at(1, 2)), (4, at(1, 1))]
 }
 
 test "a robot behind a wall can't hold off the one that's it" {
-  still = Robot { program: Program.load([]), place: at(0, 1) }
-  outcome = replay_of(".#.\n...", rivals() + [still], 5, first_it: 1).outcome
+  outcome = replay_of(".#.\n...", rivals() + [robot(0, 1)], 5, first_it: 1).outcome
   expect outcome.tags == [Tag { tick: 4, tagger: 1, tagged: 2, place: at(0, 1) }]
   expect outcome.ticks_as_it == [0, 4, 1]
 }
 
 test "a robot that a wall stops still has its own tile" {
-  expect_nobody_to_move(".#\n..", [driver(at(0, 0), :south_east, 7), driver(at(0, 1), :north, 5)])
+  expect_nobody_to_move(".#\n..", [driver(0, 0, :south_east, 7), driver(0, 1, :north, 5)])
 }
 
 test "two robots that want a tile both bump, though a wall stops a third" {
-  expect_nobody_to_move(".#.\n...\n#.#", rivals() + [driver(at(1, 2), :north, 5)])
+  expect_nobody_to_move(".#.\n...\n#.#", rivals() + [driver(1, 2, :north, 5)])
 }
 
 test "a robot that another robot stops still wants its tile" {
-  expect_nobody_to_move("...\n...", rivals() + [driver(at(1, 0), :south_west, 7)])
+  expect_nobody_to_move("...\n...", rivals() + [driver(1, 0, :south_west, 7)])
 }

@@ -1,6 +1,7 @@
 // The first rule, tried on replays: no sound arrives before its path's delay has passed.
-import earshot { Arena, Frame, Game, Place, Program, Replay, Robot }
+import earshot { Arena, Frame, Game, Place, Replay }
 import random { Rng }
+import ./helpers { robot }
 import ./plain_sound { Room, Spot }
 import ./samples
 
@@ -68,12 +69,7 @@ test "whatever reaches an ear has had time to come round the walls" (seed: Int) 
 test "a chirp from just behind a wall takes as long as the way round it" {
   set_time_limit(120s)
   width = each(2, 30, 255, 256, 257)
-  chirper = Program.load(earshot.assemble("set chirp 100\nrest: wait 127\njump rest"))
-  robots = [
-    Robot { program: Program.load([]), place: Place { x: 0, y: 0 }, heading: :east },
-    Robot { program: chirper, place: Place { x: 0, y: 2 } },
-  ]
-
+  robots = [robot(0, 0, heading: :east), robot(0, 2, "set chirp 100\nrest: wait 127\njump rest")]
   frames = earshot.record(Arena.parse(winding(width, 2)), Game { robots, ticks: width + 9 }).of(0)
   loudest = frames.map(frame => frame.left.arrived).max() else 0
   expect loudest > 0 and frames.find_where(frame => frame.left.arrived == loudest) == 1 + width
@@ -82,12 +78,7 @@ test "a chirp from just behind a wall takes as long as the way round it" {
 
 // The motors' 44 dB and the chirp's 70 each lose 32 dB on the way, and 2 to the ear's shadow.
 test "a far chirp takes just as long when the motors are already being heard" {
-  chirper = Program.load(earshot.assemble("wait 29\nset chirp 70\nwait 100"))
-  robots = [
-    Robot { program: Program.load([]), place: Place { x: 0, y: 0 }, heading: :east },
-    Robot { program: chirper, place: Place { x: 40, y: 0 } },
-  ]
-
+  robots = [robot(0, 0, heading: :east), robot(40, 0, "wait 29\nset chirp 70\nwait 100")]
   frames = earshot.record(Arena.parse(".".repeat(41)), Game { robots, ticks: 55 }).of(0)
   for tick, frame in frames {
     level = if tick < 20 { 0 } else if tick == 50 { 36 } else { 10 }

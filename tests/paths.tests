@@ -1,14 +1,14 @@
-import earshot { Arena, Place }
+import earshot { Arena }
 import random
 import ./plain_sound { Room }
-import ./samples
+import ./samples { place_of }
 
 fn expect_plain_paths(drawing: Str) {
   arena = Arena.parse(drawing)
   room = Room.new(drawing)
   for from, _ in room.symbols {
     for to, _ in room.symbols {
-      found = arena.sound_path(Place { x: from.0, y: from.1 }, Place { x: to.0, y: to.1 })
+      found = arena.sound_path(place_of(from), place_of(to))
       expect found?.delay == room.delay(from, to)
       if found is some(path) { expect path.loss == room.loss(from, to) }
     }

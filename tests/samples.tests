@@ -36,6 +36,8 @@ pub fn drawing_of(edit rng: Rng, width: Int, height: Int, walls: Int) -> Text {
   drawing
 }
 
+pub fn place_of(spot: Spot) -> Place { Place { x: spot.0, y: spot.1 } }
+
 pub data Entrant { bytes: List<u8>, spot: Spot, heading: Int }
 
 pub data Sample {
@@ -50,7 +52,7 @@ pub data Sample {
 pub fn Sample.game(self) -> Game {
   robots = @entrants.map(entrant => Robot {
     program: Program.load(entrant.bytes),
-    place: Place { x: entrant.spot.0, y: entrant.spot.1 },
+    place: place_of(entrant.spot),
     heading: Direction.all[entrant.heading],
   })
 

@@ -1,22 +1,14 @@
 // What ends a snooze, and when, in some small games.
-import earshot {
-  Arena, AssemblyError, Direction, Fate, Game, Place, Program, ProgramError, Robot, Study,
-}
-
-const forward = "set left_wheel 7\nset right_wheel 7"
-
-// All of these games are on one row.
-fn robot(x: Int, source: Str = "", heading: Direction = :north) -> Robot {
-  Robot { program: Program.load(earshot.assemble(source)), place: Place { x, y: 0 }, heading }
-}
+import earshot { Arena, AssemblyError, Direction, Fate, Game, Program, ProgramError, Robot, Study }
+import ./helpers { forward, robot }
 
 // After its own lines, it answers with a chirp of 70 dB.
 fn sleeper(lines: Str, x: Int = 0, heading: Direction = :east) -> Robot {
-  robot(x, "{lines}\nset chirp 70\nwait 100", heading)
+  robot(x, 0, "{lines}\nset chirp 70\nwait 100", heading)
 }
 
 // Its chirp reaches the sleeper in tick 6.
-fn chirper() -> Robot { robot(4, "wait 3\nset chirp 80\nwait 100") }
+fn chirper() -> Robot { robot(4, 0, "wait 3\nset chirp 80\nwait 100") }
 
 fn study_of(arena: read Arena, first: Robot, second: Robot, ticks: Size = 12) -> Study {
   from arena
@@ -59,32 +51,32 @@ test "it takes y dB or more, at either ear" {
 
 test "a snooze that nothing ends lasts for its ticks, and at least one" {
   arena = Arena.parse(".....")
-  long = study_of(arena, sleeper("snooze 4 60"), robot(4))
+  long = study_of(arena, sleeper("snooze 4 60"), robot(4, 0))
   expect ticks_asleep(long) == [1, 2, 3] and answers_at(long) == 5
 
-  short = study_of(arena, sleeper("snooze -3 60"), robot(4))
+  short = study_of(arena, sleeper("snooze -3 60"), robot(4, 0))
   expect ticks_asleep(short).is_empty() and answers_at(short) == 2
 }
 
 test "a wait isn't ended early, even straight after a snooze" {
   arena = Arena.parse(".....")
-  study = study_of(arena, sleeper("snooze 100 60\nwait 5"), robot(4, "set chirp 80"))
+  study = study_of(arena, sleeper("snooze 100 60\nwait 5"), robot(4, 0, "set chirp 80"))
   expect ticks_asleep(study) == [1, 2, 4, 5, 6, 7] and answers_at(study) == 9
 
   // This snooze has run out before the first chirp comes.
-  later = study_of(arena, sleeper("snooze 2 60\nwait 5"), robot(4, "set chirp 80"))
+  later = study_of(arena, sleeper("snooze 2 60\nwait 5"), robot(4, 0, "set chirp 80"))
   expect ticks_asleep(later) == [1, 3, 4, 5, 6] and answers_at(later) == 8
 }
 
 test "motors end a snooze too, but not in the tick in which it began" {
   arena = Arena.parse(".....")
-  study = study_of(arena, sleeper("wait 2\nsnooze 100 30"), robot(4))
+  study = study_of(arena, sleeper("wait 2\nsnooze 100 30"), robot(4, 0))
   expect at_ears(study, 2) == [(30, :heard), (30, :heard)] and answers_at(study) == 4
 }
 
 test "so does a noise that's drawn out" {
   arena = Arena.parse("............")
-  study = study_of(arena, sleeper("wait 4\nsnooze 100 58"), robot(4, forward, :east))
+  study = study_of(arena, sleeper("wait 4\nsnooze 100 58"), robot(4, 0, forward, :east))
   expect study.reception(0, 5).noises.map(noise => noise.is_drawn_out) == [true]
   expect answers_at(study) == 6
 }
@@ -92,14 +84,14 @@ test "so does a noise that's drawn out" {
 // Robot 0 is "it", so its wheels are locked for the first 40 ticks.
 test "the wheels keep turning through a snooze" {
   arena = Arena.parse(".....#.")
-  snoozing = study_of(arena, sleeper("{forward}\nsnooze 100 1"), robot(6), 50)
-  waiting = study_of(arena, sleeper("{forward}\nwait 100"), robot(6), 50)
+  snoozing = study_of(arena, sleeper("{forward}\nsnooze 100 1"), robot(6, 0), 50)
+  waiting = study_of(arena, sleeper("{forward}\nwait 100"), robot(6, 0), 50)
   expect snoozing.replay == waiting.replay and snoozing.replay.at(49)[0].x == 3
 }
 
 test "a snooze reads its level once" {
   arena = Arena.parse(".....")
-  late = robot(4, "wait 57\nset chirp 64\nwait 100")
+  late = robot(4, 0, "wait 57\nset chirp 64\nwait 100")
   study = study_of(arena, sleeper("wait 40\nsnooze 100 clock"), late, 64)
   expect at_ears(study, 60) == [(50, :heard), (50, :heard)] and answers_at(study) == 61
 }
@@ -107,14 +99,14 @@ test "a snooze reads its level once" {
 test "silence doesn't end a snooze, and nor does a fan or the robot's own noise" {
   arena = Arena.parse("9.#.")
   lines = "set chirp 90\nsnooze 6 {each(0, -100, 1)}"
-  study = study_of(arena, sleeper(lines, 1, :north), robot(3, "set chirp 100"))
+  study = study_of(arena, sleeper(lines, 1, :north), robot(3, 0, "set chirp 100"))
   expect ticks_asleep(study) == [1, 2, 3, 4, 5] and answers_at(study) == 7
 }
 
 test "a level below 1 counts as 1" {
   arena = Arena.parse(".....")
   lines = each("snooze 100 0", "snooze 100 -100", "random a 9\nsub a a 50\nsnooze 100 a")
-  expect answers_at(study_of(arena, sleeper(lines), robot(4))) == 3
+  expect answers_at(study_of(arena, sleeper(lines), robot(4, 0))) == 3
 }
 
 test "a masked noise doesn't end a snooze, however far above y it is" {
@@ -124,7 +116,7 @@ test "a masked noise doesn't end a snooze, however far above y it is" {
   expect answers_at(fanned) is none
 
   // Its own chirp, in tick 2, hides the first of the motors' noises.
-  chirping = study_of(plain, sleeper("wait 1\nset chirp 90\nsnooze 100 1"), robot(4))
+  chirping = study_of(plain, sleeper("wait 1\nset chirp 90\nsnooze 100 1"), robot(4, 0))
   expect at_ears(chirping, 2) == [(30, :masked(:own_noise)), (30, :masked(:own_noise))]
   expect answers_at(chirping) == 4
 }
@@ -132,7 +124,7 @@ test "a masked noise doesn't end a snooze, however far above y it is" {
 test "a woken program has that tick's readings, and 32 instructions" {
   arena = Arena.parse(".....")
   echo = "snooze 100 60\n{"add a a 1\n".repeat(30)}add b left_ear clock\nset chirp b\nset chirp 99"
-  frames = study_of(arena, robot(0, echo, :east), chirper()).replay.of(0)
+  frames = study_of(arena, robot(0, 0, echo, :east), chirper()).replay.of(0)
   expect frames[6..9].map(frame => frame.noise) == [44, 66 + 6, 99]
 }
 
@@ -140,7 +132,7 @@ test "a woken program has that tick's readings, and 32 instructions" {
 fn echoes(source: Str) -> List<(Int, Int)> {
   arena = Arena.parse(".....")
   var found = List<(Int, Int)>()
-  for tick, frame in study_of(arena, robot(0, source, :east), chirper()).replay.of(0) {
+  for tick, frame in study_of(arena, robot(0, 0, source, :east), chirper()).replay.of(0) {
     if frame.noise != 44 { found.push((tick, frame.noise)) }
   }
 

@@ -1,17 +1,9 @@
 // What a study says of some small games.
 import earshot {
   Arena, Arrival, Delivery, Direction, EarTally, FanAtEar, FanSound, Fate, Game, Masker, Noise,
-  NoiseAtEar, Place, Program, QuestionError, Robot, Study, Tally, Threshold,
+  NoiseAtEar, QuestionError, Study, Tally, Threshold,
 }
-
-const forward = "set left_wheel 7\nset right_wheel 7"
-
-// All of these games are on one row.
-fn robot(x: Int, source: Str = "", heading: Direction = :north) -> Robot {
-  Robot { program: Program.load(earshot.assemble(source)), place: at(x), heading }
-}
-
-fn at(x: Int) -> Place { Place { x, y: 0 } }
+import ./helpers { at, forward, robot }
 
 fn ticks_asleep(study: Study, robot: Int) -> List<Int> {
   ticks = List.filled_by(study.replay.of(robot).size, tick => tick)
@@ -35,7 +27,7 @@ fn both_ears(tally: EarTally) -> Tally { Tally { left: tally, right: tally } }
 
 test "a chirp drowns a robot's motors" {
   arena = Arena.parse(".........")
-  robots = [robot(4), robot(0, "set chirp 80\nwait 100"), robot(8)]
+  robots = [robot(4, 0), robot(0, 0, "set chirp 80\nwait 100"), robot(8, 0)]
   study = earshot.study(arena, Game { robots, ticks: 6 })
 
   quiet = study.reception(0, 1)
@@ -44,7 +36,7 @@ test "a chirp drowns a robot's motors" {
 
   [chirp, motors] = study.reception(0, 3).noises else panic("there are two noises")
   expect chirp == Arrival {
-    noise: Noise { robot: 1, tick: 1, place: at(0), loudness: 80, is_chirp: true },
+    noise: Noise { robot: 1, tick: 1, place: at(0, 0), loudness: 80, is_chirp: true },
     is_drawn_out: false,
     delay: 2,
     loss: 12,
@@ -52,7 +44,7 @@ test "a chirp drowns a robot's motors" {
     right: NoiseAtEar { shadow: 8, level: 60, fate: :heard },
   }
 
-  expect motors.noise == Noise { robot: 2, tick: 1, place: at(8), loudness: 44, is_chirp: false }
+  expect motors.noise == Noise { robot: 2, tick: 1, place: at(8, 0), loudness: 44, is_chirp: false }
   expect levels(motors) == (24, 30) and at_both(motors, :drowned)
 
   [near, far] = study.deliveries(1, 1) else panic("there are two other robots")
@@ -69,7 +61,7 @@ test "a chirp drowns a robot's motors" {
 
 test "a sleeping program misses chirps" {
   arena = Arena.parse(".....")
-  robots = [robot(0, "wait 3", :east), robot(4, "set chirp 80")]
+  robots = [robot(0, 0, "wait 3", :east), robot(4, 0, "set chirp 80")]
   study = earshot.study(arena, Game { robots, ticks: 9 })
   expect ticks_asleep(study, 0) == [1, 2, 5, 6]
   for tick in 3..9 {
@@ -86,26 +78,26 @@ test "a program with no long wait is never asleep" {
   arena = Arena.parse("..")
   source =
     each("", "wait 1", "wait 0", "wait -5", "wait a", "top: jump top", "top: wait 1\njump top")
-  study = earshot.study(arena, Game { robots: [robot(0, source)], ticks: 9 })
+  study = earshot.study(arena, Game { robots: [robot(0, 0, source)], ticks: 9 })
   expect ticks_asleep(study, 0).is_empty()
 }
 
 test "a fan masks a robot's motors once its own sound has come" {
   arena = Arena.parse("..........6")
-  study = earshot.study(arena, Game { robots: [robot(4), robot(0)], ticks: 6 })
+  study = earshot.study(arena, Game { robots: [robot(4, 0), robot(0, 0)], ticks: 6 })
   expect study.reception(0, 2).fans.is_empty()
   expect levels(only_noise(study, 2)) == (30, 24) and at_both(only_noise(study, 2), :heard)
 
   (left, right) = (FanAtEar { shadow: 8, level: 37 }, FanAtEar { shadow: 2, level: 43 })
   expect study.reception(0, 3).fans
-    == [FanSound { place: at(10), loudness: 60, delay: 3, loss: 15, left, right }]
+    == [FanSound { place: at(10, 0), loudness: 60, delay: 3, loss: 15, left, right }]
   expect at_both(only_noise(study, 3), :masked(:fans))
   expect study.tally(0, 1) == both_ears(EarTally { heard: 1, masked_by_fans: 3, on_their_way: 2 })
 }
 
 test "fans are listed in reading order, even a faded one, but none that has no path" {
   arena = Arena.parse("5...1#9\n7....##")
-  study = earshot.study(arena, Game { robots: [robot(0)], ticks: 3 })
+  study = earshot.study(arena, Game { robots: [robot(0, 0)], ticks: 3 })
   expect study.reception(0, 0).fans.map(fan => (fan.delay, fan.left.level)) == [(0, 50)]
   expect study.reception(0, 2).fans.map(fan => (fan.loudness, fan.left.level))
     == [(50, 50), (10, 0), (70, 62)]
@@ -114,7 +106,7 @@ test "fans are listed in reading order, even a faded one, but none that has no p
 test "a robot's own chirp masks what it would hear" {
   arena = Arena.parse(".....")
   source = "wait 1\nset chirp 55\nwait 1\nset chirp 56\nwait 1\nset chirp 45\nwait 100"
-  study = earshot.study(arena, Game { robots: [robot(0, source, :east), robot(4)], ticks: 5 })
+  study = earshot.study(arena, Game { robots: [robot(0, 0, source, :east), robot(4, 0)], ticks: 5 })
   thresholds = [2, 3, 4].map(tick => study.reception(0, tick).left)
   expect thresholds.map(threshold => threshold.own_noise) == [30, 31, 20]
   expect thresholds.map(threshold => threshold.masker()) == [:own_noise, :own_noise, :room]
@@ -125,19 +117,19 @@ test "a robot's own chirp masks what it would hear" {
 
 test "as a robot closes in, one of its noises drowns another" {
   arena = Arena.parse("............")
-  robots = [robot(0, heading: :east), robot(7, forward, :west)]
+  robots = [robot(0, 0, heading: :east), robot(7, 0, forward, :west)]
   study = earshot.study(arena, Game { robots, ticks: 12 })
   [older, newer] = study.reception(0, 6).noises else panic("there are two noises")
-  expect older.noise == Noise { robot: 1, tick: 2, place: at(7), loudness: 72, is_chirp: false }
+  expect older.noise == Noise { robot: 1, tick: 2, place: at(7, 0), loudness: 72, is_chirp: false }
   expect older.delay == 4 and levels(older) == (54, 54) and at_both(older, :drowned)
-  expect newer.noise == Noise { robot: 1, tick: 3, place: at(6), loudness: 72, is_chirp: false }
+  expect newer.noise == Noise { robot: 1, tick: 3, place: at(6, 0), loudness: 72, is_chirp: false }
   expect newer.delay == 3 and levels(newer) == (55, 55) and at_both(newer, :heard)
   expect study.tally(0, 1) == both_ears(EarTally { heard: 8, drowned: 2, on_their_way: 2 })
 }
 
 test "as a robot drives away, its noise is drawn out" {
   arena = Arena.parse("............")
-  robots = [robot(0, heading: :east), robot(4, forward, :east)]
+  robots = [robot(0, 0, heading: :east), robot(4, 0, forward, :east)]
   study = earshot.study(arena, Game { robots, ticks: 8 })
   first = only_noise(study, 4)
   expect first.noise.tick == 2 and not first.is_drawn_out
@@ -149,7 +141,7 @@ test "as a robot drives away, its noise is drawn out" {
 
 test "a noise that's slept through is tallied as missed, though it's then heard drawn out" {
   arena = Arena.parse("............")
-  robots = [robot(0, "wait 5", :east), robot(4, forward, :east)]
+  robots = [robot(0, 0, "wait 5", :east), robot(4, 0, forward, :east)]
   study = earshot.study(arena, Game { robots, ticks: 6 })
   expect at_both(only_noise(study, 4), :missed)
   expect only_noise(study, 5).is_drawn_out and at_both(only_noise(study, 5), :heard)
@@ -158,7 +150,7 @@ test "a noise that's slept through is tallied as missed, though it's then heard 
 
 test "rugs fade a robot's motors but not its chirp, and a wall stops both" {
   arena = Arena.parse(".{"~".repeat(20)}.#.")
-  robots = [robot(0, heading: :east), robot(21, "set chirp 100\nwait 100"), robot(23)]
+  robots = [robot(0, 0, heading: :east), robot(21, 0, "set chirp 100\nwait 100"), robot(23, 0)]
   study = earshot.study(arena, Game { robots, ticks: 13 })
   (motors, chirp) = (only_noise(study, 11), only_noise(study, 12))
   expect motors.noise.tick == 0 and motors.loss == 46 and at_both(motors, :faded)
@@ -176,7 +168,7 @@ test "rugs fade a robot's motors but not its chirp, and a wall stops both" {
 
 test "equal noises don't drown each other" {
   arena = Arena.parse("...")
-  robots = [robot(1), robot(0, "set chirp 80"), robot(2, "set chirp 86")]
+  robots = [robot(1, 0), robot(0, 0, "set chirp 80"), robot(2, 0, "set chirp 86")]
   study = earshot.study(arena, Game { robots, ticks: 3 })
   noises = study.reception(0, 2).noises
   expect noises.map(each => (each.left.level, each.left.fate)) == [(78, :heard), (78, :heard)]
@@ -186,7 +178,8 @@ test "equal noises don't drown each other" {
 // Whether robot 1's noise of tick 1 is a chirp. If it's "it", it's frozen.
 fn is_chirp(drawing: Str, source: Str, first_it: Size) -> Bool {
   arena = Arena.parse(drawing)
-  study = earshot.study(arena, Game { robots: [robot(0), robot(1, source)], ticks: 3, first_it })
+  study =
+    earshot.study(arena, Game { robots: [robot(0, 0), robot(1, 0, source)], ticks: 3, first_it })
   only_noise(study, 2).noise.is_chirp
 }
 
@@ -213,14 +206,14 @@ test masker_of {
 test "a study fails on the same bad starts as recording" {
   arena = Arena.parse("..#")
   expect earshot.study(arena, Game { robots: [], ticks: 1 }) fails :first_it_is_missing
-  expect earshot.study(arena, Game { robots: [robot(2)], ticks: 1 }) fails :not_on_floor(0)
-  twins = [robot(0), robot(0)]
+  expect earshot.study(arena, Game { robots: [robot(2, 0)], ticks: 1 }) fails :not_on_floor(0)
+  twins = [robot(0, 0), robot(0, 0)]
   expect earshot.study(arena, Game { robots: twins, ticks: 1 }) fails :tile_is_taken(1)
 }
 
 test "a question about a robot or a tick that isn't in the game is refused" {
   arena = Arena.parse("...")
-  study = earshot.study(arena, Game { robots: [robot(0), robot(2)], ticks: 2 })
+  study = earshot.study(arena, Game { robots: [robot(0, 0), robot(2, 0)], ticks: 2 })
   bad = each(2, 3, -1, Int.max_value(), Int.min_value())
   expect study.reception(bad, 0) fails :no_such_robot(bad)
   expect study.reception(0, bad) fails :no_such_tick(bad)
@@ -233,7 +226,7 @@ test "a question about a robot or a tick that isn't in the game is refused" {
 }
 
 test "a robot can't be tallied with itself" {
-  study = earshot.study(Arena.parse(".."), Game { robots: [robot(0), robot(1)], ticks: 2 })
+  study = earshot.study(Arena.parse(".."), Game { robots: [robot(0, 0), robot(1, 0)], ticks: 2 })
   expect study.tally(1, 1) fails :same_robot(1)
 }
 
@@ -246,7 +239,7 @@ test refusal_text {
 }
 
 test "a game of no ticks has empty tallies, and no tick to ask about" {
-  study = earshot.study(Arena.parse(".."), Game { robots: [robot(0), robot(1)], ticks: 0 })
+  study = earshot.study(Arena.parse(".."), Game { robots: [robot(0, 0), robot(1, 0)], ticks: 0 })
   expect study.tally(0, 1) == Tally {}
   expect study.reception(0, 0) fails :no_such_tick(0)
 }

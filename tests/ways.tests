@@ -1,18 +1,17 @@
 // The way that an arena shows for a sound.
-import earshot { Arena, Place, SoundPath, Way }
+import earshot { Arena, SoundPath, Way }
 import random
+import ./helpers { at }
 import ./plain_sound { Room, Spot }
-import ./samples
-
-fn at(spot: Spot) -> Place { Place { x: spot.0, y: spot.1 } }
+import ./samples { place_of }
 
 fn way_in(drawing: Str, from: Spot, to: Spot) -> Way? {
-  Arena.parse(drawing).sound_way(at(from), at(to))
+  Arena.parse(drawing).sound_way(place_of(from), place_of(to))
 }
 
 fn way_of(spots: [Spot], losses: (Int, Int, Int)) -> Way {
   (distance_loss, wall_loss, rug_loss) = losses
-  Way { places: spots.map(spot => at(spot)), distance_loss, wall_loss, rug_loss }
+  Way { places: spots.map(spot => place_of(spot)), distance_loss, wall_loss, rug_loss }
 }
 
 test "a way goes round a wall, on the side that has fewer rugs" {
@@ -40,15 +39,15 @@ test "a way's losses aren't capped" {
 test "a loss that's just short of a whole decibel is rounded down" {
   (width, wall_loss) = each((399, 35), (400, 36))
   arena = Arena.parse("{".".repeat(width)}\n{"#".repeat(width - 1)}.\n{".".repeat(width)}")
-  way = try arena.sound_way(at((0, 0)), at((0, 2)))
+  way = try arena.sound_way(at(0, 0), at(0, 2))
   expect (way.distance_loss, way.wall_loss) == (58, wall_loss)
-  expect arena.sound_path(at((0, 0)), at((0, 2)))
+  expect arena.sound_path(at(0, 0), at(0, 2))
     == SoundPath { delay: width, loss: u8(58 + wall_loss) }
 }
 
 test "a loss that's just a whole decibel isn't" {
   arena = Arena.parse(".".repeat(1001))
-  ways = [10, 100, 999, 1000].filter_map(x => arena.sound_way(at((0, 0)), at((x, 0))))
+  ways = [10, 100, 999, 1000].filter_map(x => arena.sound_way(at(0, 0), at(x, 0)))
   expect ways.map(way => way.distance_loss) == [20, 40, 59, 60]
 }
 
@@ -57,7 +56,7 @@ test "a way has the fewest rugs, even past the 255 that silence anything" {
   bare = each(1, 298)
   drawing = "{"~".repeat(300)}\n~{"#".repeat(298)}~\n{"~".repeat(bare)}.{"~".repeat(299 - bare)}"
   way = try way_in(drawing, (0, 1), (299, 1))
-  expect way.rug_loss == 301 and way.places[1] == at((0, 2))
+  expect way.rug_loss == 301 and way.places[1] == at(0, 2)
 }
 
 test "there's no way through a wall, into one or off the floor" {
@@ -73,9 +72,9 @@ test "every way is the plain version's, and its losses add up to the path's" (se
   (arena, room) = (Arena.parse(drawing), Room.new(drawing))
   for from in rng.sample(room.symbols.keys(), 4) {
     for to, _ in room.symbols {
-      found = arena.sound_way(at(from), at(to))
+      found = arena.sound_way(place_of(from), place_of(to))
       expect found.map(way => way.distance_loss + way.wall_loss + way.rug_loss)
-        == arena.sound_path(at(from), at(to)).map(path => Int(path.loss))
+        == arena.sound_path(place_of(from), place_of(to)).map(path => Int(path.loss))
       expect found
         == room.delay(from, to).map(_ => way_of(room.way(from, to), room.losses(from, to)))
     }
