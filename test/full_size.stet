@@ -3,12 +3,7 @@
 import earshot { Arena, Game }
 import ../demo/classroom
 import ../tests/helpers { forward, robot }
-
-data Wrong { problem: Text }
-
-fn check(holds: Bool, problem: Str) {
-  if not holds { fail Wrong { problem } }
-}
+import ./checks { check }
 
 fn main() {
   threads_change_nothing()

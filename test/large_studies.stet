@@ -2,12 +2,7 @@
 // must hold, and logs how long each took.
 import earshot { Arena, Direction, EarTally, Game, Hearing, Place, Program, Robot, Study }
 import ../demo/classroom { Player }
-
-data Wrong { problem: Text }
-
-fn check(holds: Bool, problem: Str) {
-  if not holds { fail Wrong { problem } }
-}
+import ./checks { check }
 
 fn main() {
   programs = Player.all.map(player => Program.load(earshot.assemble(player.source)))

@@ -13,7 +13,7 @@ fn rivals(then: Str = "") -> List<Robot> {
 }
 
 // Also checks that two or three robots do the same in every order, alone and in a batch.
-fn replay_of(drawing: Str, robots: [Robot], ticks: Size, first_it: Size = 0) -> Replay {
+fn replay_in_any_order(drawing: Str, robots: [Robot], ticks: Size, first_it: Size = 0) -> Replay {
   arena = Arena.parse(drawing)
   game = Game { robots, ticks, first_it, freeze_ticks: 0 }
   replay = earshot.record(arena, game)
@@ -47,19 +47,19 @@ fn trail(replay: Replay, robot: Size) -> List<(Int, Place)> {
 }
 
 fn expect_nobody_to_move(drawing: Str, robots: [Robot]) {
-  replay = replay_of(drawing, robots, 60)
+  replay = replay_in_any_order(drawing, robots, 60)
   for index, robot in robots { expect trail(replay, index) == [(0, robot.place)] }
 }
 
 test "a robot in a sealed room keeps nobody off a tile" {
-  replay = replay_of(".##\n#..", rivals(), 60)
+  replay = replay_in_any_order(".##\n#..", rivals(), 60)
   expect trail(replay, 0) == [(0, at(0, 0))]
   expect trail(replay, 1) == [(0, at(2, 1)), (4, at(1, 1))]
   expect replay.outcome.tags.is_empty()
 }
 
 test "a robot that a wall's corner stops feels a bump, and the one that gets the tile doesn't" {
-  replay = replay_of(".#.\n...", rivals("mul chirp bumped 90"), 8, first_it: 1)
+  replay = replay_in_any_order(".#.\n...", rivals("mul chirp bumped 90"), 8, first_it: 1)
   expect trail(replay, 0) == [(0, at(0, 0))]
   expect replay.of(0).find_where(frame => frame.noise == 90) == 5
   expect trail(replay, 1) == [(0, at(2, 1)), (4, at(1, 1))]
@@ -68,13 +68,13 @@ test "a robot that a wall's corner stops feels a bump, and the one that gets the
 
 test "a robot that backs into a wall's corner keeps nobody off a tile" {
   robots = [driver(0, 0, :north_west, -7), driver(1, 2, :north, 5)]
-  replay = replay_of("..\n#.\n..", robots, 8)
+  replay = replay_in_any_order("..\n#.\n..", robots, 8)
   expect trail(replay, 0) == [(0, at(0, 0))]
   expect trail(replay, 1) == [(0, at(1, 2)), (4, at(1, 1))]
 }
 
 test "a robot behind a wall can't hold off the one that's it" {
-  outcome = replay_of(".#.\n...", rivals() + [robot(0, 1)], 5, first_it: 1).outcome
+  outcome = replay_in_any_order(".#.\n...", rivals() + [robot(0, 1)], 5, first_it: 1).outcome
   expect outcome.tags == [Tag { tick: 4, tagger: 1, tagged: 2, place: at(0, 1) }]
   expect outcome.ticks_as_it == [0, 4, 1]
 }

@@ -23,12 +23,10 @@ test "so does a class's game, which fills more than one vector" {
   expect_plain_result(samples.sample_on(edit rng, drawing, 35, seed: 1, ticks: 60))
 }
 
-// Walls divide the floor into pens, so that each robot has few others to hear.
 test "so does a game whose robots fill more than one page" {
   set_time_limit(120s)
   var rng = random.new(2)
-  drawing = "{"..~.#".repeat(8)}\n{".3..#".repeat(8)}\n{"#".repeat(40)}\n".repeat(8)
-  sample = samples.sample_on(edit rng, drawing, 270, seed: 2, ticks: 20)
+  sample = samples.sample_on(edit rng, samples.pens, 270, seed: 2, ticks: 20)
   expect_plain_result(Sample { ..sample, first_it: each(0, 269) })
 }
 

@@ -4,7 +4,7 @@ import earshot { Arena, Game, Outcome, Place, Program, Replay, Robot }
 type Maker = record | batch | study
 
 // The robots stand still, four tiles apart.
-fn replay_of(maker: Maker, robots: Size, ticks: Size) -> Replay {
+fn replay_made_by(maker: Maker, robots: Size, ticks: Size) -> Replay {
   arena = Arena.parse(".".repeat(4 * robots - 3))
   starts = List.filled_by(robots, at => Place { x: 4 * at, y: 0 })
   game = Game { robots: starts.map(place => Robot { program: Program.load([]), place }), ticks }
@@ -22,7 +22,7 @@ fn shown<E: Shown>(count_frames: fn() -> Size fails E) -> Text {
 }
 
 test "a replay refuses a tick or a robot that isn't in its game" {
-  replay = replay_of(each(Maker.all), robots: 2, ticks: 12)
+  replay = replay_made_by(each(Maker.all), robots: 2, ticks: 12)
   expect replay.at(11).size == 2 and replay.of(1).size == 12
   expect shown(() => replay.at(12).size) == "the game has no tick 12"
   expect shown(() => replay.of(2).size) == "the game has no robot 2"
@@ -33,7 +33,7 @@ test "a replay refuses a tick or a robot that isn't in its game" {
 }
 
 test "a game of no ticks has no tick 0, but has its robots" {
-  replay = replay_of(each(Maker.all), robots: 2, ticks: 0)
+  replay = replay_made_by(each(Maker.all), robots: 2, ticks: 0)
   expect shown(() => replay.at(0).size) == "the game has no tick 0"
   expect replay.of(1).is_empty()
 }

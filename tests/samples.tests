@@ -3,6 +3,9 @@ import earshot { Direction, Game, Place, Program, Robot }
 import random { Rng }
 import ./plain_sound { Spot }
 
+// Walls divide the floor into pens, so that each robot has few others to hear.
+pub const pens = "{"..~.#".repeat(8)}\n{".3..#".repeat(8)}\n{"#".repeat(40)}\n".repeat(8)
+
 // Some are long and thin, so that delays are long, and some are small, so that robots meet.
 pub fn any_drawing(edit rng: Rng) -> Text {
   width = rng.between(1, 24)

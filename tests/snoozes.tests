@@ -1,6 +1,6 @@
 // What ends a snooze, and when, in some small games.
 import earshot { Arena, AssemblyError, Direction, Fate, Game, Program, ProgramError, Robot, Study }
-import ./helpers { forward, robot }
+import ./helpers { forward, robot, ticks_asleep }
 
 // After its own lines, it answers with a chirp of 70 dB.
 fn sleeper(lines: Str, x: Int = 0, heading: Direction = :east) -> Robot {
@@ -19,10 +19,10 @@ fn study_of(arena: read Arena, first: Robot, second: Robot, ticks: Size = 12) ->
 // These three are about robot 0.
 fn answers_at(study: Study) -> Int? { study.replay.of(0).find_where(frame => frame.noise == 70) }
 
-// It leaves out the wait that comes after the answer.
-fn ticks_asleep(study: Study) -> List<Int> {
-  ticks = List.filled_by(answers_at(study) else study.replay.of(0).size, tick => tick)
-  ticks.filter(tick => study.reception(0, tick).is_asleep)
+// This leaves out the wait that comes after the answer.
+fn asleep_before_answer(study: Study) -> List<Int> {
+  end = answers_at(study) else study.replay.of(0).size
+  ticks_asleep(study, 0).filter(tick => tick < end)
 }
 
 // The level and the fate at each ear of the one noise that's there in a tick.
@@ -34,7 +34,7 @@ fn at_ears(study: Study, tick: Int) -> [(Int, Fate); 2] {
 test "a chirp ends a snooze and is heard, where quieter motors are missed" {
   arena = Arena.parse(".....")
   study = study_of(arena, sleeper("snooze 100 60"), chirper())
-  expect ticks_asleep(study) == [1, 2, 3, 4, 5] and answers_at(study) == 7
+  expect asleep_before_answer(study) == [1, 2, 3, 4, 5] and answers_at(study) == 7
   expect at_ears(study, 5) == [(30, :missed), (30, :missed)]
   expect at_ears(study, 6) == [(66, :heard), (66, :heard)]
 }
@@ -52,20 +52,20 @@ test "it takes y dB or more, at either ear" {
 test "a snooze that nothing ends lasts for its ticks, and at least one" {
   arena = Arena.parse(".....")
   long = study_of(arena, sleeper("snooze 4 60"), robot(4, 0))
-  expect ticks_asleep(long) == [1, 2, 3] and answers_at(long) == 5
+  expect asleep_before_answer(long) == [1, 2, 3] and answers_at(long) == 5
 
   short = study_of(arena, sleeper("snooze -3 60"), robot(4, 0))
-  expect ticks_asleep(short).is_empty() and answers_at(short) == 2
+  expect asleep_before_answer(short).is_empty() and answers_at(short) == 2
 }
 
 test "a wait isn't ended early, even straight after a snooze" {
   arena = Arena.parse(".....")
   study = study_of(arena, sleeper("snooze 100 60\nwait 5"), robot(4, 0, "set chirp 80"))
-  expect ticks_asleep(study) == [1, 2, 4, 5, 6, 7] and answers_at(study) == 9
+  expect asleep_before_answer(study) == [1, 2, 4, 5, 6, 7] and answers_at(study) == 9
 
   // This snooze has run out before the first chirp comes.
   later = study_of(arena, sleeper("snooze 2 60\nwait 5"), robot(4, 0, "set chirp 80"))
-  expect ticks_asleep(later) == [1, 3, 4, 5, 6] and answers_at(later) == 8
+  expect asleep_before_answer(later) == [1, 3, 4, 5, 6] and answers_at(later) == 8
 }
 
 test "motors end a snooze too, but not in the tick in which it began" {
@@ -100,7 +100,7 @@ test "silence doesn't end a snooze, and nor does a fan or the robot's own noise"
   arena = Arena.parse("9.#.")
   lines = "set chirp 90\nsnooze 6 {each(0, -100, 1)}"
   study = study_of(arena, sleeper(lines, 1, :north), robot(3, 0, "set chirp 100"))
-  expect ticks_asleep(study) == [1, 2, 3, 4, 5] and answers_at(study) == 7
+  expect asleep_before_answer(study) == [1, 2, 3, 4, 5] and answers_at(study) == 7
 }
 
 test "a level below 1 counts as 1" {

@@ -33,12 +33,10 @@ test "a study says just what the plain version does" (seed: Int) {
   expect_plain_study(samples.any_sample(seed))
 }
 
-// Walls divide the floor into pens, so that each robot has few others to hear.
 test "so does one whose robots fill more than one page" {
   set_time_limit(120s)
   var rng = random.new(2)
-  drawing = "{"..~.#".repeat(8)}\n{".3..#".repeat(8)}\n{"#".repeat(40)}\n".repeat(8)
-  expect_plain_study(samples.sample_on(edit rng, drawing, 270, seed: 2, ticks: 6))
+  expect_plain_study(samples.sample_on(edit rng, samples.pens, 270, seed: 2, ticks: 6))
 }
 
 fn expect_agreement(hearing: Hearing, threshold: Threshold, noises: [NoiseAtEar], is_asleep: Bool) {

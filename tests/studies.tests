@@ -3,12 +3,7 @@ import earshot {
   Arena, Arrival, Delivery, Direction, EarTally, FanAtEar, FanSound, Fate, Game, Masker, Noise,
   NoiseAtEar, QuestionError, Study, Tally, Threshold,
 }
-import ./helpers { at, forward, robot }
-
-fn ticks_asleep(study: Study, robot: Int) -> List<Int> {
-  ticks = List.filled_by(study.replay.of(robot).size, tick => tick)
-  ticks.filter(tick => study.reception(robot, tick).is_asleep)
-}
+import ./helpers { at, forward, robot, ticks_asleep }
 
 // The one noise that's at robot 0 in a tick.
 fn only_noise(study: Study, tick: Int) -> Arrival {
