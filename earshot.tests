@@ -1,4 +1,4 @@
-import ./tests/helpers { forward, robot }
+import ./tests/helpers { at, forward, robot }
 
 fn tags_in(drawing: Str, robots: [Robot], ticks: Size) -> List<Tag> {
   play(Arena.parse(drawing), Game { robots, ticks, freeze_ticks: 10 }).tags
@@ -110,11 +110,54 @@ test "a sleeping program misses a chirp for good, though the replay shows it" {
 }
 
 test "a fan that's below the threshold still shows in it" {
-  thresholds = ["4..", "4.3"].map(drawing => {
+  levels = ["4..", "4.3"].map(drawing => {
     replay_of(drawing, [robot(1, 0)], 5).at(4)[0].right.threshold
   })
 
-  expect thresholds == [32, 33]
+  expect levels == [32, 33]
+}
+
+// A lone robot's frames, in a game with the default settings.
+fn frames_alone(drawing: Str, alone: Robot, ticks: Size) -> List<Frame> {
+  record(Arena.parse(drawing), Game { robots: [alone], ticks }).of(0)
+}
+
+fn thresholds(frame: Frame) -> (Int, Int) { (frame.left.threshold, frame.right.threshold) }
+
+// The fan is to the east, and its hum arrives in tick 1.
+fn thresholds_facing(heading: Direction) -> List<(Int, Int)> {
+  frames_alone("..6", robot(0, 0, heading: heading), 2).map(frame => thresholds(frame))
+}
+
+test thresholds_facing {
+  :north      => [(20, 20), (46, 52)]
+  :north_east => [(20, 20), (49, 54)]
+  :east       => [(20, 20), (52, 52)]
+  :south_east => [(20, 20), (54, 49)]
+  :south      => [(20, 20), (52, 46)]
+  :south_west => [(20, 20), (49, 44)]
+  :west       => [(20, 20), (46, 46)]
+  :north_west => [(20, 20), (44, 49)]
+}
+
+test "a robot's thresholds follow the hum as it drives over a fan" {
+  robots = [robot(4, 0), robot(0, 0, forward, :east)]
+  frames = record(Arena.parse("..6.."), Game { robots, ticks: 10 }).of(1)
+  expect frames.map(frame => frame.x) == [0, 0, 0, 1, 1, 1, 2, 2, 2, 3]
+  expect frames.map(frame => thresholds(frame))
+    == [20, 52, 52, 58, 58, 58, 60, 60, 60, 52].map(level => (level, level))
+}
+
+test "a chirp is at most 100 dB, and one below 0 leaves just the motors" {
+  expect frames_alone(".", robot(0, 0, "set chirp 127"), 2).map(frame => frame.noise) == [44, 100]
+  expect frames_alone(".", robot(0, 0, "set chirp -5"), 2).map(frame => frame.noise) == [44, 44]
+}
+
+test "a frozen robot chirps, and its motors sound as they do at rest" {
+  robots = [robot(0, 0, "{forward}\nmul chirp frozen 30", :east)]
+  frames = record(Arena.parse("....."), Game { robots, ticks: 8, freeze_ticks: 4 }).of(0)
+  expect frames.map(frame => frame.noise) == [44, 90, 60, 44, 72, 72, 72, 72]
+  expect frames.find_where(frame => frame.place() == at(1, 0)) == 6
 }
 
 test "a batch gives each game's own result, in order" {

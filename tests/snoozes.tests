@@ -1,5 +1,7 @@
 // What ends a snooze, and when, in some small games.
-import earshot { Arena, AssemblyError, Direction, Fate, Game, Program, ProgramError, Robot, Study }
+import earshot {
+  Arena, AssemblyError, Direction, EarTally, Fate, Game, Program, ProgramError, Robot, Study,
+}
 import ./helpers { forward, robot, ticks_asleep }
 
 // After its own lines, it answers with a chirp of 70 dB.
@@ -37,6 +39,16 @@ test "a chirp ends a snooze and is heard, where quieter motors are missed" {
   expect asleep_before_answer(study) == [1, 2, 3, 4, 5] and answers_at(study) == 7
   expect at_ears(study, 5) == [(30, :missed), (30, :missed)]
   expect at_ears(study, 6) == [(66, :heard), (66, :heard)]
+}
+
+// The engine lets it doze from then on, which isn't sleep.
+test "a woken program is awake, though it does nothing more" {
+  arena = Arena.parse(".....")
+  study = study_of(arena, robot(0, 0, "snooze 100 60\nhere: jump here", :east), chirper())
+  expect ticks_asleep(study, 0) == [1, 2, 3, 4, 5]
+  tally = study.tally(0, 1)
+  expect tally.left == EarTally { missed: 4, heard: 6, on_their_way: 2 }
+    and tally.right == tally.left
 }
 
 test "it takes y dB or more, at either ear" {

@@ -161,6 +161,35 @@ test "rugs fade a robot's motors but not its chirp, and a wall stops both" {
   expect study.reception(3, 0) fails :no_such_robot(3)
 }
 
+test "the room masks a far robot's motors, but not its chirp" {
+  arena = Arena.parse(".".repeat(21))
+  robots = [robot(0, 0, heading: :east), robot(20, 0, "set chirp 60\nwait 100")]
+  expect earshot.study(arena, Game { robots, ticks: 14 }).tally(0, 1)
+    == both_ears(EarTally { masked_by_room: 3, heard: 1, on_their_way: 10 })
+}
+
+test "a robot that keeps chirping masks all of another's motors" {
+  arena = Arena.parse(".....")
+  robots = [robot(0, 0, "set chirp 60", :east), robot(4, 0)]
+  expect earshot.study(arena, Game { robots, ticks: 6 }).tally(0, 1)
+    == both_ears(EarTally { masked_by_own_noise: 4, on_their_way: 2 })
+}
+
+test "a noise and a fan that have faded are listed on time, with a loss of at most 255" {
+  arena = Arena.parse("{"~".repeat(299)}9")
+  robots = [robot(0, 0, heading: :east), robot(299, 0)]
+  study = earshot.study(arena, Game { robots, ticks: 151 })
+  expect study.reception(0, 149).noises.is_empty() and study.reception(0, 149).fans.is_empty()
+
+  motors = only_noise(study, 150)
+  expect (motors.noise.robot, motors.noise.tick) == (1, 0) and at_both(motors, :faded)
+  expect motors.delay == 150 and motors.loss == 255 and levels(motors) == (0, 0)
+
+  [fan] = study.reception(0, 150).fans else panic("there's one fan")
+  expect fan.place == at(299, 0) and fan.delay == 150 and fan.loss == 255
+  expect fan.left.level == 0 and fan.right.level == 0
+}
+
 test "equal noises don't drown each other" {
   arena = Arena.parse("...")
   robots = [robot(1, 0), robot(0, 0, "set chirp 80"), robot(2, 0, "set chirp 86")]
