@@ -2,15 +2,17 @@
 // or change.
 //
 // Which way a program goes is too hard for a processor to predict, so the machines take turns: each
-// one in a queue takes a stride, and joins the queue again if it has more to do.
+// one in a queue takes a stride, and joins the queue again if it has more to do. sleep.stet
+// decides which of them run at all.
 
-part proofs/machine
+part sleep, proofs/machine
 
 import random { Rng }
 import ./lanes { Lane, LaneCount, Marks, Picks, Row, block_count, block_size, page_size }
 import ./loader { Program }
 import ./plan {
-  Exit, Operation, Plan, Slots, Stride, alarm_slot, first_reading, instructions_per_tick, nap_slot,
+  Exit, Operation, Plan, Slots, Stride, alarm_slot, first_reading, instructions_per_tick,
+  sleep_slot,
 }
 
 // The registers from left_ear to frozen.
@@ -43,16 +45,18 @@ pub type Machines {
   plans: List<read Plan> = [],
   rngs: List<Rng> = [],
 
-  // The machines whose programs have a snooze. The others pay nothing for it.
-  snoozers: List<Lane> = [],
-
   // A machine's next stride, and how many more instructions it may run in this tick.
   at: Row<u16> = [0; page_size],
   budgets: Row<Budget> = [0; page_size],
 
-  // The ticks until it wakes, and the readings that it's watching if it's dozing.
-  naps: Row<i16> = [0; page_size],
+  // Which machines are waiting, snoozing or dozing, as sleep.stet explains.
+  ticks_left: Row<i16> = [0; page_size],
+  snoozers: List<Lane> = [],
   watched: Row<u16> = [0; page_size],
+
+  // The machines that run in this tick, as a 1 or a 0 for vectors, and as a list.
+  is_running: Row<u16> = [0; page_size],
+  runners: Picks = Picks {},
 
   // The readings for this tick and the last, with a row for each sensor.
   sensed: [Row<i16>; 8] = [[0; page_size]; 8],
@@ -68,7 +72,6 @@ pub type Machines {
   operations: Row<Operation> = [plan.no_operation; page_size],
 
   // The queues.
-  awake: Picks = Picks {},
   striding: Picks = Picks {},
   single: Picks = Picks {},
   overdrawn: Picks = Picks {},
@@ -120,39 +123,7 @@ pub spec fn Machines.sensors(self, lane: Int) -> Readings {
 }
 
 // The machines that ran their programs in the last tick.
-pub spec fn Machines.ran(self) -> [Lane] { @awake.lanes[..@awake.count] }
-
-// Whether a machine is neither in a long wait nor dozing.
-pub spec fn Machines.is_due(self, lane: Int) -> Bool {
-  0 <= lane < @count and @naps[lane] <= 1 and @watched[lane] == 0
-}
-
-// The ticks that are left of a machine's wait or snooze. It's due once that's 1 or less.
-pub spec fn Machines.rest(self, lane: Int) -> Int {
-  require 0 <= lane < page_size
-
-  if @watched[lane] == 0 { @naps[lane] } else { 1 }
-}
-
-// The level that would end a machine's snooze, or 0 if it isn't in one.
-pub spec fn Machines.alarm(self, lane: Int) -> Int {
-  require 0 <= lane < page_size
-
-  if @snoozers.has(u8(lane)) { @slots[lane][alarm_slot] } else { 0 }
-}
-
-pub spec fn Machines.wakes_for(self, lane: Int, level: Int) -> Bool {
-  require 0 <= lane < page_size
-
-  1 <= @alarm(lane) <= level
-}
-
-// Whether either ear has been given enough to end a machine's snooze.
-pub spec fn Machines.is_stirred(self, lane: Int) -> Bool {
-  require 0 <= lane < page_size
-
-  @wakes_for(lane, @given(lane)[0]) or @wakes_for(lane, @given(lane)[1])
-}
+pub spec fn Machines.ran(self) -> [Lane] { @runners.lanes[..@runners.count] }
 
 pub fn Machines.new() -> Machines {
   claim result.size() == 0
@@ -189,80 +160,7 @@ pub inline fn Machines.sense(edit self, lane: Int, readings: Readings) {
   @sensed[7][lane] = readings[7]
 }
 
-// Has a snooze end in this tick if either ear hears enough. It goes by the readings, which have
-// nothing of a masked sound. A snooze that ends, early or not, leaves no alarm for a later wait.
-inline fn Machines.stir(edit self) {
-  claim every lane in 0..page_size {
-    @naps[lane] == if (old self).is_stirred(lane) { 1 } else { (old @naps)[lane] }
-  }
-
-  claim every lane in 0..page_size {
-    @alarm(lane) == if @naps[lane] > 1 { (old self).alarm(lane) } else { 0 }
-  }
-
-  for position, lane in @snoozers {
-    invariant @has_stirred(old self, @snoozers[..position])
-
-    alarm = @slots[lane][alarm_slot]
-    heard = max(@sensed[left_ear_reading][lane], @sensed[right_ear_reading][lane])
-    nap = if (alarm > 0) & (heard >= alarm) { 1 } else { @naps[lane] }
-    @naps[lane] = nap
-    @slots[lane][alarm_slot] = if nap > 1 { alarm } else { 0 }
-  }
-}
-
-// Decides which machines are awake. One that has settled into doing the same thing in every tick is
-// left to doze until a reading that it depends on changes.
-simd fn Machines.rouse(edit self) -> Marks {
-  claim every lane in 0..@count {
-    if (old self).is_due(lane) { lanes.is_marked(result, lane) }
-  }
-
-  claim every lane in 0..@count {
-    if (old self).rest(lane) > 1 {
-      not lanes.is_marked(result, lane) and @naps[lane] == (old @naps)[lane] - 1
-    }
-  }
-
-  for block in 0..block_count(@count) {
-    invariant every lane in 0..@count {
-      if (old self).is_due(lane) {
-        @naps[lane] <= 1 and (lane >= block * block_size or @naps[lane] == 0)
-      }
-    }
-
-    invariant every lane in 0..@count {
-      if (old self).rest(lane) > 1 {
-        @naps[lane] == (old @naps)[lane] - Int(lane < block * block_size)
-      }
-    }
-
-    start = block * block_size
-    var changed = [u16(0); block_size]
-    for at in 0..8 {
-      for k in 0..block_size {
-        reading = @sensed[at][start + k]
-        changed[k] |= if reading == @last_sensed[at][start + k] { 0 } else { u16(1) << at }
-        @last_sensed[at][start + k] = reading
-      }
-    }
-
-    for k in 0..block_size {
-      lane = start + k
-      is_dozing = (@watched[lane] != 0) & (@watched[lane] & changed[k] == 0)
-      nap = if is_dozing { 1 } else { max(@naps[lane], 1) - 1 }
-      situation =
-        plan.situation(@sensed[is_it_reading][lane] != 0, @sensed[bumped_reading][lane] != 0)
-      @naps[lane] = nap
-      @at[lane] |= if nap == 0 { situation } else { 0 }  // A start is a multiple of 4.
-      @budgets[lane] = instructions_per_tick
-    }
-  }
-
-  lanes.mark(@count, lane => @naps[lane] == 0)
-}
-
-// Runs one tick's share of each program that's awake, once every machine has been given its
+// Runs one tick's share of each program that has to run, once every machine has been given its
 // readings. Its arithmetic wraps around at 16 bits.
 pub fn Machines.run(edit self, tick: Size) {
   // No program can hang a game.
@@ -279,7 +177,7 @@ pub fn Machines.run(edit self, tick: Size) {
 
   // One with more sleep left runs just if it's snoozing, and an ear has been given enough.
   claim every lane in 0..@size() {
-    if (old self).rest(lane) > 1 { @ran().has(u8(lane)) == (old self).is_stirred(lane) }
+    if (old self).rest(lane) > 1 { @ran().has(u8(lane)) == (old self).hears_alarm(lane) }
   }
 
   // If it sleeps on, it has one tick less to go, and the same alarm. So no sleep runs over.
@@ -291,18 +189,18 @@ pub fn Machines.run(edit self, tick: Size) {
     }
   }
 
-  @stir()
-  @awake.pick(@count, @rouse())
-  spec roused = self
+  @end_snoozes_early()
+  @runners.pick(@count, @choose_runners())
+  spec at_start = self
   @group_readings()
-  @wake(i16.wrap(tick))
+  @load_and_queue(i16.wrap(tick))
 
   // Each round of strides takes at least one instruction from every machine that goes on.
   spec var most: Int = instructions_per_tick
   while @striding.count > 0 {
     invariant most >= -1 and every lane in @striding.all() { @budgets[lane] <= most }
     invariant @are_current(@ran()) and @are_current(@striding.all())
-    invariant @spares_sleepers(roused)
+    invariant @spares_sleepers(at_start)
     decreases most + 1
 
     @evaluate_strides()
@@ -312,21 +210,17 @@ pub fn Machines.run(edit self, tick: Size) {
     for position in 0..@overdrawn.count { @finish(@overdrawn.lanes[position]) }
   }
 
-  @collect_orders()
+  @end_runs()
 }
 
-// Whether a machine spent the last tick in a wait or a snooze. One that's dozing didn't, since it
-// stands for a program that runs in every tick.
-pub fn Machines.has_slept(self, lane: Lane) -> Bool {
-  @watched[lane] == 0 and not @awake.all().has(lane)
-}
-
-simd fn Machines.collect_orders(edit self) {
+// Takes what each runner has asked for: its orders and its sleep. They're four slots in a row, so
+// one loop does both, and vectors only have to sort them into rows once.
+simd fn Machines.end_runs(edit self) {
   claim every lane in 0..page_size {
-    if (old @naps)[lane] != 0 { @naps[lane] == (old @naps)[lane] }
+    if @is_running[lane] == 0 { @ticks_left[lane] == (old @ticks_left)[lane] }
   }
 
-  for lane in @awake.all() {
+  for lane in @runners.all() {
     for k in 0..4 { @outputs[4 * Int(lane) + k] = @slots[lane][first_output + k] }
   }
 
@@ -334,13 +228,17 @@ simd fn Machines.collect_orders(edit self) {
     for k in 0..block_size {
       lane = block * block_size + k
       (left, right) = (@outputs[4 * lane], @outputs[4 * lane + 1])
-      (chirp, nap) = (@outputs[4 * lane + 2], @outputs[4 * lane + 3])
-      was_awake = @naps[lane] == 0
-      (@orders.left[lane], @orders.right[lane]) = (left, right)
-      @orders.chirps[lane] = if was_awake { chirp } else { 0 }
-      @naps[lane] = if was_awake { nap } else { @naps[lane] }
+      (chirp, sleep) = (@outputs[4 * lane + 2], @outputs[4 * lane + 3])
+      @set_orders(lane, left, right, chirp)
+      @start_sleep(lane, sleep)
     }
   }
+}
+
+// A machine that didn't run has its last outputs. Its wheels keep turning, but it doesn't chirp.
+inline fn Machines.set_orders(edit self, lane: Int, left: i16, right: i16, chirp: i16) {
+  (@orders.left[lane], @orders.right[lane]) = (left, right)
+  @orders.chirps[lane] = if @is_running[lane] != 0 { chirp } else { 0 }
 }
 
 simd fn Machines.group_readings(edit self) {
@@ -364,20 +262,21 @@ simd fn Machines.group_readings(edit self) {
   }
 }
 
-simd fn Machines.wake(edit self, clock: i16) {
+// Loads each runner's sensors, clears its last chirp and sleep, and queues it for its first stride.
+simd fn Machines.load_and_queue(edit self, clock: i16) {
   proved require @has_grouped(@count) and every lane in @ran() { lane < @count }
   claim @are_current(@ran()) and @striding.all() == @ran() and @spares_sleepers(old self)
 
-  for position, lane in @awake.all() {
+  for position, lane in @runners.all() {
     invariant @are_current(@ran()[..position]) and @striding.lanes[..position] == @ran()[..position]
 
     @striding.lanes[position] = lane
     edit slots = @slots[lane]
     for k in 0..8 { slots[first_reading + k] = @readings[8 * Int(lane) + k] }
-    (slots[chirp_slot], slots[nap_slot], slots[clock_slot]) = (0, 0, clock)
+    (slots[chirp_slot], slots[sleep_slot], slots[clock_slot]) = (0, 0, clock)
   }
 
-  @striding.count = @awake.count
+  @striding.count = @runners.count
 }
 
 // A stride is done in two loops, since in one, each machine would wait too long for its own loads.

@@ -93,7 +93,7 @@ fn Machines.state(self, lane: Int, needed: [u8]) -> State {
   orders = [@orders.left[lane], @orders.right[lane], @orders.chirps[lane]]
   State {
     address: @plans[lane].addresses[@at[lane]],
-    rest: if @watched[lane] == 0 { max(@naps[lane], 1) } else { 1 },
+    rest: if @watched[lane] == 0 { max(@ticks_left[lane], 1) } else { 1 },
     registers: needed.map(register => Int(@slots[lane][register - 0x80])),
     orders: orders.map(order => Int(order)),
     next_random: next_random(@rngs[lane]),
@@ -149,7 +149,7 @@ fn expect_plain_states(
       expect (tick, lane, machines.state(lane, needed))
         == (tick, lane, plain_state(computer, needed))
       expect (tick, lane, machines.has_slept(u8(lane))) == (tick, lane, computer.has_slept)
-      dozed += Int(machines.watched[lane] != 0 and not machines.awake.all().has(u8(lane)))
+      dozed += Int(machines.watched[lane] != 0 and not machines.runners.all().has(u8(lane)))
     }
   }
 

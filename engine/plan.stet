@@ -9,20 +9,23 @@ import ./program { Opcode, Register, address_count }
 // A machine's registers fill one vector.
 pub type Slots = [i16; 32]
 
-// This has the ticks until the machine wakes. It's beside the wheels and the chirp, so that the
-// four can be read together.
-pub const nap_slot: Slot = 19
+// The slots have the registers that a program can write, then two for the sleep that it asks for,
+// and then the sensors. sleep.stet says how the two are used.
+//
+// A wait or a snooze puts its ticks here. It's beside the wheels and the chirp, so that the four
+// can be read together.
+pub const sleep_slot: Slot = u8(Int(Register.chirp) + 1)
 
 // During a snooze, this has the level that would end it, which is at least 1. Otherwise it has 0.
-pub const alarm_slot: Slot = 20
-
-// The sensors come after those two.
-pub fn slot_of(register: Register) -> Slot {
-  u8(Int(register) + 2 * Int(Int(register) >= nap_slot))
-}
+pub const alarm_slot: Slot = sleep_slot + 1
 
 // The registers from left_ear to frozen are the readings.
-pub const first_reading = slot_of(:left_ear)
+pub const first_reading: Slot = alarm_slot + 1
+
+pub fn slot_of(register: Register) -> Slot {
+  reading = Int(register) - Int(Register.left_ear)
+  u8(if reading < 0 { Int(register) } else { first_reading + reading })
+}
 
 // A bit for each reading.
 pub type ReadingSet = u8
@@ -71,7 +74,7 @@ pub const itself = 8
 // with, or else the one that `Plan.starts` has for the machine's next tick.
 //
 // If every later tick would take the same exit and change nothing, for as long as some readings
-// stay the same, then `watched` has those readings. Otherwise it's empty.
+// stay the same, then `watched` has those readings, and the machine can doze. Otherwise it's empty.
 pub data Exit {
   offsets: [i16; 32],
   sources: [Source; 32],

@@ -10,7 +10,7 @@ part proofs/planner
 import ./formula { Condition, Formula, Slot, number, zero_slot }
 import ./plan {
   Exit, Operand, Operation, Plan, ReadingSet, Situation, Stride, alarm_slot, first_reading,
-  formulas_per_stride, instructions_per_tick, nap_slot, no_stride, tests_per_stride,
+  formulas_per_stride, instructions_per_tick, sleep_slot, no_stride, tests_per_stride,
 }
 import ./program { Instruction, Register, address_count, max_instructions }
 
@@ -196,8 +196,11 @@ fn add_stride(
 }
 
 // The game reads these after every tick, and a tick can end at any instruction.
-const outputs =
-  bit_of(:left_wheel) | bit_of(:right_wheel) | bit_of(:chirp) | (1 << nap_slot) | (1 << alarm_slot)
+const outputs = bit_of(:left_wheel)
+  | bit_of(:right_wheel)
+  | bit_of(:chirp)
+  | (1 << sleep_slot)
+  | (1 << alarm_slot)
 
 fn bit_of(register: Register) -> SlotSet { u32(1) << plan.slot_of(register) }
 
@@ -331,7 +334,7 @@ fn Path.follow(edit self, listing: Listing) -> Progress {
         @write(alarm_slot, formula.greater(y, number(1)) else return :stuck)
       }
 
-      @write(nap_slot, x)
+      @write(sleep_slot, x)
       @has_waited = true
       @go_to(next)
       return :went_on
@@ -609,9 +612,9 @@ fn Tree.stride(self, lanes: [Formula], first_exit: u16) -> Stride {
 fn Tree.watched(self, listing: Listing, path: Path) -> ReadingSet {
   proved require @tests.size <= tests_per_stride
 
-  (changed, nap) = (path.changed(listing), path.values[nap_slot])
-  naps_long = changed & (1 << nap_slot) != 0 and (nap.as_number() else 2) > 1
-  if not path.ends_tick() or naps_long or changed & bit_of(:chirp) != 0 { return 0 }
+  (changed, sleep) = (path.changed(listing), path.values[sleep_slot])
+  sleeps_long = changed & (1 << sleep_slot) != 0 and (sleep.as_number() else 2) > 1
+  if not path.ends_tick() or sleeps_long or changed & bit_of(:chirp) != 0 { return 0 }
 
   var inputs = bit_of(:is_it) | bit_of(:bumped)  // These chose the stride.
   for slot in 0..first_reading {
