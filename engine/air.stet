@@ -16,7 +16,7 @@ import ./floor { most_tiles }
 import ./history { History, Sound }
 import ./lanes { Lane, LaneCount, Marks, Picks, Row, block_count, block_size, page_size }
 import ./motion { Bodies }
-import ./paths { Paths, Route, Spot }
+import ./paths { Paths, Spot }
 import ./seats as seating { Seat }
 import ./survey { Link }
 
@@ -35,7 +35,8 @@ data Noises {
 // was made at tick `made_at`, in 16 bits. `last` is the one before it. A listener that has run out
 // of robots to hear has a cursor that isn't live, and never moves.
 //
-// `wanted` has the places of the links or noises that are about to be fetched.
+// Only `next` has a delay to wait for, so `overflows` has the part of it that isn't in its link.
+// While that link is being fetched, `link_places` has where it is in the table.
 data Cursors {
   sources: Row<u16> = [0; page_size],
   is_live: Row<u16> = [0; page_size],
@@ -43,7 +44,7 @@ data Cursors {
   overflows: Row<u16> = [0; page_size],
   next: Noises = Noises {},
   last: Noises = Noises {},
-  wanted: Row<u32> = [0; page_size],
+  link_places: Row<u32> = [0; page_size],
 }
 
 // The rings are interleaved. A noise's place is by its tick modulo their size, and then by robot.
@@ -53,9 +54,22 @@ inline fn Rings.place(self, tick: u16, robot: u16) -> u32 {
   u32(tick & @tick_mask) * @robots + robot
 }
 
+// Room for one set of cursors to work in. It's only kept to save clearing it for each set.
+data Scratch {
+  // Where each lane's next noise is in the rings, and the noise that was there.
+  ring_places: Row<u32> = [0; page_size],
+  fetched: Row<Noise> = [0; page_size],
+
+  // The lanes whose last noise and next one were made on different spots.
+  apart: Picks = Picks {},
+
+  // The lanes where more than one noise has arrived in this tick.
+  behind: Picks = Picks {},
+}
+
 // Each page has as many sets of cursors as its busiest listener needs. For each set, `moved` picks
 // the lanes whose next noise has just come from a new spot.
-pub type Air { rings: Rings, pages: List<List<Cursors>>, moved: List<Picks>, picks: Picks }
+pub type Air { rings: Rings, pages: List<List<Cursors>>, moved: List<Picks>, scratch: Scratch }
 
 // The rings have the noises from before a tick, on the pages from `page` on, and that tick's too on
 // those before it.
@@ -121,7 +135,7 @@ pub fn Air.new(table: Paths, seats: [Seat], starts: [Spot], ticks: Size) -> Air 
   noises = List.filled(ring_size * robots, Noise(0))
   rings = Rings { robots: u32(robots), tick_mask: u16(ring_size - 1), noises }
   moved = List.filled(pages.map(sets => sets.size).max() else 0, Picks {})
-  Air { rings, pages, moved, picks: Picks {} }
+  Air { rings, pages, moved, scratch: Scratch {} }
 }
 
 // Makes the cursors for the page whose robots are numbered from `first`.
@@ -173,9 +187,17 @@ inline fn Noises.set_link(edit self, lane: Int, link: Link) {
   (@journeys[lane], @bearings[lane]) = (link.journey, link.bearings)
 }
 
-inline fn Noises.route(self, lane: Int, overflow: u16, listener: Spot) -> Route {
-  link = Link { journey: @journeys[lane], bearings: @bearings[lane] }
-  paths.route_of(link, overflow, listener, @spots[lane])
+inline fn Noises.link(self, lane: Int) -> Link {
+  Link { journey: @journeys[lane], bearings: @bearings[lane] }
+}
+
+// What's left of a noise at its listener, before the ears' shadows.
+inline fn Noises.level(self, lane: Int) -> Level {
+  @loudnesses[lane].saturating_sub(paths.loss_of(@link(lane)))
+}
+
+inline fn Noises.bearings_at(self, lane: Int, listener: Spot) -> u16 {
+  paths.bearings_of(@link(lane), listener, @spots[lane])
 }
 
 inline fn Cursors.look_up_next(edit self, table: Paths, lane: Int, listener: Spot) {
@@ -283,7 +305,7 @@ pub fn Air.listen(
       own[left].are_ready(table, past, first, listeners.count, tick)
     }
 
-    ask(table, listeners.stepped.all(), listeners, cursors.next, edit cursors.wanted)
+    ask(table, listeners.stepped.all(), listeners, cursors.next, edit cursors.link_places)
   }
 
   loudest.clear(listeners.count)
@@ -293,8 +315,17 @@ pub fn Air.listen(
     invariant every left in at..own.size { own[left].can_begin(table, scene, listeners) }
 
     cursors.receive(table, listeners.stepped.all(), listeners)
-    cursors.look_up_last(table, listeners, edit @picks)
-    cursors.begin(table, @rings, now, listeners, edit loudest, edit @moved[at], proof_only(scene))
+    cursors.look_up_last(table, listeners, edit @scratch.apart)
+    cursors.begin(
+      table,
+      @rings,
+      now,
+      listeners,
+      edit loudest,
+      edit @moved[at],
+      edit @scratch,
+      proof_only(scene),
+    )
   }
 
   for at, edit cursors in own {
@@ -308,11 +339,11 @@ pub fn Air.listen(
     }
 
     cursors.receive(table, @moved[at].all(), listeners)
-    @picks.pick(listeners.count, cursors.mark_arrived(now, listeners.count))
+    @scratch.behind.pick(listeners.count, cursors.mark_arrived(now, listeners.count))
     cursors.hear_the_rest(
       table,
       @rings,
-      @picks.all(),
+      @scratch.behind.all(),
       now,
       listeners,
       edit loudest,
@@ -330,6 +361,7 @@ inline fn Cursors.begin(
   listeners: Bodies,
   edit loudest: StereoRows,
   edit moved: Picks,
+  edit scratch: Scratch,
   scene: ProofOnly<Scene>,
 ) {
   proved require scene.has(now, listeners) and scene.is_remembered(table, rings)
@@ -338,7 +370,7 @@ inline fn Cursors.begin(
   proved require scene.accounts_for(table, loudest)
   claim @can_go_on(table, scene, moved, listeners) and scene.accounts_for(table, loudest)
 
-  @hear_one_each(now, rings, listeners, edit loudest)
+  @hear_one_each(now, rings, listeners, edit loudest, edit scratch.ring_places)
   prove every lane in 0..scene.count {
     @at(lane).is_placed(table, scene.past, scene.first + lane, scene.tick())
       and @at(lane).has_last_loss(table, listeners.spots[lane])
@@ -351,20 +383,20 @@ inline fn Cursors.begin(
     offers_in_time(@at(lane), table, scene.past, listener, before.right[lane], loudest.right[lane])
   }
 
-  gather(rings.noises, edit @wanted, listeners.count)
-  moved.pick(listeners.count, @next.set_noises(listeners.count, @wanted))
+  gather(rings.noises, scratch.ring_places, listeners.count, edit scratch.fetched)
+  moved.pick(listeners.count, @next.set_noises(listeners.count, scratch.fetched))
   prove every lane in 0..scene.count { @at(lane).has_noise(scene.past, scene.tick()) }
 
-  ask(table, moved.all(), listeners, @next, edit @wanted)
+  ask(table, moved.all(), listeners, @next, edit @link_places)
 }
 
-fn ask(table: Paths, picked: [Lane], listeners: Bodies, noises: Noises, edit wanted: Row<u32>) {
-  claim has_asked(picked, listeners, noises, wanted)
+fn ask(table: Paths, picked: [Lane], listeners: Bodies, noises: Noises, edit places: Row<u32>) {
+  claim has_asked(picked, listeners, noises, places)
 
   links = table.links[..]
   for lane in picked {
     link = paths.link_between(listeners.spots[lane], noises.spots[lane])
-    wanted[lane] = link
+    places[lane] = link
     links.prefetch(link)
   }
 }
@@ -385,7 +417,7 @@ fn Cursors.receive(edit self, table: Paths, picked: [Lane], listeners: Bodies) {
       }
     }
 
-    @next.set_link(lane, links[@wanted[lane]])
+    @next.set_link(lane, links[@link_places[lane]])
   }
 
   if not table.has_overflows() { return }
@@ -436,7 +468,7 @@ fn Cursors.look_up_last(edit self, table: Paths, listeners: Bodies, edit apart: 
 inline fn Cursors.has_arrived(self, lane: Int, now: u16) -> Bool {
   require 0 <= lane < page_size
 
-  delay = max(@next.route(lane, @overflows[lane], listener: 0).delay, 1)
+  delay = max(paths.delay_of(@next.link(lane), @overflows[lane]), 1)
   (@is_live[lane] == 1) & (delay <= now -% @made_at[lane])
 }
 
@@ -447,27 +479,30 @@ simd fn Cursors.mark_arrived(self, now: u16, count: LaneCount) -> Marks {
 }
 
 // As robots part, there are ticks in which no noise arrives, and then the last one is drawn out to
-// fill the gap. This leaves the places of the next noises in `wanted`.
+// fill the gap. This also finds where the next noises are in the rings.
 simd fn Cursors.hear_one_each(
   edit self,
   now: u16,
   rings: Rings,
   listeners: Bodies,
   edit loudest: StereoRows,
+  edit ring_places: Row<u32>,
 ) {
   spec lanes_done = block_count(listeners.count) * block_size
-  claim @have_heard_one(old self, lanes_done, now, rings, loudest, old loudest)
+  claim @have_heard_one(old self, lanes_done, now, loudest, old loudest)
+  claim @are_at(ring_places, rings, lanes_done)
 
   for block in 0..block_count(listeners.count) {
     for k in 0..block_size {
-      invariant @have_heard_one(old self, block * block_size + k, now, rings, loudest, old loudest)
+      invariant @have_heard_one(old self, block * block_size + k, now, loudest, old loudest)
+      invariant @are_at(ring_places, rings, block * block_size + k)
 
       lane = block * block_size + k
       @pass_if(lane, @has_arrived(lane, now))
-      route = @last.route(lane, 0, listeners.spots[lane])
-      (left, right) = shadows_at(listeners.headings[lane], route.bearings)
-      loudest.offer(lane, @last.loudnesses[lane].saturating_sub(route.loss), left, right)
-      @wanted[lane] = rings.place(@made_at[lane], @sources[lane])
+      bearings = @last.bearings_at(lane, listeners.spots[lane])
+      (left, right) = shadows_at(listeners.headings[lane], bearings)
+      loudest.offer(lane, @last.level(lane), left, right)
+      ring_places[lane] = rings.place(@made_at[lane], @sources[lane])
     }
   }
 }
@@ -481,12 +516,13 @@ inline fn Cursors.pass_if(edit self, lane: Int, has_arrived: Bool) {
   @last.bearings[lane] = if has_same_link { @next.bearings[lane] } else { @last.bearings[lane] }
 }
 
-// Replaces each place in the rings with the noise that's there.
-fn gather(noises: [Noise], edit places: Row<u32>, count: LaneCount) {
-  claim every lane in 0..count { noises.get((old places)[lane]) == places[lane] }
+// Fetches the noise at each place. Going by fours may fetch a few too many, which does no harm,
+// since an unused lane has a place too.
+fn gather(noises: [Noise], places: Row<u32>, count: LaneCount, edit fetched: Row<Noise>) {
+  claim every lane in 0..count { noises.get(places[lane]) == fetched[lane] }
 
   for four in 0..(count + 3) / 4 {
-    for k in 0..4 { places[4 * four + k] = noises[places[4 * four + k]] }
+    for k in 0..4 { fetched[4 * four + k] = noises[places[4 * four + k]] }
   }
 }
 
@@ -586,11 +622,10 @@ inline fn Cursors.catch_up(
     proof passes_in_time(@at(lane), table, scene.past, listener)
     @pass_if(lane, true)
     proof ring_has_next(@at(lane), table, scene, rings, listener)
-    route = @last.route(lane, 0, spot)
-    (left, right) =
-      (shadows[(heading + 7) % 8][route.bearings], shadows[(heading + 1) % 8][route.bearings])
+    bearings = @last.bearings_at(lane, spot)
+    (left, right) = (shadows[(heading + 7) % 8][bearings], shadows[(heading + 1) % 8][bearings])
     spec before = loudest
-    loudest.offer(lane, @last.loudnesses[lane].saturating_sub(route.loss), left, right)
+    loudest.offer(lane, @last.level(lane), left, right)
     proof {
       offers_in_time(@at(lane), table, scene.past, listener, before.left[lane], loudest.left[lane])
       offers_in_time(

@@ -157,15 +157,18 @@ pub fn Paths.overflow(self, a: Spot, b: Spot) -> u16 {
   if bytes.is_empty() { 0 } else { u16(bytes[place_in_group(a, b)]) << 8 }
 }
 
-pub inline fn route_of(link: Link, overflow: u16, listener: Spot, source: Spot) -> Route {
-  claim if overflow % 256 == 0 { result.delay == overflow + (link.journey & 255) }
+// Of a route's three parts, only the delay can overflow its link.
+pub inline fn delay_of(link: Link, overflow: u16) -> u16 {
+  claim if overflow % 256 == 0 { result == overflow + (link.journey & 255) }
 
-  bearings = link.bearings >> if listener > source { 8 } else { 0 }
-  Route {
-    delay: (link.journey & 255) | overflow,
-    loss: link.journey >> 8,
-    bearings: bearings & 255,
-  }
+  (link.journey & 255) | overflow
+}
+
+pub inline fn loss_of(link: Link) -> u16 { link.journey >> 8 }
+
+// And only the bearings depend on which end the listener is at.
+pub inline fn bearings_of(link: Link, listener: Spot, source: Spot) -> u16 {
+  (link.bearings >> if listener > source { 8 } else { 0 }) & 255
 }
 
 // The two parts of a delay, as the table has them.
@@ -196,5 +199,10 @@ pub spec fn Paths.loss(self, listener: Spot, source: Spot) -> u16 {
 pub fn Paths.route(self, listener: Spot, source: Spot) -> Route {
   claim result.delay == @delay(listener, source) and result.loss == @loss(listener, source)
 
-  route_of(@links[link_between(listener, source)], @overflow(listener, source), listener, source)
+  link = @links[link_between(listener, source)]
+  Route {
+    delay: delay_of(link, @overflow(listener, source)),
+    loss: loss_of(link),
+    bearings: bearings_of(link, listener, source),
+  }
 }

@@ -11,7 +11,7 @@ fn route_from(drawing: Str, x: Int, y: Int) -> Route {
   paths.route(0, paths.spot(floor.id(Place { x, y })))
 }
 
-fn bearings_of(ways: [Direction]) -> u16 { u16(ways.sum(way => 1 << Int(way))) }
+fn toward(ways: [Direction]) -> u16 { u16(ways.sum(way => 1 << Int(way))) }
 
 test "sound covers two tiles in a tick, and loses 6 dB each time that the distance doubles" {
   routes = [0, 1, 2, 4, 8, 9].map(x => route_from("..........", x, 0))
@@ -20,16 +20,15 @@ test "sound covers two tiles in a tick, and loses 6 dB each time that the distan
 }
 
 test "sound that rounds a wall is later and quieter, and comes from the gap" {
-  expect route_from("...\n...\n...", 2, 0)
-    == Route { delay: 1, loss: 6, bearings: bearings_of([:east]) }
+  expect route_from("...\n...\n...", 2, 0) == Route { delay: 1, loss: 6, bearings: toward([:east]) }
 
   // The path is 6 tiles long (15 dB), which is a detour of 4 tiles (13 dB).
   expect route_from(".#.\n.#.\n...", 2, 0)
-    == Route { delay: 3, loss: 15 + 13, bearings: bearings_of([:south]) }
+    == Route { delay: 3, loss: 15 + 13, bearings: toward([:south]) }
 }
 
 test "paths of the same length all count" {
-  expect route_from("...\n...", 2, 1).bearings == bearings_of([:east, :south_east])
+  expect route_from("...\n...", 2, 1).bearings == toward([:east, :south_east])
 }
 
 test "each rug takes 1 dB, on the shortest path that has the fewest" {
@@ -49,7 +48,7 @@ test "a delay may need two bytes, and a route has the bearings at the listener's
   paths = Paths.new(Floor.parse(".".repeat(600)))
   for (west, east) in [(0, 510), (0, 511), (0, 599), (90, 599), (300, 302)] {
     (there, back) = (paths.route(u16(east), u16(west)), paths.route(u16(west), u16(east)))
-    expect there.delay == (east - west + 1) / 2 and there.bearings == bearings_of([:west])
-    expect back == Route { ..there, bearings: bearings_of([:east]) }
+    expect there.delay == (east - west + 1) / 2 and there.bearings == toward([:west])
+    expect back == Route { ..there, bearings: toward([:east]) }
   }
 }

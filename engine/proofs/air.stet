@@ -258,15 +258,15 @@ spec fn Cursors.have_looked_up_last(self, table: Paths, listeners: Bodies) -> Bo
 
 // Each route is right, or else its link has been asked for.
 spec fn Cursors.have_asked(self, table: Paths, picked: [Lane], listeners: Bodies) -> Bool {
-  has_asked(picked, listeners, @next, @wanted) and every lane in 0..listeners.count {
+  has_asked(picked, listeners, @next, @link_places) and every lane in 0..listeners.count {
     (table.has_overflows() or @overflows[lane] == 0)
       and (picked.has(u8(lane)) or @at(lane).has_route(table, listeners.spots[lane]))
   }
 }
 
-spec fn has_asked(picked: [Lane], listeners: Bodies, noises: Noises, wanted: Row<u32>) -> Bool {
+spec fn has_asked(picked: [Lane], listeners: Bodies, noises: Noises, places: Row<u32>) -> Bool {
   every lane in picked {
-    wanted[lane] == paths.link_between(listeners.spots[lane], noises.spots[lane])
+    places[lane] == paths.link_between(listeners.spots[lane], noises.spots[lane])
   }
 }
 
@@ -299,7 +299,6 @@ spec fn Cursors.have_heard_one(
   before: Cursors,
   count: Int,
   now: u16,
-  rings: Rings,
   loudest: StereoRows,
   loudest_before: StereoRows,
 ) -> Bool {
@@ -308,12 +307,18 @@ spec fn Cursors.have_heard_one(
     (left, right) = (loudest_before.left[lane], loudest_before.right[lane])
     if lane < count {
       @at(lane) == (if before.has_arrived(lane, now) { was.passed() } else { was.held() })
-        and @wanted[lane] == rings.index(@made_at[lane], @sources[lane])
         and loudest.left[lane] <= max(left, @at(lane).level())
         and loudest.right[lane] <= max(right, @at(lane).level())
     } else {
       @at(lane) == was and loudest.left[lane] == left and loudest.right[lane] == right
     }
+  }
+}
+
+// The first `count` lanes' next noises are at these places in the rings.
+spec fn Cursors.are_at(self, places: Row<u32>, rings: Rings, count: Int) -> Bool {
+  every lane in 0..min(count, page_size) {
+    places[lane] == rings.index(@made_at[lane], @sources[lane])
   }
 }
 
