@@ -270,8 +270,8 @@ pub spec fn are_followed(listeners: Bodies, past: History, first: Int) -> Bool {
 
 // Finds the loudest of the other robots' noises that reach each ear in this tick.
 //
-// The table of paths is too large for the cache. So links are asked for in one loop and used in the
-// next, which lets many of them be on their way at once.
+// The table of paths is too large for the cache. So links are requested in one pass over the page's
+// cursors and used in the next, which lets many of them be on their way at once.
 pub fn Air.listen(
   edit self,
   table: Paths,
@@ -298,62 +298,142 @@ pub fn Air.listen(
 
   spec scene = Scene { past, first, count: listeners.count }
   now = u16.wrap(tick)
-  edit own = @pages[page]
-  for at, edit cursors in own {
-    invariant every done in 0..at { own[done].can_begin(table, scene, listeners) }
-    invariant every left in at..own.size {
-      own[left].are_ready(table, past, first, listeners.count, tick)
-    }
-
-    ask(table, listeners.stepped.all(), listeners, cursors.next, edit cursors.link_places)
-  }
-
+  edit sets = @pages[page]
+  request_links_after_steps(edit sets, table, listeners, proof_only(scene))
   loudest.clear(listeners.count)
-  for at, edit cursors in own {
-    invariant scene.accounts_for(table, loudest) and at <= @moved.size
-    invariant every done in 0..at { own[done].can_go_on(table, scene, @moved[done], listeners) }
-    invariant every left in at..own.size { own[left].can_begin(table, scene, listeners) }
+  hear_first_noises(
+    edit sets,
+    table,
+    @rings,
+    now,
+    listeners,
+    edit loudest,
+    edit @moved,
+    edit @scratch,
+    proof_only(scene),
+  )
+  hear_later_noises(
+    edit sets,
+    table,
+    @rings,
+    now,
+    listeners,
+    edit loudest,
+    @moved,
+    edit @scratch.behind,
+    proof_only(scene),
+  )
+}
 
-    cursors.receive(table, listeners.stepped.all(), listeners)
-    cursors.look_up_last(table, listeners, edit @scratch.apart)
-    cursors.begin(
-      table,
-      @rings,
-      now,
-      listeners,
-      edit loudest,
-      edit @moved[at],
-      edit @scratch,
-      proof_only(scene),
-    )
+// The first pass. A listener that has stepped needs a new link to each of its next noises.
+inline fn request_links_after_steps(
+  edit sets: [Cursors],
+  table: Paths,
+  listeners: Bodies,
+  scene: ProofOnly<Scene>,
+) {
+  proved require scene.count == listeners.count and are_followed(listeners, scene.past, scene.first)
+  proved require every cursors in sets {
+    cursors.are_ready(table, scene.past, scene.first, scene.count, scene.tick())
   }
 
-  for at, edit cursors in own {
-    invariant scene.accounts_for(table, loudest)
+  claim every cursors in sets { cursors.can_hear_first(table, scene, listeners) }
+
+  for at, edit cursors in sets {
+    invariant every done in 0..at { sets[done].can_hear_first(table, scene, listeners) }
+    invariant every left in at..sets.size {
+      sets[left].are_ready(table, scene.past, scene.first, scene.count, scene.tick())
+    }
+
+    request_links(table, listeners.stepped.all(), listeners, cursors.next, edit cursors.link_places)
+  }
+}
+
+// The second pass takes those links, and lets one noise past each cursor, which is usually all that
+// has arrived. It requests links again where the noise after that comes from a new spot.
+inline fn hear_first_noises(
+  edit sets: [Cursors],
+  table: Paths,
+  rings: Rings,
+  now: u16,
+  listeners: Bodies,
+  edit loudest: StereoRows,
+  edit moved: [Picks],
+  edit scratch: Scratch,
+  scene: ProofOnly<Scene>,
+) {
+  proved require scene.has(now, listeners) and scene.is_remembered(table, rings)
+  proved require every cursors in sets { cursors.can_hear_first(table, scene, listeners) }
+  proved require scene.accounts_for(table, loudest)
+  claim scene.accounts_for(table, loudest) and sets.size <= moved.size
+  claim every at, cursors in sets {
+    cursors.can_hear_the_rest(table, scene, moved[at], listeners)
+  }
+
+  for at, edit cursors in sets {
+    invariant scene.accounts_for(table, loudest) and at <= moved.size
     invariant every done in 0..at {
-      own[done].are_ready(table, past, first, listeners.count, tick + 1)
+      sets[done].can_hear_the_rest(table, scene, moved[done], listeners)
     }
 
-    invariant every left in at..own.size {
-      own[left].can_go_on(table, scene, @moved[left], listeners)
-    }
+    invariant every left in at..sets.size { sets[left].can_hear_first(table, scene, listeners) }
 
-    cursors.receive(table, @moved[at].all(), listeners)
-    @scratch.behind.pick(listeners.count, cursors.mark_arrived(now, listeners.count))
-    cursors.hear_the_rest(
+    cursors.receive_links(table, listeners.stepped.all(), listeners)
+    cursors.look_up_last(table, listeners, edit scratch.apart)
+    cursors.hear_and_refill(
       table,
-      @rings,
-      @scratch.behind.all(),
+      rings,
       now,
       listeners,
       edit loudest,
-      proof_only(scene),
+      edit moved[at],
+      edit scratch,
+      scene,
     )
   }
 }
 
+// The third pass takes the second's links, and lets through any more noises that have arrived.
+inline fn hear_later_noises(
+  edit sets: [Cursors],
+  table: Paths,
+  rings: Rings,
+  now: u16,
+  listeners: Bodies,
+  edit loudest: StereoRows,
+  moved: [Picks],
+  edit behind: Picks,
+  scene: ProofOnly<Scene>,
+) {
+  proved require scene.has(now, listeners) and scene.is_remembered(table, rings)
+  proved require scene.accounts_for(table, loudest) and sets.size <= moved.size
+  proved require every at, cursors in sets {
+    cursors.can_hear_the_rest(table, scene, moved[at], listeners)
+  }
+
+  claim scene.accounts_for(table, loudest)
+  claim every cursors in sets {
+    cursors.are_ready(table, scene.past, scene.first, scene.count, scene.tick() + 1)
+  }
+
+  for at, edit cursors in sets {
+    invariant scene.accounts_for(table, loudest)
+    invariant every done in 0..at {
+      sets[done].are_ready(table, scene.past, scene.first, scene.count, scene.tick() + 1)
+    }
+
+    invariant every left in at..sets.size {
+      sets[left].can_hear_the_rest(table, scene, moved[left], listeners)
+    }
+
+    cursors.receive_links(table, moved[at].all(), listeners)
+    behind.pick(listeners.count, cursors.mark_arrived(now, listeners.count))
+    cursors.hear_the_rest(table, rings, behind.all(), now, listeners, edit loudest, scene)
+  }
+}
+
 // Lets through one noise in each lane where one has arrived, and fetches the one after it.
-inline fn Cursors.begin(
+inline fn Cursors.hear_and_refill(
   edit self,
   table: Paths,
   rings: Rings,
@@ -368,7 +448,7 @@ inline fn Cursors.begin(
   proved require @are_placed(table, scene) and @have_older_noises(scene)
   proved require @have_routes(table, listeners) and @have_looked_up_last(table, listeners)
   proved require scene.accounts_for(table, loudest)
-  claim @can_go_on(table, scene, moved, listeners) and scene.accounts_for(table, loudest)
+  claim @can_hear_the_rest(table, scene, moved, listeners) and scene.accounts_for(table, loudest)
 
   @hear_one_each(now, rings, listeners, edit loudest, edit scratch.ring_places)
   prove every lane in 0..scene.count {
@@ -383,15 +463,22 @@ inline fn Cursors.begin(
     offers_in_time(@at(lane), table, scene.past, listener, before.right[lane], loudest.right[lane])
   }
 
-  gather(rings.noises, scratch.ring_places, listeners.count, edit scratch.fetched)
+  fetch_noises(rings.noises, scratch.ring_places, listeners.count, edit scratch.fetched)
   moved.pick(listeners.count, @next.set_noises(listeners.count, scratch.fetched))
   prove every lane in 0..scene.count { @at(lane).has_noise(scene.past, scene.tick()) }
 
-  ask(table, moved.all(), listeners, @next, edit @link_places)
+  request_links(table, moved.all(), listeners, @next, edit @link_places)
 }
 
-fn ask(table: Paths, picked: [Lane], listeners: Bodies, noises: Noises, edit places: Row<u32>) {
-  claim has_asked(picked, listeners, noises, places)
+// Starts to bring the picked lanes' links into the cache, and notes their places.
+fn request_links(
+  table: Paths,
+  picked: [Lane],
+  listeners: Bodies,
+  noises: Noises,
+  edit places: Row<u32>,
+) {
+  claim has_requested(picked, listeners, noises, places)
 
   links = table.links[..]
   for lane in picked {
@@ -401,8 +488,9 @@ fn ask(table: Paths, picked: [Lane], listeners: Bodies, noises: Noises, edit pla
   }
 }
 
-fn Cursors.receive(edit self, table: Paths, picked: [Lane], listeners: Bodies) {
-  proved require @have_asked(table, picked, listeners)
+// Copies in the links that were requested for the picked lanes' next noises.
+fn Cursors.receive_links(edit self, table: Paths, picked: [Lane], listeners: Bodies) {
+  proved require @have_requested(table, picked, listeners)
   claim @have_routes(table, listeners)
 
   links = table.links[..]
@@ -518,7 +606,7 @@ inline fn Cursors.pass_if(edit self, lane: Int, has_arrived: Bool) {
 
 // Fetches the noise at each place. Going by fours may fetch a few too many, which does no harm,
 // since an unused lane has a place too.
-fn gather(noises: [Noise], places: Row<u32>, count: LaneCount, edit fetched: Row<Noise>) {
+fn fetch_noises(noises: [Noise], places: Row<u32>, count: LaneCount, edit fetched: Row<Noise>) {
   claim every lane in 0..count { noises.get(places[lane]) == fetched[lane] }
 
   for four in 0..(count + 3) / 4 {

@@ -256,30 +256,30 @@ spec fn Cursors.have_looked_up_last(self, table: Paths, listeners: Bodies) -> Bo
   }
 }
 
-// Each route is right, or else its link has been asked for.
-spec fn Cursors.have_asked(self, table: Paths, picked: [Lane], listeners: Bodies) -> Bool {
-  has_asked(picked, listeners, @next, @link_places) and every lane in 0..listeners.count {
+// Each route is right, or else its link has been requested.
+spec fn Cursors.have_requested(self, table: Paths, picked: [Lane], listeners: Bodies) -> Bool {
+  has_requested(picked, listeners, @next, @link_places) and every lane in 0..listeners.count {
     (table.has_overflows() or @overflows[lane] == 0)
       and (picked.has(u8(lane)) or @at(lane).has_route(table, listeners.spots[lane]))
   }
 }
 
-spec fn has_asked(picked: [Lane], listeners: Bodies, noises: Noises, places: Row<u32>) -> Bool {
+spec fn has_requested(picked: [Lane], listeners: Bodies, noises: Noises, places: Row<u32>) -> Bool {
   every lane in picked {
     places[lane] == paths.link_between(listeners.spots[lane], noises.spots[lane])
   }
 }
 
-// As a page starts to listen.
-spec fn Cursors.can_begin(self, table: Paths, scene: Scene, listeners: Bodies) -> Bool {
+// Once the links have been requested for the listeners that have stepped.
+spec fn Cursors.can_hear_first(self, table: Paths, scene: Scene, listeners: Bodies) -> Bool {
   @are_placed(table, scene)
     and @have_older_noises(scene)
-    and @have_asked(table, listeners.stepped.all(), listeners)
+    and @have_requested(table, listeners.stepped.all(), listeners)
     and @have_last_losses(table, listeners, listeners.stepped.all())
 }
 
 // Once each cursor has let one noise through or none, and has fetched the next.
-spec fn Cursors.can_go_on(
+spec fn Cursors.can_hear_the_rest(
   self,
   table: Paths,
   scene: Scene,
@@ -288,7 +288,7 @@ spec fn Cursors.can_go_on(
 ) -> Bool {
   @are_placed(table, scene)
     and @have_noises(scene)
-    and @have_asked(table, moved.all(), listeners)
+    and @have_requested(table, moved.all(), listeners)
     and @have_last_losses(table, listeners, [])
 }
 
