@@ -18,12 +18,15 @@ import ./machine { Machines, Readings }
 import ./motion { Bodies, Flag, Speed }
 import ./moves as rules { Move }
 import ./paths { Spot }
-import ./replay { Activity, Frame, Outcome, Replay, Tag }
+import ./replay { Frame, Outcome, Replay, Tag }
 import ./seats as seating { Seat }
 import ./tagging { Pose }
 import ./traffic { Traffic }
 
 const loudest_chirp = 100
+
+// What a study has to know of a robot in a tick, and can't tell from its frame.
+pub data Activity { is_asleep: Bool, is_chirping: Bool }
 
 // One of the games, whose robots are numbered from `first` in the heat. The one that's "it" can tag
 // from `thaws_at` on.
@@ -71,8 +74,30 @@ pub fn run(arena: Arena, games: [Game], is_recorded: Bool) -> List<Replay> {
   // No program and no drawing can hang a game.
   claim terminates
 
+  (replays, _) = play(arena, games, if is_recorded { :frames } else { :outcomes })
+  replays
+}
+
+// Records one game, with an activity for each frame.
+pub fn run_for_study(arena: Arena, game: Game) -> (Replay, List<Activity>) {
+  proved require game.can_start(arena)
+  claim terminates
+
+  var (replays, activities) = play(arena, [game], :activities)
+  (replays.remove(0), activities)
+}
+
+// How much is kept of a heat. Each case also keeps what those before it do.
+type Detail = outcomes | frames | activities
+
+// The activities are in order of tick, and then of the heat's robots.
+fn play(arena: Arena, games: [Game], detail: Detail) -> (List<Replay>, List<Activity>) {
+  proved require every game in games { game.can_start(arena) }
+  claim terminates
+
   ticks = games.map(game => game.ticks).max() else 0
-  var heat = Heat.new(arena, games, ticks)
+  var heat = Heat.new(arena, games, ticks), activities = List<Activity>()
+  is_recorded = detail is not :outcomes
   if is_recorded {
     for edit game in heat.matches { game.frames.reserve_exact(game.robots * game.ticks) }
   }
@@ -82,29 +107,12 @@ pub fn run(arena: Arena, games: [Game], is_recorded: Bool) -> List<Replay> {
 
     heat.play_tick(arena, tick)
     if is_recorded { heat.record(arena, tick) }
+    if detail is :activities { heat.add_activities(edit activities) }
   }
 
   var replays = List<Replay>()
   for game in take heat.matches { replays.push(game.into_replay()) }
-  replays
-}
-
-// Records one game, with an activity for each frame. It's apart from `run`, so that games that
-// aren't studied pay nothing for it.
-pub fn run_closely(arena: Arena, game: Game) -> (Replay, List<Activity>) {
-  proved require game.can_start(arena)
-  claim terminates
-
-  var heat = Heat.new(arena, [game], game.ticks), activities = List<Activity>()
-  for tick in 0..game.ticks {
-    invariant heat.is_sound(arena) and heat.is_ready(arena, tick) and heat.past.length == game.ticks
-
-    heat.play_tick(arena, tick)
-    heat.record(arena, tick)
-    for robot in 0..game.robots.size { activities.push(heat.activity(robot)) }
-  }
-
-  (heat.matches.remove(0).into_replay(), activities)
+  (replays, activities)
 }
 
 // Every tick of every game is played by this, so its claims are the rules that are proved.
@@ -368,13 +376,16 @@ simd fn Heat.make_noise(edit self) {
     for block in 0..block_count(bodies.count) {
       for k in 0..block_size {
         lane = block * block_size + k
-        (left, right) = (players.left_speeds[lane], players.right_speeds[lane])
-        motors = motion.motor_noise(left, right, bodies.is_on_rug[lane] == 1)
-        players.noises[lane] =
-          max(motors, u16(@machines[page].orders.chirps[lane].clamp(0, loudest_chirp)))
+        chirp = u16(@machines[page].orders.chirps[lane].clamp(0, loudest_chirp))
+        players.noises[lane] = max(motor_noise_of(bodies, players, lane), chirp)
       }
     }
   }
+}
+
+inline fn motor_noise_of(bodies: Bodies, players: Players, lane: Int) -> Level {
+  (left, right) = (players.left_speeds[lane], players.right_speeds[lane])
+  motion.motor_noise(left, right, bodies.is_on_rug[lane] == 1)
 }
 
 fn Heat.emit(edit self, arena: Arena, tick: Size) {
@@ -476,14 +487,15 @@ inline fn frame_of(arena: Arena, bodies: Bodies, players: Players, lane: u8) -> 
   }
 }
 
-fn Heat.activity(self, robot: Size) -> Activity {
-  (page, lane) = lanes.locate(robot)
-  players = @players[page]
-  (left, right) = (players.left_speeds[lane], players.right_speeds[lane])
-  motors = motion.motor_noise(left, right, @bodies[page].is_on_rug[lane] == 1)
-  Activity {
-    is_asleep: @machines[page].has_slept(lane),
-    is_chirping: players.noises[lane] > motors,
+fn Heat.add_activities(self, edit activities: List<Activity>) {
+  for page, bodies in @bodies {
+    players = @players[page]
+    for lane in 0..bodies.count {
+      activities.push(Activity {
+        is_asleep: @machines[page].has_slept(u8(lane)),
+        is_chirping: players.noises[lane] > motor_noise_of(bodies, players, lane),
+      })
+    }
   }
 }
 

@@ -23,9 +23,6 @@ pub data Frame {
 
 pub fn Frame.place(self) -> Place { Place { x: @x, y: @y } }
 
-// What a study has to know of a robot in a tick, and can't tell from its frame.
-pub data Activity { is_asleep: Bool, is_chirping: Bool }
-
 // The frames are in order of tick, and then of robot.
 pub data Replay { outcome: Outcome, frames: List<Frame> }
 

@@ -11,12 +11,12 @@ import ./delivery { Delivery, Journey, Tally }
 import ./ears { Stereo }
 import ./floor { Place }
 import ./game { Game }
-import ./heat
+import ./heat { Activity }
 import ./motion { Heading }
 import ./paths { Paths, Route, Spot }
 import ./question { QuestionError, check_robot, check_tick }
 import ./reception { Arrival, FanAtEar, FanSound, Noise, NoiseAtEar, Reception, Threshold, fate_of }
-import ./replay { Activity, Frame, Replay }
+import ./replay { Frame, Replay }
 
 // It borrows its arena, which is too large to copy. There's an activity for each frame.
 pub type Study {
@@ -35,7 +35,7 @@ internal fn Study.new(arena: read Arena, game: Game) -> Study {
   proved require game.can_start(arena)
   claim result.robots == game.robots.size and result.ticks == game.ticks
 
-  (replay, activities) = heat.run_closely(arena, game)
+  (replay, activities) = heat.run_for_study(arena, game)
   Study {
     replay,
     arena,
