@@ -11,7 +11,7 @@
 part proofs/air
 
 import ./decibels { Level }
-import ./ears { StereoRows, shadows, shadows_at }
+import ./ears { StereoRows }
 import ./floor { most_tiles }
 import ./history { History, Sound }
 import ./lanes { Lane, LaneCount, Marks, Picks, Row, block_count, block_size, page_size }
@@ -588,7 +588,7 @@ simd fn Cursors.hear_one_each(
       lane = block * block_size + k
       @pass_if(lane, @has_arrived(lane, now))
       bearings = @last.bearings_at(lane, listeners.spots[lane])
-      (left, right) = shadows_at(listeners.headings[lane], bearings)
+      (left, right) = ears.shadows_in_lane(listeners.headings[lane], bearings)
       loudest.offer(lane, @last.level(lane), left, right)
       ring_places[lane] = rings.place(@made_at[lane], @sources[lane])
     }
@@ -711,9 +711,9 @@ inline fn Cursors.catch_up(
     @pass_if(lane, true)
     proof ring_has_next(@at(lane), table, scene, rings, listener)
     bearings = @last.bearings_at(lane, spot)
-    (left, right) = (shadows[(heading + 7) % 8][bearings], shadows[(heading + 1) % 8][bearings])
+    shadows = ears.shadows_at(heading, bearings)
     spec before = loudest
-    loudest.offer(lane, @last.level(lane), left, right)
+    loudest.offer(lane, @last.level(lane), shadows.left, shadows.right)
     proof {
       offers_in_time(@at(lane), table, scene.past, listener, before.left[lane], loudest.left[lane])
       offers_in_time(

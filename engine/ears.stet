@@ -6,6 +6,11 @@ import ./lanes { LaneCount, Row, block_count, block_size, page_size }
 import ./motion { Heading }
 import ./survey { Bearings }
 
+// The directions that a robot's left and right ears point in.
+pub inline fn directions(heading: Heading) -> (Heading, Heading) {
+  ((heading + 7) % 8, (heading + 1) % 8)
+}
+
 pub data Stereo { left: Decibels, right: Decibels }
 
 pub data StereoRows { left: Row<Level> = [0; page_size], right: Row<Level> = [0; page_size] }
@@ -47,9 +52,15 @@ fn tabulate_shadows() -> [[Decibels; 256]; 8] {
   losses
 }
 
-// The losses at a robot's left and right ears. It's the same as looking in `shadows`, in a form
-// that suits vectors: it turns the bearings to the robot's heading, and looks up each half.
-pub inline fn shadows_at(heading: Heading, bearings: u16) -> (u16, u16) {
+// The losses at a robot's left and right ears.
+pub inline fn shadows_at(heading: Heading, bearings: u16) -> Stereo {
+  (left, right) = directions(heading)
+  Stereo { left: shadows[left][bearings], right: shadows[right][bearings] }
+}
+
+// The same, in a form that suits vectors: it turns the bearings to the robot's heading, and looks
+// up each half.
+pub inline fn shadows_in_lane(heading: Heading, bearings: u16) -> (u16, u16) {
   ways = if bearings == 0 { 255 } else { bearings }
   turned = (ways *% rotators[heading]) >> 8
   (low, high) = (turned & 15, turned >> 4)

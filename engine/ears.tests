@@ -28,9 +28,10 @@ test "a sound is heard at the threshold, and not below it" {
 test "the shadows that vectors work out are those in the table" {
   for heading in 0..8 {
     for bearings in 0..256 {
-      (left, right) = shadows_at(u16(heading), u16(bearings))
+      (left, right) = shadows_in_lane(u16(heading), u16(bearings))
       expect left == shadows[(heading + 7) % 8][bearings]
       expect right == shadows[(heading + 1) % 8][bearings]
+      expect shadows_at(u16(heading), u16(bearings)) == Stereo { left: u8(left), right: u8(right) }
     }
   }
 }

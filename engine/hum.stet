@@ -2,11 +2,10 @@
 import parallel
 import ./decibels { Decibels }
 import ./ears { Stereo, shadows }
+import ./fans { Fan, fans_on }
 import ./floor { Floor }
 import ./motion { Heading }
 import ./paths { Paths, Route, Spot }
-
-data Fan { spot: Spot, loudness: Decibels }
 
 // The hum from some tick on, by the direction that an ear points in.
 data Stage { from_tick: u16, levels: [Decibels; 8] }
@@ -16,12 +15,9 @@ data Stage { from_tick: u16, levels: [Decibels; 8] }
 pub type Hum { steady: List<Stage>, rising: List<List<Stage>>, pub readonly steady_from: u16 }
 
 pub fn Hum.new(floor: Floor, paths: Paths) -> Hum {
-  var fans = List<Fan>()
-  for spot, tile in paths.tiles {
-    if floor.tiles[tile] is :fan(loudness) { fans.push(Fan { spot: u16(spot), loudness }) }
-  }
-
-  var rising = parallel.filled_by(paths.tiles.size, spot => stages_at(u16(spot), fans, paths))
+  // In this order, the links from a spot to one fan and the next are close together in the table.
+  by_spot = fans_on(floor, paths).sorted_by(fan => fan.spot)
+  var rising = parallel.filled_by(paths.tiles.size, spot => stages_at(u16(spot), by_spot, paths))
   var steady = List<Stage>()
   for edit stages in rising {
     steady.push(stages.pop() else panic("a hum starts with a stage"))
@@ -38,7 +34,8 @@ pub inline fn Hum.at(self, spot: Spot, heading: Heading, tick: Size) -> Stereo {
 }
 
 inline fn Stage.facing(self, heading: Heading) -> Stereo {
-  Stereo { left: @levels[(heading + 7) % 8], right: @levels[(heading + 1) % 8] }
+  (left, right) = ears.directions(heading)
+  Stereo { left: @levels[left], right: @levels[right] }
 }
 
 fn stages_at(spot: Spot, fans: [Fan], paths: Paths) -> List<Stage> {

@@ -9,7 +9,7 @@ import ./arena { Arena }
 import ./decibels { Decibels }
 import ./delivery { Delivery, Journey, Tally }
 import ./ears { Stereo }
-import ./floor { Place }
+import ./fans { Fan, fans_on }
 import ./game { Game }
 import ./heat { Activity }
 import ./motion { Heading }
@@ -28,8 +28,6 @@ pub type Study {
   ticks: Size,
 }
 
-data Fan { place: Place, spot: Spot, loudness: Decibels }
-
 internal fn Study.new(arena: read Arena, game: Game) -> Study {
   from arena
   proved require game.can_start(arena)
@@ -40,21 +38,10 @@ internal fn Study.new(arena: read Arena, game: Game) -> Study {
     replay,
     arena,
     activities,
-    fans: fans_of(arena),
+    fans: fans_on(arena.floor, arena.paths),
     robots: game.robots.size,
     ticks: game.ticks,
   }
-}
-
-// In reading order, which isn't the order of their spots.
-fn fans_of(arena: Arena) -> List<Fan> {
-  var fans = List<Fan>()
-  for id, tile in arena.floor.tiles {
-    place = arena.floor.place(u16(id))
-    if tile is :fan(loudness) { fans.push(Fan { place, spot: arena.spot(place), loudness }) }
-  }
-
-  fans
 }
 
 // What reached a robot in a tick.
@@ -266,7 +253,7 @@ fn Study.arrival(
   made = @frame(source, made_at)
   is_chirp = @activity(source, made_at).is_chirping
   route = @arena.paths.route(listener.spot, @spot(source, made_at))
-  (shadows, levels) = listener.receive(made.noise, route)
+  (shadows, levels) = listener.at_ears(made.noise, route)
   left = fate_of(levels.left, listener.left, listener.loudest.left, listener.is_asleep)
   right = fate_of(levels.right, listener.right, listener.loudest.right, listener.is_asleep)
   Arrival {
@@ -289,9 +276,9 @@ fn Study.arrival(
 inline fn Listener.sound_of(self, fan: Fan, table: Paths) -> FanSound? {
   route = table.route(@spot, fan.spot)
   if not table.connects(@spot, fan.spot) or route.delay > @tick { return none }
-  (shadows, levels) = @receive(fan.loudness, route)
+  (shadows, levels) = @at_ears(fan.loudness, route)
   FanSound {
-    place: fan.place,
+    place: fan.place(),
     loudness: fan.loudness,
     delay: route.delay,
     loss: u8(route.loss),
@@ -301,10 +288,9 @@ inline fn Listener.sound_of(self, fan: Fan, table: Paths) -> FanSound? {
 }
 
 // The ears' shadows for a sound that comes by some route, and the levels that are left.
-inline fn Listener.receive(self, loudness: Decibels, route: Route) -> (Stereo, Stereo) {
-  left = ears.shadows[(@heading + 7) % 8][route.bearings]
-  right = ears.shadows[(@heading + 1) % 8][route.bearings]
+inline fn Listener.at_ears(self, loudness: Decibels, route: Route) -> (Stereo, Stereo) {
+  shadows = ears.shadows_at(@heading, route.bearings)
   level = decibels.faded(loudness, u8(route.loss))
-  levels = Stereo { left: decibels.faded(level, left), right: decibels.faded(level, right) }
-  (Stereo { left, right }, levels)
+  (left, right) = (decibels.faded(level, shadows.left), decibels.faded(level, shadows.right))
+  (shadows, Stereo { left, right })
 }
