@@ -21,13 +21,13 @@ import ./seats as seating { Seat }
 import ./survey { Link }
 
 // A noise's spot, with its loudness in the byte above.
-type Noise = u32
+type PackedNoise = u32
 
 // A noise for each lane, with the halves of its link to that lane's listener.
 data Noises {
   spots: Row<Spot> = [0; page_size],
   loudnesses: Row<Level> = [0; page_size],
-  journeys: Row<u16> = [0; page_size],
+  delays_and_losses: Row<u16> = [0; page_size],
   bearings: Row<u16> = [0; page_size],
 }
 
@@ -48,7 +48,7 @@ data Cursors {
 }
 
 // The rings are interleaved. A noise's place is by its tick modulo their size, and then by robot.
-type Rings { robots: u32 where it <= most_tiles, tick_mask: u16, noises: List<Noise> }
+type Rings { robots: u32 where it <= most_tiles, tick_mask: u16, noises: List<PackedNoise> }
 
 inline fn Rings.place(self, tick: u16, robot: u16) -> u32 {
   u32(tick & @tick_mask) * @robots + robot
@@ -58,7 +58,7 @@ inline fn Rings.place(self, tick: u16, robot: u16) -> u32 {
 data Scratch {
   // Where each lane's next noise is in the rings, and the noise that was there.
   ring_places: Row<u32> = [0; page_size],
-  fetched: Row<Noise> = [0; page_size],
+  fetched: Row<PackedNoise> = [0; page_size],
 
   // The lanes whose last noise and next one were made on different spots.
   apart: Picks = Picks {},
@@ -132,7 +132,7 @@ pub fn Air.new(table: Paths, seats: [Seat], starts: [Spot], ticks: Size) -> Air 
   }
 
   ring_size = 1 << min(max(Int(table.longest_delay), 1), ticks).bit_width()
-  noises = List.filled(ring_size * robots, Noise(0))
+  noises = List.filled(ring_size * robots, PackedNoise(0))
   rings = Rings { robots: u32(robots), tick_mask: u16(ring_size - 1), noises }
   moved = List.filled(pages.map(sets => sets.size).max() else 0, Picks {})
   Air { rings, pages, moved, scratch: Scratch {} }
@@ -184,11 +184,11 @@ fn Cursors.start(edit self, table: Paths, lane: Int, listener: Spot, source: u16
 }
 
 inline fn Noises.set_link(edit self, lane: Int, link: Link) {
-  (@journeys[lane], @bearings[lane]) = (link.journey, link.bearings)
+  (@delays_and_losses[lane], @bearings[lane]) = (link.delay_and_loss, link.bearings)
 }
 
 inline fn Noises.link(self, lane: Int) -> Link {
-  Link { journey: @journeys[lane], bearings: @bearings[lane] }
+  Link { delay_and_loss: @delays_and_losses[lane], bearings: @bearings[lane] }
 }
 
 // What's left of a noise at its listener, before the ears' shadows.
@@ -501,7 +501,7 @@ fn Cursors.receive_links(edit self, table: Paths, picked: [Lane], listeners: Bod
         @at(each).low_delay == table.low_delay(spot, source)
           and @at(each).next_loss == table.loss(spot, source)
       } else {
-        @next.journeys[each] == (old @next.journeys)[each]
+        @next.delays_and_losses[each] == (old @next.delays_and_losses)[each]
       }
     }
 
@@ -600,13 +600,23 @@ inline fn Cursors.pass_if(edit self, lane: Int, has_arrived: Bool) {
   @made_at[lane] +%= u16(has_arrived)
   @last.spots[lane] = if has_arrived { @next.spots[lane] } else { @last.spots[lane] }
   @last.loudnesses[lane] = if has_arrived { @next.loudnesses[lane] } else { @last.loudnesses[lane] }
-  @last.journeys[lane] = if has_same_link { @next.journeys[lane] } else { @last.journeys[lane] }
+  @last.delays_and_losses[lane] = if has_same_link {
+    @next.delays_and_losses[lane]
+  } else {
+    @last.delays_and_losses[lane]
+  }
+
   @last.bearings[lane] = if has_same_link { @next.bearings[lane] } else { @last.bearings[lane] }
 }
 
 // Fetches the noise at each place. Going by fours may fetch a few too many, which does no harm,
 // since an unused lane has a place too.
-fn fetch_noises(noises: [Noise], places: Row<u32>, count: LaneCount, edit fetched: Row<Noise>) {
+fn fetch_noises(
+  noises: [PackedNoise],
+  places: Row<u32>,
+  count: LaneCount,
+  edit fetched: Row<PackedNoise>,
+) {
   claim every lane in 0..count { noises.get(places[lane]) == fetched[lane] }
 
   for four in 0..(count + 3) / 4 {
@@ -615,7 +625,7 @@ fn fetch_noises(noises: [Noise], places: Row<u32>, count: LaneCount, edit fetche
 }
 
 // Marks the lanes whose new noise comes from another spot.
-simd fn Noises.set_noises(edit self, count: LaneCount, noises: Row<Noise>) -> Marks {
+simd fn Noises.set_noises(edit self, count: LaneCount, noises: Row<PackedNoise>) -> Marks {
   claim every lane in 0..count {
     Sound { spot: @spots[lane], loudness: @loudnesses[lane] } == sound_of(noises[lane])
       and lanes.is_marked(result, lane) == (@spots[lane] != (old @spots)[lane])
@@ -631,7 +641,7 @@ simd fn Noises.set_noises(edit self, count: LaneCount, noises: Row<Noise>) -> Ma
   marks
 }
 
-inline fn Noises.set_noise(edit self, lane: Int, noise: Noise) {
+inline fn Noises.set_noise(edit self, lane: Int, noise: PackedNoise) {
   @spots[lane] = u16(noise & 0xffff)
   @loudnesses[lane] = u16((noise >> 16) & 0xff)
 }

@@ -61,8 +61,8 @@ pub inline fn shadows_at(heading: Heading, bearings: u16) -> Stereo {
 // The same, in a form that suits vectors: it turns the bearings to the robot's heading, and looks
 // up each half.
 pub inline fn shadows_in_lane(heading: Heading, bearings: u16) -> (u16, u16) {
-  ways = if bearings == 0 { 255 } else { bearings }
-  turned = (ways *% rotators[heading]) >> 8
+  possible = if bearings == 0 { 255 } else { bearings }
+  turned = (possible *% rotators[heading]) >> 8
   (low, high) = (turned & 15, turned >> 4)
   (min(left_by_low[low], left_by_high[high]), min(right_by_low[low], right_by_high[high]))
 }

@@ -1,5 +1,5 @@
-fn shadow_from(heading: Direction, ways: [Direction]) -> (Int, Int) {
-  bearings = ways.sum(way => 1 << Int(way))
+fn shadow_from(heading: Direction, directions: [Direction]) -> (Int, Int) {
+  bearings = directions.sum(direction => 1 << Int(direction))
   (shadows[Int(heading.turned(-1))][bearings], shadows[Int(heading.turned(1))][bearings])
 }
 

@@ -140,15 +140,15 @@ pub fn Floor.is_clear(self, a: Place, b: Place) -> Bool {
 
 // The tile that a step leads to in each direction, or the same tile if a wall blocks the step.
 pub fn Floor.neighbors(self, id: TileId) -> [TileId; 8] {
-  claim every at, way in Direction.all {
-    goal = @place(id).step(way)
+  claim every at, direction in Direction.all {
+    goal = @place(id).step(direction)
     result[at] == if @has_no_wall(@place(id), goal) { goal.y * @width + goal.x } else { id }
   }
 
   place = @place(id)
   var neighbors = [id; 8]
-  for at, way in Direction.all {
-    if @is_clear(place, place.step(way)) { neighbors[at] = @id(place.step(way)) }
+  for at, direction in Direction.all {
+    if @is_clear(place, place.step(direction)) { neighbors[at] = @id(place.step(direction)) }
   }
 
   neighbors

@@ -26,7 +26,7 @@ test "the caller sets how large a floor may be" {
 test "a step can't leave the floor, enter a wall or cut its corner" {
   floor = Floor.parse(".#\n..\n..")
   from = Place { x: 0, y: 0 }
-  expect Direction.all.filter(way => floor.is_clear(from, from.step(way))) == [:south]
+  expect Direction.all.filter(direction => floor.is_clear(from, from.step(direction))) == [:south]
   expect floor.is_clear(Place { x: 0, y: 1 }, Place { x: 1, y: 2 })
 }
 

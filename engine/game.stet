@@ -3,7 +3,7 @@ import parallel
 import ./arena { Arena }
 import ./floor { Direction, Place }
 import ./heat
-import ./heats { Workload }
+import ./batches { Workload }
 import ./loader { Program }
 import ./replay { Outcome, Replay }
 import ./study as studies { Study }
@@ -77,14 +77,15 @@ fn run_all(arena: Arena, batch: [Game], is_recorded: Bool) -> List<Replay> fails
     check_starts(arena, game) catch error { fail BatchError { game: index, error } }
   }
 
-  plan = heats.plan(batch.map(game => Workload { robots: game.robots.size, ticks: game.ticks }))
-  var results = parallel.map(plan, members => {
+  heats =
+    batches.divide(batch.map(game => Workload { robots: game.robots.size, ticks: game.ticks }))
+  var results = parallel.map(heats, members => {
     heat.run(arena, members.map(index => batch[index]), is_recorded)
   })
 
   unplayed = Replay { outcome: Outcome { tags: [], ticks_as_it: [] }, frames: [] }
   var replays = List.filled(batch.size, unplayed)
-  for number, members in plan {
+  for number, members in heats {
     for at, index in members { swap(edit replays[index], edit results[number][at]) }
   }
 

@@ -103,7 +103,7 @@ fn play(arena: Arena, games: [Game], detail: Detail) -> (List<Replay>, List<Acti
   }
 
   for tick in 0..ticks {
-    invariant heat.is_sound(arena) and heat.is_ready(arena, tick) and heat.past.length == ticks
+    invariant heat.is_valid(arena) and heat.is_ready(arena, tick) and heat.past.length == ticks
 
     heat.play_tick(arena, tick)
     if is_recorded { heat.record(arena, tick) }
@@ -117,8 +117,8 @@ fn play(arena: Arena, games: [Game], detail: Detail) -> (List<Replay>, List<Acti
 
 // Every tick of every game is played by this, so its claims are the rules that are proved.
 fn Heat.play_tick(edit self, arena: Arena, tick: Size) {
-  proved require @is_sound(arena) and @is_ready(arena, tick) and tick < @past.length
-  claim @is_sound(arena) and @is_ready(arena, tick + 1) and @seats() == (old self).seats()
+  proved require @is_valid(arena) and @is_ready(arena, tick) and tick < @past.length
+  claim @is_valid(arena) and @is_ready(arena, tick + 1) and @seats() == (old self).seats()
 
   // No sound arrives before its path's delay has passed.
   claim @past == (old @past).followed_by(@sounds()) and @hears_nothing_early(arena, @bodies.size)
@@ -153,7 +153,7 @@ fn Heat.play_tick(edit self, arena: Arena, tick: Size) {
 fn Heat.new(arena: Arena, games: [Game], ticks: Size) -> Heat {
   proved require every game in games { game.can_start(arena) and game.ticks <= ticks }
   claim result.is_ready(arena, 0) and result.past.length == ticks
-  claim result.is_sound(arena) and result.matches.size == games.size
+  claim result.is_valid(arena) and result.matches.size == games.size
   claim every number, game in games {
     own = result.matches[number]
     own.is_start_of(game) and every index, robot in game.robots {
@@ -264,8 +264,8 @@ fn Players.become_it(edit self, lane: u8, freeze_ticks: u8) {
 }
 
 simd fn Heat.move_robots(edit self, arena: Arena) {
-  proved require @is_sound(arena)
-  claim @is_sound(arena) and @seats() == (old self).seats()
+  proved require @is_valid(arena)
+  claim @is_valid(arena) and @seats() == (old self).seats()
   claim @has_moved_by_the_rules(old self, arena)
   claim rules.are_steps(arena.floor, (old self).places(arena), @places(arena))
   claim rules.get_through(arena.floor, @seats(), @moves(old self, arena), @places(arena))
@@ -305,8 +305,8 @@ inline fn Heat.drive(edit self) {
 
 simd fn Heat.tag(edit self, arena: Arena, tick: Size) {
   spec places = (old self).places(arena)
-  proved require @is_sound(arena)
-  claim @is_sound(arena) and have_tagged(old @matches, @matches, arena.floor, places, tick)
+  proved require @is_valid(arena)
+  claim @is_valid(arena) and have_tagged(old @matches, @matches, arena.floor, places, tick)
 
   for number, edit game in @matches {
     invariant have_tagged((old @matches)[..number], @matches[..number], arena.floor, places, tick)
@@ -389,7 +389,7 @@ inline fn motor_noise_of(bodies: Bodies, players: Players, lane: Int) -> Level {
 }
 
 fn Heat.emit(edit self, arena: Arena, tick: Size) {
-  proved require @is_sound(arena) and @past.ticks.size == tick and @past.seats == @seats()
+  proved require @is_valid(arena) and @past.ticks.size == tick and @past.seats == @seats()
   proved require @air.remembers(arena.paths, @past, tick, 0)
     and @air.is_ready(arena.paths, @past, tick, 0)
   proved require have_stepped_from(@bodies, @past)

@@ -5,7 +5,7 @@ import ./program { Instruction, ProgramError }
 
 // Only `load` makes one. Its copies share their code.
 pub type Program { internal readonly code: Frozen<Code> }
-  claim @code.plan.is_sound()
+  claim @code.plan.is_valid()
 
 Program is Equal
 

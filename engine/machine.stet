@@ -81,9 +81,9 @@ pub type Machines {
   pub readonly orders: Orders = Orders {},
 }
   claim every own in @strides {
-    every exit in own.exits { exit.is_sound() }
+    every exit in own.exits { exit.is_valid() }
   }
-  claim every own in @plans { own.is_sound() }
+  claim every own in @plans { own.is_valid() }
   claim every operation in @operations { operation.spares_readings() }
 
 pub spec fn Machines.size(self) -> Int { @count }
@@ -387,7 +387,7 @@ fn Machines.finish(edit self, lane: Lane) {
 
 // Runs an instruction that sets a register.
 inline fn calculate(edit slots: Slots, operation: Operation, edit rng: Rng) {
-  claim if operation.is_sound() {
+  claim if operation.is_valid() {
     every slot in first_reading..first_reading + 8 { slots[slot] == (old slots)[slot] }
   }
 

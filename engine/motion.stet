@@ -38,8 +38,8 @@ pub type Heading = u16 where it < 8
 // 1 for yes and 0 for no, as wide as the lanes around it.
 pub type Flag = u16 where it <= 1
 
-// The way that a robot is trying to step, if it's a heading.
-pub type Way = u16 where it <= staying
+// The heading that a robot is trying to step toward, or else `staying`.
+pub type StepDirection = u16 where it <= staying
 
 pub const staying = 8
 
@@ -51,7 +51,7 @@ pub data Bodies {
   headings: Row<Heading> = [0; page_size],
   spins: Row<Spin> = [0; page_size],
   travels: Row<Travel> = [0; page_size],
-  ways: Row<Way> = [staying; page_size],
+  step_directions: Row<StepDirection> = [staying; page_size],
   has_moved: Row<Flag> = [0; page_size],
   is_bumped: Row<Flag> = [0; page_size],
   is_on_rug: Row<Flag> = [0; page_size],
@@ -81,7 +81,14 @@ pub inline fn Bodies.drive(edit self, lane: Int, left: Speed, right: Speed) {
   }
 
   @travels[lane] = travel - step * travel_per_step
-  @ways[lane] = if step == 0 { staying } else if step > 0 { heading } else { heading ^ 4 }
+  @step_directions[lane] = if step == 0 {
+    staying
+  } else if step > 0 {
+    heading
+  } else {
+    heading ^ 4
+  }
+
   @has_moved[lane] = if turn | step == 0 { 0 } else { 1 }
 }
 
@@ -172,9 +179,9 @@ pub spec fn spot_of(pages: [Bodies], robot: Int) -> Spot {
   }
 }
 
-pub spec fn way_of(pages: [Bodies], robot: Int) -> Way {
+pub spec fn step_direction_of(pages: [Bodies], robot: Int) -> StepDirection {
   if 0 <= robot < pages.size * page_size {
-    pages[robot / page_size].ways[robot % page_size]
+    pages[robot / page_size].step_directions[robot % page_size]
   } else {
     staying
   }
@@ -198,12 +205,15 @@ pub spec fn places_of(squares: [Square], pages: [Bodies], robots: Int) -> [Place
   range_list(0, robots).map(robot => place_at(squares, spot_of(pages, robot)))
 }
 
-pub spec fn move_from(squares: [Square], spot: Spot, way: Way) -> Move {
+pub spec fn move_from(squares: [Square], spot: Spot, direction: StepDirection) -> Move {
   claim result.from.is_near(result.to)
 
   from = place_at(squares, spot)
-  if way == staying { return Move { from, to: from } }
-  Move { from, to: Place { x: from.x + Direction.all[way].dx, y: from.y + Direction.all[way].dy } }
+  if direction == staying { return Move { from, to: from } }
+  Move {
+    from,
+    to: Place { x: from.x + Direction.all[direction].dx, y: from.y + Direction.all[direction].dy },
+  }
 }
 
 // The moves that the robots have tried in a tick, by their bodies before and after it.
@@ -212,11 +222,11 @@ pub spec fn moves_of(squares: [Square], before: [Bodies], after: [Bodies], robot
 
   claim result.size == max(robots, 0)
   claim every robot in 0..robots {
-    result[robot] == move_from(squares, spot_of(before, robot), way_of(after, robot))
+    result[robot] == move_from(squares, spot_of(before, robot), step_direction_of(after, robot))
   }
 
   range_list(0, robots)
-    .map(robot => move_from(squares, spot_of(before, robot), way_of(after, robot)))
+    .map(robot => move_from(squares, spot_of(before, robot), step_direction_of(after, robot)))
 }
 
 // Each robot that has changed its spot is among those that have stepped.

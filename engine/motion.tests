@@ -81,8 +81,8 @@ test "faster motors are louder, and a rug muffles them" {
 fn after(drawing: Str, moves: [Move]) -> Yard {
   var yard = Yard.new(drawing, moves.map(move => (move.from, Direction.north)))
   for lane, move in moves {
-    way = Direction.all.find_where(way => move.from.step(way) == move.to)
-    yard.pages[0].ways[lane] = u16(way else staying)
+    direction = Direction.all.find_where(direction => move.from.step(direction) == move.to)
+    yard.pages[0].step_directions[lane] = u16(direction else staying)
   }
 
   yard.traffic.settle(proof_only(yard.floor), yard.squares, edit yard.pages)
@@ -141,8 +141,8 @@ fn any_crowd(seed: Int) -> (Text, List<Move>) {
   count = rng.between(1, 20)
   var moves = List<Move>()
   for from in rng.sample(open, count) {
-    way = Direction.all.get(rng.below(10))
-    moves.push(Move { from, to: if way is some(step) { from.step(step) } else { from } })
+    direction = Direction.all.get(rng.below(10))
+    moves.push(Move { from, to: if direction is some(step) { from.step(step) } else { from } })
   }
 
   (drawing, moves)
@@ -187,7 +187,8 @@ test "of two robots that drive at a tile, one gets it just when a wall stops onl
   symbols.insert(4, ".")
   drawing = symbols.chunks(3).map(row => row.join("")).join("\n")
   floor = Floor.parse(drawing)
-  starts = Direction.all.map(way => goal.step(way)).filter(place => floor.is_open(place))
+  starts =
+    Direction.all.map(direction => goal.step(direction)).filter(place => floor.is_open(place))
   for index, first in starts {
     for second in starts[..index] {
       yard = after(drawing, [Move { from: first, to: goal }, Move { from: second, to: goal }])

@@ -1,5 +1,5 @@
 // The shortest path between every two open tiles, worked out once for a floor, so that a game only
-// has to look up what a sound's journey does to it.
+// has to look up what a sound's path does to it.
 import parallel
 import ./floor { Floor, Place, TileId }
 import ./survey { Link, Survey, group_size }
@@ -23,7 +23,7 @@ pub type Paths {
   overflows: List<List<u8>>,
   pub readonly longest_delay: u16,
 }
-  claim every link in @links { link.journey & 255 <= @longest_delay }
+  claim every link in @links { link.delay_and_loss & 255 <= @longest_delay }
   claim every bytes in @overflows {
     every high in bytes { 256 * high <= @longest_delay }
   }
@@ -68,7 +68,7 @@ pub fn Paths.new(floor: Floor) -> Paths {
   var links = List<Link>()
   links.reserve_exact(start_of(group_count) / 2)
   links.reserve_exact(start_of(group_count))
-  links.grow_to(start_of(group_count), Link { journey: 0, bearings: 0 })
+  links.grow_to(start_of(group_count), Link { delay_and_loss: 0, bearings: 0 })
   findings = parallel.map_parts(edit links, bounds, (group, edit part) => {
     first = group * group_size
     end = min(first + group_size, tiles.size)
@@ -76,13 +76,15 @@ pub fn Paths.new(floor: Floor) -> Paths {
   })
 
   prove every group, found in findings {
-    every at in bounds[group]..bounds[group + 1] { links[at].journey & 255 <= found.longest_delay }
+    every at in bounds[group]..bounds[group + 1] {
+      links[at].delay_and_loss & 255 <= found.longest_delay
+    }
   }
 
   longest_delay = findings.map(found => found.longest_delay).max() else 0
   prove every found in findings { found.longest_delay <= longest_delay }
   prove every group in 0..=group_count {
-    every at in 0..bounds[group] { links[at].journey & 255 <= longest_delay }
+    every at in 0..bounds[group] { links[at].delay_and_loss & 255 <= longest_delay }
   }
 
   Paths { spots, tiles, links, overflows: findings.map(found => found.overflows), longest_delay }
@@ -159,12 +161,12 @@ pub fn Paths.overflow(self, a: Spot, b: Spot) -> u16 {
 
 // Of a route's three parts, only the delay can overflow its link.
 pub inline fn delay_of(link: Link, overflow: u16) -> u16 {
-  claim if overflow % 256 == 0 { result == overflow + (link.journey & 255) }
+  claim if overflow % 256 == 0 { result == overflow + (link.delay_and_loss & 255) }
 
-  (link.journey & 255) | overflow
+  (link.delay_and_loss & 255) | overflow
 }
 
-pub inline fn loss_of(link: Link) -> u16 { link.journey >> 8 }
+pub inline fn loss_of(link: Link) -> u16 { link.delay_and_loss >> 8 }
 
 // And only the bearings depend on which end the listener is at.
 pub inline fn bearings_of(link: Link, listener: Spot, source: Spot) -> u16 {
@@ -175,7 +177,7 @@ pub inline fn bearings_of(link: Link, listener: Spot, source: Spot) -> u16 {
 pub spec fn Paths.low_delay(self, a: Spot, b: Spot) -> u16 {
   claim result <= min(@longest_delay, 255)
 
-  if @links.get(link_between(a, b)) is some(link) { link.journey & 255 } else { 0 }
+  if @links.get(link_between(a, b)) is some(link) { link.delay_and_loss & 255 } else { 0 }
 }
 
 pub spec fn Paths.high_delay(self, a: Spot, b: Spot) -> u16 {
@@ -192,7 +194,11 @@ pub spec fn Paths.delay(self, listener: Spot, source: Spot) -> Int {
 
 // The decibels that it loses before the listener's shadow, which is what that tells a player too.
 pub spec fn Paths.loss(self, listener: Spot, source: Spot) -> u16 {
-  if @links.get(link_between(listener, source)) is some(link) { link.journey >> 8 } else { 0 }
+  if @links.get(link_between(listener, source)) is some(link) {
+    link.delay_and_loss >> 8
+  } else {
+    0
+  }
 }
 
 // The answer means nothing unless the two spots are connected.

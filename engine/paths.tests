@@ -11,7 +11,7 @@ fn route_from(drawing: Str, x: Int, y: Int) -> Route {
   paths.route(0, paths.spot(floor.id(Place { x, y })))
 }
 
-fn toward(ways: [Direction]) -> u16 { u16(ways.sum(way => 1 << Int(way))) }
+fn toward(directions: [Direction]) -> u16 { u16(directions.sum(direction => 1 << Int(direction))) }
 
 test "sound covers two tiles in a tick, and loses 6 dB each time that the distance doubles" {
   routes = [0, 1, 2, 4, 8, 9].map(x => route_from("..........", x, 0))

@@ -89,7 +89,7 @@ pub data Exit {
 
 // An exit that goes on uses up some of the tick's instructions, so a tick can't go on forever. And
 // no exit changes what a program senses.
-pub spec fn Exit.is_sound(self) -> Bool {
+pub spec fn Exit.is_valid(self) -> Bool {
   (@cost >= 1 or not @goes_on)
     and (every slot in first_reading..32 { @sources[slot] == itself and @offsets[slot] == 0 })
     and @single.spares_readings()
@@ -107,7 +107,7 @@ pub spec fn Operation.spares_readings(self) -> Bool {
   not first_reading <= @operands[0].slot < first_reading + 8
 }
 
-pub spec fn Operation.is_sound(self) -> Bool {
+pub spec fn Operation.is_valid(self) -> Bool {
   @opcode.roles[0] is not :output or @spares_readings()
 }
 
@@ -137,8 +137,8 @@ pub data Plan {
 }
 
 // What machines rely on, whatever the program is.
-pub spec fn Plan.is_sound(self) -> Bool {
-  (every exit in @exits { exit.is_sound() }) and every each in @operations { each.is_sound() }
+pub spec fn Plan.is_valid(self) -> Bool {
+  (every exit in @exits { exit.is_valid() }) and every each in @operations { each.is_valid() }
 }
 
 pub const no_stride: u16 = 0xffff
@@ -163,7 +163,7 @@ pub inline fn Stride.evaluate(self, slots: Slots) -> ([i16; 8], u16) {
 
 // Only 8 values are used. They come in a row of 32 for the sake of AVX-512, as the terms do above.
 pub inline fn Exit.apply(self, slots: Slots, values: [i16; 32]) -> Slots {
-  claim if @is_sound() {
+  claim if @is_valid() {
     every slot in first_reading..32 { result[slot] == slots[slot] }
   }
 

@@ -25,7 +25,7 @@ data Listing { instructions: [Instruction], live: BitsByAddress }
 
 pub fn plan_for(instructions: [Instruction]) -> Plan {
   require instructions.size <= max_instructions
-  claim result.is_sound()
+  claim result.is_valid()
 
   listing = Listing { instructions, live: live_registers(instructions) }
   operations = instructions.map(instruction => operation_for(instruction))
@@ -56,7 +56,7 @@ inline fn reserve_strides(edit result: Plan, address: Address, count: Int) {
 }
 
 fn operation_for(instruction: Instruction) -> Operation {
-  claim result.is_sound() and result.opcode == instruction.opcode
+  claim result.is_valid() and result.opcode == instruction.opcode
 
   var operands = [Operand { slot: zero_slot, number: 0 }; 3]
   for at, byte in instruction.operands {
@@ -122,7 +122,7 @@ fn add_strides(edit draft: Plan, listing: Listing, situation: Situation) {
   proved require draft.exits.size <= 3 * address_count * most_paths
   claim has_starts(draft) and draft.strides.size <= old draft.strides.size + address_count
   claim draft.exits.size <= old draft.exits.size + address_count * most_paths
-  claim if (old draft).is_sound() { draft.is_sound() }
+  claim if (old draft).is_valid() { draft.is_valid() }
 
   var agenda = Agenda.new(draft, situation)
   while agenda.wanted.pop() is some(address) {
@@ -176,7 +176,7 @@ fn add_stride(
   claim draft.strides.size + agenda.unnumbered()
     == old draft.strides.size + (old agenda).unnumbered()
   claim draft.exits.size <= old draft.exits.size + most_paths
-  claim if (old draft).is_sound() { draft.is_sound() }
+  claim if (old draft).is_valid() { draft.is_valid() }
 
   tree = Tree.grow(listing, address, situation)
   lanes = tree.tests + tree.pool
@@ -386,7 +386,7 @@ fn Path.needs(self, listing: Listing, slot: Slot) -> Formula? {
 fn Path.exit(self, listing: Listing, lanes: [Formula]) -> Exit {
   proved require lanes.size <= formulas_per_stride and @is_served_by(listing, lanes)
   proved require @gets_somewhere(listing)
-  claim result.is_sound()
+  claim result.is_valid()
   claim if result.has_single { @address < max_instructions }
 
   var offsets = [i16(0); 32], sources: [plan.Source; 32] = [plan.itself; 32]

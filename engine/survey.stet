@@ -15,17 +15,17 @@ pub const group_size = 16
 // A set of directions, with a bit for each in the order of `Direction.all`.
 pub type Bearings = u8
 
-// The path between a tile and one of a group's. `journey` has the low byte of its delay, and then
-// its loss. `bearings` has those at the tile's end and then at the group's, and is 0 if there's no
-// path.
-pub data Link { journey: u16, bearings: u16 }
+// The path between a tile and one of a group's. `delay_and_loss` has the low byte of its delay, and
+// then its loss. `bearings` has those at the tile's end and then at the group's, and is 0 if
+// there's no path.
+pub data Link { delay_and_loss: u16, bearings: u16 }
 
 // `overflows` has the high byte of each link's delay, unless they're all 0.
 pub data Findings { longest_delay: u16, overflows: List<u8> }
 
 // Neither part of any delay is longer than this.
 pub spec fn are_within(links: [Link], overflows: [u8], longest: Int) -> Bool {
-  (every link in links { link.journey & 255 <= longest })
+  (every link in links { link.delay_and_loss & 255 <= longest })
     and every high in overflows { 256 * high <= longest }
 }
 
@@ -35,16 +35,16 @@ data Junction { neighbors: [TileId; 8], x: u16, y: u16, is_rug: Bool }
 // What all the searches of one floor share. The two lists of losses are indexed by a length.
 pub type Survey {
   junctions: List<Junction>,
-  spreading_losses: List<Decibels>,
-  detour_losses: List<Decibels>,
+  distance_losses: List<Decibels>,
+  wall_losses: List<Decibels>,
 }
 
 pub fn Survey.new(floor: Floor) -> Survey {
   length_count = diagonal_step * floor.tiles.size
   Survey {
     junctions: List.filled_by(floor.tiles.size, id => junction_at(floor, u16(id))),
-    spreading_losses: List.filled_by(length_count, length => spreading_loss(length)),
-    detour_losses: List.filled_by(length_count, detour => detour_loss(detour)),
+    distance_losses: List.filled_by(length_count, length => distance_loss(length)),
+    wall_losses: List.filled_by(length_count, detour => wall_loss(detour)),
   }
 }
 
@@ -56,13 +56,13 @@ fn junction_at(floor: Floor, id: TileId) -> Junction {
 
 // The inverse square law: 20 log of the distance in tiles, starting from one tile. In tenths of a
 // tile, the distance is whole, and comes to 20 dB more.
-pub fn spreading_loss(length: Int) -> Decibels {
+pub fn distance_loss(length: Int) -> Decibels {
   tenths = max(length, straight_step) * (10 / straight_step)
   decibels.of_ratio(tenths * tenths) - 20
 }
 
 // As with a real noise barrier, this depends on how much longer the walls have made the path.
-pub fn detour_loss(detour: Int) -> Decibels { decibels.of_ratio(1 + detour) }
+pub fn wall_loss(detour: Int) -> Decibels { decibels.of_ratio(1 + detour) }
 
 // A path's length times 256, plus its rugs. So the lowest is the shortest path that has the fewest
 // rugs. 255 rugs are enough to silence anything, and more aren't counted.
@@ -71,11 +71,11 @@ type Cost = u32 where it <= unreached
 // Even a path of diagonal steps through every tile costs less.
 const unreached = 1 << 28
 
-// The best paths so far from each of the group's tiles to one tile, and the ways that they set off.
+// The best paths so far from each of the group's tiles to one tile, and how they set off.
 data Trails { costs: [Cost; group_size], departures: [u32; group_size] }
 
-pub inline fn step_length(way: Int) -> u32 {
-  if way % 2 == 0 { straight_step } else { diagonal_step }
+pub inline fn step_length(direction: Int) -> u32 {
+  if direction % 2 == 0 { straight_step } else { diagonal_step }
 }
 
 // Fills in a row of links for each of `tiles`, with a link to each of the group's tiles.
@@ -120,10 +120,10 @@ simd fn Survey.search(self, group: [TileId]) -> List<Trails> {
 // order of the search favors no direction.
 inline fn revisit(here: Junction, id: Int, edit trails: [Trails], edit stale: [u8]) {
   var costs = [u32(unreached); group_size]
-  for way in 0..8 {
-    neighbor = trails[here.neighbors[way]]
+  for direction in 0..8 {
+    neighbor = trails[here.neighbors[direction]]
     for k in 0..group_size {
-      costs[k] = min(costs[k], neighbor.costs[k] + (step_length(way) << 8))
+      costs[k] = min(costs[k], neighbor.costs[k] + (step_length(direction) << 8))
     }
   }
 
@@ -133,12 +133,12 @@ inline fn revisit(here: Junction, id: Int, edit trails: [Trails], edit stale: [u
   }
 
   var departures = [u32(0); group_size]
-  for way in 0..8 {
-    neighbor = trails[here.neighbors[way]]
+  for direction in 0..8 {
+    neighbor = trails[here.neighbors[direction]]
     for k in 0..group_size {
       so_far = neighbor.costs[k] >> 8
-      departure = if so_far == 0 { u32(1) << ((way + 4) % 8) } else { neighbor.departures[k] }
-      departures[k] |= if so_far + step_length(way) == costs[k] >> 8 { departure } else { 0 }
+      departure = if so_far == 0 { u32(1) << ((direction + 4) % 8) } else { neighbor.departures[k] }
+      departures[k] |= if so_far + step_length(direction) == costs[k] >> 8 { departure } else { 0 }
     }
   }
 
@@ -178,11 +178,11 @@ simd fn Survey.write_links(
     here = @junctions[tile]
     costs = trails[tile].costs
     var arrivals = [u32(0); group_size]
-    for way in 0..8 {
-      neighbor = trails[here.neighbors[way]]
+    for direction in 0..8 {
+      neighbor = trails[here.neighbors[direction]]
       for k in 0..group_size {
-        is_on_path = (neighbor.costs[k] >> 8) + step_length(way) == costs[k] >> 8
-        arrivals[k] |= if is_on_path { u32(1) << way } else { 0 }
+        is_on_path = (neighbor.costs[k] >> 8) + step_length(direction) == costs[k] >> 8
+        arrivals[k] |= if is_on_path { u32(1) << direction } else { 0 }
       }
     }
 
@@ -197,9 +197,12 @@ simd fn Survey.write_links(
 
     edit out = links.chunk(row, group_size)
     for k in 0..group_size {
-      loss = u32(@spreading_losses[lengths[k]]) + @detour_losses[detours[k]] + (costs[k] & 255)
-      journey = u16((delays[k] & 255) | (min(loss, 255) << 8))
-      out[k] = Link { journey, bearings: u16(arrivals[k] | (trails[tile].departures[k] << 8)) }
+      loss = u32(@distance_losses[lengths[k]]) + @wall_losses[detours[k]] + (costs[k] & 255)
+      delay_and_loss = u16((delays[k] & 255) | (min(loss, 255) << 8))
+      out[k] = Link {
+        delay_and_loss,
+        bearings: u16(arrivals[k] | (trails[tile].departures[k] << 8)),
+      }
     }
 
     if longest > 255 {

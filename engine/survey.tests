@@ -18,12 +18,12 @@ fn expect_exact(loss: fn(Int) -> Decibels, exact: fn(Int) -> Int) {
 test "distance costs 20 log of the tiles, rounded down, at every length that a floor can have" {
   set_time_limit(120s)
   expect_exact(
-    length => spreading_loss(length),
+    length => distance_loss(length),
     length => if length < 5 { 0 } else { ten_log(4 * length * length) - 20 },
   )
 }
 
 test "walls cost 10 log(1 + 5d), rounded down, for every d that a floor can have" {
   set_time_limit(120s)
-  expect_exact(fifths => detour_loss(fifths), fifths => ten_log(1 + fifths))
+  expect_exact(fifths => wall_loss(fifths), fifths => ten_log(1 + fifths))
 }

@@ -5,8 +5,8 @@ part proofs/traffic
 import ./floor { Direction, Floor, Place }
 import ./lanes { page_size }
 import ./motion {
-  Bodies, Square, Way, follow_floor, has_bumped, have_robots, move_from, moves_of, place_at,
-  places_of, spot_of, staying, way_of,
+  Bodies, Square, StepDirection, follow_floor, has_bumped, have_robots, move_from, moves_of,
+  place_at, places_of, spot_of, staying, step_direction_of,
 }
 import ./moves as rules { Move }
 import ./paths { Spot }
@@ -63,7 +63,7 @@ pub fn Traffic.new(floor: Floor, seats: [Seat], starts: [Place]) -> Traffic {
     chunks = max(chunks, (seat.end - seat.first).ceil_div(chunk_size))
   }
 
-  for at, way in Direction.all { steps[at] = i32(way.dy * stride + way.dx) }
+  for at, direction in Direction.all { steps[at] = i32(direction.dy * stride + direction.dx) }
   cells.grow_by(chunks * chunk_size, nowhere)
   Traffic {
     from: cells,
@@ -96,7 +96,9 @@ pub inline fn Traffic.settle(
 
   claim every page, bodies in pages {
     before = (old pages)[page]
-    bodies.count == before.count and bodies.ways == before.ways and bodies.lists_steps(before.spots)
+    bodies.count == before.count
+      and bodies.step_directions == before.step_directions
+      and bodies.lists_steps(before.spots)
   }
 
   @aim(floor, squares, edit pages)
@@ -123,12 +125,15 @@ inline fn Traffic.aim(edit self, floor: ProofOnly<Floor>, squares: [Square], edi
   for page, edit bodies in pages {
     invariant @to.size == old @to.size and every robot in 0..@to.size {
       is_done = robot < min(page * page_size, robots)
-      (spot, way) = (spot_of(old pages, robot), way_of(old pages, robot))
-      @to[robot] == @from[robot] + if is_done { @offset(squares, spot, way) } else { 0 }
+      (spot, direction) = (spot_of(old pages, robot), step_direction_of(old pages, robot))
+      @to[robot] == @from[robot] + if is_done { @offset(squares, spot, direction) } else { 0 }
     }
 
     bodies.moved = lanes.mark(bodies.count, lane => bodies.has_moved[lane] == 1)
-    bodies.trying.pick(bodies.count, lanes.mark(bodies.count, lane => bodies.ways[lane] != staying))
+    bodies.trying.pick(
+      bodies.count,
+      lanes.mark(bodies.count, lane => bodies.step_directions[lane] != staying),
+    )
     @aim_page(squares, page * page_size, bodies)
   }
 }
@@ -136,10 +141,12 @@ inline fn Traffic.aim(edit self, floor: ProofOnly<Floor>, squares: [Square], edi
 inline fn Traffic.aim_page(edit self, squares: [Square], first: Size, bodies: Bodies) {
   proved require lists_tries(bodies) and first + bodies.count <= @to.size and @from.size == @to.size
   claim @to.size == old @to.size and every robot in 0..@to.size {
-    is_trying = 0 <= robot - first < bodies.count and bodies.ways[robot - first] != staying
+    is_trying =
+      0 <= robot - first < bodies.count and bodies.step_directions[robot - first] != staying
     @to[robot]
       == if is_trying {
-        @from[robot] + @offset(squares, bodies.spots[robot - first], bodies.ways[robot - first])
+        @from[robot]
+          + @offset(squares, bodies.spots[robot - first], bodies.step_directions[robot - first])
       } else {
         (old @to)[robot]
       }
@@ -151,15 +158,16 @@ inline fn Traffic.aim_page(edit self, squares: [Square], first: Size, bodies: Bo
         0 <= robot - first < bodies.count and bodies.trying.all()[..at].has(u8(robot - first))
       @to[robot]
         == if is_done {
-          @from[robot] + @offset(squares, bodies.spots[robot - first], bodies.ways[robot - first])
+          @from[robot]
+            + @offset(squares, bodies.spots[robot - first], bodies.step_directions[robot - first])
         } else {
           (old @to)[robot]
         }
     }
 
-    (spot, way) = (bodies.spots[lane], bodies.ways[lane])
-    is_walled = squares[spot].neighbors[way] == spot
-    @to[first + lane] = @from[first + lane] + [@steps[way], 0][Int(is_walled)]
+    (spot, direction) = (bodies.spots[lane], bodies.step_directions[lane])
+    is_walled = squares[spot].neighbors[direction] == spot
+    @to[first + lane] = @from[first + lane] + [@steps[direction], 0][Int(is_walled)]
   }
 }
 
@@ -174,7 +182,7 @@ inline fn Traffic.judge(
   proved require follow_floor(squares, floor) and have_robots(pages, @seats.size)
   proved require @holds(floor, moves) and every bodies in pages { lists_tries(bodies) }
   proved require every robot, move in moves {
-    move == move_from(squares, spot_of(pages, robot), way_of(pages, robot))
+    move == move_from(squares, spot_of(pages, robot), step_direction_of(pages, robot))
   }
 
   claim every page, bodies in pages {
@@ -196,7 +204,7 @@ inline fn Traffic.judge_page(
 ) {
   proved require follow_floor(squares, floor) and @holds(floor, moves) and lists_tries(bodies)
   proved require first + bodies.count <= moves.size and every lane in 0..bodies.count {
-    moves[first + lane] == move_from(squares, bodies.spots[lane], bodies.ways[lane])
+    moves[first + lane] == move_from(squares, bodies.spots[lane], bodies.step_directions[lane])
   }
 
   claim @has_judged(floor, squares, moves, first, old bodies, bodies)
@@ -218,7 +226,7 @@ inline fn Traffic.judge_page(
 
     proof clashes_follow_rules(self, floor, moves, first + lane)
     spot = bodies.spots[lane]
-    next = squares[spot].neighbors[bodies.ways[lane]]
+    next = squares[spot].neighbors[bodies.step_directions[lane]]
     is_blocked = (next == spot) | @is_in_the_way(first + lane)
     prove is_blocked != rules.can_go(floor, @seats, moves, first + lane)
     bodies.is_bumped[lane] = u16(is_blocked)
@@ -232,7 +240,7 @@ inline fn Traffic.follow(edit self, squares: [Square], edit pages: [Bodies]) {
   proved require @seats.size <= @from.size and @to.size == @from.size
   claim @from.size == old @from.size and @to.size == old @to.size
   claim every robot in 0..@from.size {
-    is_trying = robot < @seats.size and way_of(old pages, robot) != staying
+    is_trying = robot < @seats.size and step_direction_of(old pages, robot) != staying
     @has_followed(old self, robot, is_trying, has_bumped(old pages, robot))
   }
 
@@ -249,7 +257,8 @@ inline fn Traffic.follow_page(edit self, squares: [Square], first: Size, edit bo
     and @to.size == old @to.size
     and has_listed_steps(bodies, old bodies)
   claim every robot in 0..@from.size {
-    is_trying = 0 <= robot - first < bodies.count and bodies.ways[robot - first] != staying
+    is_trying =
+      0 <= robot - first < bodies.count and bodies.step_directions[robot - first] != staying
     @has_followed(old self, robot, is_trying, is_trying and bodies.is_bumped[robot - first] == 1)
   }
 

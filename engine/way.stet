@@ -31,8 +31,8 @@ pub fn find(floor: Floor, from: Place, to: Place) -> Way? {
   detour = total.length - survey.open_length(u16(from.x), u16(from.y), u16(to.x), u16(to.y))
   Way {
     places,
-    distance_loss: survey.spreading_loss(total.length),
-    wall_loss: survey.detour_loss(detour),
+    distance_loss: survey.distance_loss(total.length),
+    wall_loss: survey.wall_loss(detour),
     rug_loss: total.rugs,
   }
 }

@@ -7,7 +7,7 @@ spec fn reach_of(table: Paths) -> Int {
   if table.has_overflows() { table.longest_delay | 255 } else { max(table.longest_delay, 1) }
 }
 
-spec fn sound_of(noise: Noise) -> Sound {
+spec fn sound_of(noise: PackedNoise) -> Sound {
   Sound { spot: u16(noise & 0xffff), loudness: u16((noise >> 16) & 0xff) }
 }
 
@@ -53,12 +53,12 @@ spec fn Cursors.at(self, lane: Int) -> Cursor {
     source: @sources[lane],
     is_live: @is_live[lane] == 1,
     made_at: @made_at[lane],
-    low_delay: @next.journeys[lane] & 255,
+    low_delay: @next.delays_and_losses[lane] & 255,
     high_delay: @overflows[lane],
     next: Sound { spot: @next.spots[lane], loudness: @next.loudnesses[lane] },
-    next_loss: @next.journeys[lane] >> 8,
+    next_loss: @next.delays_and_losses[lane] >> 8,
     last: Sound { spot: @last.spots[lane], loudness: @last.loudnesses[lane] },
-    last_loss: @last.journeys[lane] >> 8,
+    last_loss: @last.delays_and_losses[lane] >> 8,
   }
 }
 

@@ -2,7 +2,7 @@
 part of heat
 
 // What's so between any two ticks.
-spec fn Heat.is_sound(self, arena: Arena) -> Bool {
+spec fn Heat.is_valid(self, arena: Arena) -> Bool {
   @has_whole_pages()
     and motion.have_robots(@bodies, @seats().size)
     and @traffic.tracks(arena.floor, @places(arena))

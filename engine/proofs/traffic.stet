@@ -10,7 +10,9 @@ spec fn cell_of(floor: Floor, game: Int, place: Place) -> Int {
 spec fn Traffic.is_laid_out(self, floor: Floor) -> Bool {
   seating.are_in_order(@seats)
     and @stride == 2 * (floor.width + 2)
-    and (every at, way in Direction.all { @steps[at] == way.dy * @stride + way.dx })
+    and (every at, direction in Direction.all {
+      @steps[at] == direction.dy * @stride + direction.dx
+    })
     and @steps[staying] == 0
     and @from.size == @seats.size + @chunks * chunk_size
     and @to.size == @from.size
@@ -22,9 +24,10 @@ spec fn Traffic.is_laid_out(self, floor: Floor) -> Bool {
 }
 
 // How far the cell that a robot wants is from its own.
-spec fn Traffic.offset(self, squares: [Square], spot: Spot, way: Way) -> Int {
-  is_open = way != staying and spot < squares.size and squares[spot].neighbors[way] != spot
-  if is_open { @steps[way] } else { 0 }
+spec fn Traffic.offset(self, squares: [Square], spot: Spot, direction: StepDirection) -> Int {
+  is_open =
+    direction != staying and spot < squares.size and squares[spot].neighbors[direction] != spot
+  if is_open { @steps[direction] } else { 0 }
 }
 
 // The cells are those of these moves, as far as walls let them go. Each starts on the floor, and is
@@ -106,9 +109,11 @@ proof fn clashes_follow_rules(traffic: Traffic, floor: Floor, moves: [Move], rob
 // The lanes that are trying to step are all listed, once each.
 spec fn lists_tries(bodies: Bodies) -> Bool {
   lanes.is_rising(bodies.trying.all())
-    and (every lane in bodies.trying.all() { lane < bodies.count and bodies.ways[lane] != staying })
+    and (every lane in bodies.trying.all() {
+      lane < bodies.count and bodies.step_directions[lane] != staying
+    })
     and every lane in 0..bodies.count {
-      bodies.ways[lane] == staying or bodies.trying.all().has(u8(lane))
+      bodies.step_directions[lane] == staying or bodies.trying.all().has(u8(lane))
     }
 }
 
@@ -122,11 +127,11 @@ spec fn is_judged(
 ) -> Bool {
   require 0 <= lane < page_size
 
-  (spot, way) = (before.spots[lane], before.ways[lane])
-  if way == staying { return bodies.spots[lane] == spot }
+  (spot, direction) = (before.spots[lane], before.step_directions[lane])
+  if direction == staying { return bodies.spots[lane] == spot }
   spot < squares.size
     and (bodies.is_bumped[lane] == 0) == can_go
-    and bodies.spots[lane] == if can_go { squares[spot].neighbors[way] } else { spot }
+    and bodies.spots[lane] == if can_go { squares[spot].neighbors[direction] } else { spot }
 }
 
 spec fn Traffic.has_judged(
@@ -150,7 +155,7 @@ spec fn Traffic.has_judged(
 spec fn has_listed_steps(bodies: Bodies, before: Bodies) -> Bool {
   bodies == Bodies { ..before, is_on_rug: bodies.is_on_rug, stepped: bodies.stepped }
     and every lane in 0..bodies.count {
-      bodies.ways[lane] == staying
+      bodies.step_directions[lane] == staying
         or bodies.is_bumped[lane] == 1
         or bodies.stepped.all().has(u8(lane))
     }

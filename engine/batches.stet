@@ -14,7 +14,7 @@ const fewest_heats = 8
 const fewest_robots = 16
 
 // Returns each heat's games by their positions in the batch, with the largest games first.
-pub fn plan(batch: [Workload]) -> List<List<Size>> {
+pub fn divide(batch: [Workload]) -> List<List<Size>> {
   order = List
     .filled_by(batch.size, game => Size(game))
     .sorted_by(game => (-batch[game].robots, -batch[game].ticks))

@@ -1,12 +1,12 @@
 test "every game is in one heat, and none outlasts its heat's first" (shapes: List<(u8, u8)>) {
   batch = shapes.map(((robots, ticks)) => Workload { robots: robots % 9, ticks: ticks % 5 })
-  heats = plan(batch)
+  heats = divide(batch)
   expect heats.flatten().sorted() == List.filled_by(batch.size, game => game)
   expect heats.all(heat => heat.all(game => batch[game].ticks <= batch[heat[0]].ticks))
 }
 
 fn heat_sizes(games: Size, robots: Size) -> List<Int> {
-  plan(List.filled(games, Workload { robots, ticks: 100 })).map(heat => heat.size)
+  divide(List.filled(games, Workload { robots, ticks: 100 })).map(heat => heat.size)
 }
 
 test "heats are as large as they can be while every core still gets some" {
