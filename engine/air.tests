@@ -80,7 +80,7 @@ test "a steady noise has no gaps as two robots part" {
   }
 }
 
-test "the loudest noise masks the others, and none comes from a sealed room" {
+test "the loudest noise drowns the others, and none comes from a sealed room" {
   paths = Paths.new(Floor.parse("...#."))
   var air = air_for(paths, [0, 1, 2, 3], 10)
   for tick in 0..10 {

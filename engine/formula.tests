@@ -1,4 +1,5 @@
 import random { Rng }
+import ./plan
 
 fn Formula.mix_of(self, slots: [i16; 32]) -> i16 {
   (x, y) = (slots[@x.slot] *% @x.factor, slots[@y.slot] *% @y.factor)
@@ -54,9 +55,10 @@ test "a formula has the value of the arithmetic that made it" (seed: Int) {
 }
 
 test "steering by the ears fits in one formula, and three registers don't" {
-  gap = subtract(register(19), register(20)) else panic("two terms fit")
+  (left, right) = (register(plan.slot_of(:left_ear)), register(plan.slot_of(:right_ear)))
+  gap = subtract(left, right) else panic("two terms fit")
   bounded = lesser(greater(gap, number(-3)) else gap, number(3)) else gap
   expect subtract(number(7), bounded) == Formula { ..gap, low: -3, high: 3, scale: -1, offset: 7 }
-  expect add(gap, register(20)) == register(19)
+  expect add(gap, right) == left
   expect add(gap, register(0)) is none and multiply(gap, gap) is none
 }

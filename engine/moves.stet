@@ -1,4 +1,4 @@
-// The rules of moving, in terms of places. None of this is built. Claims hold motion.stet to it.
+// The rules of moving, in terms of places. None of this is built. Claims hold traffic.stet to it.
 import ./floor { Floor, Place }
 import ./seats { Seat }
 

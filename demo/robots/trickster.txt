@@ -1,4 +1,4 @@
-# Chirps to mask its tracks and lure the chaser, and then creeps away. When it's it, it chases.
+# Creeps along, chirps to lure a chaser that's close, and backs away. When it's it, it chases.
 top:
   if_equal bumped 1 turn
   if_equal is_it 1 chase
