@@ -1,11 +1,14 @@
 # earshot
-The engine for Robot Hide and Listen, a school game about how sound travels and masks other sound.
-Blind toy robots play tag by ear. Players draw an arena of walls, rugs and fans, and write the
-robots' programs. The package plays the games, and returns the tags, replays and what each robot
-heard, and can explain every sound. It has no input or output of its own.
+This package is the engine for Robot Hide and Listen, a school game about how sound travels and
+masks other sound. Blind toy robots play tag by ear. Players draw an arena of walls, rugs and fans,
+and write the robots' programs. The package plays the games, returns the tags, the replays and what
+each robot heard, and can explain every sound. It has no input or output of its own, so you call it
+from a Stet program.
 
-## Using it
-Add it to your project with `stet add PATH/TO/THIS/FOLDER school/earshot`.
+## Playing a game
+Add the package to your project with `stet add PATH/TO/THIS/FOLDER school/earshot`. To play a game,
+you draw an arena, load a program for each robot, and say where the robots start. Save this as
+src/main.stet, and run it with `stet run src/main.stet`:
 
 ```stet
 import school/earshot { Arena, Game, Place, Program, Robot }
@@ -42,9 +45,20 @@ fn main() {
 }
 ```
 
+It prints:
+
+```text
+robot 0 tagged robot 1 at tick 99
+robot 1 tagged robot 0 at tick 140
+at tick 10 the chaser heard 60 dB, over a threshold of 32
+```
+
+Robots are known by their positions in the list, and robot 0 is "it" first. A place's x and y count
+from 0 at the drawing's top left.
+
 | Call | What it does |
 |-|-|
-| `Arena.parse(drawing)` | Works out every path. That takes a lot of memory, as below, so it refuses more than 4,096 tiles unless you raise `max_tiles`, up to 65,536. |
+| `Arena.parse(drawing)` | Reads a drawing and works out every path. That takes a lot of memory, as below, so it refuses more than 4,096 tiles unless you raise `max_tiles`, up to 65,536. |
 | `arena.sound_path(from, to)` | Gives the delay and the loss between two places. A loss of over 255 dB is given as 255. |
 | `arena.sound_way(from, to)` | Gives the tiles that a sound goes by, for drawing, and its losses by distance, walls and rugs, which aren't capped. Each call searches the floor. |
 | `assemble(text)`, `Program.load(bytes)` | Turn text into bytes, and check bytes. A refusal names the line or the byte. Loading also plans how to run the program, so load it once and give copies to the robots. |
@@ -60,55 +74,41 @@ tournament between the four programs in demo/robots/, which are good ones to sta
     stet build demo/main.stet -o tmp/demo && tmp/demo
 
 ## Studying a game
-A study says whose each sound was, how it came, and what hid it. With the arena and the robots
-above:
+A study says whose each sound was, how it came, and what hid it. Add these lines to the end of
+`main` above:
 
 ```stet
-study = earshot.study(arena, Game { robots, ticks: 150 })
-for arrival in study.reception(robot: 0, tick: 10).noises {
-  (noise, left) = (arrival.noise, arrival.left)
-  Console.print("robot {noise.robot}'s noise of tick {noise.tick} is {left.level} dB: {left.fate}")
-}
+  study = earshot.study(arena, Game { robots, ticks: 150 })
+  for arrival in study.reception(robot: 0, tick: 10).noises {
+    (noise, left) = (arrival.noise, arrival.left)
+    Console.print("robot {noise.robot}'s noise of tick {noise.tick}: {left.level} dB, {left.fate}")
+  }
 
-tally = study.tally(robot: 0, source: 1).left
-Console.print("the chaser's left ear heard {tally.heard} of the chirper's 150 noises")
+  tally = study.tally(robot: 0, source: 1).left
+  Console.print("the chaser's left ear heard {tally.heard} of the chirper's 150 noises")
+```
+
+It then also prints:
+
+```text
+robot 1's noise of tick 4: 60 dB, heard
+the chaser's left ear heard 148 of the chirper's 150 noises
 ```
 
 | Call | What it gives |
 |-|-|
-| `study.replay` | The replay that `record` gives. |
-| `study.reception(robot, tick)` | Whether its program was asleep, and each ear's threshold in three parts, of which the loudest is its `masker()`. Then the other robots' noises that arrive or are drawn out, by robot and tick made, and the fans whose delay has passed, in reading order. Each has its delay and loss, and each ear's shadow and level. |
-| `study.deliveries(robot, tick)` | For each other robot, when and how that tick's noise first arrived, or that it was on its way at the game's end, or had no path. |
-| `study.tally(robot, source)` | For each of the robot's ears, the source's noises by their fate on first arrival, and those that were on their way or had no path. |
+| `study.replay` | This is the replay that `record` gives. |
+| `study.reception(robot, tick)` | This says whether the robot's program was asleep, and gives each ear's threshold in three parts, of which the loudest is its `masker()`. It lists the other robots' noises that arrive or are drawn out, by robot and tick made, and the fans whose delay has passed, in reading order. Each has its delay and loss, and each ear's shadow and level. |
+| `study.deliveries(robot, tick)` | For each other robot, this says when and how that tick's noise first arrived, or that it was on its way at the game's end, or had no path. |
+| `study.tally(robot, source)` | For each of the robot's ears, this counts the source's noises by their fate on first arrival, and those that were on their way or had no path. |
 
+A noise is drawn out when it lasts until its robot's next one arrives, as happens when robots part.
 A noise's fate at an ear is the first that fits: `faded` to 0, `masked` by the ear's masker,
 `drowned` by a louder robot noise, `missed` by a sleeping program, or `heard`.
 
 A question fails with a `QuestionError` if its robot or tick isn't in the game, or if it tallies a
 robot with itself. A study borrows its arena, so keep the arena for as long as the study. It holds
 about 14 bytes for each robot and tick, and works out each answer when it's asked.
-
-## Memory
-An arena takes 4 bytes for each pair of open tiles, which is 32 MiB for 4,096 and 8 GiB for 65,536.
-If a path is over 510 tiles long, it can take half as much again. Reading a drawing fits in that
-figure, plus 2% and 2 MiB, except for these:
-- **Fans** add 10 bytes to an open tile for each tick in which its hum grows, so at most 10 for each
-  fan. The most that has been seen is under 1 KiB a tile, among thousands of fans.
-- **Walls** add up to 200 bytes each while the drawing is read, if it has over 4,096 tiles.
-- **Each core** after the first adds 130 bytes for each tile while the drawing is read, which is
-  half a MiB for 4,096. A server's request or an isolated task uses only one core.
-
-## Speed
-These times are from four cores of an Intel Xeon with AVX-512. A game's time grows with the square
-of its number of robots, and so does its memory: 1,000 robots that can all hear each other take
-about 30 MB, and 4,096 take about 470 MB.
-
-| Benchmark | What it runs | Result |
-|-|-|-|
-| bench/league.stet | A city's league: 24 arenas, 120 programs, and 96,960 games of 1,000 ticks, with one in twenty recorded | About 6 s and 54 MB, or 8 s with AVX2 alone |
-| bench/main.stet | The demo's programs, in games of four robots and 1,000 ticks | Over 50,000 games a second |
-| bench/odd.stet | Tiny and unusual inputs | About 0.3 ms for a lone game of four |
-| test/large_studies.stet | Every question about 30 robots and 1,000 ticks | About 0.3 s, or 1 to 2 s among 4,096 fans |
 
 ## The rules
 In each tick, all the robots move, then there may be a tag, then they all make their noise, and
@@ -188,75 +188,92 @@ In text, `name:` marks a label and `#` begins a comment. An operand x or y is a 
 | 0x9a | `frozen` | How many more ticks its wheels are locked for |
 | 0x9b | `clock` | The tick. It wraps too, from 32,767 to -32,768. |
 
-## What's proved, and what's tested
-Five rules are claimed of each tick, for every arena, program and start that's accepted, alone or in
-a batch. The main claims are on `Heat.play_tick`, in engine/heat.stet.
+## Memory
+An arena takes 4 bytes for each pair of open tiles, which is 32 MiB for 4,096 and 8 GiB for 65,536.
+If a path is over 510 tiles long, it can take half as much again. Reading a drawing fits in that
+figure, plus 2% and 2 MiB, except for these:
+- **Fans** add 10 bytes to an open tile for each tick in which its hum grows, so at most 10 for each
+  fan. The most that has been seen is under 1 KiB a tile, among thousands of fans.
+- **Walls** add up to 200 bytes each while the drawing is read, if it has over 4,096 tiles.
+- **Each core** after the first adds 130 bytes for each tile while the drawing is read, which is
+  half a MiB for 4,096. A server's request or an isolated task uses only one core.
+
+## Speed
+These times are from four cores of an Intel Xeon with AVX-512. A game's time grows with the square
+of its number of robots, and so does its memory: 1,000 robots that can all hear each other take
+about 30 MB, and 4,096 take about 470 MB.
+
+| Benchmark | What it runs | Result |
+|-|-|-|
+| bench/league.stet | A city's league: 24 arenas, 120 programs, and 96,960 games of 1,000 ticks, with one in twenty recorded | About 6 s and 54 MB, or 8 s with AVX2 alone |
+| bench/main.stet | The demo's programs, in games of four robots and 1,000 ticks | Over 50,000 games a second |
+| bench/odd.stet | Tiny and unusual inputs | About 0.3 ms for a lone game of four |
+| test/large_studies.stet | Every question about 30 robots and 1,000 ticks | About 0.3 s, or 1 to 2 s among 4,096 fans |
+
+## What's proved
+`stet prove` proves these five rules of each tick, for every arena, program and start that's
+accepted, alone or in a batch. Their claims are on `Heat.play_tick`, in engine/heat.stet. They're
+about ticks that finish, and take each path's delay and loss, each robot's loudness and the fans'
+hum as the engine worked them out.
 - **No robot's noise arrives early.** The level at an ear is silence, or at most what's left of
   another robot's noise whose own delay has passed, after the loss on its path to where the listener
-  now stands. A noise stops counting in the tick after that robot's next one arrives, so neither
-  motors nor an old chirp can stand in for a chirp that's on its way. This is only an upper limit,
-  and leaves out the ear's shadow of up to 10 dB. The exact level is only tested, and so is when the
-  fans' hum arrives.
-- **Masked sound stays hidden.** Each ear's threshold follows the masking rule. When a program runs,
-  `left_ear` and `right_ear` have 0 for a sound below that ear's threshold, and its level otherwise.
-  The registers from `left_threshold` to `frozen` have just their own readings, and no instruction
-  changes any of these eight. This is about robots' sounds: a quiet fan can still show in the
-  threshold.
+  now stands. A noise stops counting in the tick after that robot's next one arrives.
+- **A robot's masked sound stays hidden.** Each ear's threshold follows the masking rule. When a
+  program runs, `left_ear` and `right_ear` have 0 for a sound below that ear's threshold, and its
+  level otherwise. The registers from `left_threshold` to `frozen` have just their own readings, and
+  no instruction changes any of these eight.
 - **Only a noise that's heard ends a sleep early.** A snooze ends early just when the sound at one
-  ear reaches both the snooze's level and that ear's threshold, so never for silence or a masked
-  sound. A sleep that has no level never ends early. Until it ends, a sleep keeps its level and gets
-  a tick shorter in each tick, and the program runs when it's up. That `wait` and `snooze` start a
-  sleep of the right length, and with the right level or none, is only tested.
-- **Robots move by the rules.** A robot that tries a step takes it or bumps just as the rules say,
-  judged from where all the robots in its game stood as the tick began. It goes one tile at most,
-  never past a wall's corner, and never ends in a wall or on another robot's tile. Only a wall can
-  keep it off a tile, or a robot that's on the tile or has a clear step to it. When its wheels turn
-  it or try a step, and which way, is only tested. So is that a bump loses its travel and makes no
-  extra noise.
+  ear reaches both the snooze's level and that ear's threshold, and a sleep with no level never
+  does. Until then, a sleep keeps its level and gets a tick shorter in each tick, and the program
+  runs when it's up.
+- **A step is taken or bumps just as the rules say,** judged from where all the robots stood as the
+  tick began. A robot goes one tile at most, never past a wall's corner, and never ends in a wall or
+  on another robot's tile. Only a wall can keep it off a tile, or a robot that's on the tile or has
+  a clear step to it.
 - **Tags need contact, and none is lost.** If the freeze is over, and "it" is in contact with any
-  robots with no wall between, one of them is tagged and becomes "it". Otherwise nobody is. Which of
-  several is chosen is only tested. So are the scores, locking the tagged robot's wheels, and
-  setting `is_it` and `frozen`.
+  robots with no wall between, one of them is tagged and becomes "it". Otherwise nobody is.
 
 These are proved too:
-- `Program.load` can't crash or hang, whatever the bytes.
-- Playing a game can't hang, whatever its programs and its arena are.
-- A study lists no noise before its own delay has passed, in `reception` or in `deliveries`. That a
-  study agrees with what happened in the game is only tested.
-- `deliveries` has exactly one entry for each other robot, and each ear's tally adds up to the
-  game's ticks. That each noise is in the right count is only tested.
+- `Program.load` can't crash or hang, whatever the bytes, and playing a game can't hang.
+- A study lists no noise before its own delay has passed. `deliveries` has exactly one entry for
+  each other robot, and each ear's tally adds up to the game's ticks.
+- Maskers and fates follow their rules, given the levels at the ear and whether the program slept.
 - A study refuses a question just when its robot or tick isn't in the game, or it tallies a robot
   with itself.
 - A replay's `at` and `of` can't crash. They refuse a tick or a robot just when the replay doesn't
-  have it, and otherwise give its frames. That a replay has all of its game's ticks and robots is
-  only tested.
-- Maskers and fates follow their rules, given the levels at the ear and whether the program slept.
-  Finding out whether it slept is only tested.
+  have it, and otherwise give its frames.
 - A way leads from one end to the other a tile at a time, and never through a wall or past its
-  corner. That one is found, which one it is, and its losses are only tested.
+  corner.
 
-The rest is only tested, including these:
-- **The sound itself.** The proofs take each delay and loss as `sound_path` gives them, and each
-  robot's loudness and the fans' hum as they were worked out. They don't show that those are right,
-  that no noise is late, lost, too quiet or listed twice, or that fans and a robot's own noise are
-  kept out of `left_ear` and `right_ear`.
-- **That a program does what its instructions say.** For speed, the engine rewrites programs, and
-  skips the ticks in which it expects one to do nothing new.
-- **That nothing else crashes.** A game or a question could stop at one of the checks that are made
-  at run time, and the proofs are about those that finish.
-- **The work around a game:** reading a drawing or a program's text, dividing up a batch, and
-  copying ticks and tags into the results.
+## What's only tested
+Everything else is only tested, including these parts of the same rules:
+- **Sound.** Tests check the delays, losses and loudnesses, the ears' shadows, and the fans' hum and
+  when it arrives. The proof gives only an upper limit on a level, so tests also check that no noise
+  is late, lost or too quiet, and that fans and a robot's own noise stay out of its ears' registers.
+- **Programs.** For speed, the engine rewrites programs, and skips the ticks in which it expects one
+  to do nothing new. Tests check that a program still does what its instructions say, and that
+  `wait` and `snooze` start a sleep of the right length, with the right level or none.
+- **Moving.** Tests check when the wheels turn a robot or try a step, and in which direction, and
+  that a bump loses its travel and makes no extra noise.
+- **Tagging.** Tests check which of several robots is tagged, the scores, the locking of the tagged
+  robot's wheels, and the setting of `is_it` and `frozen`.
+- **Studies and ways.** Tests check that a study agrees with its game, knows whether a program
+  slept, lists no noise twice and puts each in the right count. They also check that a way is found,
+  which one it is, and its losses.
+- **The work around a game.** Tests check the reading of drawings and programs' text, the figures on
+  memory, the dividing of a batch, and that the results have all of a game's ticks, robots and tags.
+- **Other crashes.** A game or a question could still stop at a check that's made at run time.
 
-The losses by distance and by walls are checked against exact arithmetic at every length that a
-floor can have. test/memory.stet reads drawings of many kinds, with the figures above as limits on
-memory.
+Generated games, studies, paths, ways and programs are compared with slow, plain versions. Replays
+are also checked for sound that comes too soon, and for any change when the robots are listed in
+another order or the games are batched. The losses by distance and by walls are checked against
+exact arithmetic at every length that a floor can have.
 
-Generated games, studies, paths, ways and programs are compared with slow, plain versions in tests/.
-Games are compared frame by frame, and studies by every question's answer. Programs are compared
-after each of 400 ticks, by their orders, their place, their sleep, their random numbers and every
-register that they may still read. Replays are also checked for sound that comes too soon, in a
-straight line or round walls, for a robot in a wall or on another's tile, and for any change when
-the robots are listed in another order or the games are batched. test/full_size.stet runs arenas of
-4,096 tiles, games that outlast 16 bits of ticks, the longest snoozes, an arena full of snoozing
-robots, and batches on real threads. test/large_studies.stet asks every question of studies with
-4,096 fans, 4,096 robots, long delays and 70,000 ticks.
+## Where things are
+- earshot.stet has all that a caller can use, and NOTES.md has the finer rules.
+- engine/ has the code, with a module's own tests beside it. heat.stet plays a tick, so start there.
+- engine/proofs/ has the steps of the longer proofs, and proofs/ has those that `stet prove` saved.
+- tests/ has the tests of whole games, the plain versions and the helpers. `stet test` runs them.
+- test/ has scripts that are built as programs, to try the largest games, real threads and limits on
+  memory. `stet test --scripts` runs them too.
+- demo/ has the demo and its four robots, and bench/ has the benchmarks.
