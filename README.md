@@ -149,9 +149,9 @@ round either way.
 
 ## Programs
 A program has up to 255 instructions of four bytes: an opcode and three operands, with 0 for any
-that isn't used. It runs until it waits or snoozes, or for 32 instructions, and goes on from there in
-a later tick. At its end, it waits for one tick and starts again. Arithmetic is signed, and wraps at
-16 bits.
+that isn't used. It runs until it waits or snoozes, or for 32 instructions, and goes on from there
+in a later tick. At its end, it waits for one tick and starts again. Arithmetic is signed, and wraps
+at 16 bits.
 
 | Opcode | Text | What it does |
 |-|-|-|
