@@ -463,7 +463,7 @@ inline fn Cursors.hear_and_refill(
     offers_in_time(@at(lane), table, scene.past, listener, before.right[lane], loudest.right[lane])
   }
 
-  fetch_noises(rings.noises, scratch.ring_places, listeners.count, edit scratch.fetched)
+  scratch.fetch_noises(rings.noises, listeners.count)
   moved.pick(listeners.count, @next.set_noises(listeners.count, scratch.fetched))
   prove every lane in 0..scene.count { @at(lane).has_noise(scene.past, scene.tick()) }
 
@@ -611,16 +611,11 @@ inline fn Cursors.pass_if(edit self, lane: Int, has_arrived: Bool) {
 
 // Fetches the noise at each place. Going by fours may fetch a few too many, which does no harm,
 // since an unused lane has a place too.
-fn fetch_noises(
-  noises: [PackedNoise],
-  places: Row<u32>,
-  count: LaneCount,
-  edit fetched: Row<PackedNoise>,
-) {
-  claim every lane in 0..count { noises.get(places[lane]) == fetched[lane] }
+fn Scratch.fetch_noises(edit self, noises: [PackedNoise], count: LaneCount) {
+  claim every lane in 0..count { noises.get(@ring_places[lane]) == @fetched[lane] }
 
   for four in 0..(count + 3) / 4 {
-    for k in 0..4 { fetched[4 * four + k] = noises[places[4 * four + k]] }
+    for k in 0..4 { @fetched[4 * four + k] = noises[@ring_places[4 * four + k]] }
   }
 }
 
