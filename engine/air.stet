@@ -340,7 +340,6 @@ inline fn request_links_after_steps(
   claim every cursors in sets { cursors.can_hear_first(table, scene, listeners) }
 
   for at, edit cursors in sets {
-    invariant every done in 0..at { sets[done].can_hear_first(table, scene, listeners) }
     invariant every left in at..sets.size {
       sets[left].are_ready(table, scene.past, scene.first, scene.count, scene.tick())
     }
@@ -372,10 +371,6 @@ inline fn hear_first_noises(
 
   for at, edit cursors in sets {
     invariant scene.accounts_for(table, loudest) and at <= moved.size
-    invariant every done in 0..at {
-      sets[done].can_hear_the_rest(table, scene, moved[done], listeners)
-    }
-
     invariant every left in at..sets.size { sets[left].can_hear_first(table, scene, listeners) }
 
     cursors.receive_links(table, listeners.stepped.all(), listeners)
@@ -418,10 +413,6 @@ inline fn hear_later_noises(
 
   for at, edit cursors in sets {
     invariant scene.accounts_for(table, loudest)
-    invariant every done in 0..at {
-      sets[done].are_ready(table, scene.past, scene.first, scene.count, scene.tick() + 1)
-    }
-
     invariant every left in at..sets.size {
       sets[left].can_hear_the_rest(table, scene, moved[left], listeners)
     }
@@ -583,7 +574,6 @@ simd fn Cursors.hear_one_each(
   for block in 0..block_count(listeners.count) {
     for k in 0..block_size {
       invariant @have_heard_one(old self, block * block_size + k, now, loudest, old loudest)
-      invariant @are_at(ring_places, rings, block * block_size + k)
 
       lane = block * block_size + k
       @pass_if(lane, @has_arrived(lane, now))

@@ -103,6 +103,7 @@ fn play(arena: Arena, games: [Game], detail: Detail) -> (List<Replay>, List<Acti
   }
 
   for tick in 0..ticks {
+    // Each tick leaves the heat as the next one needs it, so the rules hold of every tick.
     invariant heat.is_valid(arena) and heat.is_ready(arena, tick) and heat.past.length == ticks
 
     heat.play_tick(arena, tick)
