@@ -53,8 +53,8 @@ robot 1 tagged robot 0 at tick 140
 at tick 10 the chaser heard 60 dB, over a threshold of 32
 ```
 
-Robots are known by their positions in the list, and robot 0 is "it" first. A place's x and y count
-from 0 at the drawing's top left.
+Robots are known by their positions in the list, and robot 0 is "it" first unless the game sets
+`first_it`. A place's x and y count from 0 at the drawing's top left.
 
 | Call | What it does |
 |-|-|
